@@ -1,0 +1,122 @@
+// What the crew supplies, as it's written in the survey file. The ranges are wide enough for any
+// polar runway, and are there to catch a wrong unit or a failed sensor's -999.
+import json { Json }
+import ./times { Time }
+
+pub type Name = Text where not it.is_blank(), "can't be blank"
+pub type Fraction = F64 where 0.0 <= it <= 1.0, "must be 0 to 1"
+pub type Celsius = F64 where -100.0 <= it <= 30.0, "must be -100 to 30"
+pub type Sunlight = F64 where 0.0 <= it <= 2000.0, "must be 0 to 2000"
+pub type WindSpeed = F64 where 0.0 <= it <= 100.0, "must be 0 to 100"
+pub type ProbeDepth = F64 where 0.0 <= it <= 10_000.0, "must be 0 to 10000"
+pub type SnowDepth = Int where 0 <= it <= 2000
+pub type LayerDepth = Int where 1 <= it <= 2000
+
+// The depth is measured from the top of the ice, below any snow.
+pub data Probe { depth_cm: ProbeDepth, temp_c: Celsius }
+
+pub type Probes = List<Probe> where not it.is_empty(), "needs at least one probe"
+
+pub data Section { name: Name, snow_mm: SnowDepth, dust: Fraction, probes: Probes }
+
+// Each list has an average for every hour from the survey's start.
+pub data Outlook {
+  name: Name,
+  sunlight_w_m2: List<Sunlight>,
+  air_c: List<Celsius>,
+  wind_m_s: List<WindSpeed>,
+  cloud: List<Fraction>,
+}
+
+pub data Shift { from: Time, to: Time } where from.minute < to.minute, "must end after it begins"
+
+// The time for which a flight needs the runway clear.
+pub data Flight { name: Name, from: Time, to: Time }
+  where from.minute < to.minute, "must end after it begins"
+
+// An hour of work lays `layer_mm` of snow on one section, whose cover mustn't pass `max_cover_mm`.
+pub data Spreading { layer_mm: LayerDepth, max_cover_mm: SnowDepth }
+
+pub data Survey {
+  start: Time,
+  spreading: Spreading,
+  shifts: List<Shift>,
+  flights: List<Flight>,
+  sections: List<Section>,
+  outlooks: List<Outlook>,
+}
+
+Survey is Json
+
+pub data Invalid { message: Text }
+
+pub fn parse(source: [u8]) -> Survey {
+  survey = json.decode_strict<Survey>(source) catch e {
+    fail Invalid { message: if e.path.is_empty() { "{e.reason}" } else { "{e.path}: {e.reason}" } }
+  }
+
+  check_names("sections", survey.sections.map(section => section.name))
+  check_names("outlooks", survey.outlooks.map(outlook => outlook.name))
+  for section in survey.sections { check_probes(section) }
+  check_outlooks(survey)
+  for flight in survey.flights { check_flight(survey, flight) }
+  survey
+}
+
+// How many hours the outlooks cover.
+pub fn Survey.hours(self) -> Size { @outlooks[0].sunlight_w_m2.size }
+
+pub fn Survey.time_after(self, hours: Int) -> Time { Time { minute: @start.minute + 60 * hours } }
+
+fn check_names(list: Str, names: [Text]) {
+  if names.is_empty() { fail Invalid { message: "there are no {list}" } }
+  var seen = Set<Text>()
+  for name in names {
+    if seen.has(name) { fail Invalid { message: "two {list} are named {name}" } }
+    seen.add(name)
+  }
+}
+
+fn check_probes(section: Section) {
+  depths = section.probes.map(probe => probe.depth_cm).sorted_by(depth => depth)
+  for i in 1..depths.size {
+    if depths[i - 1] == depths[i] {
+      fail Invalid { message: "section {section.name} has two probes at {depths[i]} cm" }
+    }
+  }
+}
+
+fn check_outlooks(survey: Survey) {
+  hours = survey.hours()
+  if hours == 0 {
+    fail Invalid { message: "outlook {survey.outlooks[0].name} has no hours" }
+  }
+
+  if times.Minute.of(survey.start.minute + 60 * hours) is none {
+    fail Invalid { message: "the outlooks run past the year 9999" }
+  }
+
+  for outlook in survey.outlooks {
+    sizes = [
+      outlook.sunlight_w_m2.size,
+      outlook.air_c.size,
+      outlook.wind_m_s.size,
+      outlook.cloud.size,
+    ]
+    if sizes.any(size => size != hours) {
+      fail Invalid {
+        message: "outlook {outlook.name} must have {hours} hours in each of its lists",
+      }
+    }
+  }
+}
+
+// A flight that the outlooks don't reach would get a short list, and so look safe.
+fn check_flight(survey: Survey, flight: Flight) {
+  end = survey.time_after(survey.hours())
+  if not (survey.start.minute < flight.to.minute <= end.minute) {
+    fail Invalid {
+      message: "flight {flight.name} must end within the outlooks, from {survey.start} to {end}",
+    }
+  }
+}

@@ -1,0 +1,57 @@
+const valid = """
+  \{
+    "start": "2027-01-10 06:00",
+    "spreading": \{"layer_mm": 20, "max_cover_mm": 100},
+    "shifts": [\{"from": "2027-01-10 06:15", "to": "2027-01-10 14:00"}],
+    "flights": [\{"name": "C-17", "from": "2027-01-10 07:30", "to": "2027-01-10 08:00"}],
+    "sections": [
+      \{"name": "A", "snow_mm": 0, "dust": 0.5, "probes": [\{"depth_cm": 10, "temp_c": -2}]},
+      \{"name": "B", "snow_mm": 30, "dust": 0,
+        "probes": [\{"depth_cm": 50, "temp_c": -8}, \{"depth_cm": 5, "temp_c": -4.5}]}
+    ],
+    "outlooks": [
+      \{"name": "clear", "sunlight_w_m2": [500, 600], "air_c": [-5, -4], "wind_m_s": [2, 3], "cloud": [0, 0]},
+      \{"name": "gray", "sunlight_w_m2": [200, 250], "air_c": [-3, -3], "wind_m_s": [6, 7], "cloud": [1, 0.9]}
+    ]
+  }
+  """
+
+test "a survey is read" {
+  survey = parse(valid)
+  expect survey.hours() == 2
+  expect "{survey.time_after(2)}" == "2027-01-10 08:00"
+  expect survey.sections[1].probes[1] == Probe { depth_cm: 5.0, temp_c: -4.5 }
+}
+
+// What's said of the valid survey once some of its text is replaced.
+fn complaint(from: Str, to: Str) -> Text {
+  _ = parse(valid.replace(from, to)) catch e { return e.message }
+  "accepted"
+}
+
+test complaint {
+  `"dust": 0.5`, `"dust": 50`              => "sections[0].dust: must be 0 to 1"
+  `"dust": 0.5`, `"dust": "NaN"`           => "sections[0].dust: must be 0 to 1"
+  `"dust": 0.5,`, ""                       => "sections[0].dust: is needed"
+  "-4.5", "-999"                           => "sections[1].probes[1].temp_c: must be -100 to 30"
+  `[{"depth_cm": 10, "temp_c": -2}]`, "[]" => "sections[0].probes: needs at least one probe"
+  `"depth_cm": 50`, `"depth_cm": 5`        => "section B has two probes at 5 cm"
+  `"B"`, `"A"`                             => "two sections are named A"
+  `"gray"`, `"clear"`                      => "two outlooks are named clear"
+  "[6, 7]", "[6]"                          => "outlook gray must have 2 hours in each of its lists"
+  "[500, 600]", "[]"                       => "outlook clear has no hours"
+  "14:00", "06:15"                         => "shifts[0]: must end after it begins"
+  "2027-01-10 06:00", "Sunday"             => "start: must be a time such as 2027-01-10 06:30"
+  "2027-01-10 06:00", "9999-12-31 23:00"   => "the outlooks run past the year 9999"
+}
+
+test "a flight that the outlooks don't cover is refused" {
+  expect complaint("08:00", "08:01")
+    == "flight C-17 must end within the outlooks, from 2027-01-10 06:00 to 2027-01-10 08:00"
+  expect complaint("06:00", "08:00")
+    == "flight C-17 must end within the outlooks, from 2027-01-10 08:00 to 2027-01-10 10:00"
+}
+
+test "a misspelled field is refused, so that no flight goes unnoticed" {
+  expect complaint(`"flights"`, `"flight": [], "flights"`).starts_with("flight: ")
+}
