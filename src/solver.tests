@@ -1,0 +1,87 @@
+import ./survey { Celsius, Fraction, Probe, Section, SnowDepth, Sunlight, WindSpeed }
+
+fn even_column(temp_c: F64, dust: F64 = 0.0, snow_mm: Int = 0) -> Column {
+  Column(Section { name: "A", snow_mm, dust, probes: [Probe { depth_cm: 0.0, temp_c }] })
+}
+
+fn outcome_of(column: Column, skies: [Sky], layer_hours: [Int] = [], layer_mm: Int = 0) -> Outcome {
+  simulate([Run { column, skies, layer_hours, layer_mm }])[0]
+}
+
+const sun = Sky(750.0, -8.0, 4.0, 0.0)
+const night = Sky(0.0, -25.0, 8.0, 0.0)
+
+test "no cell can overshoot its neighbors in a step" {
+  var conductance_above = Surface(sun, 0.0, 0.0).ice_conductance
+  for cell in 0..cells {
+    expect step_gain[cell] * (conductance_above + conductance_below[cell]) < 1.0
+    conductance_above = conductance_below[cell]
+  }
+}
+
+test "sunlight melts a pocket under a surface that stays frozen" {
+  melt = outcome_of(even_column(-2.0), List.filled(24, sun)).melt else panic("it should melt")
+  expect melt.top_cell > 0 and melt.bottom_cell < cells - 1
+}
+
+test "a thin cover prevents the pocket, if it's laid in time" {
+  skies = List.filled(24, sun)
+  expect outcome_of(even_column(-2.0, snow_mm: 40), skies).melt is none
+  expect outcome_of(even_column(-2.0), skies, [1, 2], 20).melt is none
+  expect outcome_of(even_column(-2.0), skies, [22, 23], 20).melt is not none
+}
+
+test "a pocket that has refrozen is still reported" {
+  outcome = outcome_of(even_column(-1.0), List.filled(8, sun) + List.filled(60, night))
+  expect outcome.energy.melting == 0.0
+  expect outcome.melt is some(melt) and melt.first_hour < 8
+}
+
+test "ice at its melting point turns all the light that it absorbs into water" {
+  // Clean ice absorbs 41.2% of the light. The surface is cut off from the air.
+  still = Sky { sunlight: 500.0, dark_temperature: 0.0, conductance: 1e-3, air_temperature: 0.0 }
+  outcome = outcome_of(even_column(0.0), List.filled(4, still))
+  absorbed = 0.412 * 500.0 * 4.0 * 3600.0
+  expect outcome.energy.melting.is_near(absorbed, 50.0)
+  expect outcome.melt is some(melt)
+    and melt.first_hour == 0
+    and melt.total_mm.is_near(absorbed / 334_000.0, 0.001)
+}
+
+test "a chilled surface draws heat as the textbook's half-space does" {
+  chill = Sky { sunlight: 0.0, dark_temperature: -30.0, conductance: 1e6, air_temperature: -30.0 }
+  exact = -2.0 * 20.0 * (2.2 * 917.0 * 2050.0 * 48.0 * 3600.0 / 3.14159265).sqrt()
+  drawn = outcome_of(even_column(-10.0), List.filled(48, chill)).energy.warming
+  expect (drawn / exact).is_near(1.0, 0.005)
+}
+
+data Hour { sunlight: Sunlight, air: Celsius, wind: WindSpeed, cloud: Fraction, is_spread: Bool }
+type Hours = List<Hour> where 1 <= it.size <= 12
+
+test "energy balances in any weather" (
+  hours: Hours,
+  temp_c: Celsius,
+  dust: Fraction,
+  snow_mm: SnowDepth,
+  layer_mm: SnowDepth,
+) {
+  skies = hours.map(hour => Sky(hour.sunlight, hour.air, hour.wind, hour.cloud))
+  var layer_hours = List<Int>()
+  for at, hour in hours {
+    if hour.is_spread { layer_hours.push(at) }
+  }
+
+  outcome = outcome_of(even_column(temp_c, dust, snow_mm), skies, layer_hours, layer_mm)
+  expect outcome.energy.imbalance() < 0.001
+}
+
+test "a run's outcome doesn't depend on its lane or its neighbors" {
+  columns = List.filled_by(11, i => even_column(-0.2 * F64(i), F64(i) / 10.0, i % 3 * 5))
+  weather = [List.filled(6, sun), List.filled(3, night) + List.filled(3, sun)]
+  layers: List<List<Int>> = [[], [2], [0, 4]]
+  runs = List.filled_by(11, i => {
+    Run { column: columns[i], skies: weather[i % 2], layer_hours: layers[i % 3], layer_mm: 10 }
+  })
+
+  expect simulate(runs) == runs.map(run => simulate([run])[0])
+}
