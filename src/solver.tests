@@ -1,7 +1,13 @@
-import ./survey { Celsius, Fraction, Probe, Section, SnowDepth, Sunlight, WindSpeed }
+import random
+import ./plain
+import ./survey { Celsius, Fraction, Outlook, Probe, Section, SnowDepth, Sunlight, WindSpeed }
+
+fn even_section(temp_c: F64, dust: F64, snow_mm: Int) -> Section {
+  Section { name: "A", snow_mm, dust, probes: [Probe { depth_cm: 0.0, temp_c }] }
+}
 
 fn even_column(temp_c: F64, dust: F64 = 0.0, snow_mm: Int = 0) -> Column {
-  Column(Section { name: "A", snow_mm, dust, probes: [Probe { depth_cm: 0.0, temp_c }] })
+  Column(even_section(temp_c, dust, snow_mm))
 }
 
 fn outcome_of(column: Column, skies: [Sky], layer_hours: [Int] = [], layer_mm: Int = 0) -> Outcome {
@@ -84,4 +90,61 @@ test "a run's outcome doesn't depend on its lane or its neighbors" {
   })
 
   expect simulate(runs) == runs.map(run => simulate([run])[0])
+}
+
+fn expect_plain_outcome(section: Section, outlook: Outlook, layer_hours: [Int], layer_mm: Int) {
+  grid = plain.Grid {
+    thickness: List.filled_by(24, i => 0.03 * F64(1.12).powi(i)),
+    steps_per_hour: 15,
+  }
+
+  expected = plain.simulate(grid, section, outlook, layer_hours, layer_mm)
+  outcome = outcome_of(Column(section), surface.skies(outlook), layer_hours, layer_mm)
+  expect outcome.energy.supplied.is_near(expected.heat_gained, 0.01)
+  expect outcome.melt?.first_hour == expected.first_melt_hour
+  expect outcome.melt?.top_cell == expected.melted_cells.first()
+  expect outcome.melt?.bottom_cell == expected.melted_cells.last()
+  expect (outcome.melt?.total_mm else 0.0).is_near(expected.melt_mm, 1e-6)
+}
+
+fn steady_outlook(hours: Size, sunlight: F64, air: F64, wind: F64) -> Outlook {
+  Outlook {
+    name: "steady",
+    sunlight_w_m2: List.filled(hours, sunlight),
+    air_c: List.filled(hours, air),
+    wind_m_s: List.filled(hours, wind),
+    cloud: List.filled(hours, 0.0),
+  }
+}
+
+test "the solver agrees with the plain version around the melting point" (seed: u32) {
+  var rng = random.new(seed)
+  hours = 12
+  snow_mm = [0, 0, 2, 15, 300][rng.below(5)]
+  section = even_section(-0.1 - 3.0 * rng.float(), rng.float(), snow_mm)
+  outlook = Outlook {
+    name: "changeable",
+    sunlight_w_m2: List.filled_by(hours, _ => 1000.0 * rng.float()),
+    air_c: List.filled_by(hours, _ => 6.0 - 20.0 * rng.float()),
+    wind_m_s: List.filled_by(hours, _ => 10.0 * rng.float()),
+    cloud: List.filled_by(hours, _ => rng.float()),
+  }
+
+  expect_plain_outcome(section, outlook, [rng.below(6), 6 + rng.below(12)], 1 + rng.below(20))
+}
+
+test "the solver agrees with the plain version at the ends of the survey's ranges" {
+  section = even_section(each(-100.0, -0.01), 1.0, each(0, 1, 2000))
+  (sunlight, air) = each((0.0, -100.0), (2000.0, 30.0))
+  expect_plain_outcome(section, steady_outlook(6, sunlight, air, each(0.0, 100.0)), [3], 1)
+}
+
+test "cells of 1 cm and steps of 20 s change the melt by under 2%" {
+  section = even_section(-3.0, 0.4, 0)
+  outlook = steady_outlook(16, 700.0, -8.0, 4.0)
+  fine = plain.Grid { thickness: List.filled(120, 0.01), steps_per_hour: 180 }
+  expected = plain.simulate(fine, section, outlook, [], 0)
+  melt = outcome_of(Column(section), surface.skies(outlook)).melt else panic("it should melt")
+  expect melt.first_hour == expected.first_melt_hour
+  expect (melt.total_mm / expected.melt_mm).is_near(1.0, 0.02)
 }
