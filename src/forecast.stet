@@ -1,0 +1,35 @@
+// Runs a survey's sections under all of its outlooks.
+import ./ice { Column }
+import ./solver { Outcome, Run }
+import ./surface { Sky }
+import ./survey { Survey }
+
+// A section, by its position in the survey, and the hours at which layers of snow are added to it.
+pub data Trial { section: Size, layer_hours: List<Int> = [] }
+
+pub type Forecaster { columns: List<Column>, outlooks: List<List<Sky>>, layer_mm: Int }
+
+pub fn Forecaster.new(runway: Survey) -> Forecaster {
+  Forecaster {
+    columns: runway.sections.map(section => Column(section)),
+    outlooks: runway.outlooks.map(outlook => surface.skies(outlook)),
+    layer_mm: runway.spreading.layer_mm,
+  }
+}
+
+// Returns, for each trial, its outcome in each outlook.
+pub fn Forecaster.run(self, trials: [Trial]) -> List<List<Outcome>> {
+  claim result.size == trials.size
+
+  var runs = List<Run>()
+  for trial in trials {
+    for skies in @outlooks {
+      column = @columns[trial.section]
+      runs.push(Run { column, skies, layer_hours: trial.layer_hours, layer_mm: @layer_mm })
+    }
+  }
+
+  outcomes = solver.simulate(runs)
+  each_trial = @outlooks.size
+  List.filled_by(trials.size, i => copy outcomes[i * each_trial..(i + 1) * each_trial])
+}

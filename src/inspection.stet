@@ -1,0 +1,78 @@
+// Decides which sections to drill, and before which flights.
+import ./solver { Outcome }
+import ./survey { Flight, Section, Survey }
+
+// A section, by its position in the survey, that may hold water from `hour` on.
+pub data Entry { section: Size, hour: Size }
+
+// `outcomes` has every run of each section. Returns the entries in the survey's order.
+pub fn list(sections: [Section], outcomes: [List<Outcome>]) -> List<Entry> {
+  require outcomes.size == sections.size
+
+  // A section that melts in any run is listed, from no later than the hour in which it melts.
+  claim every section, runs in outcomes {
+    every run in runs {
+      if run.melt is some(melt) { is_listed_by(result, section, melt.first_hour) }
+    }
+  }
+
+  // So is one with a probe at the melting point, from the start.
+  claim every at, section in sections {
+    if section.probes.any(probe => probe.temp_c >= 0.0) { is_listed_by(result, at, 0) }
+  }
+
+  // Nothing is listed without one of those reasons.
+  claim every entry in result {
+    entry.section < sections.size
+      and (has_warm_probe(sections[entry.section]) or melts_at(outcomes[entry.section], entry.hour))
+  }
+
+  var entries = List<Entry>()
+  for section, runs in outcomes {
+    if has_warm_probe(sections[section]) {
+      entries.push(Entry { section, hour: 0 })
+    } else if first_melt_hour(runs) is some(hour) {
+      entries.push(Entry { section, hour })
+    }
+  }
+
+  entries
+}
+
+// Returns the sections to drill before a flight: those that may melt before it's over.
+pub fn before_flight(runway: Survey, entries: [Entry], flight: Flight) -> List<Size> {
+  claim every entry in entries {
+    if runway.start.minute + 60 * entry.hour < flight.to.minute { result.has(entry.section) }
+  }
+
+  claim every section in result {
+    any entry in entries {
+      entry.section == section and runway.start.minute + 60 * entry.hour < flight.to.minute
+    }
+  }
+
+  entries
+    .filter(entry => runway.time_after(entry.hour).minute < flight.to.minute)
+    .map(entry => entry.section)
+}
+
+// Such a probe may already be sitting in water, whatever the weather does next.
+pub fn has_warm_probe(section: Section) -> Bool { section.probes.any(probe => probe.temp_c >= 0.0) }
+
+fn first_melt_hour(runs: [Outcome]) -> Size? {
+  claim every run in runs {
+    if run.melt is some(melt) { result is some(hour) and hour <= melt.first_hour }
+  }
+
+  claim if result is some(hour) { melts_at(runs, hour) }
+
+  runs.filter_map(run => run.melt?.first_hour).min()
+}
+
+pub spec fn is_listed_by(entries: [Entry], section: Int, hour: Int) -> Bool {
+  any entry in entries { entry.section == section and entry.hour <= hour }
+}
+
+spec fn melts_at(runs: [Outcome], hour: Int) -> Bool {
+  any run in runs { run.melt is some(melt) and melt.first_hour == hour }
+}

@@ -1,0 +1,46 @@
+import ./solver { Energy, Melt }
+import ./survey { Probe, Spreading }
+import ./times { Time }
+
+fn section_at(temp_c: F64) -> Section {
+  Section { name: "A", snow_mm: 0, dust: 0.0, probes: [Probe { depth_cm: 20.0, temp_c }] }
+}
+
+fn runs(first_hours: [Size?]) -> List<Outcome> {
+  first_hours.map(hour => Outcome {
+    melt: hour.map(first_hour => Melt { first_hour, total_mm: 1e-9, top_cell: 3, bottom_cell: 3 }),
+    energy: Energy { supplied: 0.0, warming: 0.0, melting: 0.0 },
+  })
+}
+
+test "a trace of melt in one outlook lists a section, and so does a probe at 0" {
+  sections = [section_at(-5.0), section_at(-0.1), section_at(-5.0), section_at(0.0)]
+  outcomes = [runs([none, 30]), runs([none, none]), runs([9, 4]), runs([none, 7])]
+  expect list(sections, outcomes) == [
+    Entry { section: 0, hour: 30 },
+    Entry { section: 2, hour: 4 },
+    Entry { section: 3, hour: 0 },
+  ]
+}
+
+// The sections for a flight that ends this many minutes after the start.
+fn due_by(end: Int) -> List<Size> {
+  runway = Survey {
+    start: Time { minute: 1000 },
+    spreading: Spreading { layer_mm: 10, max_cover_mm: 50 },
+    shifts: [],
+    flights: [],
+    sections: [],
+    outlooks: [],
+  }
+
+  flight = Flight { name: "F", from: Time { minute: 900 }, to: Time { minute: 1000 + end } }
+  before_flight(runway, [Entry { section: 4, hour: 2 }, Entry { section: 7, hour: 0 }], flight)
+}
+
+test due_by {
+  1   => [7]
+  120 => [7]
+  121 => [4, 7]
+  900 => [4, 7]
+}
