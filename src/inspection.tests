@@ -8,7 +8,13 @@ fn section_at(temp_c: F64) -> Section {
 
 fn runs(first_hours: [Size?]) -> List<Outcome> {
   first_hours.map(hour => Outcome {
-    melt: hour.map(first_hour => Melt { first_hour, total_mm: 1e-9, top_cell: 3, bottom_cell: 3 }),
+    melt: hour.map(first_hour => Melt {
+      first_hour,
+      total_mm: 1e-9,
+      top_cell: 3,
+      bottom_cell: 3,
+      starts_hidden: true,
+    }),
     energy: Energy { supplied: 0.0, warming: 0.0, melting: 0.0 },
   })
 }

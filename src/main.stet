@@ -4,6 +4,8 @@
 import cli
 import io
 import system
+import ./advice
+import ./report
 import ./survey
 
 // Predicts melt inside an ice runway, and plans inspections and snow-spreading.
@@ -24,7 +26,7 @@ fn main() -> u8 {
   }
 
   runway = survey.parse(source) catch e { return report_error(1, e.message) }
-  io.write_stdout("{runway.sections.size.with_noun("section", "sections")}\n") catch e {
+  io.write_stdout(report.text(runway, advice.advise(runway))) catch e {
     return report_error(3, "the output is incomplete: {e}")
   }
 

@@ -6,6 +6,7 @@ pub data Grid { thickness: List<F64>, steps_per_hour: Int }
 
 pub data PlainOutcome {
   first_melt_hour: Int?,
+  top_melt_hour: Int?,
   melt_mm: F64,
   melted_cells: List<Int>,
   heat_gained: F64,
@@ -51,7 +52,8 @@ pub fn simulate(
   var cover = Slab { mass: 0.4 * F64(section.snow_mm), temperature }
   var snow_depth = F64(section.snow_mm) / 1000.0
   first_heat = cover.heat() + slabs.sum(slab => slab.heat())
-  var first_melt_hour: Int? = none, melt_mm = 0.0, has_melted = List.filled(dz.size, false)
+  var first_melt_hour: Int? = none, top_melt_hour: Int? = none
+  var melt_mm = 0.0, has_melted = List.filled(dz.size, false)
 
   for hour, sunlight in outlook.sunlight_w_m2 {
     air = outlook.air_c[hour]
@@ -106,6 +108,7 @@ pub fn simulate(
         if slabs[i].water > 0.0 {
           has_melted[i] = true
           if first_melt_hour is none { first_melt_hour = hour }
+          if i == 0 and top_melt_hour is none { top_melt_hour = hour }
         }
       }
     }
@@ -116,6 +119,7 @@ pub fn simulate(
 
   PlainOutcome {
     first_melt_hour,
+    top_melt_hour,
     melt_mm,
     melted_cells: List.filled_by(dz.size, i => i).filter(i => has_melted[i]),
     heat_gained: cover.heat() + slabs.sum(slab => slab.heat()) - first_heat,

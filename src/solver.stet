@@ -38,6 +38,7 @@ pub data Melt {
   total_mm: F64,  // of water; ice that refreezes and melts again counts again
   top_cell: Size,
   bottom_cell: Size,
+  starts_hidden: Bool,  // the top cell stays frozen through the first hour
 }
 
 // In J/m². `supplied` is added up as heat crosses the surface, and the other two are read from the
@@ -73,6 +74,7 @@ type Batch {
   supplied: Row = [0.0; lanes],
   melted_mm: Row = [0.0; lanes],
   hours_before_melt: Row = [0.0; lanes],
+  hours_before_top_melts: Row = [0.0; lanes],
   most_heat: Rows = [[0.0; lanes]; cells],  // above 0 in each cell that has ever held water
 }
 
@@ -220,6 +222,7 @@ inline fn Batch.record_melt(edit self, heat_before: Rows, peak: Rows) {
   for k in 0..lanes {
     @melted_mm[k] = melted_mm[k]
     @hours_before_melt[k] += if melted_mm[k] > 0.0 { 0.0 } else { 1.0 }
+    @hours_before_top_melts[k] += if @most_heat[0][k] > 0.0 { 0.0 } else { 1.0 }
   }
 }
 
@@ -244,6 +247,7 @@ fn Batch.melt(self, lane: Size, hours: Size) -> Melt? {
     total_mm: @melted_mm[lane],
     top_cell: @most_heat.find_where(row => row[lane] > 0.0) else panic("some cell melted"),
     bottom_cell: @most_heat.find_last_where(row => row[lane] > 0.0) else panic("some cell melted"),
+    starts_hidden: @hours_before_top_melts[lane] > @hours_before_melt[lane],
   }
 }
 

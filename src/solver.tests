@@ -27,7 +27,7 @@ test "no cell can overshoot its neighbors in a step" {
 
 test "sunlight melts a pocket under a surface that stays frozen" {
   melt = outcome_of(even_column(-2.0), List.filled(24, sun)).melt else panic("it should melt")
-  expect melt.top_cell > 0 and melt.bottom_cell < cells - 1
+  expect melt.starts_hidden and melt.top_cell > 0 and melt.bottom_cell < cells - 1
 }
 
 test "a thin cover prevents the pocket, if it's laid in time" {
@@ -102,6 +102,8 @@ fn expect_plain_outcome(section: Section, outlook: Outlook, layer_hours: [Int], 
   outcome = outcome_of(Column(section), surface.skies(outlook), layer_hours, layer_mm)
   expect outcome.energy.supplied.is_near(expected.heat_gained, 0.01)
   expect outcome.melt?.first_hour == expected.first_melt_hour
+  expect (outcome.melt?.starts_hidden else false)
+    == (expected.top_melt_hour != expected.first_melt_hour)
   expect outcome.melt?.top_cell == expected.melted_cells.first()
   expect outcome.melt?.bottom_cell == expected.melted_cells.last()
   expect (outcome.melt?.total_mm else 0.0).is_near(expected.melt_mm, 1e-6)

@@ -1,0 +1,19 @@
+8 sections under 3 outlooks, from 2027-01-10 00:00 to 2027-01-13 00:00
+
+INSPECTION LIST
+section     from              outlooks  melt mm  depth cm  starts
+turnaround  2027-01-10 00:00    0 of 3     none         -  probe at 0 C
+apron       2027-01-10 10:00    3 of 3     87.7      0-37  hidden
+touchdown   2027-01-10 11:00    3 of 3     62.6      0-45  hidden
+rollout     2027-01-10 13:00    2 of 3     28.1      0-37  at the top
+threshold   2027-01-11 12:00    1 of 3     18.6      0-45  at the top
+mid-1       2027-01-12 13:00    1 of 3      2.0      0-20  at the top
+mid-2       2027-01-12 15:00    1 of 3      0.7      0-11  at the top
+
+DRILL BEFORE EACH FLIGHT
+Basler, 2027-01-10 08:30: 1 section
+  turnaround
+C-17, 2027-01-11 13:00: 5 sections
+  threshold, touchdown, rollout, turnaround, apron
+
+Energy balances in every column, to 0.000 J/m2 (the tolerance is 1).
