@@ -3,12 +3,12 @@
 INSPECTION LIST
 section     from              outlooks  melt mm  depth cm  starts
 turnaround  2027-01-10 00:00    0 of 3     none         -  probe at 0 C
-apron       2027-01-10 10:00    3 of 3     87.7      0-37  hidden
-touchdown   2027-01-10 11:00    3 of 3     62.6      0-45  hidden
-rollout     2027-01-10 13:00    2 of 3     28.1      0-37  at the top
-threshold   2027-01-11 12:00    1 of 3     18.6      0-45  at the top
-mid-1       2027-01-12 13:00    1 of 3      2.0      0-20  at the top
-mid-2       2027-01-12 15:00    1 of 3      0.7      0-11  at the top
+apron       2027-01-10 10:00    3 of 3     78.5      0-37  hidden
+touchdown   2027-01-10 12:00    3 of 3     54.1      0-45  hidden
+rollout     2027-01-10 15:00    2 of 3     19.9      0-37  hidden
+threshold   2027-01-11 14:00    1 of 3     12.6      0-45  at the top
+mid-1       2027-01-12 15:00    1 of 3      0.4      0-15  at the top
+mid-2       2027-01-12 16:00    1 of 3      0.1       0-7  at the top
 
 DRILL BEFORE EACH FLIGHT
 Basler, 2027-01-10 08:30: 1 section

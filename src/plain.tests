@@ -77,7 +77,9 @@ pub fn simulate(
       - into_ice
       - into_cover
       + radiation * (0.22 * outlook.cloud[hour].powi(3) - 0.235)
-    exchange = 3.0 + 2.6 * outlook.wind_m_s[hour] + 4.0 * radiation / (air + 273.15)
+    humidity = 0.0038 * (2_834_000.0 / 461.5 * air / (273.15 * (air + 273.15))).exp()
+    vapor = humidity * F64(2_834_000.0).powi(2) / (1005.0 * 461.5 * (air + 273.15).powi(2))
+    exchange = 3.0 + 2.6 * outlook.wind_m_s[hour] * (1.0 + vapor) + 4.0 * radiation / (air + 273.15)
     outside = air + net_radiation / exchange
     above = 1.0 / exchange + snow_depth / 2.0 / 0.4
     beneath = snow_depth / 2.0 / 0.4 + dz[0] / 2.0 / 2.2

@@ -25,6 +25,11 @@ const zero_celsius = 273.15
 const calm_exchange = 3.0
 const wind_exchange = 2.6
 
+const sublimation_heat = 2_834_000.0
+const vapor_gas_constant = 461.5
+const air_specific_heat = 1005.0
+const humidity_at_zero = 0.0038  // kg of vapor in a kg of saturated air, at sea level
+
 // An hour's weather. In the dark, a surface at T gains `conductance * (dark_temperature - T)`.
 pub data Sky { sunlight: F64, dark_temperature: F64, conductance: F64, air_temperature: F64 }
 
@@ -39,14 +44,25 @@ pub fn skies(outlook: Outlook) -> List<Sky> {
   })
 }
 
-// The surface's own radiation is taken as a straight line through the air's temperature.
+// The surface's radiation and sublimation are taken as straight lines through the air's
+// temperature.
 pub fn Sky.new(sunlight: F64, air_temperature: F64, wind: F64, cloud: F64) -> Sky {
   kelvin = air_temperature + zero_celsius
   emitted = emissivity * stefan_boltzmann * kelvin.powi(4)
   sky_emissivity = 0.765 + 0.22 * cloud.powi(3)  // König-Langlo and Augstein's polar fit
-  conductance = calm_exchange + wind_exchange * wind + 4.0 * emitted / kelvin
+  by_wind = wind_exchange * wind * (1.0 + sublimation_ratio(kelvin))
+  conductance = calm_exchange + by_wind + 4.0 * emitted / kelvin
   dark_temperature = air_temperature - emitted * (1.0 - sky_emissivity) / conductance
   Sky { sunlight, dark_temperature, conductance, air_temperature }
+}
+
+// The heat that wind carries off as vapor, for each watt that it carries off as warm air. This is
+// much of what keeps a surface frozen over a pocket. The survey has no humidity, so the air is
+// taken to be saturated, which cools the ice least.
+fn sublimation_ratio(kelvin: F64) -> F64 {
+  scale = sublimation_heat / vapor_gas_constant
+  humidity = humidity_at_zero * (scale / zero_celsius - scale / kelvin).exp()
+  sublimation_heat / air_specific_heat * humidity * scale / (kelvin * kelvin)
 }
 
 // How heat and light reach the middle of the cover, and pass from there to the top cell of ice.

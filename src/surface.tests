@@ -25,3 +25,7 @@ test "a clear sky takes about 67 W/m² from a surface as warm as the air, and cl
   sky = Sky(0.0, -5.0, 3.0, cloud)
   expect (sky.conductance * (-5.0 - sky.dark_temperature)).is_near(loss, 0.1)
 }
+
+test "at 0 degrees, vapor carries off 0.88 W for each watt of warm air" {
+  expect sublimation_ratio(zero_celsius).is_near(0.88, 0.01)
+}
