@@ -1,0 +1,69 @@
+// Finds the whole hours in which the crew can spread snow.
+import ./survey { Flight, Shift }
+import ./times { Minute }
+
+// Returns the minute at which each hour of work could begin, between `from` and `to`. Taking every
+// hour as early as it can go fits in as many as there can be.
+pub fn free_hours(shifts: [Shift], flights: [Flight], from: Minute, to: Minute) -> List<Minute> {
+  claim every start in result {
+    from <= start <= to - 60 and is_safe_hour(shifts, flights, start)
+  }
+
+  claim are_apart(result)
+
+  // An hour is left out only if it would overlap an earlier one that's in.
+  claim every minute in from..to - 59 {
+    if is_safe_hour(shifts, flights, minute) {
+      any start in result { start <= minute < start + 60 }
+    }
+  }
+
+  var starts = List<Minute>(), busy_until: Int = from
+  for minute in from..to - 59 {
+    invariant are_apart(starts), every start in starts { start + 60 <= busy_until }
+    invariant busy_until == from
+      or starts.last() is some(last) and last < minute and last + 60 == busy_until
+    invariant every earlier in from..minute {
+      if is_safe_hour(shifts, flights, earlier) {
+        any start in starts { start <= earlier < start + 60 }
+      }
+    }
+
+    if minute >= busy_until and is_free(shifts, flights, minute) {
+      starts.push(minute)
+      busy_until = minute + 60
+    }
+  }
+
+  starts
+}
+
+fn is_free(shifts: [Shift], flights: [Flight], start: Minute) -> Bool {
+  claim result == is_safe_hour(shifts, flights, start)
+
+  // Said a minute at a time: nobody is on the runway in any minute that a flight has it.
+  claim if result {
+    every flight in flights {
+      every minute in start..start + 60 { not (flight.from.minute <= minute < flight.to.minute) }
+    }
+  }
+
+  end = start + 60
+  shifts.any(shift => shift.from.minute <= start and end <= shift.to.minute)
+    and not flights.any(flight => flight.from.minute < end and start < flight.to.minute)
+}
+
+// The hour from `start` lies inside one shift, and is over before each flight or begins after it.
+pub spec fn is_safe_hour(shifts: [Shift], flights: [Flight], start: Int) -> Bool {
+  (any shift in shifts { shift.from.minute <= start and start + 60 <= shift.to.minute })
+    and every flight in flights {
+      start + 60 <= flight.from.minute or flight.to.minute <= start
+    }
+}
+
+// Each hour is over before any later one begins.
+pub spec fn are_apart(starts: [Minute]) -> Bool {
+  every j in 0..starts.size {
+    every i in 0..j { starts[i] + 60 <= starts[j] }
+  }
+}
