@@ -1,0 +1,82 @@
+import random
+
+// A made-up runway, in which each section has some melt in each hour, and every layer that's in
+// place takes `shade` off that.
+data Toy { melt: List<List<Int>>, shade: Int }
+
+fn Toy.melt_in(self, section: Size, layer_hours: [Int]) -> Int {
+  var total = 0
+  for hour, melt in @melt[section] {
+    total += max(melt - @shade * layer_hours.count(laid => laid <= hour), 0)
+  }
+
+  total
+}
+
+fn Toy.share(self, hours: [Int], room: [Size]) -> Shares {
+  share(hours, room, asked => asked.map(trial => @melt_in(trial.section, trial.layer_hours)))
+}
+
+fn Toy.total(self, hours: [Int], shares: [Size?]) -> Int {
+  var total = 0
+  for section in 0..@melt.size {
+    slots = List.filled_by(hours.size, slot => slot).filter(slot => shares[slot] == section)
+    total += @melt_in(section, slots.map(slot => hours[slot]))
+  }
+
+  total
+}
+
+test "an hour goes where it prevents the most, and not just where the melt is worst" {
+  toy = Toy { melt: [[90, 0, 0], [0, 5, 5], [0, 8, 0]], shade: 10 }
+  expect toy.share([1], [9, 9, 9]) == [1]
+}
+
+test "a section that can wait leaves the early hour to one that can't" {
+  toy = Toy { melt: [[0, 0, 9], [5, 0, 0]], shade: 10 }
+  expect toy.share([0, 2], [9, 9]) == [1, 0]
+}
+
+test "hours that would prevent nothing are left free" {
+  toy = Toy { melt: [[0, 15, 0, 0]], shade: 10 }
+  expect toy.share([0, 1, 2, 3], [9]) == [0, 0, none, none]
+  expect toy.share([], [9]).is_empty()
+}
+
+test "a layer that adds to the melt is never laid" {
+  expect Toy { melt: [[4, 4]], shade: -1 }.share([0, 1], [9]) == [none, none]
+}
+
+test "a section with no room is passed over, and a tie goes to the first" {
+  expect Toy { melt: [[9], [5], [5]], shade: 10 }.share([0], [0, 1, 1]) == [1]
+}
+
+test "covers stay thin, every hour helps, and none would help more elsewhere" (seed: u32) {
+  var rng = random.new(seed)
+  sections = 1 + rng.below(5)
+  toy = Toy {
+    melt: List.filled_by(sections, _ => List.filled_by(8, _ => max(rng.below(30) - 15, 0))),
+    shade: 1 + rng.below(9),
+  }
+
+  room = List.filled_by(sections, _ => Size(rng.below(4)))
+  hours = List.filled_by(9, hour => hour).filter(_ => rng.below(3) > 0)
+
+  shares = toy.share(hours, room)
+  total = toy.total(hours, shares)
+  for section in 0..sections {
+    expect shares.count(share => share == section) <= room[section]
+  }
+
+  for slot, share in shares {
+    var changed = copy shares
+    changed[slot] = none
+    if share is not none { expect toy.total(hours, changed) > total }
+    for section in 0..sections {
+      changed[slot] = section
+      if changed.count(other => other == section) <= room[section] {
+        expect toy.total(hours, changed) >= total
+      }
+    }
+  }
+}
