@@ -1,25 +1,79 @@
 // Works out everything that the crew is told about a survey.
 import ./forecast { Forecaster, Trial }
 import ./inspection { Entry }
+import ./sharing
+import ./shifts
 import ./solver { Outcome }
-import ./survey { Survey }
+import ./survey { Section, Spreading, Survey }
+import ./times { Minute }
 
+// One hour of spreading snow on a section.
+pub data Job { start: Minute, section: Size }
+
+// The outcomes are for each section, in each outlook.
 pub data Advice {
-  untreated: List<List<Outcome>>,  // for each section, in each outlook
+  untreated: List<List<Outcome>>,
+  treated: List<List<Outcome>>,  // if the jobs are done
   inspections: List<Entry>,
+  free_hours: Size,
+  jobs: List<Job>,
 }
 
 pub fn advise(runway: Survey) -> Advice {
-  claim every section, runs in result.untreated {
-    every run in runs {
-      if run.melt is some(melt) {
-        inspection.is_listed_by(result.inspections, section, melt.first_hour)
-      }
-    }
+  claim result.untreated.size == runway.sections.size, result.treated.size == runway.sections.size
+
+  // The work may not get done, and snow can hold heat in, so melt counts with it or without it.
+  claim inspection.lists_all_melt(result.inspections, result.untreated)
+  claim inspection.lists_all_melt(result.inspections, result.treated)
+
+  claim every job in result.jobs {
+    shifts.is_safe_hour(runway.shifts, runway.flights, job.start)
   }
 
+  claim are_apart(result.jobs)
+
   forecaster = Forecaster(runway)
-  untreated = forecaster.run(List.filled_by(runway.sections.size, section => Trial { section }))
-  inspections = inspection.list(runway.sections, untreated)
-  Advice { untreated, inspections }
+  sections = runway.sections.size
+  end = runway.time_after(runway.hours())
+  starts = shifts.free_hours(runway.shifts, runway.flights, runway.start.minute, end.minute)
+
+  // A layer counts only from the first whole hour of the forecast after it's finished.
+  hours = starts.map(start => (start + 60 - runway.start.minute).ceil_div(60))
+  room = runway.sections.map(section => room_for_layers(section, runway.spreading))
+  shares = sharing.share(hours, room, trials => forecaster.run(trials).map(total_melt))
+
+  untreated = forecaster.run(List.filled_by(sections, section => Trial { section }))
+  treated = forecaster.run(sharing.trials(hours, shares, sections))
+  all_runs = List.filled_by(sections, section => untreated[section] + treated[section])
+  inspections = inspection.list(runway.sections, all_runs)
+  Advice { untreated, treated, inspections, free_hours: starts.size, jobs: jobs(starts, shares) }
+}
+
+fn room_for_layers(section: Section, spreading: Spreading) -> Size {
+  max(spreading.max_cover_mm - section.snow_mm, 0) / spreading.layer_mm
+}
+
+// The melt in all outlooks, in micrometres. Whole numbers let plans be compared exactly.
+fn total_melt(runs: [Outcome]) -> Int {
+  mm = runs.sum(run => run.melt?.total_mm else 0.0)
+  (mm * 1000.0).ceil().to_int() else panic("melt is finite")
+}
+
+fn jobs(starts: [Minute], shares: [Size?]) -> List<Job> {
+  require shares.size == starts.size
+  claim every job in result { starts.has(job.start) }
+  claim if shifts.are_apart(starts) { are_apart(result) }
+
+  var jobs = List<Job>()
+  for slot, start in starts {
+    if shares[slot] is some(section) { jobs.push(Job { start, section }) }
+  }
+
+  jobs
+}
+
+spec fn are_apart(jobs: [Job]) -> Bool {
+  every j in 0..jobs.size {
+    every i in 0..j { jobs[i].start + 60 <= jobs[j].start }
+  }
 }

@@ -8,15 +8,9 @@ pub data Entry { section: Size, hour: Size }
 // `outcomes` has every run of each section. Returns the entries in the survey's order.
 pub fn list(sections: [Section], outcomes: [List<Outcome>]) -> List<Entry> {
   require outcomes.size == sections.size
+  claim lists_all_melt(result, outcomes)
 
-  // A section that melts in any run is listed, from no later than the hour in which it melts.
-  claim every section, runs in outcomes {
-    every run in runs {
-      if run.melt is some(melt) { is_listed_by(result, section, melt.first_hour) }
-    }
-  }
-
-  // So is one with a probe at the melting point, from the start.
+  // A section with a probe at the melting point is listed from the start.
   claim every at, section in sections {
     if section.probes.any(probe => probe.temp_c >= 0.0) { is_listed_by(result, at, 0) }
   }
@@ -69,7 +63,16 @@ fn first_melt_hour(runs: [Outcome]) -> Size? {
   runs.filter_map(run => run.melt?.first_hour).min()
 }
 
-pub spec fn is_listed_by(entries: [Entry], section: Int, hour: Int) -> Bool {
+// Each section that melts in any run is listed, from no later than the hour in which it melts.
+pub spec fn lists_all_melt(entries: [Entry], outcomes: [List<Outcome>]) -> Bool {
+  every section, runs in outcomes {
+    every run in runs {
+      if run.melt is some(melt) { is_listed_by(entries, section, melt.first_hour) }
+    }
+  }
+}
+
+spec fn is_listed_by(entries: [Entry], section: Int, hour: Int) -> Bool {
   any entry in entries { entry.section == section and entry.hour <= hour }
 }
 

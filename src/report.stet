@@ -6,6 +6,7 @@ import ./ice
 import ./inspection { Entry }
 import ./solver { Melt, Outcome }
 import ./survey { Survey }
+import ./times { Time }
 
 const line_width = 100
 
@@ -14,6 +15,7 @@ pub fn text(runway: Survey, advice: Advice) -> Text {
     heading(runway),
     inspection_list(runway, advice),
     flight_lists(runway, advice),
+    work_plan(runway, advice),
     energy_line(advice),
   ]
   parts.filter(part => not part.is_empty()).join("\n")
@@ -63,7 +65,7 @@ fn depth_range(melts: [Melt]) -> Text {
 
 fn how_it_starts(section: survey.Section, melts: [Melt]) -> Text {
   if inspection.has_warm_probe(section) { return "probe at 0 C" }
-  if melts.any(melt => melt.starts_hidden) { "hidden" } else { "at the top" }
+  if melts.any(melt => melt.starts_hidden) { "hidden" } else { "top 3 cm" }
 }
 
 fn flight_lists(runway: Survey, advice: Advice) -> Text {
@@ -96,8 +98,26 @@ fn name_lines(names: [Text]) -> Text {
   out
 }
 
+fn work_plan(runway: Survey, advice: Advice) -> Text {
+  free = advice.free_hours.with_noun("free hour", "free hours")
+  title = "SNOW-SPREADING: {advice.jobs.size} of {free}\n"
+  if advice.jobs.is_empty() { return title }
+  var rows: List<List<Text>> = [["from", "to", "section", "add mm"]]
+  for job in advice.jobs {
+    rows.push([
+      "{Time { minute: job.start }}",
+      Time { minute: job.start + 60 }.time_of_day(),
+      runway.sections[job.section].name,
+      "{runway.spreading.layer_mm}",
+    ])
+  }
+
+  title + unicode.format_table(rows, [:left, :left, :left, :right])
+}
+
 fn energy_line(advice: Advice) -> Text {
-  imbalances = advice.untreated.flat_map(runs => runs.map(run => run.energy.imbalance()))
+  imbalances =
+    (advice.untreated + advice.treated).flat_map(runs => runs.map(run => run.energy.imbalance()))
   worst = imbalances.max_by(imbalance => imbalance) else panic("a survey has a column")
   "Energy balances in every column, to {worst.to_fixed(3)} J/m2 (the tolerance is {solver.energy_tolerance}).\n"
 }

@@ -1,0 +1,66 @@
+import ./survey { Flight, Outlook, Probe, Shift }
+import ./times { Time }
+
+fn section(name: Str, temp_c: F64, dust: F64, snow_mm: Int = 0) -> Section {
+  Section { name, snow_mm, dust, probes: [Probe { depth_cm: 20.0, temp_c }] }
+}
+
+// Twelve hours of steady weather.
+fn outlook(sunlight: F64, air_c: F64, wind: F64 = 4.0) -> Outlook {
+  Outlook {
+    name: "{sunlight}",
+    sunlight_w_m2: List.filled(12, sunlight),
+    air_c: List.filled(12, air_c),
+    wind_m_s: List.filled(12, wind),
+    cloud: List.filled(12, 0.0),
+  }
+}
+
+// The one shift runs from the start for this many minutes.
+fn runway(sections: [Section], outlooks: [Outlook], shift_minutes: Int) -> Survey {
+  Survey {
+    start: Time { minute: 6000 },
+    spreading: Spreading { layer_mm: 20, max_cover_mm: 60 },
+    shifts: [Shift { from: Time { minute: 6000 }, to: Time { minute: 6000 + shift_minutes } }],
+    flights: [],
+    sections,
+    outlooks,
+  }
+}
+
+test "a section stays on the list though snow would save it, and only one outlook melts it" {
+  sections = [section("cold", -20.0, 0.0), section("warm", -2.0, 0.3)]
+  survey = runway(sections, [outlook(100.0, -15.0), outlook(700.0, -9.0)], 240)
+  advice = advise(survey)
+  expect advice.untreated[1].map(run => run.melt is not none) == [false, true]
+  expect advice.treated[1].all(run => run.melt is none)
+  expect advice.inspections.map(entry => entry.section) == [1]
+
+  // One layer isn't enough, and a third would be wasted.
+  expect Forecaster(survey).run([Trial { section: 1, layer_hours: [1] }])[0][1].melt is not none
+  expect advice.jobs == [Job { start: 6000, section: 1 }, Job { start: 6060, section: 1 }]
+  expect advice.free_hours == 4
+}
+
+test "the only free hour goes to the dustier section, once the flight has gone" {
+  var survey =
+    runway([section("clean", -1.0, 0.1), section("dusty", -1.0, 0.8)], [outlook(700.0, -9.0)], 150)
+  survey.flights.push(Flight { name: "F", from: Time { minute: 6030 }, to: Time { minute: 6075 } })
+  advice = advise(survey)
+  expect advice.jobs == [Job { start: 6075, section: 1 }]
+
+  // The layer is finished at 135 minutes, and so counts from hour 3.
+  expect advice.treated[1] == Forecaster(survey).run([Trial { section: 1, layer_hours: [3] }])[0]
+}
+
+test "a cover never passes its limit, counting the snow that's already there" {
+  (snow_mm, layers) = each((0, 3), (20, 2), (21, 1), (41, 0), (70, 0))
+  advice = advise(runway([section("dusty", -0.1, 1.0, snow_mm)], [outlook(1000.0, -3.0)], 600))
+  expect advice.untreated[0][0].melt is not none
+  expect advice.jobs.size == layers
+}
+
+test "no work is planned where nothing melts" {
+  advice = advise(runway([section("cold", -20.0, 0.0)], [outlook(700.0, -9.0)], 240))
+  expect advice.inspections.is_empty() and advice.jobs.is_empty()
+}
