@@ -16,6 +16,15 @@ Basler, 2027-01-10 08:30: 1 section
 C-17, 2027-01-11 13:00: 5 sections
   threshold, touchdown, rollout, turnaround, apron
 
+WHERE SNOW WOULD PREVENT MELT
+section    needs mm  planned mm  melt mm  with plan
+threshold        20          20     12.6       none
+touchdown        60          60     54.1        0.4
+mid-1            20           0      0.4        0.4
+mid-2            20           0      0.1        0.1
+rollout          40          20     19.9        1.0
+apron            80          80     78.5        1.0
+
 SNOW-SPREADING: 9 of 9 free hours
 from              to     section    add mm
 2027-01-10 06:00  07:00  apron          20

@@ -17,6 +17,7 @@ pub data Advice {
   inspections: List<Entry>,
   free_hours: Size,
   jobs: List<Job>,
+  layers_needed: List<Size?>,  // to prevent all of a section's melt, if a thin cover can
 }
 
 pub fn advise(runway: Survey) -> Advice {
@@ -46,7 +47,37 @@ pub fn advise(runway: Survey) -> Advice {
   treated = forecaster.run(sharing.trials(hours, shares, sections))
   all_runs = List.filled_by(sections, section => untreated[section] + treated[section])
   inspections = inspection.list(runway.sections, all_runs)
-  Advice { untreated, treated, inspections, free_hours: starts.size, jobs: jobs(starts, shares) }
+  Advice {
+    untreated,
+    treated,
+    inspections,
+    free_hours: starts.size,
+    jobs: jobs(starts, shares),
+    layers_needed: layers_needed(forecaster, room),
+  }
+}
+
+// For each section, the fewest layers that keep it frozen in every outlook, if they're there from
+// the start. Snow insulates as well as shades, so more isn't always better, and each count is
+// tried.
+fn layers_needed(forecaster: Forecaster, room: [Size]) -> List<Size?> {
+  var needed: List<Size?> = List.filled(room.size, none)
+  var trials = List.filled_by(room.size, section => Trial { section })
+  while not trials.is_empty() {
+    var thicker = List<Trial>()
+    for at, runs in forecaster.run(trials) {
+      trial = trials[at]
+      if runs.all(run => run.melt is none) {
+        needed[trial.section] = trial.layer_hours.size
+      } else if trial.layer_hours.size < room[trial.section] {
+        thicker.push(Trial { ..trial, layer_hours: trial.layer_hours + [0] })
+      }
+    }
+
+    trials = thicker
+  }
+
+  needed
 }
 
 fn room_for_layers(section: Section, spreading: Spreading) -> Size {

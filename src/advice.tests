@@ -64,3 +64,16 @@ test "no work is planned where nothing melts" {
   advice = advise(runway([section("cold", -20.0, 0.0)], [outlook(700.0, -9.0)], 240))
   expect advice.inspections.is_empty() and advice.jobs.is_empty()
 }
+
+test "the cover that a section needs is found even with no hours to lay it" {
+  sections = [
+    section("cold", -20.0, 0.0),
+    section("mild", -3.0, 0.3),
+    section("filthy", -0.1, 1.0),
+    section("full", -0.1, 1.0, snow_mm: 60),
+  ]
+  survey = runway(sections, [outlook(100.0, -15.0), outlook(700.0, -9.0)], 30)
+  advice = advise(survey)
+  expect advice.free_hours == 0
+  expect advice.layers_needed == [0, 1, none, none]
+}

@@ -15,6 +15,7 @@ pub fn text(runway: Survey, advice: Advice) -> Text {
     heading(runway),
     inspection_list(runway, advice),
     flight_lists(runway, advice),
+    snow_effects(runway, advice),
     work_plan(runway, advice),
     energy_line(advice),
   ]
@@ -96,6 +97,25 @@ fn name_lines(names: [Text]) -> Text {
 
   if not line.is_empty() { out.add(" {line}\n") }
   out
+}
+
+fn snow_effects(runway: Survey, advice: Advice) -> Text {
+  var rows: List<List<Text>> = [["section", "needs mm", "planned mm", "melt mm", "with plan"]]
+  for at, section in runway.sections {
+    if advice.layers_needed[at] == 0 { continue }
+    layer_mm = runway.spreading.layer_mm
+    rows.push([
+      section.name,
+      advice.layers_needed[at].map(layers => "{layers * layer_mm}") else "no thin cover",
+      "{advice.jobs.count(job => job.section == at) * layer_mm}",
+      worst_melt(advice.untreated[at]),
+      worst_melt(advice.treated[at]),
+    ])
+  }
+
+  if rows.size == 1 { return "" }
+  "WHERE SNOW WOULD PREVENT MELT\n"
+    + unicode.format_table(rows, [:left, :right, :right, :right, :right])
 }
 
 fn work_plan(runway: Survey, advice: Advice) -> Text {
