@@ -5,6 +5,9 @@
 // repeats that until no hour moves. Each move lowers the melt or frees an hour, so it ends.
 import ./forecast { Trial }
 
+// How many sections are tried at once.
+const wave_size = 32
+
 // For each free hour, the section that gets it.
 pub type Shares = List<Size?>
 
@@ -69,12 +72,16 @@ fn Search.best_section(
     .filter(trial => melt[trial.section] > 0 and trial.layer_hours.size < @room[trial.section])
     .map(trial => Trial { ..trial, layer_hours: (trial.layer_hours + [hour]).sorted() })
 
-  var best: Size? = none, best_gain = 0
-  for at, melt_left in @melt(candidates, measure) {
-    section = candidates[at].section
-    gain = melt[section] - melt_left
-    if gain > best_gain or (gain > 0 and gain == best_gain and holder == section) {
-      (best, best_gain) = (section, gain)
+  // A layer can't prevent more melt than there is, so start with the worst sections, and stop when
+  // the rest have too little to win.
+  var best: Size? = none, best_rank = (0, false, 0)
+  for wave in candidates.sorted_by(trial => -melt[trial.section]).chunks(wave_size) {
+    if melt[wave[0].section] < best_rank.0 { break }
+    for at, melt_left in @melt(wave, measure) {
+      section = wave[at].section
+      gain = melt[section] - melt_left
+      rank = (gain, holder == section, -section)
+      if gain > 0 and rank > best_rank { (best, best_rank) = (section, rank) }
     }
   }
 

@@ -80,3 +80,8 @@ test "covers stay thin, every hour helps, and none would help more elsewhere" (s
     }
   }
 }
+
+test "the best section is found behind many whose melt is worse, but too early to stop" {
+  toy = Toy { melt: List.filled(3 * wave_size, [50, 4]) + [[0, 5]], shade: 10 }
+  expect toy.share([1], List.filled(toy.melt.size, 1)) == [3 * wave_size]
+}
