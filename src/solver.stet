@@ -49,8 +49,10 @@ pub fn Energy.imbalance(self) -> F64 { (@supplied - @warming - @melting).abs() }
 
 pub data Outcome { melt: Melt?, energy: Energy }
 
-// Returns each run's outcome, in order. The runs must all have the same number of hours.
+// Returns each run's outcome, in order.
 pub fn simulate(runs: [Run]) -> List<Outcome> {
+  require runs.all(run => run.layer_hours.is_sorted() and run.skies.size == runs[0].skies.size)
+
   batches = parallel.filled_by(runs.size.ceil_div(lanes), batch => {
     simulate_batch(runs[batch * lanes..min((batch + 1) * lanes, runs.size)])
   })
@@ -87,14 +89,13 @@ simd fn simulate_batch(runs: [Run]) -> List<Outcome> {
   for lane in 0..lanes { batch.load(lane, runs[min(lane, runs.size - 1)].column) }
   start = copy batch
 
-  var skies = [runs[0].skies[0]; lanes]
+  var skies = [runs[0].skies[0]; lanes], layers_laid = [0; lanes]
   for hour in 0..hours {
     for lane, run in runs {
       skies[lane] = run.skies[hour]
-      for layer_hour in run.layer_hours {
-        if layer_hour == hour {
-          batch.spread(lane, run.layer_mm, skies[lane].air_temperature)
-        }
+      while run.layer_hours.get(layers_laid[lane]) == hour {
+        batch.spread(lane, run.layer_mm, skies[lane].air_temperature)
+        layers_laid[lane] += 1
       }
     }
 
