@@ -5,7 +5,7 @@
 - **Does a pocket that has refrozen still need drilling?** We say yes. Once a section has melted, it's listed for every later flight.
 - **What does an hour of spreading do?** We take it that there's one spreader and that sections are of one size, so an hour lays one layer on one section. Shifts that overlap don't add hours.
 - **What is "helps most"?** We take the most ice kept from melting, with every outlook weighted alike.
-- **What is the energy tolerance?** We use 1 J/m² over a column's whole run, which would melt 3 nanometres of water.
+- **What is the energy tolerance?** We use 0.001 J/m² for each hour of the outlooks. Melting 1 mm of water takes 334,000.
 - **Which optical and thermal constants?** The spec has none. Ours are typical of blue ice and packed snow, and haven't been fitted to any runway.
 
 ## Rules that must always hold

@@ -37,4 +37,4 @@ from              to     section    add mm
 2027-01-11 08:00  09:00  apron          20
 2027-01-11 09:00  10:00  touchdown      20
 
-Energy balances in every column, to 0.000 J/m2 (the tolerance is 1).
+Energy balances in every column, to 0.000 J/m2 (the tolerance is 0.072).

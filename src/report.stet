@@ -17,7 +17,7 @@ pub fn text(runway: Survey, advice: Advice) -> Text {
     flight_lists(runway, advice),
     snow_effects(runway, advice),
     work_plan(runway, advice),
-    energy_line(advice),
+    energy_line(runway, advice),
   ]
   parts.filter(part => not part.is_empty()).join("\n")
 }
@@ -135,9 +135,10 @@ fn work_plan(runway: Survey, advice: Advice) -> Text {
   title + unicode.format_table(rows, [:left, :left, :left, :right])
 }
 
-fn energy_line(advice: Advice) -> Text {
+fn energy_line(runway: Survey, advice: Advice) -> Text {
   imbalances =
     (advice.untreated + advice.treated).flat_map(runs => runs.map(run => run.energy.imbalance()))
   worst = imbalances.max_by(imbalance => imbalance) else panic("a survey has a column")
-  "Energy balances in every column, to {worst.to_fixed(3)} J/m2 (the tolerance is {solver.energy_tolerance}).\n"
+  tolerance = solver.energy_tolerance(runway.hours()).to_fixed(3)
+  "Energy balances in every column, to {worst.to_fixed(3)} J/m2 (the tolerance is {tolerance}).\n"
 }

@@ -27,8 +27,8 @@ const conductance_below = ice.per_cell(cell => {
   ice.conductivity / (ice.middle_of(cell + 1) - ice.middle_of(cell))
 })
 
-// In J/m², over a whole run.
-pub const energy_tolerance = 1.0
+// In J/m². Rounding errors add up with the length of a run, so this does too.
+pub fn energy_tolerance(hours: Size) -> F64 { 0.001 * F64(hours) }
 
 // One column under one outlook. A layer of snow is laid as each hour in `layer_hours` begins.
 pub data Run { column: read Column, skies: [Sky], layer_hours: [Int] = [], layer_mm: Int = 0 }
@@ -58,8 +58,9 @@ pub fn simulate(runs: [Run]) -> List<Outcome> {
   })
 
   outcomes = batches.flat_map(batch => batch)
-  if not outcomes.all(outcome => outcome.energy.imbalance() <= energy_tolerance) {
-    panic("a column's energy doesn't balance")
+  for at, outcome in outcomes {
+    is_balanced = outcome.energy.imbalance() <= energy_tolerance(runs[at].skies.size)
+    if not is_balanced { panic("a column's energy doesn't balance") }
   }
 
   outcomes

@@ -1,0 +1,31 @@
+#!/usr/bin/env python3
+"""Runs sixty years of the harshest weather that a survey allows, to see that energy still balances."""
+import json
+import os
+import subprocess
+
+HOURS = 60 * 365 * 24
+survey = {
+    "start": "2027-01-10 00:00",
+    "spreading": {"layer_mm": 20, "max_cover_mm": 0},
+    "shifts": [],
+    "flights": [],
+    "sections": [
+        {"name": f"S{snow}", "snow_mm": snow, "dust": 1, "probes": [{"depth_cm": 0, "temp_c": -100}]}
+        for snow in (0, 2000)
+    ],
+    "outlooks": [
+        {
+            "name": "furnace",
+            "sunlight_w_m2": [2000] * HOURS,
+            "air_c": [30] * HOURS,
+            "wind_m_s": [0] * HOURS,
+            "cloud": [1] * HOURS,
+        }
+    ],
+}
+report = subprocess.check_output([os.environ["PROGRAM"]], input=json.dumps(survey), text=True)
+assert "Energy balances in every column" in report
+
+# The whole column melts once: 3.545 m of ice is 3250.5 mm of water.
+assert "3250.5" in report
