@@ -3,6 +3,7 @@
 ## Open questions about the spec
 - **Does planned snow take a section off the inspection list?** We say no. The work may not get done, so a section is listed if it melts with the planned snow or without it.
 - **Does a pocket that has refrozen still need drilling?** We say yes. Once a section has melted, it's listed for every later flight.
+- **Does melting snow count as a section melting?** We say no. Only melt in the ice counts, and water from the snow doesn't seep into it.
 - **What does an hour of spreading do?** We take it that there's one spreader and that sections are of one size, so an hour lays one layer on one section. Shifts that overlap don't add hours.
 - **What is "helps most"?** We take the most ice kept from melting, with every outlook weighted alike.
 - **What is the energy tolerance?** We use 0.001 J/m² for each hour of the outlooks. Melting 1 mm of water takes 334,000.
@@ -15,3 +16,15 @@
 4. Nobody is sent to work on the runway during a flight.
 5. Every hour of work prevents some melt, and wouldn't prevent more on another section.
 6. A section's forecast doesn't depend on which other sections are in the survey.
+
+## Other rules
+- A flight that ends after the outlooks do, or by the time that they begin, is refused, since its list would look safe. The part of a shift that's outside them is ignored.
+- A section that melts only after the last flight is still on the inspection list.
+- An hour of work may begin at any minute. Its snow counts from the next whole hour of the outlooks after it's finished.
+- Hours that would prevent no melt are left free. Of two sections that would gain alike, the one that already holds the hour keeps it, and otherwise the first in the survey gets it.
+- Ice starts dry, even at a probe that reads 0 °C or above. That section is listed, but gets snow only if more melt is forecast.
+- Temperatures run in a straight line between probes, and stay level above the first and below the last. No heat crosses the bottom of a column.
+- Spread snow is as dusty as its section, and as warm as the air, up to 0 °C.
+- Ice that refreezes and melts again counts twice. Melt is rounded up to 0.1 mm in the report.
+- The air is taken to be saturated, which cools the ice least.
+- A survey is refused if it has an unknown field, a number out of range, two sections or outlooks with one name, two probes at one depth in a section, or hourly lists of different lengths.
