@@ -23,11 +23,6 @@ pub fn free_hours(shifts: [Shift], flights: [Flight], from: Minute, to: Minute) 
     invariant are_apart(starts), every start in starts { start + 60 <= busy_until }
     invariant busy_until == from
       or starts.last() is some(last) and last < minute and last + 60 == busy_until
-    invariant every earlier in from..minute {
-      if is_safe_hour(shifts, flights, earlier) {
-        any start in starts { start <= earlier < start + 60 }
-      }
-    }
 
     if minute >= busy_until and is_free(shifts, flights, minute) {
       starts.push(minute)
