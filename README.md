@@ -87,12 +87,12 @@ src/solver.stet steps eight columns at once, one in each SIMD lane, on every cor
 - If the solver finds melt in a section in any outlook, with the planned snow or without it, the section is on the inspection list from that hour or earlier. One with a probe at 0 °C or above is on it from the start, and nothing is on it for any other reason.
 - A flight's list has exactly the listed sections whose melt could begin before the flight is over.
 - Each job is an hour that lies inside one shift, and overlaps no flight and no other job.
-- Every hour that the shifts, flights and outlooks allow is offered to the planner, unless it overlaps an earlier one that was.
+- The free hours include every hour that the shifts, flights and outlooks allow, unless it overlaps an earlier free hour.
 
 **Checked on every run**
 - Each column's energy balances, including the heat used in melting, to 0.001 J/m² for each hour of the outlooks. If one didn't, the program would stop with no report.
 
 **Only tested**
 - Finding the melt. The solver is compared with a plain version on random weather, with a finer grid and with two exact solutions. Its answer for a column doesn't depend on the other lanes.
-- Every job prevents some melt, no single hour would prevent more on another section, and no cover passes `max_cover_mm`. Changing several hours at once might still do better.
-- The cover that each section needs, reading the survey, and printing the report.
+- On random, made-up runways, every job prevents some melt, no single hour would prevent more on another section, and no cover passes `max_cover_mm`. Changing several hours at once might still do better.
+- That the forecast with the plan has the planned layers at the right hours, the cover that each section needs, reading the survey, and printing the report.

@@ -26,6 +26,13 @@ pub fn advise(runway: Survey) -> Advice {
   // The work may not get done, and snow can hold heat in, so melt counts with it or without it.
   claim inspection.lists_all_melt(result.inspections, result.untreated)
   claim inspection.lists_all_melt(result.inspections, result.treated)
+  claim inspection.lists_warm_probes(result.inspections, runway.sections)
+  claim every entry in result.inspections {
+    entry.section < runway.sections.size
+      and (inspection.has_warm_probe(runway.sections[entry.section])
+        or inspection.melts_at(result.untreated[entry.section], entry.hour)
+        or inspection.melts_at(result.treated[entry.section], entry.hour))
+  }
 
   claim every job in result.jobs {
     shifts.is_safe_hour(runway.shifts, runway.flights, job.start)

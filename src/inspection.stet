@@ -9,11 +9,7 @@ pub data Entry { section: Size, hour: Size }
 pub fn list(sections: [Section], outcomes: [List<Outcome>]) -> List<Entry> {
   require outcomes.size == sections.size
   claim lists_all_melt(result, outcomes)
-
-  // A section with a probe at the melting point is listed from the start.
-  claim every at, section in sections {
-    if section.probes.any(probe => probe.temp_c >= 0.0) { is_listed_by(result, at, 0) }
-  }
+  claim lists_warm_probes(result, sections)
 
   // Nothing is listed without one of those reasons.
   claim every entry in result {
@@ -51,7 +47,11 @@ pub fn before_flight(runway: Survey, entries: [Entry], flight: Flight) -> List<S
 }
 
 // Such a probe may already be sitting in water, whatever the weather does next.
-pub fn has_warm_probe(section: Section) -> Bool { section.probes.any(probe => probe.temp_c >= 0.0) }
+pub fn has_warm_probe(section: Section) -> Bool {
+  claim result == any probe in section.probes { probe.temp_c >= 0.0 }
+
+  section.probes.any(probe => probe.temp_c >= 0.0)
+}
 
 fn first_melt_hour(runs: [Outcome]) -> Size? {
   claim every run in runs {
@@ -72,10 +72,17 @@ pub spec fn lists_all_melt(entries: [Entry], outcomes: [List<Outcome>]) -> Bool 
   }
 }
 
+// Each section with a probe at the melting point is listed from the start.
+pub spec fn lists_warm_probes(entries: [Entry], sections: [Section]) -> Bool {
+  every at, section in sections {
+    if section.probes.any(probe => probe.temp_c >= 0.0) { is_listed_by(entries, at, 0) }
+  }
+}
+
 spec fn is_listed_by(entries: [Entry], section: Int, hour: Int) -> Bool {
   any entry in entries { entry.section == section and entry.hour <= hour }
 }
 
-spec fn melts_at(runs: [Outcome], hour: Int) -> Bool {
+pub spec fn melts_at(runs: [Outcome], hour: Int) -> Bool {
   any run in runs { run.melt is some(melt) and melt.first_hour == hour }
 }
