@@ -79,7 +79,7 @@ It's one JSON file, and [examples/runway.json](examples/runway.json) is a whole 
 
 A column is 3.5 m of ice in 24 cells, under one cell of snow, and is stepped every 4 minutes. Infrared stops at the surface, and visible light fades with depth. Dust darkens the ice and catches light nearer the top. Snow shades and insulates until it melts. Water stays where it forms, and no snow falls or drifts. The constants are at the top of src/ice.stet and src/surface.stet.
 
-src/solver.stet steps eight columns at once, one in each SIMD lane, on every core. The planner uses it to try each free hour on each section. On four cores with AVX-512, 600 sections under 8 outlooks of 10 days take about 2 s, and 1,000 under 12 of 30 days about 30 s.
+src/solver.stet steps eight columns at once, one in each SIMD lane, on every core. The planner uses it to try each free hour on each section. On four cores with AVX-512, 600 sections under 8 outlooks of 10 days take about 2 s, and 1,000 under 12 of 30 days about 30 s. With only AVX2, expect up to three times that.
 
 ## How sure it is
 

@@ -27,3 +27,21 @@ expect_text err 'no such file or folder'
 
 expect_exit 0 "$PROGRAM" --help
 expect_text out usage
+
+cat > survey.json <<'END'
+{
+  "start": "2027-01-10 00:00",
+  "spreading": {"layer_mm": 20, "max_cover_mm": 80},
+  "shifts": [],
+  "flights": [],
+  "sections": [{"name": "A", "snow_mm": 0, "dust": 0, "probes": [{"depth_cm": 10, "temp_c": -20}]}],
+  "outlooks": [{"name": "dark", "sunlight_w_m2": [0], "air_c": [-20], "wind_m_s": [5], "cloud": [0]}]
+}
+END
+expect_exit 0 "$PROGRAM" survey.json
+expect_text out 'No section melts in any outlook.'
+
+if [ -w /dev/full ]; then
+  expect_exit 3 sh -c '"$PROGRAM" survey.json > /dev/full'
+  expect_text err 'the output is incomplete'
+fi
