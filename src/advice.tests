@@ -1,5 +1,11 @@
+import random
+import ./ice { Column }
+import ./plain_sharing
+import ./plain_solver
+import ./solver { Run }
 import ./survey { Flight, Outlook, Probe, Shift }
 import ./times { Time }
+import ./surface
 
 fn section(name: Str, temp_c: F64, dust: F64, snow_mm: Int = 0) -> Section {
   Section { name, snow_mm, dust, probes: [Probe { depth_cm: 20.0, temp_c }] }
@@ -76,4 +82,74 @@ test "the cover that a section needs is found even with no hours to lay it" {
   advice = advise(survey)
   expect advice.free_hours == 0
   expect advice.layers_needed == [0, 1, none, none]
+}
+
+fn plain_outcomes(survey: Survey, trial: Trial) -> List<Outcome> {
+  column = Column(survey.sections[trial.section])
+  layer_mm = survey.spreading.layer_mm
+  survey.outlooks.map(outlook => {
+    skies = surface.skies(outlook)
+    plain_solver.simulate(Run { column, skies, layer_hours: trial.layer_hours, layer_mm })
+  })
+}
+
+fn plain_layers_needed(survey: Survey, section: Size, room: Size) -> Size? {
+  for layers in 0..=room {
+    runs = plain_outcomes(survey, Trial { section, layer_hours: List.filled(layers, 0) })
+    if runs.all(run => run.melt is none) { return layers }
+  }
+
+  none
+}
+
+fn expect_plain_advice(survey: Survey) {
+  end = survey.time_after(survey.hours())
+  starts = shifts.free_hours(survey.shifts, survey.flights, survey.start.minute, end.minute)
+  hours = starts.map(start => (start + 60 - survey.start.minute).ceil_div(60))
+  room = survey.sections.map(section => room_for_layers(section, survey.spreading))
+  shares = plain_sharing.share(hours, room, trial => {
+    mm = plain_outcomes(survey, trial).sum(run => run.melt?.total_mm else 0.0)
+    (mm * 1000.0).ceil().to_int() else panic("melt is finite")
+  })
+
+  advice = advise(survey)
+  expect advice.jobs == jobs(starts, shares)
+  for section in 0..room.size {
+    planned = plain_sharing.trial_of(section, hours, shares)
+    expect advice.untreated[section] == plain_outcomes(survey, Trial { section })
+    expect advice.treated[section] == plain_outcomes(survey, planned)
+    expect advice.layers_needed[section] == plain_layers_needed(survey, section, room[section])
+  }
+}
+
+const example: [u8] = embed "../examples/runway.json"
+
+test "the example gets the plain version's advice" {
+  set_time_limit(120s)
+  expect_plain_advice(survey.parse(example))
+}
+
+test "a random survey gets the plain version's advice" (seed: u32) {
+  set_time_limit(120s)
+  var rng = random.new(seed)
+  hours = 1 + rng.below(20)
+  var sections = List.filled_by(1 + rng.below(3), i => {
+    section("{i}", 0.3 - 3.0 * rng.float(), rng.float(), [0, 0, 3, 25][rng.below(4)])
+  })
+
+  // Twins tie for every hour.
+  if rng.below(3) == 0 { sections.push(Section { ..sections[0], name: "twin" }) }
+  outlooks = List.filled_by(1 + rng.below(3), i => Outlook {
+    name: "{i}",
+    sunlight_w_m2: List.filled_by(hours, _ => 1200.0 * rng.float()),
+    air_c: List.filled_by(hours, _ => 6.0 - 20.0 * rng.float()),
+    wind_m_s: List.filled_by(hours, _ => 10.0 * rng.float()),
+    cloud: List.filled_by(hours, _ => rng.float()),
+  })
+
+  var survey = runway(sections, outlooks, 60 + rng.below(130))
+  late = 6000 + rng.below(60 * hours)
+  survey.shifts.push(Shift { from: Time { minute: late }, to: Time { minute: late + 120 } })
+  survey.spreading.layer_mm = [2, 20, 30][rng.below(3)]
+  expect_plain_advice(survey)
 }

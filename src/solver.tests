@@ -1,5 +1,6 @@
 import random
 import ./plain
+import ./plain_solver
 import ./survey { Celsius, Fraction, Outlook, Probe, Section, SnowDepth, Sunlight, WindSpeed }
 
 fn even_section(temp_c: F64, dust: F64, snow_mm: Int) -> Section {
@@ -149,4 +150,36 @@ test "cells of 1 cm and steps of 20 s change the melt by under 2%" {
   melt = outcome_of(Column(section), surface.skies(outlook)).melt else panic("it should melt")
   expect melt.first_hour == expected.first_melt_hour
   expect (melt.total_mm / expected.melt_mm).is_near(1.0, 0.02)
+}
+
+// Starting part of the way through melting reaches in hours what would otherwise take weeks.
+fn any_column(edit rng: random.Rng, wet_cells: Int, most_heat: F64) -> Column {
+  var column = even_column(0.0, rng.float(), [0, 0, 1, 15, 300][rng.below(5)])
+  cold = [0.0, 0.05, 2.0, 30.0][rng.below(4)]
+  for cell, edit heat in column.temperature {
+    heat = if cell < wet_cells { most_heat - 3.0 * rng.float() } else { -cold * rng.float() }
+  }
+
+  column
+}
+
+fn any_skies(edit rng: random.Rng, hours: Size) -> List<Sky> {
+  (sunlight, air) = [(0.0, -5.0), (700.0, -2.0), (2000.0, 30.0)][rng.below(3)]
+  List.filled_by(hours, _ => {
+    Sky(sunlight * rng.float(), air - 10.0 * rng.float(), 10.0 * rng.float(), rng.float())
+  })
+}
+
+test "outcomes equal the untuned solver's, however deep and complete the melt" (seed: u32) {
+  var rng = random.new(seed)
+  wet_cells = rng.below(cells + 1)
+  most_heat = [0.0, 2.0, melting_range - 0.1, melting_range + 9.0][rng.below(4)]
+  columns = List.filled_by(1 + rng.below(3), _ => any_column(edit rng, wet_cells, most_heat))
+  weather = columns.map(_ => any_skies(edit rng, 6))
+  layers = columns.map(_ => List.filled_by(rng.below(3), _ => rng.below(7)).sorted())
+  runs = List.filled_by(columns.size, i => {
+    Run { column: columns[i], skies: weather[i], layer_hours: layers[i], layer_mm: 10 }
+  })
+
+  expect simulate(runs) == runs.map(run => plain_solver.simulate(run))
 }

@@ -1,0 +1,127 @@
+// The solver as it was before it was tuned, for one column at a time. It rounds as the solver does,
+// so their outcomes have to be equal to the last bit.
+import ./ice { cells }
+import ./solver { Energy, Melt, Outcome, Run }
+import ./surface { Sky, Surface }
+
+const step_seconds = 240.0
+const melting_range = ice.latent_heat / ice.specific_heat
+const cell_mass = ice.per_cell(cell => ice.density * ice.thickness[cell])
+const step_gain = ice.per_cell(cell => step_seconds / (cell_mass[cell] * ice.specific_heat))
+
+const conductance_below = ice.per_cell(cell => {
+  if cell == cells - 1 { return 0.0 }
+  ice.conductivity / (ice.middle_of(cell + 1) - ice.middle_of(cell))
+})
+
+type State {
+  heat: [F64; cells],
+  most_heat: [F64; cells] = [0.0; cells],
+  snow_heat: F64 = 0.0,
+  snow_mass: F64 = 0.0,
+  unmelted_snow_mass: F64 = 0.0,
+  supplied: F64 = 0.0,
+  melted_mm: F64 = 0.0,
+}
+
+pub fn simulate(run: Run) -> Outcome {
+  var state = State { heat: run.column.temperature }
+  _ = state.add_snow(run.column.snow_mm, run.column.temperature[0])
+  (first_warmth, first_latent) = state.stored_heat()
+  var hours_before_melt: Size = 0, hours_before_top_melts: Size = 0
+  for hour, sky in run.skies {
+    for _ in 0..run.layer_hours.count(laid => laid == hour) {
+      heat = state.add_snow(run.layer_mm, min(sky.air_temperature, 0.0))
+      state.supplied += heat
+    }
+
+    state.pass_hour(run.column, sky)
+    if state.melted_mm == 0.0 { hours_before_melt += 1 }
+    if state.most_heat[0] == 0.0 { hours_before_top_melts += 1 }
+  }
+
+  (warmth, latent) = state.stored_heat()
+  energy = Energy {
+    supplied: state.supplied,
+    warming: warmth - first_warmth,
+    melting: latent - first_latent,
+  }
+
+  if hours_before_melt == run.skies.size { return Outcome { melt: none, energy } }
+  melt = Melt {
+    first_hour: hours_before_melt,
+    total_mm: state.melted_mm,
+    top_cell: state.most_heat.find_where(heat => heat > 0.0) else panic("some cell melted"),
+    bottom_cell: state.most_heat.find_last_where(heat => heat > 0.0) else panic("some cell melted"),
+    starts_hidden: hours_before_top_melts > hours_before_melt,
+  }
+
+  Outcome { melt, energy }
+}
+
+fn State.add_snow(edit self, depth_mm: Int, temperature: F64) -> F64 {
+  mass = F64(depth_mm) / 1000.0 * surface.snow_density
+  heat = mass * ice.specific_heat * temperature
+  @snow_mass += mass
+  @unmelted_snow_mass += mass
+  @snow_heat += heat
+  heat
+}
+
+inline fn latent_part(heat: F64, range: F64) -> F64 {
+  if heat > range { range } else if heat > 0.0 { heat } else { 0.0 }
+}
+
+inline fn temperature_of(heat: F64) -> F64 { heat - latent_part(heat, melting_range) }
+
+fn State.pass_hour(edit self, column: ice.Column, sky: Sky) {
+  top = Surface(sky, column.dust, @unmelted_snow_mass * (1.0 / surface.snow_density))
+  snow_range = @snow_mass * ice.latent_heat
+  exchange = step_seconds * (top.outside_conductance + top.ice_conductance)
+  snow_response = 1.0 / (@snow_mass * ice.specific_heat + exchange)
+  heat_before = copy @heat
+  var peak = copy @heat, snow_heat = copy @snow_heat, from_outside = 0.0
+  for _ in 0..15 {
+    var temperature = temperature_of(@heat[0])
+    driven = snow_heat + step_seconds * (
+      top.outside_conductance * top.outside_temperature + top.light_in_cover
+        + top.ice_conductance * temperature
+    )
+    cover_temperature = (driven - latent_part(driven, snow_range)) * snow_response
+    gained = top.outside_conductance * (top.outside_temperature - cover_temperature)
+    var flow_in = top.ice_conductance * (cover_temperature - temperature)
+    snow_heat += step_seconds * (gained + top.light_in_cover - flow_in)
+    from_outside += gained
+    for cell in 0..cells {
+      below = temperature_of(@heat[min(cell + 1, cells - 1)])
+      flow_out = conductance_below[cell] * (temperature - below)
+      lit = (column.light_share[cell] * step_gain[cell]).mul_add(top.light_in_ice, @heat[cell])
+      @heat[cell] = (flow_in - flow_out).mul_add(step_gain[cell], lit)
+      if @heat[cell] > peak[cell] { peak[cell] = @heat[cell] }
+      flow_in = flow_out
+      temperature = below
+    }
+  }
+
+  @supplied += step_seconds * from_outside + 3600.0 * (top.light_in_cover + top.light_in_ice)
+  snow_thaw = latent_part(snow_heat, snow_range) - latent_part(@snow_heat, snow_range)
+  lost_mass = max(snow_thaw, 0.0) * (1.0 / ice.latent_heat)
+  @unmelted_snow_mass = max(@unmelted_snow_mass - lost_mass, 0.0)
+  @snow_heat = snow_heat
+  for cell in 0..cells {
+    thaw = latent_part(peak[cell], melting_range) - latent_part(heat_before[cell], melting_range)
+    @melted_mm += thaw * (cell_mass[cell] / melting_range)
+    @most_heat[cell] = max(peak[cell], @most_heat[cell])
+  }
+}
+
+fn State.stored_heat(self) -> (F64, F64) {
+  var latent = latent_part(@snow_heat, @snow_mass * ice.latent_heat)
+  var warmth = @snow_heat - latent
+  for cell, heat in @heat {
+    warmth += cell_mass[cell] * ice.specific_heat * temperature_of(heat)
+    latent += cell_mass[cell] * ice.specific_heat * latent_part(heat, melting_range)
+  }
+
+  (warmth, latent)
+}
