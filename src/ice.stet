@@ -11,6 +11,31 @@ pub const latent_heat = 334_000.0
 pub const cells = 24
 pub const thickness: [F64; cells] = per_cell(cell => 0.03 * F64(1.12).powi(cell))
 
+// The ice is stepped explicitly. A test checks that the step is too short for a cell to overshoot.
+pub const steps_per_hour = 15
+pub const step_seconds = 3600.0 / F64(steps_per_hour)
+
+pub const melting_range = latent_heat / specific_heat
+pub const cell_mass = per_cell(cell => density * thickness[cell])
+
+// How many degrees a cell gains in a step from 1 W/m².
+pub const step_gain = per_cell(cell => step_seconds / (cell_mass[cell] * specific_heat))
+
+// No heat crosses the bottom of the column.
+pub const conductance_below = per_cell(cell => {
+  if cell == cells - 1 { return 0.0 }
+  conductivity / (middle_of(cell + 1) - middle_of(cell))
+})
+
+// If a frozen cell's neighbors are at 0 or below, it's sure to stay frozen for an hour in which
+// light adds less than this share of its cold in each step. That allows for the cold it could lose
+// to them, and 1% for rounding. The top cell's neighbor is the cover, which may be warmer.
+pub const safe_light_share = per_cell(cell => {
+  if cell == 0 { return 0.0 }
+  kept = 1.0 - step_gain[cell] * (conductance_below[cell - 1] + conductance_below[cell])
+  0.99 * kept.powi(steps_per_hour) / F64(steps_per_hour)
+})
+
 // How fast visible light fades, per metre.
 const clean_extinction = 2.5
 const dusty_extinction = 7.5

@@ -1,4 +1,5 @@
 import random
+import ./surface { Surface }
 import ./plain
 import ./plain_solver
 import ./survey { Celsius, Fraction, Outlook, Probe, Section, SnowDepth, Sunlight, WindSpeed }

@@ -75,7 +75,22 @@ pub data Surface {
   light_in_ice: F64,
 }
 
-pub inline fn Surface.new(sky: Sky, dust: F64, snow_depth: F64) -> Surface {
+pub fn Surface.new(sky: Sky, dust: F64, snow_depth: F64) -> Surface {
+  Surface.under(sky, Shade(dust, snow_depth))
+}
+
+// The part of a Surface that's the same in any weather, and so lasts until the snow's depth
+// changes.
+pub data Shade {
+  let_through: F64,
+  visible_absorbed: F64,
+  infrared_absorbed: F64,
+  dilution: F64,  // the light that the snow catches, for each watt of it that heats the middle
+  snow_resistance: F64,
+  ice_conductance: F64,
+}
+
+pub inline fn Shade.new(dust: F64, snow_depth: F64) -> Shade {
   // Light that the ice reflects crosses the snow twice.
   let_through = (-snow_extinction * snow_depth).exp()
   ice_showing = let_through * let_through
@@ -84,25 +99,34 @@ pub inline fn Surface.new(sky: Sky, dust: F64, snow_depth: F64) -> Surface {
     blend(clean_ice_albedo, dusty_ice_albedo, dust),
     ice_showing,
   )
-  infrared_albedo = blend(infrared_snow_albedo, infrared_ice_albedo, ice_showing)
-  visible = sky.sunlight * visible_share * (1.0 - visible_albedo)
-  infrared = sky.sunlight * (1.0 - visible_share) * (1.0 - infrared_albedo)
 
   // Thin snow catches light around its middle, and deep snow near its top. Sharing it between the
   // two by its mean depth keeps a deep cover from being heated where no light reaches.
   half_depth = snow_depth / 2.0
   optical_depth = snow_extinction * half_depth
-  caught_by_snow = visible * (1.0 - let_through)
-  light_in_cover = caught_by_snow / (1.0 + optical_depth * optical_depth).sqrt()
-  light_at_surface = infrared + caught_by_snow - light_in_cover
-
-  air_resistance = 1.0 / sky.conductance
   snow_resistance = half_depth * (1.0 / snow_conductivity)
+  Shade {
+    let_through,
+    visible_absorbed: 1.0 - visible_albedo,
+    infrared_absorbed: 1.0 - blend(infrared_snow_albedo, infrared_ice_albedo, ice_showing),
+    dilution: (1.0 + optical_depth * optical_depth).sqrt(),
+    snow_resistance,
+    ice_conductance: 1.0 / (snow_resistance + ice.thickness[0] / 2.0 / ice.conductivity),
+  }
+}
+
+pub inline fn Surface.under(sky: Sky, shade: Shade) -> Surface {
+  visible = sky.sunlight * visible_share * shade.visible_absorbed
+  infrared = sky.sunlight * (1.0 - visible_share) * shade.infrared_absorbed
+  caught_by_snow = visible * (1.0 - shade.let_through)
+  light_in_cover = caught_by_snow / shade.dilution
+  light_at_surface = infrared + caught_by_snow - light_in_cover
+  air_resistance = 1.0 / sky.conductance
   Surface {
     outside_temperature: sky.dark_temperature + light_at_surface * air_resistance,
-    outside_conductance: 1.0 / (air_resistance + snow_resistance),
-    ice_conductance: 1.0 / (snow_resistance + ice.thickness[0] / 2.0 / ice.conductivity),
+    outside_conductance: 1.0 / (air_resistance + shade.snow_resistance),
+    ice_conductance: shade.ice_conductance,
     light_in_cover,
-    light_in_ice: visible * let_through,
+    light_in_ice: visible * shade.let_through,
   }
 }

@@ -1,0 +1,125 @@
+// The snow on each lane's column. It's one more cell above the ice, whose heat is counted in J/m².
+import ./ice { step_seconds }
+import ./rows { Row, lanes, larger, latent_part }
+import ./surface { Shade, Sky, Surface }
+
+pub data Snow {
+  heat: F64 = 0.0,
+  mass: F64 = 0.0,
+  // Snow that has melted no longer shades or insulates, even once it has refrozen.
+  unmelted_mass: F64 = 0.0,
+}
+
+// Returns the heat that the new snow brings.
+pub fn Snow.add(edit self, depth_mm: Int, temperature: F64) -> F64 {
+  mass = F64(depth_mm) / 1000.0 * surface.snow_density
+  heat = mass * ice.specific_heat * temperature
+  @mass += mass
+  @unmelted_mass += mass
+  @heat += heat
+  heat
+}
+
+pub type Cover {
+  pub readonly heat: Row = [0.0; lanes],
+  mass: Row = [0.0; lanes],
+  unmelted_mass: Row = [0.0; lanes],
+  dust: Row = [0.0; lanes],
+
+  // Each lane's Shade is costly, and most hours leave it as it was.
+  is_shade_stale: Bool = true,
+  let_through: Row = [0.0; lanes],
+  visible_absorbed: Row = [0.0; lanes],
+  infrared_absorbed: Row = [0.0; lanes],
+  dilution: Row = [0.0; lanes],
+  snow_resistance: Row = [0.0; lanes],
+  ice_conductance: Row = [0.0; lanes],
+}
+
+pub fn Cover.new() -> Cover { Cover {} }
+
+pub fn Cover.snow(self, lane: Size) -> Snow {
+  Snow { heat: @heat[lane], mass: @mass[lane], unmelted_mass: @unmelted_mass[lane] }
+}
+
+pub fn Cover.load(edit self, lane: Size, snow: Snow, dust: F64) {
+  @heat[lane] = snow.heat
+  @mass[lane] = snow.mass
+  @unmelted_mass[lane] = snow.unmelted_mass
+  @dust[lane] = dust
+  @is_shade_stale = true
+}
+
+// Spread snow is dry, and otherwise as warm as the air. Returns the heat that it brings.
+pub fn Cover.spread(edit self, lane: Size, depth_mm: Int, sky: Sky) -> F64 {
+  var snow = @snow(lane)
+  heat = snow.add(depth_mm, min(sky.air_temperature, 0.0))
+  @load(lane, snow, @dust[lane])
+  heat
+}
+
+// Each lane's Surface for one hour, and what the cover's steps need beside it.
+pub data Exchange {
+  outside_temperature: Row = [0.0; lanes],
+  outside_conductance: Row = [0.0; lanes],
+  ice_conductance: Row = [0.0; lanes],
+  light_in_cover: Row = [0.0; lanes],
+  light_in_ice: Row = [0.0; lanes],
+  snow_range: Row = [0.0; lanes],     // the heat that would melt all of the snow
+  snow_response: Row = [0.0; lanes],  // degrees for each J/m² that a step drives into it
+}
+
+pub inline fn Cover.begin_hour(edit self, skies: [Sky; lanes]) -> Exchange {
+  if @is_shade_stale { @update_shade() }
+  var hour = Exchange {}
+  for k in 0..lanes {
+    shade = Shade {
+      let_through: @let_through[k],
+      visible_absorbed: @visible_absorbed[k],
+      infrared_absorbed: @infrared_absorbed[k],
+      dilution: @dilution[k],
+      snow_resistance: @snow_resistance[k],
+      ice_conductance: @ice_conductance[k],
+    }
+
+    top = Surface.under(skies[k], shade)
+    hour.outside_temperature[k] = top.outside_temperature
+    hour.outside_conductance[k] = top.outside_conductance
+    hour.ice_conductance[k] = top.ice_conductance
+    hour.light_in_cover[k] = top.light_in_cover
+    hour.light_in_ice[k] = top.light_in_ice
+    hour.snow_range[k] = @mass[k] * ice.latent_heat
+    exchange = step_seconds * (top.outside_conductance + top.ice_conductance)
+    hour.snow_response[k] = 1.0 / (@mass[k] * ice.specific_heat + exchange)
+  }
+
+  hour
+}
+
+inline fn Cover.update_shade(edit self) {
+  for k in 0..lanes {
+    shade = Shade(@dust[k], @unmelted_mass[k] * (1.0 / surface.snow_density))
+    @let_through[k] = shade.let_through
+    @visible_absorbed[k] = shade.visible_absorbed
+    @infrared_absorbed[k] = shade.infrared_absorbed
+    @dilution[k] = shade.dilution
+    @snow_resistance[k] = shade.snow_resistance
+    @ice_conductance[k] = shade.ice_conductance
+  }
+
+  @is_shade_stale = false
+}
+
+// Takes the heat that the hour's steps left in the snow.
+pub inline fn Cover.end_hour(edit self, heat: Row, snow_range: Row) {
+  var changed: u8 = 0
+  for k in 0..lanes {
+    thaw = latent_part(heat[k], snow_range[k]) - latent_part(@heat[k], snow_range[k])
+    left = larger(@unmelted_mass[k] - larger(thaw, 0.0) * (1.0 / ice.latent_heat), 0.0)
+    changed |= if left < @unmelted_mass[k] { u8(1) << k } else { 0 }
+    @unmelted_mass[k] = left
+    @heat[k] = heat[k]
+  }
+
+  @is_shade_stale = changed != 0
+}
