@@ -1,6 +1,7 @@
 // Works out everything that the crew is told about a survey.
 import ./forecast { Forecaster, Trial }
 import ./inspection { Entry }
+import ./needs
 import ./sharing
 import ./shifts
 import ./solver { Outcome }
@@ -51,7 +52,7 @@ pub fn advise(runway: Survey) -> Advice {
   shares = sharing.share(hours, room, trials => forecaster.run(trials).map(total_melt))
 
   untreated = forecaster.run(List.filled_by(sections, section => Trial { section }))
-  treated = forecaster.run(sharing.trials(hours, shares, sections))
+  treated = with_plan(forecaster, untreated, sharing.trials(hours, shares, sections))
   all_runs = List.filled_by(sections, section => untreated[section] + treated[section])
   inspections = inspection.list(runway.sections, all_runs)
   Advice {
@@ -60,31 +61,22 @@ pub fn advise(runway: Survey) -> Advice {
     inspections,
     free_hours: starts.size,
     jobs: jobs(starts, shares),
-    layers_needed: layers_needed(forecaster, room),
+    layers_needed: needs.layers_needed(forecaster, untreated, room),
   }
 }
 
-// For each section, the fewest layers that keep it frozen in every outlook, if they're there from
-// the start. Snow insulates as well as shades, so more isn't always better, and each count is
-// tried.
-fn layers_needed(forecaster: Forecaster, room: [Size]) -> List<Size?> {
-  var needed: List<Size?> = List.filled(room.size, none)
-  var trials = List.filled_by(room.size, section => Trial { section })
-  while not trials.is_empty() {
-    var thicker = List<Trial>()
-    for at, runs in forecaster.run(trials) {
-      trial = trials[at]
-      if runs.all(run => run.melt is none) {
-        needed[trial.section] = trial.layer_hours.size
-      } else if trial.layer_hours.size < room[trial.section] {
-        thicker.push(Trial { ..trial, layer_hours: trial.layer_hours + [0] })
-      }
-    }
+// A section that gets no snow keeps its forecast.
+fn with_plan(
+  forecaster: Forecaster,
+  untreated: [List<Outcome>],
+  plan: [Trial],
+) -> List<List<Outcome>> {
+  claim result.size == untreated.size
 
-    trials = thicker
-  }
-
-  needed
+  var treated = copy untreated
+  changed = plan.filter(trial => not trial.layer_hours.is_empty())
+  for at, runs in forecaster.run(changed) { treated[changed[at].section] = runs }
+  treated
 }
 
 fn room_for_layers(section: Section, spreading: Spreading) -> Size {

@@ -84,6 +84,17 @@ test "the cover that a section needs is found even with no hours to lay it" {
   expect advice.layers_needed == [0, 1, none, none]
 }
 
+test "a cover has to hold in every outlook, and not just the one that melts the most" {
+  outlooks = [outlook(0.0, 5.0), outlook(500.0, -9.0)]
+  survey = runway([section("mild", -1.0, 0.6)], outlooks, 30)
+  advice = advise(survey)
+  melt = advice.untreated[0].map(run => run.melt?.total_mm else 0.0)
+  expect melt[0] > melt[1]
+  one_layer = plain_outcomes(survey, Trial { section: 0, layer_hours: [0] })
+  expect one_layer.map(run => run.melt is none) == [true, false]
+  expect advice.layers_needed == [2]
+}
+
 fn plain_outcomes(survey: Survey, trial: Trial) -> List<Outcome> {
   column = Column(survey.sections[trial.section])
   layer_mm = survey.spreading.layer_mm

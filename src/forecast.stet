@@ -23,13 +23,19 @@ pub fn Forecaster.run(self, trials: [Trial]) -> List<List<Outcome>> {
 
   var runs = List<Run>()
   for trial in trials {
-    for skies in @outlooks {
-      column = @columns[trial.section]
-      runs.push(Run { column, skies, layer_hours: trial.layer_hours, layer_mm: @layer_mm })
-    }
+    for outlook in 0..@outlooks.size { runs.push(@run_of(trial, outlook)) }
   }
 
   outcomes = solver.simulate(runs)
   each_trial = @outlooks.size
   List.filled_by(trials.size, i => copy outcomes[i * each_trial..(i + 1) * each_trial])
+}
+
+pub fn Forecaster.run_of(self, trial: Trial, outlook: Size) -> Run {
+  Run {
+    column: @columns[trial.section],
+    skies: @outlooks[outlook],
+    layer_hours: trial.layer_hours,
+    layer_mm: @layer_mm,
+  }
 }

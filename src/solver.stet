@@ -3,8 +3,8 @@
 // A cell keeps its heat content and not its temperature, so melting and refreezing need no cases of
 // their own. Heat is counted in degrees: the temperature of frozen ice, and then up to
 // `melting_range` more while the cell melts at 0.
-import cpu/simd512
 import parallel
+import cpu/simd512
 import ./cover { Cover, Exchange, Snow }
 import ./ice { Column, cell_mass, cells, conductance_below, melting_range, step_gain, step_seconds }
 import ./rows { Row, Rows, any_reaches, lanes, larger, latent_part, smaller }
