@@ -2,10 +2,10 @@ import random
 import ./ice { Column }
 import ./plain_sharing
 import ./plain_solver
-import ./solver { Run }
 import ./survey { Flight, Outlook, Probe, Shift }
 import ./times { Time }
 import ./surface
+import ./weather { Run }
 
 fn section(name: Str, temp_c: F64, dust: F64, snow_mm: Int = 0) -> Section {
   Section { name, snow_mm, dust, probes: [Probe { depth_cm: 20.0, temp_c }] }

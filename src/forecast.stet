@@ -1,8 +1,9 @@
 // Runs a survey's sections under all of its outlooks.
 import ./ice { Column }
-import ./solver { Outcome, Run }
+import ./solver { Outcome }
 import ./surface { Sky }
 import ./survey { Survey }
+import ./weather { Run }
 
 // A section, by its position in the survey, and the hours at which layers of snow are added to it.
 pub data Trial { section: Size, layer_hours: List<Int> = [] }
@@ -21,14 +22,25 @@ pub fn Forecaster.new(runway: Survey) -> Forecaster {
 pub fn Forecaster.run(self, trials: [Trial]) -> List<List<Outcome>> {
   claim result.size == trials.size
 
+  outcomes = solver.simulate(@runs_of(trials))
+  each_trial = @outlooks.size
+  List.filled_by(trials.size, i => copy outcomes[i * each_trial..(i + 1) * each_trial])
+}
+
+pub fn Forecaster.sections(self) -> Size { @columns.size }
+
+pub fn Forecaster.outlook_count(self) -> Size { @outlooks.size }
+
+pub fn Forecaster.hours(self) -> Size { @outlooks[0].size }
+
+// Each trial in turn, under each outlook.
+pub fn Forecaster.runs_of(self, trials: [Trial]) -> List<Run> {
   var runs = List<Run>()
   for trial in trials {
     for outlook in 0..@outlooks.size { runs.push(@run_of(trial, outlook)) }
   }
 
-  outcomes = solver.simulate(runs)
-  each_trial = @outlooks.size
-  List.filled_by(trials.size, i => copy outcomes[i * each_trial..(i + 1) * each_trial])
+  runs
 }
 
 pub fn Forecaster.run_of(self, trial: Trial, outlook: Size) -> Run {

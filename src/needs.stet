@@ -1,7 +1,8 @@
 // Finds the thinnest cover that would keep each section frozen.
 import parallel
 import ./forecast { Forecaster, Trial }
-import ./solver { Outcome, Run }
+import ./solver { Outcome }
+import ./weather { Run }
 
 // Enough sections to fill the solver's lanes, and few enough to share evenly among the cores.
 const group_size = 32

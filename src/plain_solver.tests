@@ -1,8 +1,9 @@
 // The solver as it was before it was tuned, for one column at a time. It rounds as the solver does,
 // so their outcomes have to be equal to the last bit.
 import ./ice { cells }
-import ./solver { Energy, Melt, Outcome, Run }
+import ./solver { Energy, Melt, Outcome }
 import ./surface { Sky, Surface }
+import ./weather { Run }
 
 const step_seconds = 240.0
 const melting_range = ice.latent_heat / ice.specific_heat

@@ -9,12 +9,10 @@ import ./cover { Cover, Exchange, Snow }
 import ./ice { Column, cell_mass, cells, conductance_below, melting_range, step_gain, step_seconds }
 import ./rows { Row, Rows, any_reaches, lanes, larger, latent_part, smaller }
 import ./surface { Sky }
+import ./weather { Run, Weather }
 
 // In J/m². Rounding errors add up with the length of a run, so this does too.
 pub fn energy_tolerance(hours: Size) -> F64 { 0.001 * F64(hours) }
-
-// One column under one outlook. A layer of snow is laid as each hour in `layer_hours` begins.
-pub data Run { column: read Column, skies: [Sky], layer_hours: [Int] = [], layer_mm: Int = 0 }
 
 pub data Melt {
   first_hour: Size,
@@ -34,19 +32,15 @@ pub data Outcome { melt: Melt?, energy: Energy }
 
 // Returns each run's outcome, in order.
 pub fn simulate(runs: [Run]) -> List<Outcome> {
-  require runs.all(run => run.layer_hours.is_sorted() and run.skies.size == runs[0].skies.size)
+  require runs.all(run => run.skies.size == runs[0].skies.size)
 
-  batches = parallel.filled_by(runs.size.ceil_div(lanes), batch => {
-    simulate_batch(runs[batch * lanes..min((batch + 1) * lanes, runs.size)])
+  batches = parallel.map(runs.chunks(lanes).list(), some_runs => {
+    var batch = Batch.starting(some_runs)
+    batch.run_until(some_runs[0].skies.size)
+    batch.outcomes()
   })
 
-  outcomes = batches.flat_map(batch => batch)
-  for at, outcome in outcomes {
-    is_balanced = outcome.energy.imbalance() <= energy_tolerance(runs[at].skies.size)
-    if not is_balanced { panic("a column's energy doesn't balance") }
-  }
-
-  outcomes
+  batches.flat_map(batch => batch)
 }
 
 // A column at the start of an hour, before any snow is laid in it.
@@ -59,10 +53,19 @@ pub fn State.new(column: Column) -> State {
   State { heat: column.temperature, snow }
 }
 
-pub fn State.energy_since(self, start: State) -> Energy {
+// Of the state in which a run ends. The program stops if it doesn't balance.
+pub fn State.checked_energy(self, run: Run) -> Energy {
   (warmth, latent) = @stored_heat()
-  (first_warmth, first_latent) = start.stored_heat()
-  Energy { supplied: @supplied, warming: warmth - first_warmth, melting: latent - first_latent }
+  (first_warmth, first_latent) = State(run.column).stored_heat()
+  energy = Energy {
+    supplied: @supplied,
+    warming: warmth - first_warmth,
+    melting: latent - first_latent,
+  }
+
+  is_balanced = energy.imbalance() <= energy_tolerance(run.skies.size)
+  if not is_balanced { panic("a column's energy doesn't balance") }
+  energy
 }
 
 // The heat that a column holds as temperature, and as meltwater, in J/m².
@@ -78,47 +81,51 @@ fn State.stored_heat(self) -> (F64, F64) {
   (warmth, latent)
 }
 
-type Batch {
+// Up to `lanes` runs, at the start of one hour.
+pub type Batch {
+  runs: [Run],
+  hour: Size,
+  weather: Weather,
   heat: Rows = [[0.0; lanes]; cells],
   light_gain: Rows = [[0.0; lanes]; cells],  // degrees in a step, for 1 W/m² that enters the ice
   cover: Cover = Cover(),
   supplied: Row = [0.0; lanes],
-  melted_mm: Row = [0.0; lanes],
+  pub readonly melted_mm: Row = [0.0; lanes],
   hours_before_melt: Row = [0.0; lanes],
   hours_before_top_melts: Row = [0.0; lanes],
   most_heat: Rows = [[0.0; lanes]; cells],  // above 0 in each cell that has ever held water
 }
 
-simd fn simulate_batch(runs: [Run]) -> List<Outcome> {
+pub fn Batch.starting(runs: [Run]) -> Batch {
   require 1 <= runs.size <= lanes
 
-  simd512.enable()
-
   // Spare lanes repeat the last run.
-  hours = runs[0].skies.size
-  var batch = Batch {}
+  var batch = Batch { runs, hour: 0, weather: Weather(runs, 0) }
   for lane in 0..lanes {
     column = runs[min(lane, runs.size - 1)].column
     batch.load(lane, column, State(column))
   }
 
-  var skies = [runs[0].skies[0]; lanes], layers_laid = [0; lanes]
-  for hour in 0..hours {
-    for lane, run in runs {
-      skies[lane] = run.skies[hour]
-      while run.layer_hours.get(layers_laid[lane]) == hour {
-        heat = batch.cover.spread(lane, run.layer_mm, skies[lane])
-        batch.supplied[lane] += heat
-        layers_laid[lane] += 1
-      }
-    }
+  batch
+}
 
-    batch.pass_hour(skies)
+pub simd fn Batch.run_until(edit self, end: Size) {
+  require @hour <= end
+
+  simd512.enable()
+  for hour in @hour..end {
+    @weather.lay_snow(hour, edit @cover, edit @supplied)
+    @pass_hour(@weather.skies(hour))
   }
 
-  List.filled_by(runs.size, lane => Outcome {
-    melt: batch.melt(lane, hours),
-    energy: batch.state(lane).energy_since(State(runs[lane].column)),
+  @hour = end
+}
+
+// Of runs that have gone from their first hour to their last.
+pub fn Batch.outcomes(self) -> List<Outcome> {
+  List.filled_by(@runs.size, lane => Outcome {
+    melt: @melt(lane, @hour),
+    energy: @state(lane).checked_energy(@runs[lane]),
   })
 }
 
@@ -133,7 +140,7 @@ fn Batch.load(edit self, lane: Size, column: Column, state: State) {
   @melted_mm[lane] = state.melted_mm
 }
 
-fn Batch.state(self, lane: Size) -> State {
+pub fn Batch.state(self, lane: Size) -> State {
   State {
     heat: ice.per_cell(cell => @heat[cell][lane]),
     snow: @cover.snow(lane),

@@ -1,0 +1,55 @@
+// What happens to each lane's column in each hour: its sky, and any snow that the crew lays.
+import arrays
+import hint
+import ./cover { Cover }
+import ./ice { Column }
+import ./rows { Row, lanes }
+import ./surface { Sky }
+
+// One column under one outlook. A layer of snow is laid as each hour in `layer_hours` begins.
+pub data Run { column: read Column, skies: [Sky], layer_hours: [Int] = [], layer_mm: Int = 0 }
+
+// Spare lanes repeat the last run.
+pub type Weather { runs: [Run], outlooks: [[Sky]; lanes], next_layer_hour: Int }
+
+pub fn Weather.new(runs: [Run], first_hour: Size) -> Weather {
+  require 1 <= runs.size <= lanes
+
+  var outlooks = [runs[runs.size - 1].skies; lanes]
+  for lane, run in runs { outlooks[lane] = run.skies }
+  Weather { runs, outlooks, next_layer_hour: next_layer_hour(runs, first_hour) }
+}
+
+pub inline fn Weather.skies(self, hour: Size) -> [Sky; lanes] {
+  arrays.map(@outlooks, skies => skies[hour])
+}
+
+// Call this as each hour begins, in order.
+pub inline fn Weather.lay_snow(edit self, hour: Size, edit cover: Cover, edit supplied: Row) {
+  if hour == @next_layer_hour { @lay_layers(hour, edit cover, edit supplied) }
+}
+
+fn Weather.lay_layers(edit self, hour: Size, edit cover: Cover, edit supplied: Row) {
+  hint.no_inline()
+  for lane in 0..lanes {
+    run = @runs[min(lane, @runs.size - 1)]
+    for laid in run.layer_hours {
+      if laid == hour {
+        supplied[lane] += cover.spread(lane, run.layer_mm, run.skies[hour])
+      }
+    }
+  }
+
+  @next_layer_hour = next_layer_hour(@runs, hour + 1)
+}
+
+fn next_layer_hour(runs: [Run], from: Int) -> Int {
+  var next = Int.max_value()
+  for run in runs {
+    for hour in run.layer_hours {
+      if hour >= from { next = min(next, hour) }
+    }
+  }
+
+  next
+}
