@@ -1,6 +1,7 @@
 // Works out everything that the crew is told about a survey.
 import ./forecast { Forecaster, Trial }
 import ./inspection { Entry }
+import ./measuring { Gauge }
 import ./needs
 import ./sharing
 import ./shifts
@@ -49,9 +50,10 @@ pub fn advise(runway: Survey) -> Advice {
   // A layer counts only from the first whole hour of the forecast after it's finished.
   hours = starts.map(start => (start + 60 - runway.start.minute).ceil_div(60))
   room = runway.sections.map(section => room_for_layers(section, runway.spreading))
-  shares = sharing.share(hours, room, trials => forecaster.run(trials).map(total_melt))
+  gauge = Gauge { forecaster, hours }
+  (untreated, measurements) = gauge.untreated()
+  shares = sharing.share(hours, room, measurements, trial => gauge.measure(trial))
 
-  untreated = forecaster.run(List.filled_by(sections, section => Trial { section }))
   treated = with_plan(forecaster, untreated, sharing.trials(hours, shares, sections))
   all_runs = List.filled_by(sections, section => untreated[section] + treated[section])
   inspections = inspection.list(runway.sections, all_runs)
@@ -81,12 +83,6 @@ fn with_plan(
 
 fn room_for_layers(section: Section, spreading: Spreading) -> Size {
   max(spreading.max_cover_mm - section.snow_mm, 0) / spreading.layer_mm
-}
-
-// The melt in all outlooks, in micrometres. Whole numbers let plans be compared exactly.
-fn total_melt(runs: [Outcome]) -> Int {
-  mm = runs.sum(run => run.melt?.total_mm else 0.0)
-  (mm * 1000.0).ceil().to_int() else panic("melt is finite")
 }
 
 fn jobs(starts: [Minute], shares: [Size?]) -> List<Job> {

@@ -1,29 +1,41 @@
 // Shares the free hours among the sections where snow prevents the most melt.
 //
-// What a layer is worth depends on when it's laid and on the section's other layers, so the search
+// What a layer is worth depends on when it's laid and on the section's other layers, so a sweep
 // takes one hour at a time and gives it to the best section, with the other hours as they stand. It
 // repeats that until no hour moves. Each move lowers the melt or frees an hour, so it ends.
+//
+// Most trials are never measured. Each has a bound on its gain, and an hour is settled once a
+// measured gain beats every other bound. So the plan doesn't depend on which jobs are done, or in
+// what order, and a core that would be idle can work on an hour whose turn hasn't come.
+import cores
+import parallel
 import ./forecast { Trial }
-
-// How many sections are tried at once.
-const wave_size = 32
+import ./measuring { Measurement }
 
 // For each free hour, the section that gets it.
 pub type Shares = List<Size?>
 
 // - `hours` has, for each free hour, the hour of the forecast from which its layer is in place.
 // - `room` has the number of layers that each section can take.
-// - `measure` returns the melt in each trial, which is never negative.
-pub fn share(hours: [Int], room: [Size], measure: fn([Trial]) -> List<Int>) -> Shares {
+// - `untreated` has each section's measurement with no layers.
+pub fn share(
+  hours: [Int],
+  room: [Size],
+  take untreated: List<Measurement>,
+  measure: pure fn(Trial) -> Measurement,
+) -> Shares {
   claim result.size == hours.size
 
-  // Going forward stops the worst melt soonest, but may spend the only early hour on a section that
-  // could have waited. Going backward has the opposite fault, so try both.
-  var search = Search { hours, room }
-  slots = List.filled_by(hours.size, slot => slot)
-  forward = search.settle(slots, measure)
-  backward = search.settle(slots.reversed(), measure)
-  if search.cost(backward, measure) < search.cost(forward, measure) { backward } else { forward }
+  search = parallel.work_through(
+    Search(hours, room, untreated),
+    at_once: cores.count(),
+    next: (edit search) => search.next_job(),
+    run: (take job) => Job { ..job, measurement: measure(job.trial) },
+    finish: (edit search, take job) => search.finish(job),
+  )
+
+  best = search.best_shares()
+  List.filled_by(hours.size, slot => best[slot])
 }
 
 // Returns each section with the layers that it has been given.
@@ -38,65 +50,193 @@ pub fn trials(hours: [Int], shares: [Size?], sections: Size) -> List<Trial> {
   all
 }
 
-// Most sections are asked about again with the same layers, so every measurement is kept.
-type Search { hours: [Int], room: [Size], known: Map<Trial, Int> = Map() }
+// A trial that has been measured. For each free hour, `bounds` has the most melt that one more
+// layer could prevent. It's empty if the section has no room, or no melt.
+data Case { trial: Trial, melt: Int, bounds: List<Int> }
 
-fn Search.settle(edit self, order: [Int], measure: fn([Trial]) -> List<Int>) -> Shares {
-  claim result.size == @hours.size
+// Going forward stops the worst melt soonest, but may spend the only early hour on a section that
+// could have waited. Going backward has the opposite fault, so there's a sweep for each.
+data Sweep {
+  is_backward: Bool,
+  shares: Shares,
+  cases: List<Size>,  // for each section, with the hours that it holds
+  turn: Size = 0,     // how many hours this pass has settled
+  has_moved: Bool = false,
+  is_waiting: List<Bool>,  // for each hour, whether it had no job to give when it was last asked
+}
 
-  var shares: Shares = List.filled(@hours.size, none)
-  loop {
-    var has_moved = false
-    for slot in order {
-      holder = shares[slot].take()
-      shares[slot] = @best_section(shares, @hours[slot], holder, measure)
-      if shares[slot] != holder { has_moved = true }
+fn Sweep.slot(self, turn: Size) -> Size {
+  if @is_backward { @shares.size - 1 - turn } else { turn }
+}
+
+fn Sweep.is_finished(self) -> Bool { @turn == @shares.size }
+
+data Job { sweep: Size, slot: Size, trial: Trial, measurement: Measurement? = none }
+
+// A section with the case that it would have, if it got an hour. A tie goes to the hour's last
+// holder, and then to the first in the survey.
+data Bid { section: Size, gain: Int, is_holder: Bool = false, case: Size = 0 }
+
+fn Bid.beats(self, other: Bid?) -> Bool {
+  some(best) = other else return @gain > 0
+  (@gain, @is_holder, -@section) > (best.gain, best.is_holder, -best.section)
+}
+
+type Verdict = settled(Bid?) | needs(Job) | waiting
+
+type Search {
+  hours: List<Int>,
+  room: List<Size>,
+  sweeps: List<Sweep>,
+  cases: List<Case> = [],
+  known: Map<Trial, Size?> = Map(),  // each trial's case, or none while it's being measured
+}
+
+fn Search.new(hours: [Int], room: [Size], take untreated: List<Measurement>) -> Search {
+  sweeps = [true, false].map(is_backward => Sweep {
+    is_backward,
+    shares: List.filled(hours.size, none),
+    cases: List.filled_by(room.size, section => section),
+    is_waiting: List.filled(hours.size, false),
+  })
+
+  var search = Search { hours, room, sweeps }
+  for measurement in take untreated { search.add(measurement) }
+  search
+}
+
+fn Search.add(edit self, take measurement: Measurement) {
+  Measurement { trial, melt, melt_before } = take measurement
+  can_gain = melt > 0 and trial.layer_hours.size < @room[trial.section]
+
+  // A layer can't change what melted before it was laid.
+  bounds = if can_gain { melt_before.map(before => melt - before) } else { [] }
+  @known[trial] = some(@cases.size)
+  @cases.push(Case { trial, melt, bounds })
+}
+
+// Settles every hour that it can, and returns the job that's needed soonest.
+fn Search.next_job(edit self) -> Job? {
+  for at in 0..@sweeps.size {
+    while not @sweeps[at].is_finished() {
+      match take @review(at, @sweeps[at].slot(@sweeps[at].turn)) {
+        :settled(winner) => @settle(at, winner)
+        :needs(job) => return job
+        :waiting => break
+      }
+    }
+  }
+
+  for ahead in 1..@hours.size {
+    for at in 0..@sweeps.size {
+      turn = @sweeps[at].turn + ahead
+      if turn >= @hours.size { continue }
+      slot = @sweeps[at].slot(turn)
+      if @sweeps[at].is_waiting[slot] { continue }
+      if take @review(at, slot) is :needs(job) { return job }
+      @sweeps[at].is_waiting[slot] = true
+    }
+  }
+
+  none
+}
+
+fn Search.finish(edit self, take job: Job) {
+  @sweeps[job.sweep].is_waiting[job.slot] = false
+  @add(job.measurement else panic("the job is done"))
+}
+
+// Finds who gets an hour, with the other hours as they stand, or what's needed to tell.
+fn Search.review(edit self, sweep: Size, slot: Size) -> Verdict {
+  var best: Bid? = none
+  holder = @sweeps[sweep].shares[slot]
+  if holder is some(section) {
+    case = @sweeps[sweep].cases[section]
+    thinner = without_layer(@cases[case].trial, @hours[slot])
+    some(some(without)) = @known.get(thinner) else return @ask(sweep, slot, thinner)
+    bid = Bid { section, gain: @cases[without].melt - @cases[case].melt, is_holder: true, case }
+    if bid.beats(none) { best = bid }
+  }
+
+  var rivals = List<Bid>()
+  for section, case in @sweeps[sweep].cases {
+    if @cases[case].bounds.get(slot) is some(gain) and holder != section {
+      bid = Bid { section, gain, case }
+      if bid.beats(best) { rivals.push(bid) }
+    }
+  }
+
+  var is_waiting = false
+  rivals.sort_by_int(rival => -rival.gain)
+  for rival in rivals {
+    if not rival.beats(best) { continue }
+    thicker = with_layer(@cases[rival.case].trial, @hours[slot])
+    match @known.get(thicker) {
+      none => return @ask(sweep, slot, thicker)
+      some(none) => is_waiting = true
+      some(some(case)) => {
+        bid = Bid {
+          section: rival.section,
+          gain: @cases[rival.case].melt - @cases[case].melt,
+          case,
+        }
+
+        @cases[rival.case].bounds[slot] = bid.gain
+        if bid.beats(best) { best = bid }
+      }
+    }
+  }
+
+  if is_waiting { :waiting } else { :settled(best) }
+}
+
+fn Search.ask(edit self, sweep: Size, slot: Size, trial: Trial) -> Verdict {
+  if @known.has(trial) { return :waiting }
+  @known[trial] = none
+  :needs(Job { sweep, slot, trial })
+}
+
+fn Search.settle(edit self, at: Size, winner: Bid?) {
+  edit sweep = @sweeps[at]
+  slot = sweep.slot(sweep.turn)
+  holder = sweep.shares[slot]
+  if winner?.section != holder {
+    if holder is some(section) {
+      thinner = without_layer(@cases[sweep.cases[section]].trial, @hours[slot])
+      some(some(case)) = @known.get(thinner) else panic("the holder's gain was measured")
+      sweep.cases[section] = case
     }
 
-    if not has_moved { return shares }
+    if winner is some(bid) { sweep.cases[bid.section] = bid.case }
+    sweep.shares[slot] = winner?.section
+    sweep.has_moved = true
+    sweep.is_waiting.fill(false)
+  }
+
+  sweep.turn += 1
+  if sweep.is_finished() and sweep.has_moved {
+    (sweep.turn, sweep.has_moved) = (0, false)
+    sweep.is_waiting.fill(false)
   }
 }
 
-// Returns the section where one more layer at `hour` prevents the most melt, if it prevents any. A
-// tie goes to the hour's last holder, and then to the first in the survey.
-fn Search.best_section(
-  edit self,
-  shares: [Size?],
-  hour: Int,
-  holder: Size?,
-  measure: fn([Trial]) -> List<Int>,
-) -> Size? {
-  current = trials(@hours, shares, @room.size)
-  melt = @melt(current, measure)
-  candidates = current
-    .filter(trial => melt[trial.section] > 0 and trial.layer_hours.size < @room[trial.section])
-    .map(trial => Trial { ..trial, layer_hours: (trial.layer_hours + [hour]).sorted() })
+// Less melt is better, then less work, and then the forward sweep.
+fn Search.best_shares(self) -> Shares {
+  if not @sweeps.all(sweep => sweep.is_finished()) { panic("the search ran out of jobs") }
+  best = @sweeps.min_by(sweep => {
+    melt = sweep.cases.sum(case => @cases[case].melt)
+    (melt, sweep.shares.count(share => share is not none), sweep.is_backward)
+  })
 
-  // A layer can't prevent more melt than there is, so start with the worst sections, and stop when
-  // the rest have too little to win.
-  var best: Size? = none, best_rank = (0, false, 0)
-  for wave in candidates.sorted_by(trial => -melt[trial.section]).chunks(wave_size) {
-    if melt[wave[0].section] < best_rank.0 { break }
-    for at, melt_left in @melt(wave, measure) {
-      section = wave[at].section
-      gain = melt[section] - melt_left
-      rank = (gain, holder == section, -section)
-      if gain > 0 and rank > best_rank { (best, best_rank) = (section, rank) }
-    }
-  }
-
-  best
+  (best else panic("there are two sweeps")).shares
 }
 
-// Less melt is better, and then less work.
-fn Search.cost(edit self, shares: [Size?], measure: fn([Trial]) -> List<Int>) -> (Int, Int) {
-  melt = @melt(trials(@hours, shares, @room.size), measure)
-  (melt.sum(), shares.count(share => share is not none))
+fn with_layer(trial: Trial, hour: Int) -> Trial {
+  Trial { ..trial, layer_hours: (trial.layer_hours + [hour]).sorted() }
 }
 
-// Measures the new trials together, so that they fill the solver's lanes and cores.
-fn Search.melt(edit self, asked: [Trial], measure: fn([Trial]) -> List<Int>) -> List<Int> {
-  unknown = asked.filter(trial => not @known.has(trial))
-  for at, melt in measure(unknown) { @known[unknown[at]] = melt }
-  asked.map(trial => @known.get(trial) else panic("every trial has been measured"))
+fn without_layer(trial: Trial, hour: Int) -> Trial {
+  var layer_hours = copy trial.layer_hours
+  _ = layer_hours.remove(layer_hours.find(hour) else panic("the section holds the hour"))
+  Trial { ..trial, layer_hours }
 }

@@ -1,20 +1,33 @@
 import random
+import ./plain_sharing
 
 // A made-up runway, in which each section has some melt in each hour, and every layer that's in
 // place takes `shade` off that.
 data Toy { melt: List<List<Int>>, shade: Int }
 
-fn Toy.melt_in(self, section: Size, layer_hours: [Int]) -> Int {
+fn Toy.melt_in(self, section: Size, layer_hours: [Int], end: Int = 99) -> Int {
   var total = 0
-  for hour, melt in @melt[section] {
+  for hour, melt in @melt[section].first_items(end) {
     total += max(melt - @shade * layer_hours.count(laid => laid <= hour), 0)
   }
 
   total
 }
 
+fn Toy.measure(self, hours: [Int], trial: Trial) -> Measurement {
+  Measurement {
+    trial,
+    melt: @melt_in(trial.section, trial.layer_hours),
+    melt_before: hours.map(hour => @melt_in(trial.section, trial.layer_hours, hour)),
+  }
+}
+
+fn Toy.untreated(self, hours: [Int]) -> List<Measurement> {
+  List.filled_by(@melt.size, section => @measure(hours, Trial { section }))
+}
+
 fn Toy.share(self, hours: [Int], room: [Size]) -> Shares {
-  share(hours, room, asked => asked.map(trial => @melt_in(trial.section, trial.layer_hours)))
+  share(hours, room, @untreated(hours), trial => @measure(hours, trial))
 }
 
 fn Toy.total(self, hours: [Int], shares: [Size?]) -> Int {
@@ -82,6 +95,32 @@ test "covers stay thin, every hour helps, and none would help more elsewhere" (s
 }
 
 test "the best section is found behind many whose melt is worse, but too early to stop" {
-  toy = Toy { melt: List.filled(3 * wave_size, [50, 4]) + [[0, 5]], shade: 10 }
-  expect toy.share([1], List.filled(toy.melt.size, 1)) == [3 * wave_size]
+  toy = Toy { melt: List.filled(96, [50, 4]) + [[0, 5]], shade: 10 }
+  expect toy.share([1], List.filled(toy.melt.size, 1)) == [96]
+}
+
+test "the plan is the plain version's, in whatever order many cores finish" (seed: u32) {
+  var rng = random.new(seed)
+  sections = 1 + rng.below(24)
+  toy = Toy {
+    melt: List.filled_by(sections, _ => List.filled_by(8, _ => max(rng.below(30) - 15, 0))),
+    shade: rng.below(11) - 1,
+  }
+
+  room = List.filled_by(sections, _ => Size(rng.below(4)))
+  hours = List.filled_by(9, hour => hour).filter(_ => rng.below(5) > 0)
+  expected =
+    plain_sharing.share(hours, room, trial => toy.melt_in(trial.section, trial.layer_hours))
+  expect toy.share(hours, room) == expected
+
+  at_once = 2 + rng.below(12)
+  var search = Search(hours, room, toy.untreated(hours)), running = List<Job>()
+  loop {
+    while running.size < at_once and search.next_job() is some(job) { running.push(job) }
+    if running.is_empty() { break }
+    job = running.swap_remove(rng.below(running.size))
+    search.finish(Job { ..job, measurement: toy.measure(hours, job.trial) })
+  }
+
+  expect search.best_shares() == expected
 }
