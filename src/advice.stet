@@ -50,9 +50,11 @@ pub fn advise(runway: Survey) -> Advice {
   // A layer counts only from the first whole hour of the forecast after it's finished.
   hours = starts.map(start => (start + 60 - runway.start.minute).ceil_div(60))
   room = runway.sections.map(section => room_for_layers(section, runway.spreading))
-  gauge = Gauge { forecaster, hours }
+  gauge = Gauge(forecaster, hours)
   (untreated, measurements) = gauge.untreated()
-  shares = sharing.share(hours, room, measurements, trial => gauge.measure(trial))
+  shares = sharing.share(hours, room, measurements, (trial, slot, edit trail) => {
+    gauge.measure(trial, slot, edit trail)
+  })
 
   treated = with_plan(forecaster, untreated, sharing.trials(hours, shares, sections))
   all_runs = List.filled_by(sections, section => untreated[section] + treated[section])

@@ -3,54 +3,159 @@
 import parallel
 import ./forecast { Forecaster, Trial }
 import ./rows { lanes }
-import ./solver { Batch, Outcome }
+import ./solver { Batch, Outcome, State }
+import ./weather { Run }
 
 pub data Measurement { trial: Trial, melt: Int, melt_before: List<Int> }
 
+// Free hours that are this close together share a stop, where a section's state can be saved.
+const stop_hours = 12
+
+// An hour of the forecast, and how many free hours come before it.
+pub data Stop { hour: Size, slots: Size }
+
+// A trial at one of the stops, which are numbered from 0 for the start of the forecast.
+pub data Snapshot {
+  stop: Size,
+  layers_laid: List<Int>,
+  states: List<State>,  // in each outlook
+  melt_before: List<Int>,
+  earlier: Frozen<Snapshot>?,
+}
+
+// A section's snapshots, which save its trials from beginning again at the first hour. Any trail of
+// a section gives the same answers as any other.
+pub data Trail { is_backward: Bool, latest: Frozen<Snapshot>? = none }
+
+pub type Gauge {
+  pub readonly forecaster: read Forecaster,
+  pub readonly hours: [Int],
+  pub readonly stops: List<Stop>,
+}
+
 // `hours` has, for each free hour, the hour of the forecast from which its layer is in place.
-pub data Gauge { forecaster: read Forecaster, hours: [Int] }
+pub fn Gauge.new(forecaster: Forecaster, hours: [Int]) -> Gauge {
+  var stops: List<Stop> = [Stop { hour: 0, slots: 0 }]
+  for slots, hour in hours {
+    if slots == 0 or hour >= stops[stops.size - 1].hour + stop_hours {
+      stops.push(Stop { hour, slots })
+    }
+  }
+
+  Gauge { forecaster, hours, stops }
+}
 
 // Returns each section's outcomes with no new snow, and its measurement.
 pub fn Gauge.untreated(self) -> (List<List<Outcome>>, List<Measurement>) {
   // This many sections fill every lane, however many outlooks there are.
   trials = List.filled_by(@forecaster.sections(), section => Trial { section })
-  groups = parallel.map(trials.chunks(lanes).list(), group => @measure_all(group))
+  groups = parallel.map(trials.chunks(lanes).list(), group => @forecast(group))
   var outcomes = List<List<Outcome>>(), measurements = List<Measurement>()
-  for (own_outcomes, own_measurements) in take groups {
-    outcomes.append(own_outcomes)
-    measurements.append(own_measurements)
+  for group in take groups {
+    for (runs, measurement) in take group {
+      outcomes.push(runs)
+      measurements.push(measurement)
+    }
   }
 
   (outcomes, measurements)
 }
 
-pub fn Gauge.measure(self, trial: Trial) -> Measurement { @measure_all([trial]).1[0] }
-
-fn Gauge.measure_all(self, trials: [Trial]) -> (List<List<Outcome>>, List<Measurement>) {
-  outlooks = @forecaster.outlook_count()
-  var outcomes = List.filled(trials.size, List<Outcome>())
-  var mm_before = List.filled(trials.size, List.filled(@hours.size, 0.0))
-  var first = 0
-  for runs in @forecaster.runs_of(trials).chunks(lanes) {
-    owners = List.filled_by(runs.size, lane => (first + lane) / outlooks)
-    var batch = Batch.starting(runs)
-    for slot, hour in @hours {
-      batch.run_until(hour)
-      for lane, owner in owners { mm_before[owner][slot] += batch.melted_mm[lane] }
-    }
-
-    batch.run_until(@forecaster.hours())
-    for lane, outcome in batch.outcomes() { outcomes[owners[lane]].push(outcome) }
-    first += runs.size
-  }
-
-  measurements = List.filled_by(trials.size, at => Measurement {
-    trial: trials[at],
-    melt: micrometres(outcomes[at].sum(run => run.melt?.total_mm else 0.0)),
-    melt_before: mm_before[at].map(micrometres),
+fn Gauge.forecast(self, trials: [Trial]) -> List<(List<Outcome>, Measurement)> {
+  runs = @forecaster.runs_of(trials)
+  var outcomes = List<Outcome>()
+  melt_before = @follow(runs, runs.map(run => State(run.column)), @stops[0], @end(), batch => {
+    outcomes.append(batch.outcomes())
   })
 
-  (outcomes, measurements)
+  List.filled_by(trials.size, at => {
+    own = outcomes.chunk(at, @forecaster.outlook_count())
+    melt = micrometres(own.sum(run => run.melt?.total_mm else 0.0))
+    (copy own, Measurement { trial: trials[at], melt, melt_before: melt_before[at] })
+  })
+}
+
+// The trail is left at the stop for the free hour `slot`.
+pub fn Gauge.measure(self, trial: Trial, slot: Size, edit trail: Trail) -> Measurement {
+  start = @snapshot_for(trial, slot, edit trail)
+  (states, melt_before) = @go_on(trial, start.value, @end())
+  for outlook, state in states { _ = state.checked_energy(@forecaster.run_of(trial, outlook)) }
+  Measurement { trial, melt: micrometres(states.sum(state => state.melted_mm)), melt_before }
+}
+
+// Returns the trial at the last stop by the free hour `slot`, and leaves the trail there.
+pub fn Gauge.snapshot_for(self, trial: Trial, slot: Size, edit trail: Trail) -> Frozen<Snapshot> {
+  target = @stops.partition_point(stop => stop.slots <= slot) - 1
+  while trail.latest is some(latest)
+      and not (latest.stop <= target and latest.layers_laid == @layers_by(trial, latest.stop)) {
+    trail.latest = copy latest.earlier
+  }
+
+  var snapshot = trail.latest else Frozen.of(@first_snapshot(trial))
+  while snapshot.stop < target {
+    // A backward sweep wants the earlier stops next. Saving one halfway to the target each time
+    // keeps both the snapshots and the repeated work to a logarithm of the number of stops.
+    stop = if trail.is_backward { (snapshot.stop + target + 1) / 2 } else { target }
+    (states, melt_before) = @go_on(trial, snapshot.value, @stops[stop])
+    earlier = if trail.is_backward { trail.latest.take() } else { none }
+    layers_laid = @layers_by(trial, stop)
+    snapshot = Frozen.of(Snapshot { stop, layers_laid, states, melt_before, earlier })
+    trail.latest = snapshot
+  }
+
+  snapshot
+}
+
+fn Gauge.layers_by(self, trial: Trial, stop: Size) -> [Int] {
+  trial.layer_hours[..trial.layer_hours.partition_point(hour => hour < @stops[stop].hour)]
+}
+
+fn Gauge.first_snapshot(self, trial: Trial) -> Snapshot {
+  state = State(@forecaster.run_of(trial, 0).column)
+  states = List.filled(@forecaster.outlook_count(), state)
+  Snapshot { stop: 0, layers_laid: [], states, melt_before: [], earlier: none }
+}
+
+fn Gauge.end(self) -> Stop { Stop { hour: @forecaster.hours(), slots: @hours.size } }
+
+// Returns the trial's states at a later stop, and its melt before each free hour up to there.
+fn Gauge.go_on(self, trial: Trial, from: Snapshot, to: Stop) -> (List<State>, List<Int>) {
+  var states = List<State>()
+  states.reserve(from.states.size)
+  melt_before = @follow(@forecaster.runs_of([trial]), from.states, @stops[from.stop], to, batch => {
+    for lane in 0..batch.size() { states.push(batch.state(lane)) }
+  })
+
+  (states, from.melt_before + melt_before[0])
+}
+
+// Takes some trials' runs from one stop to another, and passes each batch to `arrive`. Returns each
+// trial's melt before each free hour on the way.
+fn Gauge.follow(
+  self,
+  runs: [Run],
+  states: [State],
+  from: Stop,
+  to: Stop,
+  arrive: fn(Batch),
+) -> List<List<Int>> {
+  outlooks = @forecaster.outlook_count()
+  hours = @hours[from.slots..to.slots]
+  var mm_before = List.filled(runs.size / outlooks, List.filled(hours.size, 0.0))
+  for first in 0..runs.size by lanes {
+    end = min(first + lanes, runs.size)
+    owners = List.filled_by(end - first, lane => (first + lane) / outlooks)
+    var batch = Batch(runs[first..end], states[first..end], from.hour)
+    for at, hour in hours {
+      batch.run_until(hour)
+      for lane, owner in owners { mm_before[owner][at] += batch.melted_mm[lane] }
+    }
+
+    batch.run_until(to.hour)
+    arrive(batch)
+  }
+
+  mm_before.map(own => own.map(micrometres))
 }
 
 fn micrometres(mm: F64) -> Int { (mm * 1000.0).ceil().to_int() else panic("melt is finite") }

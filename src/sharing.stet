@@ -10,7 +10,7 @@
 import cores
 import parallel
 import ./forecast { Trial }
-import ./measuring { Measurement }
+import ./measuring { Measurement, Trail }
 
 // For each free hour, the section that gets it.
 pub type Shares = List<Size?>
@@ -22,7 +22,7 @@ pub fn share(
   hours: [Int],
   room: [Size],
   take untreated: List<Measurement>,
-  measure: pure fn(Trial) -> Measurement,
+  measure: pure fn(Trial, Size, edit Trail) -> Measurement,
 ) -> Shares {
   claim result.size == hours.size
 
@@ -30,7 +30,10 @@ pub fn share(
     Search(hours, room, untreated),
     at_once: cores.count(),
     next: (edit search) => search.next_job(),
-    run: (take job) => Job { ..job, measurement: measure(job.trial) },
+    run: (take job) => {
+      job.measurement = measure(job.trial, job.slot, edit job.trail)
+      job
+    },
     finish: (edit search, take job) => search.finish(job),
   )
 
@@ -59,8 +62,9 @@ data Case { trial: Trial, melt: Int, bounds: List<Int> }
 data Sweep {
   is_backward: Bool,
   shares: Shares,
-  cases: List<Size>,  // for each section, with the hours that it holds
-  turn: Size = 0,     // how many hours this pass has settled
+  cases: List<Size>,    // for each section, with the hours that it holds
+  trails: List<Trail>,  // for each section
+  turn: Size = 0,       // how many hours this pass has settled
   has_moved: Bool = false,
   is_waiting: List<Bool>,  // for each hour, whether it had no job to give when it was last asked
 }
@@ -71,7 +75,7 @@ fn Sweep.slot(self, turn: Size) -> Size {
 
 fn Sweep.is_finished(self) -> Bool { @turn == @shares.size }
 
-data Job { sweep: Size, slot: Size, trial: Trial, measurement: Measurement? = none }
+data Job { sweep: Size, slot: Size, trial: Trial, trail: Trail, measurement: Measurement? = none }
 
 // A section with the case that it would have, if it got an hour. A tie goes to the hour's last
 // holder, and then to the first in the survey.
@@ -97,6 +101,7 @@ fn Search.new(hours: [Int], room: [Size], take untreated: List<Measurement>) -> 
     is_backward,
     shares: List.filled(hours.size, none),
     cases: List.filled_by(room.size, section => section),
+    trails: List.filled(room.size, Trail { is_backward }),
     is_waiting: List.filled(hours.size, false),
   })
 
@@ -143,6 +148,7 @@ fn Search.next_job(edit self) -> Job? {
 
 fn Search.finish(edit self, take job: Job) {
   @sweeps[job.sweep].is_waiting[job.slot] = false
+  @sweeps[job.sweep].trails[job.trial.section] = job.trail
   @add(job.measurement else panic("the job is done"))
 }
 
@@ -193,7 +199,7 @@ fn Search.review(edit self, sweep: Size, slot: Size) -> Verdict {
 fn Search.ask(edit self, sweep: Size, slot: Size, trial: Trial) -> Verdict {
   if @known.has(trial) { return :waiting }
   @known[trial] = none
-  :needs(Job { sweep, slot, trial })
+  :needs(Job { sweep, slot, trial, trail: @sweeps[sweep].trails[trial.section] })
 }
 
 fn Search.settle(edit self, at: Size, winner: Bid?) {

@@ -27,7 +27,7 @@ fn Toy.untreated(self, hours: [Int]) -> List<Measurement> {
 }
 
 fn Toy.share(self, hours: [Int], room: [Size]) -> Shares {
-  share(hours, room, @untreated(hours), trial => @measure(hours, trial))
+  share(hours, room, @untreated(hours), (trial, _, edit _trail) => @measure(hours, trial))
 }
 
 fn Toy.total(self, hours: [Int], shares: [Size?]) -> Int {

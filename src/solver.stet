@@ -35,7 +35,7 @@ pub fn simulate(runs: [Run]) -> List<Outcome> {
   require runs.all(run => run.skies.size == runs[0].skies.size)
 
   batches = parallel.map(runs.chunks(lanes).list(), some_runs => {
-    var batch = Batch.starting(some_runs)
+    var batch = Batch(some_runs, some_runs.map(run => State(run.column)), 0)
     batch.run_until(some_runs[0].skies.size)
     batch.outcomes()
   })
@@ -96,18 +96,20 @@ pub type Batch {
   most_heat: Rows = [[0.0; lanes]; cells],  // above 0 in each cell that has ever held water
 }
 
-pub fn Batch.starting(runs: [Run]) -> Batch {
-  require 1 <= runs.size <= lanes
+pub fn Batch.new(runs: [Run], states: [State], hour: Size) -> Batch {
+  require 1 <= runs.size <= lanes, states.size == runs.size
 
   // Spare lanes repeat the last run.
-  var batch = Batch { runs, hour: 0, weather: Weather(runs, 0) }
+  var batch = Batch { runs, hour, weather: Weather(runs, hour) }
   for lane in 0..lanes {
-    column = runs[min(lane, runs.size - 1)].column
-    batch.load(lane, column, State(column))
+    at = min(lane, runs.size - 1)
+    batch.load(lane, runs[at].column, states[at])
   }
 
   batch
 }
+
+pub fn Batch.size(self) -> Size { @runs.size }
 
 pub simd fn Batch.run_until(edit self, end: Size) {
   require @hour <= end

@@ -1,0 +1,45 @@
+import random
+import ./survey { Outlook, Probe, Section, Spreading, Survey }
+import ./times { Time }
+
+// One section, in weather that often melts it and sometimes melts its snow.
+pub fn any_forecaster(edit rng: random.Rng, hours: Size) -> Forecaster {
+  probes: survey.Probes = [Probe { depth_cm: 0.0, temp_c: -3.0 * rng.float() }]
+  Forecaster(Survey {
+    start: Time { minute: 0 },
+    spreading: Spreading { layer_mm: 1 + rng.below(20), max_cover_mm: 100 },
+    shifts: [],
+    flights: [],
+    sections: [Section { name: "A", snow_mm: rng.below(10), dust: rng.float(), probes }],
+    outlooks: List.filled_by([1, 3, 9][rng.below(3)], i => Outlook {
+      name: "{i}",
+      sunlight_w_m2: List.filled_by(hours, _ => 1200.0 * rng.float()),
+      air_c: List.filled_by(hours, _ => 6.0 - 20.0 * rng.float()),
+      wind_m_s: List.filled_by(hours, _ => 10.0 * rng.float()),
+      cloud: List.filled_by(hours, _ => rng.float()),
+    }),
+  })
+}
+
+test "a measurement is the same whatever the trail was last used for" (seed: u32) {
+  var rng = random.new(seed)
+  forecaster = any_forecaster(edit rng, 52)
+  hours: List<Int> = [1, 5, 13, 25, 26, 38, 52]
+  gauge = Gauge(forecaster, hours)
+  var trail = Trail { is_backward: rng.below(2) == 0 }
+  for _ in 0..4 {
+    trial = Trial { section: 0, layer_hours: hours.filter(_ => rng.below(4) == 0) }
+    expect gauge.measure(trial, rng.below(hours.size), edit trail) == gauge.forecast([trial])[0].1
+  }
+}
+
+test "the melt before a free hour is all the melt of a forecast that ends there" {
+  var rng = random.new(1)
+  forecaster = any_forecaster(edit rng, 30)
+  trial = Trial { section: 0, layer_hours: [20] }
+  measurement = Gauge(forecaster, [20, 30]).forecast([trial])[0].1
+  short_runs = forecaster.runs_of([trial]).map(run => Run { ..run, skies: run.skies[..20] })
+  early = micrometres(solver.simulate(short_runs).sum(run => run.melt?.total_mm else 0.0))
+  expect 0 < early < measurement.melt
+  expect measurement.melt_before == [early, measurement.melt]
+}
