@@ -2,6 +2,7 @@
 import ./forecast { Forecaster, Trial }
 import ./inspection { Entry }
 import ./measuring { Gauge }
+import ./narrowing
 import ./needs
 import ./sharing
 import ./shifts
@@ -52,9 +53,13 @@ pub fn advise(runway: Survey) -> Advice {
   room = runway.sections.map(section => room_for_layers(section, runway.spreading))
   gauge = Gauge(forecaster, hours)
   (untreated, measurements) = gauge.untreated()
-  shares = sharing.share(hours, room, measurements, (trial, slot, edit trail) => {
-    gauge.measure(trial, slot, edit trail)
-  })
+  shares = sharing.share(
+    hours,
+    room,
+    measurements,
+    (trial, slot, edit trail) => gauge.measure(trial, slot, edit trail),
+    (slot, target, edit rivals) => narrowing.narrow(gauge, slot, target, edit rivals),
+  )
 
   treated = with_plan(forecaster, untreated, sharing.trials(hours, shares, sections))
   all_runs = List.filled_by(sections, section => untreated[section] + treated[section])

@@ -6,7 +6,15 @@ import ./rows { lanes }
 import ./solver { Batch, Outcome, State }
 import ./weather { Run }
 
-pub data Measurement { trial: Trial, melt: Int, melt_before: List<Int> }
+pub data Measurement { trial: Trial, melt: Int, melt_before: List<Int>, outlook_mm: List<F64> }
+
+fn Measurement.new(
+  take trial: Trial,
+  take melt_before: List<Int>,
+  take outlook_mm: List<F64>,
+) -> Measurement {
+  Measurement { trial, melt: micrometres(outlook_mm.sum(mm => mm)), melt_before, outlook_mm }
+}
 
 // Free hours that are this close together share a stop, where a section's state can be saved.
 const stop_hours = 12
@@ -70,8 +78,10 @@ fn Gauge.forecast(self, trials: [Trial]) -> List<(List<Outcome>, Measurement)> {
 
   List.filled_by(trials.size, at => {
     own = outcomes.chunk(at, @forecaster.outlook_count())
-    melt = micrometres(own.sum(run => run.melt?.total_mm else 0.0))
-    (copy own, Measurement { trial: trials[at], melt, melt_before: melt_before[at] })
+    (
+      copy own,
+      Measurement(trials[at], melt_before[at], own.map(run => run.melt?.total_mm else 0.0)),
+    )
   })
 }
 
@@ -80,7 +90,7 @@ pub fn Gauge.measure(self, trial: Trial, slot: Size, edit trail: Trail) -> Measu
   start = @snapshot_for(trial, slot, edit trail)
   (states, melt_before) = @go_on(trial, start.value, @end())
   for outlook, state in states { _ = state.checked_energy(@forecaster.run_of(trial, outlook)) }
-  Measurement { trial, melt: micrometres(states.sum(state => state.melted_mm)), melt_before }
+  Measurement(trial, melt_before, states.map(state => state.melted_mm))
 }
 
 // Returns the trial at the last stop by the free hour `slot`, and leaves the trail there.

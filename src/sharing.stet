@@ -11,6 +11,7 @@ import cores
 import parallel
 import ./forecast { Trial }
 import ./measuring { Measurement, Trail }
+import ./narrowing { Bound, Rival }
 
 // For each free hour, the section that gets it.
 pub type Shares = List<Size?>
@@ -18,11 +19,13 @@ pub type Shares = List<Size?>
 // - `hours` has, for each free hour, the hour of the forecast from which its layer is in place.
 // - `room` has the number of layers that each section can take.
 // - `untreated` has each section's measurement with no layers.
+// - `measure` and `narrow` do the jobs, as `Gauge.measure` and `narrowing.narrow` do.
 pub fn share(
   hours: [Int],
   room: [Size],
   take untreated: List<Measurement>,
   measure: pure fn(Trial, Size, edit Trail) -> Measurement,
+  narrow: pure fn(Size, Int, edit [Rival]),
 ) -> Shares {
   claim result.size == hours.size
 
@@ -31,7 +34,7 @@ pub fn share(
     at_once: cores.count(),
     next: (edit search) => search.next_job(),
     run: (take job) => {
-      job.measurement = measure(job.trial, job.slot, edit job.trail)
+      job.run(measure, narrow)
       job
     },
     finish: (edit search, take job) => search.finish(job),
@@ -55,7 +58,7 @@ pub fn trials(hours: [Int], shares: [Size?], sections: Size) -> List<Trial> {
 
 // A trial that has been measured. For each free hour, `bounds` has the most melt that one more
 // layer could prevent. It's empty if the section has no room, or no melt.
-data Case { trial: Trial, melt: Int, bounds: List<Int> }
+data Case { trial: Trial, melt: Int, outlook_mm: List<F64>, bounds: List<Bound> }
 
 // Going forward stops the worst melt soonest, but may spend the only early hour on a section that
 // could have waited. Going backward has the opposite fault, so there's a sweep for each.
@@ -66,6 +69,7 @@ data Sweep {
   trails: List<Trail>,  // for each section
   turn: Size = 0,       // how many hours this pass has settled
   has_moved: Bool = false,
+  last_gain: Int? = none,  // of the hour that this pass settled last
   is_waiting: List<Bool>,  // for each hour, whether it had no job to give when it was last asked
 }
 
@@ -75,11 +79,27 @@ fn Sweep.slot(self, turn: Size) -> Size {
 
 fn Sweep.is_finished(self) -> Bool { @turn == @shares.size }
 
-data Job { sweep: Size, slot: Size, trial: Trial, trail: Trail, measurement: Measurement? = none }
+data Job { sweep: Size, slot: Size, task: Task }
 
-// A section with the case that it would have, if it got an hour. A tie goes to the hour's last
-// holder, and then to the first in the survey.
-data Bid { section: Size, gain: Int, is_holder: Bool = false, case: Size = 0 }
+type Task = measure(Measuring) | narrow(Narrowing)
+data Measuring { trial: Trial, trail: Trail, result: Measurement? = none }
+data Narrowing { target: Int, cases: List<Size>, rivals: List<Rival> }
+
+fn Job.run(
+  edit self,
+  measure: fn(Trial, Size, edit Trail) -> Measurement,
+  narrow: fn(Size, Int, edit [Rival]),
+) {
+  match edit @task {
+    :measure(task) => task.result = measure(task.trial, @slot, edit task.trail)
+    :narrow(task) => narrow(@slot, task.target, edit task.rivals)
+  }
+}
+
+// What an hour could gain on a section. The case includes the hour's layer if the gain has been
+// measured, and otherwise doesn't. A tie goes to the hour's last holder, and then to the first in
+// the survey.
+data Bid { section: Size, gain: Int, case: Size, is_holder: Bool = false }
 
 fn Bid.beats(self, other: Bid?) -> Bool {
   some(best) = other else return @gain > 0
@@ -92,6 +112,7 @@ type Search {
   hours: List<Int>,
   room: List<Size>,
   sweeps: List<Sweep>,
+  melt_to_come: List<F64>,  // on the untreated runway, from each free hour
   cases: List<Case> = [],
   known: Map<Trial, Size?> = Map(),  // each trial's case, or none while it's being measured
 }
@@ -105,19 +126,23 @@ fn Search.new(hours: [Int], room: [Size], take untreated: List<Measurement>) -> 
     is_waiting: List.filled(hours.size, false),
   })
 
-  var search = Search { hours, room, sweeps }
+  melt_to_come = List.filled_by(hours.size, slot => {
+    1.0 + untreated.sum(own => F64(own.melt - own.melt_before[slot]))
+  })
+
+  var search = Search { hours, room, sweeps, melt_to_come }
   for measurement in take untreated { search.add(measurement) }
   search
 }
 
 fn Search.add(edit self, take measurement: Measurement) {
-  Measurement { trial, melt, melt_before } = take measurement
+  Measurement { trial, melt, melt_before, outlook_mm } = take measurement
   can_gain = melt > 0 and trial.layer_hours.size < @room[trial.section]
 
   // A layer can't change what melted before it was laid.
-  bounds = if can_gain { melt_before.map(before => melt - before) } else { [] }
+  bounds = if can_gain { melt_before.map(before => Bound { gain: melt - before }) } else { [] }
   @known[trial] = some(@cases.size)
-  @cases.push(Case { trial, melt, bounds })
+  @cases.push(Case { trial, melt, outlook_mm, bounds })
 }
 
 // Settles every hour that it can, and returns the job that's needed soonest.
@@ -147,59 +172,120 @@ fn Search.next_job(edit self) -> Job? {
 }
 
 fn Search.finish(edit self, take job: Job) {
-  @sweeps[job.sweep].is_waiting[job.slot] = false
-  @sweeps[job.sweep].trails[job.trial.section] = job.trail
-  @add(job.measurement else panic("the job is done"))
+  Job { sweep, slot, task } = take job
+  @sweeps[sweep].is_waiting[slot] = false
+  match take task {
+    :measure(done) => {
+      @sweeps[sweep].trails[done.trial.section] = done.trail
+      @add(done.result else panic("the job has run"))
+    }
+    :narrow(done) => for at, rival in done.rivals {
+      @sweeps[sweep].trails[rival.trial.section] = rival.trail
+      @cases[done.cases[at]].bounds[slot] = Bound { ..rival.bound, is_busy: false }
+    }
+  }
 }
 
 // Finds who gets an hour, with the other hours as they stand, or what's needed to tell.
 fn Search.review(edit self, sweep: Size, slot: Size) -> Verdict {
-  var best: Bid? = none
-  holder = @sweeps[sweep].shares[slot]
-  if holder is some(section) {
+  var holders_bid: Bid? = none
+  if @sweeps[sweep].shares[slot] is some(section) {
     case = @sweeps[sweep].cases[section]
-    thinner = without_layer(@cases[case].trial, @hours[slot])
+    thinner = @cases[case].trial.without_layer(@hours[slot])
     some(some(without)) = @known.get(thinner) else return @ask(sweep, slot, thinner)
     bid = Bid { section, gain: @cases[without].melt - @cases[case].melt, is_holder: true, case }
-    if bid.beats(none) { best = bid }
+    if bid.beats(none) { holders_bid = bid }
   }
 
-  var rivals = List<Bid>()
+  Bids { best, leader, highest, open } = take @bids(sweep, slot, holders_bid)
+  some(top) = highest else return :settled(best)
+  if not top.beats(best) { return :settled(best) }
+
+  // The top bid always reaches the target, so it gets a job unless it already has one.
+  guess = @guess_gain(sweep, slot, top.gain)
+  target = max(guess, max(best?.gain else 1, leader?.gain else 1))
+  contenders = open.filter(bid => bid.gain >= target and bid.beats(best))
+  if not contenders.is_empty() {
+    return :needs(@narrowing_job(sweep, slot, target, contenders))
+  }
+
+  if leader is some(bid) and bid.gain >= target and bid.beats(best) {
+    return @ask(sweep, slot, @cases[bid.case].trial.with_layer(@hours[slot]))
+  }
+
+  :waiting
+}
+
+// Only `best` is a measured gain, and the rest are bounds.
+data Bids {
+  best: Bid?,
+  highest: Bid? = none,
+  leader: Bid? = none,   // the highest that's final
+  open: List<Bid> = [],  // those that a new job could narrow
+}
+
+// Leaves out the hour's holder, and may leave out any bid that's beaten by a measured gain.
+fn Search.bids(self, sweep: Size, slot: Size, holders_bid: Bid?) -> Bids {
+  var bids = Bids { best: holders_bid }
+  holder = @sweeps[sweep].shares[slot]
   for section, case in @sweeps[sweep].cases {
-    if @cases[case].bounds.get(slot) is some(gain) and holder != section {
-      bid = Bid { section, gain, case }
-      if bid.beats(best) { rivals.push(bid) }
-    }
-  }
-
-  var is_waiting = false
-  rivals.sort_by_int(rival => -rival.gain)
-  for rival in rivals {
-    if not rival.beats(best) { continue }
-    thicker = with_layer(@cases[rival.case].trial, @hours[slot])
-    match @known.get(thicker) {
-      none => return @ask(sweep, slot, thicker)
-      some(none) => is_waiting = true
-      some(some(case)) => {
-        bid = Bid {
-          section: rival.section,
-          gain: @cases[rival.case].melt - @cases[case].melt,
-          case,
-        }
-
-        @cases[rival.case].bounds[slot] = bid.gain
-        if bid.beats(best) { best = bid }
+    bound = @cases[case].bounds.get(slot) else continue
+    bid = Bid { section, gain: bound.gain, case }
+    if holder == section or not bid.beats(bids.best) { continue }
+    if bound.is_final {
+      if @known.get(@cases[case].trial.with_layer(@hours[slot])) is some(some(thicker)) {
+        measured = Bid { section, gain: @cases[case].melt - @cases[thicker].melt, case: thicker }
+        if measured.beats(bids.best) { bids.best = measured }
+        continue
       }
+
+      if bid.beats(bids.leader) { bids.leader = bid }
+    } else if not bound.is_busy {
+      bids.open.push(bid)
     }
+
+    if bid.beats(bids.highest) { bids.highest = bid }
   }
 
-  if is_waiting { :waiting } else { :settled(best) }
+  bids
+}
+
+// Guesses an hour's best gain, so that no bound is narrowed much further than it needs to be. A bad
+// guess only costs time: if it's too high, the bounds fall below it, and it falls with `top_bound`.
+fn Search.guess_gain(self, at: Size, slot: Size, top_bound: Int) -> Int {
+  sweep = @sweeps[at]
+
+  // An hour seldom moves, so its holder's gain is guess enough.
+  if sweep.shares[slot] is not none { return 0 }
+  most = top_bound - top_bound / 20
+  last_gain = sweep.last_gain else return most
+  share = @melt_to_come[slot] / @melt_to_come[sweep.slot(sweep.turn - 1)]
+  (F64(last_gain) * share).to_int_clamped(0, most)
+}
+
+// A large job fills its lanes best, and smaller ones near the end let the cores finish together.
+fn Search.narrowing_job(edit self, sweep: Size, slot: Size, target: Int, bids: [Bid]) -> Job {
+  var task = Narrowing { target, cases: [], rivals: [] }
+  for bid in bids.first_items((bids.size / 4).clamp(4, 16)) {
+    edit case = @cases[bid.case]
+    case.bounds[slot].is_busy = true
+    task.cases.push(bid.case)
+    task.rivals.push(Rival {
+      trial: case.trial,
+      outlook_mm: case.outlook_mm,
+      bound: case.bounds[slot],
+      trail: @sweeps[sweep].trails[bid.section],
+    })
+  }
+
+  Job { sweep, slot, task: :narrow(task) }
 }
 
 fn Search.ask(edit self, sweep: Size, slot: Size, trial: Trial) -> Verdict {
   if @known.has(trial) { return :waiting }
   @known[trial] = none
-  :needs(Job { sweep, slot, trial, trail: @sweeps[sweep].trails[trial.section] })
+  trail = @sweeps[sweep].trails[trial.section]
+  :needs(Job { sweep, slot, task: :measure(Measuring { trial, trail }) })
 }
 
 fn Search.settle(edit self, at: Size, winner: Bid?) {
@@ -208,7 +294,7 @@ fn Search.settle(edit self, at: Size, winner: Bid?) {
   holder = sweep.shares[slot]
   if winner?.section != holder {
     if holder is some(section) {
-      thinner = without_layer(@cases[sweep.cases[section]].trial, @hours[slot])
+      thinner = @cases[sweep.cases[section]].trial.without_layer(@hours[slot])
       some(some(case)) = @known.get(thinner) else panic("the holder's gain was measured")
       sweep.cases[section] = case
     }
@@ -220,8 +306,9 @@ fn Search.settle(edit self, at: Size, winner: Bid?) {
   }
 
   sweep.turn += 1
+  sweep.last_gain = some(winner?.gain else 0)
   if sweep.is_finished() and sweep.has_moved {
-    (sweep.turn, sweep.has_moved) = (0, false)
+    (sweep.turn, sweep.has_moved, sweep.last_gain) = (0, false, none)
     sweep.is_waiting.fill(false)
   }
 }
@@ -235,14 +322,4 @@ fn Search.best_shares(self) -> Shares {
   })
 
   (best else panic("there are two sweeps")).shares
-}
-
-fn with_layer(trial: Trial, hour: Int) -> Trial {
-  Trial { ..trial, layer_hours: (trial.layer_hours + [hour]).sorted() }
-}
-
-fn without_layer(trial: Trial, hour: Int) -> Trial {
-  var layer_hours = copy trial.layer_hours
-  _ = layer_hours.remove(layer_hours.find(hour) else panic("the section holds the hour"))
-  Trial { ..trial, layer_hours }
 }

@@ -19,6 +19,21 @@ fn Toy.measure(self, hours: [Int], trial: Trial) -> Measurement {
     trial,
     melt: @melt_in(trial.section, trial.layer_hours),
     melt_before: hours.map(hour => @melt_in(trial.section, trial.layer_hours, hour)),
+    outlook_mm: [],
+  }
+}
+
+// Each try goes half of the way to the gain, and the third is final, whether or not it's exact.
+fn Toy.narrow(self, hour: Int, target: Int, edit rivals: [Rival]) {
+  for edit rival in rivals {
+    section = rival.trial.section
+    thicker = rival.trial.with_layer(hour)
+    gain = @melt_in(section, rival.trial.layer_hours) - @melt_in(section, thicker.layer_hours)
+    while rival.bound.gain >= target and not rival.bound.is_final {
+      rival.bound.gain -= (rival.bound.gain - gain + 1) / 2
+      rival.bound.outlooks_tried += 1
+      rival.bound.is_final = rival.bound.outlooks_tried == 3
+    }
   }
 }
 
@@ -27,7 +42,13 @@ fn Toy.untreated(self, hours: [Int]) -> List<Measurement> {
 }
 
 fn Toy.share(self, hours: [Int], room: [Size]) -> Shares {
-  share(hours, room, @untreated(hours), (trial, _, edit _trail) => @measure(hours, trial))
+  share(
+    hours,
+    room,
+    @untreated(hours),
+    (trial, _, edit _trail) => @measure(hours, trial),
+    (slot, target, edit rivals) => @narrow(hours[slot], target, edit rivals),
+  )
 }
 
 fn Toy.total(self, hours: [Int], shares: [Size?]) -> Int {
@@ -118,8 +139,12 @@ test "the plan is the plain version's, in whatever order many cores finish" (see
   loop {
     while running.size < at_once and search.next_job() is some(job) { running.push(job) }
     if running.is_empty() { break }
-    job = running.swap_remove(rng.below(running.size))
-    search.finish(Job { ..job, measurement: toy.measure(hours, job.trial) })
+    var job = running.swap_remove(rng.below(running.size))
+    job.run(
+      (trial, _, edit _trail) => toy.measure(hours, trial),
+      (slot, target, edit rivals) => toy.narrow(hours[slot], target, edit rivals),
+    )
+    search.finish(job)
   }
 
   expect search.best_shares() == expected

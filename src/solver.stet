@@ -14,6 +14,11 @@ import ./weather { Run, Weather }
 // In J/m². Rounding errors add up with the length of a run, so this does too.
 pub fn energy_tolerance(hours: Size) -> F64 { 0.001 * F64(hours) }
 
+pub fn check_balance(imbalance: F64, hours: Size) {
+  is_balanced = imbalance <= energy_tolerance(hours)
+  if not is_balanced { panic("a column's energy doesn't balance") }
+}
+
 pub data Melt {
   first_hour: Size,
   total_mm: F64,  // of water; ice that refreezes and melts again counts again
@@ -63,8 +68,7 @@ pub fn State.checked_energy(self, run: Run) -> Energy {
     melting: latent - first_latent,
   }
 
-  is_balanced = energy.imbalance() <= energy_tolerance(run.skies.size)
-  if not is_balanced { panic("a column's energy doesn't balance") }
+  check_balance(energy.imbalance(), run.skies.size)
   energy
 }
 

@@ -154,7 +154,7 @@ test "cells of 1 cm and steps of 20 s change the melt by under 2%" {
 }
 
 // Starting part of the way through melting reaches in hours what would otherwise take weeks.
-fn any_column(edit rng: random.Rng, wet_cells: Int, most_heat: F64) -> Column {
+pub fn any_column(edit rng: random.Rng, wet_cells: Int, most_heat: F64) -> Column {
   var column = even_column(0.0, rng.float(), [0, 0, 1, 15, 300][rng.below(5)])
   cold = [0.0, 0.05, 2.0, 30.0][rng.below(4)]
   for cell, edit heat in column.temperature {
@@ -164,7 +164,7 @@ fn any_column(edit rng: random.Rng, wet_cells: Int, most_heat: F64) -> Column {
   column
 }
 
-fn any_skies(edit rng: random.Rng, hours: Size) -> List<Sky> {
+pub fn any_skies(edit rng: random.Rng, hours: Size) -> List<Sky> {
   (sunlight, air) = [(0.0, -5.0), (700.0, -2.0), (2000.0, 30.0)][rng.below(3)]
   List.filled_by(hours, _ => {
     Sky(sunlight * rng.float(), air - 10.0 * rng.float(), 10.0 * rng.float(), rng.float())

@@ -1,0 +1,265 @@
+// Finds a lower bound on the melt in some runs, in half the time that the solver would take. It's
+// only used to rule sections out, so nothing that it computes reaches the report.
+//
+// These are the solver's equations on the solver's grid, rearranged so that a frozen cell's step is
+// two multiply-adds. A cell's heat is counted from the profile at which conduction would carry off
+// all of the hour's light, which removes the light from the step. It's also divided by `scale`,
+// which removes the weight on the cell above. So the states differ from the solver's by rounding.
+//
+// Melt is read only as each hour ends. That misses any water that has refrozen by then, which the
+// solver would count, but never adds any.
+import cpu/simd512
+import ./cover { Cover, Exchange }
+import ./ice { cell_mass, cells, conductance_below, melting_range, step_gain, step_seconds }
+import ./rows { Row, Rows, any_reaches, lanes, larger, smaller }
+import ./solver { State }
+import ./weather { Run, Weather }
+
+fn weight_above(cell: Int) -> F64 {
+  if cell == 0 { 0.0 } else { step_gain[cell] * conductance_below[cell - 1] }
+}
+
+const scale = ice.per_cell(cell => {
+  var product = 1.0
+  for above in 1..=cell { product *= weight_above(above) }
+  product
+})
+
+// The share of its temperature that a cell gives to its neighbors in a step.
+const given = ice.per_cell(cell => weight_above(cell) + step_gain[cell] * conductance_below[cell])
+
+const weight_below = ice.per_cell(cell => {
+  if cell == cells - 1 { return 0.0 }
+  step_gain[cell] * conductance_below[cell] * weight_above(cell + 1)
+})
+
+const scaled_range = ice.per_cell(cell => melting_range / scale[cell])
+
+// Returns, in whole micrometres, some melt that each run is sure to have from `first_hour` on. The
+// states are at `start_hour`.
+pub fn least_melt(runs: [Run], states: [State], start_hour: Size, first_hour: Size) -> List<Int> {
+  require 1 <= runs.size <= lanes, states.size == runs.size, start_hour <= first_hour
+
+  // The allowance for rounding is about a million times the most that's been seen.
+  melted_mm(runs, states, start_hour, first_hour)[..runs.size].map(mm => {
+    max(((mm * 999.999).floor().to_int() else panic("melt is finite")) - 1, 0)
+  })
+}
+
+simd fn melted_mm(runs: [Run], states: [State], start_hour: Size, first_hour: Size) -> Row {
+  simd512.enable()
+
+  // Spare lanes repeat the last run.
+  var batch = Batch {}, light_share: Rows = [[0.0; lanes]; cells]
+  for lane in 0..lanes {
+    at = min(lane, runs.size - 1)
+    for cell in 0..cells {
+      batch.heat[cell][lane] = states[at].heat[cell]
+      light_share[cell][lane] = runs[at].column.light_share[cell]
+    }
+
+    batch.cover.load(lane, states[at].snow, runs[at].column.dust)
+  }
+
+  batch.rearrange(light_share)
+  first_heat = batch.stored_heat()
+  hours = runs[0].skies.size
+  var weather = Weather(runs, start_hour), melted_mm = [0.0; lanes]
+  for hour in start_hour..hours {
+    weather.lay_snow(hour, edit batch.cover, edit batch.supplied)
+    batch.pass_hour(batch.cover.begin_hour(weather.skies(hour)))
+    if hour < first_hour { batch.melted_mm = melted_mm }
+  }
+
+  for lane, heat in batch.stored_heat() {
+    solver.check_balance((batch.supplied[lane] - (heat - first_heat[lane])).abs(), hours)
+  }
+
+  batch.melted_mm
+}
+
+// Each row for a cell is divided by the cell's scale, and those about light are for 1 W/m².
+type Batch {
+  heat: Rows = [[0.0; lanes]; cells],
+  profile: Rows = [[0.0; lanes]; cells],
+  safe_cold: Rows = [[0.0; lanes]; cells],  // a cell that's colder than this stays frozen
+  cover: Cover = Cover(),
+  supplied: Row = [0.0; lanes],
+  melted_mm: Row = [0.0; lanes],
+}
+
+inline fn Batch.rearrange(edit self, light_share: Rows) {
+  var light_below = [1.0; lanes], profile = [0.0; lanes]
+  for cell in 1..cells {
+    for k in 0..lanes {
+      light_below[k] -= light_share[cell - 1][k]
+      profile[k] += light_below[k] * (1.0 / conductance_below[cell - 1])
+      @heat[cell][k] *= 1.0 / scale[cell]
+      @profile[cell][k] = profile[k] * (1.0 / scale[cell])
+      @safe_cold[cell][k] = light_share[cell][k] * safe_cold_per_share[cell]
+    }
+  }
+}
+
+const safe_cold_per_share = ice.per_cell(cell => {
+  if cell == 0 { 0.0 } else { step_gain[cell] / (ice.safe_light_share[cell] * scale[cell]) }
+})
+
+// In J/m².
+inline fn Batch.stored_heat(self) -> Row {
+  var total = copy @cover.heat
+  for cell in 0..cells {
+    for k in 0..lanes {
+      total[k] += @heat[cell][k] * (scale[cell] * cell_mass[cell] * ice.specific_heat)
+    }
+  }
+
+  total
+}
+
+// Takes the cheapest kind of hour that's right for every lane, as the solver does.
+inline fn Batch.pass_hour(edit self, hour: Exchange) {
+  is_done = if @may_melt(13, cells, hour) {
+    false
+  } else if @may_melt(9, 13, hour) {
+    @try_hour(0, 13, hour) or @try_hour(8, 13, hour)
+  } else if @may_melt(6, 9, hour) {
+    @try_hour(0, 9, hour) or @try_hour(8, 13, hour)
+  } else {
+    @try_hour(0, 6, hour)
+  }
+
+  if not is_done { _ = @try_hour(cells, cells, hour) }
+}
+
+inline fn Batch.may_melt(self, from: Size, to: Size, hour: Exchange) -> Bool {
+  var worst = [-1.0; lanes]
+  for cell in from..to {
+    for k in 0..lanes {
+      worst[k] = larger(worst[k], @safe_cold[cell][k].mul_add(hour.light_in_ice[k], @heat[cell][k]))
+    }
+  }
+
+  any_reaches(worst, 0.0)
+}
+
+// `zero` is the melting point, counted as `heat` is.
+inline fn temperature_in(cell: Size, heat: F64, zero: F64, liquid: Size, wet: Size) -> F64 {
+  if cell < liquid {
+    return smaller(heat, larger(heat - scaled_range[cell], zero))
+  }
+
+  if cell < wet { smaller(heat, zero) } else { heat }
+}
+
+// Steps through an hour in which only the top `wet` cells may melt. If any but the top `liquid` of
+// those could melt entirely, it changes nothing and returns false.
+inline fn Batch.try_hour(edit self, liquid: Size, wet: Size, hour: Exchange) -> Bool {
+  if @is_nearly_liquid(liquid, wet) { return false }
+  var heat: Rows = [[0.0; lanes]; cells], zero: Rows = [[0.0; lanes]; cells]
+  for cell in 0..cells {
+    for k in 0..lanes {
+      heat[cell][k] = @profile[cell][k].mul_add(-hour.light_in_ice[k], @heat[cell][k])
+      if cell < wet { zero[cell][k] = @profile[cell][k] * -hour.light_in_ice[k] }
+    }
+  }
+
+  // The cover's `sensible` heat is the part that isn't latent, and sets its temperature.
+  var source = [0.0; lanes], from_ice = [0.0; lanes], lost = [0.0; lanes], to_ice = [0.0; lanes]
+  var top_given = [0.0; lanes], top_light = [0.0; lanes]
+  for k in 0..lanes {
+    outside = hour.outside_conductance[k]
+    source[k] = step_seconds * outside.mul_add(hour.outside_temperature[k], hour.light_in_cover[k])
+    from_ice[k] = step_seconds * hour.ice_conductance[k]
+    lost[k] = -step_seconds * (outside + hour.ice_conductance[k]) * hour.snow_response[k]
+    to_ice[k] = step_gain[0] * hour.ice_conductance[k] * hour.snow_response[k]
+    top_given[k] = hour.ice_conductance[k].mul_add(-step_gain[0], -given[0])
+    top_light[k] = step_gain[0] * hour.light_in_ice[k]
+  }
+
+  var snow_heat = copy @cover.heat
+  var all_sensible = [0.0; lanes]
+  var peak = copy heat[min(liquid, cells - 1)]
+  for _ in 0..ice.steps_per_hour {
+    var above = [0.0; lanes], own = [0.0; lanes]
+    for k in 0..lanes {
+      above[k] = temperature_in(0, heat[0][k], 0.0, liquid, wet)
+      own[k] = temperature_in(1, heat[1][k], zero[1][k], liquid, wet)
+      driven = from_ice[k].mul_add(above[k], snow_heat[k] + source[k])
+      sensible = smaller(driven, larger(driven - hour.snow_range[k], 0.0))
+      snow_heat[k] = lost[k].mul_add(sensible, driven)
+      all_sensible[k] += sensible
+      lit = own[k].mul_add(weight_below[0], heat[0][k] + top_light[k])
+      heat[0][k] = to_ice[k].mul_add(sensible, top_given[k].mul_add(above[k], lit))
+    }
+
+    for cell in 1..cells {
+      for k in 0..lanes {
+        next = min(cell + 1, cells - 1)
+        below = temperature_in(next, heat[next][k], zero[next][k], liquid, wet)
+        kept = if cell < wet {
+          own[k].mul_add(-given[cell], heat[cell][k] + above[k])
+        } else {
+          own[k].mul_add(1.0 - given[cell], above[k])
+        }
+
+        heat[cell][k] = if cell < cells - 1 {
+          below.mul_add(weight_below[cell], kept)
+        } else {
+          kept
+        }
+
+        above[k] = own[k]
+        own[k] = below
+      }
+    }
+
+    if liquid < wet {
+      for k in 0..lanes { peak[k] = larger(peak[k], heat[liquid][k]) }
+    }
+  }
+
+  // Only this cell can be warmed by a neighbor that's above 0.
+  if liquid < wet {
+    for k in 0..lanes { peak[k] -= zero[liquid][k] }
+    if any_reaches(peak, scaled_range[liquid]) { return false }
+  }
+
+  var melted_mm = copy @melted_mm
+  for cell in 0..cells {
+    for k in 0..lanes {
+      after = @profile[cell][k].mul_add(hour.light_in_ice[k], heat[cell][k])
+      if cell < wet {
+        water = if cell < liquid { smaller(after, scaled_range[cell]) } else { after }
+        thaw = larger(water - larger(@heat[cell][k], 0.0), 0.0)
+        melted_mm[k] = thaw.mul_add(cell_mass[cell] / scaled_range[cell], melted_mm[k])
+      }
+
+      @heat[cell][k] = after
+    }
+  }
+
+  @melted_mm = melted_mm
+  for k in 0..lanes {
+    lost_outside = hour.outside_conductance[k] * hour.snow_response[k] * all_sensible[k]
+    @supplied[k] += F64(ice.steps_per_hour) * source[k]
+      + 3600.0 * hour.light_in_ice[k]
+      - step_seconds * lost_outside
+  }
+
+  @cover.end_hour(snow_heat, hour.snow_range)
+  true
+}
+
+// Between neighbors at 0 or below, a melting cell gains only its light. A test checks that an hour
+// of the strongest sun adds less than this.
+const most_light_gain = 12.0
+
+inline fn Batch.is_nearly_liquid(self, from: Size, to: Size) -> Bool {
+  var most = [0.0; lanes]
+  for cell in from..to {
+    for k in 0..lanes { most[k] = larger(most[k], @heat[cell][k] * scale[cell]) }
+  }
+
+  any_reaches(most, melting_range - most_light_gain)
+}

@@ -1,0 +1,59 @@
+import random
+import ./ice { Column }
+import ./solver { any_column, any_skies }
+import ./surface { Sky, Surface }
+import ./survey { Fraction, Probe, Section }
+
+test "an hour of the strongest sun adds less than is allowed for" (dust: Fraction) {
+  probes: survey.Probes = [Probe { depth_cm: 0.0, temp_c: 0.0 }]
+  column = Column(Section { name: "A", snow_mm: 0, dust: each(dust, 1.0), probes })
+  light = Surface(Sky(2000.0, 0.0, 0.0, 0.0), column.dust, 0.0).light_in_ice
+  for cell, share in column.light_share {
+    expect F64(ice.steps_per_hour) * step_gain[cell] * share * light < most_light_gain
+  }
+}
+
+fn water_mm(cell: Size, heat: F64) -> F64 {
+  heat.clamp(0.0, melting_range) / melting_range * cell_mass[cell]
+}
+
+test "the bound is the solver's melt at the ends of the hours, and never more than its total" (
+  seed: u32,
+) {
+  var rng = random.new(seed)
+  wet_cells = rng.below(cells + 1)
+  most_heat = [0.0, 2.0, melting_range - 12.1, melting_range + 9.0][rng.below(4)]
+  columns = List.filled_by(1 + rng.below(lanes), _ => any_column(edit rng, wet_cells, most_heat))
+  hours = 8
+  weather = columns.map(_ => any_skies(edit rng, hours))
+  layers = columns.map(_ => List.filled_by(rng.below(3), _ => rng.below(hours + 1)).sorted())
+  runs = List.filled_by(columns.size, i => {
+    Run { column: columns[i], skies: weather[i], layer_hours: layers[i], layer_mm: 10 }
+  })
+
+  start_hour = rng.below(3)
+  first_hour = start_hour + rng.below(3)
+  var batch = solver.Batch(runs, columns.map(column => State(column)), 0)
+  var history = List<List<State>>()
+  for hour in 0..=hours {
+    batch.run_until(hour)
+    history.push(List.filled_by(runs.size, lane => batch.state(lane)))
+  }
+
+  melted = melted_mm(runs, history[start_hour], start_hour, first_hour)
+  for lane, least in least_melt(runs, history[start_hour], start_hour, first_hour) {
+    var expected = 0.0
+    for hour in first_hour..hours {
+      for cell, heat in history[hour][lane].heat {
+        expected += max(
+          water_mm(cell, history[hour + 1][lane].heat[cell]) - water_mm(cell, heat),
+          0.0,
+        )
+      }
+    }
+
+    expect melted[lane].is_near(expected, 1e-9)
+    expect F64(least)
+      <= 1000.0 * (history[hours][lane].melted_mm - history[first_hour][lane].melted_mm)
+  }
+}
