@@ -1,12 +1,11 @@
 // Works out everything that the crew is told about a survey.
-import ./forecast { Forecaster, Trial }
+import ./forecast { Forecaster, Outcomes, Trial }
 import ./inspection { Entry }
 import ./measuring { Gauge }
 import ./narrowing
 import ./needs
 import ./sharing
 import ./shifts
-import ./solver { Outcome }
 import ./survey { Section, Spreading, Survey }
 import ./times { Minute }
 
@@ -15,8 +14,8 @@ pub data Job { start: Minute, section: Size }
 
 // The outcomes are for each section, in each outlook.
 pub data Advice {
-  untreated: List<List<Outcome>>,
-  treated: List<List<Outcome>>,  // if the jobs are done
+  untreated: List<Outcomes>,
+  treated: List<Outcomes>,  // if the jobs are done
   inspections: List<Entry>,
   free_hours: Size,
   jobs: List<Job>,
@@ -33,8 +32,8 @@ pub fn advise(runway: Survey) -> Advice {
   claim every entry in result.inspections {
     entry.section < runway.sections.size
       and (inspection.has_warm_probe(runway.sections[entry.section])
-        or inspection.melts_at(result.untreated[entry.section], entry.hour)
-        or inspection.melts_at(result.treated[entry.section], entry.hour))
+        or inspection.melts_at(result.untreated[entry.section].value, entry.hour)
+        or inspection.melts_at(result.treated[entry.section].value, entry.hour))
   }
 
   claim every job in result.jobs {
@@ -62,8 +61,7 @@ pub fn advise(runway: Survey) -> Advice {
   )
 
   treated = with_plan(forecaster, untreated, sharing.trials(hours, shares, sections))
-  all_runs = List.filled_by(sections, section => untreated[section] + treated[section])
-  inspections = inspection.list(runway.sections, all_runs)
+  inspections = inspection.list(runway.sections, untreated, treated)
   Advice {
     untreated,
     treated,
@@ -75,11 +73,7 @@ pub fn advise(runway: Survey) -> Advice {
 }
 
 // A section that gets no snow keeps its forecast.
-fn with_plan(
-  forecaster: Forecaster,
-  untreated: [List<Outcome>],
-  plan: [Trial],
-) -> List<List<Outcome>> {
+fn with_plan(forecaster: Forecaster, untreated: [Outcomes], plan: [Trial]) -> List<Outcomes> {
   claim result.size == untreated.size
 
   var treated = copy untreated

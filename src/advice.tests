@@ -2,6 +2,7 @@ import random
 import ./ice { Column }
 import ./plain_sharing
 import ./plain_solver
+import ./solver { Outcome }
 import ./survey { Flight, Outlook, Probe, Shift }
 import ./times { Time }
 import ./surface
@@ -127,8 +128,8 @@ fn expect_plain_advice(survey: Survey) {
   expect advice.jobs == jobs(starts, shares)
   for section in 0..room.size {
     planned = plain_sharing.trial_of(section, hours, shares)
-    expect advice.untreated[section] == plain_outcomes(survey, Trial { section })
-    expect advice.treated[section] == plain_outcomes(survey, planned)
+    expect advice.untreated[section].value == plain_outcomes(survey, Trial { section })
+    expect advice.treated[section].value == plain_outcomes(survey, planned)
     expect advice.layers_needed[section] == plain_layers_needed(survey, section, room[section])
   }
 }

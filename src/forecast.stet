@@ -18,6 +18,9 @@ pub fn Trial.without_layer(self, hour: Int) -> Trial {
   Trial { section: @section, layer_hours: @layer_hours.filter(laid => laid != hour) }
 }
 
+// A trial's outcome in each outlook. A section that gets no snow has the same ones with the plan.
+pub type Outcomes = Frozen<List<Outcome>>
+
 pub type Forecaster { columns: List<Column>, outlooks: List<List<Sky>>, layer_mm: Int }
 
 pub fn Forecaster.new(runway: Survey) -> Forecaster {
@@ -28,13 +31,12 @@ pub fn Forecaster.new(runway: Survey) -> Forecaster {
   }
 }
 
-// Returns, for each trial, its outcome in each outlook.
-pub fn Forecaster.run(self, trials: [Trial]) -> List<List<Outcome>> {
+pub fn Forecaster.run(self, trials: [Trial]) -> List<Outcomes> {
   claim result.size == trials.size
 
   outcomes = solver.simulate(@runs_of(trials))
   each_trial = @outlooks.size
-  List.filled_by(trials.size, i => copy outcomes[i * each_trial..(i + 1) * each_trial])
+  List.filled_by(trials.size, i => Frozen.of(copy outcomes.chunk(i, each_trial)))
 }
 
 pub fn Forecaster.sections(self) -> Size { @columns.size }

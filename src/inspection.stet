@@ -1,24 +1,29 @@
 // Decides which sections to drill, and before which flights.
+import ./forecast { Outcomes }
 import ./solver { Outcome }
 import ./survey { Flight, Section, Survey }
 
 // A section, by its position in the survey, that may hold water from `hour` on.
 pub data Entry { section: Size, hour: Size }
 
-// `outcomes` has every run of each section. Returns the entries in the survey's order.
-pub fn list(sections: [Section], outcomes: [List<Outcome>]) -> List<Entry> {
-  require outcomes.size == sections.size
-  claim lists_all_melt(result, outcomes)
+// Each section's runs are given without the planned snow and with it. Returns the entries in the
+// survey's order.
+pub fn list(sections: [Section], untreated: [Outcomes], treated: [Outcomes]) -> List<Entry> {
+  require untreated.size == sections.size, treated.size == sections.size
+  claim lists_all_melt(result, untreated), lists_all_melt(result, treated)
   claim lists_warm_probes(result, sections)
 
   // Nothing is listed without one of those reasons.
   claim every entry in result {
     entry.section < sections.size
-      and (has_warm_probe(sections[entry.section]) or melts_at(outcomes[entry.section], entry.hour))
+      and (has_warm_probe(sections[entry.section])
+        or melts_at(untreated[entry.section].value, entry.hour)
+        or melts_at(treated[entry.section].value, entry.hour))
   }
 
   var entries = List<Entry>()
-  for section, runs in outcomes {
+  for section in 0..sections.size {
+    runs = untreated[section].value + treated[section].value
     if has_warm_probe(sections[section]) {
       entries.push(Entry { section, hour: 0 })
     } else if first_melt_hour(runs) is some(hour) {
@@ -64,9 +69,9 @@ fn first_melt_hour(runs: [Outcome]) -> Size? {
 }
 
 // Each section that melts in any run is listed, from no later than the hour in which it melts.
-pub spec fn lists_all_melt(entries: [Entry], outcomes: [List<Outcome>]) -> Bool {
+pub spec fn lists_all_melt(entries: [Entry], outcomes: [Outcomes]) -> Bool {
   every section, runs in outcomes {
-    every run in runs {
+    every run in runs.value {
       if run.melt is some(melt) { is_listed_by(entries, section, melt.first_hour) }
     }
   }

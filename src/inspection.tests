@@ -6,8 +6,8 @@ fn section_at(temp_c: F64) -> Section {
   Section { name: "A", snow_mm: 0, dust: 0.0, probes: [Probe { depth_cm: 20.0, temp_c }] }
 }
 
-fn runs(first_hours: [Size?]) -> List<Outcome> {
-  first_hours.map(hour => Outcome {
+fn runs(first_hours: [Size?]) -> Outcomes {
+  Frozen.of(first_hours.map(hour => Outcome {
     melt: hour.map(first_hour => Melt {
       first_hour,
       total_mm: 1e-9,
@@ -16,17 +16,23 @@ fn runs(first_hours: [Size?]) -> List<Outcome> {
       starts_hidden: true,
     }),
     energy: Energy { supplied: 0.0, warming: 0.0, melting: 0.0 },
-  })
+  }))
 }
 
 test "a trace of melt in one outlook lists a section, and so does a probe at 0" {
   sections = [section_at(-5.0), section_at(-0.1), section_at(-5.0), section_at(0.0)]
   outcomes = [runs([none, 30]), runs([none, none]), runs([9, 4]), runs([none, 7])]
-  expect list(sections, outcomes) == [
+  expect list(sections, outcomes, outcomes) == [
     Entry { section: 0, hour: 30 },
     Entry { section: 2, hour: 4 },
     Entry { section: 3, hour: 0 },
   ]
+}
+
+test "melt is listed from its first hour, with the planned snow or without it" {
+  sections = [section_at(-5.0), section_at(-5.0)]
+  expect list(sections, [runs([none]), runs([3])], [runs([8]), runs([5])])
+    == [Entry { section: 0, hour: 8 }, Entry { section: 1, hour: 3 }]
 }
 
 // The sections for a flight that ends this many minutes after the start.

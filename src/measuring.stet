@@ -1,7 +1,7 @@
 // Measures trials for the planner: how much ice melts, and how much of that is before each free
 // hour. Melt is added up over the outlooks, in whole micrometres, so that plans compare exactly.
 import parallel
-import ./forecast { Forecaster, Trial }
+import ./forecast { Forecaster, Outcomes, Trial }
 import ./rows { lanes }
 import ./solver { Batch, Outcome, State }
 import ./weather { Run }
@@ -27,8 +27,13 @@ pub data Snapshot {
   stop: Size,
   layers_laid: List<Int>,
   states: List<State>,  // in each outlook
-  melt_before: List<Int>,
   earlier: Frozen<Snapshot>?,
+  recent_melt_before: List<Int>,  // for the free hours since `earlier`, or all of them if it's none
+}
+
+fn Snapshot.melt_before(self) -> List<Int> {
+  some(earlier) = @earlier else return @recent_melt_before
+  earlier.melt_before() + @recent_melt_before
 }
 
 // A section's snapshots, which save its trials from beginning again at the first hour. Any trail of
@@ -54,11 +59,11 @@ pub fn Gauge.new(forecaster: Forecaster, hours: [Int]) -> Gauge {
 }
 
 // Returns each section's outcomes with no new snow, and its measurement.
-pub fn Gauge.untreated(self) -> (List<List<Outcome>>, List<Measurement>) {
+pub fn Gauge.untreated(self) -> (List<Outcomes>, List<Measurement>) {
   // This many sections fill every lane, however many outlooks there are.
   trials = List.filled_by(@forecaster.sections(), section => Trial { section })
   groups = parallel.map(trials.chunks(lanes).list(), group => @forecast(group))
-  var outcomes = List<List<Outcome>>(), measurements = List<Measurement>()
+  var outcomes = List<Outcomes>(), measurements = List<Measurement>()
   for group in take groups {
     for (runs, measurement) in take group {
       outcomes.push(runs)
@@ -69,7 +74,7 @@ pub fn Gauge.untreated(self) -> (List<List<Outcome>>, List<Measurement>) {
   (outcomes, measurements)
 }
 
-fn Gauge.forecast(self, trials: [Trial]) -> List<(List<Outcome>, Measurement)> {
+fn Gauge.forecast(self, trials: [Trial]) -> List<(Outcomes, Measurement)> {
   runs = @forecaster.runs_of(trials)
   var outcomes = List<Outcome>()
   melt_before = @follow(runs, runs.map(run => State(run.column)), @stops[0], @end(), batch => {
@@ -79,7 +84,7 @@ fn Gauge.forecast(self, trials: [Trial]) -> List<(List<Outcome>, Measurement)> {
   List.filled_by(trials.size, at => {
     own = outcomes.chunk(at, @forecaster.outlook_count())
     (
-      copy own,
+      Frozen.of(copy own),
       Measurement(trials[at], melt_before[at], own.map(run => run.melt?.total_mm else 0.0)),
     )
   })
@@ -90,7 +95,7 @@ pub fn Gauge.measure(self, trial: Trial, slot: Size, edit trail: Trail) -> Measu
   start = @snapshot_for(trial, slot, edit trail)
   (states, melt_before) = @go_on(trial, start.value, @end())
   for outlook, state in states { _ = state.checked_energy(@forecaster.run_of(trial, outlook)) }
-  Measurement(trial, melt_before, states.map(state => state.melted_mm))
+  Measurement(trial, start.melt_before() + melt_before, states.map(state => state.melted_mm))
 }
 
 // Returns the trial at the last stop by the free hour `slot`, and leaves the trail there.
@@ -108,8 +113,14 @@ pub fn Gauge.snapshot_for(self, trial: Trial, slot: Size, edit trail: Trail) -> 
     stop = if trail.is_backward { (snapshot.stop + target + 1) / 2 } else { target }
     (states, melt_before) = @go_on(trial, snapshot.value, @stops[stop])
     earlier = if trail.is_backward { trail.latest.take() } else { none }
+    recent_melt_before = if earlier is none {
+      snapshot.melt_before() + melt_before
+    } else {
+      melt_before
+    }
+
     layers_laid = @layers_by(trial, stop)
-    snapshot = Frozen.of(Snapshot { stop, layers_laid, states, melt_before, earlier })
+    snapshot = Frozen.of(Snapshot { stop, layers_laid, states, earlier, recent_melt_before })
     trail.latest = snapshot
   }
 
@@ -123,12 +134,12 @@ fn Gauge.layers_by(self, trial: Trial, stop: Size) -> [Int] {
 fn Gauge.first_snapshot(self, trial: Trial) -> Snapshot {
   state = State(@forecaster.run_of(trial, 0).column)
   states = List.filled(@forecaster.outlook_count(), state)
-  Snapshot { stop: 0, layers_laid: [], states, melt_before: [], earlier: none }
+  Snapshot { stop: 0, layers_laid: [], states, earlier: none, recent_melt_before: [] }
 }
 
 fn Gauge.end(self) -> Stop { Stop { hour: @forecaster.hours(), slots: @hours.size } }
 
-// Returns the trial's states at a later stop, and its melt before each free hour up to there.
+// Returns the trial's states at a later stop, and its melt before each free hour on the way.
 fn Gauge.go_on(self, trial: Trial, from: Snapshot, to: Stop) -> (List<State>, List<Int>) {
   var states = List<State>()
   states.reserve(from.states.size)
@@ -136,7 +147,7 @@ fn Gauge.go_on(self, trial: Trial, from: Snapshot, to: Stop) -> (List<State>, Li
     for lane in 0..batch.size() { states.push(batch.state(lane)) }
   })
 
-  (states, from.melt_before + melt_before[0])
+  (states, melt_before[0])
 }
 
 // Takes some trials' runs from one stop to another, and passes each batch to `arrive`. Returns each

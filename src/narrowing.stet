@@ -8,8 +8,9 @@ import ./rows { lanes }
 import ./solver { State }
 import ./weather { Run }
 
-// The most melt that a layer could prevent. It's final once every outlook that melts is tried.
-pub data Bound { gain: Int, outlooks_tried: u32 = 0, is_final: Bool = false, is_busy: Bool = false }
+// The most melt that a layer could prevent. It's final once every outlook that melts is tried, or
+// as many as it can count. A bound holds however few were tried.
+pub data Bound { gain: Int, outlooks_tried: u16 = 0, is_final: Bool = false }
 
 // A trial that might get one more layer. `outlook_mm` has its melt in each outlook without it.
 pub data Rival { trial: Trial, outlook_mm: List<F64>, bound: Bound, trail: Trail }
@@ -24,10 +25,11 @@ pub fn narrow(gauge: Gauge, slot: Size, target: Int, edit rivals: [Rival]) {
   var entries = List<Entry>()
   for edit rival in rivals {
     start = gauge.snapshot_for(rival.trial, slot, edit rival.trail)
-    outlooks = List
+    var outlooks = List
       .filled_by(start.states.size, at => (at, rival.outlook_mm[at] - start.states[at].melted_mm))
       .filter(((_, mm)) => mm > 0.0)
       .sorted_by(((_, mm)) => -mm)
+    outlooks.truncate(u16.max_value())
     rival.bound.is_final = rival.bound.outlooks_tried == outlooks.size
     entries.push(Entry { thicker: rival.trial.with_layer(gauge.hours[slot]), start, outlooks })
   }

@@ -1,6 +1,6 @@
 // Finds the thinnest cover that would keep each section frozen.
 import parallel
-import ./forecast { Forecaster, Trial }
+import ./forecast { Forecaster, Outcomes, Trial }
 import ./solver { Outcome }
 import ./weather { Run }
 
@@ -10,11 +10,7 @@ const group_size = 32
 // For each section, the fewest layers that keep it frozen in every outlook, if they're there from
 // the start. Snow insulates as well as shades, so more isn't always better, and each count is
 // tried.
-pub fn layers_needed(
-  forecaster: Forecaster,
-  untreated: [List<Outcome>],
-  room: [Size],
-) -> List<Size?> {
+pub fn layers_needed(forecaster: Forecaster, untreated: [Outcomes], room: [Size]) -> List<Size?> {
   var needed: List<Size?> = List.filled(room.size, none)
   var searches = List<Search>()
   for section, runs in untreated {
@@ -31,7 +27,7 @@ pub fn layers_needed(
   groups = searches.chunks(group_size).list()
   for frozen in parallel.map(
     groups,
-    group => thinnest(forecaster, copy group, room, untreated[0].size),
+    group => thinnest(forecaster, copy group, room, forecaster.outlook_count()),
   ) {
     for trial in frozen { needed[trial.section] = trial.layer_hours.size }
   }

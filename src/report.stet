@@ -136,9 +136,11 @@ fn work_plan(runway: Survey, advice: Advice) -> Text {
 }
 
 fn energy_line(runway: Survey, advice: Advice) -> Text {
-  imbalances =
-    (advice.untreated + advice.treated).flat_map(runs => runs.map(run => run.energy.imbalance()))
-  worst = imbalances.max_by(imbalance => imbalance) else panic("a survey has a column")
+  var worst = 0.0
+  for runs in advice.untreated + advice.treated {
+    for run in runs.value { worst = max(worst, run.energy.imbalance()) }
+  }
+
   tolerance = solver.energy_tolerance(runway.hours()).to_fixed(3)
   "Energy balances in every column, to {worst.to_fixed(3)} J/m2 (the tolerance is {tolerance}).\n"
 }

@@ -13,6 +13,9 @@ import ./forecast { Trial }
 import ./measuring { Measurement, Trail }
 import ./narrowing { Bound, Rival }
 
+// Work on an hour that's further off than this is mostly wasted, as the hours before it move.
+const most_ahead = 16
+
 // For each free hour, the section that gets it.
 pub type Shares = List<Size?>
 
@@ -58,7 +61,21 @@ pub fn trials(hours: [Int], shares: [Size?], sections: Size) -> List<Trial> {
 
 // A trial that has been measured. For each free hour, `bounds` has the most melt that one more
 // layer could prevent. It's empty if the section has no room, or no melt.
-data Case { trial: Trial, melt: Int, outlook_mm: List<F64>, bounds: List<Bound> }
+data Case { trial: Trial, melt: Int, outlook_mm: List<F64>, unit: Int, bounds: List<PackedBound> }
+
+// There are many of these, so the gain is rounded up to the case's `unit`. That's 1 micrometre,
+// unless there are kilometres of melt.
+data PackedBound { units: u32, outlooks_tried: u16, is_final: Bool, is_busy: Bool = false }
+
+fn PackedBound.new(bound: Bound, unit: Int) -> PackedBound {
+  Bound { gain, outlooks_tried, is_final } = bound
+  PackedBound { units: u32(max(gain, 0).ceil_div(unit)), outlooks_tried, is_final }
+}
+
+fn Case.bound(self, slot: Size) -> Bound {
+  PackedBound { units, outlooks_tried, is_final, .. } = @bounds[slot]
+  Bound { gain: units * @unit, outlooks_tried, is_final }
+}
 
 // Going forward stops the worst melt soonest, but may spend the only early hour on a section that
 // could have waited. Going backward has the opposite fault, so there's a sweep for each.
@@ -118,7 +135,9 @@ type Search {
 }
 
 fn Search.new(hours: [Int], room: [Size], take untreated: List<Measurement>) -> Search {
-  sweeps = [true, false].map(is_backward => Sweep {
+  // The first sweep's jobs come first. It's cheaper to go forward through the trials that both
+  // need.
+  sweeps = [false, true].map(is_backward => Sweep {
     is_backward,
     shares: List.filled(hours.size, none),
     cases: List.filled_by(room.size, section => section),
@@ -140,9 +159,11 @@ fn Search.add(edit self, take measurement: Measurement) {
   can_gain = melt > 0 and trial.layer_hours.size < @room[trial.section]
 
   // A layer can't change what melted before it was laid.
-  bounds = if can_gain { melt_before.map(before => Bound { gain: melt - before }) } else { [] }
+  unit = melt / u32.max_value() + 1
+  befores = if can_gain { melt_before } else { [] }
+  bounds = befores.map(before => PackedBound(Bound { gain: melt - before }, unit))
   @known[trial] = some(@cases.size)
-  @cases.push(Case { trial, melt, outlook_mm, bounds })
+  @cases.push(Case { trial, melt, outlook_mm, unit, bounds })
 }
 
 // Settles every hour that it can, and returns the job that's needed soonest.
@@ -157,7 +178,7 @@ fn Search.next_job(edit self) -> Job? {
     }
   }
 
-  for ahead in 1..@hours.size {
+  for ahead in 1..=most_ahead {
     for at in 0..@sweeps.size {
       turn = @sweeps[at].turn + ahead
       if turn >= @hours.size { continue }
@@ -181,7 +202,8 @@ fn Search.finish(edit self, take job: Job) {
     }
     :narrow(done) => for at, rival in done.rivals {
       @sweeps[sweep].trails[rival.trial.section] = rival.trail
-      @cases[done.cases[at]].bounds[slot] = Bound { ..rival.bound, is_busy: false }
+      edit case = @cases[done.cases[at]]
+      case.bounds[slot] = PackedBound(rival.bound, case.unit)
     }
   }
 }
@@ -230,7 +252,7 @@ fn Search.bids(self, sweep: Size, slot: Size, holders_bid: Bid?) -> Bids {
   holder = @sweeps[sweep].shares[slot]
   for section, case in @sweeps[sweep].cases {
     bound = @cases[case].bounds.get(slot) else continue
-    bid = Bid { section, gain: bound.gain, case }
+    bid = Bid { section, gain: bound.units * @cases[case].unit, case }
     if holder == section or not bid.beats(bids.best) { continue }
     if bound.is_final {
       if @known.get(@cases[case].trial.with_layer(@hours[slot])) is some(some(thicker)) {
@@ -273,7 +295,7 @@ fn Search.narrowing_job(edit self, sweep: Size, slot: Size, target: Int, bids: [
     task.rivals.push(Rival {
       trial: case.trial,
       outlook_mm: case.outlook_mm,
-      bound: case.bounds[slot],
+      bound: case.bound(slot),
       trail: @sweeps[sweep].trails[bid.section],
     })
   }
@@ -307,9 +329,12 @@ fn Search.settle(edit self, at: Size, winner: Bid?) {
 
   sweep.turn += 1
   sweep.last_gain = some(winner?.gain else 0)
-  if sweep.is_finished() and sweep.has_moved {
+  if not sweep.is_finished() { return }
+  if sweep.has_moved {
     (sweep.turn, sweep.has_moved, sweep.last_gain) = (0, false, none)
     sweep.is_waiting.fill(false)
+  } else {
+    for edit trail in sweep.trails { trail.latest = none }
   }
 }
 
