@@ -32,8 +32,27 @@ test "the bound is the solver's melt at the ends of the hours, and never more th
   })
 
   start_hour = rng.below(3)
-  first_hour = start_hour + rng.below(3)
-  var batch = solver.Batch(runs, columns.map(column => State(column)), 0)
+  expect_solvers_melt(runs, start_hour, start_hour + rng.below(3))
+}
+
+test "rounding stays far inside its allowance through a fortnight of melting" {
+  var rng = random.new(each(1, 2))
+  columns = List.filled_by(lanes, _ => any_column(edit rng, 0, 0.0))
+  weather = columns.map(_ => List.filled_by(14 * 24, hour => {
+    noon = (F64(hour) * 0.2618).cos()
+    Sky(500.0 + 250.0 * noon, -5.0 + 2.0 * noon, 8.0 * rng.float(), rng.float())
+  }))
+
+  runs = List.filled_by(lanes, i => {
+    Run { column: columns[i], skies: weather[i], layer_hours: [10, 100], layer_mm: 20 }
+  })
+
+  expect_solvers_melt(runs, 0, 10)
+}
+
+fn expect_solvers_melt(runs: [Run], start_hour: Size, first_hour: Size) {
+  hours = runs[0].skies.size
+  var batch = solver.Batch(runs, runs.map(run => State(run.column)), 0)
   var history = List<List<State>>()
   for hour in 0..=hours {
     batch.run_until(hour)

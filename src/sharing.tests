@@ -123,9 +123,15 @@ test "the best section is found behind many whose melt is worse, but too early t
 test "the plan is the plain version's, in whatever order many cores finish" (seed: u32) {
   var rng = random.new(seed)
   sections = 1 + rng.below(24)
+
+  // The larger melt is too much for a bound to hold exactly.
+  scale = [1, 10_000_000_000][rng.below(2)]
   toy = Toy {
-    melt: List.filled_by(sections, _ => List.filled_by(8, _ => max(rng.below(30) - 15, 0))),
-    shade: rng.below(11) - 1,
+    melt: List.filled_by(
+      sections,
+      _ => List.filled_by(8, _ => max(scale * (rng.below(30) - 15) + rng.below(2), 0)),
+    ),
+    shade: scale * (rng.below(11) - 1),
   }
 
   room = List.filled_by(sections, _ => Size(rng.below(4)))

@@ -29,3 +29,9 @@ assert "Energy balances in every column" in report
 
 # The whole column melts once: 3.545 m of ice is 3250.5 mm of water.
 assert "3250.5" in report
+
+# With an hour to give out, the planner's own runs are just as long, and are checked too.
+survey["spreading"]["max_cover_mm"] = 20
+survey["shifts"] = [{"from": "2027-01-10 00:00", "to": "2027-01-10 01:00"}]
+report = subprocess.check_output([os.environ["PROGRAM"]], input=json.dumps(survey), text=True)
+assert "of 1 free hour" in report and "Energy balances in every column" in report
