@@ -40,7 +40,8 @@ const scaled_range = ice.per_cell(cell => melting_range / scale[cell])
 pub fn least_melt(runs: [Run], states: [State], start_hour: Size, first_hour: Size) -> List<Int> {
   require 1 <= runs.size <= lanes, states.size == runs.size, start_hour <= first_hour
 
-  // The allowance for rounding is about a million times the most that's been seen.
+  // A micrometre and a millionth are taken off for rounding. A test holds the rounding in a
+  // fortnight of melt to a millionth of a micrometre.
   melted_mm(runs, states, start_hour, first_hour)[..runs.size].map(mm => {
     max(((mm * 999.999).floor().to_int() else panic("melt is finite")) - 1, 0)
   })
@@ -64,11 +65,11 @@ simd fn melted_mm(runs: [Run], states: [State], start_hour: Size, first_hour: Si
   batch.rearrange(light_share)
   first_heat = batch.stored_heat()
   hours = runs[0].skies.size
-  var weather = Weather(runs, start_hour), melted_mm = [0.0; lanes]
+  var weather = Weather(runs, start_hour)
   for hour in start_hour..hours {
     weather.lay_snow(hour, edit batch.cover, edit batch.supplied)
     batch.pass_hour(batch.cover.begin_hour(weather.skies(hour)))
-    if hour < first_hour { batch.melted_mm = melted_mm }
+    if hour < first_hour { batch.melted_mm = [0.0; lanes] }
   }
 
   for lane, heat in batch.stored_heat() {
@@ -82,7 +83,8 @@ simd fn melted_mm(runs: [Run], states: [State], start_hour: Size, first_hour: Si
 type Batch {
   heat: Rows = [[0.0; lanes]; cells],
   profile: Rows = [[0.0; lanes]; cells],
-  safe_cold: Rows = [[0.0; lanes]; cells],  // a cell that's colder than this stays frozen
+  // the degrees below 0 that keep a cell frozen for an hour
+  safe_cold: Rows = [[0.0; lanes]; cells],
   cover: Cover = Cover(),
   supplied: Row = [0.0; lanes],
   melted_mm: Row = [0.0; lanes],

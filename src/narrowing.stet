@@ -8,6 +8,9 @@ import ./rows { lanes }
 import ./solver { State }
 import ./weather { Run }
 
+// A guess at how much of an outlook's melt a layer leaves. It only affects the order of the work.
+const usual_share_left = 0.7
+
 // The most melt that a layer could prevent. It's final once every outlook that melts is tried, or
 // as many as it can count. A bound holds however few were tried.
 pub data Bound { gain: Int, outlooks_tried: u16 = 0, is_final: Bool = false }
@@ -45,7 +48,7 @@ pub fn narrow(gauge: Gauge, slot: Size, target: Int, edit rivals: [Rival]) {
       (outlook, mm) = entries[at].outlooks[bound.outlooks_tried]
       bound.outlooks_tried += 1
       bound.is_final = bound.outlooks_tried == entries[at].outlooks.size
-      likely[at] -= 0.7 * mm
+      likely[at] -= usual_share_left * mm
       owners.push(at)
       runs.push(gauge.forecaster.run_of(entries[at].thicker, outlook))
       states.push(entries[at].start.states[outlook])

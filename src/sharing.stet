@@ -157,9 +157,9 @@ fn Search.new(hours: [Int], room: [Size], take untreated: List<Measurement>) -> 
 fn Search.add(edit self, take measurement: Measurement) {
   Measurement { trial, melt, melt_before, outlook_mm } = take measurement
   can_gain = melt > 0 and trial.layer_hours.size < @room[trial.section]
+  unit = melt / u32.max_value() + 1
 
   // A layer can't change what melted before it was laid.
-  unit = melt / u32.max_value() + 1
   befores = if can_gain { melt_before } else { [] }
   bounds = befores.map(before => PackedBound(Bound { gain: melt - before }, unit))
   @known[trial] = some(@cases.size)
