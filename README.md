@@ -79,7 +79,15 @@ It's one JSON file, and [examples/runway.json](examples/runway.json) is a whole 
 
 A column is 3.5 m of ice in 24 cells, under one cell of snow, and is stepped every 4 minutes. Infrared stops at the surface, and visible light fades with depth. Dust darkens the ice and catches light nearer the top. Snow shades and insulates until it melts. Water stays where it forms, and no snow falls or drifts. The constants are at the top of src/ice.stet and src/surface.stet.
 
-src/solver.stet steps eight columns at once, one in each SIMD lane, on every core. The planner uses it to try each free hour on each section. On four cores with AVX-512, 600 sections under 8 outlooks of 10 days take about 2 s, and 1,000 under 12 of 30 days about 30 s. With only AVX2, expect up to three times that.
+src/solver.stet steps eight columns at once, one in each SIMD lane, on every core. The planner, src/sharing.stet, gives each free hour to the section where it prevents the most melt, without solving every choice in full. A layer can't prevent the melt that comes before it, or any that's still there with it. So src/narrowing.stet tries a section in its worst outlooks, with a quicker form of the solver's equations, until it can't win the hour. Only the sections that might are solved in full, and every number in the report comes from the solver.
+
+These times are on four cores with AVX-512, and with only AVX2 they're up to twice as long. They depend on how much of the runway melts.
+
+| Sections | Outlooks | Days | Time | Memory | Survey |
+|-|-|-|-|-|-|
+| 600 | 8 | 10 | 0.15 s | 6 MB | test/large.py |
+| 800 | 20 | 14 | 1.8 s | 17 MB | test/midsummer.py, where two thirds melt |
+| 1,000 | 12 | 30 | 2.7 s | 20 MB | test/large.py 1000 12 30 |
 
 ## How sure it is
 
@@ -93,6 +101,7 @@ src/solver.stet steps eight columns at once, one in each SIMD lane, on every cor
 - Each column's energy balances, including the heat used in melting, to 0.001 J/m² for each hour of the outlooks. If one didn't, the program would stop with no report.
 
 **Only tested**
-- Finding the melt. The solver is compared with a plain version on random weather, with a finer grid and with two exact solutions. Its answer for a column doesn't depend on the other lanes.
+- Finding the melt. The solver is compared with a plain version on random weather, with a finer grid and with two exact solutions. It matches the untuned solver to the last bit, and its answer for a column doesn't depend on the other lanes.
 - On random, made-up runways, every job prevents some melt, no single hour would prevent more on another section, and no cover passes `max_cover_mm`. Changing several hours at once might still do better.
+- That the planner's shortcuts change nothing. Its plan is compared with that of a search that solves every choice, on random surveys, and on made-up runways with its jobs finishing in any order. The quicker equations round differently, so each of their runs is allowed 0.001 mm and a millionth of its melt. In tests of up to a fortnight, the difference is under a millionth of that.
 - That the forecast with the plan has the planned layers at the right hours, the cover that each section needs, reading the survey, and printing the report.
