@@ -1,6 +1,4 @@
 // What happens to each lane's column in each hour: its sky, and any snow that the crew lays.
-import arrays
-import hint
 import ./cover { Cover }
 import ./ice { Column }
 import ./rows { Row, lanes }
@@ -21,7 +19,9 @@ pub fn Weather.new(runs: [Run], first_hour: Size) -> Weather {
 }
 
 pub inline fn Weather.skies(self, hour: Size) -> [Sky; lanes] {
-  arrays.map(@outlooks, skies => skies[hour])
+  // Written out, since a loop would first fill the array with something else.
+  [a, b, c, d, e, f, g, h] = @outlooks
+  [a[hour], b[hour], c[hour], d[hour], e[hour], f[hour], g[hour], h[hour]]
 }
 
 // Call this as each hour begins, in order.
@@ -30,7 +30,6 @@ pub inline fn Weather.lay_snow(edit self, hour: Size, edit cover: Cover, edit su
 }
 
 fn Weather.lay_layers(edit self, hour: Size, edit cover: Cover, edit supplied: Row) {
-  hint.no_inline()
   for lane in 0..lanes {
     run = @runs[min(lane, @runs.size - 1)]
     for laid in run.layer_hours {
