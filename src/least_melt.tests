@@ -1,6 +1,6 @@
 import random
 import ./ice { Column }
-import ./solver { any_column, any_skies }
+import ./solver { any_column, any_skies, stop_message, unbalanced }
 import ./surface { Sky, Surface }
 import ./survey { Fraction, Probe, Section }
 
@@ -75,4 +75,17 @@ fn expect_solvers_melt(runs: [Run], start_hour: Size, first_hour: Size) {
     expect F64(least)
       <= 1000.0 * (history[hours][lane].melted_mm - history[first_hour][lane].melted_mm)
   }
+}
+
+// These equations conserve whatever light a column has, so the fault here is one of rounding.
+test "the bound stops if the energy in any lane doesn't balance" {
+  var rng = random.new(1)
+  column = any_column(edit rng, 0, 0.0)
+  skies = any_skies(edit rng, 2)
+  runs = List.filled(lanes, Run { column, skies })
+  var states = List.filled(lanes, State(column))
+  expect stop_message(() => { _ = least_melt(runs, states, 0, 0) }) is none
+
+  states[each(0..lanes)].heat[cells - 1] = -1e15
+  expect stop_message(() => { _ = least_melt(runs, states, 0, 0) }) == unbalanced
 }

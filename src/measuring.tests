@@ -1,4 +1,6 @@
 import random
+import ./forecast { with_leak }
+import ./solver { stop_message, unbalanced }
 import ./survey { Outlook, Probe, Section, Spreading, Survey }
 import ./times { Time }
 
@@ -42,4 +44,17 @@ test "the melt before a free hour is all the melt of a forecast that ends there"
   early = micrometres(solver.simulate(short_runs).sum(run => run.melt?.total_mm else 0.0))
   expect 0 < early < measurement.melt
   expect measurement.melt_before == [early, measurement.melt]
+}
+
+test "a column that doesn't balance stops the first forecast, a trial and the last forecast" {
+  var rng = random.new(1)
+  forecaster = with_leak(any_forecaster(edit rng, 30))
+  gauge = Gauge(forecaster, [1, 20])
+  trial = Trial { section: 0, layer_hours: [20] }
+  expect stop_message(() => { _ = gauge.untreated() }) == unbalanced
+  expect stop_message(() => { _ = forecaster.run([trial]) }) == unbalanced
+  expect stop_message(() => {
+    var trail = Trail { is_backward: false }
+    _ = gauge.measure(trial, 1, edit trail)
+  }) == unbalanced
 }

@@ -1,4 +1,7 @@
 import random
+import runtime
+import sim
+import tasks
 import ./surface { Surface }
 import ./plain
 import ./plain_solver
@@ -81,6 +84,41 @@ test "energy balances in any weather" (
 
   outcome = outcome_of(even_column(temp_c, dust, snow_mm), skies, layer_hours, layer_mm)
   expect outcome.energy.imbalance() < 0.001
+}
+
+pub const unbalanced = "a column's energy doesn't balance"
+
+// Returns the message of the panic that stops some work, or none if the work finishes.
+pub fn stop_message(work: concurrent fn()) -> Text? {
+  sim.allow_panics(1)
+  tasks.isolated(work) catch _ { return runtime.last_stop()?.message }
+  none
+}
+
+test "the tolerance is 0.001 J/m² for each hour, either way, and NaN is outside it" {
+  (supplied, melting, hours, is_balanced) = each(
+    (700.0009, 200.0, 1, true),
+    (700.0011, 200.0, 1, false),
+    (699.9989, 200.0, 1, false),
+    (700.0719, 200.0, 72, true),
+    (700.0721, 200.0, 72, false),
+    (700.0, 0.0, 72, false),
+    (700.0, F64.nan(), 72, false),
+  )
+
+  energy = Energy { supplied, warming: 500.0, melting }
+  expect (stop_message(() => check_balance(energy.imbalance(), hours)) is none) == is_balanced
+}
+
+test "the solver stops if the column in any lane loses or gains a millionth of its light" {
+  sound = even_column(-1.0)
+  var leaky = copy sound
+  leaky.light_share[3] += each(-1e-6, 1e-6)
+  skies = List.filled(2, sun)
+  at = each(0..lanes + 2)
+  runs = List.filled_by(lanes + 1, i => Run { column: if i == at { leaky } else { sound }, skies })
+  expect stop_message(() => { _ = simulate(runs) })
+    == if at < runs.size { some(unbalanced) } else { none }
 }
 
 test "a run's outcome doesn't depend on its lane or its neighbors" {
