@@ -1,5 +1,5 @@
 // Works out everything that the crew is told about a survey.
-import ./forecast { Forecaster, Outcomes, Trial }
+import ./forecast { Forecaster, Outcomes }
 import ./inspection { Entry }
 import ./measuring { Gauge }
 import ./narrowing
@@ -8,6 +8,7 @@ import ./sharing
 import ./shifts
 import ./survey { Section, Spreading, Survey }
 import ./times { Minute }
+import ./trials { Trial }
 
 // One hour of spreading snow on a section.
 pub data Job { start: Minute, section: Size }

@@ -3,9 +3,10 @@ import ./ice { Column }
 import ./plain_sharing
 import ./plain_solver
 import ./solver { Outcome }
+import ./surface
 import ./survey { Flight, Outlook, Probe, Shift }
 import ./times { Time }
-import ./surface
+import ./trials { trial_with }
 import ./weather { Run }
 
 fn section(name: Str, temp_c: F64, dust: F64, snow_mm: Int = 0) -> Section {
@@ -44,7 +45,7 @@ test "a section stays on the list though snow would save it, and only one outloo
   expect advice.inspections.map(entry => entry.section) == [1]
 
   // One layer isn't enough, and a third would be wasted.
-  expect Forecaster(survey).run([Trial { section: 1, layer_hours: [1] }])[0][1].melt is not none
+  expect Forecaster(survey).run([trial_with(1, [1])])[0][1].melt is not none
   expect advice.jobs == [Job { start: 6000, section: 1 }, Job { start: 6060, section: 1 }]
   expect advice.free_hours == 4
 }
@@ -57,7 +58,7 @@ test "the only free hour goes to the dustier section, once the flight has gone" 
   expect advice.jobs == [Job { start: 6075, section: 1 }]
 
   // The layer is finished at 135 minutes, and so counts from hour 3.
-  expect advice.treated[1] == Forecaster(survey).run([Trial { section: 1, layer_hours: [3] }])[0]
+  expect advice.treated[1] == Forecaster(survey).run([trial_with(1, [3])])[0]
 }
 
 test "a cover never passes its limit, counting the snow that's already there" {
@@ -91,7 +92,7 @@ test "a cover has to hold in every outlook, and not just the one that melts the 
   advice = advise(survey)
   melt = advice.untreated[0].map(run => run.melt?.total_mm else 0.0)
   expect melt[0] > melt[1]
-  one_layer = plain_outcomes(survey, Trial { section: 0, layer_hours: [0] })
+  one_layer = plain_outcomes(survey, trial_with(0, [0]))
   expect one_layer.map(run => run.melt is none) == [true, false]
   expect advice.layers_needed == [2]
 }
@@ -107,7 +108,7 @@ fn plain_outcomes(survey: Survey, trial: Trial) -> List<Outcome> {
 
 fn plain_layers_needed(survey: Survey, section: Size, room: Size) -> Size? {
   for layers in 0..=room {
-    runs = plain_outcomes(survey, Trial { section, layer_hours: List.filled(layers, 0) })
+    runs = plain_outcomes(survey, trial_with(section, List.filled(layers, 0)))
     if runs.all(run => run.melt is none) { return layers }
   }
 
@@ -128,7 +129,7 @@ fn expect_plain_advice(survey: Survey) {
   expect advice.jobs == jobs(starts, shares)
   for section in 0..room.size {
     planned = plain_sharing.trial_of(section, hours, shares)
-    expect advice.untreated[section].value == plain_outcomes(survey, Trial { section })
+    expect advice.untreated[section].value == plain_outcomes(survey, Trial.bare(section))
     expect advice.treated[section].value == plain_outcomes(survey, planned)
     expect advice.layers_needed[section] == plain_layers_needed(survey, section, room[section])
   }

@@ -3,20 +3,8 @@ import ./ice { Column }
 import ./solver { Outcome }
 import ./surface { Sky }
 import ./survey { Survey }
+import ./trials { Trial }
 import ./weather { Run }
-
-// A section, by its position in the survey, and the hours at which layers of snow are added to it.
-pub data Trial { section: Size, layer_hours: List<Int> = [] }
-
-pub fn Trial.with_layer(self, hour: Int) -> Trial {
-  var layer_hours = copy @layer_hours
-  layer_hours.insert(layer_hours.partition_point(laid => laid < hour), hour)
-  Trial { section: @section, layer_hours }
-}
-
-pub fn Trial.without_layer(self, hour: Int) -> Trial {
-  Trial { section: @section, layer_hours: @layer_hours.filter(laid => laid != hour) }
-}
 
 // A trial's outcome in each outlook. A section that gets no snow has the same ones with the plan.
 pub type Outcomes = Frozen<List<Outcome>>

@@ -1,9 +1,10 @@
 // Measures trials for the planner: how much ice melts, and how much of that is before each free
 // hour. Melt is added up over the outlooks, in whole micrometres, so that plans compare exactly.
 import parallel
-import ./forecast { Forecaster, Outcomes, Trial }
+import ./forecast { Forecaster, Outcomes }
 import ./rows { lanes }
 import ./solver { Batch, Outcome, State }
+import ./trials { Trial }
 import ./weather { Run }
 
 pub data Measurement { trial: Trial, melt: Int, melt_before: List<Int>, outlook_mm: List<F64> }
@@ -45,9 +46,18 @@ pub type Gauge {
   pub readonly hours: [Int],
   pub readonly stops: List<Stop>,
 }
+  claim @stops.size > 0 and @stops[0] == Stop { hour: 0, slots: 0 }
+  claim every stop in @stops { comes_first(stop, @hours) }
+
+// None of the free hours that are counted as coming after the stop is really before it.
+spec fn comes_first(stop: Stop, hours: [Int]) -> Bool {
+  every slot in stop.slots..hours.size { stop.hour <= hours[slot] }
+}
 
 // `hours` has, for each free hour, the hour of the forecast from which its layer is in place.
 pub fn Gauge.new(forecaster: Forecaster, hours: [Int]) -> Gauge {
+  proved require trials.are_rising(hours), every hour in hours { hour >= 0 }
+
   var stops: List<Stop> = [Stop { hour: 0, slots: 0 }]
   for slots, hour in hours {
     if slots == 0 or hour >= stops[stops.size - 1].hour + stop_hours {
@@ -61,7 +71,7 @@ pub fn Gauge.new(forecaster: Forecaster, hours: [Int]) -> Gauge {
 // Returns each section's outcomes with no new snow, and its measurement.
 pub fn Gauge.untreated(self) -> (List<Outcomes>, List<Measurement>) {
   // This many sections fill every lane, however many outlooks there are.
-  trials = List.filled_by(@forecaster.sections(), section => Trial { section })
+  trials = List.filled_by(@forecaster.sections(), section => Trial.bare(section))
   groups = parallel.map(trials.chunks(lanes).list(), group => @forecast(group))
   var outcomes = List<Outcomes>(), measurements = List<Measurement>()
   for group in take groups {
@@ -100,6 +110,11 @@ pub fn Gauge.measure(self, trial: Trial, slot: Size, edit trail: Trail) -> Measu
 
 // Returns the trial at the last stop by the free hour `slot`, and leaves the trail there.
 pub fn Gauge.snapshot_for(self, trial: Trial, slot: Size, edit trail: Trail) -> Frozen<Snapshot> {
+  // It has just the layers that the trial has by then, and isn't too late for one in that hour.
+  claim result.stop < @stops.size
+  claim result.layers_laid == trial.layer_hours.filter(laid => laid < @stops[result.stop].hour)
+  claim if slot < @hours.size { @stops[result.stop].hour <= @hours[slot] }
+
   target = @stops.partition_point(stop => stop.slots <= slot) - 1
   while trail.latest is some(latest)
       and not (latest.stop <= target and latest.layers_laid == @layers_by(trial, latest.stop)) {
@@ -128,7 +143,7 @@ pub fn Gauge.snapshot_for(self, trial: Trial, slot: Size, edit trail: Trail) -> 
 }
 
 fn Gauge.layers_by(self, trial: Trial, stop: Size) -> [Int] {
-  trial.layer_hours[..trial.layer_hours.partition_point(hour => hour < @stops[stop].hour)]
+  trial.layers_before(@stops[stop].hour)
 }
 
 fn Gauge.first_snapshot(self, trial: Trial) -> Snapshot {

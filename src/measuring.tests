@@ -3,6 +3,7 @@ import ./forecast { with_leak }
 import ./solver { stop_message, unbalanced }
 import ./survey { Outlook, Probe, Section, Spreading, Survey }
 import ./times { Time }
+import ./trials { trial_with }
 
 // One section, in weather that often melts it and sometimes melts its snow.
 pub fn any_forecaster(edit rng: random.Rng, hours: Size) -> Forecaster {
@@ -30,7 +31,7 @@ test "a measurement is the same whatever the trail was last used for" (seed: u32
   gauge = Gauge(forecaster, hours)
   var trail = Trail { is_backward: rng.below(2) == 0 }
   for _ in 0..4 {
-    trial = Trial { section: 0, layer_hours: hours.filter(_ => rng.below(4) == 0) }
+    trial = trial_with(0, hours.filter(_ => rng.below(4) == 0))
     expect gauge.measure(trial, rng.below(hours.size), edit trail) == gauge.forecast([trial])[0].1
   }
 }
@@ -38,7 +39,7 @@ test "a measurement is the same whatever the trail was last used for" (seed: u32
 test "the melt before a free hour is all the melt of a forecast that ends there" {
   var rng = random.new(1)
   forecaster = any_forecaster(edit rng, 30)
-  trial = Trial { section: 0, layer_hours: [20] }
+  trial = trial_with(0, [20])
   measurement = Gauge(forecaster, [20, 30]).forecast([trial])[0].1
   short_runs = forecaster.runs_of([trial]).map(run => Run { ..run, skies: run.skies[..20] })
   early = micrometres(solver.simulate(short_runs).sum(run => run.melt?.total_mm else 0.0))
@@ -50,7 +51,7 @@ test "a column that doesn't balance stops the first forecast, a trial and the la
   var rng = random.new(1)
   forecaster = with_leak(any_forecaster(edit rng, 30))
   gauge = Gauge(forecaster, [1, 20])
-  trial = Trial { section: 0, layer_hours: [20] }
+  trial = trial_with(0, [20])
   expect stop_message(() => { _ = gauge.untreated() }) == unbalanced
   expect stop_message(() => { _ = forecaster.run([trial]) }) == unbalanced
   expect stop_message(() => {

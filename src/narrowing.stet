@@ -1,11 +1,11 @@
 // Lowers the bounds on what a layer could gain, one outlook at a time. Whatever still melts in an
 // outlook with the layer in place is melt that the layer doesn't prevent, so most sections are out
 // of the running long before their last outlook.
-import ./forecast { Trial }
 import ./least_melt { least_melt }
 import ./measuring { Gauge, Snapshot, Trail }
 import ./rows { lanes }
 import ./solver { State }
+import ./trials { Trial }
 import ./weather { Run }
 
 // A guess at how much of an outlook's melt a layer leaves. It only affects the order of the work.

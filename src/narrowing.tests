@@ -1,5 +1,6 @@
 import random
 import ./measuring { any_forecaster }
+import ./trials { trial_with }
 
 test "a bound never falls below the gain, and ends the same in one call or many" (seed: u32) {
   var rng = random.new(seed)
@@ -11,7 +12,7 @@ test "a bound never falls below the gain, and ends the same in one call or many"
   var rivals = List<Rival>(), gains = List<Int>()
   for _ in 0..3 {
     layer_hours = hours.filter(hour => hour != hours[slot] and rng.below(3) == 0)
-    trial = Trial { section: 0, layer_hours }
+    trial = trial_with(0, layer_hours)
     without = gauge.measure(trial, slot, edit trail)
     bound = Bound { gain: without.melt - without.melt_before[slot] }
     rivals.push(Rival { trial, outlook_mm: without.outlook_mm, bound, trail })

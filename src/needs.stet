@@ -1,7 +1,8 @@
 // Finds the thinnest cover that would keep each section frozen.
 import parallel
-import ./forecast { Forecaster, Outcomes, Trial }
+import ./forecast { Forecaster, Outcomes }
 import ./solver { Outcome }
+import ./trials { Trial }
 import ./weather { Run }
 
 // Enough sections to fill the solver's lanes, and few enough to share evenly among the cores.
@@ -18,7 +19,7 @@ pub fn layers_needed(forecaster: Forecaster, untreated: [Outcomes], room: [Size]
       needed[section] = 0
     } else if room[section] > 0 {
       searches.push(Search {
-        trial: Trial { section, layer_hours: [0] },
+        trial: Trial.bare(section).with_layer(0),
         suspect: worst_outlook(runs),
       })
     }
@@ -68,7 +69,7 @@ fn thinnest(
       if own.any(run => run.melt is not none) {
         if trial.layer_hours.size == room[trial.section] { continue }
         unfinished.push(Search {
-          trial: Trial { ..trial, layer_hours: trial.layer_hours + [0] },
+          trial: trial.with_layer(0),
           suspect: own_outlooks[worst_outlook(own)],
         })
       } else if search.has_passed_suspect {

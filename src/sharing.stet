@@ -9,9 +9,9 @@
 // what order, and a core that would be idle can work on an hour whose turn hasn't come.
 import cores
 import parallel
-import ./forecast { Trial }
 import ./measuring { Measurement, Trail }
 import ./narrowing { Bound, Rival }
+import ./trials { Trial }
 
 // Work on an hour that's further off than this is mostly wasted, as the hours before it move.
 const most_ahead = 16
@@ -51,9 +51,9 @@ pub fn share(
 pub fn trials(hours: [Int], shares: [Size?], sections: Size) -> List<Trial> {
   claim result.size == sections
 
-  var all = List.filled_by(sections, section => Trial { section })
+  var all = List.filled_by(sections, section => Trial.bare(section))
   for slot, share in shares {
-    if share is some(section) { all[section].layer_hours.push(hours[slot]) }
+    if share is some(section) { all[section] = all[section].with_layer(hours[slot]) }
   }
 
   all

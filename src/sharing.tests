@@ -38,7 +38,7 @@ fn Toy.narrow(self, hour: Int, target: Int, edit rivals: [Rival]) {
 }
 
 fn Toy.untreated(self, hours: [Int]) -> List<Measurement> {
-  List.filled_by(@melt.size, section => @measure(hours, Trial { section }))
+  List.filled_by(@melt.size, section => @measure(hours, Trial.bare(section)))
 }
 
 fn Toy.share(self, hours: [Int], room: [Size]) -> Shares {
