@@ -51,6 +51,13 @@ Survey is Json
 pub data Invalid { message: Text }
 
 pub fn parse(source: [u8]) -> Survey {
+  claim if succeeds { result.has_whole_outlooks() }
+  claim if succeeds {
+    every flight in result.flights {
+      result.start.minute < flight.to.minute <= result.start.minute + 60 * result.hours()
+    }
+  }
+
   survey = json.decode_strict<Survey>(source) catch e {
     fail Invalid { message: if e.path.is_empty() { "{e.reason}" } else { "{e.path}: {e.reason}" } }
   }
@@ -61,6 +68,16 @@ pub fn parse(source: [u8]) -> Survey {
   check_outlooks(survey)
   for flight in survey.flights { check_flight(survey, flight) }
   survey
+}
+
+// There's an outlook, and each has all of its numbers for the same hours.
+pub spec fn Survey.has_whole_outlooks(self) -> Bool {
+  @outlooks.size > 0 and @hours() > 0 and every outlook in @outlooks {
+    outlook.sunlight_w_m2.size == @hours()
+      and outlook.air_c.size == @hours()
+      and outlook.wind_m_s.size == @hours()
+      and outlook.cloud.size == @hours()
+  }
 }
 
 // How many hours the outlooks cover.

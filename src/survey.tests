@@ -55,3 +55,10 @@ test "a flight that the outlooks don't cover is refused" {
 test "a misspelled field is refused, so that no flight goes unnoticed" {
   expect complaint(`"flights"`, `"flight": [], "flights"`).starts_with("flight: ")
 }
+
+test "a survey with no sections or no outlooks is refused, since nothing would be listed" {
+  list = each("sections", "outlooks")
+  (before, some(rest)) = valid.cut_text("\"{list}\": [") else panic("the survey has that list")
+  (_, some(after)) = rest.cut_text("\n  ]") else panic("the list ends")
+  expect complaint(valid, "{before}\"{list}\": []{after}") == "there are no {list}"
+}
