@@ -6,6 +6,7 @@ import ./narrowing
 import ./needs
 import ./sharing
 import ./shifts
+import ./solver { Outcome }
 import ./survey { Section, Spreading, Survey }
 import ./times { Minute }
 import ./trials { Trial }
@@ -24,7 +25,13 @@ pub data Advice {
 }
 
 pub fn advise(runway: Survey) -> Advice {
+  proved require runway.has_whole_outlooks()
   claim result.untreated.size == runway.sections.size, result.treated.size == runway.sections.size
+  claim every section, outcomes in result.untreated {
+    forecast.is_forecast(outcomes.value, runway, section, [])
+  }
+
+  claim every outcomes in result.untreated { are_balanced(outcomes.value, runway.hours()) }
 
   // The work may not get done, and snow can hold heat in, so melt counts with it or without it.
   claim inspection.lists_all_melt(result.inspections, result.untreated)
@@ -104,4 +111,8 @@ spec fn are_apart(jobs: [Job]) -> Bool {
   every j in 0..jobs.size {
     every i in 0..j { jobs[i].start + 60 <= jobs[j].start }
   }
+}
+
+spec fn are_balanced(outcomes: [Outcome], hours: Int) -> Bool {
+  every outcome in outcomes { solver.is_balanced(outcome.energy, hours) }
 }

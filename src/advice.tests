@@ -2,7 +2,6 @@ import random
 import ./ice { Column }
 import ./plain_sharing
 import ./plain_solver
-import ./solver { Outcome }
 import ./surface
 import ./survey { Flight, Outlook, Probe, Shift }
 import ./times { Time }

@@ -9,10 +9,51 @@ import ./weather { Run }
 // A trial's outcome in each outlook. A section that gets no snow has the same ones with the plan.
 pub type Outcomes = Frozen<List<Outcome>>
 
-pub type Forecaster { columns: List<Column>, outlooks: List<List<Sky>>, layer_mm: Int }
+// There's an outcome for each of the survey's outlooks, and each is of the right run.
+pub spec fn is_forecast(
+  outcomes: [Outcome],
+  runway: Survey,
+  section: Int,
+  layer_hours: [Int],
+) -> Bool {
+  outcomes.size == runway.outlooks.size and every outlook, outcome in outcomes {
+    is_run_of(outcome.solved_run(), runway, section, layer_hours, outlook)
+  }
+}
+
+pub spec fn is_run_of(
+  run: Run,
+  runway: Survey,
+  section: Int,
+  layer_hours: [Int],
+  outlook: Int,
+) -> Bool {
+  0 <= section < runway.sections.size
+    and 0 <= outlook < runway.outlooks.size
+    and identical(run.column, Column(runway.sections[section]))
+    and identical(run.skies, surface.skies(runway.outlooks[outlook]))
+    and run.layer_hours == layer_hours
+    and run.layer_mm == runway.spreading.layer_mm
+}
+
+pub type Forecaster {
+  pub readonly runway: ProofOnly<Survey>,
+  columns: List<Column>,
+  outlooks: List<List<Sky>>,
+  layer_mm: Int,
+}
+  claim @columns.size == @runway.sections.size, @outlooks.size == @runway.outlooks.size
+  claim every at, column in @columns { identical(column, Column(@runway.sections[at])) }
+  claim every at, skies in @outlooks { identical(skies, surface.skies(@runway.outlooks[at])) }
+  claim @outlooks.size > 0, every skies in @outlooks { skies.size == @outlooks[0].size }
+  claim @layer_mm == @runway.spreading.layer_mm
 
 pub fn Forecaster.new(runway: Survey) -> Forecaster {
+  proved require runway.has_whole_outlooks()
+  claim identical(result.runway, runway)
+
   Forecaster {
+    runway: proof_only(runway),
     columns: runway.sections.map(section => Column(section)),
     outlooks: runway.outlooks.map(outlook => surface.skies(outlook)),
     layer_mm: runway.spreading.layer_mm,
@@ -21,6 +62,9 @@ pub fn Forecaster.new(runway: Survey) -> Forecaster {
 
 pub fn Forecaster.run(self, trials: [Trial]) -> List<Outcomes> {
   claim result.size == trials.size
+  claim every at, trial in trials {
+    is_forecast(result[at].value, @runway, trial.section, trial.layer_hours)
+  }
 
   outcomes = solver.simulate(@runs_of(trials))
   each_trial = @outlooks.size
@@ -35,6 +79,21 @@ pub fn Forecaster.hours(self) -> Size { @outlooks[0].size }
 
 // Each trial in turn, under each outlook.
 pub fn Forecaster.runs_of(self, trials: [Trial]) -> List<Run> {
+  claim result.size == trials.size * @outlook_count()
+  claim every at, trial in trials {
+    every outlook in 0..@outlook_count() {
+      is_run_of(
+        result[at * @outlook_count() + outlook],
+        @runway,
+        trial.section,
+        trial.layer_hours,
+        outlook,
+      )
+    }
+  }
+
+  claim every run in result { run.skies.size == @hours() }
+
   var runs = List<Run>()
   for trial in trials {
     for outlook in 0..@outlooks.size { runs.push(@run_of(trial, outlook)) }
@@ -44,6 +103,9 @@ pub fn Forecaster.runs_of(self, trials: [Trial]) -> List<Run> {
 }
 
 pub fn Forecaster.run_of(self, trial: Trial, outlook: Size) -> Run {
+  claim is_run_of(result, @runway, trial.section, trial.layer_hours, outlook)
+  claim result.skies.size == @hours()
+
   Run {
     column: @columns[trial.section],
     skies: @outlooks[outlook],

@@ -1,21 +1,25 @@
-import ./solver { Energy, Melt }
+import ./ice { Column }
+import ./solver { Energy, Melt, made_up_outcome }
 import ./survey { Probe, Spreading }
 import ./times { Time }
+import ./weather { Run }
 
 fn section_at(temp_c: F64) -> Section {
   Section { name: "A", snow_mm: 0, dust: 0.0, probes: [Probe { depth_cm: 20.0, temp_c }] }
 }
 
 fn runs(first_hours: [Size?]) -> Outcomes {
-  Frozen.of(first_hours.map(hour => Outcome {
-    melt: hour.map(first_hour => Melt {
+  run = Run { column: Column(section_at(-5.0)), skies: [] }
+  Frozen.of(first_hours.map(hour => {
+    melt = hour.map(first_hour => Melt {
       first_hour,
       total_mm: 1e-9,
       top_cell: 3,
       bottom_cell: 3,
       starts_hidden: true,
-    }),
-    energy: Energy { supplied: 0.0, warming: 0.0, melting: 0.0 },
+    })
+
+    made_up_outcome(melt, Energy { supplied: 0.0, warming: 0.0, melting: 0.0 }, run)
   }))
 }
 

@@ -70,12 +70,38 @@ pub fn Gauge.new(forecaster: Forecaster, hours: [Int]) -> Gauge {
 
 // Returns each section's outcomes with no new snow, and its measurement.
 pub fn Gauge.untreated(self) -> (List<Outcomes>, List<Measurement>) {
+  claim result.0.size == @forecaster.sections(), result.1.size == @forecaster.sections()
+  claim every section, outcomes in result.0 {
+    forecast.is_forecast(outcomes.value, @forecaster.runway, section, [])
+  }
+
+  claim every section, measurement in result.1 { measurement.trial == Trial.bare(section) }
+
   // This many sections fill every lane, however many outlooks there are.
   trials = List.filled_by(@forecaster.sections(), section => Trial.bare(section))
-  groups = parallel.map(trials.chunks(lanes).list(), group => @forecast(group))
+  groups = parallel.filled_by(trials.size.ceil_div(lanes), number => {
+    @forecast(trials[number * lanes..min((number + 1) * lanes, trials.size)])
+  })
+
   var outcomes = List<Outcomes>(), measurements = List<Measurement>()
-  for group in take groups {
-    for (runs, measurement) in take group {
+  for number, group in take groups {
+    invariant outcomes.size == min(number * lanes, trials.size), measurements.size == outcomes.size
+    invariant every section, runs in outcomes {
+      forecast.is_forecast(runs.value, @forecaster.runway, section, [])
+    }
+
+    invariant every section, measurement in measurements {
+      measurement.trial == Trial.bare(section)
+    }
+
+    for at, (runs, measurement) in take group {
+      invariant outcomes.size == number * lanes + at, measurements.size == outcomes.size
+      invariant every section, earlier in outcomes {
+        forecast.is_forecast(earlier.value, @forecaster.runway, section, [])
+      }
+
+      invariant every section, earlier in measurements { earlier.trial == Trial.bare(section) }
+
       outcomes.push(runs)
       measurements.push(measurement)
     }
@@ -85,11 +111,21 @@ pub fn Gauge.untreated(self) -> (List<Outcomes>, List<Measurement>) {
 }
 
 fn Gauge.forecast(self, trials: [Trial]) -> List<(Outcomes, Measurement)> {
+  claim result.size == trials.size
+  claim every at, trial in trials {
+    forecast.is_forecast(result[at].0.value, @forecaster.runway, trial.section, trial.layer_hours)
+      and result[at].1.trial == trial
+  }
+
   runs = @forecaster.runs_of(trials)
   var outcomes = List<Outcome>()
   melt_before = @follow(runs, runs.map(run => State(run.column)), @stops[0], @end(), batch => {
+    invariant outcomes.size <= runs.size, solver.are_outcomes_of(outcomes, runs[..outcomes.size])
+
     outcomes.append(batch.outcomes())
   })
+
+  prove solver.are_outcomes_of(outcomes, runs)
 
   List.filled_by(trials.size, at => {
     own = outcomes.chunk(at, @forecaster.outlook_count())

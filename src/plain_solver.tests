@@ -1,7 +1,7 @@
 // The solver as it was before it was tuned, for one column at a time. It rounds as the solver does,
 // so their outcomes have to be equal to the last bit.
 import ./ice { cells }
-import ./solver { Energy, Melt, Outcome }
+import ./solver { Energy, Melt, Outcome, made_up_outcome }
 import ./surface { Sky, Surface }
 import ./weather { Run }
 
@@ -48,7 +48,7 @@ pub fn simulate(run: Run) -> Outcome {
     melting: latent - first_latent,
   }
 
-  if hours_before_melt == run.skies.size { return Outcome { melt: none, energy } }
+  if hours_before_melt == run.skies.size { return made_up_outcome(none, energy, run) }
   melt = Melt {
     first_hour: hours_before_melt,
     total_mm: state.melted_mm,
@@ -57,7 +57,7 @@ pub fn simulate(run: Run) -> Outcome {
     starts_hidden: hours_before_top_melts > hours_before_melt,
   }
 
-  Outcome { melt, energy }
+  made_up_outcome(melt, energy, run)
 }
 
 fn State.add_snow(edit self, depth_mm: Int, temperature: F64) -> F64 {

@@ -15,6 +15,8 @@ import ./weather { Run, Weather }
 pub fn energy_tolerance(hours: Size) -> F64 { 0.001 * F64(hours) }
 
 pub fn check_balance(imbalance: F64, hours: Size) {
+  claim imbalance <= 0.001 * F64(hours)
+
   is_balanced = imbalance <= energy_tolerance(hours)
   if not is_balanced { panic("a column's energy doesn't balance") }
 }
@@ -33,19 +35,43 @@ pub data Energy { supplied: F64, warming: F64, melting: F64 }
 
 pub fn Energy.imbalance(self) -> F64 { (@supplied - @warming - @melting).abs() }
 
-pub data Outcome { melt: Melt?, energy: Energy }
+// Only a Batch makes one, and `run` is what the lane that it came from was given.
+pub type Outcome { pub readonly melt: Melt?, pub readonly energy: Energy, run: ProofOnly<Run> }
+  claim is_balanced(@energy, @run.skies.size)
+
+pub Outcome is Equal {
+  fn equals(self, other: Outcome) -> Bool { @melt == other.melt and @energy == other.energy }
+}
+
+pub spec fn Outcome.solved_run(self) -> Run { @run }
+
+pub spec fn is_balanced(energy: Energy, hours: Int) -> Bool {
+  (energy.supplied - energy.warming - energy.melting).abs() <= 0.001 * F64(hours)
+}
+
+pub spec fn are_outcomes_of(outcomes: [Outcome], runs: [Run]) -> Bool {
+  outcomes.size == runs.size and every at, run in runs { identical(outcomes[at].run, run) }
+}
 
 // Returns each run's outcome, in order.
 pub fn simulate(runs: [Run]) -> List<Outcome> {
   require runs.all(run => run.skies.size == runs[0].skies.size)
+  claim are_outcomes_of(result, runs)
 
-  batches = parallel.map(runs.chunks(lanes).list(), some_runs => {
-    var batch = Batch(some_runs, some_runs.map(run => State(run.column)), 0)
-    batch.run_until(some_runs[0].skies.size)
-    batch.outcomes()
+  batches = parallel.filled_by(runs.size.ceil_div(lanes), number => {
+    simulate_batch(runs[number * lanes..min((number + 1) * lanes, runs.size)])
   })
 
-  batches.flat_map(batch => batch)
+  List.filled_by(runs.size, at => batches[at / lanes][at % lanes])
+}
+
+fn simulate_batch(runs: [Run]) -> List<Outcome> {
+  proved require every run in runs { run.skies.size == runs[0].skies.size }
+  claim are_outcomes_of(result, runs)
+
+  var batch = Batch(runs, runs.map(run => State(run.column)), 0)
+  batch.run_until(runs[0].skies.size)
+  batch.outcomes()
 }
 
 // A column at the start of an hour, before any snow is laid in it.
@@ -60,6 +86,8 @@ pub fn State.new(column: Column) -> State {
 
 // Of the state in which a run ends. The program stops if it doesn't balance.
 pub fn State.checked_energy(self, run: Run) -> Energy {
+  claim is_balanced(result, run.skies.size)
+
   (warmth, latent) = @stored_heat()
   (first_warmth, first_latent) = State(run.column).stored_heat()
   energy = Energy {
@@ -87,8 +115,9 @@ fn State.stored_heat(self) -> (F64, F64) {
 
 // Up to `lanes` runs, at the start of one hour.
 pub type Batch {
-  runs: [Run],
-  hour: Size,
+  pub readonly runs: [Run],
+  pub readonly hour: Size,
+  pub readonly is_from_start: ProofOnly<Bool>,
   weather: Weather,
   heat: Rows = [[0.0; lanes]; cells],
   light_gain: Rows = [[0.0; lanes]; cells],  // degrees in a step, for 1 W/m² that enters the ice
@@ -102,9 +131,17 @@ pub type Batch {
 
 pub fn Batch.new(runs: [Run], states: [State], hour: Size) -> Batch {
   require 1 <= runs.size <= lanes, states.size == runs.size
+  claim identical(result.runs, runs), result.hour == hour
+  claim result.is_from_start == are_at_start(runs, states, hour)
+
+  var batch = Batch {
+    runs,
+    hour,
+    is_from_start: proof_only(are_at_start(runs, states, hour)),
+    weather: Weather(runs, hour),
+  }
 
   // Spare lanes repeat the last run.
-  var batch = Batch { runs, hour, weather: Weather(runs, hour) }
   for lane in 0..lanes {
     at = min(lane, runs.size - 1)
     batch.load(lane, runs[at].column, states[at])
@@ -113,10 +150,15 @@ pub fn Batch.new(runs: [Run], states: [State], hour: Size) -> Batch {
   batch
 }
 
+pub spec fn are_at_start(runs: [Run], states: [State], hour: Int) -> Bool {
+  hour == 0 and identical(states, runs.map(run => State(run.column)))
+}
+
 pub fn Batch.size(self) -> Size { @runs.size }
 
 pub simd fn Batch.run_until(edit self, end: Size) {
   require @hour <= end
+  claim @hour == end, identical(@runs, old @runs), @is_from_start == old @is_from_start
 
   simd512.enable()
   for hour in @hour..end {
@@ -127,12 +169,18 @@ pub simd fn Batch.run_until(edit self, end: Size) {
   @hour = end
 }
 
-// Of runs that have gone from their first hour to their last.
 pub fn Batch.outcomes(self) -> List<Outcome> {
-  List.filled_by(@runs.size, lane => Outcome {
-    melt: @melt(lane, @hour),
-    energy: @state(lane).checked_energy(@runs[lane]),
-  })
+  // The runs have gone from their first hour to their last.
+  proved require @is_from_start, every run in @runs { run.skies.size == @hour }
+  claim are_outcomes_of(result, @runs)
+
+  var outcomes = List<Outcome>()
+  for lane, run in @runs {
+    energy = @state(lane).checked_energy(run)
+    outcomes.push(Outcome { melt: @melt(lane, @hour), energy, run: proof_only(run) })
+  }
+
+  outcomes
 }
 
 fn Batch.load(edit self, lane: Size, column: Column, state: State) {

@@ -222,3 +222,7 @@ test "outcomes equal the untuned solver's, however deep and complete the melt" (
 
   expect simulate(runs) == runs.map(run => plain_solver.simulate(run))
 }
+
+pub fn made_up_outcome(melt: Melt?, energy: Energy, run: Run) -> Outcome {
+  Outcome { melt, energy, run: proof_only(run) }
+}
