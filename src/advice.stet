@@ -49,6 +49,13 @@ pub fn advise(runway: Survey) -> Advice {
   }
 
   claim are_apart(result.jobs)
+  claim every job in result.jobs { job.section < runway.sections.size }
+
+  // Snow that's already too deep is left as it is.
+  claim every at, section in runway.sections {
+    added_mm = runway.spreading.layer_mm * result.jobs.count(job => job.section == at)
+    added_mm == 0 or section.snow_mm + added_mm <= runway.spreading.max_cover_mm
+  }
 
   forecaster = Forecaster(runway)
   sections = runway.sections.size
@@ -68,7 +75,7 @@ pub fn advise(runway: Survey) -> Advice {
     (slot, target, edit rivals) => narrowing.narrow(gauge, slot, target, edit rivals),
   )
 
-  treated = with_plan(forecaster, untreated, sharing.trials(hours, shares, sections))
+  treated = with_plan(forecaster, untreated, sharing.planned_trials(hours, shares, sections))
   inspections = inspection.list(runway.sections, untreated, treated)
   Advice {
     untreated,
@@ -91,6 +98,9 @@ fn with_plan(forecaster: Forecaster, untreated: [Outcomes], plan: [Trial]) -> Li
 }
 
 fn room_for_layers(section: Section, spreading: Spreading) -> Size {
+  claim result == 0 or section.snow_mm + result * spreading.layer_mm <= spreading.max_cover_mm
+  claim section.snow_mm + (result + 1) * spreading.layer_mm > spreading.max_cover_mm
+
   max(spreading.max_cover_mm - section.snow_mm, 0) / spreading.layer_mm
 }
 
@@ -98,6 +108,10 @@ fn jobs(starts: [Minute], shares: [Size?]) -> List<Job> {
   require shares.size == starts.size
   claim every job in result { starts.has(job.start) }
   claim if shifts.are_apart(starts) { are_apart(result) }
+  claim every job in result { shares.has(job.section) }
+  claim every section: Size {
+    result.count(job => job.section == section) == shares.count(share => share == section)
+  }
 
   var jobs = List<Job>()
   for slot, start in starts {

@@ -30,7 +30,8 @@ pub fn share(
   measure: pure fn(Trial, Size, edit Trail) -> Measurement,
   narrow: pure fn(Size, Int, edit [Rival]),
 ) -> Shares {
-  claim result.size == hours.size
+  proved require trials.are_rising(hours), are_bare(untreated, room.size)
+  claim result.size == hours.size, fits(result, room)
 
   search = parallel.work_through(
     Search(hours, room, untreated),
@@ -43,12 +44,36 @@ pub fn share(
     finish: (edit search, take job) => search.finish(job),
   )
 
-  best = search.best_shares()
-  List.filled_by(hours.size, slot => best[slot])
+  // The prover can't see that the search which comes back is the one that went in.
+  if search.hours != hours or search.room != room { panic("it's the same search") }
+  search.best_shares()
+}
+
+// Each hour that's given goes to a real section, and none gets more than it has room for.
+pub spec fn fits(shares: [Size?], room: [Size]) -> Bool {
+  (every share in shares {
+    if share is some(section) { section < room.size }
+  }) and every section, layers in room { shares.count(share => share == section) <= layers }
+}
+
+spec fn are_bare(untreated: [Measurement], sections: Int) -> Bool {
+  untreated.size == sections and every section, own in untreated {
+    own.trial.section == section and own.trial.layer_hours.is_empty()
+  }
+}
+
+// The trial has one layer for each hour that the section holds, and no others.
+spec fn is_planned(trial: Trial, section: Int, hours: [Int], shares: [Size?]) -> Bool {
+  trial.section == section
+    and shares.size == hours.size
+    and trial.layer_hours.size == shares.count(share => share == section)
+    and every slot, hour in hours {
+      trial.layers_at(hour) == if shares[slot] == section { 1 } else { 0 }
+    }
 }
 
 // Returns each section with the layers that it has been given.
-pub fn trials(hours: [Int], shares: [Size?], sections: Size) -> List<Trial> {
+pub fn planned_trials(hours: [Int], shares: [Size?], sections: Size) -> List<Trial> {
   claim result.size == sections
 
   var all = List.filled_by(sections, section => Trial.bare(section))
@@ -62,6 +87,24 @@ pub fn trials(hours: [Int], shares: [Size?], sections: Size) -> List<Trial> {
 // A trial that has been measured. For each free hour, `bounds` has the most melt that one more
 // layer could prevent. It's empty if the section has no room, or no melt.
 data Case { trial: Trial, melt: Int, outlook_mm: List<F64>, unit: Int, bounds: List<PackedBound> }
+
+fn Case.new(take measurement: Measurement, room: [Size]) -> Case {
+  claim result.trial == old measurement.trial, result.has_room_if_open(room)
+
+  Measurement { trial, melt, melt_before, outlook_mm } = take measurement
+  can_gain = melt > 0 and trial.layer_hours.size < room[trial.section]
+  unit = melt / u32.max_value() + 1
+
+  // A layer can't change what melted before it was laid.
+  befores = if can_gain { melt_before } else { [] }
+  bounds = befores.map(before => PackedBound(Bound { gain: melt - before }, unit))
+  Case { trial, melt, outlook_mm, unit, bounds }
+}
+
+spec fn Case.has_room_if_open(self, room: [Size]) -> Bool {
+  @bounds.is_empty()
+    or @trial.section < room.size and @trial.layer_hours.size < room[@trial.section]
+}
 
 // There are many of these, so the gain is rounded up to the case's `unit`. That's 1 micrometre,
 // unless there are kilometres of melt.
@@ -130,11 +173,44 @@ type Search {
   room: List<Size>,
   sweeps: List<Sweep>,
   melt_to_come: List<F64>,  // on the untreated runway, from each free hour
-  cases: List<Case> = [],
-  known: Map<Trial, Size?> = Map(),  // each trial's case, or none while it's being measured
+  cases: List<Case>,
+  known: Map<Trial, Size?>,  // each trial's case, or none while it's being measured
+}
+  claim trials.are_rising(@hours)
+  claim every trial, found in @known {
+    if found is some(case) { case < @cases.size and @cases[case].trial == trial }
+  }
+  claim every case in @cases { case.has_room_if_open(@room) }
+  claim every sweep in @sweeps {
+    sweep.shares.size == @hours.size
+      and sweep.cases.size == @room.size
+      and fits(sweep.shares, @room)
+  }
+  // What the search takes for a section's melt was measured with the layers that it holds.
+  claim every sweep in @sweeps {
+    every section, case in sweep.cases {
+      case < @cases.size and is_planned(@cases[case].trial, section, @hours, sweep.shares)
+    }
+  }
+
+// The bid is the holder's, or its case is the section's with this hour's layer, which has room.
+spec fn Search.can_award(self, sweep: Size, slot: Size, bid: Bid) -> Bool {
+  sweep < @sweeps.size
+    and slot < @hours.size
+    and bid.section < @room.size
+    and (@sweeps[sweep].shares[slot] == bid.section
+      or bid.case < @cases.size
+        and @cases[bid.case].trial.layer_hours.size <= @room[bid.section]
+        and @cases[bid.case].trial.adds_layer_to(
+          @cases[@sweeps[sweep].cases[bid.section]].trial,
+          @hours[slot],
+        ))
 }
 
 fn Search.new(hours: [Int], room: [Size], take untreated: List<Measurement>) -> Search {
+  proved require trials.are_rising(hours), are_bare(untreated, room.size)
+  claim result.hours == hours, result.room == room
+
   // The first sweep's jobs come first. It's cheaper to go forward through the trials that both
   // need.
   sweeps = [false, true].map(is_backward => Sweep {
@@ -149,21 +225,18 @@ fn Search.new(hours: [Int], room: [Size], take untreated: List<Measurement>) -> 
     1.0 + untreated.sum(own => F64(own.melt - own.melt_before[slot]))
   })
 
-  var search = Search { hours, room, sweeps, melt_to_come }
-  for measurement in take untreated { search.add(measurement) }
-  search
+  var cases = List<Case>(), known = Map<Trial, Size?>()
+  for section, measurement in take untreated {
+    known[measurement.trial] = some(section)
+    cases.push(Case(measurement, room))
+  }
+
+  Search { hours, room, sweeps, melt_to_come, cases, known }
 }
 
 fn Search.add(edit self, take measurement: Measurement) {
-  Measurement { trial, melt, melt_before, outlook_mm } = take measurement
-  can_gain = melt > 0 and trial.layer_hours.size < @room[trial.section]
-  unit = melt / u32.max_value() + 1
-
-  // A layer can't change what melted before it was laid.
-  befores = if can_gain { melt_before } else { [] }
-  bounds = befores.map(before => PackedBound(Bound { gain: melt - before }, unit))
-  @known[trial] = some(@cases.size)
-  @cases.push(Case { trial, melt, outlook_mm, unit, bounds })
+  @known[measurement.trial] = some(@cases.size)
+  @cases.push(Case(measurement, @room))
 }
 
 // Settles every hour that it can, and returns the job that's needed soonest.
@@ -210,6 +283,8 @@ fn Search.finish(edit self, take job: Job) {
 
 // Finds who gets an hour, with the other hours as they stand, or what's needed to tell.
 fn Search.review(edit self, sweep: Size, slot: Size) -> Verdict {
+  claim if result is :settled(some(bid)) { @can_award(sweep, slot, bid) }
+
   var holders_bid: Bid? = none
   if @sweeps[sweep].shares[slot] is some(section) {
     case = @sweeps[sweep].cases[section]
@@ -248,6 +323,10 @@ data Bids {
 
 // Leaves out the hour's holder, and may leave out any bid that's beaten by a measured gain.
 fn Search.bids(self, sweep: Size, slot: Size, holders_bid: Bid?) -> Bids {
+  proved require slot < @hours.size
+  proved require if holders_bid is some(bid) { @can_award(sweep, slot, bid) }
+  claim if result.best is some(bid) { @can_award(sweep, slot, bid) }
+
   var bids = Bids { best: holders_bid }
   holder = @sweeps[sweep].shares[slot]
   for section, case in @sweeps[sweep].cases {
@@ -311,6 +390,9 @@ fn Search.ask(edit self, sweep: Size, slot: Size, trial: Trial) -> Verdict {
 }
 
 fn Search.settle(edit self, at: Size, winner: Bid?) {
+  proved require at < @sweeps.size and not @sweeps[at].is_finished()
+  proved require if winner is some(bid) { @can_award(at, @sweeps[at].slot(@sweeps[at].turn), bid) }
+
   edit sweep = @sweeps[at]
   slot = sweep.slot(sweep.turn)
   holder = sweep.shares[slot]
@@ -340,6 +422,8 @@ fn Search.settle(edit self, at: Size, winner: Bid?) {
 
 // Less melt is better, then less work, and then the forward sweep.
 fn Search.best_shares(self) -> Shares {
+  claim result.size == @hours.size, fits(result, @room)
+
   if not @sweeps.all(sweep => sweep.is_finished()) { panic("the search ran out of jobs") }
   best = @sweeps.min_by(sweep => {
     melt = sweep.cases.sum(case => @cases[case].melt)

@@ -19,6 +19,16 @@ pub spec fn are_rising(hours: [Int]) -> Bool {
   }
 }
 
+pub spec fn Trial.layers_at(self, hour: Int) -> Int { @layer_hours.count_of(hour) }
+
+pub spec fn Trial.adds_layer_to(self, thinner: Trial, hour: Int) -> Bool {
+  @section == thinner.section
+    and @layer_hours.size == thinner.layer_hours.size + 1
+    and every other: Int {
+      @layers_at(other) == thinner.layers_at(other) + if other == hour { 1 } else { 0 }
+    }
+}
+
 pub fn Trial.bare(section: Size) -> Trial {
   claim result.section == section, result.layer_hours.is_empty()
 
@@ -26,8 +36,7 @@ pub fn Trial.bare(section: Size) -> Trial {
 }
 
 pub fn Trial.with_layer(self, hour: Size) -> Trial {
-  claim result.section == @section
-  claim is_permutation(result.layer_hours, @layer_hours + [hour])
+  claim result.adds_layer_to(self, hour)
 
   var layer_hours = copy @layer_hours
   layer_hours.insert(layer_hours.partition_point(laid => laid < hour), hour)
@@ -35,6 +44,12 @@ pub fn Trial.with_layer(self, hour: Size) -> Trial {
 }
 
 pub fn Trial.without_layer(self, hour: Int) -> Trial {
+  claim result.section == @section
+  claim result.layer_hours.size == @layer_hours.size - @layers_at(hour)
+  claim every other: Int {
+    result.layers_at(other) == if other == hour { 0 } else { @layers_at(other) }
+  }
+
   Trial { section: @section, layer_hours: @layer_hours.filter(laid => laid != hour) }
 }
 
