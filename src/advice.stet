@@ -31,7 +31,12 @@ pub fn advise(runway: Survey) -> Advice {
     forecast.is_forecast(outcomes.value, runway, section, [])
   }
 
+  claim every section, outcomes in result.treated {
+    forecast.is_forecast(outcomes.value, runway, section, layers_of(runway, result.jobs, section))
+  }
+
   claim every outcomes in result.untreated { are_balanced(outcomes.value, runway.hours()) }
+  claim every outcomes in result.treated { are_balanced(outcomes.value, runway.hours()) }
 
   // The work may not get done, and snow can hold heat in, so melt counts with it or without it.
   claim inspection.lists_all_melt(result.inspections, result.untreated)
@@ -58,12 +63,9 @@ pub fn advise(runway: Survey) -> Advice {
   }
 
   forecaster = Forecaster(runway)
-  sections = runway.sections.size
   end = runway.time_after(runway.hours())
   starts = shifts.free_hours(runway.shifts, runway.flights, runway.start.minute, end.minute)
-
-  // A layer counts only from the first whole hour of the forecast after it's finished.
-  hours = starts.map(start => (start + 60 - runway.start.minute).ceil_div(60))
+  hours = starts.map(start => layer_hour(runway, start))
   room = runway.sections.map(section => room_for_layers(section, runway.spreading))
   gauge = Gauge(forecaster, hours)
   (untreated, measurements) = gauge.untreated()
@@ -75,25 +77,82 @@ pub fn advise(runway: Survey) -> Advice {
     (slot, target, edit rivals) => narrowing.narrow(gauge, slot, target, edit rivals),
   )
 
-  treated = with_plan(forecaster, untreated, sharing.planned_trials(hours, shares, sections))
+  jobs = jobs_for(starts, shares)
+  treated = with_plan(forecaster, untreated, planned_trials(runway, jobs))
   inspections = inspection.list(runway.sections, untreated, treated)
   Advice {
     untreated,
     treated,
     inspections,
     free_hours: starts.size,
-    jobs: jobs(starts, shares),
+    jobs,
     layers_needed: needs.layers_needed(forecaster, untreated, room),
   }
 }
 
+// A layer counts only from the first whole hour of the forecast after it's finished.
+fn layer_hour(runway: Survey, job_start: Minute) -> Int {
+  // The forecast never has snow that isn't there yet, or goes a whole hour without snow that is.
+  claim job_start + 60 <= runway.start.minute + 60 * result < job_start + 120
+
+  (job_start + 60 - runway.start.minute).ceil_div(60)
+}
+
+// The hours from which the jobs' layers are in place on one section.
+spec fn layers_of(runway: Survey, jobs: [Job], section: Int) -> [Int] {
+  jobs.filter(job => job.section == section).map(job => layer_hour(runway, job.start))
+}
+
+// Returns each section with the layers that the jobs lay on it.
+fn planned_trials(runway: Survey, jobs: [Job]) -> List<Trial> {
+  proved require are_apart(jobs)
+  claim result.size == runway.sections.size
+  claim every section, trial in result {
+    trial.section == section and trial.layer_hours == layers_of(runway, jobs, section)
+  }
+
+  var plan = List.filled_by(runway.sections.size, section => Trial.bare(section))
+  for at, job in jobs {
+    invariant every section, trial in plan {
+      trial.section == section and trial.layer_hours == layers_of(runway, jobs[..at], section)
+    }
+
+    plan[job.section] = plan[job.section].with_layer(layer_hour(runway, job.start))
+  }
+
+  plan
+}
+
 // A section that gets no snow keeps its forecast.
 fn with_plan(forecaster: Forecaster, untreated: [Outcomes], plan: [Trial]) -> List<Outcomes> {
+  proved require plan.size == untreated.size,
+    every section, trial in plan { trial.section == section }
+  proved require every section, outcomes in untreated {
+    forecast.is_forecast(outcomes.value, forecaster.runway, section, [])
+  }
+
   claim result.size == untreated.size
+  claim every section, outcomes in result {
+    forecast.is_forecast(outcomes.value, forecaster.runway, section, plan[section].layer_hours)
+  }
 
   var treated = copy untreated
   changed = plan.filter(trial => not trial.layer_hours.is_empty())
-  for at, runs in forecaster.run(changed) { treated[changed[at].section] = runs }
+  for at, runs in forecaster.run(changed) {
+    invariant every section, outcomes in treated {
+      is_waiting = any later in at..changed.size { changed[later].section == section }
+      is_waiting
+        or forecast.is_forecast(
+          outcomes.value,
+          forecaster.runway,
+          section,
+          plan[section].layer_hours,
+        )
+    }
+
+    treated[changed[at].section] = runs
+  }
+
   treated
 }
 
@@ -104,7 +163,7 @@ fn room_for_layers(section: Section, spreading: Spreading) -> Size {
   max(spreading.max_cover_mm - section.snow_mm, 0) / spreading.layer_mm
 }
 
-fn jobs(starts: [Minute], shares: [Size?]) -> List<Job> {
+fn jobs_for(starts: [Minute], shares: [Size?]) -> List<Job> {
   require shares.size == starts.size
   claim every job in result { starts.has(job.start) }
   claim if shifts.are_apart(starts) { are_apart(result) }

@@ -125,7 +125,7 @@ fn expect_plain_advice(survey: Survey) {
   })
 
   advice = advise(survey)
-  expect advice.jobs == jobs(starts, shares)
+  expect advice.jobs == jobs_for(starts, shares)
   for section in 0..room.size {
     planned = plain_sharing.trial_of(section, hours, shares)
     expect advice.untreated[section].value == plain_outcomes(survey, Trial.bare(section))

@@ -72,18 +72,6 @@ spec fn is_planned(trial: Trial, section: Int, hours: [Int], shares: [Size?]) ->
     }
 }
 
-// Returns each section with the layers that it has been given.
-pub fn planned_trials(hours: [Int], shares: [Size?], sections: Size) -> List<Trial> {
-  claim result.size == sections
-
-  var all = List.filled_by(sections, section => Trial.bare(section))
-  for slot, share in shares {
-    if share is some(section) { all[section] = all[section].with_layer(hours[slot]) }
-  }
-
-  all
-}
-
 // A trial that has been measured. For each free hour, `bounds` has the most melt that one more
 // layer could prevent. It's empty if the section has no room, or no melt.
 data Case { trial: Trial, melt: Int, outlook_mm: List<F64>, unit: Int, bounds: List<PackedBound> }

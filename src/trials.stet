@@ -37,6 +37,7 @@ pub fn Trial.bare(section: Size) -> Trial {
 
 pub fn Trial.with_layer(self, hour: Size) -> Trial {
   claim result.adds_layer_to(self, hour)
+  claim if @layer_hours.all(laid => laid < hour) { result.layer_hours == @layer_hours + [hour] }
 
   var layer_hours = copy @layer_hours
   layer_hours.insert(layer_hours.partition_point(laid => laid < hour), hour)
