@@ -16,10 +16,25 @@ data Options {
 Options is cli.Cli { survey as "SURVEY" }
 
 fn report_error(exit_code: u8, message: Str) -> u8 {
+  claim result == exit_code
+
   io.report(exit_code, "runway-melt: {system.unquoted_line(message)}")
 }
 
 fn main() -> u8 {
+  // The report is of the advice for the survey that was read.
+  claim before io.write_stdout(output) {
+    any survey.parse(_) returned runway {
+      any advice.advise(advised) returned found {
+        identical(advised, runway) and output == report.text(runway, found).bytes
+      }
+    }
+  }
+
+  claim if result == 0 {
+    after survey.parse(_) returned _ { io.write_stdout returned _ }
+  }
+
   options = cli.read<Options>("runway-melt") catch e { return cli.report(e) }
   source = io.reader_or_stdin(options.survey?.path()).read_all() catch e {
     return report_error(2, "{e}")

@@ -1,25 +1,45 @@
 // Words the advice for the crew.
 import printf
 import unicode
-import ./advice { Advice }
+import ./advice { Advice, Job }
 import ./ice
 import ./inspection { Entry }
 import ./solver { Melt, Outcome }
-import ./survey { Survey }
+import ./survey { Flight, Survey }
 import ./times { Time }
 
 const line_width = 100
+const inspection_alignments: List<unicode.Align> = [:left, :left, :right, :right, :right]
+const job_alignments: List<unicode.Align> = [:left, :left, :left, :right]
 
 pub fn text(runway: Survey, advice: Advice) -> Text {
-  parts = [
+  claim result.contains(inspection_list(runway, advice))
+  claim result.contains(flight_lists(runway, advice))
+  claim result.contains(work_plan(runway, advice))
+
+  paragraphs([
     heading(runway),
     inspection_list(runway, advice),
     flight_lists(runway, advice),
     snow_effects(runway, advice),
     work_plan(runway, advice),
     energy_line(runway, advice),
-  ]
-  parts.filter(part => not part.is_empty()).join("\n")
+  ])
+}
+
+// Puts a blank line between the parts that aren't empty.
+fn paragraphs(parts: [Text]) -> Text {
+  claim every part in parts { result.contains(part) }
+
+  var out = ""
+  for at, part in parts {
+    invariant every earlier in parts[..at] { out.contains(earlier) }
+
+    if not out.is_empty() and not part.is_empty() { out.add("\n") }
+    out.add(part)
+  }
+
+  out
 }
 
 fn heading(runway: Survey) -> Text {
@@ -29,16 +49,39 @@ fn heading(runway: Survey) -> Text {
 }
 
 fn inspection_list(runway: Survey, advice: Advice) -> Text {
-  if advice.inspections.is_empty() { return "INSPECTION LIST\nNo section melts in any outlook.\n" }
-  var rows: List<List<Text>> = [["section", "from", "outlooks", "melt mm", "depth cm", "starts"]]
-  for entry in advice.inspections.sorted_by(entry => entry.hour) {
-    rows.push(inspection_row(runway, advice, entry))
+  claim if not advice.inspections.is_empty() {
+    result.ends_with(unicode.format_table(inspection_rows(runway, advice), inspection_alignments))
   }
 
-  "INSPECTION LIST\n" + unicode.format_table(rows, [:left, :left, :right, :right, :right])
+  if advice.inspections.is_empty() { return "INSPECTION LIST\nNo section melts in any outlook.\n" }
+  "INSPECTION LIST\n" + unicode.format_table(inspection_rows(runway, advice), inspection_alignments)
+}
+
+fn inspection_rows(runway: Survey, advice: Advice) -> List<List<Text>> {
+  claim result.size == 1 + advice.inspections.size
+  claim every entry in advice.inspections {
+    any row in result[1..] { shows_entry(row, runway, entry) }
+  }
+
+  claim every row in result[1..] {
+    any entry in advice.inspections { shows_entry(row, runway, entry) }
+  }
+
+  titles: List<Text> = ["section", "from", "outlooks", "melt mm", "depth cm", "starts"]
+  entries = advice.inspections.sorted_by(entry => entry.hour)
+  [titles] + entries.map(entry => inspection_row(runway, advice, entry))
+}
+
+spec fn shows_entry(row: [Text], runway: Survey, entry: Entry) -> Bool {
+  row.size >= 2
+    and entry.section < runway.sections.size
+    and row[0] == runway.sections[entry.section].name
+    and row[1] == "{runway.time_after(entry.hour)}"
 }
 
 fn inspection_row(runway: Survey, advice: Advice, entry: Entry) -> List<Text> {
+  claim shows_entry(result, runway, entry)
+
   section = runway.sections[entry.section]
   runs = advice.untreated[entry.section]
   melts = runs.filter_map(run => run.melt)
@@ -70,22 +113,40 @@ fn how_it_starts(section: survey.Section, melts: [Melt]) -> Text {
 }
 
 fn flight_lists(runway: Survey, advice: Advice) -> Text {
+  claim every flight in runway.flights { result.contains(flight_list(runway, advice, flight)) }
+
   if runway.flights.is_empty() { return "" }
   var out = "DRILL BEFORE EACH FLIGHT\n"
   for flight in runway.flights.sorted_by(flight => flight.from.minute) {
-    due = inspection.before_flight(runway, advice.inspections, flight)
-    name = printf.replace_control_chars(flight.name)
-    out.add("{name}, {flight.from}: {due.size.with_noun("section", "sections")}\n")
-    out.add(name_lines(due.map(section => runway.sections[section].name)))
+    out.add(flight_list(runway, advice, flight))
   }
 
   out
 }
 
+fn flight_list(runway: Survey, advice: Advice, flight: Flight) -> Text {
+  claim result.starts_with(printf.replace_control_chars(flight.name))
+  claim every section in inspection.before_flight(runway, advice.inspections, flight) {
+    result.contains(printf.replace_control_chars(runway.sections[section].name))
+  }
+
+  due = inspection.before_flight(runway, advice.inspections, flight)
+  name = printf.replace_control_chars(flight.name)
+  "{name}, {flight.from}: {due.size.with_noun("section", "sections")}\n"
+    + name_lines(due.map(section => runway.sections[section].name))
+}
+
 // Lists names on as many indented lines as they need.
 fn name_lines(names: [Text]) -> Text {
+  claim every name in names { result.contains(printf.replace_control_chars(name)) }
+
   var out = "", line = ""
   for at, name in names {
+    invariant every earlier in names[..at] {
+      shown = printf.replace_control_chars(earlier)
+      out.contains(shown) or line.contains(shown)
+    }
+
     item = printf.replace_control_chars(name) + if at + 1 < names.size { "," } else { "" }
     if not line.is_empty() and line.size + item.size + 2 > line_width {
       out.add(" {line}\n")
@@ -119,20 +180,42 @@ fn snow_effects(runway: Survey, advice: Advice) -> Text {
 }
 
 fn work_plan(runway: Survey, advice: Advice) -> Text {
+  claim if not advice.jobs.is_empty() {
+    result.ends_with(unicode.format_table(job_rows(runway, advice.jobs), job_alignments))
+  }
+
   free = advice.free_hours.with_noun("free hour", "free hours")
   title = "SNOW-SPREADING: {advice.jobs.size} of {free}\n"
   if advice.jobs.is_empty() { return title }
-  var rows: List<List<Text>> = [["from", "to", "section", "add mm"]]
-  for job in advice.jobs {
-    rows.push([
-      "{Time { minute: job.start }}",
-      Time { minute: job.start + 60 }.time_of_day(),
-      runway.sections[job.section].name,
-      "{runway.spreading.layer_mm}",
-    ])
-  }
+  title + unicode.format_table(job_rows(runway, advice.jobs), job_alignments)
+}
 
-  title + unicode.format_table(rows, [:left, :left, :left, :right])
+fn job_rows(runway: Survey, jobs: [Job]) -> List<List<Text>> {
+  claim result.size == 1 + jobs.size
+  claim every at, job in jobs { shows_job(result[1 + at], runway, job) }
+
+  titles: List<Text> = ["from", "to", "section", "add mm"]
+  [titles] + jobs.map(job => job_row(runway, job))
+}
+
+spec fn shows_job(row: [Text], runway: Survey, job: Job) -> Bool {
+  row.size == 4
+    and job.section < runway.sections.size
+    and row[0] == "{Time { minute: job.start }}"
+    and row[1] == Time { minute: job.start + 60 }.time_of_day()
+    and row[2] == runway.sections[job.section].name
+    and row[3] == "{runway.spreading.layer_mm}"
+}
+
+fn job_row(runway: Survey, job: Job) -> List<Text> {
+  claim shows_job(result, runway, job)
+
+  [
+    "{Time { minute: job.start }}",
+    Time { minute: job.start + 60 }.time_of_day(),
+    runway.sections[job.section].name,
+    "{runway.spreading.layer_mm}",
+  ]
 }
 
 fn energy_line(runway: Survey, advice: Advice) -> Text {

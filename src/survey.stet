@@ -83,7 +83,11 @@ pub spec fn Survey.has_whole_outlooks(self) -> Bool {
 // How many hours the outlooks cover.
 pub fn Survey.hours(self) -> Size { @outlooks[0].sunlight_w_m2.size }
 
-pub fn Survey.time_after(self, hours: Int) -> Time { Time { minute: @start.minute + 60 * hours } }
+pub fn Survey.time_after(self, hours: Int) -> Time {
+  claim result.minute == @start.minute + 60 * hours
+
+  Time { minute: @start.minute + 60 * hours }
+}
 
 fn check_names(list: Str, names: [Text]) {
   if names.is_empty() { fail Invalid { message: "there are no {list}" } }
