@@ -1,6 +1,6 @@
 import random
+import /audit/plain_sharing
 import ./ice { Column }
-import ./plain_sharing
 import ./plain_solver
 import ./surface
 import ./survey { Flight, Outlook, Probe, Shift }
@@ -91,23 +91,23 @@ test "a cover has to hold in every outlook, and not just the one that melts the 
   advice = advise(survey)
   melt = advice.untreated[0].map(run => run.melt?.total_mm else 0.0)
   expect melt[0] > melt[1]
-  one_layer = plain_outcomes(survey, trial_with(0, [0]))
+  one_layer = plain_outcomes(survey, 0, [0])
   expect one_layer.map(run => run.melt is none) == [true, false]
   expect advice.layers_needed == [2]
 }
 
-fn plain_outcomes(survey: Survey, trial: Trial) -> List<Outcome> {
-  column = Column(survey.sections[trial.section])
+fn plain_outcomes(survey: Survey, section: Size, layer_hours: [Int]) -> List<Outcome> {
+  column = Column(survey.sections[section])
   layer_mm = survey.spreading.layer_mm
   survey.outlooks.map(outlook => {
     skies = surface.skies(outlook)
-    plain_solver.simulate(Run { column, skies, layer_hours: trial.layer_hours, layer_mm })
+    plain_solver.simulate(Run { column, skies, layer_hours, layer_mm })
   })
 }
 
 fn plain_layers_needed(survey: Survey, section: Size, room: Size) -> Size? {
   for layers in 0..=room {
-    runs = plain_outcomes(survey, trial_with(section, List.filled(layers, 0)))
+    runs = plain_outcomes(survey, section, List.filled(layers, 0))
     if runs.all(run => run.melt is none) { return layers }
   }
 
@@ -120,7 +120,8 @@ fn expect_plain_advice(survey: Survey) {
   hours = starts.map(start => (start + 60 - survey.start.minute).ceil_div(60))
   room = survey.sections.map(section => room_for_layers(section, survey.spreading))
   shares = plain_sharing.share(hours, room, trial => {
-    mm = plain_outcomes(survey, trial).sum(run => run.melt?.total_mm else 0.0)
+    mm = plain_outcomes(survey, trial.section, trial.layer_hours)
+      .sum(run => run.melt?.total_mm else 0.0)
     (mm * 1000.0).ceil().to_int() else panic("melt is finite")
   })
 
@@ -128,8 +129,8 @@ fn expect_plain_advice(survey: Survey) {
   expect advice.jobs == jobs_for(starts, shares)
   for section in 0..room.size {
     planned = plain_sharing.trial_of(section, hours, shares)
-    expect advice.untreated[section].value == plain_outcomes(survey, Trial.bare(section))
-    expect advice.treated[section].value == plain_outcomes(survey, planned)
+    expect advice.untreated[section].value == plain_outcomes(survey, section, [])
+    expect advice.treated[section].value == plain_outcomes(survey, section, planned.layer_hours)
     expect advice.layers_needed[section] == plain_layers_needed(survey, section, room[section])
   }
 }

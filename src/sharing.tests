@@ -1,5 +1,5 @@
 import random
-import ./plain_sharing
+import /audit/plain_sharing
 
 // A made-up runway, in which each section has some melt in each hour, and every layer that's in
 // place takes `shade` off that.

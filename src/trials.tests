@@ -1,4 +1,3 @@
-// It calls nothing of Trial's, so that a plain version can use it.
 pub fn trial_with(section: Size, layer_hours: [Int]) -> Trial {
   Trial { section, layer_hours: layer_hours.sorted() }
 }

@@ -1,6 +1,7 @@
 // The search for a plan as it was before it was tuned, except that it skips nothing: each hour is
 // tried on every section that has room.
-import ./trials { Trial, trial_with }
+
+pub data Trial { section: Size, layer_hours: List<Int> }
 
 type Search { hours: [Int], room: [Size], known: Map<Trial, Int> = Map() }
 
@@ -15,7 +16,7 @@ pub fn share(hours: [Int], room: [Size], measure: fn(Trial) -> Int) -> List<Size
 
 pub fn trial_of(section: Size, hours: [Int], shares: [Size?]) -> Trial {
   slots = List.filled_by(hours.size, slot => slot).filter(slot => shares[slot] == section)
-  trial_with(section, slots.map(slot => hours[slot]))
+  Trial { section, layer_hours: slots.map(slot => hours[slot]) }
 }
 
 fn Search.settle(edit self, order: [Int], measure: fn(Trial) -> Int) -> List<Size?> {
@@ -29,7 +30,7 @@ fn Search.settle(edit self, order: [Int], measure: fn(Trial) -> Int) -> List<Siz
         trial = trial_of(section, @hours, shares)
         melt = @melt(trial, measure)
         if melt == 0 or trial.layer_hours.size >= @room[section] { continue }
-        thicker = trial_with(section, trial.layer_hours + [@hours[slot]])
+        thicker = Trial { section, layer_hours: (trial.layer_hours + [@hours[slot]]).sorted() }
         gain = melt - @melt(thicker, measure)
         rank = (gain, holder == section, -section)
         if gain > 0 and rank > best_rank { best_rank = rank }
