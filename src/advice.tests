@@ -8,12 +8,12 @@ import ./times { Time }
 import ./trials { trial_with }
 import ./weather { Run }
 
-fn section(name: Str, temp_c: F64, dust: F64, snow_mm: Int = 0) -> Section {
+pub fn section(name: Str, temp_c: F64, dust: F64, snow_mm: Int = 0) -> Section {
   Section { name, snow_mm, dust, probes: [Probe { depth_cm: 20.0, temp_c }] }
 }
 
 // Twelve hours of steady weather.
-fn outlook(sunlight: F64, air_c: F64, wind: F64 = 4.0) -> Outlook {
+pub fn outlook(sunlight: F64, air_c: F64, wind: F64 = 4.0) -> Outlook {
   Outlook {
     name: "{sunlight}",
     sunlight_w_m2: List.filled(12, sunlight),
@@ -24,7 +24,7 @@ fn outlook(sunlight: F64, air_c: F64, wind: F64 = 4.0) -> Outlook {
 }
 
 // The one shift runs from the start for this many minutes.
-fn runway(sections: [Section], outlooks: [Outlook], shift_minutes: Int) -> Survey {
+pub fn runway(sections: [Section], outlooks: [Outlook], shift_minutes: Int) -> Survey {
   Survey {
     start: Time { minute: 6000 },
     spreading: Spreading { layer_mm: 20, max_cover_mm: 60 },
@@ -96,7 +96,7 @@ test "a cover has to hold in every outlook, and not just the one that melts the 
   expect advice.layers_needed == [2]
 }
 
-fn plain_outcomes(survey: Survey, section: Size, layer_hours: [Int]) -> List<Outcome> {
+pub fn plain_outcomes(survey: Survey, section: Size, layer_hours: [Int]) -> List<Outcome> {
   column = Column(survey.sections[section])
   layer_mm = survey.spreading.layer_mm
   survey.outlooks.map(outlook => {
@@ -142,11 +142,10 @@ test "the example gets the plain version's advice" {
   expect_plain_advice(survey.parse(example))
 }
 
-test "a random survey gets the plain version's advice" (seed: u32) {
-  set_time_limit(120s)
-  var rng = random.new(seed)
+// Up to 20 hours of weather around the melting point.
+pub fn any_survey(edit rng: random.Rng, most_sections: Size) -> Survey {
   hours = 1 + rng.below(20)
-  var sections = List.filled_by(1 + rng.below(3), i => {
+  var sections = List.filled_by(1 + rng.below(most_sections), i => {
     section("{i}", 0.3 - 3.0 * rng.float(), rng.float(), [0, 0, 3, 25][rng.below(4)])
   })
 
@@ -164,5 +163,29 @@ test "a random survey gets the plain version's advice" (seed: u32) {
   late = 6000 + rng.below(60 * hours)
   survey.shifts.push(Shift { from: Time { minute: late }, to: Time { minute: late + 120 } })
   survey.spreading.layer_mm = [2, 20, 30][rng.below(3)]
-  expect_plain_advice(survey)
+  survey
+}
+
+test "a random survey gets the plain version's advice" (seed: u32) {
+  set_time_limit(120s)
+  var rng = random.new(seed)
+  expect_plain_advice(any_survey(edit rng, 3))
+}
+
+// There are enough melting sections to fill several batches, and two groups of searches for covers.
+test "a section's forecast and the cover that it needs don't depend on the other sections" {
+  set_time_limit(120s)
+  var rng = random.new(each(1, 2))
+  sections = List.filled_by(50, i => {
+    section("{i}", 0.3 - 4.0 * rng.float(), rng.float(), [0, 0, 0, 25][rng.below(4)])
+  })
+
+  outlooks = [outlook(100.0, -15.0), outlook(0.0, 5.0), outlook(700.0, -9.0)]
+  together = advise(runway(sections, outlooks, 30))
+  expect together.inspections.size > 32 and Set.of(together.layers_needed).size > 2
+  for at, own in sections {
+    alone = advise(runway([own], outlooks, 30))
+    expect together.untreated[at] == alone.untreated[0]
+    expect together.layers_needed[at] == alone.layers_needed[0]
+  }
 }

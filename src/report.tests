@@ -1,3 +1,6 @@
+import random
+import ./advice { advise, any_survey, outlook, plain_outcomes, runway, section }
+
 test "a long list of names is wrapped, with none lost" {
   names = List.filled_by(60, i => "section-{i}")
   lines = name_lines(names)
@@ -7,4 +10,82 @@ test "a long list of names is wrapped, with none lost" {
 
 test "a name can't add a line to a flight's list" {
   expect name_lines(["A\nB"]) == "  A\u{fffd}B\n"
+}
+
+fn flight(name: Str, from: Int, to: Int) -> Flight {
+  Flight { name, from: Time { minute: from }, to: Time { minute: to } }
+}
+
+// The lines under a title, up to the next blank one.
+fn lines_under(report: Str, title: Str) -> List<Text> {
+  part = report.split_text("\n\n").first_where(part => part.starts_with(title)) else return []
+  part.lines()[1..].map(line => copy line)
+}
+
+// The words in each row of a table, without its column titles.
+fn rows_under(report: Str, title: Str) -> List<List<Text>> {
+  lines = lines_under(report, title)
+  lines[min(1, lines.size)..].map(line => line.words().map(word => copy word))
+}
+
+fn minute_of(day: Str, clock: Str) -> Int {
+  (Time.read("{day} {clock}") else panic("it's a time")).minute
+}
+
+// This reads the report as the crew would, and works out the melt from the jobs that it prints.
+test "the printed lists have just the sections that the plain solver melts" (seed: u32) {
+  set_time_limit(120s)
+  var rng = random.new(seed)
+  var survey = any_survey(edit rng, 4)
+  start = survey.start.minute
+  for name in ["F", "G"] {
+    to = start + 30 * (1 + rng.below(2 * survey.hours()))
+    survey.flights.push(flight(name, to - 1 - rng.below(90), to))
+  }
+
+  report = text(survey, advise(survey))
+  jobs = rows_under(report, "SNOW-SPREADING")
+  var melts_from = List<(Text, Int)>()
+  for at, own in survey.sections {
+    layer_hours = jobs
+      .filter(job => job[3] == own.name)
+      .map(job => (minute_of(job[0], job[1]) + 119 - start) / 60)
+    runs = plain_outcomes(survey, at, []) + plain_outcomes(survey, at, layer_hours)
+    var hours = runs.filter_map(run => run.melt?.first_hour)
+    if own.probes[0].temp_c >= 0.0 { hours.push(0) }
+    if hours.min() is some(hour) { melts_from.push((own.name, start + 60 * hour)) }
+  }
+
+  listed = rows_under(report, "INSPECTION LIST").map(row => (row[0], minute_of(row[1], row[2])))
+  expect listed == melts_from.sorted_by(((_, from)) => from)
+
+  var expected = List<Text>()
+  for own in survey.flights.sorted_by(own => own.from.minute) {
+    due = melts_from.filter(((_, from)) => from < own.to.minute).map(((name, _)) => name)
+    expected.push("{own.name}, {own.from}: {due.size.with_noun("section", "sections")}")
+    if not due.is_empty() { expected.push("  {due.join(", ")}") }
+  }
+
+  expect lines_under(report, "DRILL BEFORE EACH FLIGHT") == expected
+}
+
+test "a frozen runway's report" {
+  survey = runway([section("cold", -20.0, 0.0)], [outlook(700.0, -9.0)], 120)
+  expect text(survey, advise(survey)) == """
+    1 section under 1 outlook, from 1970-01-05 04:00 to 1970-01-05 16:00
+
+    INSPECTION LIST
+    No section melts in any outlook.
+
+    SNOW-SPREADING: 0 of 2 free hours
+
+    Energy balances in every column, to 0.000 J/m2 (the tolerance is 0.012).
+
+    """
+}
+
+test "a section that no thin cover would save is shown as such, and not left out" {
+  survey = runway([section("full", -0.1, 1.0, snow_mm: 60)], [outlook(700.0, -9.0)], 120)
+  [row] = rows_under(text(survey, advise(survey)), "WHERE SNOW") else panic("it has one row")
+  expect row[..5].join(" ") == "full no thin cover 0"
 }
