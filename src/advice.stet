@@ -19,7 +19,7 @@ pub data Advice {
   untreated: List<Outcomes>,
   treated: List<Outcomes>,  // if the jobs are done
   inspections: List<Entry>,
-  free_hours: Size,
+  free_hours: List<Minute>,  // when each begins
   jobs: List<Job>,
   layers_needed: List<Size?>,  // to prevent all of a section's melt, if a thin cover can
 }
@@ -54,6 +54,15 @@ pub fn advise(runway: Survey) -> Advice {
   }
 
   claim are_apart(result.jobs)
+  claim every job in result.jobs { result.free_hours.has(job.start) }
+  claim shifts.misses_no_hour(
+    result.free_hours,
+    runway.shifts,
+    runway.flights,
+    runway.start.minute,
+    runway.start.minute + 60 * runway.hours(),
+  )
+
   claim every job in result.jobs { job.section < runway.sections.size }
 
   // Snow that's already too deep is left as it is.
@@ -84,7 +93,7 @@ pub fn advise(runway: Survey) -> Advice {
     untreated,
     treated,
     inspections,
-    free_hours: starts.size,
+    free_hours: starts,
     jobs,
     layers_needed: needs.layers_needed(forecaster, untreated, room),
   }

@@ -46,7 +46,7 @@ test "a section stays on the list though snow would save it, and only one outloo
   // One layer isn't enough, and a third would be wasted.
   expect Forecaster(survey).run([trial_with(1, [1])])[0][1].melt is not none
   expect advice.jobs == [Job { start: 6000, section: 1 }, Job { start: 6060, section: 1 }]
-  expect advice.free_hours == 4
+  expect advice.free_hours.size == 4
 }
 
 test "the only free hour goes to the dustier section, once the flight has gone" {
@@ -81,7 +81,7 @@ test "the cover that a section needs is found even with no hours to lay it" {
   ]
   survey = runway(sections, [outlook(100.0, -15.0), outlook(700.0, -9.0)], 30)
   advice = advise(survey)
-  expect advice.free_hours == 0
+  expect advice.free_hours.is_empty()
   expect advice.layers_needed == [0, 1, none, none]
 }
 

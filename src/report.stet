@@ -184,7 +184,7 @@ fn work_plan(runway: Survey, advice: Advice) -> Text {
     result.ends_with(unicode.format_table(job_rows(runway, advice.jobs), job_alignments))
   }
 
-  free = advice.free_hours.with_noun("free hour", "free hours")
+  free = advice.free_hours.size.with_noun("free hour", "free hours")
   title = "SNOW-SPREADING: {advice.jobs.size} of {free}\n"
   if advice.jobs.is_empty() { return title }
   title + unicode.format_table(job_rows(runway, advice.jobs), job_alignments)

@@ -10,13 +10,7 @@ pub fn free_hours(shifts: [Shift], flights: [Flight], from: Minute, to: Minute) 
   }
 
   claim are_apart(result)
-
-  // An hour is left out only if it would overlap an earlier one that's in.
-  claim every minute in from..to - 59 {
-    if is_safe_hour(shifts, flights, minute) {
-      any start in result { start <= minute < start + 60 }
-    }
-  }
+  claim misses_no_hour(result, shifts, flights, from, to)
 
   var starts = List<Minute>(), busy_until: Int = from
   for minute in from..to - 59 {
@@ -60,5 +54,20 @@ pub spec fn is_safe_hour(shifts: [Shift], flights: [Flight], start: Int) -> Bool
 pub spec fn are_apart(starts: [Minute]) -> Bool {
   every j in 0..starts.size {
     every i in 0..j { starts[i] + 60 <= starts[j] }
+  }
+}
+
+// An hour between `from` and `to` is left out only if it would overlap an earlier one that's in.
+pub spec fn misses_no_hour(
+  starts: [Minute],
+  shifts: [Shift],
+  flights: [Flight],
+  from: Int,
+  to: Int,
+) -> Bool {
+  every minute in from..to - 59 {
+    if is_safe_hour(shifts, flights, minute) {
+      any start in starts { start <= minute < start + 60 }
+    }
   }
 }

@@ -58,6 +58,9 @@ pub fn parse(source: [u8]) -> Survey {
     }
   }
 
+  // The report tells sections apart by their names alone.
+  claim if succeeds { are_distinct(result.sections.map(section => section.name)) }
+
   survey = json.decode_strict<Survey>(source) catch e {
     fail Invalid { message: if e.path.is_empty() { "{e.reason}" } else { "{e.path}: {e.reason}" } }
   }
@@ -89,10 +92,20 @@ pub fn Survey.time_after(self, hours: Int) -> Time {
   Time { minute: @start.minute + 60 * hours }
 }
 
+spec fn are_distinct(names: [Text]) -> Bool {
+  every j in 0..names.size {
+    every i in 0..j { names[i] != names[j] }
+  }
+}
+
 fn check_names(list: Str, names: [Text]) {
+  claim succeeds == (names.size > 0 and are_distinct(names))
+
   if names.is_empty() { fail Invalid { message: "there are no {list}" } }
   var seen = Set<Text>()
-  for name in names {
+  for at, name in names {
+    invariant every other: Text { seen.has(other) == names[..at].has(other) }
+
     if seen.has(name) { fail Invalid { message: "two {list} are named {name}" } }
     seen.add(name)
   }
