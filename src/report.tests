@@ -1,5 +1,9 @@
 import random
 import ./advice { advise, any_survey, outlook, plain_outcomes, runway, section }
+import ./ice { Column }
+import ./solver { Energy, made_up_outcome }
+import ./weather { Run }
+import ./surface
 
 test "a long list of names is wrapped, with none lost" {
   names = List.filled_by(60, i => "section-{i}")
@@ -88,4 +92,14 @@ test "a section that no thin cover would save is shown as such, and not left out
   survey = runway([section("full", -0.1, 1.0, snow_mm: 60)], [outlook(700.0, -9.0)], 120)
   [row] = rows_under(text(survey, advise(survey)), "WHERE SNOW") else panic("it has one row")
   expect row[..5].join(" ") == "full no thin cover 0"
+}
+
+test "the energy line gives the worst column's imbalance, with the plan or without" {
+  survey = runway([section("A", -20.0, 0.0), section("B", -20.0, 0.0)], [outlook(0.0, -9.0)], 60)
+  var given = advise(survey)
+  run = Run { column: Column(survey.sections[0]), skies: surface.skies(survey.outlooks[0]) }
+  energy = Energy { supplied: 5.0, warming: 4.0, melting: 1.007 }
+  edit forecasts = if each(false, true) { given.treated } else { given.untreated }
+  forecasts[each(0, 1)] = Frozen.of([made_up_outcome(none, energy, run)])
+  expect energy_line(survey, given).contains("to 0.007 J/m2")
 }

@@ -226,3 +226,24 @@ test "outcomes equal the untuned solver's, however deep and complete the melt" (
 pub fn made_up_outcome(melt: Melt?, energy: Energy, run: Run) -> Outcome {
   Outcome { melt, energy, run: proof_only(run) }
 }
+
+test "outcomes equal the untuned solver's through ten days, with layers early and late" {
+  set_time_limit(120s)
+  var rng = random.new(each(1, 2))
+  hours = 10 * 24
+  columns = List.filled_by(lanes + 1, _ => even_column(-8.0 * rng.float(), rng.float()))
+  skies = List.filled_by(hours, hour => {
+    noon = (F64(hour) * 0.2618).cos()
+    Sky(500.0 + 250.0 * noon, -6.0 + 3.0 * noon, 8.0 * rng.float(), rng.float())
+  })
+
+  // The solver takes a run's layers in any order.
+  layers = columns.map(_ => List.filled_by(4, _ => rng.below(hours + 1)))
+  runs = List.filled_by(columns.size, i => {
+    Run { column: columns[i], skies, layer_hours: layers[i], layer_mm: 10 }
+  })
+
+  outcomes = simulate(runs)
+  expect outcomes.any(outcome => outcome.melt is not none)
+  expect outcomes == runs.map(run => plain_solver.simulate(run))
+}
