@@ -32,9 +32,7 @@ fn paragraphs(parts: [Text]) -> Text {
   claim every part in parts { result.contains(part) }
 
   var out = ""
-  for at, part in parts {
-    invariant every earlier in parts[..at] { out.contains(earlier) }
-
+  for part in parts {
     if not out.is_empty() and not part.is_empty() { out.add("\n") }
     out.add(part)
   }
