@@ -16,6 +16,7 @@
 4. Nobody is sent to work on the runway during a flight.
 5. Every hour of work prevents some melt, and wouldn't prevent more on another section.
 6. A section's forecast doesn't depend on which other sections are in the survey.
+7. Work never takes a cover past `max_cover_mm`, counting the surveyed snow and every layer, even if some of it melts.
 
 ## Other rules
 - A flight that ends after the outlooks do, or by the time that they begin, is refused, since its list would look safe. The part of a shift that's outside them is ignored.
