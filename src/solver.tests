@@ -42,6 +42,17 @@ test "a thin cover prevents the pocket, if it's laid in time" {
   expect outcome_of(even_column(-2.0), skies, [22, 23], 20).melt is not none
 }
 
+test "a layer that's laid on warm meltwater stops shading once it has melted too" {
+  column = even_column(-2.0, 0.5, snow_mm: 40)
+  skies = List.filled(48, Sky(500.0, 3.0, 5.0, 0.5))
+  runs: List<Run> = [Run { column, skies, layer_hours: [24], layer_mm: 10 }]
+  var batch = Batch(runs, [State(column)], 0)
+  batch.run_until(48)
+  snow = batch.state(0).snow
+  expect snow.heat > snow.mass * 334_000.0
+  expect snow.unmelted_mass.is_near(0.0, 1e-9)
+}
+
 test "a pocket that has refrozen is still reported" {
   outcome = outcome_of(even_column(-1.0), List.filled(8, sun) + List.filled(60, night))
   expect outcome.energy.melting == 0.0
