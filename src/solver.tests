@@ -234,6 +234,30 @@ test "outcomes equal the untuned solver's, however deep and complete the melt" (
   expect simulate(runs) == runs.map(run => plain_solver.simulate(run))
 }
 
+test "no more snow shades the ice than is still frozen" (seed: u32) {
+  var rng = random.new(seed)
+  hours = 12
+  columns = List.filled_by(lanes, _ => any_column(edit rng, 0, 0.0))
+  weather = columns.map(_ => any_skies(edit rng, hours))
+  layers = columns.map(_ => List.filled_by(rng.below(5), _ => rng.below(hours)))
+  runs = List.filled_by(lanes, i => Run {
+    column: columns[i],
+    skies: weather[i],
+    layer_hours: layers[i],
+    layer_mm: 1 + rng.below(20),
+  })
+
+  var batch = Batch(runs, columns.map(column => State(column)), 0)
+  for hour in 1..=hours {
+    batch.run_until(hour)
+    for lane in 0..lanes {
+      snow = batch.state(lane).snow
+      water = (snow.heat / 334_000.0).clamp(0.0, snow.mass)
+      expect 0.0 <= snow.unmelted_mass <= snow.mass - water + 1e-9
+    }
+  }
+}
+
 pub fn made_up_outcome(melt: Melt?, energy: Energy, run: Run) -> Outcome {
   Outcome { melt, energy, run: proof_only(run) }
 }
