@@ -14,10 +14,20 @@ pub data Snow {
 pub fn Snow.add(edit self, depth_mm: Int, temperature: F64) -> F64 {
   mass = F64(depth_mm) / 1000.0 * surface.snow_density
   heat = mass * ice.specific_heat * temperature
+  latent_before = @latent_heat()
   @mass += mass
-  @unmelted_mass += mass
   @heat += heat
+
+  // Meltwater that's above 0 melts some of the new snow at once.
+  @unmelted_mass = left_unmelted(@unmelted_mass + mass, @latent_heat() - latent_before)
   heat
+}
+
+pub fn Snow.latent_heat(self) -> F64 { latent_part(@heat, @mass * ice.latent_heat) }
+
+// `thaw` is the latent heat that the snow has gained, and is negative if it has refrozen.
+inline fn left_unmelted(unmelted_mass: F64, thaw: F64) -> F64 {
+  larger(unmelted_mass - larger(thaw, 0.0) * (1.0 / ice.latent_heat), 0.0)
 }
 
 pub type Cover {
@@ -115,7 +125,7 @@ pub inline fn Cover.end_hour(edit self, heat: Row, snow_range: Row) {
   var changed: u8 = 0
   for k in 0..lanes {
     thaw = latent_part(heat[k], snow_range[k]) - latent_part(@heat[k], snow_range[k])
-    left = larger(@unmelted_mass[k] - larger(thaw, 0.0) * (1.0 / ice.latent_heat), 0.0)
+    left = left_unmelted(@unmelted_mass[k], thaw)
     changed |= if left < @unmelted_mass[k] { u8(1) << k } else { 0 }
     @unmelted_mass[k] = left
     @heat[k] = heat[k]

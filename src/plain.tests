@@ -60,9 +60,10 @@ pub fn simulate(
     if layer_hours.has(hour) {
       layer = Slab { mass: 0.4 * F64(layer_mm), temperature: min(air, 0.0) }
       heat = cover.heat() + layer.heat()
+      old_water = cover.water
       cover = Slab { mass: cover.mass + layer.mass, temperature: 0.0 }
       cover.add_heat(heat)
-      snow_depth += F64(layer_mm) / 1000.0
+      snow_depth += F64(layer_mm) / 1000.0 - max(cover.water - old_water, 0.0) / 400.0
     }
 
     bare = (-40.0 * snow_depth).exp()

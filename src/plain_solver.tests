@@ -63,9 +63,12 @@ pub fn simulate(run: Run) -> Outcome {
 fn State.add_snow(edit self, depth_mm: Int, temperature: F64) -> F64 {
   mass = F64(depth_mm) / 1000.0 * surface.snow_density
   heat = mass * ice.specific_heat * temperature
+  latent_before = latent_part(@snow_heat, @snow_mass * ice.latent_heat)
   @snow_mass += mass
-  @unmelted_snow_mass += mass
   @snow_heat += heat
+  thaw = latent_part(@snow_heat, @snow_mass * ice.latent_heat) - latent_before
+  lost_mass = max(thaw, 0.0) * (1.0 / ice.latent_heat)
+  @unmelted_snow_mass = max(@unmelted_snow_mass + mass - lost_mass, 0.0)
   heat
 }
 

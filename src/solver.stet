@@ -102,7 +102,7 @@ pub fn State.checked_energy(self, run: Run) -> Energy {
 
 // The heat that a column holds as temperature, and as meltwater, in J/m².
 fn State.stored_heat(self) -> (F64, F64) {
-  var latent = latent_part(@snow.heat, @snow.mass * ice.latent_heat)
+  var latent = @snow.latent_heat()
   var warmth = @snow.heat - latent
   for cell, heat in @heat {
     melted = latent_part(heat, melting_range)
