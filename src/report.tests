@@ -94,6 +94,28 @@ test "a section that no thin cover would save is shown as such, and not left out
   expect row[..5].join(" ") == "full no thin cover 0"
 }
 
+fn only_inspection_row(survey: Survey) -> List<Text> {
+  [row] = rows_under(text(survey, advise(survey)), "INSPECTION LIST") else panic("it has one row")
+  row
+}
+
+test "the depths include ice that melts only under the planned snow" {
+  survey = runway([section("clean", -0.5, 0.0)], [outlook(700.0, -4.0)], 60)
+  expect plain_outcomes(survey, 0, [])[0].melt?.top_cell == 1
+  expect plain_outcomes(survey, 0, [1])[0].melt?.top_cell == 0
+  expect only_inspection_row(survey)[7] == "0-112"
+}
+
+test "melt is called hidden if it's hidden only under the planned snow" {
+  var warm_then_bright = outlook(900.0, -12.0)
+  warm_then_bright.sunlight_w_m2[..4].fill(0.0)
+  warm_then_bright.air_c[..4].fill(4.0)
+  survey = runway([section("dusty", -2.0, 0.6)], [warm_then_bright], 60)
+  expect plain_outcomes(survey, 0, [])[0].melt?.starts_hidden == false
+  expect plain_outcomes(survey, 0, [1])[0].melt?.starts_hidden == true
+  expect only_inspection_row(survey)[8] == "hidden"
+}
+
 test "the energy line gives the worst column's imbalance, with the plan or without" {
   survey = runway([section("A", -20.0, 0.0), section("B", -20.0, 0.0)], [outlook(0.0, -9.0)], 60)
   var given = advise(survey)
