@@ -116,6 +116,44 @@ test "melt is called hidden if it's hidden only under the planned snow" {
   expect only_inspection_row(survey)[8] == "hidden"
 }
 
+fn any_melt(edit rng: random.Rng) -> Melt {
+  top_cell = rng.below(ice.cells)
+  Melt {
+    first_hour: rng.below(12),
+    total_mm: 0.1 + rng.float(),
+    top_cell,
+    bottom_cell: top_cell + rng.below(ice.cells - top_cell),
+    starts_hidden: top_cell > 0 and rng.below(3) == 0,
+  }
+}
+
+test "a row warns of all the melt in every forecast, whether or not the work is done" (seed: u32) {
+  var rng = random.new(seed)
+  survey = runway([section("A", -20.0, 0.0)], [outlook(0.0, -9.0), outlook(1.0, -9.0)], 30)
+  var given = advise(survey)
+  run = Run { column: Column(survey.sections[0]), skies: [] }
+  energy = Energy { supplied: 0.0, warming: 0.0, melting: 0.0 }
+  var forecasts: List<Melt?> = List.filled(4, none)
+  for _ in 0..=rng.below(4) { forecasts[rng.below(4)] = any_melt(edit rng) }
+  outcomes = forecasts.map(melt => made_up_outcome(melt, energy, run))
+  given.untreated[0] = Frozen.of(copy outcomes[..2])
+  given.treated[0] = Frozen.of(copy outcomes[2..])
+  given.inspections = inspection.list(survey.sections, given.untreated, given.treated)
+
+  [row] = rows_under(text(survey, given), "INSPECTION LIST") else panic("it has one row")
+  melts = forecasts.filter_map(melt => melt)
+  expect (row[8] == "hidden") == melts.any(melt => melt.starts_hidden)
+
+  // The depths take in each pocket, with less than a centimetre to spare.
+  depths = row[7].split('-').filter_map(cm => cm.to_float())
+  expect depths.size == 2
+  above = melts.map(melt => 100.0 * ice.top_of(melt.top_cell) - depths[0])
+  below = melts.map(melt => depths[1] - 100.0 * ice.top_of(melt.bottom_cell + 1))
+  for spare in [above, below] {
+    expect spare.all(cm => cm >= 0.0) and spare.any(cm => cm < 1.0)
+  }
+}
+
 test "the energy line gives the worst column's imbalance, with the plan or without" {
   survey = runway([section("A", -20.0, 0.0), section("B", -20.0, 0.0)], [outlook(0.0, -9.0)], 60)
   var given = advise(survey)
