@@ -56,9 +56,9 @@ It reads standard input if no file is named. It exits with 1 for a mistake in th
 |-|-|
 | from | The first hour in which any outlook melts the section, with the planned snow or without it |
 | outlooks | How many of them melt it, with no new snow |
-| melt mm | The ice melted in the worst outlook, as a depth of water |
-| depth cm | The depths below the top of the ice that melt in any outlook |
-| starts | `hidden` if, in some outlook, melt begins while the top 3 cm are still frozen |
+| melt mm | The ice melted in the worst outlook with no new snow, as a depth of water |
+| depth cm | The depths below the top of the ice that melt in any outlook, with the planned snow or without it |
+| starts | `hidden` if, in any of those forecasts, melt begins while the top 3 cm are still frozen |
 | needs mm | The least new snow that would keep it frozen in every outlook, if it were there from the start |
 | with plan | The melt in the worst outlook if the planned work is done |
 

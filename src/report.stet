@@ -82,11 +82,13 @@ fn inspection_row(runway: Survey, advice: Advice, entry: Entry) -> List<Text> {
 
   section = runway.sections[entry.section]
   runs = advice.untreated[entry.section]
-  melts = runs.filter_map(run => run.melt)
+
+  // Where to look has to be right whether or not the work gets done.
+  melts = (runs.value + advice.treated[entry.section].value).filter_map(run => run.melt)
   [
     section.name,
     "{runway.time_after(entry.hour)}",
-    "{melts.size} of {runs.size}",
+    "{runs.count(run => run.melt is not none)} of {runs.size}",
     worst_melt(runs),
     depth_range(melts),
     how_it_starts(section, melts),
