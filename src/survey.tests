@@ -52,6 +52,10 @@ test "a flight that the outlooks don't cover is refused" {
     == "flight C-17 must end within the outlooks, from 2027-01-10 08:00 to 2027-01-10 10:00"
 }
 
+test "a stray space doesn't make a section's name a new one" {
+  expect complaint(`"B"`, `"A "`) == "two sections are named A"
+}
+
 test "a misspelled field is refused, so that no flight goes unnoticed" {
   expect complaint(`"flights"`, `"flight": [], "flights"`).starts_with("flight: ")
 }
