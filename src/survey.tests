@@ -56,6 +56,30 @@ test "a stray space doesn't make a section's name a new one" {
   expect complaint(`"B"`, `"A "`) == "two sections are named A"
 }
 
+// Asks of a survey whose two sections have these names.
+fn accepts_names(first: Text, second: Text) -> Bool {
+  named = valid.replace(`"A"`, json.encode(first)).replace(`"B"`, json.encode(second))
+  _ = parse(named) catch _ { return false }
+  true
+}
+
+test "two sections are accepted just if a reader can tell their names apart" {
+  // The spellings in each group look alike in the report.
+  groups: List<List<Text>> = [
+    ["mid 1", "mid 1 ", " mid 1", "mid  1", "mid\u{a0}1", "\u{feff}mid 1", "mid 1\u{200e}"],
+    ["mid1", "mid\u{200b}1", "mid\u{ad}1"],
+    ["Mid 1"],
+    ["mid\t1", "mid\n1", "mid\u{1b}1", "mid\u{202e}1", "mid\u{fffd}1"],
+    ["c\u{f4}te", "co\u{302}te"],
+    ["cote"],
+  ]
+
+  (one, other) = (each(0..groups.size), each(0..groups.size))
+  for first in groups[one] {
+    for second in groups[other] { expect accepts_names(first, second) == (one != other) }
+  }
+}
+
 test "a misspelled field is refused, so that no flight goes unnoticed" {
   expect complaint(`"flights"`, `"flight": [], "flights"`).starts_with("flight: ")
 }
