@@ -29,3 +29,4 @@
 - Ice that refreezes and melts again counts twice. Melt is rounded up to 0.1 mm in the report.
 - The air is taken to be saturated, which cools the ice least.
 - A survey is refused if it has an unknown field, a number out of range, two sections or outlooks with one name, two probes at one depth in a section, or hourly lists of different lengths.
+- Two sections have one name if they'd look alike in the report, as with a stray space, an invisible character or an accent that's typed another way. A capital, or a letter from another alphabet, makes a new name.

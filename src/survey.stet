@@ -1,6 +1,7 @@
 // What the crew supplies, as it's written in the survey file. The ranges are wide enough for any
 // polar runway, and are there to catch a wrong unit or a failed sensor's -999.
 import json { Json }
+import unicode
 import ./times { Time }
 
 pub type Name = Text where not it.is_blank(), "can't be blank"
@@ -60,12 +61,15 @@ pub fn parse(source: [u8]) -> Survey {
 
   // The report tells sections apart by their names alone.
   claim if succeeds { are_distinct(result.sections.map(section => section.name)) }
+  claim if succeeds {
+    are_distinct(result.sections.map(section => as_seen(section.name)))
+  }
 
   survey = json.decode_strict<Survey>(source) catch e {
     fail Invalid { message: if e.path.is_empty() { "{e.reason}" } else { "{e.path}: {e.reason}" } }
   }
 
-  check_names("sections", survey.sections.map(section => section.name))
+  check_names("sections", survey.sections.map(section => as_seen(section.name)))
   check_names("outlooks", survey.outlooks.map(outlook => outlook.name))
   for section in survey.sections { check_probes(section) }
   check_outlooks(survey)
@@ -96,6 +100,16 @@ spec fn are_distinct(names: [Text]) -> Bool {
   every j in 0..names.size {
     every i in 0..j { names[i] != names[j] }
   }
+}
+
+// What a reader can make out of a name in one of the report's tables.
+fn as_seen(name: Str) -> Text {
+  var visible = ""
+  for char in unicode.format_table([[name]], []).chars {
+    if not unicode.is_default_ignorable(char) { visible.push_char(char) }
+  }
+
+  unicode.nfc(unicode.words(visible).join(" "))
 }
 
 fn check_names(list: Str, names: [Text]) {
