@@ -16,6 +16,10 @@ test "a name can't add a line to a flight's list" {
   expect name_lines(["A\nB"]) == "  A\u{fffd}B\n"
 }
 
+test "a name with a comma doesn't read as two sections" {
+  expect name_lines(["north, 200 m", "apron"]) == "  \"north, 200 m\", apron\n"
+}
+
 fn flight(name: Str, from: Int, to: Int) -> Flight {
   Flight { name, from: Time { minute: from }, to: Time { minute: to } }
 }
