@@ -20,6 +20,33 @@ test "a name with a comma doesn't read as two sections" {
   expect name_lines(["north, 200 m", "apron"]) == "  \"north, 200 m\", apron\n"
 }
 
+// Splits a list at the commas that aren't inside quotes. There, two quotes stand for one.
+fn names_in(list: Str) -> List<Text> {
+  var names: List<Text> = [""], is_quoted = false, previous = ' '
+  for char in list.replace("\n ", "").trim().chars {
+    if char == '"' { is_quoted = not is_quoted }
+    if char == ',' and not is_quoted {
+      names.push("")
+    } else if char != '"' or is_quoted and previous == '"' {
+      names[names.size - 1].push_char(char)
+    }
+
+    previous = char
+  }
+
+  names.map(name => copy name.trim())
+}
+
+test "a flight's list reads back as just the names that it was given" (seed: u32) {
+  var rng = random.new(seed)
+  pieces: List<Text> = ["north", "15 L", ",", ", east", "\"", "\", \""]
+  names = List.filled_by(1 + rng.below(30), _ => {
+    List.filled_by(1 + rng.below(3), _ => pieces[rng.below(pieces.size)]).join("")
+  })
+
+  expect names_in(name_lines(names)) == names
+}
+
 fn flight(name: Str, from: Int, to: Int) -> Flight {
   Flight { name, from: Time { minute: from }, to: Time { minute: to } }
 }
