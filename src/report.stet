@@ -127,7 +127,7 @@ fn flight_lists(runway: Survey, advice: Advice) -> Text {
 fn flight_list(runway: Survey, advice: Advice, flight: Flight) -> Text {
   claim result.starts_with(printf.replace_control_chars(flight.name))
   claim every section in inspection.before_flight(runway, advice.inspections, flight) {
-    result.contains(printf.replace_control_chars(runway.sections[section].name))
+    result.contains(as_listed(runway.sections[section].name))
   }
 
   due = inspection.before_flight(runway, advice.inspections, flight)
@@ -138,16 +138,16 @@ fn flight_list(runway: Survey, advice: Advice, flight: Flight) -> Text {
 
 // Lists names on as many indented lines as they need.
 fn name_lines(names: [Text]) -> Text {
-  claim every name in names { result.contains(printf.replace_control_chars(name)) }
+  claim every name in names { result.contains(as_listed(name)) }
 
   var out = "", line = ""
   for at, name in names {
     invariant every earlier in names[..at] {
-      shown = printf.replace_control_chars(earlier)
+      shown = as_listed(earlier)
       out.contains(shown) or line.contains(shown)
     }
 
-    item = printf.replace_control_chars(name) + if at + 1 < names.size { "," } else { "" }
+    item = as_listed(name) + if at + 1 < names.size { "," } else { "" }
     if not line.is_empty() and line.size + item.size + 2 > line_width {
       out.add(" {line}\n")
       line.clear()
@@ -158,6 +158,16 @@ fn name_lines(names: [Text]) -> Text {
 
   if not line.is_empty() { out.add(" {line}\n") }
   out
+}
+
+// A name that could be taken for several is quoted, as in CSV.
+fn as_listed(name: Str) -> Text {
+  claim result.contains(printf.replace_control_chars(name))
+    or printf.replace_control_chars(name).has('"')
+
+  shown = printf.replace_control_chars(name)
+  if shown.has('"') { return "\"{shown.replace(`"`, `""`)}\"" }
+  if shown.has(',') { "\"{shown}\"" } else { shown }
 }
 
 fn snow_effects(runway: Survey, advice: Advice) -> Text {
