@@ -59,7 +59,7 @@ It reads standard input if no file is named. It exits with 1 for a mistake in th
 | melt mm | The ice melted in the worst outlook with no new snow, as a depth of water |
 | depth cm | The depths below the top of the ice that melt in any outlook, with the planned snow or without it |
 | starts | `hidden` if, in any of those forecasts, melt begins while the top 3 cm are still frozen |
-| needs mm | The least new snow that would keep it frozen in every outlook, if it were there from the start |
+| needs mm | The least new snow, in whole layers, that would keep it frozen in every outlook if it were there from the start. It's `no thin cover` if that would pass `max_cover_mm` |
 | with plan | The melt in the worst outlook if the planned work is done |
 
 ## The survey
@@ -81,7 +81,7 @@ A column is 3.5 m of ice in 24 cells, under one cell of snow, and is stepped eve
 
 src/solver.stet steps eight columns at once, one in each SIMD lane, on every core. The planner, src/sharing.stet, gives each free hour to the section where it prevents the most melt, without solving every choice in full. A layer can't prevent the melt that comes before it, or any that's still there with it. So src/narrowing.stet tries a section in its worst outlooks, with a quicker form of the solver's equations, until it can't win the hour. Only the sections that might are solved in full, and every number in the report comes from the solver.
 
-These times are on four cores with AVX-512, and with only AVX2 they're up to twice as long. They depend on how much of the runway melts.
+These times are on four cores with AVX-512, and with only AVX2 they're up to twice as long. They depend on how much of the runway melts. Thin layers, a thaw or many sections with the same readings take longer: 800 identical sections took 32 s and 270 MB.
 
 | Sections | Outlooks | Days | Time | Memory | Survey |
 |-|-|-|-|-|-|
@@ -94,27 +94,28 @@ These times are on four cores with AVX-512, and with only AVX2 they're up to twi
 The proofs are about runs that finish. That the program doesn't stop early is only tested.
 
 **Proved**
-- A survey that's accepted has an outlook, the same hours in all of its outlooks, no flight that ends outside them, and no two sections with one name.
-- Every section has two forecasts for every outlook. Each comes from a lane of the solver that was given that section and that outlook, and run from the first hour to the last. One was given no new snow. The other was given exactly the layers of the section's jobs, each from the first whole hour after the job ends.
+- A survey that's accepted has an outlook, the same hours in all of its outlooks, no flight that ends outside them, and no two sections with one name, even allowing for stray spaces and invisible characters.
+- The solver is asked for two forecasts of every section in every outlook, from the first hour to the last, and its answers are kept under that section and outlook. One has no new snow. The other has exactly the layers of the section's jobs, each from the first whole hour after the job ends.
 - If the solver finds melt in any of those, the section is on the inspection list from that hour or earlier. One with a probe at 0 °C or above is on it from the start, and nothing is on it for any other reason.
 - A flight's list has exactly the listed sections whose melt could begin before the flight is over.
 - Each job is an hour that lies inside one shift, and overlaps no flight and no other job.
 - Each job names one of the survey's sections, and the jobs take no cover past `max_cover_mm`.
 - The free hours include every hour that the shifts, flights and outlooks allow, unless it overlaps an earlier free hour.
-- What's printed is the report for the survey that was read. It has a row with the name and time of each listed section, a row for each job, and no other rows in those two tables. For each flight, it names every section on that flight's list.
+- What's printed is the report for the survey that was read. It has a row with the name and time of each listed section, a row for each job, and no other rows in those two tables. The text for each flight contains the name of every section on its list.
 - Inside the planner, a trial's layers are always in order, and a section is judged with just the layers that it holds. A trial resumes only from a state that's marked with the layers that it has by then, and that isn't later than the hour being tried.
 
 **Where those proofs stop**
-- At the solver's lanes. They cover what a lane is given and where its answer goes, but not the physics inside it, or how a section's readings become a column and an outlook's become weather.
-- At the report's cells. Writing a time as text and lining up a table are only tested, and so is that a flight's printed list has no extra name.
+- At the solver. They cover what it's asked and where its answers go. It's only tested that each lane steps the right column through the right weather, lays each layer on time and is read back for the right section. So are the physics, and how a section's readings become a column and an outlook's become weather.
+- At the report's cells. Writing a time as text and lining up a table are only tested. So is that a flight's printed list has each name as an item of its own, and no extra one, and so is which names look alike.
 
 **Checked on every run**
 - Each column's energy balances, including the heat used in melting, to 0.001 J/m² for each hour of the outlooks. If one didn't, the program would stop with no report. It's proved that no forecast in the report can skip this check. Tests give a faulty column to the forecasts, the planner's trials and its quicker equations, and see each of them stop.
 - That the planner's search comes back from the other cores with the free hours and limits that it was given. The proof about covers rests on that.
 
 **Only tested**
-- Finding the melt. The solver is compared with a plain version on random weather, with a finer grid and with two exact solutions. It matches the untuned solver to the last bit, in runs of up to ten days.
+- Finding the melt. The solver is compared with a plain version on random weather, with a finer grid and with two exact solutions. It matches the untuned solver to the last bit, in runs of up to ten days. A film of melt on bare ice can be missed while the top 3 cm are still below 0 °C on average.
+- That snow stops shading the ice once it has melted.
 - That a section's forecast doesn't depend on the other sections.
 - That every job prevents some melt, and no single hour would prevent more on another section, counted in steps of 0.001 mm. Changing several hours at once might still do better. test/plans.py prints the plans for 60 random surveys and one of 800 sections, 20 outlooks and 14 days, and the program in audit/ tries every hour of them on every section, with no shortcuts. `test/plans.py 1000 300` tries 300 more, and leaves its files in the current folder.
 - That the planner's shortcuts change nothing. Its plan is compared with that of a search that solves every choice, on those surveys with 1, 4 and 16 cores, on small random ones, and on made-up runways with its jobs finishing in any order. The quicker equations round differently, so each of their runs is allowed 0.001 mm and a millionth of its melt. In tests of up to a fortnight, the difference is under a millionth of that.
-- The cover that each section needs, the report's other numbers, and the rest of reading a survey, including that a valid one is accepted.
+- The cover that each section needs, the report's other cells, and the rest of reading a survey, including that a valid one is accepted.
