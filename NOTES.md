@@ -4,8 +4,11 @@
 - **Does planned snow take a section off the inspection list?** We say no. The work may not get done, so a section is listed if it melts with the planned snow or without it.
 - **Does a pocket that has refrozen still need drilling?** We say yes. Once a section has melted, it's listed for every later flight.
 - **Does melting snow count as a section melting?** We say no. Only melt in the ice counts, and water from the snow doesn't seep into it.
+- **Does a film of melt on bare ice count?** We count melt only once a whole cell reaches 0 °C, and the top one is 3 cm thick. So warm wind over cold ice can wet the surface of a section that isn't listed. With ice at -15 °C under 12 overcast, sunless hours of 2 °C and 12 m/s, the report says that nothing melts, where a 3 mm grid melts 1.9 mm in the top centimetre. Counting it would take a melting surface in the solver, and would list more sections.
+- **Should the depths to drill reach a probe that reads 0 °C?** We give only the forecast's melt. So a row can say `0-3` cm and `probe at 0 C` when that probe is 150 cm down.
 - **What does an hour of spreading do?** We take it that there's one spreader and that sections are of one size, so an hour lays one layer on one section. Shifts that overlap don't add hours.
-- **What is "helps most"?** We take the most ice kept from melting, with every outlook weighted alike.
+- **What is "helps most"?** We take the most ice kept from melting, with every outlook weighted alike. So a plan can add a little melt in one outlook to save more in others.
+- **Does the plan have to be the best one?** We only ask that no single hour would do better elsewhere (rule 5). On small random surveys, moving several hours at once did better in about one in 45. The largest miss prevented 88 mm over all outlooks, where 105 was possible. A wider search would take longer.
 - **What is the energy tolerance?** We use 0.001 J/m² for each hour of the outlooks. Melting 1 mm of water takes 334,000.
 - **Which optical and thermal constants?** The spec has none. Ours are typical of blue ice and packed snow, and haven't been fitted to any runway.
 
