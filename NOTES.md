@@ -1,19 +1,11 @@
 # Notes
 
 ## Open questions about the spec
-- **Does planned snow take a section off the inspection list?** We say no. The work may not get done, so a section is listed if it melts with the planned snow or without it.
-- **Does a pocket that has refrozen still need drilling?** We say yes. Once a section has melted, it's listed for every later flight.
-- **Does melting snow count as a section melting?** We say no. Only melt in the ice counts, and water from the snow doesn't seep into it.
 - **Does a film of melt on bare ice count?** We count melt only once a whole cell reaches 0 °C, and the top one is 3 cm thick. So warm wind over cold ice can wet the surface of a section that isn't listed. With ice at -15 °C under 12 overcast, sunless hours of 2 °C and 12 m/s, the report says that nothing melts, where a 3 mm grid melts 1.9 mm in the top centimetre. Counting it would take a melting surface in the solver, and would list more sections.
 - **Should the depths to drill reach a probe that reads 0 °C?** We give only the forecast's melt. So a row can say `0-3` cm and `probe at 0 C` when that probe is 150 cm down.
-- **What does an hour of spreading do?** We take it that there's one spreader and that sections are of one size, so an hour lays one layer on one section. Shifts that overlap don't add hours.
-- **What is "helps most"?** We take the most ice kept from melting, with every outlook weighted alike. So a plan can add a little melt in one outlook to save more in others.
-- **Does the plan have to be the best one?** We only ask that no single hour would do better elsewhere (rule 5). On small random surveys, moving several hours at once did better in about one in 45. The largest miss prevented 88 mm over all outlooks, where 105 was possible. A wider search would take longer.
-- **What is the energy tolerance?** We use 0.001 J/m² for each hour of the outlooks. Melting 1 mm of water takes 334,000.
-- **Which optical and thermal constants?** The spec has none. Ours are typical of blue ice and packed snow, and haven't been fitted to any runway.
 
 ## Rules that must always hold
-1. Every column's energy balances within the tolerance, including the heat used in melting.
+1. Every column's energy balances to 0.001 J/m² for each hour of the outlooks, including the heat used in melting.
 2. Any section that melts in any outlook is on the inspection list, and is named for every flight that it could melt before or during.
 3. Work comes in whole hours, each inside one shift, and the crew is never in two places at once.
 4. Nobody is sent to work on the runway during a flight.
@@ -22,6 +14,13 @@
 7. Work never takes a cover past `max_cover_mm`, counting the surveyed snow and every layer, even if some of it melts.
 
 ## Other rules
+- Planned snow doesn't take a section off the inspection list, since the work may not get done.
+- A pocket that has refrozen still needs drilling, so once a section has melted, it's listed for every later flight.
+- Only melt in the ice counts. Melting snow doesn't, and its water doesn't seep into the ice.
+- There's one spreader and sections are of one size, so an hour lays one layer on one section. Shifts that overlap don't add hours.
+- Snow helps most where it keeps the most ice from melting, with every outlook weighted alike. So a plan can add a little melt in one outlook to save more in others.
+- The plan needn't be the best one. Rule 5 is enough, even where moving several hours at once would do better.
+- The optical and thermal constants are typical of blue ice and packed snow, and aren't fitted to any runway.
 - A flight that ends after the outlooks do, or by the time that they begin, is refused, since its list would look safe. The part of a shift that's outside them is ignored.
 - A section that melts only after the last flight is still on the inspection list.
 - An hour of work may begin at any minute. Its snow counts from the next whole hour of the outlooks after it's finished.
