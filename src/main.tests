@@ -1,5 +1,8 @@
 // These tests run the real main on a simulated machine.
+import json
 import server/scenarios { CommandResult, run_command }
+import ./survey { Flight, Outlook, Probe, Section, Shift, Spreading, Survey }
+import ./times { Time }
 
 const example: [u8] = embed "../examples/runway.json"
 const example_report: [u8] = embed "../examples/runway.txt"
@@ -26,4 +29,146 @@ test "each kind of mistake has its exit code, and prints no report" with scenari
 
     expect run_command("--help").stdout.contains("usage")
   })
+}
+
+fn at(clock: Str) -> Time { Time.read("2027-01-10 {clock}") else panic("it's a time") }
+
+// Each reading is a depth and a temperature.
+fn bare_section(name: Str, readings: [(F64, F64)]) -> Section {
+  probes = readings.map(((depth_cm, temp_c)) => Probe { depth_cm, temp_c })
+  Section { name, snow_mm: 0, dust: 0.0, probes }
+}
+
+fn overcast(name: Str, hours: Size, air_c: F64, wind: F64) -> Outlook {
+  Outlook {
+    name,
+    sunlight_w_m2: List.filled(hours, 0.0),
+    air_c: List.filled(hours, air_c),
+    wind_m_s: List.filled(hours, wind),
+    cloud: List.filled(hours, 1.0),
+  }
+}
+
+fn survey_of(sections: [Section], outlooks: [Outlook]) -> Survey {
+  spreading = Spreading { layer_mm: 20, max_cover_mm: 80 }
+  Survey { start: at("00:00"), spreading, shifts: [], flights: [], sections, outlooks }
+}
+
+fn Survey.add_flight(edit self, name: Str, from: Str, to: Str) {
+  @flights.push(Flight { name, from: at(from), to: at(to) })
+}
+
+fn expect_report(survey: Survey, stdout: Str) {
+  scenarios.run(main, autostart: false, () => {
+    expect run_command("", input: json.encode(survey)) == CommandResult { stdout }
+  })
+}
+
+const cold_ice = bare_section("A", [(10.0, -15.0)])
+
+test "warm wind wets bare ice that's cold inside, and not ice under snow" with scenarios {
+  covered = Section { ..cold_ice, name: "B", snow_mm: 40 }
+  var survey = survey_of([cold_ice, covered], [overcast("warm wind", 12, 2.0, 12.0)])
+  survey.add_flight("early", "04:00", "05:00")
+  survey.add_flight("late", "05:00", "05:30")
+  expect_report(survey, """
+    2 sections under 1 outlook, from 2027-01-10 00:00 to 2027-01-10 12:00
+
+    INSPECTION LIST
+    section  from              outlooks  melt mm  depth cm  starts
+    A        2027-01-10 05:00    1 of 1    trace       0-3  top 3 cm
+
+    DRILL BEFORE EACH FLIGHT
+    early, 2027-01-10 04:00: 0 sections
+    late, 2027-01-10 05:00: 1 section
+      A
+
+    SNOW-SPREADING: 0 of 0 free hours
+
+    Energy balances in every column, to 0.000 J/m2 (the tolerance is 0.012).
+
+    """)
+}
+
+test "a film that lasts an hour in one outlook is listed, and gets no snow" with scenarios {
+  var gust = overcast("gust", 6, -15.0, 15.0)
+  gust.air_c[3] = 5.0
+  var survey = survey_of([cold_ice], [overcast("cold", 6, -15.0, 15.0), gust])
+  survey.shifts.push(Shift { from: at("00:00"), to: at("02:00") })
+  survey.add_flight("F", "05:00", "06:00")
+  expect_report(survey, """
+    1 section under 2 outlooks, from 2027-01-10 00:00 to 2027-01-10 06:00
+
+    INSPECTION LIST
+    section  from              outlooks  melt mm  depth cm  starts
+    A        2027-01-10 03:00    1 of 2    trace       0-3  top 3 cm
+
+    DRILL BEFORE EACH FLIGHT
+    F, 2027-01-10 05:00: 1 section
+      A
+
+    SNOW-SPREADING: 0 of 2 free hours
+
+    Energy balances in every column, to 0.000 J/m2 (the tolerance is 0.006).
+
+    """)
+}
+
+test "a section is listed from its film, though deeper melt comes later" with scenarios {
+  var survey = survey_of([cold_ice], [overcast("warm wind", 20, 2.0, 12.0)])
+  survey.add_flight("F", "08:00", "09:00")
+  expect_report(survey, """
+    1 section under 1 outlook, from 2027-01-10 00:00 to 2027-01-10 20:00
+
+    INSPECTION LIST
+    section  from              outlooks  melt mm  depth cm  starts
+    A        2027-01-10 05:00    1 of 1      1.4       0-3  top 3 cm
+
+    DRILL BEFORE EACH FLIGHT
+    F, 2027-01-10 08:00: 1 section
+      A
+
+    WHERE SNOW WOULD PREVENT MELT
+    section  needs mm  planned mm  melt mm  with plan
+    A              20           0      1.4        1.4
+
+    SNOW-SPREADING: 0 of 0 free hours
+
+    Energy balances in every column, to 0.000 J/m2 (the tolerance is 0.020).
+
+    """)
+}
+
+test "a film counts beside a hidden pocket, and leaves the plan alone" with scenarios {
+  dusty = Section { ..bare_section("dusty", [(10.0, -2.0), (40.0, -3.0)]), dust: 0.9 }
+  var sunny = overcast("sunny", 12, -12.0, 6.0)
+  sunny.sunlight_w_m2.fill(650.0)
+  sunny.cloud.fill(0.0)
+  outlooks = [sunny, overcast("warm wind", 12, 2.0, 12.0)]
+  var survey = survey_of([dusty, Section { ..cold_ice, name: "cold" }], outlooks)
+  survey.shifts.push(Shift { from: at("00:00"), to: at("01:00") })
+  survey.add_flight("F", "10:00", "11:00")
+  expect_report(survey, """
+    2 sections under 2 outlooks, from 2027-01-10 00:00 to 2027-01-10 12:00
+
+    INSPECTION LIST
+    section  from              outlooks  melt mm  depth cm  starts
+    dusty    2027-01-10 00:00    2 of 2      8.6      0-37  hidden
+    cold     2027-01-10 05:00    1 of 2    trace       0-3  top 3 cm
+
+    DRILL BEFORE EACH FLIGHT
+    F, 2027-01-10 10:00: 2 sections
+      dusty, cold
+
+    WHERE SNOW WOULD PREVENT MELT
+    section  needs mm  planned mm  melt mm  with plan
+    dusty          40          20      8.6        0.7
+
+    SNOW-SPREADING: 1 of 1 free hour
+    from              to     section  add mm
+    2027-01-10 00:00  01:00  dusty        20
+
+    Energy balances in every column, to 0.000 J/m2 (the tolerance is 0.012).
+
+    """)
 }
