@@ -4,7 +4,13 @@ import ./survey { Outlook, Section }
 
 pub data Grid { thickness: List<F64>, steps_per_hour: Int }
 
+pub const solver_grid = Grid {
+  thickness: List.filled_by(24, i => 0.03 * F64(1.12).powi(i)),
+  steps_per_hour: 15,
+}
+
 pub data PlainOutcome {
+  film_hour: Int?,
   first_melt_hour: Int?,
   top_melt_hour: Int?,
   melt_mm: F64,
@@ -52,7 +58,7 @@ pub fn simulate(
   var cover = Slab { mass: 0.4 * F64(section.snow_mm), temperature }
   var snow_depth = F64(section.snow_mm) / 1000.0
   first_heat = cover.heat() + slabs.sum(slab => slab.heat())
-  var first_melt_hour: Int? = none, top_melt_hour: Int? = none
+  var film_hour: Int? = none, first_melt_hour: Int? = none, top_melt_hour: Int? = none
   var melt_mm = 0.0, has_melted = List.filled(dz.size, false)
 
   for hour, sunlight in outlook.sunlight_w_m2 {
@@ -96,6 +102,11 @@ pub fn simulate(
         dt / above + dt / beneath,
       )
 
+      // The top of the ice lies between the middles of the cover and of the first cell.
+      share_in_snow = snow_depth / 2.0 / 0.4 / beneath
+      top_of_ice = (1.0 - share_in_snow) * face + share_in_snow * slabs[0].temperature
+      if top_of_ice > 0.0 and film_hour is none { film_hour = hour }
+
       // What goes down through the top of each cell, as heat and as light.
       var down: List<F64> = [(face - slabs[0].temperature) / beneath + light[0]]
       for i in 1..dz.size {
@@ -121,6 +132,7 @@ pub fn simulate(
   }
 
   PlainOutcome {
+    film_hour,
     first_melt_hour,
     top_melt_hour,
     melt_mm,

@@ -1,6 +1,7 @@
 import random
 import ./advice { advise, any_survey, outlook, plain_outcomes, runway, section }
 import ./ice { Column }
+import ./plain { PlainOutcome }
 import ./solver { Energy, made_up_outcome }
 import ./weather { Run }
 import ./surface
@@ -67,11 +68,15 @@ fn minute_of(day: Str, clock: Str) -> Int {
   (Time.read("{day} {clock}") else panic("it's a time")).minute
 }
 
+fn plain_forecasts(survey: Survey, section: Size, layer_hours: [Int]) -> List<PlainOutcome> {
+  (own, layer_mm) = (survey.sections[section], survey.spreading.layer_mm)
+  survey.outlooks.map(weather => {
+    plain.simulate(plain.solver_grid, own, weather, layer_hours, layer_mm)
+  })
+}
+
 // This reads the report as the crew would, and works out the melt from the jobs that it prints.
-test "the printed lists have just the sections that the plain solver melts" (seed: u32) {
-  set_time_limit(120s)
-  var rng = random.new(seed)
-  var survey = any_survey(edit rng, 4)
+fn expect_plain_lists(edit survey: Survey, edit rng: random.Rng) {
   start = survey.start.minute
   for name in ["F", "G"] {
     to = start + 30 * (1 + rng.below(2 * survey.hours()))
@@ -85,8 +90,8 @@ test "the printed lists have just the sections that the plain solver melts" (see
     layer_hours = jobs
       .filter(job => job[3] == own.name)
       .map(job => (minute_of(job[0], job[1]) + 119 - start) / 60)
-    runs = plain_outcomes(survey, at, []) + plain_outcomes(survey, at, layer_hours)
-    var hours = runs.filter_map(run => run.melt?.first_hour)
+    runs = plain_forecasts(survey, at, []) + plain_forecasts(survey, at, layer_hours)
+    var hours = runs.filter_map(run => run.first_melt_hour) + runs.filter_map(run => run.film_hour)
     if own.probes[0].temp_c >= 0.0 { hours.push(0) }
     if hours.min() is some(hour) { melts_from.push((own.name, start + 60 * hour)) }
   }
@@ -102,6 +107,26 @@ test "the printed lists have just the sections that the plain solver melts" (see
   }
 
   expect lines_under(report, "DRILL BEFORE EACH FLIGHT") == expected
+}
+
+test "the printed lists have just the sections that the plain version melts" (seed: u32) {
+  set_time_limit(120s)
+  var rng = random.new(seed)
+  var survey = any_survey(edit rng, 4)
+  expect_plain_lists(edit survey, edit rng)
+}
+
+test "the printed lists have cold ice just if warm wind wets it or it melts inside" (seed: u32) {
+  set_time_limit(120s)
+  var rng = random.new(seed)
+  var survey = any_survey(edit rng, 4)
+  for edit own in survey.sections { own.probes[0].temp_c = -25.0 * rng.float() }
+  for edit weather in survey.outlooks {
+    for edit air in weather.air_c { air = 4.0 - 6.0 * rng.float() }
+    for edit wind in weather.wind_m_s { wind = 25.0 * rng.float() }
+  }
+
+  expect_plain_lists(edit survey, edit rng)
 }
 
 test "a frozen runway's report" {

@@ -144,12 +144,7 @@ test "a run's outcome doesn't depend on its lane or its neighbors" {
 }
 
 fn expect_plain_outcome(section: Section, outlook: Outlook, layer_hours: [Int], layer_mm: Int) {
-  grid = plain.Grid {
-    thickness: List.filled_by(24, i => 0.03 * F64(1.12).powi(i)),
-    steps_per_hour: 15,
-  }
-
-  expected = plain.simulate(grid, section, outlook, layer_hours, layer_mm)
+  expected = plain.simulate(plain.solver_grid, section, outlook, layer_hours, layer_mm)
   outcome = outcome_of(Column(section), surface.skies(outlook), layer_hours, layer_mm)
   expect outcome.energy.supplied.is_near(expected.heat_gained, 0.01)
   expect outcome.melt?.first_hour == expected.first_melt_hour
