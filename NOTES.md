@@ -1,15 +1,14 @@
 # Notes
 
 ## Open questions about the spec
-- **Does a film of melt on bare ice count?** We count melt only once a whole cell reaches 0 °C, and the top one is 3 cm thick. So warm wind over cold ice can wet the surface of a section that isn't listed. With ice at -15 °C under 12 overcast, sunless hours of 2 °C and 12 m/s, the report says that nothing melts, where a 3 mm grid melts 1.9 mm in the top centimetre. Counting it would take a melting surface in the solver, and would list more sections.
 - **Should the depths to drill reach a probe that reads 0 °C?** We give only the forecast's melt. So a row can say `0-3` cm and `probe at 0 C` when that probe is 150 cm down.
 
 ## Rules that must always hold
 1. Every column's energy balances to 0.001 J/m² for each hour of the outlooks, including the heat used in melting.
-2. Any section that melts in any outlook is on the inspection list, and is named for every flight that it could melt before or during.
+2. Any section whose ice melts in any outlook, even just at its surface, is on the inspection list, and is named for every flight that it could melt before or during.
 3. Work comes in whole hours, each inside one shift, and the crew is never in two places at once.
 4. Nobody is sent to work on the runway during a flight.
-5. Every hour of work prevents some melt, and wouldn't prevent more on another section.
+5. Every hour of work prevents some melt, and wouldn't prevent more on another section. Films don't count here.
 6. A section's forecast doesn't depend on which other sections are in the survey.
 7. Work never takes a cover past `max_cover_mm`, counting the surveyed snow and every layer, even if some of it melts.
 

@@ -52,15 +52,26 @@ It reads standard input if no file is named. It exits with 1 for a mistake in th
 
     Energy balances in every column, to 0.000 J/m2 (the tolerance is 0.072).
 
+A section melts when some of its ice holds water, or when it has a *film*: the very top of the ice, beneath any snow, is above 0 °C at any step, however cold the top 3 cm are on average. The top of the snow doesn't count. A film lists a section as other melt does, but adds no millimetres.
+
+**The plan and the table WHERE SNOW WOULD PREVENT MELT leave films out.** So a section with only a film gets no snow and isn't in that table, and one that has its `needs mm`, or says `none` with the plan, can still get wet.
+
 | Column | Meaning |
 |-|-|
 | from | The first hour in which any outlook melts the section, with the planned snow or without it |
 | outlooks | How many of them melt it, with no new snow |
-| melt mm | The ice melted in the worst outlook with no new snow, as a depth of water |
-| depth cm | The depths below the top of the ice that melt in any outlook, with the planned snow or without it |
-| starts | `hidden` if, in any of those forecasts, melt begins while the top 3 cm are still frozen |
+| melt mm | The ice melted in the worst outlook with no new snow, as a depth of water. It's `trace` if the only melt with no new snow is a film |
+| depth cm | The depths below the top of the ice that melt in any outlook, with the planned snow or without it. A film counts as 0 to 3 cm |
+| starts | `probe at 0 C` if a probe reads that or more. Otherwise `hidden` if, in any of those forecasts, melt other than a film begins while the top 3 cm are still frozen, and `top 3 cm` if not |
 | needs mm | The least new snow, in whole layers, that would keep it frozen in every outlook if it were there from the start. It's `no thin cover` if that would pass `max_cover_mm` |
 | with plan | The melt in the worst outlook if the planned work is done |
+
+### What can still be missed
+
+- Ice that only just reaches 0 °C. The surface's temperature is worked out from the 3 cm cell below it, and a thin pocket shows only once its whole cell reaches 0 °C. In a trial of 10,000 random sections over 12 hours, a 2 mm grid wetted 3,956. Of those, 10 weren't listed, none with over 0.002 mm of melt, and 73 were listed late, by up to 8 hours.
+- A warm gust or a burst of sun that's lost in an hour's average, or a film that comes and goes between two steps, which are 4 minutes apart.
+- Water from melting snow that lies on ice at 0 °C or below.
+- Melt that would come only if part of the planned work were done. The forecasts have all of it or none.
 
 ## The survey
 
@@ -96,7 +107,7 @@ The proofs are about runs that finish. That the program doesn't stop early is on
 **Proved**
 - A survey that's accepted has an outlook, the same hours in all of its outlooks, no flight that ends outside them, and no two sections with one name, even allowing for stray spaces and invisible characters.
 - The solver is asked for two forecasts of every section in every outlook, from the first hour to the last, and its answers are kept under that section and outlook. One has no new snow. The other has exactly the layers of the section's jobs, each from the first whole hour after the job ends.
-- If the solver finds melt in any of those, the section is on the inspection list from that hour or earlier. One with a probe at 0 °C or above is on it from the start, and nothing is on it for any other reason.
+- If the solver finds melt in any of those, even just a film, the section is on the inspection list from that hour or earlier. One with a probe at 0 °C or above is on it from the start, and nothing is on it for any other reason.
 - A flight's list has exactly the listed sections whose melt could begin before the flight is over.
 - Each job is an hour that lies inside one shift, and overlaps no flight and no other job.
 - Each job names one of the survey's sections, and the jobs take no cover past `max_cover_mm`.
@@ -113,7 +124,7 @@ The proofs are about runs that finish. That the program doesn't stop early is on
 - That the planner's search comes back from the other cores with the free hours and limits that it was given. The proof about covers rests on that.
 
 **Only tested**
-- Finding the melt. The solver is compared with a plain version on random weather, with a finer grid and with two exact solutions. It matches the untuned solver to the last bit, in runs of up to ten days. A film of melt on bare ice can be missed while the top 3 cm are still below 0 °C on average.
+- Finding the melt, films included. The solver is compared with a plain version on random weather, with finer grids and with two exact solutions. It matches the untuned solver to the last bit, in runs of up to ten days.
 - That snow stops shading the ice once it has melted.
 - That a section's forecast doesn't depend on the other sections.
 - That every job prevents some melt, and no single hour would prevent more on another section, counted in steps of 0.001 mm. Changing several hours at once might still do better. test/plans.py prints the plans for 60 random surveys and one of 800 sections, 20 outlooks and 14 days, and the program in audit/ tries every hour of them on every section, with no shortcuts. `test/plans.py 1000 300` tries 300 more, and leaves its files in the current folder.

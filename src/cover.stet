@@ -73,6 +73,7 @@ pub data Exchange {
   outside_temperature: Row = [0.0; lanes],
   outside_conductance: Row = [0.0; lanes],
   ice_conductance: Row = [0.0; lanes],
+  snow_resistance: Row = [0.0; lanes],  // from the middle of the cover to the top of the ice
   light_in_cover: Row = [0.0; lanes],
   light_in_ice: Row = [0.0; lanes],
   snow_range: Row = [0.0; lanes],     // the heat that would melt all of the snow
@@ -96,6 +97,7 @@ pub inline fn Cover.begin_hour(edit self, skies: [Sky; lanes]) -> Exchange {
     hour.outside_temperature[k] = top.outside_temperature
     hour.outside_conductance[k] = top.outside_conductance
     hour.ice_conductance[k] = top.ice_conductance
+    hour.snow_resistance[k] = shade.snow_resistance
     hour.light_in_cover[k] = top.light_in_cover
     hour.light_in_ice[k] = top.light_in_ice
     hour.snow_range[k] = @mass[k] * ice.latent_heat

@@ -63,16 +63,21 @@ fn first_melt_hour(runs: [Outcome]) -> Size? {
     if run.melt is some(melt) { result is some(hour) and hour <= melt.first_hour }
   }
 
+  claim every run in runs {
+    if run.film_hour is some(film_hour) { result is some(hour) and hour <= film_hour }
+  }
+
   claim if result is some(hour) { melts_at(runs, hour) }
 
-  runs.filter_map(run => run.melt?.first_hour).min()
+  (runs.filter_map(run => run.melt?.first_hour) + runs.filter_map(run => run.film_hour)).min()
 }
 
-// Each section that melts in any run is listed, from no later than the hour in which it melts.
+// Each section that melts in any run, even just as a film, is listed from that hour or earlier.
 pub spec fn lists_all_melt(entries: [Entry], outcomes: [Outcomes]) -> Bool {
   every section, runs in outcomes {
     every run in runs.value {
-      if run.melt is some(melt) { is_listed_by(entries, section, melt.first_hour) }
+      (if run.melt is some(melt) { is_listed_by(entries, section, melt.first_hour) })
+        and (if run.film_hour is some(hour) { is_listed_by(entries, section, hour) })
     }
   }
 }
@@ -89,5 +94,5 @@ spec fn is_listed_by(entries: [Entry], section: Int, hour: Int) -> Bool {
 }
 
 pub spec fn melts_at(runs: [Outcome], hour: Int) -> Bool {
-  any run in runs { run.melt is some(melt) and melt.first_hour == hour }
+  any run in runs { run.melt?.first_hour == hour or run.film_hour == hour }
 }

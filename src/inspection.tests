@@ -19,7 +19,7 @@ fn runs(first_hours: [Size?]) -> Outcomes {
       starts_hidden: true,
     })
 
-    made_up_outcome(melt, Energy { supplied: 0.0, warming: 0.0, melting: 0.0 }, run)
+    made_up_outcome(melt, none, Energy { supplied: 0.0, warming: 0.0, melting: 0.0 }, run)
   }))
 }
 

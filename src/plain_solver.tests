@@ -2,7 +2,7 @@
 // so their outcomes have to be equal to the last bit.
 import ./ice { cells }
 import ./solver { Energy, Melt, Outcome, made_up_outcome }
-import ./surface { Sky, Surface }
+import ./surface { Shade, Sky, Surface }
 import ./weather { Run }
 
 const step_seconds = 240.0
@@ -23,13 +23,14 @@ type State {
   unmelted_snow_mass: F64 = 0.0,
   supplied: F64 = 0.0,
   melted_mm: F64 = 0.0,
+  has_had_film: Bool = false,
 }
 
 pub fn simulate(run: Run) -> Outcome {
   var state = State { heat: run.column.temperature }
   _ = state.add_snow(run.column.snow_mm, run.column.temperature[0])
   (first_warmth, first_latent) = state.stored_heat()
-  var hours_before_melt: Size = 0, hours_before_top_melts: Size = 0
+  var hours_before_melt: Size = 0, hours_before_top_melts: Size = 0, film_hour: Size? = none
   for hour, sky in run.skies {
     for _ in 0..run.layer_hours.count(laid => laid == hour) {
       heat = state.add_snow(run.layer_mm, min(sky.air_temperature, 0.0))
@@ -39,6 +40,7 @@ pub fn simulate(run: Run) -> Outcome {
     state.pass_hour(run.column, sky)
     if state.melted_mm == 0.0 { hours_before_melt += 1 }
     if state.most_heat[0] == 0.0 { hours_before_top_melts += 1 }
+    if state.has_had_film and film_hour is none { film_hour = hour }
   }
 
   (warmth, latent) = state.stored_heat()
@@ -48,7 +50,7 @@ pub fn simulate(run: Run) -> Outcome {
     melting: latent - first_latent,
   }
 
-  if hours_before_melt == run.skies.size { return made_up_outcome(none, energy, run) }
+  if hours_before_melt == run.skies.size { return made_up_outcome(none, film_hour, energy, run) }
   melt = Melt {
     first_hour: hours_before_melt,
     total_mm: state.melted_mm,
@@ -57,7 +59,7 @@ pub fn simulate(run: Run) -> Outcome {
     starts_hidden: hours_before_top_melts > hours_before_melt,
   }
 
-  made_up_outcome(melt, energy, run)
+  made_up_outcome(melt, film_hour, energy, run)
 }
 
 fn State.add_snow(edit self, depth_mm: Int, temperature: F64) -> F64 {
@@ -79,7 +81,8 @@ inline fn latent_part(heat: F64, range: F64) -> F64 {
 inline fn temperature_of(heat: F64) -> F64 { heat - latent_part(heat, melting_range) }
 
 fn State.pass_hour(edit self, column: ice.Column, sky: Sky) {
-  top = Surface(sky, column.dust, @unmelted_snow_mass * (1.0 / surface.snow_density))
+  shade = Shade(column.dust, @unmelted_snow_mass * (1.0 / surface.snow_density))
+  top = Surface.under(sky, shade)
   snow_range = @snow_mass * ice.latent_heat
   exchange = step_seconds * (top.outside_conductance + top.ice_conductance)
   snow_response = 1.0 / (@snow_mass * ice.specific_heat + exchange)
@@ -96,6 +99,7 @@ fn State.pass_hour(edit self, column: ice.Column, sky: Sky) {
     var flow_in = top.ice_conductance * (cover_temperature - temperature)
     snow_heat += step_seconds * (gained + top.light_in_cover - flow_in)
     from_outside += gained
+    if flow_in.mul_add(-shade.snow_resistance, cover_temperature) > 0.0 { @has_had_film = true }
     for cell in 0..cells {
       below = temperature_of(@heat[min(cell + 1, cells - 1)])
       flow_out = conductance_below[cell] * (temperature - below)

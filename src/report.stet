@@ -84,26 +84,29 @@ fn inspection_row(runway: Survey, advice: Advice, entry: Entry) -> List<Text> {
   runs = advice.untreated[entry.section]
 
   // Where to look has to be right whether or not the work gets done.
-  melts = (runs.value + advice.treated[entry.section].value).filter_map(run => run.melt)
+  either_way = runs.value + advice.treated[entry.section].value
+  melting = runs.count(run => run.melt is not none or run.film_hour is not none)
   [
     section.name,
     "{runway.time_after(entry.hour)}",
-    "{runs.count(run => run.melt is not none)} of {runs.size}",
-    worst_melt(runs),
-    depth_range(melts),
-    how_it_starts(section, melts),
+    "{melting} of {runs.size}",
+    if melting > 0 and runs.all(run => run.melt is none) { "trace" } else { worst_melt(runs) },
+    depth_range(either_way),
+    how_it_starts(section, either_way.filter_map(run => run.melt)),
   ]
 }
 
-// Melt is rounded up, so that a trace doesn't read as none.
+// Melt is rounded up, so that a little doesn't read as none. A film adds nothing.
 fn worst_melt(runs: [Outcome]) -> Text {
   worst = runs.filter_map(run => run.melt).max_by(melt => melt.total_mm) else return "none"
   ((worst.total_mm * 10.0).ceil() / 10.0).to_fixed(1)
 }
 
-fn depth_range(melts: [Melt]) -> Text {
-  top = melts.map(melt => melt.top_cell).min() else return "-"
-  bottom = melts.map(melt => melt.bottom_cell).max() else return "-"
+fn depth_range(runs: [Outcome]) -> Text {
+  var cells = runs.filter_map(run => run.melt).flat_map(melt => [melt.top_cell, melt.bottom_cell])
+  if runs.any(run => run.film_hour is not none) { cells.push(0) }
+  top = cells.min() else return "-"
+  bottom = cells.max() else return "-"
   "{(100.0 * ice.top_of(top)).floor()}-{(100.0 * ice.top_of(bottom + 1)).ceil()}"
 }
 

@@ -172,6 +172,20 @@ test "melt is called hidden if it's hidden only under the planned snow" {
   expect only_inspection_row(survey)[8] == "hidden"
 }
 
+test "a film under the planned snow isn't shown as melt that the plan leaves" {
+  survey = runway([section("A", -2.0, 0.3)], [outlook(700.0, -9.0)], 240)
+  var given = advise(survey)
+  without_film = snow_effects(survey, given)
+  expect without_film.ends_with(" none\n")
+  given.treated[0] = Frozen.of([made_up(none, 11)])
+  expect snow_effects(survey, given) == without_film
+}
+
+fn made_up(melt: Melt?, film_hour: Size?) -> Outcome {
+  run = Run { column: Column(section("A", -20.0, 0.0)), skies: [] }
+  made_up_outcome(melt, film_hour, Energy { supplied: 0.0, warming: 0.0, melting: 0.0 }, run)
+}
+
 fn any_melt(edit rng: random.Rng) -> Melt {
   top_cell = rng.below(ice.cells)
   Melt {
@@ -187,24 +201,41 @@ test "a row warns of all the melt in every forecast, whether or not the work is 
   var rng = random.new(seed)
   survey = runway([section("A", -20.0, 0.0)], [outlook(0.0, -9.0), outlook(1.0, -9.0)], 30)
   var given = advise(survey)
-  run = Run { column: Column(survey.sections[0]), skies: [] }
-  energy = Energy { supplied: 0.0, warming: 0.0, melting: 0.0 }
-  var forecasts: List<Melt?> = List.filled(4, none)
-  for _ in 0..=rng.below(4) { forecasts[rng.below(4)] = any_melt(edit rng) }
-  outcomes = forecasts.map(melt => made_up_outcome(melt, energy, run))
+  var forecasts: List<Melt?> = List.filled(4, none), films: List<Size?> = List.filled(4, none)
+  for _ in 0..=rng.below(6) {
+    at = rng.below(4)
+    if rng.below(3) == 0 { films[at] = rng.below(12) } else { forecasts[at] = any_melt(edit rng) }
+  }
+
+  outcomes = List.filled_by(4, at => made_up(forecasts[at], films[at]))
   given.untreated[0] = Frozen.of(copy outcomes[..2])
   given.treated[0] = Frozen.of(copy outcomes[2..])
   given.inspections = inspection.list(survey.sections, given.untreated, given.treated)
 
   [row] = rows_under(text(survey, given), "INSPECTION LIST") else panic("it has one row")
   melts = forecasts.filter_map(melt => melt)
-  expect (row[8] == "hidden") == melts.any(melt => melt.starts_hidden)
+  expect row[8] == if melts.any(melt => melt.starts_hidden) { "hidden" } else { "top" }
+  hours = melts.map(melt => melt.first_hour) + films.filter_map(hour => hour)
+  expect (minute_of(row[1], row[2]) - survey.start.minute) / 60 == hours.min()
 
-  // The depths take in each pocket, with less than a centimetre to spare.
+  // These two cells are about the first two forecasts, which have no new snow.
+  expect row[3].to_int() == [0, 1].count(at => forecasts[at] is not none or films[at] is not none)
+  if forecasts[..2].filter_map(melt => melt?.total_mm).max() is some(worst) {
+    expect row[6].to_float() is some(mm) and worst <= mm < worst + 0.1
+  } else {
+    expect row[6] == if films[..2].all(hour => hour is none) { "none" } else { "trace" }
+  }
+
+  // The depths take in each pocket and film, with less than a centimetre to spare.
+  var spans = melts.map(melt => {
+    (100.0 * ice.top_of(melt.top_cell), 100.0 * ice.top_of(melt.bottom_cell + 1))
+  })
+
+  if films.any(hour => hour is not none) { spans.push((0.0, 3.0)) }
   depths = row[7].split('-').filter_map(cm => cm.to_float())
   expect depths.size == 2
-  above = melts.map(melt => 100.0 * ice.top_of(melt.top_cell) - depths[0])
-  below = melts.map(melt => depths[1] - 100.0 * ice.top_of(melt.bottom_cell + 1))
+  above = spans.map(((top, _)) => top - depths[0])
+  below = spans.map(((_, bottom)) => depths[1] - bottom)
   for spare in [above, below] {
     expect spare.all(cm => cm >= 0.0) and spare.any(cm => cm < 1.0)
   }
@@ -216,6 +247,6 @@ test "the energy line gives the worst column's imbalance, with the plan or witho
   run = Run { column: Column(survey.sections[0]), skies: surface.skies(survey.outlooks[0]) }
   energy = Energy { supplied: 5.0, warming: 4.0, melting: 1.007 }
   edit forecasts = if each(false, true) { given.treated } else { given.untreated }
-  forecasts[each(0, 1)] = Frozen.of([made_up_outcome(none, energy, run)])
+  forecasts[each(0, 1)] = Frozen.of([made_up_outcome(none, none, energy, run)])
   expect energy_line(survey, given).contains("to 0.007 J/m2")
 }

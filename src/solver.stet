@@ -36,11 +36,20 @@ pub data Energy { supplied: F64, warming: F64, melting: F64 }
 pub fn Energy.imbalance(self) -> F64 { (@supplied - @warming - @melting).abs() }
 
 // Only a Batch makes one, and `run` is what the lane that it came from was given.
-pub type Outcome { pub readonly melt: Melt?, pub readonly energy: Energy, run: ProofOnly<Run> }
+pub type Outcome {
+  pub readonly melt: Melt?,
+  // The first hour in which the very top of the ice is above 0, even if the top cell isn't. Such a
+  // film has no mass, and the planner doesn't see it.
+  pub readonly film_hour: Size?,
+  pub readonly energy: Energy,
+  run: ProofOnly<Run>,
+}
   claim is_balanced(@energy, @run.skies.size)
 
 pub Outcome is Equal {
-  fn equals(self, other: Outcome) -> Bool { @melt == other.melt and @energy == other.energy }
+  fn equals(self, other: Outcome) -> Bool {
+    @melt == other.melt and @film_hour == other.film_hour and @energy == other.energy
+  }
 }
 
 pub spec fn Outcome.solved_run(self) -> Run { @run }
@@ -127,6 +136,8 @@ pub type Batch {
   hours_before_melt: Row = [0.0; lanes],
   hours_before_top_melts: Row = [0.0; lanes],
   most_heat: Rows = [[0.0; lanes]; cells],  // above 0 in each cell that has ever held water
+  hours_before_film: Row = [0.0; lanes],
+  warmest_face: Row = [0.0; lanes],  // above 0 if the very top of the ice has ever been
 }
 
 pub fn Batch.new(runs: [Run], states: [State], hour: Size) -> Batch {
@@ -177,7 +188,8 @@ pub fn Batch.outcomes(self) -> List<Outcome> {
   var outcomes = List<Outcome>()
   for lane, run in @runs {
     energy = @state(lane).checked_energy(run)
-    outcomes.push(Outcome { melt: @melt(lane, @hour), energy, run: proof_only(run) })
+    film_hour = @first_hour(@hours_before_film[lane])
+    outcomes.push(Outcome { melt: @melt(lane), film_hour, energy, run: proof_only(run) })
   }
 
   outcomes
@@ -242,7 +254,7 @@ inline fn temperature_in(cell: Size, heat: F64, liquid: Size, wet: Size) -> F64 
 inline fn Batch.try_hour(edit self, liquid: Size, wet: Size, hour: Exchange) -> Bool {
   if any_liquid(@heat, liquid, wet) { return false }
   var heat = copy @heat, peak = copy @heat
-  var snow_heat = copy @cover.heat, from_outside = [0.0; lanes]
+  var snow_heat = copy @cover.heat, from_outside = [0.0; lanes], warmest_face = copy @warmest_face
   for _ in 0..ice.steps_per_hour {
     // The cover may be as thin as nothing, so its step is implicit. `driven` is the heat that it
     // would have after a step spent at 0 degrees.
@@ -258,6 +270,10 @@ inline fn Batch.try_hour(edit self, liquid: Size, wet: Size, hour: Exchange) -> 
       flow_in[k] = hour.ice_conductance[k] * (cover_temperature - temperature[k])
       snow_heat[k] += step_seconds * (gained + hour.light_in_cover[k] - flow_in[k])
       from_outside[k] += gained
+
+      // Working down from the cover keeps ice under slush at exactly 0 from rounding to a film.
+      face = flow_in[k].mul_add(-hour.snow_resistance[k], cover_temperature)
+      warmest_face[k] = larger(warmest_face[k], face)
     }
 
     for cell in 0..cells {
@@ -282,6 +298,7 @@ inline fn Batch.try_hour(edit self, liquid: Size, wet: Size, hour: Exchange) -> 
 
   @cover.end_hour(snow_heat, hour.snow_range)
   @record_melt(peak, wet)
+  @record_film(warmest_face)
   @heat = heat
   true
 }
@@ -313,9 +330,21 @@ inline fn Batch.record_melt(edit self, peak: Rows, wet: Size) {
   }
 }
 
-fn Batch.melt(self, lane: Size, hours: Size) -> Melt? {
-  first_hour = @hours_before_melt[lane].to_int(0, hours) else panic("it's a count of hours")
-  if first_hour == hours { return none }
+inline fn Batch.record_film(edit self, warmest_face: Row) {
+  @warmest_face = warmest_face
+  for k in 0..lanes {
+    @hours_before_film[k] += if warmest_face[k] > 0.0 { 0.0 } else { 1.0 }
+  }
+}
+
+// Returns the hour in which something began, or none if all the hours so far came before it.
+fn Batch.first_hour(self, hours_before: F64) -> Size? {
+  hour = hours_before.to_int(0, @hour) else panic("it's a count of hours")
+  if hour < @hour { hour } else { none }
+}
+
+fn Batch.melt(self, lane: Size) -> Melt? {
+  first_hour = try @first_hour(@hours_before_melt[lane])
   Melt {
     first_hour,
     total_mm: @melted_mm[lane],

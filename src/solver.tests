@@ -59,6 +59,31 @@ test "a pocket that has refrozen is still reported" {
   expect outcome.melt is some(melt) and melt.first_hour < 8
 }
 
+const warm_wind = Sky(0.0, 2.0, 12.0, 1.0)
+
+test "a film counts though it's gone by the end of its hour" {
+  var column = even_column(-30.0)
+  column.temperature[0] = -0.1
+  outcome = outcome_of(column, List.filled(2, warm_wind))
+  expect outcome.film_hour == 0 and outcome.melt is none
+}
+
+test "snow that's melting isn't a film, even on ice at its melting point" {
+  column = even_column(each(-3.0, 0.0), snow_mm: 40)
+  outcome = outcome_of(column, List.filled(12, warm_wind))
+  expect outcome.energy.melting > 0.0
+  expect outcome.film_hour is none and outcome.melt is none
+}
+
+test "nor is slush that's refreezing at exactly 0, with no snow left above the ice" {
+  column = even_column(-0.1 * F64(each(1..40)))
+  slush = Snow { heat: 1e7, mass: 40.0, unmelted_mass: 0.0 }
+  runs: List<Run> = [Run { column, skies: [warm_wind] }]
+  var batch = Batch(runs, [State { heat: column.temperature, snow: slush }], 0)
+  batch.run_until(1)
+  expect batch.first_hour(batch.hours_before_film[0]) is none
+}
+
 test "ice at its melting point turns all the light that it absorbs into water" {
   // Clean ice absorbs 41.2% of the light. The surface is cut off from the air.
   still = Sky { sunlight: 500.0, dark_temperature: 0.0, conductance: 1e-3, air_temperature: 0.0 }
@@ -147,6 +172,7 @@ fn expect_plain_outcome(section: Section, outlook: Outlook, layer_hours: [Int], 
   expected = plain.simulate(plain.solver_grid, section, outlook, layer_hours, layer_mm)
   outcome = outcome_of(Column(section), surface.skies(outlook), layer_hours, layer_mm)
   expect outcome.energy.supplied.is_near(expected.heat_gained, 0.01)
+  expect outcome.film_hour == expected.film_hour
   expect outcome.melt?.first_hour == expected.first_melt_hour
   expect (outcome.melt?.starts_hidden else false)
     == (expected.top_melt_hour != expected.first_melt_hour)
@@ -195,6 +221,18 @@ test "cells of 1 cm and steps of 20 s change the melt by under 2%" {
   melt = outcome_of(Column(section), surface.skies(outlook)).melt else panic("it should melt")
   expect melt.first_hour == expected.first_melt_hour
   expect (melt.total_mm / expected.melt_mm).is_near(1.0, 0.02)
+}
+
+test "cells of 3 mm and steps of 2 s have their film in the same hour" {
+  set_time_limit(120s)
+  section = even_section(-15.0, 0.0, 0)
+  var outlook = steady_outlook(6, 0.0, 2.0, 12.0)
+  outlook.cloud.fill(1.0)
+  thickness = List.filled_by(24, i => 0.003 * F64(1.2).powi(i))
+  expected = plain.simulate(plain.Grid { thickness, steps_per_hour: 1800 }, section, outlook, [], 0)
+  outcome = outcome_of(Column(section), surface.skies(outlook))
+  expect outcome.melt is none and outcome.film_hour == 5
+  expect expected.film_hour == 5
 }
 
 // Starting part of the way through melting reaches in hours what would otherwise take weeks.
@@ -253,8 +291,8 @@ test "no more snow shades the ice than is still frozen" (seed: u32) {
   }
 }
 
-pub fn made_up_outcome(melt: Melt?, energy: Energy, run: Run) -> Outcome {
-  Outcome { melt, energy, run: proof_only(run) }
+pub fn made_up_outcome(melt: Melt?, film_hour: Size?, energy: Energy, run: Run) -> Outcome {
+  Outcome { melt, film_hour, energy, run: proof_only(run) }
 }
 
 test "outcomes equal the untuned solver's through ten days, with layers early and late" {

@@ -16,8 +16,9 @@ SECTIONS, OUTLOOKS, DAYS = 800, 20, 14
 START = datetime(2027, 1, 10)
 FORMAT = "%Y-%m-%d %H:%M"
 
-# Of the report that the program printed before it was tuned.
-DIGEST = "722fc1442b2d3f3d4e4623822bb6e1a1eb19ac359a22a510ffe9d19546c7843d"
+# Of the report that the program printed before it was tuned, but with S191 and S128 listed from
+# their films, an hour before their other melt.
+DIGEST = "14c171244dca3a5b251d1a80a9f0c9bac156a12b4ce6a6cd27ff275a3c76e640"
 
 rng = random.Random(2)
 
