@@ -172,3 +172,54 @@ test "a film counts beside a hidden pocket, and leaves the plan alone" with scen
 
     """)
 }
+
+test "the depths reach from the melt down to a probe at 0" with scenarios {
+  section = bare_section("A", [(10.0, -3.0), (100.0, -3.0), (150.0, 0.0), (200.0, -4.0)])
+  var survey = survey_of([section], [overcast("warm wind", 12, 2.0, 12.0)])
+  survey.add_flight("F", "11:00", "12:00")
+  expect_report(survey, """
+    1 section under 1 outlook, from 2027-01-10 00:00 to 2027-01-10 12:00
+
+    INSPECTION LIST
+    section  from              outlooks  melt mm  depth cm  starts
+    A        2027-01-10 00:00    1 of 1      7.9     0-150  probe at 0 C
+
+    DRILL BEFORE EACH FLIGHT
+    F, 2027-01-10 11:00: 1 section
+      A
+
+    WHERE SNOW WOULD PREVENT MELT
+    section  needs mm  planned mm  melt mm  with plan
+    A              20           0      7.9        7.9
+
+    SNOW-SPREADING: 0 of 0 free hours
+
+    Energy balances in every column, to 0.000 J/m2 (the tolerance is 0.012).
+
+    """)
+}
+
+test "with no forecast melt, the depths are those of the probes at 0 or above" with scenarios {
+  sections = [
+    bare_section("one", [(10.0, -3.0), (150.0, 0.0), (200.0, -4.0)]),
+    bare_section("two", [(10.0, -3.0), (120.2, 0.5), (80.0, -2.0), (40.5, 0.0), (200.0, -4.0)]),
+    bare_section("deep", [(10.0, -3.0), (300.0, -3.0), (500.0, 0.0)]),
+    bare_section("near", [(10.0, -3.0), (150.0, -0.01), (200.0, -4.0)]),
+  ]
+
+  survey = survey_of(sections, [overcast("cold", 12, -10.0, 5.0)])
+  expect_report(survey, """
+    4 sections under 1 outlook, from 2027-01-10 00:00 to 2027-01-10 12:00
+
+    INSPECTION LIST
+    section  from              outlooks  melt mm  depth cm  starts
+    one      2027-01-10 00:00    0 of 1     none       150  probe at 0 C
+    two      2027-01-10 00:00    0 of 1     none    40-121  probe at 0 C
+    deep     2027-01-10 00:00    0 of 1     none       500  probe at 0 C
+
+    SNOW-SPREADING: 0 of 0 free hours
+
+    Energy balances in every column, to 0.000 J/m2 (the tolerance is 0.012).
+
+    """)
+}
