@@ -2,6 +2,7 @@ import random
 import ./advice { advise, any_survey, outlook, plain_outcomes, runway, section }
 import ./ice { Column }
 import ./plain { PlainOutcome }
+import ./survey { Probe }
 import ./solver { Energy, made_up_outcome }
 import ./weather { Run }
 import ./surface
@@ -239,6 +240,42 @@ test "a row warns of all the melt in every forecast, whether or not the work is 
   for spare in [above, below] {
     expect spare.all(cm => cm >= 0.0) and spare.any(cm => cm < 1.0)
   }
+}
+
+test "a row's depths are the least whole ones with its melt and its warm probes" (seed: u32) {
+  var rng = random.new(seed)
+  var survey = runway([section("A", -20.0, 0.0)], [outlook(0.0, -9.0)], 30)
+  var given = advise(survey)
+  edit probes = survey.sections[0].probes
+  for number in 0..=rng.below(4) {
+    anywhere = 400.0 * rng.float()
+    depth_cm = [anywhere, anywhere.floor(), 0.0, -0.0, 10_000.0][rng.below(5)]
+    temp_c = [0.0, -0.0, 30.0, -0.01, -20.0][rng.below(if number == 0 { 3 } else { 5 })]
+    probes.push(Probe { depth_cm, temp_c })
+  }
+
+  var wet_cm = probes.filter(probe => probe.temp_c >= 0.0).map(probe => probe.depth_cm)
+  for is_treated in [false, true] {
+    melt: Melt? = if rng.below(4) == 0 { any_melt(edit rng) } else { none }
+    film_hour: Size? = if rng.below(4) == 0 { rng.below(12) } else { none }
+    edit outcomes = if is_treated { given.treated[0] } else { given.untreated[0] }
+    outcomes = Frozen.of([made_up(melt, film_hour)])
+    if film_hour is not none { wet_cm.extend([0.0, 3.0]) }
+    if melt is some(pocket) {
+      wet_cm.extend([pocket.top_cell, pocket.bottom_cell + 1].map(cell => 100.0 * ice.top_of(cell)))
+    }
+  }
+
+  given.inspections = inspection.list(survey.sections, given.untreated, given.treated)
+  [row] = rows_under(text(survey, given), "INSPECTION LIST") else panic("it has one row")
+  expect row[8..].join(" ") == "probe at 0 C"
+
+  ends = row[7].split('-').map(cm => cm.to_float() else F64.nan())
+  expect ends.size == 1 or ends.size == 2 and ends[0] < ends[1]
+  (top, bottom) = (ends[0], ends[ends.size - 1])
+  expect top == top.floor() and bottom == bottom.floor()
+  expect wet_cm.all(cm => top <= cm <= bottom)
+  expect wet_cm.any(cm => cm < top + 1.0) and wet_cm.any(cm => cm > bottom - 1.0)
 }
 
 test "the energy line gives the worst column's imbalance, with the plan or without" {
