@@ -1,7 +1,7 @@
 # Notes
 
 ## Open questions about the spec
-- **Should the depths to drill reach a probe that reads 0 °C?** We give only the forecast's melt. So a row can say `0-3` cm and `probe at 0 C` when that probe is 150 cm down.
+None.
 
 ## Rules that must always hold
 1. Every column's energy balances to 0.001 J/m² for each hour of the outlooks, including the heat used in melting.
@@ -11,6 +11,7 @@
 5. Every hour of work prevents some melt, and wouldn't prevent more on another section. Films don't count here.
 6. A section's forecast doesn't depend on which other sections are in the survey.
 7. Work never takes a cover past `max_cover_mm`, counting the surveyed snow and every layer, even if some of it melts.
+8. A row's depths include all of its forecast melt and each probe at 0 °C or above.
 
 ## Other rules
 - Planned snow doesn't take a section off the inspection list, since the work may not get done.

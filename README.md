@@ -15,7 +15,7 @@ It reads standard input if no file is named. It exits with 1 for a mistake in th
 
     INSPECTION LIST
     section     from              outlooks  melt mm  depth cm  starts
-    turnaround  2027-01-10 00:00    0 of 3     none         -  probe at 0 C
+    turnaround  2027-01-10 00:00    0 of 3     none        40  probe at 0 C
     apron       2027-01-10 10:00    3 of 3     78.5      0-37  hidden
     touchdown   2027-01-10 12:00    3 of 3     54.1      0-45  hidden
     rollout     2027-01-10 15:00    2 of 3     19.9      0-37  hidden
@@ -61,7 +61,7 @@ A section melts when some of its ice holds water, or when it has a *film*: the v
 | from | The first hour in which any outlook melts the section, with the planned snow or without it |
 | outlooks | How many of them melt it, with no new snow |
 | melt mm | The ice melted in the worst outlook with no new snow, as a depth of water. It's `trace` if the only melt with no new snow is a film |
-| depth cm | The depths below the top of the ice that melt in any outlook, with the planned snow or without it. A film counts as 0 to 3 cm |
+| depth cm | The depths to drill, below the top of the ice. They span the melt in every outlook, with the planned snow or without it, and every probe at 0 °C or above, even one below the column. A film counts as 0 to 3 cm. The top is rounded down and the bottom up, and it's one number if they're the same |
 | starts | `probe at 0 C` if a probe reads that or more. Otherwise `hidden` if, in any of those forecasts, melt other than a film begins while the top 3 cm are still frozen, and `top 3 cm` if not |
 | needs mm | The least new snow, in whole layers, that would keep it frozen in every outlook if it were there from the start. It's `no thin cover` if that would pass `max_cover_mm` |
 | with plan | The melt in the worst outlook if the planned work is done |

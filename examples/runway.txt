@@ -2,7 +2,7 @@
 
 INSPECTION LIST
 section     from              outlooks  melt mm  depth cm  starts
-turnaround  2027-01-10 00:00    0 of 3     none         -  probe at 0 C
+turnaround  2027-01-10 00:00    0 of 3     none        40  probe at 0 C
 apron       2027-01-10 10:00    3 of 3     78.5      0-37  hidden
 touchdown   2027-01-10 12:00    3 of 3     54.1      0-45  hidden
 rollout     2027-01-10 15:00    2 of 3     19.9      0-37  hidden

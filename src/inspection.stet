@@ -1,5 +1,6 @@
-// Decides which sections to drill, and before which flights.
+// Decides which sections to drill, how deep, and before which flights.
 import ./forecast { Outcomes }
+import ./ice
 import ./solver { Outcome }
 import ./survey { Flight, Section, Survey }
 
@@ -49,6 +50,23 @@ pub fn before_flight(runway: Survey, entries: [Entry], flight: Flight) -> List<S
   entries
     .filter(entry => runway.time_after(entry.hour).minute < flight.to.minute)
     .map(entry => entry.section)
+}
+
+// Whole centimetres below the top of the ice.
+pub data Depths { top_cm: Int, bottom_cm: Int }
+
+// Returns where a listed section may hold water.
+pub fn depths(section: Section, runs: [Outcome]) -> Depths {
+  var wet_cm = section.probes.filter(probe => probe.temp_c >= 0.0).map(probe => probe.depth_cm)
+  for melt in runs.filter_map(run => run.melt) {
+    wet_cm.extend([100.0 * ice.top_of(melt.top_cell), 100.0 * ice.top_of(melt.bottom_cell + 1)])
+  }
+
+  if runs.any(run => run.film_hour is not none) { wet_cm.extend([0.0, 3.0]) }
+  Depths {
+    top_cm: wet_cm.min()?.floor().to_int() else panic("it has melt or a warm probe"),
+    bottom_cm: wet_cm.max()?.ceil().to_int() else panic("it has melt or a warm probe"),
+  }
 }
 
 // Such a probe may already be sitting in water, whatever the weather does next.

@@ -2,8 +2,7 @@
 import printf
 import unicode
 import ./advice { Advice, Job }
-import ./ice
-import ./inspection { Entry }
+import ./inspection { Depths, Entry }
 import ./solver { Melt, Outcome }
 import ./survey { Flight, Survey }
 import ./times { Time }
@@ -91,7 +90,7 @@ fn inspection_row(runway: Survey, advice: Advice, entry: Entry) -> List<Text> {
     "{runway.time_after(entry.hour)}",
     "{melting} of {runs.size}",
     if melting > 0 and runs.all(run => run.melt is none) { "trace" } else { worst_melt(runs) },
-    depth_range(either_way),
+    depth_range(inspection.depths(section, either_way)),
     how_it_starts(section, either_way.filter_map(run => run.melt)),
   ]
 }
@@ -102,12 +101,9 @@ fn worst_melt(runs: [Outcome]) -> Text {
   ((worst.total_mm * 10.0).ceil() / 10.0).to_fixed(1)
 }
 
-fn depth_range(runs: [Outcome]) -> Text {
-  var cells = runs.filter_map(run => run.melt).flat_map(melt => [melt.top_cell, melt.bottom_cell])
-  if runs.any(run => run.film_hour is not none) { cells.push(0) }
-  top = cells.min() else return "-"
-  bottom = cells.max() else return "-"
-  "{(100.0 * ice.top_of(top)).floor()}-{(100.0 * ice.top_of(bottom + 1)).ceil()}"
+fn depth_range(depths: Depths) -> Text {
+  if depths.top_cm == depths.bottom_cm { return "{depths.top_cm}" }
+  "{depths.top_cm}-{depths.bottom_cm}"
 }
 
 fn how_it_starts(section: survey.Section, melts: [Melt]) -> Text {
