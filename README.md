@@ -108,16 +108,17 @@ The proofs are about runs that finish. That the program doesn't stop early is on
 - A survey that's accepted has an outlook, the same hours in all of its outlooks, no flight that ends outside them, and no two sections with one name, even allowing for stray spaces and invisible characters.
 - The solver is asked for two forecasts of every section in every outlook, from the first hour to the last, and its answers are kept under that section and outlook. One has no new snow. The other has exactly the layers of the section's jobs, each from the first whole hour after the job ends.
 - If the solver finds melt in any of those, even just a film, the section is on the inspection list from that hour or earlier. One with a probe at 0 °C or above is on it from the start, and nothing is on it for any other reason.
+- A row's depths include the top and bottom of all the melt that the solver finds in those forecasts, 0 to 3 cm for a film, and each probe at 0 °C or above.
 - A flight's list has exactly the listed sections whose melt could begin before the flight is over.
 - Each job is an hour that lies inside one shift, and overlaps no flight and no other job.
 - Each job names one of the survey's sections, and the jobs take no cover past `max_cover_mm`.
 - The free hours include every hour that the shifts, flights and outlooks allow, unless it overlaps an earlier free hour.
-- What's printed is the report for the survey that was read. It has a row with the name and time of each listed section, a row for each job, and no other rows in those two tables. The text for each flight contains the name of every section on its list.
+- What's printed is the report for the survey that was read. It has a row with the name, time and depths of each listed section, a row for each job, and no other rows in those two tables. The text for each flight contains the name of every section on its list.
 - Inside the planner, a trial's layers are always in order, and a section is judged with just the layers that it holds. A trial resumes only from a state that's marked with the layers that it has by then, and that isn't later than the hour being tried.
 
 **Where those proofs stop**
 - At the solver. They cover what it's asked and where its answers go. It's only tested that each lane steps the right column through the right weather, lays each layer on time and is read back for the right section. So are the physics, and how a section's readings become a column and an outlook's become weather.
-- At the report's cells. Writing a time as text and lining up a table are only tested. So is that a flight's printed list has each name as an item of its own, and no extra one, and so is which names look alike.
+- At the report's cells. Writing a time or a pair of depths as text, working out how deep a cell is, and lining up a table are only tested. So is that a flight's printed list has each name as an item of its own, and no extra one, and so is which names look alike.
 
 **Checked on every run**
 - Each column's energy balances, including the heat used in melting, to 0.001 J/m² for each hour of the outlooks. If one didn't, the program would stop with no report. It's proved that no forecast in the report can skip this check. Tests give a faulty column to the forecasts, the planner's trials and its quicker equations, and see each of them stop.
@@ -129,4 +130,5 @@ The proofs are about runs that finish. That the program doesn't stop early is on
 - That a section's forecast doesn't depend on the other sections.
 - That every job prevents some melt, and no single hour would prevent more on another section, counted in steps of 0.001 mm. Changing several hours at once might still do better. test/plans.py prints the plans for 60 random surveys and one of 800 sections, 20 outlooks and 14 days, and the program in audit/ tries every hour of them on every section, with no shortcuts. `test/plans.py 1000 300` tries 300 more, and leaves its files in the current folder.
 - That the planner's shortcuts change nothing. Its plan is compared with that of a search that solves every choice, on those surveys with 1, 4 and 16 cores, on small random ones, and on made-up runways with its jobs finishing in any order. The quicker equations round differently, so each of their runs is allowed 0.001 mm and a millionth of its melt. In tests of up to a fortnight, the difference is under a millionth of that.
+- That a row's depths are no wider than they need to be.
 - The cover that each section needs, the report's other cells, and the rest of reading a survey, including that a valid one is accepted.

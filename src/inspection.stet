@@ -57,12 +57,20 @@ pub data Depths { top_cm: Int, bottom_cm: Int }
 
 // Returns where a listed section may hold water.
 pub fn depths(section: Section, runs: [Outcome]) -> Depths {
-  var wet_cm = section.probes.filter(probe => probe.temp_c >= 0.0).map(probe => probe.depth_cm)
-  for melt in runs.filter_map(run => run.melt) {
-    wet_cm.extend([100.0 * ice.top_of(melt.top_cell), 100.0 * ice.top_of(melt.bottom_cell + 1)])
-  }
+  claim result.reach_warm_probes(section), result.reach_all_melt(runs)
 
+  probes = section.probes.filter(probe => probe.temp_c >= 0.0)
+  melts = runs.filter_map(run => run.melt)
+  var wet_cm = probes.map(probe => probe.depth_cm)
+    + melts.map(melt => 100.0 * ice.top_of(melt.top_cell))
+    + melts.map(melt => 100.0 * ice.top_of(melt.bottom_cell + 1))
   if runs.any(run => run.film_hour is not none) { wet_cm.extend([0.0, 3.0]) }
+  Depths.around(wet_cm)
+}
+
+fn Depths.around(wet_cm: [F64]) -> Depths {
+  claim every cm in wet_cm { result.include(cm) }
+
   Depths {
     top_cm: wet_cm.min()?.floor().to_int() else panic("it has melt or a warm probe"),
     bottom_cm: wet_cm.max()?.ceil().to_int() else panic("it has melt or a warm probe"),
@@ -106,6 +114,24 @@ pub spec fn lists_warm_probes(entries: [Entry], sections: [Section]) -> Bool {
     if section.probes.any(probe => probe.temp_c >= 0.0) { is_listed_by(entries, at, 0) }
   }
 }
+
+pub spec fn Depths.reach_warm_probes(self, section: Section) -> Bool {
+  every probe in section.probes {
+    if probe.temp_c >= 0.0 { @include(probe.depth_cm) }
+  }
+}
+
+pub spec fn Depths.reach_all_melt(self, runs: [Outcome]) -> Bool {
+  every run in runs {
+    (if run.film_hour is not none { @include(0.0) and @include(3.0) })
+      and (if run.melt is some(melt) {
+        @include(100.0 * ice.top_of(melt.top_cell))
+          and @include(100.0 * ice.top_of(melt.bottom_cell + 1))
+      })
+  }
+}
+
+spec fn Depths.include(self, depth_cm: F64) -> Bool { F64(@top_cm) <= depth_cm <= F64(@bottom_cm) }
 
 spec fn is_listed_by(entries: [Entry], section: Int, hour: Int) -> Bool {
   any entry in entries { entry.section == section and entry.hour <= hour }

@@ -57,11 +57,11 @@ fn inspection_list(runway: Survey, advice: Advice) -> Text {
 fn inspection_rows(runway: Survey, advice: Advice) -> List<List<Text>> {
   claim result.size == 1 + advice.inspections.size
   claim every entry in advice.inspections {
-    any row in result[1..] { shows_entry(row, runway, entry) }
+    any row in result[1..] { shows_entry(row, runway, advice, entry) }
   }
 
   claim every row in result[1..] {
-    any entry in advice.inspections { shows_entry(row, runway, entry) }
+    any entry in advice.inspections { shows_entry(row, runway, advice, entry) }
   }
 
   titles: List<Text> = ["section", "from", "outlooks", "melt mm", "depth cm", "starts"]
@@ -69,15 +69,22 @@ fn inspection_rows(runway: Survey, advice: Advice) -> List<List<Text>> {
   [titles] + entries.map(entry => inspection_row(runway, advice, entry))
 }
 
-spec fn shows_entry(row: [Text], runway: Survey, entry: Entry) -> Bool {
-  row.size >= 2
+spec fn shows_entry(row: [Text], runway: Survey, advice: Advice, entry: Entry) -> Bool {
+  row.size >= 5
     and entry.section < runway.sections.size
     and row[0] == runway.sections[entry.section].name
     and row[1] == "{runway.time_after(entry.hour)}"
+    and entry.section < min(advice.untreated.size, advice.treated.size)
+    and any depths: Depths {
+      row[4] == depth_range(depths)
+        and depths.reach_warm_probes(runway.sections[entry.section])
+        and depths.reach_all_melt(advice.untreated[entry.section].value)
+        and depths.reach_all_melt(advice.treated[entry.section].value)
+    }
 }
 
 fn inspection_row(runway: Survey, advice: Advice, entry: Entry) -> List<Text> {
-  claim shows_entry(result, runway, entry)
+  claim shows_entry(result, runway, advice, entry)
 
   section = runway.sections[entry.section]
   runs = advice.untreated[entry.section]
