@@ -113,7 +113,7 @@ The proofs are about runs that finish. That the program doesn't stop early is on
 - Each job is an hour that lies inside one shift, and overlaps no flight and no other job.
 - Each job names one of the survey's sections, and the jobs take no cover past `max_cover_mm`.
 - The free hours include every hour that the shifts, flights and outlooks allow, unless it overlaps an earlier free hour.
-- What's printed is the report for the survey that was read. It has a row with the name, time and depths of each listed section, a row for each job, and no other rows in those two tables. The text for each flight contains the name of every section on its list.
+- What's printed is the report for the survey that was read. It has a row with the name, time and depths of each listed section, a row for each job, and no other rows in those two tables. The text for each flight contains the name of every section on its list, in a form that reads back as that name once any quoting is undone. Control characters are replaced first.
 - Inside the planner, a trial's layers are always in order, and a section is judged with just the layers that it holds. A trial resumes only from a state that's marked with the layers that it has by then, and that isn't later than the hour being tried.
 
 **Where those proofs stop**

@@ -223,3 +223,28 @@ test "with no forecast melt, the depths are those of the probes at 0 or above" w
 
     """)
 }
+
+test "a flight's list names a section that has a double quote or a comma" with scenarios {
+  names: List<Text> = [`the "hump"`, "north, 200 m", "S1"]
+  sections = names.map(name => bare_section(name, [(10.0, -3.0), (60.0, 0.0)]))
+  var survey = survey_of(sections, [overcast("cold", 2, -10.0, 5.0)])
+  survey.add_flight("F", "01:00", "02:00")
+  expect_report(survey, """
+    3 sections under 1 outlook, from 2027-01-10 00:00 to 2027-01-10 02:00
+
+    INSPECTION LIST
+    section       from              outlooks  melt mm  depth cm  starts
+    the "hump"    2027-01-10 00:00    0 of 1     none        60  probe at 0 C
+    north, 200 m  2027-01-10 00:00    0 of 1     none        60  probe at 0 C
+    S1            2027-01-10 00:00    0 of 1     none        60  probe at 0 C
+
+    DRILL BEFORE EACH FLIGHT
+    F, 2027-01-10 01:00: 3 sections
+      "the ""hump""\", "north, 200 m", S1
+
+    SNOW-SPREADING: 0 of 0 free hours
+
+    Energy balances in every column, to 0.000 J/m2 (the tolerance is 0.002).
+
+    """)
+}
