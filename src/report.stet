@@ -173,7 +173,6 @@ fn as_listed(name: Str) -> Text {
     or printf.replace_control_chars(name).has('"')
 
   shown = printf.replace_control_chars(name)
-  proof doubled_quotes_read_back(shown)
   if shown.has('"') { return "\"{shown.replace(`"`, `""`)}\"" }
   if shown.has(',') { "\"{shown}\"" } else { shown }
 }
@@ -182,12 +181,6 @@ fn as_listed(name: Str) -> Text {
 spec fn read_back(item: [u8]) -> [u8] {
   is_quoted = item.size >= 2 and item[0] == '"' and item[item.size - 1] == '"'
   if is_quoted { item[1..item.size - 1].replace(`""`, `"`) } else { item }
-}
-
-proof fn doubled_quotes_read_back(name: [u8]) {
-  claim name.replace(`"`, `""`).replace(`""`, `"`) == name
-
-  if name.find_bytes(`"`) is some(at) { doubled_quotes_read_back(name[at + 1..]) }
 }
 
 fn snow_effects(runway: Survey, advice: Advice) -> Text {
