@@ -4,7 +4,7 @@
 None.
 
 ## Rules that must always hold
-1. Every column's energy balances to 0.001 J/m² for each hour of the outlooks, including the heat used in melting.
+1. Every column's energy balances to 0.001 J/m² for each hour of the outlooks, including the heat used in melting, and the heat that found water gives up in freezing.
 2. Any section whose ice melts in any outlook, even just at its surface, is on the inspection list, and is named for every flight that it could melt before or during.
 3. Work comes in whole hours, each inside one shift, and the crew is never in two places at once.
 4. Nobody is sent to work on the runway during a flight.
@@ -12,6 +12,9 @@ None.
 6. A section's forecast doesn't depend on which other sections are in the survey.
 7. Work never takes a cover past `max_cover_mm`, counting the surveyed snow and every layer, even if some of it melts.
 8. A row's depths include all of its forecast melt and each probe at 0 °C or above.
+9. A section with a pocket is named for every flight, and its depths include the whole pocket.
+10. Every column starts with just the water that was entered.
+11. A drill sheet has exactly its flight's sections, and never shows less water than any forecast holds at one of that flight's readings.
 
 ## Other rules
 - Planned snow doesn't take a section off the inspection list, since the work may not get done.
@@ -25,7 +28,11 @@ None.
 - A section that melts only after the last flight is still on the inspection list.
 - An hour of work may begin at any minute. Its snow counts from the next whole hour of the outlooks after it's finished.
 - Hours that would prevent no melt are left free. Of two sections that would gain alike, the one that already holds the hour keeps it, and otherwise the first in the survey gets it.
-- Ice starts dry, even at a probe that reads 0 °C or above. That section is listed, but gets snow only if more melt is forecast.
+- Ice starts dry except in the pockets that were entered, even at a probe that reads 0 °C or above. A section with either is listed, but gets snow only if more melt is forecast.
+- A pocket that only touches a cell's edge, as at 3 or 6.36 cm, doesn't reach into that cell.
+- Snow on a pocket in the top cell starts dry, at 0 °C.
+- Found water that refreezes and then melts again counts as forecast melt.
+- A sheet's water is read to a billionth of a millimetre before it's rounded up, so that 10 cm of water shows as 91.7 and not 91.8. Any water at all shows as at least 0.1.
 - Temperatures run in a straight line between probes, and stay level above the first and below the last. No heat crosses the bottom of a column.
 - Spread snow is as dusty as its section, and as warm as the air, up to 0 °C.
 - Ice that refreezes and melts again counts twice. Melt is rounded up to 0.1 mm in the report.
