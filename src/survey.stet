@@ -10,6 +10,8 @@ pub type Celsius = F64 where -100.0 <= it <= 30.0, "must be -100 to 30"
 pub type Sunlight = F64 where 0.0 <= it <= 2000.0, "must be 0 to 2000"
 pub type WindSpeed = F64 where 0.0 <= it <= 100.0, "must be 0 to 100"
 pub type ProbeDepth = F64 where 0.0 <= it <= 10_000.0, "must be 0 to 10000"
+pub type PocketDepth = F64 where 0.0 <= it <= 350.0, "must be 0 to 350"
+pub type MeltedShare = F64 where 0.0 < it <= 1.0, "must be above 0 and at most 1"
 pub type SnowDepth = Int where 0 <= it <= 2000
 pub type LayerDepth = Int where 1 <= it <= 2000
 
@@ -18,7 +20,17 @@ pub data Probe { depth_cm: ProbeDepth, temp_c: Celsius }
 
 pub type Probes = List<Probe> where not it.is_empty(), "needs at least one probe"
 
-pub data Section { name: Name, snow_mm: SnowDepth, dust: Fraction, probes: Probes }
+// Water that drilling found, as it stands at the survey's start. Its depths are as a probe's.
+pub data Pocket { top_cm: PocketDepth, bottom_cm: PocketDepth, water: MeltedShare }
+  where top_cm < bottom_cm, "top_cm must be less than bottom_cm"
+
+pub data Section {
+  name: Name,
+  snow_mm: SnowDepth,
+  dust: Fraction,
+  probes: Probes,
+  pockets: List<Pocket> = [],
+}
 
 // Each list has an average for every hour from the survey's start.
 pub data Outlook {
@@ -71,7 +83,11 @@ pub fn parse(source: [u8]) -> Survey {
 
   check_names("sections", survey.sections.map(section => as_seen(section.name)))
   check_names("outlooks", survey.outlooks.map(outlook => outlook.name))
-  for section in survey.sections { check_probes(section) }
+  for section in survey.sections {
+    check_probes(section)
+    check_pockets(section)
+  }
+
   check_outlooks(survey)
   for flight in survey.flights { check_flight(survey, flight) }
   survey
@@ -130,6 +146,17 @@ fn check_probes(section: Section) {
   for i in 1..depths.size {
     if depths[i - 1] == depths[i] {
       fail Invalid { message: "section {section.name} has two probes at {depths[i]} cm" }
+    }
+  }
+}
+
+fn check_pockets(section: Section) {
+  pockets = section.pockets.sorted_by(pocket => pocket.top_cm)
+  for i in 1..pockets.size {
+    if pockets[i].top_cm < pockets[i - 1].bottom_cm {
+      fail Invalid {
+        message: "section {section.name} has pockets that overlap at {pockets[i].top_cm} cm",
+      }
     }
   }
 }

@@ -45,6 +45,55 @@ test complaint {
   "2027-01-10 06:00", "9999-12-31 23:00"   => "the outlooks run past the year 9999"
 }
 
+// What's said of the valid survey if its first section has this for `pockets`.
+fn pockets_complaint(pockets: Str) -> Text {
+  complaint(`"dust": 0.5`, "\"dust\": 0.5, \"pockets\": {pockets}")
+}
+
+fn pocket_complaint(top_cm: Str, bottom_cm: Str, water: Str) -> Text {
+  pockets_complaint("[\{\"top_cm\": {top_cm}, \"bottom_cm\": {bottom_cm}, \"water\": {water}}]")
+}
+
+test pocket_complaint {
+  "0", "350", "1"         => "accepted"
+  "12.25", "12.5", "0.01" => "accepted"
+  "-0.1", "20", "0.5"     => "sections[0].pockets[0].top_cm: must be 0 to 350"
+  "10", "350.1", "0.5"    => "sections[0].pockets[0].bottom_cm: must be 0 to 350"
+  "10", "10", "0.5"       => "sections[0].pockets[0]: top_cm must be less than bottom_cm"
+  "20", "10", "0.5"       => "sections[0].pockets[0]: top_cm must be less than bottom_cm"
+  "10", "20", "0"         => "sections[0].pockets[0].water: must be above 0 and at most 1"
+  "10", "20", "1.01"      => "sections[0].pockets[0].water: must be above 0 and at most 1"
+  "10", "20", `"NaN"`     => "sections[0].pockets[0].water: must be above 0 and at most 1"
+}
+
+test "pockets may be left out or empty, and are otherwise a list of whole ones" {
+  expect parse(valid).sections[0].pockets.is_empty()
+  expect pockets_complaint("[]") == "accepted"
+  expect pockets_complaint(
+    each(
+      "null",
+      `{"top_cm": 10, "bottom_cm": 20, "water": 1}`,
+      `[{"top_cm": 10, "bottom_cm": 20}]`,
+      `[{"top_cm": 10, "bottom_cm": 20, "water": 1, "note": ""}]`,
+    )
+  ).starts_with("sections[0].pockets")
+}
+
+test "pockets in any order may touch, and are refused just if they share some ice" {
+  spans = List.filled_by(3, _ => each((0, 1), (1, 2), (2, 4), (0, 2), (1, 3), (0, 4)))
+  var survey = parse(valid)
+  for (top, end) in spans {
+    survey.sections[0].pockets.push(Pocket { top_cm: F64(top), bottom_cm: F64(end), water: 0.5 })
+  }
+
+  said = complaint(valid, json.encode(survey))
+  if [0, 1, 2, 3].any(cm => spans.count(((top, end)) => top <= cm < end) > 1) {
+    expect said.starts_with("section A has pockets that overlap at ")
+  } else {
+    expect said == "accepted"
+  }
+}
+
 test "a flight that the outlooks don't cover is refused" {
   expect complaint("08:00", "08:01")
     == "flight C-17 must end within the outlooks, from 2027-01-10 06:00 to 2027-01-10 08:00"
