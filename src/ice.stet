@@ -1,6 +1,6 @@
-// A column of ice: its cells, how warm they start and how much light each one catches.
+// A column of ice: its cells, how warm and wet they start and how much light each one catches.
 // Units are SI, except that temperatures are in degrees Celsius, so ice melts at 0.
-import ./survey { Probe, Section }
+import ./survey { Pocket, Probe, Section }
 
 pub const density = 917.0
 pub const conductivity = 2.2
@@ -10,6 +10,10 @@ pub const latent_heat = 334_000.0
 // Cells thicken with depth, from 3 cm at the top, and reach 3.5 m.
 pub const cells = 24
 pub const thickness: [F64; cells] = per_cell(cell => 0.03 * F64(1.12).powi(cell))
+
+// The top of each cell, and then the bottom of the last. They're rounded to the decimals that the
+// crew would write, so that a pocket which begins on an edge doesn't reach into the cell above.
+const edges_cm = List.filled_by(cells + 1, cell => (1e14 * top_of(cell)).round() / 1e12)
 
 // The ice is stepped explicitly. A test checks that the step is too short for a cell to overshoot.
 pub const steps_per_hour = 15
@@ -42,6 +46,7 @@ const dusty_extinction = 7.5
 
 pub data Column {
   temperature: [F64; cells],
+  water_share: [F64; cells],  // of each cell's mass, from the pockets that were found
   light_share: [F64; cells],  // of the visible light that enters the ice
   dust: F64,
   snow_mm: Int,
@@ -49,11 +54,16 @@ pub data Column {
 
 pub fn Column.new(section: Section) -> Column {
   probes = section.probes.sorted_by(probe => probe.depth_cm)
+  pockets = section.pockets.sorted_by(pocket => pocket.top_cm)
   extinction = blend(clean_extinction, dusty_extinction, section.dust)
 
   // The last cell takes all the light that's left.
   Column {
-    temperature: per_cell(cell => min(temperature_at(probes, 100.0 * middle_of(cell)), 0.0)),
+    temperature: per_cell(cell => {
+      if pockets.any(pocket => cm_inside(pocket, cell) > 0.0) { return 0.0 }
+      min(temperature_at(probes, 100.0 * middle_of(cell)), 0.0)
+    }),
+    water_share: per_cell(cell => water_share(pockets, cell)),
     light_share: per_cell(cell => {
       passed_on = if cell == cells - 1 { 0.0 } else { (-extinction * top_of(cell + 1)).exp() }
       (-extinction * top_of(cell)).exp() - passed_on
@@ -73,6 +83,18 @@ pub fn per_cell(value: fn(Int) -> F64) -> [F64; cells] {
   var values = [0.0; cells]
   for cell in 0..cells { values[cell] = value(cell) }
   values
+}
+
+fn cm_inside(pocket: Pocket, cell: Int) -> F64 {
+  max(min(pocket.bottom_cm, edges_cm[cell + 1]) - max(pocket.top_cm, edges_cm[cell]), 0.0)
+}
+
+fn water_share(pockets: [Pocket], cell: Int) -> F64 {
+  water_cm = pockets.sum(pocket => pocket.water * cm_inside(pocket, cell))
+  share = water_cm / (edges_cm[cell + 1] - edges_cm[cell])
+
+  // If several pockets fill a cell, rounding mustn't leave it a speck of ice or heat to melt with.
+  if share.is_near(1.0, 1e-14) { 1.0 } else { share }
 }
 
 // Follows a straight line between probes, and holds the first and last readings beyond them.

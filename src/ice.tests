@@ -1,3 +1,5 @@
+import random
+
 fn column_of(readings: [(F64, F64)], dust: F64 = 0.0) -> Column {
   probes = readings.map(((depth_cm, temp_c)) => Probe { depth_cm, temp_c })
   Column(Section { name: "A", snow_mm: 0, dust, probes })
@@ -25,4 +27,58 @@ test "all the light that enters is caught" (dust: survey.Fraction) {
 test "dust catches light nearer the top" {
   expect column_of([(0.0, -5.0)], 0.0).light_share[0].is_near(0.0723, 0.0001)
   expect column_of([(0.0, -5.0)], 1.0).light_share[0].is_near(0.2015, 0.0001)
+}
+
+// Each pocket is a top, a bottom and a share of water. The probe reads -5.
+fn column_with(found: [(F64, F64, F64)]) -> Column {
+  pockets = found.map(((top_cm, bottom_cm, water)) => Pocket { top_cm, bottom_cm, water })
+  probes: survey.Probes = [Probe { depth_cm: 0.0, temp_c: -5.0 }]
+  Column(Section { name: "A", snow_mm: 0, dust: 0.0, probes, pockets })
+}
+
+// Up to four pockets in any order, some of which touch. They may be thin, deep or all water.
+pub fn any_pockets(edit rng: random.Rng) -> List<Pocket> {
+  deepest = [5.0, 40.0, 350.0][rng.below(3)]
+  var ends = List.filled_by(2 + rng.below(4), _ => deepest * rng.float()).sorted_by(cm => cm)
+  if rng.below(4) == 0 { ends[0] = 0.0 }
+  if rng.below(4) == 0 { ends[ends.size - 1] = deepest }
+  var pockets = List<Pocket>()
+  for i in 1..ends.size {
+    water = [1.0, 0.02, 1.0 - rng.float()][rng.below(3)]
+    if i == 1 or rng.below(2) == 0 {
+      pockets.push(Pocket { top_cm: ends[i - 1], bottom_cm: ends[i], water })
+    }
+  }
+
+  rng.shuffle(edit pockets)
+  pockets
+}
+
+test "a pocket brings just the cells that it reaches into to 0, and not one that it touches" {
+  (top_cm, bottom_cm, first, last) = each(
+    (0.0, 3.0, 0, 0),
+    (2.999, 3.001, 0, 1),
+    (3.0, 6.36, 1, 1),
+    (6.36, 10.1232, 2, 2),
+    (10.1232, 14.337984, 3, 3),
+    (14.337984, 27.0, 4, 6),
+    (0.0, 350.0, 0, 23),
+  )
+
+  column = column_with([(top_cm, bottom_cm, 0.5)])
+  for cell in 0..cells {
+    expect column.temperature[cell] == if first <= cell <= last { 0.0 } else { -5.0 }
+    expect (column.water_share[cell] > 0.0) == (first <= cell <= last)
+  }
+}
+
+test "a cell has the water of the parts inside it" {
+  shares = column_with([(2.0, 4.68, 0.6), (0.0, 1.0, 0.3)]).water_share
+  expect shares[0].is_near(0.3, 1e-12) and shares[1].is_near(0.3, 1e-12) and shares[2] == 0.0
+}
+
+test "a cell that touching pockets fill is exactly full" {
+  cut = F64(each(1..200)) / 10.0
+  column = column_with([(0.0, cut, 1.0), (cut, cut + 0.7, 1.0), (cut + 0.7, 30.0, 1.0)])
+  expect column.water_share[..6].all(share => share == 1.0)
 }

@@ -1,6 +1,6 @@
 import random
 import ./ice { Column }
-import ./solver { any_column, any_skies, stop_message, unbalanced }
+import ./solver { any_column, any_drilled_column, any_skies, stop_message, unbalanced }
 import ./surface { Sky, Surface }
 import ./survey { Fraction, Probe, Section }
 
@@ -33,6 +33,14 @@ test "the bound is the solver's melt at the ends of the hours, and never more th
 
   start_hour = rng.below(3)
   expect_solvers_melt(runs, start_hour, start_hour + rng.below(3))
+}
+
+test "so is the bound for a column with pockets at any depth" (seed: u32) {
+  var rng = random.new(seed)
+  column = any_drilled_column(edit rng)
+  skies = any_skies(edit rng, 8)
+  run = Run { column, skies, layer_hours: [rng.below(12)], layer_mm: 10 }
+  expect_solvers_melt([run], 0, rng.below(3))
 }
 
 test "rounding stays far inside its allowance through a fortnight of melting" {

@@ -42,7 +42,7 @@ fn settled_temperature(cover: Slab, source: F64, loss: F64) -> F64 {
   if if_frozen < 0.0 { if_frozen } else if if_liquid > 0.0 { if_liquid } else { 0.0 }
 }
 
-// The section's first probe gives the temperature of all its ice.
+// The section's first probe gives the temperature of all its ice that has no pocket.
 pub fn simulate(
   grid: Grid,
   section: Section,
@@ -55,11 +55,23 @@ pub fn simulate(
   dust = section.dust
   temperature = min(section.probes[0].temp_c, 0.0)
   var slabs = dz.map(depth => Slab { mass: 917.0 * depth, temperature })
-  var cover = Slab { mass: 0.4 * F64(section.snow_mm), temperature }
+  for pocket in section.pockets {
+    for i, edit slab in slabs {
+      top_cm = 100.0 * dz[..i].sum()
+      cm = min(pocket.bottom_cm, top_cm + 100.0 * dz[i]) - max(pocket.top_cm, top_cm)
+      if cm > 0.0 {
+        slab.temperature = 0.0
+        slab.water += 9.17 * cm * pocket.water
+      }
+    }
+  }
+
+  var cover = Slab { mass: 0.4 * F64(section.snow_mm), temperature: slabs[0].temperature }
   var snow_depth = F64(section.snow_mm) / 1000.0
   first_heat = cover.heat() + slabs.sum(slab => slab.heat())
   var film_hour: Int? = none, first_melt_hour: Int? = none, top_melt_hour: Int? = none
-  var melt_mm = 0.0, has_melted = List.filled(dz.size, false)
+  if slabs[0].water > 0.0 { top_melt_hour = 0 }
+  var melt_mm = 0.0, has_melted = slabs.map(slab => slab.water > 0.0)
 
   for hour, sunlight in outlook.sunlight_w_m2 {
     air = outlook.air_c[hour]
@@ -121,7 +133,10 @@ pub fn simulate(
         most_water[i] = max(most_water[i], slabs[i].water)
         if slabs[i].water > 0.0 {
           has_melted[i] = true
-          if first_melt_hour is none { first_melt_hour = hour }
+          if first_melt_hour is none and slabs[i].water > water[i] + 1e-12 {
+            first_melt_hour = hour
+          }
+
           if i == 0 and top_melt_hour is none { top_melt_hour = hour }
         }
       }

@@ -28,6 +28,7 @@ type State {
 
 pub fn simulate(run: Run) -> Outcome {
   var state = State { heat: run.column.temperature }
+  for cell, share in run.column.water_share { state.heat[cell] += share * melting_range }
   _ = state.add_snow(run.column.snow_mm, run.column.temperature[0])
   (first_warmth, first_latent) = state.stored_heat()
   var hours_before_melt: Size = 0, hours_before_top_melts: Size = 0, film_hour: Size? = none

@@ -21,6 +21,7 @@ pub fn check_balance(imbalance: F64, hours: Size) {
   if not is_balanced { panic("a column's energy doesn't balance") }
 }
 
+// Of ice that melts during a run. Found water adds nothing to it, though its cells count as wet.
 pub data Melt {
   first_hour: Size,
   total_mm: F64,  // of water; ice that refreezes and melts again counts again
@@ -86,11 +87,12 @@ fn simulate_batch(runs: [Run]) -> List<Outcome> {
 // A column at the start of an hour, before any snow is laid in it.
 pub data State { heat: [F64; cells], snow: Snow, supplied: F64 = 0.0, melted_mm: F64 = 0.0 }
 
-// Snow that's already there starts as warm as the ice beneath it.
+// Snow that's already there starts dry, and as warm as the ice beneath it.
 pub fn State.new(column: Column) -> State {
   var snow = Snow {}
   _ = snow.add(column.snow_mm, column.temperature[0])
-  State { heat: column.temperature, snow }
+  heat = ice.per_cell(cell => column.temperature[cell] + column.water_share[cell] * melting_range)
+  State { heat, snow }
 }
 
 // Of the state in which a run ends. The program stops if it doesn't balance.

@@ -2,10 +2,13 @@ import random
 import runtime
 import sim
 import tasks
+import ./ice { any_pockets }
 import ./surface { Surface }
 import ./plain
 import ./plain_solver
-import ./survey { Celsius, Fraction, Outlook, Probe, Section, SnowDepth, Sunlight, WindSpeed }
+import ./survey {
+  Celsius, Fraction, Outlook, Pocket, Probe, Section, SnowDepth, Sunlight, WindSpeed,
+}
 
 fn even_section(temp_c: F64, dust: F64, snow_mm: Int) -> Section {
   Section { name: "A", snow_mm, dust, probes: [Probe { depth_cm: 0.0, temp_c }] }
@@ -57,6 +60,27 @@ test "a pocket that has refrozen is still reported" {
   outcome = outcome_of(even_column(-1.0), List.filled(8, sun) + List.filled(60, night))
   expect outcome.energy.melting == 0.0
   expect outcome.melt is some(melt) and melt.first_hour < 8
+}
+
+fn with_pockets(temp_c: F64, pockets: [Pocket], snow_mm: Int = 0) -> Column {
+  Column(Section { ..even_section(temp_c, 0.0, snow_mm), pockets })
+}
+
+test "a column starts with just the water that was entered, under dry snow" (seed: u32) {
+  var rng = random.new(seed)
+  pockets = any_pockets(edit rng)
+  state = State(with_pockets(1.0 - 5.0 * rng.float(), pockets, rng.below(50)))
+  entered_mm = pockets.sum(pocket => 9.17 * (pocket.bottom_cm - pocket.top_cm) * pocket.water)
+  expect (state.stored_heat().1 / 334_000.0).is_near(entered_mm, 1e-10)
+  expect state.heat.all(heat => heat <= melting_range) and state.snow.heat <= 0.0
+}
+
+test "found water gives up its heat as it freezes, and isn't melt" {
+  column = with_pockets(-10.0, [Pocket { top_cm: 0.0, bottom_cm: 10.0, water: 0.4 }], each(0, 20))
+  outcome = outcome_of(column, List.filled(72, night))
+  expect outcome.melt is none and outcome.film_hour is none
+  expect outcome.energy.melting.is_near(-36.68 * 334_000.0, 0.001)
+  expect outcome.energy.imbalance() < 0.001
 }
 
 const warm_wind = Sky(0.0, 2.0, 12.0, 1.0)
@@ -111,6 +135,7 @@ test "energy balances in any weather" (
   dust: Fraction,
   snow_mm: SnowDepth,
   layer_mm: SnowDepth,
+  pocket: Pocket?,
 ) {
   skies = hours.map(hour => Sky(hour.sunlight, hour.air, hour.wind, hour.cloud))
   var layer_hours = List<Int>()
@@ -118,7 +143,9 @@ test "energy balances in any weather" (
     if hour.is_spread { layer_hours.push(at) }
   }
 
-  outcome = outcome_of(even_column(temp_c, dust, snow_mm), skies, layer_hours, layer_mm)
+  var section = even_section(temp_c, dust, snow_mm)
+  if pocket is some(found) { section.pockets.push(found) }
+  outcome = outcome_of(Column(section), skies, layer_hours, layer_mm)
   expect outcome.energy.imbalance() < 0.001
 }
 
@@ -174,11 +201,11 @@ fn expect_plain_outcome(section: Section, outlook: Outlook, layer_hours: [Int], 
   expect outcome.energy.supplied.is_near(expected.heat_gained, 0.01)
   expect outcome.film_hour == expected.film_hour
   expect outcome.melt?.first_hour == expected.first_melt_hour
-  expect (outcome.melt?.starts_hidden else false)
-    == (expected.top_melt_hour != expected.first_melt_hour)
-  expect outcome.melt?.top_cell == expected.melted_cells.first()
-  expect outcome.melt?.bottom_cell == expected.melted_cells.last()
   expect (outcome.melt?.total_mm else 0.0).is_near(expected.melt_mm, 1e-6)
+  some(melt) = outcome.melt else return
+  expect melt.starts_hidden != (expected.top_melt_hour is some(hour) and hour <= melt.first_hour)
+  expect melt.top_cell == expected.melted_cells.first()
+  expect melt.bottom_cell == expected.melted_cells.last()
 }
 
 fn steady_outlook(hours: Size, sunlight: F64, air: F64, wind: F64) -> Outlook {
@@ -195,7 +222,8 @@ test "the solver agrees with the plain version around the melting point" (seed: 
   var rng = random.new(seed)
   hours = 12
   snow_mm = [0, 0, 2, 15, 300][rng.below(5)]
-  section = even_section(-0.1 - 3.0 * rng.float(), rng.float(), snow_mm)
+  var section = even_section(-0.1 - 3.0 * rng.float(), rng.float(), snow_mm)
+  if each(false, true) { section.pockets = any_pockets(edit rng) }
   outlook = Outlook {
     name: "changeable",
     sunlight_w_m2: List.filled_by(hours, _ => 1000.0 * rng.float()),
@@ -246,6 +274,12 @@ pub fn any_column(edit rng: random.Rng, wet_cells: Int, most_heat: F64) -> Colum
   column
 }
 
+pub fn any_drilled_column(edit rng: random.Rng) -> Column {
+  cold = [0.0, 0.05, 2.0, 30.0][rng.below(4)]
+  section = even_section(-cold, rng.float(), [0, 0, 1, 15, 300][rng.below(5)])
+  Column(Section { ..section, pockets: any_pockets(edit rng) })
+}
+
 pub fn any_skies(edit rng: random.Rng, hours: Size) -> List<Sky> {
   (sunlight, air) = [(0.0, -5.0), (700.0, -2.0), (2000.0, 30.0)][rng.below(3)]
   List.filled_by(hours, _ => {
@@ -265,6 +299,15 @@ test "outcomes equal the untuned solver's, however deep and complete the melt" (
   })
 
   expect simulate(runs) == runs.map(run => plain_solver.simulate(run))
+}
+
+// Ice that's wet beneath frozen ice tries the solver's choice of which cells may melt.
+test "outcomes equal the untuned solver's with pockets at any depth" (seed: u32) {
+  var rng = random.new(seed)
+  column = any_drilled_column(edit rng)
+  skies = any_skies(edit rng, 8)
+  run = Run { column, skies, layer_hours: [rng.below(12)], layer_mm: 10 }
+  expect simulate([run])[0] == plain_solver.simulate(run)
 }
 
 test "no more snow shades the ice than is still frozen" (seed: u32) {
