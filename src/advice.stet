@@ -42,9 +42,11 @@ pub fn advise(runway: Survey) -> Advice {
   claim inspection.lists_all_melt(result.inspections, result.untreated)
   claim inspection.lists_all_melt(result.inspections, result.treated)
   claim inspection.lists_warm_probes(result.inspections, runway.sections)
+  claim inspection.lists_pockets(result.inspections, runway.sections)
   claim every entry in result.inspections {
     entry.section < runway.sections.size
       and (inspection.has_warm_probe(runway.sections[entry.section])
+        or not runway.sections[entry.section].pockets.is_empty()
         or inspection.melts_at(result.untreated[entry.section].value, entry.hour)
         or inspection.melts_at(result.treated[entry.section].value, entry.hour))
   }

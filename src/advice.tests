@@ -1,6 +1,6 @@
 import random
 import /audit/plain_sharing
-import ./ice { Column }
+import ./ice { Column, any_pockets }
 import ./plain_solver
 import ./surface
 import ./survey { Flight, Outlook, Probe, Shift }
@@ -170,6 +170,20 @@ test "a random survey gets the plain version's advice" (seed: u32) {
   set_time_limit(120s)
   var rng = random.new(seed)
   expect_plain_advice(any_survey(edit rng, 3))
+}
+
+pub fn drill_some(edit survey: Survey, edit rng: random.Rng) {
+  for edit own in survey.sections {
+    if rng.below(3) > 0 { own.pockets = any_pockets(edit rng) }
+  }
+}
+
+test "so does one with pockets, in its plan and the covers that it needs" (seed: u32) {
+  set_time_limit(120s)
+  var rng = random.new(seed)
+  var survey = any_survey(edit rng, 3)
+  drill_some(edit survey, edit rng)
+  expect_plain_advice(survey)
 }
 
 // There are enough melting sections to fill several batches, and two groups of searches for covers.

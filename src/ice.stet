@@ -85,6 +85,16 @@ pub fn per_cell(value: fn(Int) -> F64) -> [F64; cells] {
   values
 }
 
+// Returns the top and bottom, in cm, of the cells that a pocket reaches into.
+pub fn cells_around(pocket: Pocket) -> (F64, F64) {
+  claim result.0 <= pocket.top_cm, pocket.bottom_cm <= result.1
+
+  (
+    edges_cm.last_where(edge => edge <= pocket.top_cm) else panic("it's inside the column"),
+    edges_cm.first_where(edge => edge >= pocket.bottom_cm) else panic("it's inside the column"),
+  )
+}
+
 fn cm_inside(pocket: Pocket, cell: Int) -> F64 {
   max(min(pocket.bottom_cm, edges_cm[cell + 1]) - max(pocket.top_cm, edges_cm[cell]), 0.0)
 }

@@ -12,12 +12,13 @@ pub data Entry { section: Size, hour: Size }
 pub fn list(sections: [Section], untreated: [Outcomes], treated: [Outcomes]) -> List<Entry> {
   require untreated.size == sections.size, treated.size == sections.size
   claim lists_all_melt(result, untreated), lists_all_melt(result, treated)
-  claim lists_warm_probes(result, sections)
+  claim lists_warm_probes(result, sections), lists_pockets(result, sections)
 
   // Nothing is listed without one of those reasons.
   claim every entry in result {
     entry.section < sections.size
       and (has_warm_probe(sections[entry.section])
+        or not sections[entry.section].pockets.is_empty()
         or melts_at(untreated[entry.section].value, entry.hour)
         or melts_at(treated[entry.section].value, entry.hour))
   }
@@ -25,7 +26,7 @@ pub fn list(sections: [Section], untreated: [Outcomes], treated: [Outcomes]) -> 
   var entries = List<Entry>()
   for section in 0..sections.size {
     runs = untreated[section].value + treated[section].value
-    if has_warm_probe(sections[section]) {
+    if has_warm_probe(sections[section]) or not sections[section].pockets.is_empty() {
       entries.push(Entry { section, hour: 0 })
     } else if first_melt_hour(runs) is some(hour) {
       entries.push(Entry { section, hour })
@@ -57,11 +58,15 @@ pub data Depths { top_cm: Int, bottom_cm: Int }
 
 // Returns where a listed section may hold water.
 pub fn depths(section: Section, runs: [Outcome]) -> Depths {
-  claim result.reach_warm_probes(section), result.reach_all_melt(runs)
+  claim result.reach_warm_probes(section),
+    result.reach_pockets(section),
+    result.reach_all_melt(runs)
 
   probes = section.probes.filter(probe => probe.temp_c >= 0.0)
   melts = runs.filter_map(run => run.melt)
   var wet_cm = probes.map(probe => probe.depth_cm)
+    + section.pockets.map(pocket => ice.cells_around(pocket).0)
+    + section.pockets.map(pocket => ice.cells_around(pocket).1)
     + melts.map(melt => 100.0 * ice.top_of(melt.top_cell))
     + melts.map(melt => 100.0 * ice.top_of(melt.bottom_cell + 1))
   if runs.any(run => run.film_hour is not none) { wet_cm.extend([0.0, 3.0]) }
@@ -72,8 +77,8 @@ fn Depths.around(wet_cm: [F64]) -> Depths {
   claim every cm in wet_cm { result.include(cm) }
 
   Depths {
-    top_cm: wet_cm.min()?.floor().to_int() else panic("it has melt or a warm probe"),
-    bottom_cm: wet_cm.max()?.ceil().to_int() else panic("it has melt or a warm probe"),
+    top_cm: wet_cm.min()?.floor().to_int() else panic("something may be wet"),
+    bottom_cm: wet_cm.max()?.ceil().to_int() else panic("something may be wet"),
   }
 }
 
@@ -112,6 +117,19 @@ pub spec fn lists_all_melt(entries: [Entry], outcomes: [Outcomes]) -> Bool {
 pub spec fn lists_warm_probes(entries: [Entry], sections: [Section]) -> Bool {
   every at, section in sections {
     if section.probes.any(probe => probe.temp_c >= 0.0) { is_listed_by(entries, at, 0) }
+  }
+}
+
+// So is each section in which water was found.
+pub spec fn lists_pockets(entries: [Entry], sections: [Section]) -> Bool {
+  every at, section in sections {
+    if section.pockets.size > 0 { is_listed_by(entries, at, 0) }
+  }
+}
+
+pub spec fn Depths.reach_pockets(self, section: Section) -> Bool {
+  every pocket in section.pockets {
+    F64(@top_cm) <= pocket.top_cm and pocket.bottom_cm <= F64(@bottom_cm)
   }
 }
 

@@ -1,7 +1,7 @@
 // These tests run the real main on a simulated machine.
 import json
 import server/scenarios { CommandResult, run_command }
-import ./survey { Flight, Outlook, Probe, Section, Shift, Spreading, Survey }
+import ./survey { Flight, Outlook, Pocket, Probe, Section, Shift, Spreading, Survey }
 import ./times { Time }
 
 const example: [u8] = embed "../examples/runway.json"
@@ -247,4 +247,73 @@ test "a flight's list names a section that has a double quote or a comma" with s
     Energy balances in every column, to 0.000 J/m2 (the tolerance is 0.002).
 
     """)
+}
+
+// Each pocket is a top, a bottom and a share of water.
+fn drilled(name: Str, temp_c: F64, found: [(F64, F64, F64)]) -> Section {
+  pockets = found.map(((top_cm, bottom_cm, water)) => Pocket { top_cm, bottom_cm, water })
+  Section { ..bare_section(name, [(10.0, temp_c)]), pockets }
+}
+
+fn drilled_survey(sections: [Section]) -> Survey {
+  var survey = survey_of(sections, [overcast("overcast", 12, -10.0, 5.0)])
+  survey.spreading.max_cover_mm = 60
+  survey
+}
+
+fn freezing_pockets() -> Survey {
+  var apron = bare_section("apron", [(10.0, -4.0), (100.0, -5.0), (150.0, 0.0)])
+  apron.snow_mm = 30
+  apron.pockets.push(Pocket { top_cm: 20.0, bottom_cm: 30.0, water: 0.25 })
+  var survey = drilled_survey([
+    drilled("threshold", -6.0, []),
+    drilled("mid", -6.0, [(3.0, 6.0, 0.2)]),
+    drilled("touchdown", -3.0, [(12.0, 27.0, 1.0)]),
+    apron,
+  ])
+
+  survey.shifts.push(Shift { from: at("02:00"), to: at("04:00") })
+  before_start = Time { minute: survey.start.minute - 30 }
+  survey.flights.push(Flight { name: "Basler", from: before_start, to: at("00:20") })
+  survey.add_flight("C-17", "09:30", "11:00")
+  survey
+}
+
+test "a pocket lists its section for every flight, and isn't forecast melt" with scenarios {
+  expect_report(freezing_pockets(), """
+    4 sections under 1 outlook, from 2027-01-10 00:00 to 2027-01-10 12:00
+
+    INSPECTION LIST
+    section    from              outlooks  melt mm  depth cm  starts
+    mid        2027-01-10 00:00    0 of 1     none       3-7  water found
+    touchdown  2027-01-10 00:00    0 of 1     none     10-31  water found
+    apron      2027-01-10 00:00    0 of 1     none    19-150  water found
+
+    DRILL BEFORE EACH FLIGHT
+    Basler, 2027-01-09 23:30: 3 sections
+      mid, touchdown, apron
+    C-17, 2027-01-10 09:30: 3 sections
+      mid, touchdown, apron
+
+    SNOW-SPREADING: 0 of 2 free hours
+
+    Energy balances in every column, to 0.000 J/m2 (the tolerance is 0.012).
+
+    """)
+}
+
+test "pockets that overlap, or that hold no water, are a mistake" with scenarios {
+  overlap = drilled_survey([drilled("touchdown", -3.0, [(20.0, 30.0, 0.5), (10.0, 20.5, 0.5)])])
+  single = drilled_survey([drilled("touchdown", -3.0, [(10.0, 20.0, 0.5)])])
+  scenarios.run(main, autostart: false, () => {
+    expect run_command("", input: json.encode(overlap)) == CommandResult {
+      exit_code: 1,
+      stderr: "runway-melt: section touchdown has pockets that overlap at 20 cm\n",
+    }
+
+    expect run_command("", input: json.encode(single).replace("0.5", "0")) == CommandResult {
+      exit_code: 1,
+      stderr: "runway-melt: sections[0].pockets[0].water: must be above 0 and at most 1\n",
+    }
+  })
 }

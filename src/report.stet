@@ -78,6 +78,7 @@ spec fn shows_entry(row: [Text], runway: Survey, advice: Advice, entry: Entry) -
     and any depths: Depths {
       row[4] == depth_range(depths)
         and depths.reach_warm_probes(runway.sections[entry.section])
+        and depths.reach_pockets(runway.sections[entry.section])
         and depths.reach_all_melt(advice.untreated[entry.section].value)
         and depths.reach_all_melt(advice.treated[entry.section].value)
     }
@@ -114,6 +115,7 @@ fn depth_range(depths: Depths) -> Text {
 }
 
 fn how_it_starts(section: survey.Section, melts: [Melt]) -> Text {
+  if not section.pockets.is_empty() { return "water found" }
   if inspection.has_warm_probe(section) { return "probe at 0 C" }
   if melts.any(melt => melt.starts_hidden) { "hidden" } else { "top 3 cm" }
 }

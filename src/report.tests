@@ -1,8 +1,8 @@
 import random
-import ./advice { advise, any_survey, outlook, plain_outcomes, runway, section }
+import ./advice { advise, any_survey, drill_some, outlook, plain_outcomes, runway, section }
 import ./ice { Column }
 import ./plain { PlainOutcome }
-import ./survey { Probe }
+import ./survey { Pocket, Probe }
 import ./solver { Energy, made_up_outcome }
 import ./weather { Run }
 import ./surface
@@ -93,7 +93,7 @@ fn expect_plain_lists(edit survey: Survey, edit rng: random.Rng) {
       .map(job => (minute_of(job[0], job[1]) + 119 - start) / 60)
     runs = plain_forecasts(survey, at, []) + plain_forecasts(survey, at, layer_hours)
     var hours = runs.filter_map(run => run.first_melt_hour) + runs.filter_map(run => run.film_hour)
-    if own.probes[0].temp_c >= 0.0 { hours.push(0) }
+    if own.probes[0].temp_c >= 0.0 or not own.pockets.is_empty() { hours.push(0) }
     if hours.min() is some(hour) { melts_from.push((own.name, start + 60 * hour)) }
   }
 
@@ -114,6 +114,7 @@ test "the printed lists have just the sections that the plain version melts" (se
   set_time_limit(120s)
   var rng = random.new(seed)
   var survey = any_survey(edit rng, 4)
+  if each(false, true) { drill_some(edit survey, edit rng) }
   expect_plain_lists(edit survey, edit rng)
 }
 
@@ -161,6 +162,15 @@ test "the depths include ice that melts only under the planned snow" {
   expect plain_outcomes(survey, 0, [])[0].melt?.top_cell == 1
   expect plain_outcomes(survey, 0, [1])[0].melt?.top_cell == 0
   expect only_inspection_row(survey)[7] == "0-112"
+}
+
+test "the depths span the cells that a pocket reaches into, however little water it has" {
+  (top_cm, bottom_cm, depths) =
+    each((0.0, 3.0, "0-3"), (3.0, 3.1, "3-7"), (6.36, 10.1232, "6-11"), (349.9, 350.0, "313-355"))
+
+  var survey = runway([section("A", -20.0, 0.0)], [outlook(0.0, -20.0)], 30)
+  survey.sections[0].pockets.push(Pocket { top_cm, bottom_cm, water: each(1.0, 5e-324) })
+  expect only_inspection_row(survey)[3..].join(" ") == "0 of 1 none {depths} water found"
 }
 
 test "melt is called hidden if it's hidden only under the planned snow" {
