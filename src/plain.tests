@@ -16,6 +16,8 @@ pub data PlainOutcome {
   melt_mm: F64,
   melted_cells: List<Int>,
   heat_gained: F64,
+  water_mm: List<List<F64>>,  // in each cell, at the start and after each hour
+  film_hours: Set<Int>,
 }
 
 // Masses are in kg/m².
@@ -70,6 +72,7 @@ pub fn simulate(
   var snow_depth = F64(section.snow_mm) / 1000.0
   first_heat = cover.heat() + slabs.sum(slab => slab.heat())
   var film_hour: Int? = none, first_melt_hour: Int? = none, top_melt_hour: Int? = none
+  var water_mm: List<List<F64>> = [slabs.map(slab => slab.water)], film_hours = Set<Int>()
   if slabs[0].water > 0.0 { top_melt_hour = 0 }
   var melt_mm = 0.0, has_melted = slabs.map(slab => slab.water > 0.0)
 
@@ -118,6 +121,7 @@ pub fn simulate(
       share_in_snow = snow_depth / 2.0 / 0.4 / beneath
       top_of_ice = (1.0 - share_in_snow) * face + share_in_snow * slabs[0].temperature
       if top_of_ice > 0.0 and film_hour is none { film_hour = hour }
+      if top_of_ice > 0.0 { film_hours.add(hour) }
 
       // What goes down through the top of each cell, as heat and as light.
       var down: List<F64> = [(face - slabs[0].temperature) / beneath + light[0]]
@@ -142,6 +146,7 @@ pub fn simulate(
       }
     }
 
+    water_mm.push(slabs.map(slab => slab.water))
     melt_mm += most_water.sum() - water.sum()
     snow_depth = max(snow_depth - max(cover.water - cover_water, 0.0) / 400.0, 0.0)
   }
@@ -153,5 +158,7 @@ pub fn simulate(
     melt_mm,
     melted_cells: List.filled_by(dz.size, i => i).filter(i => has_melted[i]),
     heat_gained: cover.heat() + slabs.sum(slab => slab.heat()) - first_heat,
+    water_mm,
+    film_hours,
   }
 }

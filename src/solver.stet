@@ -84,6 +84,54 @@ fn simulate_batch(runs: [Run]) -> List<Outcome> {
   batch.outcomes()
 }
 
+// The water that stands in a column's ice, found or melted. Its depth is in whole picometres, so
+// that an error in a float's last bits can't add a tenth of a millimetre when it's rounded up.
+pub data Water { picometres: Int, top_cell: Size, bottom_cell: Size } where picometres > 0
+
+// A run, hour by hour.
+pub type Log {
+  pub readonly outcome: Outcome,
+  pub readonly water: List<Water?>,   // as each hour begins, and as the last one ends
+  pub readonly has_film: List<Bool>,  // at any step of each hour
+}
+
+// Returns each run's log, in order. This is slower than `simulate`, and gives the same outcomes.
+pub fn log(runs: [Run]) -> List<Log> {
+  require runs.all(run => run.skies.size == runs[0].skies.size)
+  claim result.size == runs.size
+  claim every at, run in runs { identical(result[at].outcome.run, run) }
+
+  var logs = List<Log>()
+  for first in 0..runs.size by lanes {
+    logs.append(log_batch(runs[first..min(first + lanes, runs.size)]))
+  }
+
+  logs
+}
+
+fn log_batch(runs: [Run]) -> List<Log> {
+  proved require every run in runs { run.skies.size == runs[0].skies.size }
+  claim result.size == runs.size
+  claim every at, run in runs { identical(result[at].outcome.run, run) }
+
+  var batch = Batch(runs, runs.map(run => State(run.column)), 0)
+  var water: List<List<Water?>> = List.filled_by(runs.size, lane => [batch.water(lane)])
+  var has_film = List.filled(runs.size, List<Bool>())
+  for hour in 0..runs[0].skies.size {
+    earlier_films = copy batch.hours_with_film
+    batch.run_until(hour + 1)
+    for lane in 0..runs.size {
+      water[lane].push(batch.water(lane))
+      has_film[lane].push(batch.hours_with_film[lane] > earlier_films[lane])
+    }
+  }
+
+  outcomes = batch.outcomes()
+  List.filled_by(runs.size, lane => {
+    Log { outcome: outcomes[lane], water: water[lane], has_film: has_film[lane] }
+  })
+}
+
 // A column at the start of an hour, before any snow is laid in it.
 pub data State { heat: [F64; cells], snow: Snow, supplied: F64 = 0.0, melted_mm: F64 = 0.0 }
 
@@ -139,7 +187,7 @@ pub type Batch {
   hours_before_top_melts: Row = [0.0; lanes],
   most_heat: Rows = [[0.0; lanes]; cells],  // above 0 in each cell that has ever held water
   hours_before_film: Row = [0.0; lanes],
-  warmest_face: Row = [0.0; lanes],  // above 0 if the very top of the ice has ever been
+  hours_with_film: Row = [0.0; lanes],
 }
 
 pub fn Batch.new(runs: [Run], states: [State], hour: Size) -> Batch {
@@ -256,7 +304,7 @@ inline fn temperature_in(cell: Size, heat: F64, liquid: Size, wet: Size) -> F64 
 inline fn Batch.try_hour(edit self, liquid: Size, wet: Size, hour: Exchange) -> Bool {
   if any_liquid(@heat, liquid, wet) { return false }
   var heat = copy @heat, peak = copy @heat
-  var snow_heat = copy @cover.heat, from_outside = [0.0; lanes], warmest_face = copy @warmest_face
+  var snow_heat = copy @cover.heat, from_outside = [0.0; lanes], warmest_face = [0.0; lanes]
   for _ in 0..ice.steps_per_hour {
     // The cover may be as thin as nothing, so its step is implicit. `driven` is the heat that it
     // would have after a step spent at 0 degrees.
@@ -333,9 +381,9 @@ inline fn Batch.record_melt(edit self, peak: Rows, wet: Size) {
 }
 
 inline fn Batch.record_film(edit self, warmest_face: Row) {
-  @warmest_face = warmest_face
   for k in 0..lanes {
-    @hours_before_film[k] += if warmest_face[k] > 0.0 { 0.0 } else { 1.0 }
+    @hours_with_film[k] += if warmest_face[k] > 0.0 { 1.0 } else { 0.0 }
+    @hours_before_film[k] += if @hours_with_film[k] > 0.0 { 0.0 } else { 1.0 }
   }
 }
 
@@ -354,4 +402,17 @@ fn Batch.melt(self, lane: Size) -> Melt? {
     bottom_cell: @most_heat.find_last_where(row => row[lane] > 0.0) else panic("some cell melted"),
     starts_hidden: @hours_before_top_melts[lane] > @hours_before_melt[lane],
   }
+}
+
+fn Batch.water(self, lane: Size) -> Water? {
+  top_cell = try @heat.find_where(row => row[lane] > 0.0)
+  bottom_cell = @heat.find_last_where(row => row[lane] > 0.0) else panic("some cell is wet")
+  var mm = 0.0
+  for cell in top_cell..=bottom_cell {
+    mm += latent_part(@heat[cell][lane], melting_range) * (cell_mass[cell] / melting_range)
+  }
+
+  // However little water there is, it isn't none.
+  picometres = max((mm * 1e9).round().to_int() else panic("water is finite"), 1)
+  Water { picometres, top_cell, bottom_cell }
 }

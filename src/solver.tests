@@ -180,8 +180,9 @@ test "the solver stops if the column in any lane loses or gains a millionth of i
   skies = List.filled(2, sun)
   at = each(0..lanes + 2)
   runs = List.filled_by(lanes + 1, i => Run { column: if i == at { leaky } else { sound }, skies })
-  expect stop_message(() => { _ = simulate(runs) })
-    == if at < runs.size { some(unbalanced) } else { none }
+  expected: Text? = if at < runs.size { unbalanced } else { none }
+  expect stop_message(() => { _ = simulate(runs) }) == expected
+  expect stop_message(() => { _ = log(runs) }) == expected
 }
 
 test "a run's outcome doesn't depend on its lane or its neighbors" {
@@ -195,6 +196,44 @@ test "a run's outcome doesn't depend on its lane or its neighbors" {
   expect simulate(runs) == runs.map(run => simulate([run])[0])
 }
 
+test "nor does its log, which ends in the outcome that it has unlogged" (seed: u32) {
+  var rng = random.new(seed)
+  columns = List.filled_by(1 + rng.below(11), _ => any_drilled_column(edit rng))
+  weather = columns.map(_ => any_skies(edit rng, 3))
+  layers = columns.map(_ => List.filled(1, rng.below(4)))
+  runs = List.filled_by(columns.size, i => {
+    Run { column: columns[i], skies: weather[i], layer_hours: layers[i], layer_mm: 10 }
+  })
+
+  logs = log(runs)
+  expect logs.map(own => own.outcome) == simulate(runs)
+  expect logs == runs.map(run => log([run])[0])
+}
+
+test "a log has each film in its own hour, and no water that's in the snow" {
+  gust = Sky(0.0, 5.0, 15.0, 1.0)
+  skies = [night, gust, night, night, gust]
+  [bare, covered] = log([
+    Run { column: even_column(-12.0), skies },
+    Run { column: even_column(-1.0, snow_mm: 40), skies: List.filled(5, gust) },
+  ]) else panic("there are two runs")
+  expect bare.has_film == [false, true, false, false, true]
+  expect covered.outcome.energy.melting > 0.0 and covered.water.all(water => water is none)
+}
+
+fn expect_plain_log(found: Log, expected: plain.PlainOutcome) {
+  expect found.water.size == expected.water_mm.size
+  for hour, cells_mm in expected.water_mm {
+    water = found.water[hour]
+    expect (F64(water?.picometres else 0) / 1e9).is_near(cells_mm.sum(), 1e-6)
+    expect water?.top_cell == cells_mm.find_where(mm => mm > 0.0)
+    expect water?.bottom_cell == cells_mm.find_last_where(mm => mm > 0.0)
+  }
+
+  hours = found.water.size - 1
+  expect found.has_film == List.filled_by(hours, hour => expected.film_hours.has(hour))
+}
+
 fn expect_plain_outcome(section: Section, outlook: Outlook, layer_hours: [Int], layer_mm: Int) {
   expected = plain.simulate(plain.solver_grid, section, outlook, layer_hours, layer_mm)
   outcome = outcome_of(Column(section), surface.skies(outlook), layer_hours, layer_mm)
@@ -202,6 +241,8 @@ fn expect_plain_outcome(section: Section, outlook: Outlook, layer_hours: [Int], 
   expect outcome.film_hour == expected.film_hour
   expect outcome.melt?.first_hour == expected.first_melt_hour
   expect (outcome.melt?.total_mm else 0.0).is_near(expected.melt_mm, 1e-6)
+  run = Run { column: Column(section), skies: surface.skies(outlook), layer_hours, layer_mm }
+  expect_plain_log(log([run])[0], expected)
   some(melt) = outcome.melt else return
   expect melt.starts_hidden != (expected.top_melt_hour is some(hour) and hour <= melt.first_hour)
   expect melt.top_cell == expected.melted_cells.first()
