@@ -5,6 +5,7 @@ import ./measuring { Gauge }
 import ./narrowing
 import ./needs
 import ./sharing
+import ./sheets { Sheet }
 import ./shifts
 import ./solver { Outcome }
 import ./survey { Section, Spreading, Survey }
@@ -22,9 +23,10 @@ pub data Advice {
   free_hours: List<Minute>,  // when each begins
   jobs: List<Job>,
   layers_needed: List<Size?>,  // to prevent all of a section's melt, if a thin cover can
+  sheets: List<Sheet>?,        // for each flight, if they were asked for
 }
 
-pub fn advise(runway: Survey) -> Advice {
+pub fn advise(runway: Survey, with_sheets: Bool = false) -> Advice {
   proved require runway.has_whole_outlooks()
   claim result.untreated.size == runway.sections.size, result.treated.size == runway.sections.size
   claim every section, outcomes in result.untreated {
@@ -89,7 +91,8 @@ pub fn advise(runway: Survey) -> Advice {
   )
 
   jobs = jobs_for(starts, shares)
-  treated = with_plan(forecaster, untreated, planned_trials(runway, jobs))
+  plan = planned_trials(runway, jobs)
+  treated = with_plan(forecaster, untreated, plan)
   inspections = inspection.list(runway.sections, untreated, treated)
   Advice {
     untreated,
@@ -98,6 +101,7 @@ pub fn advise(runway: Survey) -> Advice {
     free_hours: starts,
     jobs,
     layers_needed: needs.layers_needed(forecaster, untreated, room),
+    sheets: if with_sheets { sheets.draw_up(runway, forecaster, inspections, plan) } else { none },
   }
 }
 

@@ -1,6 +1,6 @@
 // Runs a survey's sections under all of its outlooks.
 import ./ice { Column }
-import ./solver { Outcome }
+import ./solver { Log, Outcome }
 import ./surface { Sky }
 import ./survey { Survey }
 import ./trials { Trial }
@@ -69,6 +69,12 @@ pub fn Forecaster.run(self, trials: [Trial]) -> List<Outcomes> {
   outcomes = solver.simulate(@runs_of(trials))
   each_trial = @outlooks.size
   List.filled_by(trials.size, i => Frozen.of(copy outcomes.chunk(i, each_trial)))
+}
+
+// Returns each trial's log in each outlook.
+pub fn Forecaster.log(self, trials: [Trial]) -> List<List<Log>> {
+  logs = solver.log(@runs_of(trials))
+  List.filled_by(trials.size, i => copy logs.chunk(i, @outlooks.size))
 }
 
 pub fn Forecaster.sections(self) -> Size { @columns.size }

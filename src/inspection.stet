@@ -73,7 +73,7 @@ pub fn depths(section: Section, runs: [Outcome]) -> Depths {
   Depths.around(wet_cm)
 }
 
-fn Depths.around(wet_cm: [F64]) -> Depths {
+pub fn Depths.around(wet_cm: [F64]) -> Depths {
   claim every cm in wet_cm { result.include(cm) }
 
   Depths {

@@ -25,7 +25,7 @@ fn main() -> u8 {
   // The report is of the advice for the survey that was read.
   claim before io.write_stdout(output) {
     any survey.parse(_) returned runway {
-      any advice.advise(advised) returned found {
+      any advice.advise(advised, _) returned found {
         identical(advised, runway) and output == report.text(runway, found).bytes
       }
     }
