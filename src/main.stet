@@ -1,4 +1,4 @@
-// runway-melt [SURVEY]
+// runway-melt [--sheets] [SURVEY]
 //
 // Reads a survey of an ice runway, and prints where it may melt and what to do about it.
 import cli
@@ -11,6 +11,7 @@ import ./survey
 // Predicts melt inside an ice runway, and plans inspections and snow-spreading.
 data Options {
   survey: cli.File?,  // the survey, in JSON; standard input is read if there's none
+  sheets: Bool,       // give each flight a table of the water in its sections
 }
 
 Options is cli.Cli { survey as "SURVEY" }
@@ -41,7 +42,7 @@ fn main() -> u8 {
   }
 
   runway = survey.parse(source) catch e { return report_error(1, e.message) }
-  io.write_stdout(report.text(runway, advice.advise(runway))) catch e {
+  io.write_stdout(report.text(runway, advice.advise(runway, options.sheets))) catch e {
     return report_error(3, "the output is incomplete: {e}")
   }
 

@@ -3,12 +3,14 @@ import printf
 import unicode
 import ./advice { Advice, Job }
 import ./inspection { Depths, Entry }
+import ./sheets { Amount, Line, Sheet }
 import ./solver { Melt, Outcome }
-import ./survey { Flight, Survey }
+import ./survey { Survey }
 import ./times { Time }
 
 const line_width = 100
 const inspection_alignments: List<unicode.Align> = [:left, :left, :right, :right, :right]
+const sheet_alignments: List<unicode.Align> = [:left, :left, :right, :right, :right, :right]
 const job_alignments: List<unicode.Align> = [:left, :left, :left, :right]
 
 pub fn text(runway: Survey, advice: Advice) -> Text {
@@ -89,8 +91,6 @@ fn inspection_row(runway: Survey, advice: Advice, entry: Entry) -> List<Text> {
 
   section = runway.sections[entry.section]
   runs = advice.untreated[entry.section]
-
-  // Where to look has to be right whether or not the work gets done.
   either_way = runs.value + advice.treated[entry.section].value
   melting = runs.count(run => run.melt is not none or run.film_hour is not none)
   [
@@ -98,9 +98,15 @@ fn inspection_row(runway: Survey, advice: Advice, entry: Entry) -> List<Text> {
     "{runway.time_after(entry.hour)}",
     "{melting} of {runs.size}",
     if melting > 0 and runs.all(run => run.melt is none) { "trace" } else { worst_melt(runs) },
-    depth_range(inspection.depths(section, either_way)),
+    depths_to_drill(runway, advice, entry.section),
     how_it_starts(section, either_way.filter_map(run => run.melt)),
   ]
+}
+
+// Where to look has to be right whether or not the work gets done.
+fn depths_to_drill(runway: Survey, advice: Advice, section: Size) -> Text {
+  either_way = advice.untreated[section].value + advice.treated[section].value
+  depth_range(inspection.depths(runway.sections[section], either_way))
 }
 
 // Melt is rounded up, so that a little doesn't read as none. A film adds nothing.
@@ -121,27 +127,64 @@ fn how_it_starts(section: survey.Section, melts: [Melt]) -> Text {
 }
 
 fn flight_lists(runway: Survey, advice: Advice) -> Text {
-  claim every flight in runway.flights { result.contains(flight_list(runway, advice, flight)) }
+  claim every at in 0..runway.flights.size { result.contains(flight_list(runway, advice, at)) }
 
   if runway.flights.is_empty() { return "" }
   var out = "DRILL BEFORE EACH FLIGHT\n"
-  for flight in runway.flights.sorted_by(flight => flight.from.minute) {
-    out.add(flight_list(runway, advice, flight))
+  positions = List.filled_by(runway.flights.size, at => at)
+  for at in positions.sorted_by(at => runway.flights[at].from.minute) {
+    out.add(flight_list(runway, advice, at))
   }
 
   out
 }
 
-fn flight_list(runway: Survey, advice: Advice, flight: Flight) -> Text {
-  claim result.starts_with(printf.replace_control_chars(flight.name))
-  claim every section in inspection.before_flight(runway, advice.inspections, flight) {
-    result.contains(as_listed(runway.sections[section].name))
+// `at` is the flight's position in the survey.
+fn flight_list(runway: Survey, advice: Advice, at: Size) -> Text {
+  claim result.starts_with(printf.replace_control_chars(runway.flights[at].name))
+  claim if advice.sheets is none {
+    every section in inspection.before_flight(runway, advice.inspections, runway.flights[at]) {
+      result.contains(as_listed(runway.sections[section].name))
+    }
   }
 
+  flight = runway.flights[at]
   due = inspection.before_flight(runway, advice.inspections, flight)
   name = printf.replace_control_chars(flight.name)
-  "{name}, {flight.from}: {due.size.with_noun("section", "sections")}\n"
-    + name_lines(due.map(section => runway.sections[section].name))
+  title = "{name}, {flight.from}: {due.size.with_noun("section", "sections")}\n"
+  if advice.sheets is some(sheets) { return title + sheet_table(runway, advice, sheets[at]) }
+  title + name_lines(due.map(section => runway.sections[section].name))
+}
+
+fn sheet_table(runway: Survey, advice: Advice, sheet: Sheet) -> Text {
+  if sheet.is_empty() { return "" }
+  unicode.format_table(sheet_rows(runway, advice, sheet), sheet_alignments)
+}
+
+// The first column is empty, which indents the table.
+fn sheet_rows(runway: Survey, advice: Advice, sheet: Sheet) -> List<List<Text>> {
+  titles: List<Text> = ["", "section", "water mm", "outlooks", "wet cm", "depth cm"]
+  [titles] + sheet.map(line => sheet_row(runway, advice, line))
+}
+
+fn sheet_row(runway: Survey, advice: Advice, line: Line) -> List<Text> {
+  [
+    "",
+    runway.sections[line.section].name,
+    water_text(line.amount),
+    "{line.wet_outlooks} of {runway.outlooks.size}",
+    line.wet_depths.map(depths => depth_range(depths)) else "-",
+    depths_to_drill(runway, advice, line.section),
+  ]
+}
+
+fn water_text(amount: Amount) -> Text {
+  match amount {
+    :tenths(tenths) => "{tenths / 10}.{tenths % 10}"
+    :trace => "trace"
+    :probe => "probe"
+    :dry => "none"
+  }
 }
 
 // Lists names on as many indented lines as they need.

@@ -2,7 +2,7 @@ import random
 import ./advice { advise, any_survey, drill_some, outlook, plain_outcomes, runway, section }
 import ./ice { Column }
 import ./plain { PlainOutcome }
-import ./survey { Pocket, Probe }
+import ./survey { Flight, Pocket, Probe }
 import ./solver { Energy, made_up_outcome }
 import ./weather { Run }
 import ./surface
@@ -129,6 +129,27 @@ test "the printed lists have cold ice just if warm wind wets it or it melts insi
   }
 
   expect_plain_lists(edit survey, edit rng)
+}
+
+test "sheets change just the flights' lists, and have their sections and depths" (seed: u32) {
+  set_time_limit(120s)
+  var rng = random.new(seed)
+  var survey = any_survey(edit rng, 4)
+  drill_some(edit survey, edit rng)
+  to = survey.start.minute + 1 + rng.below(60 * survey.hours())
+  survey.flights.push(flight("F", to - 90, to))
+
+  (brief, full) = (text(survey, advise(survey)), text(survey, advise(survey, with_sheets: true)))
+  expect brief.split_text("\n\n").filter(part => not part.starts_with("DRILL"))
+    == full.split_text("\n\n").filter(part => not part.starts_with("DRILL"))
+
+  (list, sheet) = (lines_under(brief, "DRILL"), lines_under(full, "DRILL"))
+  expect sheet[0] == list[0]
+  rows = sheet[min(2, sheet.size)..].map(line => line.words().map(word => copy word))
+  names = if list.size > 1 { names_in(list[1]) } else { [] }
+  expect rows.map(row => row[0]).sorted() == names.sorted()
+  inspections = rows_under(full, "INSPECTION LIST")
+  expect rows.all(row => inspections.any(listed => listed[0] == row[0] and listed[7] == row[6]))
 }
 
 test "a frozen runway's report" {
