@@ -48,6 +48,11 @@ pub fn before_flight(runway: Survey, entries: [Entry], flight: Flight) -> List<S
     }
   }
 
+  // No flight goes without a section in which water was found.
+  claim if lists_pockets(entries, runway.sections) and runway.start.minute < flight.to.minute {
+    every at, section in runway.sections { section.pockets.is_empty() or result.has(at) }
+  }
+
   entries
     .filter(entry => runway.time_after(entry.hour).minute < flight.to.minute)
     .map(entry => entry.section)

@@ -71,6 +71,9 @@ pub fn parse(source: [u8]) -> Survey {
     }
   }
 
+  // No water is entered twice.
+  claim if succeeds { every section in result.sections { are_apart(section.pockets) } }
+
   // The report tells sections apart by their names alone.
   claim if succeeds { are_distinct(result.sections.map(section => section.name)) }
   claim if succeeds {
@@ -150,7 +153,17 @@ fn check_probes(section: Section) {
   }
 }
 
+spec fn are_apart(pockets: [Pocket]) -> Bool {
+  every j in 0..pockets.size {
+    every i in 0..j {
+      pockets[i].bottom_cm <= pockets[j].top_cm or pockets[j].bottom_cm <= pockets[i].top_cm
+    }
+  }
+}
+
 fn check_pockets(section: Section) {
+  claim if succeeds { are_apart(section.pockets) }
+
   pockets = section.pockets.sorted_by(pocket => pocket.top_cm)
   for i in 1..pockets.size {
     if pockets[i].top_cm < pockets[i - 1].bottom_cm {
