@@ -53,6 +53,24 @@ pub fn advise(runway: Survey, with_sheets: Bool = false) -> Advice {
         or inspection.melts_at(result.treated[entry.section].value, entry.hour))
   }
 
+  claim (result.sheets is not none) == with_sheets
+  claim if result.sheets is some(all) {
+    all.size == runway.flights.size and every at, flight in runway.flights {
+      is_permutation(
+        all[at].map(line => line.section),
+        inspection.before_flight(runway, result.inspections, flight),
+      )
+    }
+  }
+
+  claim if result.sheets is some(all) {
+    all.size == runway.flights.size and every at, flight in runway.flights {
+      every line in all[at] {
+        line.is_safe(runway, flight, layers_of(runway, result.jobs, line.section))
+      }
+    }
+  }
+
   claim every job in result.jobs {
     shifts.is_safe_hour(runway.shifts, runway.flights, job.start)
   }

@@ -21,6 +21,12 @@ pub spec fn is_forecast(
   }
 }
 
+pub spec fn are_logs_of(logs: [Log], runway: Survey, section: Int, layer_hours: [Int]) -> Bool {
+  logs.size == runway.outlooks.size and every outlook, log in logs {
+    is_run_of(log.outcome.solved_run(), runway, section, layer_hours, outlook)
+  }
+}
+
 pub spec fn is_run_of(
   run: Run,
   runway: Survey,
@@ -73,6 +79,11 @@ pub fn Forecaster.run(self, trials: [Trial]) -> List<Outcomes> {
 
 // Returns each trial's log in each outlook.
 pub fn Forecaster.log(self, trials: [Trial]) -> List<List<Log>> {
+  claim result.size == trials.size
+  claim every at, trial in trials {
+    are_logs_of(result[at], @runway, trial.section, trial.layer_hours)
+  }
+
   logs = solver.log(@runs_of(trials))
   List.filled_by(trials.size, i => copy logs.chunk(i, @outlooks.size))
 }

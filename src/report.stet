@@ -76,13 +76,18 @@ spec fn shows_entry(row: [Text], runway: Survey, advice: Advice, entry: Entry) -
     and entry.section < runway.sections.size
     and row[0] == runway.sections[entry.section].name
     and row[1] == "{runway.time_after(entry.hour)}"
-    and entry.section < min(advice.untreated.size, advice.treated.size)
+    and shows_depths(row[4], runway, advice, entry.section)
+}
+
+spec fn shows_depths(cell: Str, runway: Survey, advice: Advice, section: Size) -> Bool {
+  section < runway.sections.size
+    and section < min(advice.untreated.size, advice.treated.size)
     and any depths: Depths {
-      row[4] == depth_range(depths)
-        and depths.reach_warm_probes(runway.sections[entry.section])
-        and depths.reach_pockets(runway.sections[entry.section])
-        and depths.reach_all_melt(advice.untreated[entry.section].value)
-        and depths.reach_all_melt(advice.treated[entry.section].value)
+      cell == depth_range(depths)
+        and depths.reach_warm_probes(runway.sections[section])
+        and depths.reach_pockets(runway.sections[section])
+        and depths.reach_all_melt(advice.untreated[section].value)
+        and depths.reach_all_melt(advice.treated[section].value)
     }
 }
 
@@ -105,6 +110,8 @@ fn inspection_row(runway: Survey, advice: Advice, entry: Entry) -> List<Text> {
 
 // Where to look has to be right whether or not the work gets done.
 fn depths_to_drill(runway: Survey, advice: Advice, section: Size) -> Text {
+  claim shows_depths(result, runway, advice, section)
+
   either_way = advice.untreated[section].value + advice.treated[section].value
   depth_range(inspection.depths(runway.sections[section], either_way))
 }
@@ -153,6 +160,10 @@ fn flight_list(runway: Survey, advice: Advice, at: Size) -> Text {
     }
   }
 
+  claim if advice.sheets is some(sheets) {
+    at < sheets.size and result.ends_with(sheet_table(runway, advice, sheets[at]))
+  }
+
   flight = runway.flights[at]
   due = inspection.before_flight(runway, advice.inspections, flight)
   name = printf.replace_control_chars(flight.name)
@@ -162,17 +173,34 @@ fn flight_list(runway: Survey, advice: Advice, at: Size) -> Text {
 }
 
 fn sheet_table(runway: Survey, advice: Advice, sheet: Sheet) -> Text {
+  claim if not sheet.is_empty() {
+    result == unicode.format_table(sheet_rows(runway, advice, sheet), sheet_alignments)
+  }
+
   if sheet.is_empty() { return "" }
   unicode.format_table(sheet_rows(runway, advice, sheet), sheet_alignments)
 }
 
 // The first column is empty, which indents the table.
 fn sheet_rows(runway: Survey, advice: Advice, sheet: Sheet) -> List<List<Text>> {
+  claim result.size == 1 + sheet.size
+  claim every at, line in sheet { shows_line(result[1 + at], runway, advice, line) }
+
   titles: List<Text> = ["", "section", "water mm", "outlooks", "wet cm", "depth cm"]
   [titles] + sheet.map(line => sheet_row(runway, advice, line))
 }
 
+spec fn shows_line(row: [Text], runway: Survey, advice: Advice, line: Line) -> Bool {
+  row.size == 6
+    and line.section < runway.sections.size
+    and row[1] == runway.sections[line.section].name
+    and row[2] == water_text(line.amount)
+    and shows_depths(row[5], runway, advice, line.section)
+}
+
 fn sheet_row(runway: Survey, advice: Advice, line: Line) -> List<Text> {
+  claim shows_line(result, runway, advice, line)
+
   [
     "",
     runway.sections[line.section].name,

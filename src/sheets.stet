@@ -16,7 +16,48 @@ const picometres_per_tenth = 100_000_000
 pub type Amount = tenths(Int) | trace | probe | dry
 
 // One section during one flight.
-pub data Line { section: Size, amount: Amount, wet_outlooks: Size, wet_depths: Depths? }
+pub data Line {
+  section: Size,
+  amount: Amount,
+  wet_outlooks: Size,
+  wet_depths: Depths?,
+  untreated: ProofOnly<List<Log>>,
+  treated: ProofOnly<List<Log>>,
+}
+
+// The line was read from its section's logs in every outlook, with no new snow and with these
+// layers, and plays down none of them.
+pub spec fn Line.is_safe(self, runway: Survey, flight: Flight, layer_hours: [Int]) -> Bool {
+  opaque
+
+  forecast.are_logs_of(@untreated, runway, @section, [])
+    and forecast.are_logs_of(@treated, runway, @section, layer_hours)
+    and (every log in @untreated { @amount.covers(log, runway, flight) })
+    and (every log in @treated { @amount.covers(log, runway, flight) })
+}
+
+spec fn Amount.covers(self, log: Log, runway: Survey, flight: Flight) -> Bool {
+  (every hour, reading in log.water {
+    if reading is some(water) and is_read_at(runway, flight, hour) { @is_at_least(water) }
+  })
+    and every hour, has_film in log.has_film {
+      if has_film and overlaps(runway, flight, hour) { self is :tenths(_) | :trace }
+    }
+}
+
+spec fn Amount.is_at_least(self, water: Water) -> Bool {
+  self is :tenths(tenths) and 1_000_000_000 * tenths >= 10 * water.picometres
+}
+
+// Water is read as each of a flight's hours begins and ends.
+spec fn is_read_at(runway: Survey, flight: Flight, hour: Int) -> Bool {
+  overlaps(runway, flight, hour) or overlaps(runway, flight, hour - 1)
+}
+
+spec fn overlaps(runway: Survey, flight: Flight, hour: Int) -> Bool {
+  begins = runway.start.minute + 60 * hour
+  hour >= 0 and begins < flight.to.minute and flight.from.minute < begins + 60
+}
 
 // The wettest section comes first.
 pub type Sheet = List<Line>
@@ -28,18 +69,33 @@ pub fn draw_up(
   entries: [Entry],
   plan: [Trial],
 ) -> List<Sheet> {
-  // Logs are large, so a core keeps only enough of them to fill its lanes.
-  groups = entries.map(entry => plan[entry.section]).chunks(lanes).map(group => copy group)
-  var lines = Map<Size, List<Line>>()
-  for group in parallel.map(groups, group => lines_for(runway, forecaster, group)) {
-    for (section, own) in group { lines[section] = own }
+  proved require identical(forecaster.runway, runway)
+  proved require every section, trial in plan { trial.section == section }
+  claim result.size == runway.flights.size
+  claim every at, flight in runway.flights {
+    is_permutation(
+      result[at].map(line => line.section),
+      inspection.before_flight(runway, entries, flight),
+    )
   }
 
-  List.filled_by(runway.flights.size, flight => {
-    inspection.before_flight(runway, entries, runway.flights[flight])
-      .map(section => lines[section][flight])
-      .sorted_by(line => -rank(line.amount))
+  claim every at, flight in runway.flights { are_safe(result[at], runway, plan, flight) }
+
+  lines = lines_by_section(runway, forecaster, plan, entries.map(entry => entry.section))
+  List.filled_by(runway.flights.size, at => {
+    due = inspection.before_flight(runway, entries, runway.flights[at])
+    in_order = due.sorted_by(section => -rank(lines[section][at].amount))
+    sheet = in_order.map(section => lines[section][at])
+    prove sheet.map(line => line.section) == in_order
+    prove are_safe(sheet, runway, plan, runway.flights[at])
+    sheet
   })
+}
+
+pub spec fn are_safe(lines: [Line], runway: Survey, plan: [Trial], flight: Flight) -> Bool {
+  every line in lines {
+    line.section < plan.size and line.is_safe(runway, flight, plan[line.section].layer_hours)
+  }
 }
 
 table rank(amount: Amount) -> Int {
@@ -49,11 +105,57 @@ table rank(amount: Amount) -> Int {
   :dry            => -2
 }
 
-// Returns each trial's section, with its line for every flight.
-fn lines_for(runway: Survey, forecaster: Forecaster, plan: [Trial]) -> List<(Size, List<Line>)> {
-  bare_logs = forecaster.log(plan.map(trial => Trial.bare(trial.section)))
-  List.filled_by(plan.size, at => {
-    (trial, untreated) = (plan[at], bare_logs[at])
+spec fn are_lines_of(lines: [Line], runway: Survey, plan: [Trial], section: Int) -> Bool {
+  0 <= section < plan.size and lines.size == runway.flights.size and every at, line in lines {
+    line.section == section and line.is_safe(runway, runway.flights[at], plan[section].layer_hours)
+  }
+}
+
+// Each section has a line for every flight.
+fn lines_by_section(
+  runway: Survey,
+  forecaster: Forecaster,
+  plan: [Trial],
+  sections: [Size],
+) -> Map<Size, List<Line>> {
+  proved require identical(forecaster.runway, runway)
+  proved require every section, trial in plan { trial.section == section }
+  claim every section, own in result { are_lines_of(own, runway, plan, section) }
+
+  // Logs are large, so a core keeps only enough of them to fill its lanes.
+  groups = parallel.filled_by(sections.size.ceil_div(lanes), number => {
+    group = sections[number * lanes..min((number + 1) * lanes, sections.size)]
+    lines_for(runway, forecaster, plan, group)
+  })
+
+  var lines = Map<Size, List<Line>>()
+  for group in groups {
+    invariant every section, own in lines { are_lines_of(own, runway, plan, section) }
+
+    prove every found in group { are_lines_of(found.1, runway, plan, found.0) }
+    for (section, own) in group {
+      invariant every done, earlier in lines { are_lines_of(earlier, runway, plan, done) }
+
+      lines[section] = own
+    }
+  }
+
+  lines
+}
+
+fn lines_for(
+  runway: Survey,
+  forecaster: Forecaster,
+  plan: [Trial],
+  sections: [Size],
+) -> List<(Size, List<Line>)> {
+  proved require identical(forecaster.runway, runway)
+  proved require every section, trial in plan { trial.section == section }
+  claim every found in result { are_lines_of(found.1, runway, plan, found.0) }
+
+  bare_logs = forecaster.log(sections.map(section => Trial.bare(section)))
+  List.filled_by(sections.size, at => {
+    (trial, untreated) = (plan[sections[at]], bare_logs[at])
     treated = if trial.layer_hours.is_empty() { untreated } else { forecaster.log([trial])[0] }
     lines =
       runway.flights.map(flight => line_for(runway, flight, trial.section, untreated, treated))
@@ -65,6 +167,10 @@ fn lines_for(runway: Survey, forecaster: Forecaster, plan: [Trial]) -> List<(Siz
 data Hours { first: Size, end: Size }
 
 fn Hours.of(runway: Survey, flight: Flight) -> Hours {
+  claim every hour: Int {
+    overlaps(runway, flight, hour) == (result.first <= hour < result.end)
+  }
+
   Hours {
     first: max(flight.from.minute - runway.start.minute, 0) / 60,
     end: (flight.to.minute - runway.start.minute).ceil_div(60),
@@ -87,6 +193,11 @@ fn line_for(
   untreated: [Log],
   treated: [Log],
 ) -> Line {
+  claim result.section == section
+  claim identical(result.untreated, untreated), identical(result.treated, treated)
+  claim every log in untreated { result.amount.covers(log, runway, flight) }
+  claim every log in treated { result.amount.covers(log, runway, flight) }
+
   hours = Hours.of(runway, flight)
   water = untreated.flat_map(log => hours.water(log)) + treated.flat_map(log => hours.water(log))
   has_film = untreated.any(log => hours.have_film(log)) or treated.any(log => hours.have_film(log))
@@ -99,10 +210,15 @@ fn line_for(
     amount: amount_of(runway.sections[section], water, has_film),
     wet_outlooks: are_wet.count(is_wet => is_wet),
     wet_depths: wet_depths(water, has_film),
+    untreated: proof_only(untreated),
+    treated: proof_only(treated),
   }
 }
 
 fn amount_of(section: Section, water: [Water], has_film: Bool) -> Amount {
+  claim every reading in water { result.is_at_least(reading) }
+  claim if has_film { result is :tenths(_) | :trace }
+
   if water.map(reading => reading.picometres).max() is some(most) {
     return :tenths(most.ceil_div(picometres_per_tenth))
   }

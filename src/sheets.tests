@@ -64,9 +64,26 @@ test "a sheet has the water that stays only because the planned snow keeps it wa
   expect sheets_of(survey)[0][0].amount == :dry
 }
 
+// A line without what only proofs can see.
+data PlainLine { section: Size, amount: Amount, wet_outlooks: Size, wet_depths: Depths? }
+
+fn Line.plain(self) -> PlainLine {
+  PlainLine {
+    section: @section,
+    amount: @amount,
+    wet_outlooks: @wet_outlooks,
+    wet_depths: @wet_depths,
+  }
+}
+
 // This follows the words of README.md. Each outlook has a run with no new snow and one with the
 // plan.
-fn plain_line(survey: Survey, flight: Flight, at: Size, outlooks: [List<PlainOutcome>]) -> Line {
+fn plain_line(
+  survey: Survey,
+  flight: Flight,
+  at: Size,
+  outlooks: [List<PlainOutcome>],
+) -> PlainLine {
   var most_mm = 0.0, wet_cm = List<F64>(), wet_outlooks = Set<Int>()
   for hour in 0..survey.hours() {
     begins = survey.start.minute + 60 * hour
@@ -102,12 +119,12 @@ fn plain_line(survey: Survey, flight: Flight, at: Size, outlooks: [List<PlainOut
     Depths { top_cm: whole(top.floor()), bottom_cm: whole((wet_cm.max() else top).ceil()) }
   })
 
-  Line { section: at, amount, wet_outlooks: wet_outlooks.size, wet_depths }
+  PlainLine { section: at, amount, wet_outlooks: wet_outlooks.size, wet_depths }
 }
 
 fn whole(number: F64) -> Int { number.to_int() else panic("it's finite") }
 
-fn plain_order(line: Line) -> (Int, Int, Int) {
+fn plain_order(line: PlainLine) -> (Int, Int, Int) {
   match line.amount {
     :tenths(tenths) => (0, -tenths, line.section)
     :trace => (1, 0, line.section)
@@ -131,14 +148,15 @@ fn expect_plain_sheets(edit survey: Survey, edit rng: random.Rng) {
     }))
   })
 
-  expect given.sheets == survey.flights.map(flight => {
-    lines = List.filled_by(forecasts.size, at => plain_line(survey, flight, at, forecasts[at]))
-    due = inspection.before_flight(survey, given.inspections, flight)
+  expect given.sheets.map(all => all.map(sheet => sheet.map(line => line.plain())))
+    == survey.flights.map(flight => {
+      lines = List.filled_by(forecasts.size, at => plain_line(survey, flight, at, forecasts[at]))
+      due = inspection.before_flight(survey, given.inspections, flight)
 
-    // No section that's wet during the flight is left off its sheet.
-    expect lines.all(line => line.amount == :dry or due.has(line.section))
-    due.map(at => lines[at]).sorted_by(plain_order)
-  })
+      // No section that's wet during the flight is left off its sheet.
+      expect lines.all(line => line.amount == :dry or due.has(line.section))
+      due.map(at => lines[at]).sorted_by(plain_order)
+    })
 }
 
 test "a random survey's sheets are the plain version's" (seed: u32) {

@@ -72,7 +72,9 @@ pub fn parse(source: [u8]) -> Survey {
   }
 
   // No water is entered twice.
-  claim if succeeds { every section in result.sections { are_apart(section.pockets) } }
+  claim if succeeds {
+    every section in result.sections { are_apart(section.pockets) }
+  }
 
   // The report tells sections apart by their names alone.
   claim if succeeds { are_distinct(result.sections.map(section => section.name)) }
