@@ -1,6 +1,8 @@
 #!/usr/bin/env python3
 """Runs a whole runway through the built program, and checks the rules on the report that it prints.
 
+It's run again with pockets in a quarter of the sections, for the drill sheets.
+
 The arguments, if any, are the numbers of sections, outlooks and days.
 """
 import json
@@ -97,5 +99,45 @@ for start_text, end_text, name, depth in jobs:
     cover[name] += int(depth)
     assert name in listed and cover[name] <= 100
     last_end = end
+
+assert "to 0.000 J/m2" in energy
+
+# Drilling finds a pocket, at any depth, in every fourth section.
+pockets = {}
+for own in survey["sections"][::4]:
+    top = rng.choice([0, rng.uniform(0, 40), rng.uniform(0, 320)])
+    pocket = {"top_cm": top, "bottom_cm": top + rng.uniform(1, 30), "water": rng.choice([0.1, 1])}
+    own["pockets"] = [pocket]
+    pockets[own["name"]] = pocket
+survey["flights"].insert(0, {"name": "F99", **window(-1, 90)})
+with open("drilled.json", "w") as file:
+    json.dump(survey, file)
+
+began = time.monotonic()
+report = subprocess.check_output([os.environ["PROGRAM"], "--sheets", "drilled.json"], text=True)
+print(f"with {len(pockets)} pockets and the sheets: {time.monotonic() - began:.2f} s")
+
+_, inspections, flights, _, _, energy = report.split("\n\n")
+listed = {row[0]: row for row in table(inspections)}
+assert {name for name, row in listed.items() if row[5] == "water found"} == set(pockets)
+for name, pocket in pockets.items():
+    top, bottom = map(int, listed[name][4].split("-"))
+    assert top <= pocket["top_cm"] and pocket["bottom_cm"] <= bottom
+
+RANKS = {"trace": 0, "probe": -1, "none": -2}
+sheets = re.split(r"^F\d+, .*$", flights, flags=re.M)[1:]
+for flight, sheet in zip(survey["flights"], sheets, strict=True):
+    rows = [row[1:] for row in table(sheet)]
+    due = {name for name, row in listed.items() if parse(row[1]) < parse(flight["to"])}
+    assert sorted(row[0] for row in rows) == sorted(due) and due >= set(pockets), flight
+    assert all(row[4] == listed[row[0]][4] for row in rows), flight
+    order = [(-float(RANKS.get(row[1], row[1])), int(row[0][1:])) for row in rows]
+    assert order == sorted(order), flight
+
+# The first flight is read at the start, when all the water that was entered is still there.
+first_mm = {row[1]: row[2] for row in table(sheets[0])}
+for name, pocket in pockets.items():
+    entered_mm = 9.17 * (pocket["bottom_cm"] - pocket["top_cm"]) * pocket["water"]
+    assert float(first_mm[name]) >= entered_mm, name
 
 assert "to 0.000 J/m2" in energy

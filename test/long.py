@@ -35,3 +35,18 @@ survey["spreading"]["max_cover_mm"] = 20
 survey["shifts"] = [{"from": "2027-01-10 00:00", "to": "2027-01-10 01:00"}]
 report = subprocess.check_output([os.environ["PROGRAM"]], input=json.dumps(survey), text=True)
 assert "of 1 free hour" in report and "Energy balances in every column" in report
+
+# A column that starts as water gives it all up in the cold. The sheets log every hour of that.
+survey["outlooks"][0].update(name="night", sunlight_w_m2=[0] * HOURS, air_c=[-100] * HOURS)
+survey["shifts"] = []
+survey["flights"] = [
+    {"name": "long", "from": "2027-01-10 00:00", "to": "2086-01-10 00:00"},
+    {"name": "last", "from": "2086-01-10 00:00", "to": "2086-01-10 01:00"},
+]
+for section in survey["sections"]:
+    section["pockets"] = [{"top_cm": 0, "bottom_cm": 350, "water": 1}]
+command = [os.environ["PROGRAM"], "--sheets"]
+report = subprocess.check_output(command, input=json.dumps(survey), text=True)
+rows = [line.split() for line in report.splitlines() if line.startswith("  S")]
+assert [row[1] for row in rows] == ["3209.5", "3209.5", "none", "none"]
+assert "Energy balances in every column" in report and "WHERE SNOW" not in report

@@ -88,6 +88,15 @@ def random_survey(rng):
     return survey
 
 
+def drilled_survey(rng):
+    survey = random_survey(rng)
+    for own in survey["sections"][::2]:
+        top = rng.choice([0, rng.uniform(0, 40), rng.uniform(0, 320)])
+        water = rng.choice([1, rng.uniform(0.01, 1)])
+        own["pockets"] = [{"top_cm": top, "bottom_cm": top + rng.uniform(1, 30), "water": water}]
+    return survey
+
+
 def printed_jobs(survey):
     Path("survey.json").write_text(json.dumps(survey))
     reports = {
@@ -131,6 +140,9 @@ jobs = 0
 for seed in range(FIRST_SEED, FIRST_SEED + SURVEYS):
     jobs += len(check(f"seed {seed}", random_survey(random.Random(seed))))
 assert jobs > 10 * SURVEYS
+
+for seed in range(FIRST_SEED, FIRST_SEED + SURVEYS // 6):
+    check(f"seed {seed} with pockets", drilled_survey(random.Random(seed)))
 
 whole_runway = make_survey(random.Random(FIRST_SEED), 800, 20, 14, MIDSUMMER, 8, 20)
 assert len(check("the whole runway", whole_runway)) > 90
