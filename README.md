@@ -4,6 +4,7 @@ Sunlight can melt pockets inside an ice runway while its surface still looks sou
 
     stet build
     tmp/main examples/runway.json
+    tmp/main --sheets examples/drilled.json
 
 It reads standard input if no file is named. It exits with 1 for a mistake in the survey, 2 for a wrong option or a file that can't be read, and 3 if the output was lost.
 
@@ -58,12 +59,12 @@ A section melts when some of its ice holds water, or when it has a *film*: the v
 
 | Column | Meaning |
 |-|-|
-| from | The first hour in which any outlook melts the section, with the planned snow or without it |
+| from | The first hour in which any outlook melts the section, with the planned snow or without it. It's `start` if the section has a pocket, or a probe at 0 °C or above |
 | outlooks | How many of them melt it, with no new snow |
 | melt mm | The ice melted in the worst outlook with no new snow, as a depth of water. It's `trace` if the only melt with no new snow is a film |
-| depth cm | The depths to drill, below the top of the ice. They span the melt in every outlook, with the planned snow or without it, and every probe at 0 °C or above, even one below the column. A film counts as 0 to 3 cm. The top is rounded down and the bottom up, and it's one number if they're the same |
-| starts | `probe at 0 C` if a probe reads that or more. Otherwise `hidden` if, in any of those forecasts, melt other than a film begins while the top 3 cm are still frozen, and `top 3 cm` if not |
-| needs mm | The least new snow, in whole layers, that would keep it frozen in every outlook if it were there from the start. It's `no thin cover` if that would pass `max_cover_mm` |
+| depth cm | The depths to drill, below the top of the ice. They span the melt in every outlook, with the planned snow or without it, every cell that a pocket reaches into, and every probe at 0 °C or above, even one below the column. A film counts as 0 to 3 cm. The top is rounded down and the bottom up, and it's one number if they're the same |
+| starts | `water found` if the section has a pocket, or else `probe at 0 C` if a probe reads that or more. Otherwise `hidden` if, in any of those forecasts, melt other than a film begins while the top 3 cm are still frozen, and `top 3 cm` if not |
+| needs mm | The least new snow, in whole layers, that would keep its ice from melting in every outlook if it were there from the start. It's `no thin cover` if that would pass `max_cover_mm` |
 | with plan | The melt in the worst outlook if the planned work is done |
 
 ### What can still be missed
@@ -73,9 +74,66 @@ A section melts when some of its ice holds water, or when it has a *film*: the v
 - Water from melting snow that lies on ice at 0 °C or below.
 - Melt that would come only if part of the planned work were done. The forecasts have all of it or none.
 
+## Pockets that were found
+
+Enter what drilling finds in a section's `pockets`, as it stands at `start`. [examples/drilled.json](examples/drilled.json) has two, such as:
+
+    "pockets": [{"top_cm": 12, "bottom_cm": 27, "water": 0.5}]
+
+Depths are below the top of the ice, from 0 to 350, with the top less than the bottom. `water` is the share of that ice that has melted, above 0 and at most 1, and each centimetre holds 9.17 mm × `water`. Pockets may be in any order, and may touch but not overlap.
+
+Every cell that a pocket reaches into starts at 0 °C, whatever the probes say, with the water of the parts inside it. That water then grows or refreezes in every forecast. The section is listed from `start`, and so for every flight:
+
+    INSPECTION LIST
+    section    from              outlooks  melt mm  depth cm  starts
+    threshold  2027-01-10 00:00    0 of 2     none       3-7  water found
+    touchdown  2027-01-10 00:00    2 of 2     11.7      6-45  water found
+    apron      2027-01-10 00:00    0 of 2     none       150  probe at 0 C
+    rollout    2027-01-10 02:00    1 of 2      9.2      6-45  hidden
+
+**Found water isn't forecast melt.** This list's `outlooks` and `melt mm`, the snow table and the plan count only ice that melts after `start`. So a section that says `none` may still hold water, and the plan doesn't mind that snow on a pocket can slow its freezing.
+
+## Drill sheets
+
+With `--sheets`, each flight's names become a table of the water that its sections may hold while it's there:
+
+    DRILL BEFORE EACH FLIGHT
+    Basler, 2027-01-10 00:30: 3 sections
+      section    water mm  outlooks  wet cm  depth cm
+      touchdown      68.8    2 of 2   10-31      6-45
+      threshold       5.6    2 of 2     3-7       3-7
+      apron         probe    0 of 2       -       150
+    C-17, 2027-01-10 09:30: 4 sections
+      section    water mm  outlooks  wet cm  depth cm
+      touchdown      78.7    2 of 2    6-45      6-45
+      rollout         8.1    1 of 2    6-45      6-45
+      apron         probe    0 of 2       -       150
+      threshold      none    0 of 2       -       3-7
+
+The water in the ice is read at the beginning and end of each hour of the outlooks that the flight overlaps, in every outlook, with the planned snow and without it. So the C-17, from 09:30 to 11:00, is read at 09:00, 10:00 and 11:00. A film in any of those hours counts.
+
+| Column | Meaning |
+|-|-|
+| water mm | The most water in the whole column at any one reading, found or melted, rounded up to 0.1. If there's none, it's `trace` for a film, else `probe` if a probe reads 0 °C or above, else `none` |
+| outlooks | How many have water or a film then, with the planned snow or without it |
+| wet cm | The span of the cells that hold water at any of the readings, with 0 to 3 for a film, rounded as `depth cm` is. It's `-` if there's neither |
+| depth cm | As in the inspection list |
+
+Rows go from the most water to the least, as printed, and then `trace`, `probe` and `none`. Ties keep the survey's order.
+
+### What the sheets can miss
+
+**`none` isn't a reason to skip drilling.** The section was wet, or may have been, and the forecast only says that it's frozen at the readings. The sheets can miss all that the inspection list can, and also:
+
+- Water that forms and refreezes between two readings, or peaks between them.
+- Water that nobody entered, even around a probe at 0 °C. That ice starts dry.
+- Water in or on the snow, and any that drains in from elsewhere. Water stays in its cell.
+- Water that would stand only if part of the planned work were done.
+- Where the water is within a cell, and how long a thin pocket lasts. A pocket is spread through its cells, which are 3 cm thick at the top and 41 cm at the bottom.
+
 ## The survey
 
-It's one JSON file, and [examples/runway.json](examples/runway.json) is a whole one. Every field is required. Times are on the station's clock, as in `"2027-01-10 06:30"`.
+It's one JSON file, and [examples/runway.json](examples/runway.json) is a whole one. Every field but `pockets` is required. Times are on the station's clock, as in `"2027-01-10 06:30"`.
 
 | Field | What it holds |
 |-|-|
@@ -83,16 +141,16 @@ It's one JSON file, and [examples/runway.json](examples/runway.json) is a whole 
 | `spreading` | `layer_mm`, the snow that an hour's work lays on one section, and `max_cover_mm`, the deepest cover that the work may leave |
 | `shifts` | Each has `from` and `to` |
 | `flights` | Each has a `name`, and the `from` and `to` of the time for which the runway must be clear |
-| `sections` | Each has a `name`, `snow_mm`, `dust` from 0 (clean) to 1 (filthy), and `probes`, which each have `depth_cm` below the top of the ice and `temp_c` |
+| `sections` | Each has a `name`, `snow_mm`, `dust` from 0 (clean) to 1 (filthy), `probes`, which each have `depth_cm` below the top of the ice and `temp_c`, and any `pockets` |
 | `outlooks` | Each has a `name`, and a value for every hour in `sunlight_w_m2` (on level ground), `air_c`, `wind_m_s` and `cloud` (0 to 1) |
 
 ## How it works
 
 A column is 3.5 m of ice in 24 cells, under one cell of snow, and is stepped every 4 minutes. Infrared stops at the surface, and visible light fades with depth. Dust darkens the ice and catches light nearer the top. Snow shades and insulates until it melts. Water stays where it forms, and no snow falls or drifts. The constants are at the top of src/ice.stet and src/surface.stet.
 
-src/solver.stet steps eight columns at once, one in each SIMD lane, on every core. The planner, src/sharing.stet, gives each free hour to the section where it prevents the most melt, without solving every choice in full. A layer can't prevent the melt that comes before it, or any that's still there with it. So src/narrowing.stet tries a section in its worst outlooks, with a quicker form of the solver's equations, until it can't win the hour. Only the sections that might are solved in full, and every number in the report comes from the solver.
+src/solver.stet steps eight columns at once, one in each SIMD lane, on every core. The planner, src/sharing.stet, gives each free hour to the section where it prevents the most melt, without solving every choice in full. A layer can't prevent the melt that comes before it, or any that's still there with it. So src/narrowing.stet tries a section in its worst outlooks, with a quicker form of the solver's equations, until it can't win the hour. Only the sections that might are solved in full, and every number in the report comes from the solver. For the sheets, src/sheets.stet has the listed sections solved again, hour by hour, which adds about an eighth to the times below, and up to 10 MB.
 
-These times are on four cores with AVX-512, and with only AVX2 they're up to twice as long. They depend on how much of the runway melts. Thin layers, a thaw or many sections with the same readings take longer: 800 identical sections took 32 s and 270 MB.
+These times are on four cores with AVX-512, and with only AVX2 they're up to twice as long. They depend on how much of the runway melts. Thin layers, a thaw, deep pockets or many sections with the same readings take longer: 800 identical sections took 32 s and 270 MB.
 
 | Sections | Outlooks | Days | Time | Memory | Survey |
 |-|-|-|-|-|-|
@@ -105,30 +163,33 @@ These times are on four cores with AVX-512, and with only AVX2 they're up to twi
 The proofs are about runs that finish. That the program doesn't stop early is only tested.
 
 **Proved**
-- A survey that's accepted has an outlook, the same hours in all of its outlooks, no flight that ends outside them, and no two sections with one name, even allowing for stray spaces and invisible characters.
+- A survey that's accepted has an outlook, the same hours in all of its outlooks, no flight that ends outside them, no pockets that overlap, and no two sections with one name, even allowing for stray spaces and invisible characters.
 - The solver is asked for two forecasts of every section in every outlook, from the first hour to the last, and its answers are kept under that section and outlook. One has no new snow. The other has exactly the layers of the section's jobs, each from the first whole hour after the job ends.
-- If the solver finds melt in any of those, even just a film, the section is on the inspection list from that hour or earlier. One with a probe at 0 °C or above is on it from the start, and nothing is on it for any other reason.
-- A row's depths include the top and bottom of all the melt that the solver finds in those forecasts, 0 to 3 cm for a film, and each probe at 0 °C or above.
-- A flight's list has exactly the listed sections whose melt could begin before the flight is over.
+- If the solver finds melt in any of those, even just a film, the section is on the inspection list from that hour or earlier. One with a pocket, or a probe at 0 °C or above, is on it from the start, and nothing is on it for any other reason.
+- A row's depths include the top and bottom of all the melt that the solver finds in those forecasts, 0 to 3 cm for a film, the whole of each pocket, and each probe at 0 °C or above.
+- A flight's list has exactly the listed sections whose melt could begin before the flight is over, and so has every section with a pocket.
+- A flight's sheet has one line for each section on its list, and no others. Each line is read from the solver's logs of that section in every outlook, with no new snow and with the planned snow. It shows at least the water that any of them has at any of the flight's readings, and at least `trace` if one has a film in the flight's hours.
 - Each job is an hour that lies inside one shift, and overlaps no flight and no other job.
 - Each job names one of the survey's sections, and the jobs take no cover past `max_cover_mm`.
 - The free hours include every hour that the shifts, flights and outlooks allow, unless it overlaps an earlier free hour.
-- What's printed is the report for the survey that was read. It has a row with the name, time and depths of each listed section, a row for each job, and no other rows in those two tables. The text for each flight contains the name of every section on its list, in a form that reads back as that name once any quoting is undone. Control characters are replaced first.
+- What's printed is the report for the survey that was read. It has a row with the name, time and depths of each listed section, a row for each job, and no other rows in those two tables. Without sheets, the text for each flight contains the name of every section on its list, in a form that reads back as that name once any quoting is undone. Control characters are replaced first. With them, its table has a row with the name, water and depths to drill of each line of its sheet, and no other rows.
 - Inside the planner, a trial's layers are always in order, and a section is judged with just the layers that it holds. A trial resumes only from a state that's marked with the layers that it has by then, and that isn't later than the hour being tried.
 
 **Where those proofs stop**
-- At the solver. They cover what it's asked and where its answers go. It's only tested that each lane steps the right column through the right weather, lays each layer on time and is read back for the right section. So are the physics, and how a section's readings become a column and an outlook's become weather.
-- At the report's cells. Writing a time or a pair of depths as text, working out how deep a cell is, and lining up a table are only tested. So is that a flight's printed list has each name as an item of its own, and no extra one, and so is which names look alike.
+- At the solver. They cover what it's asked and where its answers go. It's only tested that each lane steps the right column through the right weather, lays each layer on time and is read back for the right section. So are the physics, how a section's readings and pockets become a column and an outlook's become weather, and how a log's water and films are read from a lane. Water is read to the nearest billionth of a millimetre.
+- At the report's cells. Writing a time, an amount of water or a pair of depths as text, working out how deep a cell is, and lining up a table are only tested. So is that a flight's printed list has each name as an item of its own, and no extra one, and so is which names look alike.
 
 **Checked on every run**
-- Each column's energy balances, including the heat used in melting, to 0.001 J/m² for each hour of the outlooks. If one didn't, the program would stop with no report. It's proved that no forecast in the report can skip this check. Tests give a faulty column to the forecasts, the planner's trials and its quicker equations, and see each of them stop.
+- Each column's energy balances, including the heat used in melting and the heat that found water gives up in freezing, to 0.001 J/m² for each hour of the outlooks. If one didn't, the program would stop with no report. It's proved that no forecast in the report can skip this check. Tests give a faulty column to the forecasts, the sheets' logs, the planner's trials and its quicker equations, and see each of them stop.
 - That the planner's search comes back from the other cores with the free hours and limits that it was given. The proof about covers rests on that.
 
 **Only tested**
 - Finding the melt, films included. The solver is compared with a plain version on random weather, with finer grids and with two exact solutions. It matches the untuned solver to the last bit, in runs of up to ten days.
+- That each column starts with just the water that was entered, and that found water isn't counted as melt.
+- That a sheet's logs are of the same forecasts as the rest of the report, that it shows no more water than it must, and its order, `outlooks` and `wet cm`. Whole sheets are compared with those of the plain version, on random surveys.
 - That snow stops shading the ice once it has melted.
 - That a section's forecast doesn't depend on the other sections.
-- That every job prevents some melt, and no single hour would prevent more on another section, counted in steps of 0.001 mm. Changing several hours at once might still do better. test/plans.py prints the plans for 60 random surveys and one of 800 sections, 20 outlooks and 14 days, and the program in audit/ tries every hour of them on every section, with no shortcuts. `test/plans.py 1000 300` tries 300 more, and leaves its files in the current folder.
+- That every job prevents some melt, and no single hour would prevent more on another section, counted in steps of 0.001 mm. Changing several hours at once might still do better. test/plans.py prints the plans for 70 random surveys, ten of them with pockets, and one of 800 sections, 20 outlooks and 14 days, and the program in audit/ tries every hour of them on every section, with no shortcuts. `test/plans.py 1000 300` tries 350 more, and leaves its files in the current folder.
 - That the planner's shortcuts change nothing. Its plan is compared with that of a search that solves every choice, on those surveys with 1, 4 and 16 cores, on small random ones, and on made-up runways with its jobs finishing in any order. The quicker equations round differently, so each of their runs is allowed 0.001 mm and a millionth of its melt. In tests of up to a fortnight, the difference is under a millionth of that.
-- That a row's depths are no wider than they need to be.
+- That a row's depths take in the whole of each cell that a pocket reaches into, and are no wider than they need to be.
 - The cover that each section needs, the report's other cells, and the rest of reading a survey, including that a valid one is accepted.

@@ -15,6 +15,16 @@ test "the example's report, from a file and from standard input" with scenarios 
   })
 }
 
+const drilled_example: [u8] = embed "../examples/drilled.json"
+const drilled_report: [u8] = embed "../examples/drilled.txt"
+
+test "the report for the example with pockets, with its sheets" with scenarios {
+  expected = CommandResult { stdout: drilled_report.utf8_lossy() }
+  scenarios.run(main, autostart: false, files: [("drilled.json", drilled_example)], () => {
+    expect run_command("--sheets drilled.json") == expected
+  })
+}
+
 test "each kind of mistake has its exit code, and prints no report" with scenarios {
   scenarios.run(main, autostart: false, () => {
     expect run_command("missing.json") == CommandResult {
