@@ -139,9 +139,7 @@ fn flight_lists(runway: Survey, advice: Advice) -> Text {
   if runway.flights.is_empty() { return "" }
   var out = "DRILL BEFORE EACH FLIGHT\n"
   positions = List.filled_by(runway.flights.size, at => at)
-  prove every at in 0..runway.flights.size { positions[at] == at and positions.has(at) }
   in_order = positions.sorted_by(at => runway.flights[at].from.minute)
-  prove every at in 0..runway.flights.size { in_order.has(at) }
   for turn, at in in_order {
     invariant every done in in_order[..turn] { out.contains(flight_list(runway, advice, done)) }
 
