@@ -109,6 +109,15 @@ pub fn advise(runway: Survey, with_sheets: Bool = false) -> Advice {
   )
 
   jobs = jobs_for(starts, shares)
+
+  // This is what keeps each cover within its limit.
+  prove every at, section in runway.sections {
+    layers = jobs.count(job => job.section == at)
+    layers <= room[at]
+      and (layers == 0
+        or section.snow_mm + runway.spreading.layer_mm * layers <= runway.spreading.max_cover_mm)
+  }
+
   plan = planned_trials(runway, jobs)
   treated = with_plan(forecaster, untreated, plan)
   inspections = inspection.list(runway.sections, untreated, treated)
