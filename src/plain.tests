@@ -17,7 +17,8 @@ pub data PlainOutcome {
   melted_cells: List<Int>,
   heat_gained: F64,
   water_mm: List<List<F64>>,  // in each cell, at the start and after each hour
-  film_hours: Set<Int>,
+  // For each hour, whether it has a film, or none if only rounding could decide.
+  has_film: List<Bool?>,
 }
 
 // Masses are in kg/m².
@@ -72,7 +73,8 @@ pub fn simulate(
   var snow_depth = F64(section.snow_mm) / 1000.0
   first_heat = cover.heat() + slabs.sum(slab => slab.heat())
   var film_hour: Int? = none, first_melt_hour: Int? = none, top_melt_hour: Int? = none
-  var water_mm: List<List<F64>> = [slabs.map(slab => slab.water)], film_hours = Set<Int>()
+  var water_mm: List<List<F64>> = [slabs.map(slab => slab.water)]
+  var has_film: List<Bool?> = List.filled(outlook.sunlight_w_m2.size, false)
   if slabs[0].water > 0.0 { top_melt_hour = 0 }
   var melt_mm = 0.0, has_melted = slabs.map(slab => slab.water > 0.0)
 
@@ -121,7 +123,13 @@ pub fn simulate(
       share_in_snow = snow_depth / 2.0 / 0.4 / beneath
       top_of_ice = (1.0 - share_in_snow) * face + share_in_snow * slabs[0].temperature
       if top_of_ice > 0.0 and film_hour is none { film_hour = hour }
-      if top_of_ice > 0.0 { film_hours.add(hour) }
+
+      // Slush at 0 on warm water is above 0 just if rounding has left a speck of it unmelted.
+      if face == 0.0 and slabs[0].temperature > 0.0 and snow_depth < 1e-15 {
+        if has_film[hour] == false { has_film[hour] = none }
+      } else if top_of_ice > 0.0 {
+        has_film[hour] = true
+      }
 
       // What goes down through the top of each cell, as heat and as light.
       var down: List<F64> = [(face - slabs[0].temperature) / beneath + light[0]]
@@ -159,6 +167,6 @@ pub fn simulate(
     melted_cells: List.filled_by(dz.size, i => i).filter(i => has_melted[i]),
     heat_gained: cover.heat() + slabs.sum(slab => slab.heat()) - first_heat,
     water_mm,
-    film_hours,
+    has_film,
   }
 }

@@ -230,8 +230,10 @@ fn expect_plain_log(found: Log, expected: plain.PlainOutcome) {
     expect water?.bottom_cell == cells_mm.find_last_where(mm => mm > 0.0)
   }
 
-  hours = found.water.size - 1
-  expect found.has_film == List.filled_by(hours, hour => expected.film_hours.has(hour))
+  expect found.has_film.size == expected.has_film.size
+  for hour, has_film in expected.has_film {
+    expect has_film is none or has_film == found.has_film[hour]
+  }
 }
 
 fn expect_plain_outcome(section: Section, outlook: Outlook, layer_hours: [Int], layer_mm: Int) {
@@ -260,11 +262,17 @@ fn steady_outlook(hours: Size, sunlight: F64, air: F64, wind: F64) -> Outlook {
 }
 
 test "the solver agrees with the plain version around the melting point" (seed: u32) {
+  expect_plain_near_melting(seed, each(false, true))
+}
+
+test "they agree on slush that lies on a warm pond" { expect_plain_near_melting(3341, true) }
+
+fn expect_plain_near_melting(seed: u32, has_pockets: Bool) {
   var rng = random.new(seed)
   hours = 12
   snow_mm = [0, 0, 2, 15, 300][rng.below(5)]
   var section = even_section(-0.1 - 3.0 * rng.float(), rng.float(), snow_mm)
-  if each(false, true) { section.pockets = any_pockets(edit rng) }
+  if has_pockets { section.pockets = any_pockets(edit rng) }
   outlook = Outlook {
     name: "changeable",
     sunlight_w_m2: List.filled_by(hours, _ => 1000.0 * rng.float()),
