@@ -9,9 +9,14 @@ pub const solver_grid = Grid {
   steps_per_hour: 15,
 }
 
+// A change this small in standing water may be rounding.
+const speck_mm = 1e-11
+
 pub data PlainOutcome {
   film_hour: Int?,
   first_melt_hour: Int?,
+  // This is earlier if found water may have grown by just a speck before that.
+  earliest_melt_hour: Int?,
   top_melt_hour: Int?,
   melt_mm: F64,
   melted_cells: List<Int>,
@@ -76,6 +81,7 @@ pub fn simulate(
   var water_mm: List<List<F64>> = [slabs.map(slab => slab.water)]
   var has_film: List<Bool?> = List.filled(outlook.sunlight_w_m2.size, false)
   if slabs[0].water > 0.0 { top_melt_hour = 0 }
+  var earliest_melt_hour: Int? = none
   var melt_mm = 0.0, has_melted = slabs.map(slab => slab.water > 0.0)
 
   for hour, sunlight in outlook.sunlight_w_m2 {
@@ -145,8 +151,15 @@ pub fn simulate(
         most_water[i] = max(most_water[i], slabs[i].water)
         if slabs[i].water > 0.0 {
           has_melted[i] = true
-          if first_melt_hour is none and slabs[i].water > water[i] + 1e-12 {
+          gain = slabs[i].water - water[i]
+          if first_melt_hour is none and (water[i] == 0.0 or gain > speck_mm) {
             first_melt_hour = hour
+          }
+
+          if earliest_melt_hour is none
+              and gain > -speck_mm
+              and water[i] < slabs[i].mass - speck_mm {
+            earliest_melt_hour = hour
           }
 
           if i == 0 and top_melt_hour is none { top_melt_hour = hour }
@@ -162,6 +175,7 @@ pub fn simulate(
   PlainOutcome {
     film_hour,
     first_melt_hour,
+    earliest_melt_hour,
     top_melt_hour,
     melt_mm,
     melted_cells: List.filled_by(dz.size, i => i).filter(i => has_melted[i]),

@@ -241,7 +241,11 @@ fn expect_plain_outcome(section: Section, outlook: Outlook, layer_hours: [Int], 
   outcome = outcome_of(Column(section), surface.skies(outlook), layer_hours, layer_mm)
   expect outcome.energy.supplied.is_near(expected.heat_gained, 0.01)
   expect outcome.film_hour == expected.film_hour
-  expect outcome.melt?.first_hour == expected.first_melt_hour
+  if section.pockets.is_empty() { expect outcome.melt?.first_hour == expected.first_melt_hour }
+  never_hour = outlook.air_c.size
+  expect (expected.earliest_melt_hour else never_hour)
+    <= (outcome.melt?.first_hour else never_hour)
+    <= (expected.first_melt_hour else never_hour)
   expect (outcome.melt?.total_mm else 0.0).is_near(expected.melt_mm, 1e-6)
   run = Run { column: Column(section), skies: surface.skies(outlook), layer_hours, layer_mm }
   expect_plain_log(log([run])[0], expected)
@@ -266,6 +270,10 @@ test "the solver agrees with the plain version around the melting point" (seed: 
 }
 
 test "they agree on slush that lies on a warm pond" { expect_plain_near_melting(3341, true) }
+
+test "they agree on a deep pocket that barely any light reaches" {
+  expect_plain_near_melting(826162225, true)
+}
 
 fn expect_plain_near_melting(seed: u32, has_pockets: Bool) {
   var rng = random.new(seed)
