@@ -31,7 +31,7 @@ None.
 - Ice starts dry except in the pockets that were entered, even at a probe that reads 0 °C or above. A section with either is listed, but gets snow only if more melt is forecast.
 - A pocket that only touches a cell's edge, as at 3 or 6.36 cm, doesn't reach into that cell.
 - Snow on a pocket in the top cell starts dry, at 0 °C.
-- Found water that refreezes and then melts again counts as forecast melt.
+- Any growth of a pocket counts as forecast melt, even from the faint light that reaches a deep one. So does found water that refreezes and melts again.
 - A sheet's water is read to a billionth of a millimetre before it's rounded up, so that 10 cm of water shows as 91.7 and not 91.8. Any water at all shows as at least 0.1.
 - Temperatures run in a straight line between probes, and stay level above the first and below the last. No heat crosses the bottom of a column.
 - Spread snow is as dusty as its section, and as warm as the air, up to 0 °C.
