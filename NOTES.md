@@ -1,7 +1,7 @@
 # Notes
 
 ## Open questions about the spec
-None.
+- **What should `--round` do with an hour whose nearest mark puts it in a flight, or outside its shift?** With 15, a flight that clears at 07:22 would have the crew out at 07:15, and an hour that ends with its shift at 10:40 would run until 10:45. Rules 3 and 4 forbid both, so that hour is left out, like one that would leave the outlooks, and the others move as usual. That can cost an hour next to each flight and at each end of a shift. Looking for free hours on the marks alone would save some of those, but wouldn't always give the nearest mark.
 
 ## Rules that must always hold
 1. Every column's energy balances to 0.001 J/m² for each hour of the outlooks, including the heat used in melting, and the heat that found water gives up in freezing.
@@ -15,6 +15,8 @@ None.
 9. A section with a pocket is named for every flight, and its depths include the whole pocket.
 10. Every column starts with just the water that was entered.
 11. A drill sheet has exactly its flight's sections, and never shows less water than any forecast holds at one of that flight's readings.
+12. With `--round`, every job begins on a mark: a time on the station's clock whose minutes are a multiple of N.
+13. Every forecast with the plan is for the jobs at the times that are printed.
 
 ## Other rules
 - Planned snow doesn't take a section off the inspection list, since the work may not get done.
@@ -26,7 +28,8 @@ None.
 - The optical and thermal constants are typical of blue ice and packed snow, and aren't fitted to any runway.
 - A flight that ends after the outlooks do, or by the time that they begin, is refused, since its list would look safe. The part of a shift that's outside them is ignored.
 - A section that melts only after the last flight is still on the inspection list.
-- An hour of work may begin at any minute. Its snow counts from the next whole hour of the outlooks after it's finished.
+- Without `--round`, an hour of work may begin at any minute. With it, each free hour moves to the nearest mark, or the later of two. It's left out, and isn't counted as free, unless it's then inside the outlooks and one shift, and clear of every flight.
+- A job's snow counts from the next whole hour of the outlooks after it's finished.
 - Hours that would prevent no melt are left free. Of two sections that would gain alike, the one that already holds the hour keeps it, and otherwise the first in the survey gets it.
 - Ice starts dry except in the pockets that were entered, even at a probe that reads 0 °C or above. A section with either is listed, but gets snow only if more melt is forecast.
 - A pocket that only touches a cell's edge, as at 3 or 6.36 cm, doesn't reach into that cell.
