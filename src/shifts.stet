@@ -1,6 +1,6 @@
 // Finds the whole hours in which the crew can spread snow.
 import ./survey { Flight, Shift }
-import ./times { Minute }
+import ./times { MarkStep, Minute }
 
 // Returns the minute at which each hour of work could begin, between `from` and `to`. Taking every
 // hour as early as it can go fits in as many as there can be.
@@ -25,6 +25,25 @@ pub fn free_hours(shifts: [Shift], flights: [Flight], from: Minute, to: Minute) 
   }
 
   starts
+}
+
+// Moves each hour to its nearest mark. That can take it into a flight, or out of its shift or the
+// time between `from` and `to`, and then it's left out.
+pub fn on_marks(
+  starts: [Minute],
+  step: MarkStep,
+  shifts: [Shift],
+  flights: [Flight],
+  from: Minute,
+  to: Minute,
+) -> List<Minute> {
+  var marks = List<Minute>()
+  for start in starts {
+    mark = times.nearest_mark(start, step)
+    if from <= mark <= to - 60 and is_free(shifts, flights, mark) { marks.push(mark) }
+  }
+
+  marks
 }
 
 fn is_free(shifts: [Shift], flights: [Flight], start: Minute) -> Bool {

@@ -1,15 +1,18 @@
 import ./times { Time }
 
+fn as_shifts(spans: [(Int, Int)]) -> List<Shift> {
+  spans.map(((from, to)) => Shift { from: Time { minute: from }, to: Time { minute: to } })
+}
+
+fn as_flights(spans: [(Int, Int)]) -> List<Flight> {
+  spans.map(((from, to)) => {
+    Flight { name: "F", from: Time { minute: from }, to: Time { minute: to } }
+  })
+}
+
 // The free hours of the first ten, given the minutes at which shifts and flights begin and end.
 fn free(shifts: [(Int, Int)], flights: [(Int, Int)]) -> List<Minute> {
-  free_hours(
-    shifts.map(((from, to)) => Shift { from: Time { minute: from }, to: Time { minute: to } }),
-    flights.map(((from, to)) => {
-      Flight { name: "F", from: Time { minute: from }, to: Time { minute: to } }
-    }),
-    0,
-    600,
-  )
+  free_hours(as_shifts(shifts), as_flights(flights), 0, 600)
 }
 
 test "a shift gives its whole hours, counted from when it begins" {
@@ -34,4 +37,49 @@ test "shifts that overlap or come out of order give each hour once" {
 
 test "only the part of a shift that the outlooks cover is used" {
   expect free([(-500, 70), (500, 4_000_000_000)], []) == [0, 500]
+}
+
+// The free hours of the ten that begin at `from`, once they're moved to the marks.
+fn moved(
+  step: MarkStep,
+  shifts: [(Int, Int)],
+  flights: [(Int, Int)],
+  from: Minute = 0,
+) -> List<Minute> {
+  starts = free_hours(as_shifts(shifts), as_flights(flights), from, from + 600)
+  on_marks(starts, step, as_shifts(shifts), as_flights(flights), from, from + 600)
+}
+
+test "each hour moves to its own nearest mark" {
+  expect moved(15, [(0, 285)], [(60, 83)]) == [0, 90, 150, 210]
+  expect moved(30, [(15, 160)], []) == [30, 90]
+  expect moved(60, [], []).is_empty()
+}
+
+test "an hour that would move into a flight is left out, and the others still move" {
+  expect moved(15, [(0, 285)], [(60, 82)]) == [0, 135, 195]
+  expect moved(15, [(8, 200)], [(134, 200)]) == [15]
+  expect moved(15, [(8, 200)], [(135, 200)]) == [15, 75]
+  expect moved(60, [(0, 200)], [(10, 11)]) == [60, 120]
+}
+
+test "so is one that would move out of its shift, at either end" {
+  expect moved(15, [(7, 130)], []) == [60]
+  expect moved(15, [(8, 134)], []) == [15]
+  expect moved(15, [(8, 135)], []) == [15, 75]
+  expect moved(60, [(30, 90)], []).is_empty()
+}
+
+test "a moved hour may lie in another shift, but not across two" {
+  expect moved(30, [(30, 100), (20, 80)], []) == [30]
+  expect moved(30, [(20, 80), (80, 150)], []) == [90]
+}
+
+test "an hour that would move out of the outlooks is left out, though its shift goes on" {
+  expect moved(15, [(-100, 140)], [], from: 17) == [75]
+  expect moved(60, [(520, 900)], [], from: 40) == [540]
+}
+
+test "marks are the clock's, before 1970 too" {
+  expect moved(15, [(-500, -370)], [], from: -607) == [-495, -435]
 }

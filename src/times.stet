@@ -6,6 +6,9 @@ const minutes_per_day = 24 * 60
 // Minutes since 1970 began. The range is that of four-digit years.
 pub type Minute = Int where -719_528 * minutes_per_day <= it < 2_932_897 * minutes_per_day
 
+// The minutes between marks. A mark is a time whose minutes are a multiple of this.
+pub type MarkStep = Int where it is 5 | 10 | 15 | 30 | 60, "must be 5, 10, 15, 30 or 60"
+
 // A time that's read and printed as in "2027-01-10 06:30".
 pub data Time { minute: Minute }
 
@@ -35,6 +38,11 @@ pub fn Time.time_of_day(self) -> Text {
   "{(minutes / 60).zero_pad(2)}:{(minutes % 60).zero_pad(2)}"
 }
 
+// Of two that are equally near, this is the later.
+pub fn nearest_mark(minute: Minute, step: MarkStep) -> Int {
+  (minute + step / 2).floor_div(step) * step
+}
+
 test "a time reads back as it's printed" (time: Time) { expect Time.read("{time}") == time }
 
 test "a time is counted in minutes" {
@@ -45,4 +53,24 @@ test "a time is counted in minutes" {
 test "anything but a date, hours and minutes is refused" {
   text = each("2027-01-10", "2027-02-30 06:30", "2027-01-10 24:00", "2027-01-10 06:30:15", "")
   expect Time.read(text) is none
+}
+
+test "a time moves to the nearest mark, or the later of two, on any day" {
+  midnight = each(-719_528, -1, 0, 20_828, 2_932_896) * minutes_per_day
+  (step, minute, mark) = each(
+    (5, 2, 0),
+    (5, 3, 5),
+    (10, 4, 0),
+    (10, 5, 10),
+    (15, 22, 15),
+    (15, 23, 30),
+    (15, 45, 45),
+    (30, 14, 0),
+    (30, 15, 30),
+    (60, 29, 0),
+    (60, 30, 60),
+    (60, 1439, 1440),
+  )
+
+  expect nearest_mark(midnight + minute, step) == midnight + mark
 }
