@@ -9,7 +9,7 @@ import ./sheets { Sheet }
 import ./shifts
 import ./solver { Outcome }
 import ./survey { Section, Spreading, Survey }
-import ./times { Minute }
+import ./times { MarkStep, Minute }
 import ./trials { Trial }
 
 // One hour of spreading snow on a section.
@@ -26,7 +26,8 @@ pub data Advice {
   sheets: List<Sheet>?,        // for each flight, if they were asked for
 }
 
-pub fn advise(runway: Survey, with_sheets: Bool = false) -> Advice {
+// With a `step`, the work begins on its marks.
+pub fn advise(runway: Survey, with_sheets: Bool = false, step: MarkStep? = none) -> Advice {
   proved require runway.has_whole_outlooks()
   claim result.untreated.size == runway.sections.size, result.treated.size == runway.sections.size
   claim every section, outcomes in result.untreated {
@@ -77,13 +78,14 @@ pub fn advise(runway: Survey, with_sheets: Bool = false) -> Advice {
 
   claim are_apart(result.jobs)
   claim every job in result.jobs { result.free_hours.has(job.start) }
-  claim shifts.misses_no_hour(
-    result.free_hours,
-    runway.shifts,
-    runway.flights,
-    runway.start.minute,
-    runway.start.minute + 60 * runway.hours(),
-  )
+  claim step is not none
+    or shifts.misses_no_hour(
+      result.free_hours,
+      runway.shifts,
+      runway.flights,
+      runway.start.minute,
+      runway.start.minute + 60 * runway.hours(),
+    )
 
   claim every job in result.jobs { job.section < runway.sections.size }
 
@@ -94,8 +96,7 @@ pub fn advise(runway: Survey, with_sheets: Bool = false) -> Advice {
   }
 
   forecaster = Forecaster(runway)
-  end = runway.time_after(runway.hours())
-  starts = shifts.free_hours(runway.shifts, runway.flights, runway.start.minute, end.minute)
+  starts = usable_hours(runway, step)
   hours = starts.map(start => layer_hour(runway, start))
   room = runway.sections.map(section => room_for_layers(section, runway.spreading))
   gauge = Gauge(forecaster, hours)
@@ -130,6 +131,14 @@ pub fn advise(runway: Survey, with_sheets: Bool = false) -> Advice {
     layers_needed: needs.layers_needed(forecaster, untreated, room),
     sheets: if with_sheets { sheets.draw_up(runway, forecaster, inspections, plan) } else { none },
   }
+}
+
+// Returns the minute at which each hour that the plan can use begins.
+fn usable_hours(runway: Survey, step: MarkStep?) -> List<Minute> {
+  (from, to) = (runway.start.minute, runway.time_after(runway.hours()).minute)
+  starts = shifts.free_hours(runway.shifts, runway.flights, from, to)
+  some(minutes) = step else return starts
+  shifts.on_marks(starts, minutes, runway.shifts, runway.flights, from, to)
 }
 
 // A layer counts only from the first whole hour of the forecast after it's finished.

@@ -1,4 +1,4 @@
-// runway-melt [--sheets] [SURVEY]
+// runway-melt [--sheets] [--round N] [SURVEY]
 //
 // Reads a survey of an ice runway, and prints where it may melt and what to do about it.
 import cli
@@ -7,14 +7,16 @@ import system
 import ./advice
 import ./report
 import ./survey
+import ./times { MarkStep }
 
 // Predicts melt inside an ice runway, and plans inspections and snow-spreading.
 data Options {
   survey: cli.File?,  // the survey, in JSON; standard input is read if there's none
   sheets: Bool,       // give each flight a table of the water in its sections
+  round: MarkStep?,   // begin jobs at multiples of N minutes: 5, 10, 15, 30 or 60
 }
 
-Options is cli.Cli { survey as "SURVEY" }
+Options is cli.Cli { survey as "SURVEY", round as "--round N" }
 
 fn report_error(exit_code: u8, message: Str) -> u8 {
   claim result == exit_code
@@ -26,7 +28,7 @@ fn main() -> u8 {
   // The report is of the advice for the survey that was read.
   claim before io.write_stdout(output) {
     any survey.parse(_) returned runway {
-      any advice.advise(advised, _) returned found {
+      any advice.advise(advised, _, _) returned found {
         identical(advised, runway) and output == report.text(runway, found).bytes
       }
     }
@@ -42,7 +44,8 @@ fn main() -> u8 {
   }
 
   runway = survey.parse(source) catch e { return report_error(1, e.message) }
-  io.write_stdout(report.text(runway, advice.advise(runway, options.sheets))) catch e {
+  found = advice.advise(runway, options.sheets, options.round)
+  io.write_stdout(report.text(runway, found)) catch e {
     return report_error(3, "the output is incomplete: {e}")
   }
 

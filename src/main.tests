@@ -522,3 +522,226 @@ test "a flight with no sections has no table" with scenarios {
 
     """)
 }
+
+// One dusty section under a steady sun, with one shift.
+fn sunny_survey(start: Str, shift: (Str, Str), max_cover_mm: Int, hours: Size = 12) -> Survey {
+  Survey {
+    start: at(start),
+    spreading: Spreading { layer_mm: 20, max_cover_mm },
+    shifts: [Shift { from: at(shift.0), to: at(shift.1) }],
+    flights: [],
+    sections: [Section { ..bare_section("touchdown", [(10.0, -1.0)]), dust: 0.5 }],
+    outlooks: [
+      Outlook {
+        ..overcast("clear", hours, -4.0, 4.0),
+        sunlight_w_m2: List.filled(hours, 700.0),
+        cloud: List.filled(hours, 0.0),
+      },
+    ],
+  }
+}
+
+test "work after a flight begins on the quarter hour" with scenarios {
+  var survey = sunny_survey("06:00", ("06:00", "10:45"), 80)
+  survey.sections.push(bare_section("threshold", [(10.0, -15.0)]))
+  survey.add_flight("Basler", "07:00", "07:23")
+  expect_report(
+    survey,
+    """
+      2 sections under 1 outlook, from 2027-01-10 06:00 to 2027-01-10 18:00
+
+      INSPECTION LIST
+      section    from              outlooks  melt mm  depth cm  starts
+      touchdown  2027-01-10 06:00    1 of 1     21.8      0-62  top 3 cm
+
+      DRILL BEFORE EACH FLIGHT
+      Basler, 2027-01-10 07:00: 1 section
+        touchdown
+
+      WHERE SNOW WOULD PREVENT MELT
+      section         needs mm  planned mm  melt mm  with plan
+      touchdown  no thin cover          80     21.8        2.6
+
+      SNOW-SPREADING: 4 of 4 free hours
+      from              to     section    add mm
+      2027-01-10 06:00  07:00  touchdown      20
+      2027-01-10 07:30  08:30  touchdown      20
+      2027-01-10 08:30  09:30  touchdown      20
+      2027-01-10 09:30  10:30  touchdown      20
+
+      Energy balances in every column, to 0.000 J/m2 (the tolerance is 0.012).
+
+      """,
+    "--round 15",
+  )
+}
+
+test "an hour that's halfway between two marks takes the later" with scenarios {
+  expect_report(
+    sunny_survey("06:00", ("06:15", "08:40"), 60),
+    """
+      1 section under 1 outlook, from 2027-01-10 06:00 to 2027-01-10 18:00
+
+      INSPECTION LIST
+      section    from              outlooks  melt mm  depth cm  starts
+      touchdown  2027-01-10 06:00    1 of 1     21.8      0-62  top 3 cm
+
+      WHERE SNOW WOULD PREVENT MELT
+      section         needs mm  planned mm  melt mm  with plan
+      touchdown  no thin cover          40     21.8        5.9
+
+      SNOW-SPREADING: 2 of 2 free hours
+      from              to     section    add mm
+      2027-01-10 06:30  07:30  touchdown      20
+      2027-01-10 07:30  08:30  touchdown      20
+
+      Energy balances in every column, to 0.000 J/m2 (the tolerance is 0.012).
+
+      """,
+    "--round 30",
+  )
+}
+
+test "moved snow can count an hour later, and the forecast follows it" with scenarios {
+  var survey = sunny_survey("06:10", ("06:10", "08:30"), 60)
+  survey.add_flight("C-17", "12:00", "13:00")
+  expect_sheets(survey, """
+    1 section under 1 outlook, from 2027-01-10 06:10 to 2027-01-10 18:10
+
+    INSPECTION LIST
+    section    from              outlooks  melt mm  depth cm  starts
+    touchdown  2027-01-10 06:10    1 of 1     21.8      0-62  top 3 cm
+
+    DRILL BEFORE EACH FLIGHT
+    C-17, 2027-01-10 12:00: 1 section
+      section    water mm  outlooks  wet cm  depth cm
+      touchdown      11.4    1 of 1    0-53      0-62
+
+    WHERE SNOW WOULD PREVENT MELT
+    section         needs mm  planned mm  melt mm  with plan
+    touchdown  no thin cover          40     21.8        4.4
+
+    SNOW-SPREADING: 2 of 2 free hours
+    from              to     section    add mm
+    2027-01-10 06:10  07:10  touchdown      20
+    2027-01-10 07:10  08:10  touchdown      20
+
+    Energy balances in every column, to 0.000 J/m2 (the tolerance is 0.012).
+
+    """)
+
+  expect_report(
+    survey,
+    """
+      1 section under 1 outlook, from 2027-01-10 06:10 to 2027-01-10 18:10
+
+      INSPECTION LIST
+      section    from              outlooks  melt mm  depth cm  starts
+      touchdown  2027-01-10 06:10    1 of 1     21.8      0-62  top 3 cm
+
+      DRILL BEFORE EACH FLIGHT
+      C-17, 2027-01-10 12:00: 1 section
+        section    water mm  outlooks  wet cm  depth cm
+        touchdown      11.4    1 of 1    0-53      0-62
+
+      WHERE SNOW WOULD PREVENT MELT
+      section         needs mm  planned mm  melt mm  with plan
+      touchdown  no thin cover          40     21.8        5.9
+
+      SNOW-SPREADING: 2 of 2 free hours
+      from              to     section    add mm
+      2027-01-10 06:15  07:15  touchdown      20
+      2027-01-10 07:15  08:15  touchdown      20
+
+      Energy balances in every column, to 0.000 J/m2 (the tolerance is 0.012).
+
+      """,
+    "--round 15 --sheets",
+  )
+}
+
+test "an hour that would begin before the outlooks do isn't free" with scenarios {
+  expect_report(
+    sunny_survey("06:17", ("05:00", "09:20"), 60),
+    """
+      1 section under 1 outlook, from 2027-01-10 06:17 to 2027-01-10 18:17
+
+      INSPECTION LIST
+      section    from              outlooks  melt mm  depth cm  starts
+      touchdown  2027-01-10 06:17    1 of 1     21.8      0-62  top 3 cm
+
+      WHERE SNOW WOULD PREVENT MELT
+      section         needs mm  planned mm  melt mm  with plan
+      touchdown  no thin cover          40     21.8        5.9
+
+      SNOW-SPREADING: 2 of 2 free hours
+      from              to     section    add mm
+      2027-01-10 07:15  08:15  touchdown      20
+      2027-01-10 08:15  09:15  touchdown      20
+
+      Energy balances in every column, to 0.000 J/m2 (the tolerance is 0.012).
+
+      """,
+    "--round 15",
+  )
+}
+
+test "nor is one that would end after them" with scenarios {
+  expect_report(
+    sunny_survey("06:40", ("08:40", "13:00"), 80, hours: 6),
+    """
+      1 section under 1 outlook, from 2027-01-10 06:40 to 2027-01-10 12:40
+
+      INSPECTION LIST
+      section    from              outlooks  melt mm  depth cm  starts
+      touchdown  2027-01-10 06:40    1 of 1      9.3      0-53  top 3 cm
+
+      WHERE SNOW WOULD PREVENT MELT
+      section    needs mm  planned mm  melt mm  with plan
+      touchdown        60          40      9.3        6.5
+
+      SNOW-SPREADING: 2 of 3 free hours
+      from              to     section    add mm
+      2027-01-10 09:00  10:00  touchdown      20
+      2027-01-10 10:00  11:00  touchdown      20
+
+      Energy balances in every column, to 0.000 J/m2 (the tolerance is 0.006).
+
+      """,
+    "--round 60",
+  )
+}
+
+test "rounding sends nobody out before a flight has cleared, or past the end of a shift"
+    with scenarios {
+  var survey = sunny_survey("06:00", ("06:00", "09:25"), 100)
+  survey.shifts.push(Shift { from: at("10:10"), to: at("12:10") })
+  survey.add_flight("Basler", "07:00", "07:22")
+  scenarios.run(main, autostart: false, () => {
+    expect run_command("--round 15", input: json.encode(survey)).stdout.contains("""
+      SNOW-SPREADING: 3 of 3 free hours
+      from              to     section    add mm
+      2027-01-10 06:00  07:00  touchdown      20
+      2027-01-10 08:15  09:15  touchdown      20
+      2027-01-10 10:15  11:15  touchdown      20
+
+      """)
+  })
+}
+
+test "--round takes its five values, and no others" with scenarios {
+  var survey = sunny_survey("06:10", ("06:10", "08:30"), 60)
+  survey.add_flight("C-17", "12:00", "13:00")
+  input = json.encode(survey)
+  scenarios.run(main, autostart: false, () => {
+    for value in ["5", "10", "15", "30", "60"] {
+      expect run_command("--round {value}", input: input).exit_code == 0
+    }
+
+    for value in ["7", "0", "1", "20", "120", "-15", "15.0", "quarter", "", "--sheets"] {
+      refused = run_command("--round {value}", input: input)
+      expect refused.exit_code == 2 and refused.stdout.is_empty()
+      expect refused.stderr.contains("--round")
+    }
+  })
+}
