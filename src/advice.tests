@@ -1,4 +1,5 @@
 import random
+import /audit/plain_marks
 import /audit/plain_sharing
 import ./ice { Column, any_pockets }
 import ./plain_solver
@@ -114,9 +115,14 @@ fn plain_layers_needed(survey: Survey, section: Size, room: Size) -> Size? {
   none
 }
 
-fn expect_plain_advice(survey: Survey) {
+fn plain_hours(survey: Survey, step: MarkStep?) -> List<Minute> {
   end = survey.time_after(survey.hours())
   starts = shifts.free_hours(survey.shifts, survey.flights, survey.start.minute, end.minute)
+  plain_marks.moved(survey, starts, step)
+}
+
+fn expect_plain_advice(survey: Survey, step: MarkStep? = none) {
+  starts = plain_hours(survey, step)
   hours = starts.map(start => (start + 60 - survey.start.minute).ceil_div(60))
   room = survey.sections.map(section => room_for_layers(section, survey.spreading))
   shares = plain_sharing.share(hours, room, trial => {
@@ -125,7 +131,8 @@ fn expect_plain_advice(survey: Survey) {
     (mm * 1000.0).ceil().to_int() else panic("melt is finite")
   })
 
-  advice = advise(survey)
+  advice = advise(survey, step: step)
+  expect advice.free_hours == starts
   expect advice.jobs == jobs_for(starts, shares)
   for section in 0..room.size {
     planned = plain_sharing.trial_of(section, hours, shares)
@@ -184,6 +191,48 @@ test "so does one with pockets, in its plan and the covers that it needs" (seed:
   var survey = any_survey(edit rng, 3)
   drill_some(edit survey, edit rng)
   expect_plain_advice(survey)
+}
+
+// The outlooks, the shifts and the flights begin at any minute, and may overlap.
+fn add_odd_times(edit survey: Survey, edit rng: random.Rng) {
+  survey.start.minute += rng.below(60) - 30
+  for _ in 0..rng.below(3) {
+    from = survey.start.minute + rng.below(60 * survey.hours() + 60) - 60
+    survey.shifts.push(Shift {
+      from: Time { minute: from },
+      to: Time { minute: from + 60 + rng.below(90) },
+    })
+  }
+
+  for _ in 0..rng.below(4) {
+    to = survey.start.minute + 1 + rng.below(60 * survey.hours())
+    survey.flights.push(Flight {
+      name: "F",
+      from: Time { minute: to - 1 - rng.below(45) },
+      to: Time { minute: to },
+    })
+  }
+}
+
+fn any_step(edit rng: random.Rng) -> MarkStep { [5, 10, 15, 30, 60][rng.below(5)] }
+
+test "so does one whose work begins at round times" (seed: u32) {
+  set_time_limit(120s)
+  var rng = random.new(seed)
+  var survey = any_survey(edit rng, 2)
+  add_odd_times(edit survey, edit rng)
+  expect_plain_advice(survey, any_step(edit rng))
+}
+
+// With no forecasts to run, this can try many more timetables.
+test "the hours that are moved to marks are the plain version's" (seed: u32) {
+  var rng = random.new(seed)
+  for _ in 0..20 {
+    var survey = any_survey(edit rng, 1)
+    add_odd_times(edit survey, edit rng)
+    step = any_step(edit rng)
+    expect usable_hours(survey, step) == plain_hours(survey, step)
+  }
 }
 
 // There are enough melting sections to fill several batches, and two groups of searches for covers.
