@@ -1,4 +1,4 @@
-// audit SURVEY < JOBS
+// audit [--round N] SURVEY < JOBS
 //
 // Checks a printed plan by forecasting every choice from the first hour, with none of the planner's
 // bounds or saved states. It's a program because that takes an optimized build, and test/plans.py
@@ -12,12 +12,13 @@ import /src/shifts
 import /src/solver
 import /src/surface { Sky }
 import /src/survey { Survey }
-import /src/times { Time }
+import /src/times { MarkStep, Time }
 import /src/weather { Run }
+import ./plain_marks
 import ./plain_sharing { Trial, trial_of }
 
 // Checks that a plan's hours help, and wouldn't help more elsewhere.
-data Options { survey: cli.File }
+data Options { survey: cli.File, round: MarkStep? }
 
 Options is cli.Cli { survey as "SURVEY" }
 
@@ -83,9 +84,10 @@ fn gains(edit melts: Melts, hours: [Int], room: [Size], shares: [Size?], slot: S
   all
 }
 
-fn audit(runway: Survey, jobs: [PrintedJob]) {
+fn audit(runway: Survey, jobs: [PrintedJob], step: MarkStep?) {
   start = runway.start.minute
-  starts = shifts.free_hours(runway.shifts, runway.flights, start, start + 60 * runway.hours())
+  free = shifts.free_hours(runway.shifts, runway.flights, start, start + 60 * runway.hours())
+  starts = plain_marks.moved(runway, free, step)
   hours = starts.map(minute => (minute + 60 - start).ceil_div(60))
   room = runway.sections.map(section => {
     Size(max(runway.spreading.max_cover_mm - section.snow_mm, 0) / runway.spreading.layer_mm)
@@ -117,5 +119,5 @@ fn audit(runway: Survey, jobs: [PrintedJob]) {
 fn main() {
   options = cli.read<Options>("audit")
   runway = survey.parse(io.read(options.survey.path()))
-  audit(runway, json.decode<List<PrintedJob>>(io.read_stdin()))
+  audit(runway, json.decode<List<PrintedJob>>(io.read_stdin()), options.round)
 }

@@ -1,7 +1,7 @@
 #!/usr/bin/env python3
 """Runs a whole runway through the built program, and checks the rules on the report that it prints.
 
-It's run again with pockets in a quarter of the sections, for the drill sheets.
+It's run again at round times, and with pockets in a quarter of the sections, for the drill sheets.
 
 The arguments, if any, are the numbers of sections, outlooks and days.
 """
@@ -86,21 +86,35 @@ for flight, names in zip(survey["flights"], flight_lists, strict=True):
     due = {name for name, melts in listed.items() if melts < parse(flight["to"])}
     assert set(re.findall(r"S\d+", names)) == due, flight
 
-jobs = table(work)
-assert len(jobs) >= 7 * DAYS
-cover = {section["name"]: section["snow_mm"] for section in survey["sections"]}
-last_end = START
-for start_text, end_text, name, depth in jobs:
-    start = parse(start_text)
-    end = start + HOUR
-    assert end.strftime("%H:%M") == end_text and last_end <= start
-    assert any(parse(s["from"]) <= start and end <= parse(s["to"]) for s in survey["shifts"])
-    assert all(end <= parse(f["from"]) or parse(f["to"]) <= start for f in survey["flights"])
-    cover[name] += int(depth)
-    assert name in listed and cover[name] <= 100
-    last_end = end
 
+def check_jobs(jobs):
+    cover = {section["name"]: section["snow_mm"] for section in survey["sections"]}
+    last_end = START
+    for start_text, end_text, name, depth in jobs:
+        start = parse(start_text)
+        end = start + HOUR
+        assert end.strftime("%H:%M") == end_text and last_end <= start
+        assert any(parse(s["from"]) <= start and end <= parse(s["to"]) for s in survey["shifts"])
+        assert all(end <= parse(f["from"]) or parse(f["to"]) <= start for f in survey["flights"])
+        cover[name] += int(depth)
+        assert name in listed and cover[name] <= 100
+        last_end = end
+
+
+assert len(table(work)) >= 7 * DAYS
+check_jobs(table(work))
 assert "to 0.000 J/m2" in energy
+
+# The shifts begin on the half hour, and the flights clear at any minute.
+for step in (15, 60):
+    began = time.monotonic()
+    command = [os.environ["PROGRAM"], "--round", str(step), "survey.json"]
+    *_, work, energy = subprocess.check_output(command, text=True).split("\n\n")
+    jobs = table(work)
+    print(f"with --round {step}, {len(jobs)} jobs: {time.monotonic() - began:.2f} s")
+    assert len(jobs) >= 5 * DAYS and all(parse(job[0]).minute % step == 0 for job in jobs)
+    check_jobs(jobs)
+    assert "to 0.000 J/m2" in energy
 
 # Drilling finds a pocket, at any depth, in every fourth section.
 pockets = {}

@@ -97,10 +97,11 @@ def drilled_survey(rng):
     return survey
 
 
-def printed_jobs(survey):
+def printed_jobs(survey, options):
     Path("survey.json").write_text(json.dumps(survey))
+    command = [PLANNER, *options, "survey.json"]
     reports = {
-        subprocess.check_output([PLANNER, "survey.json"], env={"STET_CORES": cores}, text=True)
+        subprocess.check_output(command, env={"STET_CORES": cores}, text=True)
         for cores in ("1", "4", "16")
     }
     assert len(reports) == 1, "the report depends on the number of cores"
@@ -110,16 +111,16 @@ def printed_jobs(survey):
     return [{"from": start, "section": name} for start, _, name, _ in jobs]
 
 
-def complaint(jobs):
-    command = [AUDIT, "survey.json"]
+def complaint(jobs, options=()):
+    command = [AUDIT, *options, "survey.json"]
     done = subprocess.run(command, input=json.dumps(jobs), text=True, capture_output=True)
     assert (done.returncode == 0) == (done.stderr == ""), done
     return done.stderr
 
 
-def check(label, survey):
-    jobs = printed_jobs(survey)
-    found = complaint(jobs)
+def check(label, survey, options=()):
+    jobs = printed_jobs(survey, options)
+    found = complaint(jobs, options)
     assert not found, f"{label}: {found}"
     return jobs
 
@@ -143,6 +144,10 @@ assert jobs > 10 * SURVEYS
 
 for seed in range(FIRST_SEED, FIRST_SEED + SURVEYS // 6):
     check(f"seed {seed} with pockets", drilled_survey(random.Random(seed)))
+
+for seed, step in enumerate(["5", "10", "15", "30", "60"], FIRST_SEED):
+    survey = {**random_survey(random.Random(seed)), "start": time_at(17)}
+    check(f"seed {seed} with --round {step}", survey, ["--round", step])
 
 whole_runway = make_survey(random.Random(FIRST_SEED), 800, 20, 14, MIDSUMMER, 8, 20)
 assert len(check("the whole runway", whole_runway)) > 90
