@@ -87,6 +87,20 @@ pub fn advise(runway: Survey, with_sheets: Bool = false, step: MarkStep? = none)
       runway.start.minute + 60 * runway.hours(),
     )
 
+  claim if step is some(minutes) {
+    (from, to) = (runway.start.minute, runway.start.minute + 60 * runway.hours())
+    unmoved = shifts.free_hours(runway.shifts, runway.flights, from, to)
+    shifts.are_moved(result.free_hours, unmoved, minutes, runway.shifts, runway.flights, from, to)
+  }
+
+  claim if step is some(minutes) {
+    every job in result.jobs { times.is_mark(job.start, minutes) }
+  }
+
+  claim every job in result.jobs {
+    runway.start.minute <= job.start and job.start + 60 <= runway.start.minute + 60 * runway.hours()
+  }
+
   claim every job in result.jobs { job.section < runway.sections.size }
 
   // Snow that's already too deep is left as it is.

@@ -34,6 +34,10 @@ fn main() -> u8 {
     }
   }
 
+  claim before advice.advise(_, _, step) {
+    any cli.read<Options> returned given { step == given.round }
+  }
+
   claim if result == 0 {
     after survey.parse(_) returned _ { io.write_stdout returned _ }
   }

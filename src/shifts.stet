@@ -37,9 +37,35 @@ pub fn on_marks(
   from: Minute,
   to: Minute,
 ) -> List<Minute> {
+  claim every mark in result {
+    from <= mark <= to - 60 and is_safe_hour(shifts, flights, mark)
+  }
+
+  claim if are_apart(starts) { are_apart(result) }
+  claim are_moved(result, starts, step, shifts, flights, from, to)
+
   var marks = List<Minute>()
-  for start in starts {
+  for at, start in starts {
+    invariant if are_apart(starts) { are_apart(marks) }
+    invariant are_moved(marks, starts[..at], step, shifts, flights, from, to)
+
     mark = times.nearest_mark(start, step)
+    prove every earlier in marks {
+      every unmoved in starts[..at] {
+        if times.is_nearest_mark(earlier, unmoved, step) and unmoved + 60 <= start {
+          earlier + 60 <= mark
+        }
+      }
+    } by {
+      cases step
+    }
+
+    prove every other: Int {
+      if times.is_nearest_mark(other, start, step) { other == mark }
+    } by {
+      cases step
+    }
+
     if from <= mark <= to - 60 and is_free(shifts, flights, mark) { marks.push(mark) }
   }
 
@@ -89,4 +115,26 @@ pub spec fn misses_no_hour(
       any start in starts { start <= minute < start + 60 }
     }
   }
+}
+
+// Each of `marks` is the nearest to one of `starts`, and none that's safe to work is left out.
+pub spec fn are_moved(
+  marks: [Minute],
+  starts: [Minute],
+  step: MarkStep,
+  shifts: [Shift],
+  flights: [Flight],
+  from: Int,
+  to: Int,
+) -> Bool {
+  (every mark in marks {
+    any start in starts { times.is_nearest_mark(mark, start, step) }
+  })
+    and every start in starts {
+      every mark in from..to - 59 {
+        if times.is_nearest_mark(mark, start, step) and is_safe_hour(shifts, flights, mark) {
+          any kept in marks { kept == mark }
+        }
+      }
+    }
 }

@@ -40,7 +40,16 @@ pub fn Time.time_of_day(self) -> Text {
 
 // Of two that are equally near, this is the later.
 pub fn nearest_mark(minute: Minute, step: MarkStep) -> Int {
+  claim is_nearest_mark(result, minute, step)
+
   (minute + step / 2).floor_div(step) * step
+}
+
+pub spec fn is_mark(minute: Int, step: MarkStep) -> Bool { minute.floor_mod(60) % step == 0 }
+
+// It's less than half a step earlier, or at most half a step later.
+pub spec fn is_nearest_mark(mark: Int, minute: Int, step: MarkStep) -> Bool {
+  is_mark(mark, step) and -step < 2 * (mark - minute) <= step
 }
 
 test "a time reads back as it's printed" (time: Time) { expect Time.read("{time}") == time }
