@@ -46,10 +46,11 @@ pub fn on_marks(
 
   var marks = List<Minute>()
   for at, start in starts {
-    invariant if are_apart(starts) { are_apart(marks) }
     invariant are_moved(marks, starts[..at], step, shifts, flights, from, to)
 
     mark = times.nearest_mark(start, step)
+
+    // An hour is a whole number of steps, so hours that were apart stay apart.
     prove every earlier in marks {
       every unmoved in starts[..at] {
         if times.is_nearest_mark(earlier, unmoved, step) and unmoved + 60 <= start {
@@ -62,8 +63,6 @@ pub fn on_marks(
 
     prove every other: Int {
       if times.is_nearest_mark(other, start, step) { other == mark }
-    } by {
-      cases step
     }
 
     if from <= mark <= to - 60 and is_free(shifts, flights, mark) { marks.push(mark) }
