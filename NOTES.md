@@ -29,6 +29,7 @@
 - A flight that ends after the outlooks do, or by the time that they begin, is refused, since its list would look safe. The part of a shift that's outside them is ignored.
 - A section that melts only after the last flight is still on the inspection list.
 - Without `--round`, an hour of work may begin at any minute. With it, each free hour moves to the nearest mark, or the later of two. It's left out, and isn't counted as free, unless it's then inside the outlooks and one shift, and clear of every flight.
+- If `--round` is given twice, only the last value is read.
 - A job's snow counts from the next whole hour of the outlooks after it's finished.
 - Hours that would prevent no melt are left free. Of two sections that would gain alike, the one that already holds the hour keeps it, and otherwise the first in the survey gets it.
 - Ice starts dry except in the pockets that were entered, even at a probe that reads 0 °C or above. A section with either is listed, but gets snow only if more melt is forecast.

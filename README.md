@@ -5,6 +5,7 @@ Sunlight can melt pockets inside an ice runway while its surface still looks sou
     stet build
     tmp/main examples/runway.json
     tmp/main --sheets examples/drilled.json
+    tmp/main --round 30 examples/runway.json
 
 It reads standard input if no file is named. It exits with 1 for a mistake in the survey, 2 for a wrong option or a file that can't be read, and 3 if the output was lost.
 
@@ -73,6 +74,18 @@ A section melts when some of its ice holds water, or when it has a *film*: the v
 - A warm gust or a burst of sun that's lost in an hour's average, or a film that comes and goes between two steps, which are 4 minutes apart.
 - Water from melting snow that lies on ice at 0 °C or below.
 - Melt that would come only if part of the planned work were done. The forecasts have all of it or none.
+
+## Work at round times
+
+With `--round N`, where N is 5, 10, 15, 30 or 60, every job begins on a *mark*: a time on the station's clock whose minutes are a multiple of N. Each free hour moves to the nearest mark, or the later of two. So with `--round 30`, the work after the Basler, which clears at 09:15, becomes:
+
+    2027-01-10 09:30  10:30  apron          20
+    2027-01-10 10:30  11:30  rollout        20
+    2027-01-10 11:30  12:30  threshold      20
+
+The plan and its forecasts are made for the moved hours. The times of flights and the inspection list's `from` aren't rounded.
+
+**Rounding can cost hours.** A moved hour is left out if it would overlap a flight, wouldn't lie inside one shift, or would begin before the outlooks do or end after them. The plan's heading counts only those that are left. With `--round 60`, the hour at 09:15 would begin at 09:00, while the Basler is still there, so the crew goes back out at 10:00.
 
 ## Pockets that were found
 
@@ -169,9 +182,10 @@ The proofs are about runs that finish. That the program doesn't stop early is on
 - A row's depths include the top and bottom of all the melt that the solver finds in those forecasts, 0 to 3 cm for a film, the whole of each pocket, and each probe at 0 °C or above.
 - A flight's list has exactly the listed sections whose melt could begin before the flight is over, and so has every section with a pocket.
 - A flight's sheet has one line for each section on its list, and no others. Each line is read from the solver's logs of that section in every outlook, with no new snow and with the planned snow. It shows at least the water that any of them has at any of the flight's readings, and at least `trace` if one has a film in the flight's hours.
-- Each job is an hour that lies inside one shift, and overlaps no flight and no other job.
+- Each job is an hour that lies inside the outlooks and one shift, and overlaps no flight and no other job, with `--round` or without.
 - Each job names one of the survey's sections, and the jobs take no cover past `max_cover_mm`.
-- The free hours include every hour that the shifts, flights and outlooks allow, unless it overlaps an earlier free hour.
+- Without `--round`, the free hours include every hour that the shifts, flights and outlooks allow, unless it overlaps an earlier free hour.
+- With `--round`, every job begins on a mark. Each free hour is one of those above, moved to its nearest mark or the later of two, and none is left out that the shifts, flights and outlooks still allow.
 - What's printed is the report for the survey that was read. It has a row with the name, time and depths of each listed section, a row for each job, and no other rows in those two tables. Without sheets, the text for each flight contains the name of every section on its list, in a form that reads back as that name once any quoting is undone. Control characters are replaced first. With them, its table has a row with the name, water and depths to drill of each line of its sheet, and no other rows.
 - Inside the planner, a trial's layers are always in order, and a section is judged with just the layers that it holds. A trial resumes only from a state that's marked with the layers that it has by then, and that isn't later than the hour being tried.
 
@@ -189,7 +203,7 @@ The proofs are about runs that finish. That the program doesn't stop early is on
 - That a sheet's logs are of the same forecasts as the rest of the report, that it shows no more water than it must, and its order, `outlooks` and `wet cm`. Whole sheets are compared with those of the plain version, on random surveys.
 - That snow stops shading the ice once it has melted.
 - That a section's forecast doesn't depend on the other sections.
-- That every job prevents some melt, and no single hour would prevent more on another section, counted in steps of 0.001 mm. Changing several hours at once might still do better. test/plans.py prints the plans for 70 random surveys, ten of them with pockets, and one of 800 sections, 20 outlooks and 14 days, and the program in audit/ tries every hour of them on every section, with no shortcuts. `test/plans.py 1000 300` tries 350 more, and leaves its files in the current folder.
+- That every job prevents some melt, and no single hour would prevent more on another section, counted in steps of 0.001 mm. Changing several hours at once might still do better. test/plans.py prints the plans for 75 random surveys, ten of them with pockets and five with `--round`, and one of 800 sections, 20 outlooks and 14 days, and the program in audit/ tries every hour of them on every section, with no shortcuts. `test/plans.py 1000 300` tries 355 more, and leaves its files in the current folder.
 - That the planner's shortcuts change nothing. Its plan is compared with that of a search that solves every choice, on those surveys with 1, 4 and 16 cores, on small random ones, and on made-up runways with its jobs finishing in any order. The quicker equations round differently, so each of their runs is allowed 0.001 mm and a millionth of its melt. In tests of up to a fortnight, the difference is under a millionth of that.
 - That a row's depths take in the whole of each cell that a pocket reaches into, and are no wider than they need to be.
-- The cover that each section needs, the report's other cells, and the rest of reading a survey, including that a valid one is accepted.
+- The cover that each section needs, the report's other cells, reading the options, and the rest of reading a survey, including that a valid one is accepted.
