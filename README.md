@@ -175,35 +175,40 @@ These times are on four cores with AVX-512, and with only AVX2 they're up to twi
 
 The proofs are about runs that finish. That the program doesn't stop early is only tested.
 
+The *solver* is the part that follows light and heat through the ice. **Its physics is only tested**, so what's proved is that the report acts on the melt that the solver finds.
+
 **Proved**
-- A survey that's accepted has an outlook, the same hours in all of its outlooks, no flight that ends outside them, no pockets that overlap, and no two sections with one name, even allowing for stray spaces and invisible characters.
-- The solver is asked for two forecasts of every section in every outlook, from the first hour to the last, and its answers are kept under that section and outlook. One has no new snow. The other has exactly the layers of the section's jobs, each from the first whole hour after the job ends.
-- If the solver finds melt in any of those, even just a film, the section is on the inspection list from that hour or earlier. One with a pocket, or a probe at 0 °C or above, is on it from the start, and nothing is on it for any other reason.
-- A row's depths include the top and bottom of all the melt that the solver finds in those forecasts, 0 to 3 cm for a film, the whole of each pocket, and each probe at 0 °C or above.
-- A flight's list has exactly the listed sections whose melt could begin before the flight is over, and so has every section with a pocket.
-- A flight's sheet has one line for each section on its list, and no others. Each line is read from the solver's logs of that section in every outlook, with no new snow and with the planned snow. It shows at least the water that any of them has at any of the flight's readings, and at least `trace` if one has a film in the flight's hours.
-- Each job is an hour that lies inside the outlooks and one shift, and overlaps no flight and no other job, with `--round` or without.
-- Each job names one of the survey's sections, and the jobs take no cover past `max_cover_mm`.
-- Without `--round`, the free hours include every hour that the shifts, flights and outlooks allow, unless it overlaps an earlier free hour.
-- With `--round`, every job begins on a mark. Each free hour is one of those above, moved to its nearest mark or the later of two, and none is left out that the shifts, flights and outlooks still allow.
-- What's printed is the report for the survey that was read. It has a row with the name, time and depths of each listed section, a row for each job, and no other rows in those two tables. Without sheets, the text for each flight contains the name of every section on its list, in a form that reads back as that name once any quoting is undone. Control characters are replaced first. With them, its table has a row with the name, water and depths to drill of each line of its sheet, and no other rows.
-- Inside the planner, a trial's layers are always in order, and a section is judged with just the layers that it holds. A trial resumes only from a state that's marked with the layers that it has by then, and that isn't later than the hour being tried.
+- An accepted survey has at least one outlook, and all of them cover the same hours. Every flight ends within those hours, no pockets overlap, and no two sections have exactly the same name.
+- The solver is asked for two whole forecasts of every section in every outlook. One has no new snow. The other has just the layers of that section's printed jobs, each counted from the first whole hour of the outlooks once the job is over.
+- A section that melts in any of those forecasts, even just as a film, is on the inspection list from that hour or earlier. One with a pocket, or a probe at 0 °C or above, is on it from the start. No other section is on it.
+- A section's `depth cm` includes all the melt in those forecasts, 0 to 3 cm for a film, the whole of each pocket, and each probe at 0 °C or above.
+- A flight's list has exactly the sections whose `from` is before the flight ends, and so has every section with a pocket.
+- A flight's sheet has one row for each section on its list, and no others. Its `water mm` is at least the water that the solver records at any of the flight's readings, in any outlook, with the planned snow or without it. It's at least `trace` if the solver records a film in the flight's hours.
+- Each job is one hour on one of the survey's sections. It lies inside the outlooks and one shift, and overlaps no flight and no other job, with `--round` or without.
+- The jobs take no cover past `max_cover_mm`.
+- Without `--round`, every hour that the shifts, flights and outlooks allow is a free hour, unless it overlaps an earlier one.
+- With `--round`, every job begins on a mark. The free hours are the unrounded ones, each moved to its nearest mark or the later of two. One is left out only if the shifts, flights or outlooks don't allow it there.
+- The printed report has those lists, sheets and jobs. Each listed section has a row with its name, `from` and `depth cm`. Each job has one with its times, section and snow. Each row of a sheet has its name, `water mm` and `depth cm`.
 
 **Where those proofs stop**
-- At the solver. They cover what it's asked and where its answers go. It's only tested that each lane steps the right column through the right weather, lays each layer on time and is read back for the right section. So are the physics, how a section's readings and pockets become a column and an outlook's become weather, and how a log's water and films are read from a lane. Water is read to the nearest billionth of a millimetre.
-- At the report's cells. Writing a time, an amount of water or a pair of depths as text, working out how deep a cell is, and lining up a table are only tested. So is that a flight's printed list has each name as an item of its own, and no extra one, and so is which names look alike.
+
+Each of these is only tested.
+- Inside the solver: turning a section into a column of ice and an outlook into weather, stepping the right column through the right weather, laying each layer on time, and reading back its melt, films and water.
+- Choosing the jobs. A plan with no jobs at all would meet every proof above.
+- The rest of the report: `melt mm`, `outlooks`, `starts`, `wet cm`, the whole table WHERE SNOW WOULD PREVENT MELT, and the times and counts in the headings. So the forecast with the plan is proved to be for the printed jobs, but not that `with plan` shows it.
+- Writing the report: turning times, amounts and depths into text, working out how deep a cell is, and lining up the tables. Without `--sheets`, it's proved that each name due for a flight appears in that flight's text, but not that it stands alone, as `mid-1` beside `mid-10`, or that there's no extra one.
+- Reading the options and the survey. That includes accepting a valid survey, and refusing two names that only look alike, as with a stray space or an invisible character.
 
 **Checked on every run**
-- Each column's energy balances, including the heat used in melting and the heat that found water gives up in freezing, to 0.001 J/m² for each hour of the outlooks. If one didn't, the program would stop with no report. It's proved that no forecast in the report can skip this check. Tests give a faulty column to the forecasts, the sheets' logs, the planner's trials and its quicker equations, and see each of them stop.
-- That the planner's search comes back from the other cores with the free hours and limits that it was given. The proof about covers rests on that.
+- Each column's energy balances, including the heat used in melting and the heat that found water gives up in freezing, to 0.001 J/m² for each hour of the outlooks. If one didn't, the program would stop with no report. It's proved that no forecast in the report can skip this check. Tests give a faulty column to the forecasts, the sheets, the planner's trials and its quicker equations, and see each of them stop.
+- That the planner ends with the same free hours and limits on snow that it was given. The proof about `max_cover_mm` rests on this check.
 
-**Only tested**
-- Finding the melt, films included. The solver is compared with a plain version on random weather, with finer grids and with two exact solutions. It matches the untuned solver to the last bit, in runs of up to ten days.
+**Also only tested**
+- Finding the melt, films included. The solver is compared with a plain version on random weather, with finer grids and with two exact solutions. It matches the untuned solver to the last bit, in runs of up to ten days. **The finer grids divide only the ice, and not the snow.** In a thaw, the solver can miss melt under a cover, or find it over a day late. That's an open bug, in [REVIEWS.md](REVIEWS.md).
 - That each column starts with just the water that was entered, and that found water isn't counted as melt.
-- That a sheet's logs are of the same forecasts as the rest of the report, that it shows no more water than it must, and its order, `outlooks` and `wet cm`. Whole sheets are compared with those of the plain version, on random surveys.
+- That a sheet agrees with the forecasts in the rest of the report, that it shows no more water than it must, and its order, `outlooks` and `wet cm`. Whole sheets are compared with those of the plain version, on random surveys.
 - That snow stops shading the ice once it has melted.
 - That a section's forecast doesn't depend on the other sections.
-- That every job prevents some melt, and no single hour would prevent more on another section, counted in steps of 0.001 mm. Changing several hours at once might still do better. test/plans.py prints the plans for 75 random surveys, ten of them with pockets and five with `--round`, and one of 800 sections, 20 outlooks and 14 days, and the program in audit/ tries every hour of them on every section, with no shortcuts. `test/plans.py 1000 300` tries 355 more, and leaves its files in the current folder.
+- That every job prevents some melt, no job would prevent more on another section, and no hour is left free that could prevent any. Melt is counted in steps of 0.001 mm. Changing several hours at once might still do better. test/plans.py prints the plans for 75 random surveys, ten of them with pockets and five with `--round`, and one of 800 sections, 20 outlooks and 14 days, and the program in audit/ tries every hour of them on every section, with no shortcuts. `test/plans.py 1000 300` tries 355 more, and leaves its files in the current folder.
 - That the planner's shortcuts change nothing. Its plan is compared with that of a search that solves every choice, on those surveys with 1, 4 and 16 cores, on small random ones, and on made-up runways with its jobs finishing in any order. The quicker equations round differently, so each of their runs is allowed 0.001 mm and a millionth of its melt. In tests of up to a fortnight, the difference is under a millionth of that.
 - That a row's depths take in the whole of each cell that a pocket reaches into, and are no wider than they need to be.
-- The cover that each section needs, the report's other cells, reading the options, and the rest of reading a survey, including that a valid one is accepted.
