@@ -1,5 +1,58 @@
 # Reviews
 
+## 2027-01-09, of 1220763
+
+The code is the same as in the review below, whose bug is still open.
+
+### Bug: melt under snow is also missed when the air never reaches 0 °C
+
+This is probably the same fault as the thaw bug below. But that review and README.md's warning speak only of a thaw, so a crew would trust the report in this weather, and a fix should be tried on it.
+
+**Input.** 150 mm of snow, and a week of sun with the air between -5 and -1 °C:
+
+    python3 -c 'import json, math; c = [math.cos((h - 13) * math.pi / 12) for h in range(168)]
+    print(json.dumps({
+      "start": "2027-01-10 00:00", "spreading": {"layer_mm": 50, "max_cover_mm": 200},
+      "shifts": [{"from": "2027-01-10 00:00", "to": "2027-01-10 08:00"}],
+      "flights": [{"name": "C-17", "from": "2027-01-16 15:00", "to": "2027-01-16 16:00"}],
+      "sections": [{"name": "A", "snow_mm": 150, "dust": 0.5,
+        "probes": [{"depth_cm": 10, "temp_c": -5}]}],
+      "outlooks": [{"name": "sunny", "sunlight_w_m2": [round(475 + 250 * x) for x in c],
+        "air_c": [round(-3 + 2 * x, 1) for x in c], "wind_m_s": [3] * 168,
+        "cloud": [0.8] * 168}]}))' | tmp/main
+
+**The right answer.** A is listed from 15 January and named for the C-17, by SPEC.md and rule 2. The evidence is a separate model, and not field data. It has the program's constants and ice cells, with the snow in thin cells. The snow's meltwater either runs off or stays where it forms, and the ice melts both ways:
+
+| Snow cells | Ice first melts in hour (runs off, stays) | Water in the ice at 16:00 on the flight's day |
+|-|-|-|
+| 10 mm | 133, 129 | 2.2 mm, 4.1 mm |
+| 5 mm | 133, 128 | 2.5 mm, 4.6 mm |
+| 1.25 mm | 132, 128 | 2.8 mm, 4.5 mm |
+
+**What the program did.** It printed `No section melts in any outlook.` and `C-17, 2027-01-16 15:00: 0 sections`, and planned no work. Given ten days of the same weather, it lists A from hour 180, two days late. With `snow_mm` 0, it says that A needs 150 mm, and that its melt with the plan is `none`.
+
+It happens in colder air too. With a calm, air from -8 to -4 °C, dust 0.75 and a probe of -12 °C, the program lists nothing, and both forms of the model have 6 to 8 mm of water on the last day. Of 3,000 random covered sections in air below 0 °C, about 1,400 melted in the model. With both forms agreeing, the program missed 23, mostly with little melt, and listed 77 at least 12 hours late. In the 69 whose ice melted before any snow did, it was never late.
+
+### Small bug: two names that look alike are accepted
+
+**Input.** Two sections named `"mid-1"` and `"mid\u20111"`, the second with the non-breaking hyphen that a word processor can put in. The same goes for the hyphen `\u2010`, and for `"A"` beside `"A\u2800"`, which ends in a blank.
+
+**The right answer.** The survey is refused. NOTES.md says that two sections have one name if they'd look alike in the report, and excepts only capitals and letters from other alphabets.
+
+**What the program did.** It accepted both, and the flight's list reads `mid-1, mid‑1`. With `max_cover_mm` 60 it planned 60 mm for each, so a section that was entered twice would get 120.
+
+### What was tried
+- **The ice's grid over several days.** 4,000 random five-day forecasts, half with pockets, were compared with 5 mm cells of ice, with a sheet for every hour. No section was missed, and seven were an hour late. A sheet never said `none` over more than 0.02 mm, or fell more than 2 mm short. Three rows' depths were 2 to 7 cm too narrow.
+- **One change at a time**, on 6,000 random surveys. More sun, dust or warmth, another pocket or less snow never made `from` later. Entering a section's `needs mm` as its surveyed snow left at most 0.3 mm of melt.
+- **The gaps in the plan that NOTES.md names**, on those and 15,000 more, of one section each. No plan raised the worst outlook's melt or brought `from` forward. I found none that gave up on a section because one layer alone didn't help.
+- **Time.** Sixteen surveys with thaws, pockets or warm probes in every section, 1 mm layers, 50 outlooks or 90 days. The worst took 19 s and 113 MB.
+- **Other machines.** Twelve random reports were the same on one core, and under valgrind, which has no AVX-512.
+- **Odd input.** A byte-order mark, UTF-16, `-0.0`, NaN, nulls, deep nesting, the thinnest and the largest pockets, a folder, two files, closed input and output, and the program's own report. Each was handled or refused.
+
+### For the owner to decide
+1. **Bare ice under standing meltwater can be reported as sound.** Take 40 mm of snow, dust 0.5, a probe of -10 °C, and three days of 12 m/s and cloud 0.9. The air swings from -5 to +5 °C and the sun from 0 to 200 W/m², both peaking at 13:00. By the program's own equations, the last snow is gone at 17:00 on the third day, and 10 to 13 mm of its water lie on the ice until 21:00. The report says `No section melts in any outlook.`, and names nothing for a flight at 20:00. README.md names this gap. It goes further than the wet snow in item 3 below, since no snow is left. Should that count as a film?
+2. **A pocket refreezes early unless there are probes beside it.** The ice next to a pocket takes its temperature from the probes alone, as the ticket asked, though it touches water. Take 40 mm of snow, dust 0.5, a pocket at 40-50 cm with `water` 0.5, and probes of -6 °C at 10 cm and -8 °C at 100. The week has 4 m/s and cloud 0.5, with air from -10 to -6 °C and sun from 100 to 500 W/m², peaking at 13:00. The sheets say `none` from hour 104. With probes of -0.01 °C added at 39 and 51 cm, they show water until hour 153. The section is listed either way. Should a pocket's edges count as probes at 0 °C?
+
 ## 2027-01-09, of e3e8d0c
 
 ### Bug: in a thaw, a snow-covered section melts and isn't listed
