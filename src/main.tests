@@ -1,5 +1,6 @@
 // These tests run the real main on a simulated machine.
 import json
+import math { pi }
 import server/scenarios { CommandResult, run_command }
 import ./survey { Flight, Outlook, Pocket, Probe, Section, Shift, Spreading, Survey }
 import ./times { Time }
@@ -744,4 +745,95 @@ test "--round takes its five values, and no others" with scenarios {
       expect refused.stderr.contains("--round")
     }
   })
+}
+
+// The sunlight and the air each have a mean and a daily swing, which peaks at 13:00.
+fn daily(
+  name: Str,
+  days: Size,
+  sunlight: (F64, F64),
+  air_c: (F64, F64),
+  wind: F64,
+  cloud: F64,
+) -> Outlook {
+  cycle = List.filled_by(24 * days, hour => (F64(hour - 13) * pi / 12.0).cos())
+  Outlook {
+    name,
+    sunlight_w_m2: cycle.map(x => (sunlight.0 + sunlight.1 * x).round()),
+    air_c: cycle.map(x => (10.0 * (air_c.0 + air_c.1 * x)).round() / 10.0),
+    wind_m_s: cycle.map(_ => wind),
+    cloud: cycle.map(_ => cloud),
+  }
+}
+
+fn dusty_section(name: Str, temp_c: F64, snow_mm: Int = 0) -> Section {
+  Section { ..bare_section(name, [(10.0, temp_c)]), snow_mm, dust: 0.5 }
+}
+
+// The flight has the runway for an hour, on a day of January.
+fn Survey.add_flight_on(edit self, name: Str, day: Int, clock: Str) {
+  minute = at(clock).minute + 24 * 60 * (day - 10)
+  @flights.push(Flight { name, from: Time { minute }, to: Time { minute: minute + 60 } })
+}
+
+test "a thaw melts a cover away, and then the ice beneath it" with scenarios {
+  var survey = survey_of(
+    [dusty_section("covered", -10.0, 100), dusty_section("bare", -10.0)],
+    [daily("thaw", 2, (500.0, 0.0), (3.0, 0.0), 5.0, 0.8)],
+  )
+
+  survey.spreading.max_cover_mm = 100
+  survey.add_flight_on("C-17", 11, "22:00")
+  expect_report(survey, """
+    2 sections under 1 outlook, from 2027-01-10 00:00 to 2027-01-12 00:00
+
+    INSPECTION LIST
+    section  from              outlooks  melt mm  depth cm  starts
+    bare     2027-01-10 01:00    1 of 1     89.0      0-31  top 3 cm
+    covered  2027-01-11 04:00    1 of 1     42.9      0-25  top 3 cm
+
+    DRILL BEFORE EACH FLIGHT
+    C-17, 2027-01-11 22:00: 2 sections
+      covered, bare
+
+    WHERE SNOW WOULD PREVENT MELT
+    section       needs mm  planned mm  melt mm  with plan
+    covered  no thin cover           0     42.9       42.9
+    bare     no thin cover           0     89.0       89.0
+
+    SNOW-SPREADING: 0 of 0 free hours
+
+    Energy balances in every column, to 0.000 J/m2 (the tolerance is 0.048).
+
+    """)
+}
+
+test "so does a sunny week whose air never reaches 0" with scenarios {
+  var survey = survey_of(
+    [dusty_section("covered", -5.0, 150)],
+    [daily("sunny", 7, (475.0, 250.0), (-3.0, 2.0), 3.0, 0.8)],
+  )
+
+  survey.spreading = Spreading { layer_mm: 50, max_cover_mm: 200 }
+  survey.add_flight_on("C-17", 16, "15:00")
+  expect_report(survey, """
+    1 section under 1 outlook, from 2027-01-10 00:00 to 2027-01-17 00:00
+
+    INSPECTION LIST
+    section  from              outlooks  melt mm  depth cm  starts
+    covered  2027-01-15 08:00    1 of 1     17.1      0-37  top 3 cm
+
+    DRILL BEFORE EACH FLIGHT
+    C-17, 2027-01-16 15:00: 1 section
+      covered
+
+    WHERE SNOW WOULD PREVENT MELT
+    section  needs mm  planned mm  melt mm  with plan
+    covered        50           0     17.1       17.1
+
+    SNOW-SPREADING: 0 of 0 free hours
+
+    Energy balances in every column, to 0.000 J/m2 (the tolerance is 0.168).
+
+    """)
 }
