@@ -391,6 +391,62 @@ test "no more snow shades the ice than is still frozen" (seed: u32) {
   }
 }
 
+// In W/m², all that a column would take in if the top of its cover were at 0.
+fn gain_at_zero(sky: Sky, dust: F64, snow: Snow) -> F64 {
+  top = Surface(sky, dust, snow.unmelted_mass / 400.0)
+  sky.conductance * top.outside_temperature + top.light_in_cover + top.light_in_ice
+}
+
+test "while snow is left, it takes in at least what the weather would give its top at 0" (
+  seed: u32,
+) {
+  var rng = random.new(seed)
+  hours = 12
+  columns = List.filled_by(lanes, _ => any_drilled_column(edit rng))
+  weather = columns.map(_ => any_skies(edit rng, hours))
+  layers = columns.map(_ => List.filled(1, rng.below(hours)))
+  runs = List.filled_by(lanes, i => {
+    Run { column: columns[i], skies: weather[i], layer_hours: layers[i], layer_mm: 5 + 20 * i }
+  })
+
+  var batch = Batch(runs, columns.map(column => State(column)), 0)
+  for hour in 0..hours {
+    var states = List.filled_by(lanes, lane => batch.state(lane))
+    batch.run_until(hour + 1)
+    for lane, run in runs {
+      sky = run.skies[hour]
+      edit before = states[lane]
+      if run.layer_hours.has(hour) {
+        before.supplied += before.snow.add(run.layer_mm, min(sky.air_temperature, 0.0))
+      }
+
+      after = batch.state(lane)
+      if after.snow.unmelted_mass == 0.0 { continue }
+      least = 3600.0 * gain_at_zero(sky, run.column.dust, before.snow)
+      expect after.supplied - before.supplied >= least - 0.001
+    }
+  }
+}
+
+// Ice at 0 draws no heat from a cover in the dark, so there's an exact answer.
+test "in a dark thaw, a cover lasts just until the air has given it the heat to melt" (seed: u32) {
+  var rng = random.new(seed)
+  snow_mm = 1 + rng.below([3, 30, 300][rng.below(3)])
+  sky = Sky(0.0, 1.0 + 29.0 * rng.float().powi(3), 100.0 * rng.float().powi(3), 1.0)
+  column = even_column(0.0, rng.float(), snow_mm)
+  runs: List<Run> = [Run { column, skies: List.filled(12, sky) }]
+  var batch = Batch(runs, [State(column)], 0)
+  for hour in 1..=12 {
+    batch.run_until(hour)
+    snow = batch.state(0).snow
+    melted = 3600.0 * F64(hour) * sky.conductance * sky.dark_temperature / 334_000.0
+    expect snow.unmelted_mass.is_near(max(0.4 * F64(snow_mm) - melted, 0.0), 1e-9)
+
+    // Its water is never warmer than the air could make it.
+    expect snow.heat <= snow.mass * (334_000.0 + 2050.0 * sky.dark_temperature)
+  }
+}
+
 pub fn made_up_outcome(melt: Melt?, film_hour: Size?, energy: Energy, run: Run) -> Outcome {
   Outcome { melt, film_hour, energy, run: proof_only(run) }
 }
