@@ -17,6 +17,7 @@
 11. A drill sheet has exactly its flight's sections, and never shows less water than any forecast holds at one of that flight's readings.
 12. With `--round`, every job begins on a mark: a time on the station's clock whose minutes are a multiple of N.
 13. Every forecast with the plan is for the jobs at the times that are printed.
+14. While snow is left, it never takes in less heat than the weather would give its top at 0 °C.
 
 ## Other rules
 - Planned snow doesn't take a section off the inspection list, since the work may not get done.

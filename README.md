@@ -72,6 +72,7 @@ A section melts when some of its ice holds water, or when it has a *film*: the v
 
 - Ice that only just reaches 0 °C. The surface's temperature is worked out from the 3 cm cell below it, and a thin pocket shows only once its whole cell reaches 0 °C. In a trial of 10,000 random sections over 12 hours, a 2 mm grid wetted 3,956. Of those, 10 weren't listed, none with over 0.002 mm of melt, and 73 were listed late, by up to 8 hours.
 - A warm gust or a burst of sun that's lost in an hour's average, or a film that comes and goes between two steps, which are 4 minutes apart.
+- Melt under snow that depends on where the heat is inside the cover. The cover is one cell, so it can't be wet in one part and cold in another, and its water doesn't seep down to warm the ice.
 - Water from melting snow that lies on ice at 0 °C or below.
 - Melt that would come only if part of the planned work were done. The forecasts have all of it or none.
 
@@ -159,7 +160,7 @@ It's one JSON file, and [examples/runway.json](examples/runway.json) is a whole 
 
 ## How it works
 
-A column is 3.5 m of ice in 24 cells, under one cell of snow, and is stepped every 4 minutes. Infrared stops at the surface, and visible light fades with depth. Dust darkens the ice and catches light nearer the top. Snow shades and insulates until it melts. Water stays where it forms, and no snow falls or drifts. The constants are at the top of src/ice.stet and src/surface.stet.
+A column is 3.5 m of ice in 24 cells, under one cell of snow, and is stepped every 4 minutes. Infrared stops at the surface, and visible light fades with depth. Dust darkens the ice and catches light nearer the top. Snow shades and insulates until it melts. Its top is never above 0 °C, so until the last of it melts, it takes in at least the heat that the weather would give it at 0 °C. Water stays where it forms, and no snow falls or drifts. The constants are at the top of src/ice.stet and src/surface.stet.
 
 src/solver.stet steps eight columns at once, one in each SIMD lane, on every core. The planner, src/sharing.stet, gives each free hour to the section where it prevents the most melt, without solving every choice in full. A layer can't prevent the melt that comes before it, or any that's still there with it. So src/narrowing.stet tries a section in its worst outlooks, with a quicker form of the solver's equations, until it can't win the hour. Only the sections that might are solved in full, and every number in the report comes from the solver. For the sheets, src/sheets.stet has the listed sections solved again, hour by hour, which adds about an eighth to the times below, and up to 10 MB.
 
@@ -204,7 +205,8 @@ Each of these is only tested.
 - That the planner ends with the same free hours and limits on snow that it was given. The proof about `max_cover_mm` rests on this check.
 
 **Also only tested**
-- Finding the melt, films included. The solver is compared with a plain version on random weather, with finer grids and with two exact solutions. It matches the untuned solver to the last bit, in runs of up to ten days. **The finer grids divide only the ice, and not the snow.** In a thaw, the solver can miss melt under a cover, or find it over a day late. That's an open bug, in [REVIEWS.md](REVIEWS.md).
+- Finding the melt, films included. The solver is compared with a plain version on random weather, with finer grids and with two exact solutions. It matches the untuned solver to the last bit, in runs of up to ten days. **The finer grids divide only the ice, and not the snow.**
+- That snow, while any is left, takes in at least the heat that the weather would give its top at 0 °C. That's tried hour by hour on random covers and weather, and against an exact answer for how long a cover lasts in a dark thaw.
 - That each column starts with just the water that was entered, and that found water isn't counted as melt.
 - That a sheet agrees with the forecasts in the rest of the report, that it shows no more water than it must, and its order, `outlooks` and `wet cm`. Whole sheets are compared with those of the plain version, on random surveys.
 - That snow stops shading the ice once it has melted.

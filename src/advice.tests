@@ -87,7 +87,7 @@ test "the cover that a section needs is found even with no hours to lay it" {
 }
 
 test "a cover has to hold in every outlook, and not just the one that melts the most" {
-  outlooks = [outlook(0.0, 5.0), outlook(500.0, -9.0)]
+  outlooks = [outlook(0.0, 4.5), outlook(470.0, -9.0)]
   survey = runway([section("mild", -1.0, 0.6)], outlooks, 30)
   advice = advise(survey)
   melt = advice.untreated[0].map(run => run.melt?.total_mm else 0.0)

@@ -2,6 +2,7 @@
 import ./ice { step_seconds }
 import ./rows { Row, lanes, larger, latent_part }
 import ./surface { Shade, Sky, Surface }
+import ./thaw { Thaw }
 
 pub data Snow {
   heat: F64 = 0.0,
@@ -25,9 +26,9 @@ pub fn Snow.add(edit self, depth_mm: Int, temperature: F64) -> F64 {
 
 pub fn Snow.latent_heat(self) -> F64 { latent_part(@heat, @mass * ice.latent_heat) }
 
-// `thaw` is the latent heat that the snow has gained, and is negative if it has refrozen.
-inline fn left_unmelted(unmelted_mass: F64, thaw: F64) -> F64 {
-  larger(unmelted_mass - larger(thaw, 0.0) * (1.0 / ice.latent_heat), 0.0)
+// `melting` is the latent heat that the snow has gained, and is negative if it has refrozen.
+inline fn left_unmelted(unmelted_mass: F64, melting: F64) -> F64 {
+  larger(unmelted_mass - larger(melting, 0.0) * (1.0 / ice.latent_heat), 0.0)
 }
 
 pub type Cover {
@@ -73,6 +74,7 @@ pub data Exchange {
   outside_temperature: Row = [0.0; lanes],
   outside_conductance: Row = [0.0; lanes],
   ice_conductance: Row = [0.0; lanes],
+  gain_at_zero: Row = [0.0; lanes],     // from the weather, in W/m², if the cover's top is at 0
   snow_resistance: Row = [0.0; lanes],  // from the middle of the cover to the top of the ice
   light_in_cover: Row = [0.0; lanes],
   light_in_ice: Row = [0.0; lanes],
@@ -105,7 +107,26 @@ pub inline fn Cover.begin_hour(edit self, skies: [Sky; lanes]) -> Exchange {
     hour.snow_response[k] = 1.0 / (@mass[k] * ice.specific_heat + exchange)
   }
 
+  // In the loop above, this would keep that from being vectorized.
+  for k in 0..lanes {
+    hour.gain_at_zero[k] = skies[k].conductance * hour.outside_temperature[k]
+  }
+
   hour
+}
+
+pub inline fn Cover.begin_thaw(self, hour: Exchange) -> Thaw {
+  var most = [0.0; lanes], slope = [0.0; lanes], last_heat = [0.0; lanes]
+  for k in 0..lanes {
+    // A top that's free to warm sheds this share of the gain, which is none on bare ice.
+    shed = hour.snow_resistance[k] * hour.outside_conductance[k]
+    most[k] = step_seconds * larger(hour.gain_at_zero[k], 0.0) * shed
+    slope[k] = step_seconds * hour.outside_conductance[k]
+      / (@mass[k] * ice.specific_heat + step_seconds * hour.ice_conductance[k])
+    last_heat[k] = larger(@heat[k], 0.0) + @unmelted_mass[k] * ice.latent_heat
+  }
+
+  Thaw(most, slope, last_heat)
 }
 
 inline fn Cover.update_shade(edit self) {
@@ -123,11 +144,11 @@ inline fn Cover.update_shade(edit self) {
 }
 
 // Takes the heat that the hour's steps left in the snow.
-pub inline fn Cover.end_hour(edit self, heat: Row, snow_range: Row) {
+pub inline fn Cover.end_hour(edit self, heat: Row, snow_range: Row, thaw: Thaw) {
   var changed: u8 = 0
   for k in 0..lanes {
-    thaw = latent_part(heat[k], snow_range[k]) - latent_part(@heat[k], snow_range[k])
-    left = left_unmelted(@unmelted_mass[k], thaw)
+    melting = latent_part(heat[k], snow_range[k]) - latent_part(@heat[k], snow_range[k])
+    left = if thaw.has_ended(k) { 0.0 } else { left_unmelted(@unmelted_mass[k], melting) }
     changed |= if left < @unmelted_mass[k] { u8(1) << k } else { 0 }
     @unmelted_mass[k] = left
     @heat[k] = heat[k]

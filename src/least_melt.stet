@@ -179,17 +179,22 @@ inline fn Batch.try_hour(edit self, liquid: Size, wet: Size, hour: Exchange) -> 
     top_light[k] = step_gain[0] * hour.light_in_ice[k]
   }
 
-  var snow_heat = copy @cover.heat
-  var all_sensible = [0.0; lanes]
+  var snow_heat = copy @cover.heat, thaw = @cover.begin_thaw(hour)
+  var all_sensible = [0.0; lanes], all_added = [0.0; lanes]
   var peak = copy heat[min(liquid, cells - 1)]
   for _ in 0..ice.steps_per_hour {
-    var above = [0.0; lanes], own = [0.0; lanes]
+    var above = [0.0; lanes], own = [0.0; lanes], driven = [0.0; lanes]
     for k in 0..lanes {
       above[k] = temperature_in(0, heat[0][k], 0.0, liquid, wet)
       own[k] = temperature_in(1, heat[1][k], zero[1][k], liquid, wet)
-      driven = from_ice[k].mul_add(above[k], snow_heat[k] + source[k])
-      sensible = smaller(driven, larger(driven - hour.snow_range[k], 0.0))
-      snow_heat[k] = lost[k].mul_add(sensible, driven)
+      driven[k] = from_ice[k].mul_add(above[k], snow_heat[k] + source[k])
+    }
+
+    added = thaw.step(snow_heat, edit driven)
+    for k in 0..lanes {
+      sensible = smaller(driven[k], larger(driven[k] - hour.snow_range[k], 0.0))
+      snow_heat[k] = lost[k].mul_add(sensible, driven[k])
+      all_added[k] += added[k]
       all_sensible[k] += sensible
       lit = own[k].mul_add(weight_below[0], heat[0][k] + top_light[k])
       heat[0][k] = to_ice[k].mul_add(sensible, top_given[k].mul_add(above[k], lit))
@@ -233,8 +238,8 @@ inline fn Batch.try_hour(edit self, liquid: Size, wet: Size, hour: Exchange) -> 
       after = @profile[cell][k].mul_add(hour.light_in_ice[k], heat[cell][k])
       if cell < wet {
         water = if cell < liquid { smaller(after, scaled_range[cell]) } else { after }
-        thaw = larger(water - larger(@heat[cell][k], 0.0), 0.0)
-        melted_mm[k] = thaw.mul_add(cell_mass[cell] / scaled_range[cell], melted_mm[k])
+        growth = larger(water - larger(@heat[cell][k], 0.0), 0.0)
+        melted_mm[k] = growth.mul_add(cell_mass[cell] / scaled_range[cell], melted_mm[k])
       }
 
       @heat[cell][k] = after
@@ -245,11 +250,12 @@ inline fn Batch.try_hour(edit self, liquid: Size, wet: Size, hour: Exchange) -> 
   for k in 0..lanes {
     lost_outside = hour.outside_conductance[k] * hour.snow_response[k] * all_sensible[k]
     @supplied[k] += F64(ice.steps_per_hour) * source[k]
+      + all_added[k]
       + 3600.0 * hour.light_in_ice[k]
       - step_seconds * lost_outside
   }
 
-  @cover.end_hour(snow_heat, hour.snow_range)
+  @cover.end_hour(snow_heat, hour.snow_range, thaw)
   true
 }
 

@@ -173,7 +173,7 @@ test "a film counts beside a hidden pocket, and leaves the plan alone" with scen
 
     WHERE SNOW WOULD PREVENT MELT
     section  needs mm  planned mm  melt mm  with plan
-    dusty          40          20      8.6        0.7
+    dusty          40          20      8.6        3.9
 
     SNOW-SPREADING: 1 of 1 free hour
     from              to     section  add mm
@@ -201,7 +201,7 @@ test "the depths reach from the melt down to a probe at 0" with scenarios {
 
     WHERE SNOW WOULD PREVENT MELT
     section  needs mm  planned mm  melt mm  with plan
-    A              20           0      7.9        7.9
+    A              40           0      7.9        7.9
 
     SNOW-SPREADING: 0 of 0 free hours
 

@@ -118,10 +118,26 @@ pub fn simulate(
     cover_water = cover.water
     water = slabs.map(slab => slab.water)
     var most_water = copy water
+    at_zero = exchange * outside
+    last_snow_heat = 334_000.0 * (cover_water + 400.0 * snow_depth)
+    var is_snow_left = snow_depth > 0.0
     for _ in 0..grid.steps_per_hour {
+      // Until the moment when its last snow melts, a cover takes in at least `at_zero`.
+      from_within = into_cover + slabs[0].temperature / beneath
+      var shortfall = 0.0
+      if is_snow_left and at_zero > 0.0 {
+        middle = min(settled_temperature(cover, dt * (at_zero + from_within), dt / beneath), 0.0)
+        shortfall = max(at_zero - (outside - middle) / above, 0.0)
+        gain = dt * (at_zero + from_within - middle / beneath)
+        if cover.heat() + gain > last_snow_heat {
+          shortfall *= (last_snow_heat - cover.heat()) / gain
+          is_snow_left = false
+        }
+      }
+
       face = settled_temperature(
         cover,
-        dt * (outside / above + into_cover + slabs[0].temperature / beneath),
+        dt * (outside / above + shortfall + from_within),
         dt / above + dt / beneath,
       )
 
@@ -145,7 +161,7 @@ pub fn simulate(
       }
 
       down.push(0.0)
-      cover.add_heat(dt * ((outside - face) / above + into_cover + into_ice - down[0]))
+      cover.add_heat(dt * ((outside - face) / above + shortfall + into_cover + into_ice - down[0]))
       for i in 0..dz.size {
         slabs[i].add_heat(dt * (down[i] - down[i + 1]))
         most_water[i] = max(most_water[i], slabs[i].water)
@@ -170,6 +186,7 @@ pub fn simulate(
     water_mm.push(slabs.map(slab => slab.water))
     melt_mm += most_water.sum() - water.sum()
     snow_depth = max(snow_depth - max(cover.water - cover_water, 0.0) / 400.0, 0.0)
+    if not is_snow_left { snow_depth = 0.0 }
   }
 
   PlainOutcome {

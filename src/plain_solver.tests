@@ -87,16 +87,34 @@ fn State.pass_hour(edit self, column: ice.Column, sky: Sky) {
   snow_range = @snow_mass * ice.latent_heat
   exchange = step_seconds * (top.outside_conductance + top.ice_conductance)
   snow_response = 1.0 / (@snow_mass * ice.specific_heat + exchange)
+  gain_at_zero = max(sky.conductance * top.outside_temperature, 0.0)
+  most_added = step_seconds * gain_at_zero * (shade.snow_resistance * top.outside_conductance)
+  slope = step_seconds * top.outside_conductance
+    / (@snow_mass * ice.specific_heat + step_seconds * top.ice_conductance)
+  last_heat = max(@snow_heat, 0.0) + @unmelted_snow_mass * ice.latent_heat
   heat_before = copy @heat
   var peak = copy @heat, snow_heat = copy @snow_heat, from_outside = 0.0
   for _ in 0..15 {
     var temperature = temperature_of(@heat[0])
-    driven = snow_heat + step_seconds * (
+    var driven = snow_heat + step_seconds * (
       top.outside_conductance * top.outside_temperature + top.light_in_cover
         + top.ice_conductance * temperature
     )
+    var added = 0.0
+    if most_added > 0.0 and @unmelted_snow_mass > 0.0 {
+      added = max(slope.mul_add(min(driven + most_added, 0.0), most_added), 0.0)
+      beyond = driven + added - last_heat
+      if beyond > 0.0 {
+        to_melt = max(last_heat - snow_heat, 0.0)
+        added *= to_melt / (to_melt + beyond)
+        @unmelted_snow_mass = 0.0
+      }
+    }
+
+    driven += added
     cover_temperature = (driven - latent_part(driven, snow_range)) * snow_response
     gained = top.outside_conductance * (top.outside_temperature - cover_temperature)
+      + added * (1.0 / step_seconds)
     var flow_in = top.ice_conductance * (cover_temperature - temperature)
     snow_heat += step_seconds * (gained + top.light_in_cover - flow_in)
     from_outside += gained

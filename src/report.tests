@@ -195,9 +195,9 @@ test "the depths span the cells that a pocket reaches into, however little water
 }
 
 test "melt is called hidden if it's hidden only under the planned snow" {
-  var warm_then_bright = outlook(900.0, -12.0)
-  warm_then_bright.sunlight_w_m2[..4].fill(0.0)
-  warm_then_bright.air_c[..4].fill(4.0)
+  var warm_then_bright = outlook(900.0, -18.0)
+  warm_then_bright.sunlight_w_m2[..3].fill(0.0)
+  warm_then_bright.air_c[..3].fill(4.0)
   survey = runway([section("dusty", -2.0, 0.6)], [warm_then_bright], 60)
   expect plain_outcomes(survey, 0, [])[0].melt?.starts_hidden == false
   expect plain_outcomes(survey, 0, [1])[0].melt?.starts_hidden == true

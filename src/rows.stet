@@ -24,3 +24,12 @@ pub inline fn any_reaches(row: Row, limit: F64) -> Bool {
 
   found != 0
 }
+
+pub inline fn any_exceeds(row: Row, limit: F64) -> Bool {
+  var found: u8 = 0
+  for k in 0..lanes {
+    found |= if row[k] > limit { u8(1) << k } else { 0 }
+  }
+
+  found != 0
+}

@@ -303,20 +303,26 @@ inline fn temperature_in(cell: Size, heat: F64, liquid: Size, wet: Size) -> F64 
 // those melts entirely, it changes nothing and returns false.
 inline fn Batch.try_hour(edit self, liquid: Size, wet: Size, hour: Exchange) -> Bool {
   if any_liquid(@heat, liquid, wet) { return false }
-  var heat = copy @heat, peak = copy @heat
+  var heat = copy @heat, peak = copy @heat, thaw = @cover.begin_thaw(hour)
   var snow_heat = copy @cover.heat, from_outside = [0.0; lanes], warmest_face = [0.0; lanes]
   for _ in 0..ice.steps_per_hour {
     // The cover may be as thin as nothing, so its step is implicit. `driven` is the heat that it
     // would have after a step spent at 0 degrees.
-    var flow_in = [0.0; lanes], temperature = [0.0; lanes]
+    var flow_in = [0.0; lanes], temperature = [0.0; lanes], driven = [0.0; lanes]
     for k in 0..lanes {
       temperature[k] = temperature_in(0, heat[0][k], liquid, wet)
-      driven = snow_heat[k] + step_seconds * (
+      driven[k] = snow_heat[k] + step_seconds * (
         hour.outside_conductance[k] * hour.outside_temperature[k] + hour.light_in_cover[k]
           + hour.ice_conductance[k] * temperature[k]
       )
-      cover_temperature = (driven - latent_part(driven, hour.snow_range[k])) * hour.snow_response[k]
+    }
+
+    added = thaw.step(snow_heat, edit driven)
+    for k in 0..lanes {
+      sensible = driven[k] - latent_part(driven[k], hour.snow_range[k])
+      cover_temperature = sensible * hour.snow_response[k]
       gained = hour.outside_conductance[k] * (hour.outside_temperature[k] - cover_temperature)
+        + added[k] * (1.0 / step_seconds)
       flow_in[k] = hour.ice_conductance[k] * (cover_temperature - temperature[k])
       snow_heat[k] += step_seconds * (gained + hour.light_in_cover[k] - flow_in[k])
       from_outside[k] += gained
@@ -346,7 +352,7 @@ inline fn Batch.try_hour(edit self, liquid: Size, wet: Size, hour: Exchange) -> 
     @supplied[k] += step_seconds * from_outside[k] + 3600.0 * light
   }
 
-  @cover.end_hour(snow_heat, hour.snow_range)
+  @cover.end_hour(snow_heat, hour.snow_range, thaw)
   @record_melt(peak, wet)
   @record_film(warmest_face)
   @heat = heat

@@ -93,7 +93,7 @@ test "a film counts though it's gone by the end of its hour" {
 }
 
 test "snow that's melting isn't a film, even on ice at its melting point" {
-  column = even_column(each(-3.0, 0.0), snow_mm: 40)
+  column = even_column(each(-3.0, 0.0), snow_mm: 60)
   outcome = outcome_of(column, List.filled(12, warm_wind))
   expect outcome.energy.melting > 0.0
   expect outcome.film_hour is none and outcome.melt is none
@@ -215,7 +215,7 @@ test "a log has each film in its own hour, and no water that's in the snow" {
   skies = [night, gust, night, night, gust]
   [bare, covered] = log([
     Run { column: even_column(-12.0), skies },
-    Run { column: even_column(-1.0, snow_mm: 40), skies: List.filled(5, gust) },
+    Run { column: even_column(-1.0, snow_mm: 100), skies: List.filled(5, gust) },
   ]) else panic("there are two runs")
   expect bare.has_film == [false, true, false, false, true]
   expect covered.outcome.energy.melting > 0.0 and covered.water.all(water => water is none)
