@@ -837,3 +837,66 @@ test "so does a sunny week whose air never reaches 0" with scenarios {
 
     """)
 }
+
+test "a thin cover melts away in the wind, and a deep one lasts" with scenarios {
+  var survey = survey_of(
+    [dusty_section("thin", -10.0, 40), dusty_section("deep", -10.0, 300)],
+    [daily("windy", 3, (100.0, 100.0), (0.0, 5.0), 12.0, 0.9)],
+  )
+
+  survey.spreading.max_cover_mm = 100
+  survey.add_flight_on("C-17", 12, "20:00")
+  expect_report(survey, """
+    2 sections under 1 outlook, from 2027-01-10 00:00 to 2027-01-13 00:00
+
+    INSPECTION LIST
+    section  from              outlooks  melt mm  depth cm  starts
+    thin     2027-01-10 14:00    1 of 1     25.3       0-7  top 3 cm
+
+    DRILL BEFORE EACH FLIGHT
+    C-17, 2027-01-12 20:00: 1 section
+      thin
+
+    WHERE SNOW WOULD PREVENT MELT
+    section       needs mm  planned mm  melt mm  with plan
+    thin     no thin cover           0     25.3       25.3
+
+    SNOW-SPREADING: 0 of 0 free hours
+
+    Energy balances in every column, to 0.000 J/m2 (the tolerance is 0.072).
+
+    """)
+}
+
+test "ice that's awash has a film, and ice under wet snow doesn't" with scenarios {
+  var survey = survey_of(
+    [dusty_section("awash", -13.0, 60), dusty_section("wet snow", -13.0, 150)],
+    [daily("mild", 2, (200.0, 200.0), (0.0, 4.0), 9.0, 0.6)],
+  )
+
+  survey.spreading.max_cover_mm = 100
+  survey.add_flight_on("Basler", 10, "15:00")
+  survey.add_flight_on("C-17", 11, "16:00")
+  survey.add_flight_on("Otter", 11, "23:00")
+  expect_sheets(survey, """
+    2 sections under 1 outlook, from 2027-01-10 00:00 to 2027-01-12 00:00
+
+    INSPECTION LIST
+    section  from              outlooks  melt mm  depth cm  starts
+    awash    2027-01-11 15:00    1 of 1    trace       0-3  top 3 cm
+
+    DRILL BEFORE EACH FLIGHT
+    Basler, 2027-01-10 15:00: 0 sections
+    C-17, 2027-01-11 16:00: 1 section
+      section  water mm  outlooks  wet cm  depth cm
+      awash       trace    1 of 1     0-3       0-3
+    Otter, 2027-01-11 23:00: 1 section
+      section  water mm  outlooks  wet cm  depth cm
+      awash       trace    1 of 1     0-3       0-3
+
+    SNOW-SPREADING: 0 of 0 free hours
+
+    Energy balances in every column, to 0.000 J/m2 (the tolerance is 0.048).
+
+    """)
+}
