@@ -397,35 +397,66 @@ fn gain_at_zero(sky: Sky, dust: F64, snow: Snow) -> F64 {
   sky.conductance * top.outside_temperature + top.light_in_cover + top.light_in_ice
 }
 
+// A run's state as an hour begins, once any layer is laid, and as it ends.
+data Passage { before: State, after: State }
+
+fn passages(run: Run) -> List<Passage> {
+  runs: List<Run> = [run]
+  var batch = Batch(runs, [State(run.column)], 0), all = List<Passage>()
+  for hour, sky in run.skies {
+    var before = batch.state(0)
+    if run.layer_hours.has(hour) {
+      before.supplied += before.snow.add(run.layer_mm, min(sky.air_temperature, 0.0))
+    }
+
+    batch.run_until(hour + 1)
+    all.push(Passage { before, after: batch.state(0) })
+  }
+
+  all
+}
+
 test "while snow is left, it takes in at least what the weather would give its top at 0" (
   seed: u32,
 ) {
   var rng = random.new(seed)
-  hours = 12
-  columns = List.filled_by(lanes, _ => any_drilled_column(edit rng))
-  weather = columns.map(_ => any_skies(edit rng, hours))
-  layers = columns.map(_ => List.filled(1, rng.below(hours)))
-  runs = List.filled_by(lanes, i => {
-    Run { column: columns[i], skies: weather[i], layer_hours: layers[i], layer_mm: 5 + 20 * i }
-  })
-
-  var batch = Batch(runs, columns.map(column => State(column)), 0)
-  for hour in 0..hours {
-    var states = List.filled_by(lanes, lane => batch.state(lane))
-    batch.run_until(hour + 1)
-    for lane, run in runs {
-      sky = run.skies[hour]
-      edit before = states[lane]
-      if run.layer_hours.has(hour) {
-        before.supplied += before.snow.add(run.layer_mm, min(sky.air_temperature, 0.0))
-      }
-
-      after = batch.state(lane)
-      if after.snow.unmelted_mass == 0.0 { continue }
-      least = 3600.0 * gain_at_zero(sky, run.column.dust, before.snow)
-      expect after.supplied - before.supplied >= least - 0.001
+  for layer_mm in 5..150 by 20 {
+    column = any_drilled_column(edit rng)
+    skies = any_skies(edit rng, 12)
+    for hour, passage in passages(Run { column, skies, layer_hours: [rng.below(12)], layer_mm }) {
+      if passage.after.snow.unmelted_mass == 0.0 { continue }
+      least = 3600.0 * gain_at_zero(skies[hour], column.dust, passage.before.snow)
+      expect passage.after.supplied - passage.before.supplied >= least - 0.001
     }
   }
+}
+
+// A speck of snow that rounding has left doesn't keep ice dry.
+fn is_under_water(snow: Snow) -> Bool { snow.unmelted_mass < 1e-9 and snow.latent_heat() > 0.0 }
+
+test "an hour that begins or ends awash has a film, and snow on frozen ice has none" (seed: u32) {
+  var rng = random.new(seed)
+  for layer_mm in 1..=8 {
+    column = even_column(-30.0 * rng.float(), rng.float(), rng.below(20))
+    skies = any_skies(edit rng, 4) + any_skies(edit rng, 4) + any_skies(edit rng, 4)
+    run = Run { column, skies, layer_hours: [rng.below(6), 6 + rng.below(6)], layer_mm }
+    found = log([run])[0]
+    for hour, passage in passages(run) {
+      states = [passage.before, passage.after]
+      if states.any(state => is_under_water(state.snow)) {
+        expect found.has_film[hour] and found.outcome.film_hour is some(first) and first <= hour
+      } else if states.all(state => state.snow.unmelted_mass > 0.0 and state.heat[0] < 0.0) {
+        expect not found.has_film[hour]
+      }
+    }
+  }
+}
+
+test "a layer that warm water melts at once leaves no speck of snow" {
+  mass = 0.4 * F64(each(30..60))
+  var snow = Snow { heat: mass * (334_000.0 + 2050.0 * 25.0), mass }
+  _ = snow.add(each(1, 2, 3), -1.0)
+  expect snow.unmelted_mass == 0.0
 }
 
 // Ice at 0 draws no heat from a cover in the dark, so there's an exact answer.
