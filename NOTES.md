@@ -18,11 +18,13 @@
 12. With `--round`, every job begins on a mark: a time on the station's clock whose minutes are a multiple of N.
 13. Every forecast with the plan is for the jobs at the times that are printed.
 14. While snow is left, it never takes in less heat than the weather would give its top at 0 °C.
+15. A section whose snow has all melted, and left water on the ice, is listed.
 
 ## Other rules
 - Planned snow doesn't take a section off the inspection list, since the work may not get done.
 - A pocket that has refrozen still needs drilling, so once a section has melted, it's listed for every later flight.
-- Only melt in the ice counts. Melting snow doesn't, and its water doesn't seep into the ice.
+- Melting snow adds no millimetres of melt, and its water doesn't seep into the ice or drain away.
+- A layer is in place as its first hour begins. So if it covers ice that was awash, that hour doesn't begin awash, unless the water melts the whole layer at once.
 - There's one spreader and sections are of one size, so an hour lays one layer on one section. Shifts that overlap don't add hours.
 - Snow helps most where it keeps the most ice from melting, with every outlook weighted alike. So a plan can add a little melt in one outlook to save more in others.
 - The plan needn't be the best one. Rule 5 is enough, even where moving several hours at once would do better.

@@ -54,7 +54,7 @@ It reads standard input if no file is named. It exits with 1 for a mistake in th
 
     Energy balances in every column, to 0.000 J/m2 (the tolerance is 0.072).
 
-A section melts when some of its ice holds water, or when it has a *film*: the very top of the ice, beneath any snow, is above 0 °C at any step, however cold the top 3 cm are on average. The top of the snow doesn't count. A film lists a section as other melt does, but adds no millimetres.
+A section melts when some of its ice holds water, or when it has a *film*: the very top of the ice, beneath any snow, is above 0 °C at any step, however cold the top 3 cm are on average. An hour also has a film if it begins or ends with the ice *awash*: all of the section's snow has melted, and some of that water is unfrozen. Wet snow that's still there doesn't count. A film lists a section as other melt does, but adds no millimetres.
 
 **The plan and the table WHERE SNOW WOULD PREVENT MELT leave films out.** So a section with only a film gets no snow and isn't in that table, and one that has its `needs mm`, or says `none` with the plan, can still get wet.
 
@@ -73,7 +73,7 @@ A section melts when some of its ice holds water, or when it has a *film*: the v
 - Ice that only just reaches 0 °C. The surface's temperature is worked out from the 3 cm cell below it, and a thin pocket shows only once its whole cell reaches 0 °C. In a trial of 10,000 random sections over 12 hours, a 2 mm grid wetted 3,956. Of those, 10 weren't listed, none with over 0.002 mm of melt, and 73 were listed late, by up to 8 hours.
 - A warm gust or a burst of sun that's lost in an hour's average, or a film that comes and goes between two steps, which are 4 minutes apart.
 - Melt under snow that depends on where the heat is inside the cover. The cover is one cell, so it can't be wet in one part and cold in another, and its water doesn't seep down to warm the ice.
-- Water from melting snow that lies on ice at 0 °C or below.
+- Slush. Until the last of a cover has melted, its water isn't a film, however little snow is left.
 - Melt that would come only if part of the planned work were done. The forecasts have all of it or none.
 
 ## Work at round times
@@ -141,7 +141,7 @@ Rows go from the most water to the least, as printed, and then `trace`, `probe` 
 
 - Water that forms and refreezes between two readings, or peaks between them.
 - Water that nobody entered, even around a probe at 0 °C. That ice starts dry.
-- Water in or on the snow, and any that drains in from elsewhere. Water stays in its cell.
+- Water in the snow, and any that drains in from elsewhere. Water stays in its cell. Water on ice that's awash counts only as a film, however deep it is.
 - Water that would stand only if part of the planned work were done.
 - Where the water is within a cell, and how long a thin pocket lasts. A pocket is spread through its cells, which are 3 cm thick at the top and 41 cm at the bottom.
 
@@ -209,7 +209,7 @@ Each of these is only tested.
 - That snow, while any is left, takes in at least the heat that the weather would give its top at 0 °C. That's tried hour by hour on random covers and weather, and against an exact answer for how long a cover lasts in a dark thaw.
 - That each column starts with just the water that was entered, and that found water isn't counted as melt.
 - That a sheet agrees with the forecasts in the rest of the report, that it shows no more water than it must, and its order, `outlooks` and `wet cm`. Whole sheets are compared with those of the plain version, on random surveys.
-- That snow stops shading the ice once it has melted.
+- That snow stops shading the ice once it has melted, and that the solver finds a film in each hour that begins or ends awash. Listing the section for that film is proved.
 - That a section's forecast doesn't depend on the other sections.
 - That every job prevents some melt, no job would prevent more on another section, and no hour is left free that could prevent any. Melt is counted in steps of 0.001 mm. Changing several hours at once might still do better. test/plans.py prints the plans for 75 random surveys, ten of them with pockets and five with `--round`, and one of 800 sections, 20 outlooks and 14 days, and the program in audit/ tries every hour of them on every section, with no shortcuts. `test/plans.py 1000 300` tries 355 more, and leaves its files in the current folder.
 - That the planner's shortcuts change nothing. Its plan is compared with that of a search that solves every choice, on those surveys with 1, 4 and 16 cores, on small random ones, and on made-up runways with its jobs finishing in any order. The quicker equations round differently, so each of their runs is allowed 0.001 mm and a millionth of its melt. In tests of up to a fortnight, the difference is under a millionth of that.

@@ -20,15 +20,19 @@ pub fn Snow.add(edit self, depth_mm: Int, temperature: F64) -> F64 {
   @heat += heat
 
   // Meltwater that's above 0 melts some of the new snow at once.
-  @unmelted_mass = left_unmelted(@unmelted_mass + mass, @latent_heat() - latent_before)
+  @unmelted_mass =
+    left_unmelted(@unmelted_mass + mass, latent_before, @heat, @mass * ice.latent_heat)
   heat
 }
 
 pub fn Snow.latent_heat(self) -> F64 { latent_part(@heat, @mass * ice.latent_heat) }
 
-// `melting` is the latent heat that the snow has gained, and is negative if it has refrozen.
-inline fn left_unmelted(unmelted_mass: F64, melting: F64) -> F64 {
-  larger(unmelted_mass - larger(melting, 0.0) * (1.0 / ice.latent_heat), 0.0)
+// Of a cover that now has `heat`, and would all melt with `range`.
+inline fn left_unmelted(unmelted_mass: F64, latent_before: F64, heat: F64, range: F64) -> F64 {
+  melted_mass = larger(latent_part(heat, range) - latent_before, 0.0) * (1.0 / ice.latent_heat)
+
+  // Rounding mustn't leave a speck of snow in a cover that's all water.
+  if heat >= range { 0.0 } else { larger(unmelted_mass - melted_mass, 0.0) }
 }
 
 pub type Cover {
@@ -59,6 +63,17 @@ pub fn Cover.load(edit self, lane: Size, snow: Snow, dust: F64) {
   @unmelted_mass[lane] = snow.unmelted_mass
   @dust[lane] = dust
   @is_shade_stale = true
+}
+
+// This is above 0 in a lane whose snow has all melted, while some of that water is unfrozen.
+pub inline fn Cover.awash(self) -> Row {
+  var water = [0.0; lanes]
+  for k in 0..lanes {
+    latent = latent_part(@heat[k], @mass[k] * ice.latent_heat)
+    water[k] = if @unmelted_mass[k] > 0.0 { 0.0 } else { latent }
+  }
+
+  water
 }
 
 // Spread snow is dry, and otherwise as warm as the air. Returns the heat that it brings.
@@ -147,8 +162,9 @@ inline fn Cover.update_shade(edit self) {
 pub inline fn Cover.end_hour(edit self, heat: Row, snow_range: Row, thaw: Thaw) {
   var changed: u8 = 0
   for k in 0..lanes {
-    melting = latent_part(heat[k], snow_range[k]) - latent_part(@heat[k], snow_range[k])
-    left = if thaw.has_ended(k) { 0.0 } else { left_unmelted(@unmelted_mass[k], melting) }
+    latent_before = latent_part(@heat[k], snow_range[k])
+    unmelted_mass = if thaw.has_ended(k) { 0.0 } else { @unmelted_mass[k] }
+    left = left_unmelted(unmelted_mass, latent_before, heat[k], snow_range[k])
     changed |= if left < @unmelted_mass[k] { u8(1) << k } else { 0 }
     @unmelted_mass[k] = left
     @heat[k] = heat[k]

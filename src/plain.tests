@@ -22,8 +22,7 @@ pub data PlainOutcome {
   melted_cells: List<Int>,
   heat_gained: F64,
   water_mm: List<List<F64>>,  // in each cell, at the start and after each hour
-  // For each hour, whether it has a film, or none if only rounding could decide.
-  has_film: List<Bool?>,
+  has_film: List<Bool>,       // in each hour
 }
 
 // Masses are in kg/m².
@@ -77,9 +76,9 @@ pub fn simulate(
   var cover = Slab { mass: 0.4 * F64(section.snow_mm), temperature: slabs[0].temperature }
   var snow_depth = F64(section.snow_mm) / 1000.0
   first_heat = cover.heat() + slabs.sum(slab => slab.heat())
-  var film_hour: Int? = none, first_melt_hour: Int? = none, top_melt_hour: Int? = none
+  var first_melt_hour: Int? = none, top_melt_hour: Int? = none
   var water_mm: List<List<F64>> = [slabs.map(slab => slab.water)]
-  var has_film: List<Bool?> = List.filled(outlook.sunlight_w_m2.size, false)
+  var has_film = List.filled(outlook.sunlight_w_m2.size, false)
   if slabs[0].water > 0.0 { top_melt_hour = 0 }
   var earliest_melt_hour: Int? = none
   var melt_mm = 0.0, has_melted = slabs.map(slab => slab.water > 0.0)
@@ -93,7 +92,10 @@ pub fn simulate(
       cover = Slab { mass: cover.mass + layer.mass, temperature: 0.0 }
       cover.add_heat(heat)
       snow_depth += F64(layer_mm) / 1000.0 - max(cover.water - old_water, 0.0) / 400.0
+      if cover.water == cover.mass { snow_depth = 0.0 }
     }
+
+    if snow_depth == 0.0 and cover.water > 0.0 { has_film[hour] = true }
 
     bare = (-40.0 * snow_depth).exp()
     visible = 0.6 * sunlight * (bare * (0.32 + 0.4 * dust) + (1.0 - bare) * (0.05 + 0.2 * dust))
@@ -144,14 +146,7 @@ pub fn simulate(
       // The top of the ice lies between the middles of the cover and of the first cell.
       share_in_snow = snow_depth / 2.0 / 0.4 / beneath
       top_of_ice = (1.0 - share_in_snow) * face + share_in_snow * slabs[0].temperature
-      if top_of_ice > 0.0 and film_hour is none { film_hour = hour }
-
-      // Slush at 0 on warm water is above 0 just if rounding has left a speck of it unmelted.
-      if face == 0.0 and slabs[0].temperature > 0.0 and snow_depth < 1e-15 {
-        if has_film[hour] == false { has_film[hour] = none }
-      } else if top_of_ice > 0.0 {
-        has_film[hour] = true
-      }
+      if top_of_ice > 0.0 { has_film[hour] = true }
 
       // What goes down through the top of each cell, as heat and as light.
       var down: List<F64> = [(face - slabs[0].temperature) / beneath + light[0]]
@@ -186,11 +181,12 @@ pub fn simulate(
     water_mm.push(slabs.map(slab => slab.water))
     melt_mm += most_water.sum() - water.sum()
     snow_depth = max(snow_depth - max(cover.water - cover_water, 0.0) / 400.0, 0.0)
-    if not is_snow_left { snow_depth = 0.0 }
+    if not is_snow_left or cover.water == cover.mass { snow_depth = 0.0 }
+    if snow_depth == 0.0 and cover.water > 0.0 { has_film[hour] = true }
   }
 
   PlainOutcome {
-    film_hour,
+    film_hour: has_film.find(true),
     first_melt_hour,
     earliest_melt_hour,
     top_melt_hour,

@@ -38,7 +38,9 @@ pub fn simulate(run: Run) -> Outcome {
       state.supplied += heat
     }
 
+    if state.is_awash() { state.has_had_film = true }
     state.pass_hour(run.column, sky)
+    if state.is_awash() { state.has_had_film = true }
     if state.melted_mm == 0.0 { hours_before_melt += 1 }
     if state.most_heat[0] == 0.0 { hours_before_top_melts += 1 }
     if state.has_had_film and film_hour is none { film_hour = hour }
@@ -72,7 +74,12 @@ fn State.add_snow(edit self, depth_mm: Int, temperature: F64) -> F64 {
   thaw = latent_part(@snow_heat, @snow_mass * ice.latent_heat) - latent_before
   lost_mass = max(thaw, 0.0) * (1.0 / ice.latent_heat)
   @unmelted_snow_mass = max(@unmelted_snow_mass + mass - lost_mass, 0.0)
+  if @snow_heat >= @snow_mass * ice.latent_heat { @unmelted_snow_mass = 0.0 }
   heat
+}
+
+fn State.is_awash(self) -> Bool {
+  @snow_mass > 0.0 and @unmelted_snow_mass == 0.0 and @snow_heat > 0.0
 }
 
 inline fn latent_part(heat: F64, range: F64) -> F64 {
@@ -134,6 +141,7 @@ fn State.pass_hour(edit self, column: ice.Column, sky: Sky) {
   snow_thaw = latent_part(snow_heat, snow_range) - latent_part(@snow_heat, snow_range)
   lost_mass = max(snow_thaw, 0.0) * (1.0 / ice.latent_heat)
   @unmelted_snow_mass = max(@unmelted_snow_mass - lost_mass, 0.0)
+  if snow_heat >= snow_range { @unmelted_snow_mass = 0.0 }
   @snow_heat = snow_heat
   for cell in 0..cells {
     thaw = latent_part(peak[cell], melting_range) - latent_part(heat_before[cell], melting_range)

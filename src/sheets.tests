@@ -91,7 +91,7 @@ fn plain_line(
     for number, runs in outlooks {
       earlier = wet_cm.size
       for run in runs {
-        if run.has_film[hour] == true { wet_cm.extend([0.0, 3.0]) }
+        if run.has_film[hour] { wet_cm.extend([0.0, 3.0]) }
         for cells_mm in run.water_mm[hour..hour + 2] {
           most_mm = max(most_mm, cells_mm.sum())
           for cell, mm in cells_mm {

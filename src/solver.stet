@@ -39,8 +39,8 @@ pub fn Energy.imbalance(self) -> F64 { (@supplied - @warming - @melting).abs() }
 // Only a Batch makes one, and `run` is what the lane that it came from was given.
 pub type Outcome {
   pub readonly melt: Melt?,
-  // The first hour in which the very top of the ice is above 0, even if the top cell isn't. Such a
-  // film has no mass, and the planner doesn't see it.
+  // The first hour in which the very top of the ice is above 0, even if the top cell isn't, or that
+  // begins or ends with the ice awash. Such a film adds no melt, and the planner doesn't see it.
   pub readonly film_hour: Size?,
   pub readonly energy: Energy,
   run: ProofOnly<Run>,
@@ -92,7 +92,7 @@ pub data Water { picometres: Int, top_cell: Size, bottom_cell: Size } where pico
 pub type Log {
   pub readonly outcome: Outcome,
   pub readonly water: List<Water?>,   // as each hour begins, and as the last one ends
-  pub readonly has_film: List<Bool>,  // at any step of each hour
+  pub readonly has_film: List<Bool>,  // in each hour
 }
 
 // Returns each run's log, in order. This is slower than `simulate`, and gives the same outcomes.
@@ -327,7 +327,7 @@ inline fn Batch.try_hour(edit self, liquid: Size, wet: Size, hour: Exchange) -> 
       snow_heat[k] += step_seconds * (gained + hour.light_in_cover[k] - flow_in[k])
       from_outside[k] += gained
 
-      // Working down from the cover keeps ice under slush at exactly 0 from rounding to a film.
+      // Working down from the cover keeps ice under slush at exactly 0 from rounding to above it.
       face = flow_in[k].mul_add(-hour.snow_resistance[k], cover_temperature)
       warmest_face[k] = larger(warmest_face[k], face)
     }
@@ -352,9 +352,10 @@ inline fn Batch.try_hour(edit self, liquid: Size, wet: Size, hour: Exchange) -> 
     @supplied[k] += step_seconds * from_outside[k] + 3600.0 * light
   }
 
+  was_awash = @cover.awash()
   @cover.end_hour(snow_heat, hour.snow_range, thaw)
   @record_melt(peak, wet)
-  @record_film(warmest_face)
+  @record_film(warmest_face, was_awash, @cover.awash())
   @heat = heat
   true
 }
@@ -386,9 +387,10 @@ inline fn Batch.record_melt(edit self, peak: Rows, wet: Size) {
   }
 }
 
-inline fn Batch.record_film(edit self, warmest_face: Row) {
+inline fn Batch.record_film(edit self, warmest_face: Row, was_awash: Row, is_awash: Row) {
   for k in 0..lanes {
-    @hours_with_film[k] += if warmest_face[k] > 0.0 { 1.0 } else { 0.0 }
+    has_film = larger(warmest_face[k], larger(was_awash[k], is_awash[k])) > 0.0
+    @hours_with_film[k] += if has_film { 1.0 } else { 0.0 }
     @hours_before_film[k] += if @hours_with_film[k] > 0.0 { 0.0 } else { 1.0 }
   }
 }

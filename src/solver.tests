@@ -99,13 +99,14 @@ test "snow that's melting isn't a film, even on ice at its melting point" {
   expect outcome.film_hour is none and outcome.melt is none
 }
 
-test "nor is slush that's refreezing at exactly 0, with no snow left above the ice" {
+test "slush that's refreezing at exactly 0 is a film just if no snow is left in it" {
+  unmelted_mass = each(0.0, 10.0)
   column = even_column(-0.1 * F64(each(1..40)))
-  slush = Snow { heat: 1e7, mass: 40.0, unmelted_mass: 0.0 }
+  slush = Snow { heat: 1e7, mass: 40.0, unmelted_mass }
   runs: List<Run> = [Run { column, skies: [warm_wind] }]
   var batch = Batch(runs, [State { heat: column.temperature, snow: slush }], 0)
   batch.run_until(1)
-  expect batch.first_hour(batch.hours_before_film[0]) is none
+  expect (batch.first_hour(batch.hours_before_film[0]) == 0) == (unmelted_mass == 0.0)
 }
 
 test "ice at its melting point turns all the light that it absorbs into water" {
@@ -230,10 +231,7 @@ fn expect_plain_log(found: Log, expected: plain.PlainOutcome) {
     expect water?.bottom_cell == cells_mm.find_last_where(mm => mm > 0.0)
   }
 
-  expect found.has_film.size == expected.has_film.size
-  for hour, has_film in expected.has_film {
-    expect has_film is none or has_film == found.has_film[hour]
-  }
+  expect found.has_film == expected.has_film
 }
 
 fn expect_plain_outcome(section: Section, outlook: Outlook, layer_hours: [Int], layer_mm: Int) {
