@@ -900,3 +900,93 @@ test "ice that's awash has a film, and ice under wet snow doesn't" with scenario
 
     """)
 }
+
+test "an hour between two flights begins on the first mark that's clear" with scenarios {
+  var survey = survey_of(
+    [dusty_section("touchdown", -2.0)],
+    [daily("sunny", 1, (600.0, 0.0), (-6.0, 0.0), 4.0, 0.1)],
+  )
+
+  survey.spreading.max_cover_mm = 120
+  survey.shifts.push(Shift { from: at("06:00"), to: at("18:00") })
+  for number in 1..=6 {
+    hour = (4 + 2 * number).zero_pad(2)
+    survey.add_flight("Otter {number}", "{hour}:00", "{hour}:10")
+  }
+
+  expect_report(
+    survey,
+    """
+      1 section under 1 outlook, from 2027-01-10 00:00 to 2027-01-11 00:00
+
+      INSPECTION LIST
+      section    from              outlooks  melt mm  depth cm  starts
+      touchdown  2027-01-10 02:00    1 of 1     24.1      0-53  hidden
+
+      DRILL BEFORE EACH FLIGHT
+      Otter 1, 2027-01-10 06:00: 1 section
+        touchdown
+      Otter 2, 2027-01-10 08:00: 1 section
+        touchdown
+      Otter 3, 2027-01-10 10:00: 1 section
+        touchdown
+      Otter 4, 2027-01-10 12:00: 1 section
+        touchdown
+      Otter 5, 2027-01-10 14:00: 1 section
+        touchdown
+      Otter 6, 2027-01-10 16:00: 1 section
+        touchdown
+
+      WHERE SNOW WOULD PREVENT MELT
+      section    needs mm  planned mm  melt mm  with plan
+      touchdown        80         120     24.1        6.3
+
+      SNOW-SPREADING: 6 of 6 free hours
+      from              to     section    add mm
+      2027-01-10 06:30  07:30  touchdown      20
+      2027-01-10 08:30  09:30  touchdown      20
+      2027-01-10 10:30  11:30  touchdown      20
+      2027-01-10 12:30  13:30  touchdown      20
+      2027-01-10 14:30  15:30  touchdown      20
+      2027-01-10 16:30  17:30  touchdown      20
+
+      Energy balances in every column, to 0.000 J/m2 (the tolerance is 0.024).
+
+      """,
+    "--round 30",
+  )
+}
+
+test "so does one whose nearest mark is before its flight has cleared" with scenarios {
+  var survey =
+    survey_of([dusty_section("touchdown", -2.0)], [steady("sunny", 600.0, -6.0, 4.0, 0.1)])
+  survey.spreading.max_cover_mm = 100
+  survey.shifts.push(Shift { from: at("00:05"), to: at("03:40") })
+  survey.add_flight("Basler", "01:00", "01:22")
+  expect_report(
+    survey,
+    """
+      1 section under 1 outlook, from 2027-01-10 00:00 to 2027-01-10 12:00
+
+      INSPECTION LIST
+      section    from              outlooks  melt mm  depth cm  starts
+      touchdown  2027-01-10 02:00    1 of 1      9.2      3-45  hidden
+
+      DRILL BEFORE EACH FLIGHT
+      Basler, 2027-01-10 01:00: 0 sections
+
+      WHERE SNOW WOULD PREVENT MELT
+      section    needs mm  planned mm  melt mm  with plan
+      touchdown        40          40      9.2        1.3
+
+      SNOW-SPREADING: 2 of 2 free hours
+      from              to     section    add mm
+      2027-01-10 01:30  02:30  touchdown      20
+      2027-01-10 02:30  03:30  touchdown      20
+
+      Energy balances in every column, to 0.000 J/m2 (the tolerance is 0.012).
+
+      """,
+    "--round 15",
+  )
+}
