@@ -93,6 +93,15 @@ pub fn advise(runway: Survey, with_sheets: Bool = false, step: MarkStep? = none)
     shifts.are_moved(result.free_hours, unmoved, minutes, runway.shifts, runway.flights, from, to)
   }
 
+  claim shifts.are_most(
+    result.free_hours,
+    runway.shifts,
+    runway.flights,
+    runway.start.minute,
+    runway.start.minute + 60 * runway.hours(),
+    step,
+  )
+
   claim if step is some(minutes) {
     every job in result.jobs { times.is_mark(job.start, minutes) }
   }

@@ -94,6 +94,35 @@ pub spec fn is_safe_hour(shifts: [Shift], flights: [Flight], start: Int) -> Bool
     }
 }
 
+// The hour from `start` is safe, lies between `from` and `to`, and is on a mark if there's a step.
+pub spec fn can_work(
+  start: Int,
+  shifts: [Shift],
+  flights: [Flight],
+  from: Int,
+  to: Int,
+  step: MarkStep?,
+) -> Bool {
+  from <= start <= to - 60
+    and is_safe_hour(shifts, flights, start)
+    and if step is some(minutes) { times.is_mark(start, minutes) }
+}
+
+// No other choice of hours that can be worked has more of them.
+pub spec fn are_most(
+  starts: [Minute],
+  shifts: [Shift],
+  flights: [Flight],
+  from: Int,
+  to: Int,
+  step: MarkStep?,
+) -> Bool {
+  every others: [Minute] {
+    are_workable = every start in others { can_work(start, shifts, flights, from, to, step) }
+    if are_workable and are_apart(others) { others.size <= starts.size }
+  }
+}
+
 // Each hour is over before any later one begins.
 pub spec fn are_apart(starts: [Minute]) -> Bool {
   every j in 0..starts.size {
