@@ -1,7 +1,7 @@
 # Notes
 
 ## Open questions about the spec
-- **What should `--round` do with an hour whose nearest mark puts it in a flight, or outside its shift?** With 15, a flight that clears at 07:22 would have the crew out at 07:15, and an hour that ends with its shift at 10:40 would run until 10:45. Rules 3 and 4 forbid both, so that hour is left out, like one that would leave the outlooks, and the others move as usual. That can cost an hour next to each flight and at each end of a shift. Looking for free hours on the marks alone would save some of those, but wouldn't always give the nearest mark.
+None.
 
 ## Rules that must always hold
 1. Every column's energy balances to 0.001 J/m² for each hour of the outlooks, including the heat used in melting, and the heat that found water gives up in freezing.
@@ -19,6 +19,7 @@
 13. Every forecast with the plan is for the jobs at the times that are printed.
 14. While snow is left, it never takes in less heat than the weather would give its top at 0 °C.
 15. A section whose snow has all melted, and left water on the ice, is listed.
+16. With `--round`, no other choice of safe hours on marks has more of them.
 
 ## Other rules
 - Planned snow doesn't take a section off the inspection list, since the work may not get done.
@@ -31,7 +32,7 @@
 - The optical and thermal constants are typical of blue ice and packed snow, and aren't fitted to any runway.
 - A flight that ends after the outlooks do, or by the time that they begin, is refused, since its list would look safe. The part of a shift that's outside them is ignored.
 - A section that melts only after the last flight is still on the inspection list.
-- Without `--round`, an hour of work may begin at any minute. With it, each free hour moves to the nearest mark, or the later of two. It's left out, and isn't counted as free, unless it's then inside the outlooks and one shift, and clear of every flight.
+- Without `--round`, an hour of work may begin at any minute. Either way, each free hour is taken as early as it can be.
 - If `--round` is given twice, only the last value is read.
 - A job's snow counts from the next whole hour of the outlooks after it's finished.
 - Hours that would prevent no melt are left free. Of two sections that would gain alike, the one that already holds the hour keeps it, and otherwise the first in the survey gets it.

@@ -78,15 +78,15 @@ A section melts when some of its ice holds water, or when it has a *film*: the v
 
 ## Work at round times
 
-With `--round N`, where N is 5, 10, 15, 30 or 60, every job begins on a *mark*: a time on the station's clock whose minutes are a multiple of N. Each free hour moves to the nearest mark, or the later of two. So with `--round 30`, the work after the Basler, which clears at 09:15, becomes:
+With `--round N`, where N is 5, 10, 15, 30 or 60, every job begins on a *mark*: a time on the station's clock whose minutes are a multiple of N. Going forward in time, an hour is free if it begins on a mark, lies inside the outlooks and one shift, and overlaps no flight and no earlier free hour. So with `--round 30`, the work after the Basler, which clears at 09:15, becomes:
 
     2027-01-10 09:30  10:30  apron          20
     2027-01-10 10:30  11:30  rollout        20
     2027-01-10 11:30  12:30  threshold      20
 
-The plan and its forecasts are made for the moved hours. The times of flights and the inspection list's `from` aren't rounded.
+The plan and its forecasts are made for those hours. The times of flights and the inspection list's `from` aren't rounded.
 
-**Rounding can cost hours.** A moved hour is left out if it would overlap a flight, wouldn't lie inside one shift, or would begin before the outlooks do or end after them. The plan's heading counts only those that are left. With `--round 60`, the hour at 09:15 would begin at 09:00, while the Basler is still there, so the crew goes back out at 10:00.
+**Waiting for a mark can cost hours,** though no other choice of hours on marks has more of them. With `--round 60`, the crew goes back out after the Basler at 10:00.
 
 ## Pockets that were found
 
@@ -187,8 +187,8 @@ The *solver* is the part that follows light and heat through the ice. **Its phys
 - A flight's sheet has one row for each section on its list, and no others. Its `water mm` is at least the water that the solver records at any of the flight's readings, in any outlook, with the planned snow or without it. It's at least `trace` if the solver records a film in the flight's hours.
 - Each job is one hour on one of the survey's sections. It lies inside the outlooks and one shift, and overlaps no flight and no other job, with `--round` or without.
 - The jobs take no cover past `max_cover_mm`.
-- Without `--round`, every hour that the shifts, flights and outlooks allow is a free hour, unless it overlaps an earlier one.
-- With `--round`, every job begins on a mark. The free hours are the unrounded ones, each moved to its nearest mark or the later of two. One is left out only if the shifts, flights or outlooks don't allow it there.
+- With `--round`, every job begins on a mark.
+- Every hour that the shifts, flights and outlooks allow, and that with `--round` begins on a mark, is a free hour unless it overlaps an earlier one. There are no other free hours, and no other choice of such hours has more of them.
 - The printed report has those lists, sheets and jobs. Each listed section has a row with its name, `from` and `depth cm`. Each job has one with its times, section and snow. Each row of a sheet has its name, `water mm` and `depth cm`.
 
 **Where those proofs stop**

@@ -8,7 +8,6 @@ import error
 import io
 import json { Json }
 import /src/ice { Column }
-import /src/shifts
 import /src/solver
 import /src/surface { Sky }
 import /src/survey { Survey }
@@ -86,8 +85,7 @@ fn gains(edit melts: Melts, hours: [Int], room: [Size], shares: [Size?], slot: S
 
 fn audit(runway: Survey, jobs: [PrintedJob], step: MarkStep?) {
   start = runway.start.minute
-  free = shifts.free_hours(runway.shifts, runway.flights, start, start + 60 * runway.hours())
-  starts = plain_marks.moved(runway, free, step)
+  starts = plain_marks.free_hours(runway, step)
   hours = starts.map(minute => (minute + 60 - start).ceil_div(60))
   room = runway.sections.map(section => {
     Size(max(runway.spreading.max_cover_mm - section.snow_mm, 0) / runway.spreading.layer_mm)

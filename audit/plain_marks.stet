@@ -1,24 +1,16 @@
-// The hours that --round leaves to the plan, worked out a minute at a time.
+// The hours that are left to the plan, with --round or without, worked out a minute at a time.
 import /src/survey { Survey }
 import /src/times { MarkStep, Minute }
 
-pub fn moved(runway: Survey, starts: [Minute], step: MarkStep?) -> List<Minute> {
-  some(minutes) = step else return copy starts
-  starts
-    .map(start => nearest_mark(start, minutes))
-    .filter(mark => can_work(runway, mark))
-    .map(mark => Minute(mark))
-}
-
-// Looks further and further away, and at the later time first.
-fn nearest_mark(start: Int, step: MarkStep) -> Int {
-  for distance in 0..60 {
-    for minute in [start + distance, start - distance] {
-      if minute.floor_mod(60) % step == 0 { return minute }
-    }
+pub fn free_hours(runway: Survey, step: MarkStep?) -> List<Minute> {
+  var taken = List<Minute>()
+  for start in runway.start.minute..runway.start.minute + 60 * runway.hours() {
+    if step is some(minutes) and start.floor_mod(60) % minutes != 0 { continue }
+    if taken.any(other => (start - other).abs() < 60) { continue }
+    if can_work(runway, start) { taken.push(start) }
   }
 
-  panic("every hour has a mark")
+  taken
 }
 
 fn can_work(runway: Survey, start: Int) -> Bool {

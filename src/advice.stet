@@ -78,30 +78,17 @@ pub fn advise(runway: Survey, with_sheets: Bool = false, step: MarkStep? = none)
 
   claim are_apart(result.jobs)
   claim every job in result.jobs { result.free_hours.has(job.start) }
-  claim step is not none
-    or shifts.misses_no_hour(
-      result.free_hours,
-      runway.shifts,
-      runway.flights,
-      runway.start.minute,
-      runway.start.minute + 60 * runway.hours(),
-    )
 
-  claim if step is some(minutes) {
-    (from, to) = (runway.start.minute, runway.start.minute + 60 * runway.hours())
-    unmoved = shifts.free_hours(runway.shifts, runway.flights, from, to)
-    shifts.are_moved(result.free_hours, unmoved, minutes, runway.shifts, runway.flights, from, to)
+  // Every free hour can be worked, none is missed, and no other choice has more of them.
+  spec from = runway.start.minute
+  spec to = runway.start.minute + 60 * runway.hours()
+  claim every start in result.free_hours {
+    shifts.can_work(start, runway.shifts, runway.flights, from, to, step)
   }
 
-  claim shifts.are_most(
-    result.free_hours,
-    runway.shifts,
-    runway.flights,
-    runway.start.minute,
-    runway.start.minute + 60 * runway.hours(),
-    step,
-  )
-
+  claim shifts.are_apart(result.free_hours)
+  claim shifts.misses_no_hour(result.free_hours, runway.shifts, runway.flights, from, to, step)
+  claim shifts.are_most(result.free_hours, runway.shifts, runway.flights, from, to, step)
   claim if step is some(minutes) {
     every job in result.jobs { times.is_mark(job.start, minutes) }
   }
@@ -159,9 +146,7 @@ pub fn advise(runway: Survey, with_sheets: Bool = false, step: MarkStep? = none)
 // Returns the minute at which each hour that the plan can use begins.
 fn usable_hours(runway: Survey, step: MarkStep?) -> List<Minute> {
   (from, to) = (runway.start.minute, runway.time_after(runway.hours()).minute)
-  starts = shifts.free_hours(runway.shifts, runway.flights, from, to)
-  some(minutes) = step else return starts
-  shifts.on_marks(starts, minutes, runway.shifts, runway.flights, from, to)
+  shifts.free_hours(runway.shifts, runway.flights, from, to, step)
 }
 
 // A layer counts only from the first whole hour of the forecast after it's finished.

@@ -115,14 +115,8 @@ fn plain_layers_needed(survey: Survey, section: Size, room: Size) -> Size? {
   none
 }
 
-fn plain_hours(survey: Survey, step: MarkStep?) -> List<Minute> {
-  end = survey.time_after(survey.hours())
-  starts = shifts.free_hours(survey.shifts, survey.flights, survey.start.minute, end.minute)
-  plain_marks.moved(survey, starts, step)
-}
-
 fn expect_plain_advice(survey: Survey, step: MarkStep? = none) {
-  starts = plain_hours(survey, step)
+  starts = plain_marks.free_hours(survey, step)
   hours = starts.map(start => (start + 60 - survey.start.minute).ceil_div(60))
   room = survey.sections.map(section => room_for_layers(section, survey.spreading))
   shares = plain_sharing.share(hours, room, trial => {
@@ -225,13 +219,13 @@ test "so does one whose work begins at round times" (seed: u32) {
 }
 
 // With no forecasts to run, this can try many more timetables.
-test "the hours that are moved to marks are the plain version's" (seed: u32) {
+test "the free hours on marks are the plain version's" (seed: u32) {
   var rng = random.new(seed)
   for _ in 0..20 {
     var survey = any_survey(edit rng, 1)
     add_odd_times(edit survey, edit rng)
     step = any_step(edit rng)
-    expect usable_hours(survey, step) == plain_hours(survey, step)
+    expect usable_hours(survey, step) == plain_marks.free_hours(survey, step)
   }
 }
 

@@ -577,7 +577,7 @@ test "work after a flight begins on the quarter hour" with scenarios {
   )
 }
 
-test "an hour that's halfway between two marks takes the later" with scenarios {
+test "work waits for the first mark of its shift" with scenarios {
   expect_report(
     sunny_survey("06:00", ("06:15", "08:40"), 60),
     """
@@ -603,7 +603,8 @@ test "an hour that's halfway between two marks takes the later" with scenarios {
   )
 }
 
-test "moved snow can count an hour later, and the forecast follows it" with scenarios {
+test "snow that waits for a mark can count an hour later, and the forecast follows it"
+    with scenarios {
   var survey = sunny_survey("06:10", ("06:10", "08:30"), 60)
   survey.add_flight("C-17", "12:00", "13:00")
   expect_sheets(survey, """
@@ -677,8 +678,8 @@ test "an hour that would begin before the outlooks do isn't free" with scenarios
 
       SNOW-SPREADING: 2 of 2 free hours
       from              to     section    add mm
-      2027-01-10 07:15  08:15  touchdown      20
-      2027-01-10 08:15  09:15  touchdown      20
+      2027-01-10 06:30  07:30  touchdown      20
+      2027-01-10 07:30  08:30  touchdown      20
 
       Energy balances in every column, to 0.000 J/m2 (the tolerance is 0.012).
 
@@ -723,7 +724,7 @@ test "rounding sends nobody out before a flight has cleared, or past the end of 
       SNOW-SPREADING: 3 of 3 free hours
       from              to     section    add mm
       2027-01-10 06:00  07:00  touchdown      20
-      2027-01-10 08:15  09:15  touchdown      20
+      2027-01-10 07:30  08:30  touchdown      20
       2027-01-10 10:15  11:15  touchdown      20
 
       """)

@@ -2,15 +2,19 @@
 import ./survey { Flight, Shift }
 import ./times { MarkStep, Minute }
 
-// Returns the minute at which each hour of work could begin, between `from` and `to`. Taking every
-// hour as early as it can go fits in as many as there can be.
-pub fn free_hours(shifts: [Shift], flights: [Flight], from: Minute, to: Minute) -> List<Minute> {
-  claim every start in result {
-    from <= start <= to - 60 and is_safe_hour(shifts, flights, start)
-  }
-
+// Returns the minute at which each hour of work could begin, between `from` and `to`, and on a mark
+// if there's a `step`. Taking every hour as early as it can go fits in as many as there can be.
+pub fn free_hours(
+  shifts: [Shift],
+  flights: [Flight],
+  from: Minute,
+  to: Minute,
+  step: MarkStep? = none,
+) -> List<Minute> {
+  claim every start in result { can_work(start, shifts, flights, from, to, step) }
   claim are_apart(result)
-  claim misses_no_hour(result, shifts, flights, from, to)
+  claim misses_no_hour(result, shifts, flights, from, to, step)
+  claim are_most(result, shifts, flights, from, to, step)
 
   var starts = List<Minute>(), busy_until: Int = from
   for minute in from..to - 59 {
@@ -18,57 +22,39 @@ pub fn free_hours(shifts: [Shift], flights: [Flight], from: Minute, to: Minute) 
     invariant busy_until == from
       or starts.last() is some(last) and last < minute and last + 60 == busy_until
 
+    if step is some(minutes) and minute.floor_mod(minutes) != 0 { continue }
     if minute >= busy_until and is_free(shifts, flights, minute) {
       starts.push(minute)
       busy_until = minute + 60
     }
   }
 
+  prove every others: [Minute] {
+    if are_apart(others) and all_begin_during(others, starts) { others.size <= starts.size }
+  } by {
+    one_in_each(others, starts)
+  }
+
   starts
 }
 
-// Moves each hour to its nearest mark. That can take it into a flight, or out of its shift or the
-// time between `from` and `to`, and then it's left out.
-pub fn on_marks(
-  starts: [Minute],
-  step: MarkStep,
-  shifts: [Shift],
-  flights: [Flight],
-  from: Minute,
-  to: Minute,
-) -> List<Minute> {
-  claim every mark in result {
-    from <= mark <= to - 60 and is_safe_hour(shifts, flights, mark)
+spec fn all_begin_during(others: [Minute], starts: [Minute]) -> Bool {
+  every other in others {
+    any start in starts { start <= other < start + 60 }
   }
+}
 
-  claim if are_apart(starts) { are_apart(result) }
-  claim are_moved(result, starts, step, shifts, flights, from, to)
+// Two hours that are apart can't both begin during the same hour.
+proof fn one_in_each(others: [Minute], starts: [Minute]) {
+  require are_apart(others), all_begin_during(others, starts)
+  claim others.size <= starts.size
 
-  var marks = List<Minute>()
-  for at, start in starts {
-    invariant are_moved(marks, starts[..at], step, shifts, flights, from, to)
-
-    mark = times.nearest_mark(start, step)
-
-    // An hour is a whole number of steps, so hours that were apart stay apart.
-    prove every earlier in marks {
-      every unmoved in starts[..at] {
-        if times.is_nearest_mark(earlier, unmoved, step) and unmoved + 60 <= start {
-          earlier + 60 <= mark
-        }
-      }
-    } by {
-      cases step
-    }
-
-    prove every other: Int {
-      if times.is_nearest_mark(other, start, step) { other == mark }
-    }
-
-    if from <= mark <= to - 60 and is_free(shifts, flights, mark) { marks.push(mark) }
-  }
-
-  marks
+  pigeonhole_in_range(
+    others,
+    other => starts.find_where(start => start <= other < start + 60) else 0,
+    0,
+    starts.size,
+  )
 }
 
 fn is_free(shifts: [Shift], flights: [Flight], start: Minute) -> Bool {
@@ -130,39 +116,18 @@ pub spec fn are_apart(starts: [Minute]) -> Bool {
   }
 }
 
-// An hour between `from` and `to` is left out only if it would overlap an earlier one that's in.
+// An hour that can be worked is left out only if it would overlap an earlier one that's in.
 pub spec fn misses_no_hour(
   starts: [Minute],
   shifts: [Shift],
   flights: [Flight],
   from: Int,
   to: Int,
+  step: MarkStep?,
 ) -> Bool {
   every minute in from..to - 59 {
-    if is_safe_hour(shifts, flights, minute) {
+    if can_work(minute, shifts, flights, from, to, step) {
       any start in starts { start <= minute < start + 60 }
     }
   }
-}
-
-// Each of `marks` is the nearest to one of `starts`, and none that's safe to work is left out.
-pub spec fn are_moved(
-  marks: [Minute],
-  starts: [Minute],
-  step: MarkStep,
-  shifts: [Shift],
-  flights: [Flight],
-  from: Int,
-  to: Int,
-) -> Bool {
-  (every mark in marks {
-    any start in starts { times.is_nearest_mark(mark, start, step) }
-  })
-    and every start in starts {
-      every mark in from..to - 59 {
-        if times.is_nearest_mark(mark, start, step) and is_safe_hour(shifts, flights, mark) {
-          any kept in marks { kept == mark }
-        }
-      }
-    }
 }

@@ -39,47 +39,50 @@ test "only the part of a shift that the outlooks cover is used" {
   expect free([(-500, 70), (500, 4_000_000_000)], []) == [0, 500]
 }
 
-// The free hours of the ten that begin at `from`, once they're moved to the marks.
-fn moved(
+// The free hours on marks, of the ten that begin at `from`.
+fn on_marks(
   step: MarkStep,
   shifts: [(Int, Int)],
   flights: [(Int, Int)],
   from: Minute = 0,
 ) -> List<Minute> {
-  starts = free_hours(as_shifts(shifts), as_flights(flights), from, from + 600)
-  on_marks(starts, step, as_shifts(shifts), as_flights(flights), from, from + 600)
+  free_hours(as_shifts(shifts), as_flights(flights), from, from + 600, step)
 }
 
-test "each hour moves to its own nearest mark" {
-  expect moved(15, [(0, 285)], [(60, 83)]) == [0, 90, 150, 210]
-  expect moved(30, [(15, 160)], []) == [30, 90]
-  expect moved(60, [], []).is_empty()
+test "each hour begins on the first mark that's free" {
+  expect on_marks(15, [(0, 285)], [(60, 83)]) == [0, 90, 150, 210]
+  expect on_marks(30, [(15, 160)], []) == [30, 90]
+  expect on_marks(60, [], []).is_empty()
 }
 
-test "an hour that would move into a flight is left out, and the others still move" {
-  expect moved(15, [(0, 285)], [(60, 82)]) == [0, 135, 195]
-  expect moved(15, [(8, 200)], [(134, 200)]) == [15]
-  expect moved(15, [(8, 200)], [(135, 200)]) == [15, 75]
-  expect moved(60, [(0, 200)], [(10, 11)]) == [60, 120]
+test "an hour on a mark may touch a flight, but not overlap it" {
+  expect on_marks(15, [(0, 285)], [(60, 76)]) == [0, 90, 150, 210]
+  expect on_marks(15, [(0, 285)], [(60, 75)]) == [0, 75, 135, 195]
+  expect on_marks(15, [(8, 200)], [(134, 200)]) == [15]
+  expect on_marks(15, [(8, 200)], [(135, 200)]) == [15, 75]
+  expect on_marks(60, [(0, 200)], [(10, 11)]) == [60, 120]
 }
 
-test "so is one that would move out of its shift, at either end" {
-  expect moved(15, [(7, 130)], []) == [60]
-  expect moved(15, [(8, 134)], []) == [15]
-  expect moved(15, [(8, 135)], []) == [15, 75]
-  expect moved(60, [(30, 90)], []).is_empty()
+test "it lies inside its shift, at either end" {
+  expect on_marks(15, [(7, 130)], []) == [15]
+  expect on_marks(15, [(8, 134)], []) == [15]
+  expect on_marks(15, [(8, 135)], []) == [15, 75]
+  expect on_marks(60, [(30, 90)], []).is_empty()
 }
 
-test "a moved hour may lie in another shift, but not across two" {
-  expect moved(30, [(30, 100), (20, 80)], []) == [30]
-  expect moved(30, [(20, 80), (80, 150)], []) == [90]
+test "it may lie in any shift, but not across two" {
+  expect on_marks(30, [(30, 100), (20, 80)], []) == [30]
+  expect on_marks(30, [(20, 80), (80, 150)], []) == [90]
 }
 
-test "an hour that would move out of the outlooks is left out, though its shift goes on" {
-  expect moved(15, [(-100, 140)], [], from: 17) == [75]
-  expect moved(60, [(520, 900)], [], from: 40) == [540]
+test "it lies inside the outlooks, though its shift goes on" {
+  expect on_marks(15, [(-100, 140)], [], from: 17) == [30]
+  expect on_marks(60, [(520, 900)], [], from: 40) == [540]
 }
 
-test "marks are the clock's, before 1970 too" {
-  expect moved(15, [(-500, -370)], [], from: -607) == [-495, -435]
+test "marks are the clock's, on any day" {
+  midnight = each(-719_528, -1, 0, 20_828, 2_932_896) * 24 * 60
+  (step, mark) = each((5, 25), (10, 30), (15, 30), (30, 30), (60, 60))
+  expect on_marks(step, [(midnight + 22, midnight + mark + 120)], [], from: midnight + 7)
+    == [midnight + mark, midnight + mark + 60]
 }

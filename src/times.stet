@@ -38,19 +38,7 @@ pub fn Time.time_of_day(self) -> Text {
   "{(minutes / 60).zero_pad(2)}:{(minutes % 60).zero_pad(2)}"
 }
 
-// Of two that are equally near, this is the later.
-pub fn nearest_mark(minute: Minute, step: MarkStep) -> Int {
-  claim is_nearest_mark(result, minute, step)
-
-  (minute + step / 2).floor_div(step) * step
-}
-
 pub spec fn is_mark(minute: Int, step: MarkStep) -> Bool { minute.floor_mod(60) % step == 0 }
-
-// It's less than half a step earlier, or at most half a step later.
-pub spec fn is_nearest_mark(mark: Int, minute: Int, step: MarkStep) -> Bool {
-  is_mark(mark, step) and -step < 2 * (mark - minute) <= step
-}
 
 test "a time reads back as it's printed" (time: Time) { expect Time.read("{time}") == time }
 
@@ -62,24 +50,4 @@ test "a time is counted in minutes" {
 test "anything but a date, hours and minutes is refused" {
   text = each("2027-01-10", "2027-02-30 06:30", "2027-01-10 24:00", "2027-01-10 06:30:15", "")
   expect Time.read(text) is none
-}
-
-test "a time moves to the nearest mark, or the later of two, on any day" {
-  midnight = each(-719_528, -1, 0, 20_828, 2_932_896) * minutes_per_day
-  (step, minute, mark) = each(
-    (5, 2, 0),
-    (5, 3, 5),
-    (10, 4, 0),
-    (10, 5, 10),
-    (15, 22, 15),
-    (15, 23, 30),
-    (15, 45, 45),
-    (30, 14, 0),
-    (30, 15, 30),
-    (60, 29, 0),
-    (60, 30, 60),
-    (60, 1439, 1440),
-  )
-
-  expect nearest_mark(midnight + minute, step) == midnight + mark
 }
