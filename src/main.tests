@@ -991,3 +991,34 @@ test "so does one whose nearest mark is before its flight has cleared" with scen
     "--round 15",
   )
 }
+
+test "a pocket under a frozen top is hidden, though the surface melted before it" with scenarios {
+  var clearing = daily("clearing", 2, (650.0, 0.0), (-10.0, 0.0), 5.0, 0.5)
+  clearing.sunlight_w_m2[..12].fill(0.0)
+  clearing.air_c[..3].fill(4.0)
+  clearing.wind_m_s[..3].fill(10.0)
+  var survey = survey_of([dusty_section("touchdown", -3.0)], [clearing])
+  survey.spreading.max_cover_mm = 100
+  survey.add_flight_on("C-17", 11, "22:00")
+  expect_sheets(survey, """
+    1 section under 1 outlook, from 2027-01-10 00:00 to 2027-01-12 00:00
+
+    INSPECTION LIST
+    section    from              outlooks  melt mm  depth cm  starts
+    touchdown  2027-01-10 00:00    1 of 1     24.6      0-53  hidden
+
+    DRILL BEFORE EACH FLIGHT
+    C-17, 2027-01-11 22:00: 1 section
+      section    water mm  outlooks  wet cm  depth cm
+      touchdown      21.5    1 of 1   10-53      0-53
+
+    WHERE SNOW WOULD PREVENT MELT
+    section    needs mm  planned mm  melt mm  with plan
+    touchdown        60           0     24.6       24.6
+
+    SNOW-SPREADING: 0 of 0 free hours
+
+    Energy balances in every column, to 0.000 J/m2 (the tolerance is 0.048).
+
+    """)
+}
