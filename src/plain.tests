@@ -17,7 +17,7 @@ pub data PlainOutcome {
   first_melt_hour: Int?,
   // This is earlier if found water may have grown by just a speck before that.
   earliest_melt_hour: Int?,
-  top_melt_hour: Int?,
+  starts_hidden: Bool,
   melt_mm: F64,
   melted_cells: List<Int>,
   heat_gained: F64,
@@ -76,10 +76,9 @@ pub fn simulate(
   var cover = Slab { mass: 0.4 * F64(section.snow_mm), temperature: slabs[0].temperature }
   var snow_depth = F64(section.snow_mm) / 1000.0
   first_heat = cover.heat() + slabs.sum(slab => slab.heat())
-  var first_melt_hour: Int? = none, top_melt_hour: Int? = none
+  var first_melt_hour: Int? = none, starts_hidden = false
   var water_mm: List<List<F64>> = [slabs.map(slab => slab.water)]
   var has_film = List.filled(outlook.sunlight_w_m2.size, false)
-  if slabs[0].water > 0.0 { top_melt_hour = 0 }
   var earliest_melt_hour: Int? = none
   var melt_mm = 0.0, has_melted = slabs.map(slab => slab.water > 0.0)
 
@@ -172,14 +171,16 @@ pub fn simulate(
               and water[i] < slabs[i].mass - speck_mm {
             earliest_melt_hour = hour
           }
-
-          if i == 0 and top_melt_hour is none { top_melt_hour = hour }
         }
       }
     }
 
     water_mm.push(slabs.map(slab => slab.water))
     melt_mm += most_water.sum() - water.sum()
+    if water.sum() == 0.0 and most_water.sum() > 0.0 and most_water[0] == 0.0 {
+      starts_hidden = true
+    }
+
     snow_depth = max(snow_depth - max(cover.water - cover_water, 0.0) / 400.0, 0.0)
     if not is_snow_left or cover.water == cover.mass { snow_depth = 0.0 }
     if snow_depth == 0.0 and cover.water > 0.0 { has_film[hour] = true }
@@ -189,7 +190,7 @@ pub fn simulate(
     film_hour: has_film.find(true),
     first_melt_hour,
     earliest_melt_hour,
-    top_melt_hour,
+    starts_hidden,
     melt_mm,
     melted_cells: List.filled_by(dz.size, i => i).filter(i => has_melted[i]),
     heat_gained: cover.heat() + slabs.sum(slab => slab.heat()) - first_heat,

@@ -2,7 +2,7 @@ import random
 import ./advice { advise, any_survey, drill_some, outlook, plain_outcomes, runway, section }
 import ./ice { Column }
 import ./plain { PlainOutcome }
-import ./survey { Flight, Pocket, Probe }
+import ./survey { Flight, Outlook, Pocket, Probe }
 import ./solver { Energy, made_up_outcome }
 import ./weather { Run }
 import ./surface
@@ -202,6 +202,35 @@ test "melt is called hidden if it's hidden only under the planned snow" {
   expect plain_outcomes(survey, 0, [])[0].melt?.starts_hidden == false
   expect plain_outcomes(survey, 0, [1])[0].melt?.starts_hidden == true
   expect only_inspection_row(survey)[8] == "hidden"
+}
+
+// Spells of warm wind, cold night and bright sun, in any order, so that ice melts and refreezes.
+fn any_spells(edit rng: random.Rng) -> Outlook {
+  var spells = List<(F64, F64, F64)>()
+  while spells.size < 24 {
+    spell = [(0.0, 4.0, 10.0), (0.0, -25.0, 10.0), (900.0, -12.0, 4.0)][rng.below(3)]
+    spells.grow_by(1 + rng.below(5), spell)
+  }
+
+  spells.truncate(24)
+  Outlook {
+    name: "spells",
+    sunlight_w_m2: spells.map(spell => spell.0),
+    air_c: spells.map(spell => spell.1),
+    wind_m_s: spells.map(spell => spell.2),
+    cloud: spells.map(_ => 0.5),
+  }
+}
+
+test "a row is hidden just if dry ice ever melts under a frozen top, in any forecast" (seed: u32) {
+  set_time_limit(120s)
+  var rng = random.new(seed)
+  own = section("A", -0.1 - 3.0 * rng.float(), rng.float())
+  survey = runway([own], [any_spells(edit rng)], [30, 60][rng.below(2)])
+  given = advise(survey)
+  runs = plain_forecasts(survey, 0, []) + plain_forecasts(survey, 0, given.jobs.map(_ => 1))
+  rows = rows_under(text(survey, given), "INSPECTION LIST")
+  expect rows.any(row => row[8] == "hidden") == runs.any(run => run.starts_hidden)
 }
 
 test "a film under the planned snow isn't shown as melt that the plan leaves" {

@@ -248,7 +248,7 @@ fn expect_plain_outcome(section: Section, outlook: Outlook, layer_hours: [Int], 
   run = Run { column: Column(section), skies: surface.skies(outlook), layer_hours, layer_mm }
   expect_plain_log(log([run])[0], expected)
   some(melt) = outcome.melt else return
-  expect melt.starts_hidden != (expected.top_melt_hour is some(hour) and hour <= melt.first_hour)
+  expect melt.starts_hidden == expected.starts_hidden
   expect melt.top_cell == expected.melted_cells.first()
   expect melt.bottom_cell == expected.melted_cells.last()
 }
