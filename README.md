@@ -64,13 +64,14 @@ A section melts when some of its ice holds water, or when it has a *film*: the v
 | outlooks | How many of them melt it, with no new snow |
 | melt mm | The ice melted in the worst outlook with no new snow, as a depth of water. It's `trace` if the only melt with no new snow is a film |
 | depth cm | The depths to drill, below the top of the ice. They span the melt in every outlook, with the planned snow or without it, every cell that a pocket reaches into, and every probe at 0 °C or above, even one below the column. A film counts as 0 to 3 cm. The top is rounded down and the bottom up, and it's one number if they're the same |
-| starts | `water found` if the section has a pocket, or else `probe at 0 C` if a probe reads that or more. Otherwise `hidden` if, in any of those forecasts, melt other than a film begins while the top 3 cm are still frozen, and `top 3 cm` if not |
+| starts | `water found` if the section has a pocket, or else `probe at 0 C` if a probe reads that or more. Otherwise `hidden` if, in any of those forecasts, ice melts in an hour that starts with no water in the ice, while the top 3 cm stay frozen throughout that hour, and `top 3 cm` if not. Films play no part |
 | needs mm | The least new snow, in whole layers, that would keep its ice from melting in every outlook if it were there from the start. It's `no thin cover` if that would pass `max_cover_mm` |
 | with plan | The melt in the worst outlook if the planned work is done |
 
 ### What can still be missed
 
 - Ice that only just reaches 0 °C. The surface's temperature is worked out from the 3 cm cell below it, and a thin pocket shows only once its whole cell reaches 0 °C. In a trial of 10,000 random sections over 12 hours, a 2 mm grid wetted 3,956. Of those, 10 weren't listed, none with over 0.002 mm of melt, and 73 were listed late, by up to 8 hours.
+- A buried pocket in a row that says `top 3 cm`. That's the label if the top cell melts in the same hour, or if the pocket forms while earlier water is still there, so drill to the whole of `depth cm`.
 - A warm gust or a burst of sun that's lost in an hour's average, or a film that comes and goes between two steps, which are 4 minutes apart.
 - Melt under snow that depends on where the heat is inside the cover. The cover is one cell, so it can't be wet in one part and cold in another, and its water doesn't seep down to warm the ice.
 - Slush. Until the last of a cover has melted, its water isn't a film, however little snow is left.

@@ -24,6 +24,7 @@ type State {
   supplied: F64 = 0.0,
   melted_mm: F64 = 0.0,
   has_had_film: Bool = false,
+  starts_hidden: Bool = false,
 }
 
 pub fn simulate(run: Run) -> Outcome {
@@ -31,7 +32,7 @@ pub fn simulate(run: Run) -> Outcome {
   for cell, share in run.column.water_share { state.heat[cell] += share * melting_range }
   _ = state.add_snow(run.column.snow_mm, run.column.temperature[0])
   (first_warmth, first_latent) = state.stored_heat()
-  var hours_before_melt: Size = 0, hours_before_top_melts: Size = 0, film_hour: Size? = none
+  var hours_before_melt: Size = 0, film_hour: Size? = none
   for hour, sky in run.skies {
     for _ in 0..run.layer_hours.count(laid => laid == hour) {
       heat = state.add_snow(run.layer_mm, min(sky.air_temperature, 0.0))
@@ -42,7 +43,6 @@ pub fn simulate(run: Run) -> Outcome {
     state.pass_hour(run.column, sky)
     if state.is_awash() { state.has_had_film = true }
     if state.melted_mm == 0.0 { hours_before_melt += 1 }
-    if state.most_heat[0] == 0.0 { hours_before_top_melts += 1 }
     if state.has_had_film and film_hour is none { film_hour = hour }
   }
 
@@ -59,7 +59,7 @@ pub fn simulate(run: Run) -> Outcome {
     total_mm: state.melted_mm,
     top_cell: state.most_heat.find_where(heat => heat > 0.0) else panic("some cell melted"),
     bottom_cell: state.most_heat.find_last_where(heat => heat > 0.0) else panic("some cell melted"),
-    starts_hidden: hours_before_top_melts > hours_before_melt,
+    starts_hidden: state.starts_hidden,
   }
 
   made_up_outcome(melt, film_hour, energy, run)
@@ -147,6 +147,10 @@ fn State.pass_hour(edit self, column: ice.Column, sky: Sky) {
     thaw = latent_part(peak[cell], melting_range) - latent_part(heat_before[cell], melting_range)
     @melted_mm += thaw * (cell_mass[cell] / melting_range)
     @most_heat[cell] = max(peak[cell], @most_heat[cell])
+  }
+
+  if heat_before.all(heat => heat <= 0.0) and peak[0] <= 0.0 and peak.any(heat => heat > 0.0) {
+    @starts_hidden = true
   }
 }
 

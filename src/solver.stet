@@ -27,7 +27,7 @@ pub data Melt {
   total_mm: F64,  // of water; ice that refreezes and melts again counts again
   top_cell: Size,
   bottom_cell: Size,
-  starts_hidden: Bool,  // the top cell stays frozen through the first hour
+  starts_hidden: Bool,  // in some hour that begins dry, ice melts and the top cell doesn't
 }
 
 // In J/m². `supplied` is added up as heat crosses the surface, and the other two are read from the
@@ -184,7 +184,7 @@ pub type Batch {
   supplied: Row = [0.0; lanes],
   pub readonly melted_mm: Row = [0.0; lanes],
   hours_before_melt: Row = [0.0; lanes],
-  hours_before_top_melts: Row = [0.0; lanes],
+  hidden_starts: Row = [0.0; lanes],
   most_heat: Rows = [[0.0; lanes]; cells],  // above 0 in each cell that has ever held water
   hours_before_film: Row = [0.0; lanes],
   hours_with_film: Row = [0.0; lanes],
@@ -371,19 +371,22 @@ inline fn any_liquid(heat: Rows, from: Size, to: Size) -> Bool {
 
 // Going by each cell's peak in the hour catches water that refreezes before the hour ends.
 inline fn Batch.record_melt(edit self, peak: Rows, wet: Size) {
-  var melted_mm = copy @melted_mm
+  var melted_mm = copy @melted_mm, most_before = [0.0; lanes], most_during = [0.0; lanes]
   for cell in 0..wet {
     for k in 0..lanes {
       thaw = latent_part(peak[cell][k], melting_range) - latent_part(@heat[cell][k], melting_range)
       melted_mm[k] += thaw * (cell_mass[cell] / melting_range)
       @most_heat[cell][k] = larger(peak[cell][k], @most_heat[cell][k])
+      most_before[k] = larger(@heat[cell][k], most_before[k])
+      most_during[k] = larger(peak[cell][k], most_during[k])
     }
   }
 
   for k in 0..lanes {
     @melted_mm[k] = melted_mm[k]
     @hours_before_melt[k] += if melted_mm[k] > 0.0 { 0.0 } else { 1.0 }
-    @hours_before_top_melts[k] += if @most_heat[0][k] > 0.0 { 0.0 } else { 1.0 }
+    is_hidden = larger(most_before[k], peak[0][k]) <= 0.0 and most_during[k] > 0.0
+    @hidden_starts[k] += if is_hidden { 1.0 } else { 0.0 }
   }
 }
 
@@ -408,7 +411,7 @@ fn Batch.melt(self, lane: Size) -> Melt? {
     total_mm: @melted_mm[lane],
     top_cell: @most_heat.find_where(row => row[lane] > 0.0) else panic("some cell melted"),
     bottom_cell: @most_heat.find_last_where(row => row[lane] > 0.0) else panic("some cell melted"),
-    starts_hidden: @hours_before_top_melts[lane] > @hours_before_melt[lane],
+    starts_hidden: @hidden_starts[lane] > 0.0,
   }
 }
 

@@ -17,7 +17,7 @@ START = datetime(2027, 1, 10)
 FORMAT = "%Y-%m-%d %H:%M"
 
 # Of the last report that was read and accepted. If a change to the rules moves it, compare the two.
-DIGEST = "062cc00bf8c361ea17c479b4ef267a69ceb1e8391a7a1029aeab2346cd63777e"
+DIGEST = "46d916a315817aa6508d38ce5ad75c8bbc1fa0b88d2d47588a6b84c8707971c8"
 
 rng = random.Random(2)
 
