@@ -1022,3 +1022,13 @@ test "a pocket under a frozen top is hidden, though the surface melted before it
 
     """)
 }
+
+test "a word processor's hyphen doesn't make a new section" with scenarios {
+  names: List<Text> = ["mid-1", "mid\u{2011}1"]
+  sunny = steady("sunny", 600.0, -6.0, 4.0, 0.1)
+  survey = survey_of(names.map(name => dusty_section(name, -2.0)), [sunny])
+  scenarios.run(main, autostart: false, () => {
+    expect run_command("", input: json.encode(survey))
+      == CommandResult { exit_code: 1, stderr: "runway-melt: two sections are named mid-1\n" }
+  })
+}
