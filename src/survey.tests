@@ -118,6 +118,7 @@ test "two sections are accepted just if a reader can tell their names apart" {
     ["mid 1", "mid 1 ", " mid 1", "mid  1", "mid\u{a0}1", "\u{feff}mid 1", "mid 1\u{200e}"],
     ["mid1", "mid\u{200b}1", "mid\u{ad}1"],
     ["Mid 1"],
+    ["mid-1", "mid\u{2011}1", "mid\u{2212}\u{200b}1", "mid\u{2014}1\u{2800}"],
     ["mid\t1", "mid\n1", "mid\u{1b}1", "mid\u{202e}1", "mid\u{fffd}1"],
     ["c\u{f4}te", "co\u{302}te"],
     ["cote"],
@@ -127,6 +128,27 @@ test "two sections are accepted just if a reader can tell their names apart" {
   for first in groups[one] {
     for second in groups[other] { expect accepts_names(first, second) == (one != other) }
   }
+}
+
+test "just the dashes and the minus sign count as a hyphen, and the Braille blank as a space" {
+  // These take in the punctuation, the operators and the small and wide forms of the hyphen.
+  (from, to) = each((0x2000, 0x2070), (0x2200, 0x2220), (0x2800, 0x2810), (0xfe50, 0xff10))
+  for code in from..to {
+    char = Char.of(u32(code)) else panic("it's a character")
+    is_hyphen = code is 0x2010..=0x2015 | 0x2212
+    expect accepts_names("{char}mid{char}1", "-mid-1") != is_hyphen
+    if code >= 0x2200 {
+      expect accepts_names("mid 1", "{char}mid{char} 1{char}") != (code == 0x2800)
+    }
+  }
+}
+
+test "names are kept as they were entered, and outlooks' are compared exactly" {
+  dashed = valid.replace(`"A"`, "\"A\u{2013}1\"")
+  expect parse(dashed).sections[0].name == "A\u{2013}1"
+  expect complaint(valid, dashed.replace(`"B"`, `"A-1"`)) == "two sections are named A\u{2013}1"
+  outlooks = valid.replace(`"clear"`, `"a-b"`).replace(`"gray"`, "\"a\u{2013}b\"")
+  expect complaint(valid, outlooks) == "accepted"
 }
 
 test "a misspelled field is refused, so that no flight goes unnoticed" {
