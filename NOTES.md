@@ -47,4 +47,4 @@ None.
 - The air is taken to be saturated, which cools the ice least.
 - In a flight's list, a name that has a comma or a double quote is put in double quotes, and its own are doubled.
 - A survey is refused if it has an unknown field, a number out of range, two sections or outlooks with one name, two probes at one depth in a section, or hourly lists of different lengths.
-- Two sections have one name if they'd look alike in the report, as with a stray space, an invisible character or an accent that's typed another way. A capital, or a letter from another alphabet, makes a new name.
+- When two sections are refused for having one name, the message gives the first as it was entered.

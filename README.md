@@ -159,6 +159,10 @@ It's one JSON file, and [examples/runway.json](examples/runway.json) is a whole 
 | `sections` | Each has a `name`, `snow_mm`, `dust` from 0 (clean) to 1 (filthy), `probes`, which each have `depth_cm` below the top of the ice and `temp_c`, and any `pockets` |
 | `outlooks` | Each has a `name`, and a value for every hour in `sunlight_w_m2` (on level ground), `air_c`, `wind_m_s` and `cloud` (0 to 1) |
 
+No two sections may have one name. Names are compared without stray spaces or invisible characters, and however their accents are typed. The dashes U+2010 to U+2015 and the minus sign U+2212 count as the ordinary hyphen, and the Braille blank U+2800 as a space. Names print as they were entered.
+
+**Other look-alikes are accepted as different sections,** such as a Cyrillic `А` for a Latin `A`, `O` for `0`, or the full-width hyphen U+FF0D. So is a name with other capitals. A section that's entered twice in one of those ways could get twice the snow.
+
 ## How it works
 
 A column is 3.5 m of ice in 24 cells, under one cell of snow, and is stepped every 4 minutes. Infrared stops at the surface, and visible light fades with depth. Dust darkens the ice and catches light nearer the top. Snow shades and insulates until it melts. Its top is never above 0 °C, so until the last of it melts, it takes in at least the heat that the weather would give it at 0 °C. Water stays where it forms, and no snow falls or drifts. The constants are at the top of src/ice.stet and src/surface.stet.
@@ -199,7 +203,7 @@ Each of these is only tested.
 - Choosing the jobs. A plan with no jobs at all would meet every proof above.
 - The rest of the report: `melt mm`, `outlooks`, `starts`, `wet cm`, the whole table WHERE SNOW WOULD PREVENT MELT, and the times and counts in the headings. So the forecast with the plan is proved to be for the printed jobs, but not that `with plan` shows it.
 - Writing the report: turning times, amounts and depths into text, working out how deep a cell is, and lining up the tables. Without `--sheets`, it's proved that each name due for a flight appears in that flight's text, but not that it stands alone, as `mid-1` beside `mid-10`, or that there's no extra one.
-- Reading the options and the survey. That includes accepting a valid survey, and refusing two names that only look alike, as with a stray space or an invisible character.
+- Reading the options and the survey. That includes accepting a valid survey, and refusing two names that only look alike, as with a stray space, an invisible character or a dash.
 
 **Checked on every run**
 - Each column's energy balances, including the heat used in melting and the heat that found water gives up in freezing, to 0.001 J/m² for each hour of the outlooks. If one didn't, the program would stop with no report. It's proved that no forecast in the report can skip this check. Tests give a faulty column to the forecasts, the sheets, the planner's trials and its quicker equations, and see each of them stop.

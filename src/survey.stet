@@ -86,8 +86,10 @@ pub fn parse(source: [u8]) -> Survey {
     fail Invalid { message: if e.path.is_empty() { "{e.reason}" } else { "{e.path}: {e.reason}" } }
   }
 
-  check_names("sections", survey.sections.map(section => as_seen(section.name)))
-  check_names("outlooks", survey.outlooks.map(outlook => outlook.name))
+  section_names = survey.sections.map(section => section.name)
+  check_names("sections", section_names, survey.sections.map(section => as_seen(section.name)))
+  outlook_names = survey.outlooks.map(outlook => outlook.name)
+  check_names("outlooks", outlook_names, outlook_names)
   for section in survey.sections {
     check_probes(section)
     check_pockets(section)
@@ -127,22 +129,33 @@ spec fn are_distinct(names: [Text]) -> Bool {
 fn as_seen(name: Str) -> Text {
   var visible = ""
   for char in unicode.format_table([[name]], []).chars {
-    if not unicode.is_default_ignorable(char) { visible.push_char(char) }
+    if not unicode.is_default_ignorable(char) { visible.push_char(ordinary_form(char)) }
   }
 
   unicode.nfc(unicode.words(visible).join(" "))
 }
 
-fn check_names(list: Str, names: [Text]) {
-  claim succeeds == (names.size > 0 and are_distinct(names))
+table ordinary_form(char: Char) -> Char {
+  '\u{2010}'..='\u{2015}' or '\u{2212}' => '-'
+  '\u{2800}'                            => ' '
+  else                                  => char
+}
 
-  if names.is_empty() { fail Invalid { message: "there are no {list}" } }
-  var seen = Set<Text>()
-  for at, name in names {
-    invariant every other: Text { seen.has(other) == names[..at].has(other) }
+// Each name is compared by its key, and printed as it was entered.
+fn check_names(list: Str, names: [Text], keys: [Text]) {
+  require keys.size == names.size
+  claim succeeds == (keys.size > 0 and are_distinct(keys))
 
-    if seen.has(name) { fail Invalid { message: "two {list} are named {name}" } }
-    seen.add(name)
+  if keys.is_empty() { fail Invalid { message: "there are no {list}" } }
+  var seen = Map<Text, Size>()
+  for at, key in keys {
+    invariant every other: Text { seen.has(other) == keys[..at].has(other) }
+
+    if seen.get(key) is some(first) {
+      fail Invalid { message: "two {list} are named {names[first]}" }
+    }
+
+    seen[key] = at
   }
 }
 

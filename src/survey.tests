@@ -137,8 +137,10 @@ test "just the dashes and the minus sign count as a hyphen, and the Braille blan
     char = Char.of(u32(code)) else panic("it's a character")
     is_hyphen = code is 0x2010..=0x2015 | 0x2212
     expect accepts_names("{char}mid{char}1", "-mid-1") != is_hyphen
+
+    // U+FEFF is invisible.
     if code >= 0x2200 {
-      expect accepts_names("mid 1", "{char}mid{char} 1{char}") != (code == 0x2800)
+      expect accepts_names("mid 1", "{char}mid{char} 1{char}") != (code is 0x2800 | 0xfeff)
     }
   }
 }
