@@ -32,7 +32,7 @@ None.
 - The optical and thermal constants are typical of blue ice and packed snow, and aren't fitted to any runway.
 - A flight that ends after the outlooks do, or by the time that they begin, is refused, since its list would look safe. The part of a shift that's outside them is ignored.
 - A section that melts only after the last flight is still on the inspection list.
-- Without `--round`, an hour of work may begin at any minute. Either way, each free hour is taken as early as it can be.
+- Without `--round`, an hour of work may begin at any minute. With it or without, each free hour is taken as early as it can be.
 - If `--round` is given twice, only the last value is read.
 - A job's snow counts from the next whole hour of the outlooks after it's finished.
 - Hours that would prevent no melt are left free. Of two sections that would gain alike, the one that already holds the hour keeps it, and otherwise the first in the survey gets it.

@@ -73,7 +73,7 @@ A section melts when some of its ice holds water, or when it has a *film*: the v
 - Ice that only just reaches 0 °C. The surface's temperature is worked out from the 3 cm cell below it, and a thin pocket shows only once its whole cell reaches 0 °C. In a trial of 10,000 random sections over 12 hours, a 2 mm grid wetted 3,956. Of those, 10 weren't listed, none with over 0.002 mm of melt, and 73 were listed late, by up to 8 hours.
 - A buried pocket in a row that says `top 3 cm`. That's the label if the top cell melts in the same hour, or if the pocket forms while earlier water is still there, so drill to the whole of `depth cm`.
 - A warm gust or a burst of sun that's lost in an hour's average, or a film that comes and goes between two steps, which are 4 minutes apart.
-- Melt under snow that comes early because of water seeping down. The cover is one cell, so it can't be wet in one part and cold in another, and its water stays in it. In a trial of 3,000 random covers of 10 to 200 mm over five days, a separate model had the snow in 5 mm cells. With its water running off, the ice melted under 1,151. All of those were listed, and 61 late, by up to 16 hours. With its water seeping down and refreezing, the ice melted under 1,209. Of those, 10 weren't listed, none with over 5 mm of water, and 500 were listed late, by up to 26 hours.
+- Melt under snow that depends on where the heat and water are inside the cover. The cover is one cell, so it can't be wet in one part and cold in another, and its water stays in it. In a trial of 3,000 random covers of 10 to 200 mm over five days, a separate model had the snow in 5 mm cells. With its water running off, the ice melted under 1,151. All of those were listed, and 61 late, by up to 16 hours. With its water seeping down and refreezing, the ice melted under 1,209. Of those, 10 weren't listed, none with over 5 mm of water, and 500 were listed late, by up to 26 hours.
 - Slush. Until the last of a cover has melted, its water isn't a film, however little snow is left.
 - Melt that would come only if part of the planned work were done. The forecasts have all of it or none.
 
