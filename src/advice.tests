@@ -3,15 +3,12 @@ import /audit/plain_marks
 import /audit/plain_sharing
 import ./ice { Column, any_pockets }
 import ./plain_solver
+import ./samples { section }
 import ./surface
-import ./survey { Flight, Outlook, Probe, Shift }
+import ./survey { Flight, Outlook, Shift }
 import ./times { Time }
 import ./trials { trial_with }
 import ./weather { Run }
-
-pub fn section(name: Str, temp_c: F64, dust: F64, snow_mm: Int = 0) -> Section {
-  Section { name, snow_mm, dust, probes: [Probe { depth_cm: 20.0, temp_c }] }
-}
 
 // Twelve hours of steady weather.
 pub fn outlook(sunlight: F64, air_c: F64, wind: F64 = 4.0) -> Outlook {
@@ -37,7 +34,7 @@ pub fn runway(sections: [Section], outlooks: [Outlook], shift_minutes: Int) -> S
 }
 
 test "a section stays on the list though snow would save it, and only one outlook melts it" {
-  sections = [section("cold", -20.0, 0.0), section("warm", -2.0, 0.3)]
+  sections = [section("cold", -20.0), section("warm", -2.0, 0.3)]
   survey = runway(sections, [outlook(100.0, -15.0), outlook(700.0, -9.0)], 240)
   advice = advise(survey)
   expect advice.untreated[1].map(run => run.melt is not none) == [false, true]
@@ -69,13 +66,13 @@ test "a cover never passes its limit, counting the snow that's already there" {
 }
 
 test "no work is planned where nothing melts" {
-  advice = advise(runway([section("cold", -20.0, 0.0)], [outlook(700.0, -9.0)], 240))
+  advice = advise(runway([section("cold", -20.0)], [outlook(700.0, -9.0)], 240))
   expect advice.inspections.is_empty() and advice.jobs.is_empty()
 }
 
 test "the cover that a section needs is found even with no hours to lay it" {
   sections = [
-    section("cold", -20.0, 0.0),
+    section("cold", -20.0),
     section("mild", -3.0, 0.3),
     section("filthy", -0.1, 1.0),
     section("full", -0.1, 1.0, snow_mm: 60),

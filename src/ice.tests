@@ -1,4 +1,5 @@
 import random
+import ./samples { pocket, section }
 
 fn column_of(readings: [(F64, F64)], dust: F64 = 0.0) -> Column {
   probes = readings.map(((depth_cm, temp_c)) => Probe { depth_cm, temp_c })
@@ -27,13 +28,6 @@ test "all the light that enters is caught" (dust: survey.Fraction) {
 test "dust catches light nearer the top" {
   expect column_of([(0.0, -5.0)], 0.0).light_share[0].is_near(0.0723, 0.0001)
   expect column_of([(0.0, -5.0)], 1.0).light_share[0].is_near(0.2015, 0.0001)
-}
-
-// Each pocket is a top, a bottom and a share of water. The probe reads -5.
-fn column_with(found: [(F64, F64, F64)]) -> Column {
-  pockets = found.map(((top_cm, bottom_cm, water)) => Pocket { top_cm, bottom_cm, water })
-  probes: survey.Probes = [Probe { depth_cm: 0.0, temp_c: -5.0 }]
-  Column(Section { name: "A", snow_mm: 0, dust: 0.0, probes, pockets })
 }
 
 // Up to four pockets in any order, some of which touch. They may be thin, deep or all water.
@@ -65,7 +59,7 @@ test "a pocket brings just the cells that it reaches into to 0, and not one that
     (0.0, 350.0, 0, 23),
   )
 
-  column = column_with([(top_cm, bottom_cm, 0.5)])
+  column = Column(section("A", -5.0, pockets: [pocket(top_cm, bottom_cm, 0.5)]))
   for cell in 0..cells {
     expect column.temperature[cell] == if first <= cell <= last { 0.0 } else { -5.0 }
     expect (column.water_share[cell] > 0.0) == (first <= cell <= last)
@@ -73,12 +67,14 @@ test "a pocket brings just the cells that it reaches into to 0, and not one that
 }
 
 test "a cell has the water of the parts inside it" {
-  shares = column_with([(2.0, 4.68, 0.6), (0.0, 1.0, 0.3)]).water_share
+  pockets = [pocket(2.0, 4.68, 0.6), pocket(0.0, 1.0, 0.3)]
+  shares = Column(section("A", -5.0, pockets: pockets)).water_share
   expect shares[0].is_near(0.3, 1e-12) and shares[1].is_near(0.3, 1e-12) and shares[2] == 0.0
 }
 
 test "a cell that touching pockets fill is exactly full" {
   cut = F64(each(1..200)) / 10.0
-  column = column_with([(0.0, cut, 1.0), (cut, cut + 0.7, 1.0), (cut + 0.7, 30.0, 1.0)])
+  pockets = [pocket(0.0, cut, 1.0), pocket(cut, cut + 0.7, 1.0), pocket(cut + 0.7, 30.0, 1.0)]
+  column = Column(section("A", -5.0, pockets: pockets))
   expect column.water_share[..6].all(share => share == 1.0)
 }

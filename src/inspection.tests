@@ -1,15 +1,12 @@
 import ./ice { Column }
+import ./samples { section }
 import ./solver { Energy, Melt, made_up_outcome }
-import ./survey { Probe, Spreading }
+import ./survey { Spreading }
 import ./times { Time }
 import ./weather { Run }
 
-fn section_at(temp_c: F64) -> Section {
-  Section { name: "A", snow_mm: 0, dust: 0.0, probes: [Probe { depth_cm: 20.0, temp_c }] }
-}
-
 fn runs(first_hours: [Size?]) -> Outcomes {
-  run = Run { column: Column(section_at(-5.0)), skies: [] }
+  run = Run { column: Column(section("A", -5.0)), skies: [] }
   Frozen.of(first_hours.map(hour => {
     melt = hour.map(first_hour => Melt {
       first_hour,
@@ -24,7 +21,7 @@ fn runs(first_hours: [Size?]) -> Outcomes {
 }
 
 test "a trace of melt in one outlook lists a section, and so does a probe at 0" {
-  sections = [section_at(-5.0), section_at(-0.1), section_at(-5.0), section_at(0.0)]
+  sections = [section("A", -5.0), section("B", -0.1), section("C", -5.0), section("D", 0.0)]
   outcomes = [runs([none, 30]), runs([none, none]), runs([9, 4]), runs([none, 7])]
   expect list(sections, outcomes, outcomes) == [
     Entry { section: 0, hour: 30 },
@@ -34,7 +31,7 @@ test "a trace of melt in one outlook lists a section, and so does a probe at 0" 
 }
 
 test "melt is listed from its first hour, with the planned snow or without it" {
-  sections = [section_at(-5.0), section_at(-5.0)]
+  sections = [section("A", -5.0), section("B", -5.0)]
   expect list(sections, [runs([none]), runs([3])], [runs([8]), runs([5])])
     == [Entry { section: 0, hour: 8 }, Entry { section: 1, hour: 3 }]
 }

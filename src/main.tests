@@ -2,7 +2,8 @@
 import json
 import math { pi }
 import server/scenarios { CommandResult, run_command }
-import ./survey { Flight, Outlook, Pocket, Probe, Section, Shift, Spreading, Survey }
+import ./samples { pocket, section }
+import ./survey { Flight, Outlook, Section, Shift, Spreading, Survey }
 import ./times { Time }
 
 const example: [u8] = embed "../examples/runway.json"
@@ -44,12 +45,6 @@ test "each kind of mistake has its exit code, and prints no report" with scenari
 
 fn at(clock: Str) -> Time { Time.read("2027-01-10 {clock}") else panic("it's a time") }
 
-// Each reading is a depth and a temperature.
-fn bare_section(name: Str, readings: [(F64, F64)]) -> Section {
-  probes = readings.map(((depth_cm, temp_c)) => Probe { depth_cm, temp_c })
-  Section { name, snow_mm: 0, dust: 0.0, probes }
-}
-
 fn overcast(name: Str, hours: Size, air_c: F64, wind: F64) -> Outlook {
   Outlook {
     name,
@@ -75,7 +70,7 @@ fn expect_report(survey: Survey, stdout: Str, args: Str = "") {
   })
 }
 
-const cold_ice = bare_section("A", [(10.0, -15.0)])
+const cold_ice = section("A", -15.0)
 
 test "warm wind wets bare ice that's cold inside, and not ice under snow" with scenarios {
   covered = Section { ..cold_ice, name: "B", snow_mm: 40 }
@@ -151,7 +146,7 @@ test "a section is listed from its film, though deeper melt comes later" with sc
 }
 
 test "a film counts beside a hidden pocket, and leaves the plan alone" with scenarios {
-  dusty = Section { ..bare_section("dusty", [(10.0, -2.0), (40.0, -3.0)]), dust: 0.9 }
+  dusty = section("dusty", -2.0, dust: 0.9, deeper: [(40.0, -3.0)])
   var sunny = overcast("sunny", 12, -12.0, 6.0)
   sunny.sunlight_w_m2.fill(650.0)
   sunny.cloud.fill(0.0)
@@ -185,8 +180,8 @@ test "a film counts beside a hidden pocket, and leaves the plan alone" with scen
 }
 
 test "the depths reach from the melt down to a probe at 0" with scenarios {
-  section = bare_section("A", [(10.0, -3.0), (100.0, -3.0), (150.0, 0.0), (200.0, -4.0)])
-  var survey = survey_of([section], [overcast("warm wind", 12, 2.0, 12.0)])
+  probed = section("A", -3.0, deeper: [(100.0, -3.0), (150.0, 0.0), (200.0, -4.0)])
+  var survey = survey_of([probed], [overcast("warm wind", 12, 2.0, 12.0)])
   survey.add_flight("F", "11:00", "12:00")
   expect_report(survey, """
     1 section under 1 outlook, from 2027-01-10 00:00 to 2027-01-10 12:00
@@ -212,10 +207,10 @@ test "the depths reach from the melt down to a probe at 0" with scenarios {
 
 test "with no forecast melt, the depths are those of the probes at 0 or above" with scenarios {
   sections = [
-    bare_section("one", [(10.0, -3.0), (150.0, 0.0), (200.0, -4.0)]),
-    bare_section("two", [(10.0, -3.0), (120.2, 0.5), (80.0, -2.0), (40.5, 0.0), (200.0, -4.0)]),
-    bare_section("deep", [(10.0, -3.0), (300.0, -3.0), (500.0, 0.0)]),
-    bare_section("near", [(10.0, -3.0), (150.0, -0.01), (200.0, -4.0)]),
+    section("one", -3.0, deeper: [(150.0, 0.0), (200.0, -4.0)]),
+    section("two", -3.0, deeper: [(120.2, 0.5), (80.0, -2.0), (40.5, 0.0), (200.0, -4.0)]),
+    section("deep", -3.0, deeper: [(300.0, -3.0), (500.0, 0.0)]),
+    section("near", -3.0, deeper: [(150.0, -0.01), (200.0, -4.0)]),
   ]
 
   survey = survey_of(sections, [overcast("cold", 12, -10.0, 5.0)])
@@ -237,7 +232,7 @@ test "with no forecast melt, the depths are those of the probes at 0 or above" w
 
 test "a flight's list names a section that has a double quote or a comma" with scenarios {
   names: List<Text> = [`the "hump"`, "north, 200 m", "S1"]
-  sections = names.map(name => bare_section(name, [(10.0, -3.0), (60.0, 0.0)]))
+  sections = names.map(name => section(name, -3.0, deeper: [(60.0, 0.0)]))
   var survey = survey_of(sections, [overcast("cold", 2, -10.0, 5.0)])
   survey.add_flight("F", "01:00", "02:00")
   expect_report(survey, """
@@ -260,12 +255,6 @@ test "a flight's list names a section that has a double quote or a comma" with s
     """)
 }
 
-// Each pocket is a top, a bottom and a share of water.
-fn drilled(name: Str, temp_c: F64, found: [(F64, F64, F64)]) -> Section {
-  pockets = found.map(((top_cm, bottom_cm, water)) => Pocket { top_cm, bottom_cm, water })
-  Section { ..bare_section(name, [(10.0, temp_c)]), pockets }
-}
-
 fn drilled_survey(sections: [Section]) -> Survey {
   var survey = survey_of(sections, [overcast("overcast", 12, -10.0, 5.0)])
   survey.spreading.max_cover_mm = 60
@@ -273,13 +262,12 @@ fn drilled_survey(sections: [Section]) -> Survey {
 }
 
 fn freezing_pockets() -> Survey {
-  var apron = bare_section("apron", [(10.0, -4.0), (100.0, -5.0), (150.0, 0.0)])
-  apron.snow_mm = 30
-  apron.pockets.push(Pocket { top_cm: 20.0, bottom_cm: 30.0, water: 0.25 })
+  var apron = section("apron", -4.0, snow_mm: 30, deeper: [(100.0, -5.0), (150.0, 0.0)])
+  apron.pockets.push(pocket(20.0, 30.0, 0.25))
   var survey = drilled_survey([
-    drilled("threshold", -6.0, []),
-    drilled("mid", -6.0, [(3.0, 6.0, 0.2)]),
-    drilled("touchdown", -3.0, [(12.0, 27.0, 1.0)]),
+    section("threshold", -6.0),
+    section("mid", -6.0, pockets: [pocket(3.0, 6.0, 0.2)]),
+    section("touchdown", -3.0, pockets: [pocket(12.0, 27.0, 1.0)]),
     apron,
   ])
 
@@ -314,8 +302,10 @@ test "a pocket lists its section for every flight, and isn't forecast melt" with
 }
 
 test "pockets that overlap, or that hold no water, are a mistake" with scenarios {
-  overlap = drilled_survey([drilled("touchdown", -3.0, [(20.0, 30.0, 0.5), (10.0, 20.5, 0.5)])])
-  single = drilled_survey([drilled("touchdown", -3.0, [(10.0, 20.0, 0.5)])])
+  overlap = drilled_survey([
+    section("touchdown", -3.0, pockets: [pocket(20.0, 30.0, 0.5), pocket(10.0, 20.5, 0.5)]),
+  ])
+  single = drilled_survey([section("touchdown", -3.0, pockets: [pocket(10.0, 20.0, 0.5)])])
   scenarios.run(main, autostart: false, () => {
     expect run_command("", input: json.encode(overlap)) == CommandResult {
       exit_code: 1,
@@ -363,9 +353,13 @@ test "the sheets follow found water as it freezes" with scenarios {
 
 test "pockets may be at either end of the column, or share a cell" with scenarios {
   var survey = drilled_survey([
-    drilled("deep", -8.0, [(340.0, 350.0, 0.35)]),
-    Section { ..drilled("puddle", -2.0, [(0.0, 2.5, 0.9)]), snow_mm: 20 },
-    drilled("double", -3.0, [(16.0, 22.0, 0.1), (11.0, 16.0, 0.6), (50.0, 55.0, 0.3)]),
+    section("deep", -8.0, pockets: [pocket(340.0, 350.0, 0.35)]),
+    section("puddle", -2.0, snow_mm: 20, pockets: [pocket(0.0, 2.5, 0.9)]),
+    section("double", -3.0, pockets: [
+      pocket(16.0, 22.0, 0.1),
+      pocket(11.0, 16.0, 0.6),
+      pocket(50.0, 55.0, 0.3),
+    ]),
   ])
 
   survey.add_flight("Otter", "00:00", "01:00")
@@ -407,9 +401,9 @@ fn steady(name: Str, sunlight: F64, air_c: F64, wind: F64, cloud: F64) -> Outloo
 
 test "a pocket that grows gets snow for just its new melt" with scenarios {
   var survey = drilled_survey([
-    Section { ..drilled("rollout", -2.0, []), dust: 0.5 },
-    Section { ..drilled("touchdown", -2.0, [(8.0, 18.0, 0.3)]), dust: 0.5 },
-    Section { ..drilled("threshold", -12.0, []), snow_mm: 50 },
+    section("rollout", -2.0, dust: 0.5),
+    section("touchdown", -2.0, dust: 0.5, pockets: [pocket(8.0, 18.0, 0.3)]),
+    section("threshold", -12.0, snow_mm: 50),
   ])
 
   survey.outlooks = [steady("clear", 600.0, -6.0, 4.0, 0.1), steady("dull", 150.0, -9.0, 6.0, 0.9)]
@@ -444,14 +438,13 @@ test "a pocket that grows gets snow for just its new melt" with scenarios {
 }
 
 test "a sheet goes from water to a film, a probe and ice that has refrozen" with scenarios {
-  warm = bare_section("warm", [(10.0, -25.0), (140.0, -6.0), (150.0, 0.0), (160.0, -6.0)])
   var survey = drilled_survey([
-    Section { ..drilled("refrozen", -6.0, []), dust: 1.0 },
-    Section { ..warm, snow_mm: 300 },
-    drilled("film", -16.0, []),
-    Section { ..drilled("east, 1", -1.0, []), dust: 1.0 },
-    Section { ..drilled("west", -1.0, []), dust: 1.0 },
-    Section { ..drilled("sound", -20.0, []), snow_mm: 300 },
+    section("refrozen", -6.0, dust: 1.0),
+    section("warm", -25.0, snow_mm: 300, deeper: [(140.0, -6.0), (150.0, 0.0), (160.0, -6.0)]),
+    section("film", -16.0),
+    section("east, 1", -1.0, dust: 1.0),
+    section("west", -1.0, dust: 1.0),
+    section("sound", -20.0, snow_mm: 300),
   ])
 
   survey.outlooks = [
@@ -506,7 +499,7 @@ test "a sheet goes from water to a film, a probe and ice that has refrozen" with
 }
 
 test "a flight with no sections has no table" with scenarios {
-  var survey = drilled_survey([drilled("mid", -12.0, [])])
+  var survey = drilled_survey([section("mid", -12.0)])
   survey.add_flight("Basler", "03:00", "04:00")
   expect_sheets(survey, """
     1 section under 1 outlook, from 2027-01-10 00:00 to 2027-01-10 12:00
@@ -531,7 +524,7 @@ fn sunny_survey(start: Str, shift: (Str, Str), max_cover_mm: Int, hours: Size = 
     spreading: Spreading { layer_mm: 20, max_cover_mm },
     shifts: [Shift { from: at(shift.0), to: at(shift.1) }],
     flights: [],
-    sections: [Section { ..bare_section("touchdown", [(10.0, -1.0)]), dust: 0.5 }],
+    sections: [section("touchdown", -1.0, dust: 0.5)],
     outlooks: [
       Outlook {
         ..overcast("clear", hours, -4.0, 4.0),
@@ -544,7 +537,7 @@ fn sunny_survey(start: Str, shift: (Str, Str), max_cover_mm: Int, hours: Size = 
 
 test "work after a flight begins on the quarter hour" with scenarios {
   var survey = sunny_survey("06:00", ("06:00", "10:45"), 80)
-  survey.sections.push(bare_section("threshold", [(10.0, -15.0)]))
+  survey.sections.push(section("threshold", -15.0))
   survey.add_flight("Basler", "07:00", "07:23")
   expect_report(
     survey,
@@ -767,10 +760,6 @@ fn daily(
   }
 }
 
-fn dusty_section(name: Str, temp_c: F64, snow_mm: Int = 0) -> Section {
-  Section { ..bare_section(name, [(10.0, temp_c)]), snow_mm, dust: 0.5 }
-}
-
 // The flight has the runway for an hour, on a day of January.
 fn Survey.add_flight_on(edit self, name: Str, day: Int, clock: Str) {
   minute = at(clock).minute + 24 * 60 * (day - 10)
@@ -779,7 +768,7 @@ fn Survey.add_flight_on(edit self, name: Str, day: Int, clock: Str) {
 
 test "a thaw melts a cover away, and then the ice beneath it" with scenarios {
   var survey = survey_of(
-    [dusty_section("covered", -10.0, 100), dusty_section("bare", -10.0)],
+    [section("covered", -10.0, dust: 0.5, snow_mm: 100), section("bare", -10.0, dust: 0.5)],
     [daily("thaw", 2, (500.0, 0.0), (3.0, 0.0), 5.0, 0.8)],
   )
 
@@ -811,7 +800,7 @@ test "a thaw melts a cover away, and then the ice beneath it" with scenarios {
 
 test "so does a sunny week whose air never reaches 0" with scenarios {
   var survey = survey_of(
-    [dusty_section("covered", -5.0, 150)],
+    [section("covered", -5.0, dust: 0.5, snow_mm: 150)],
     [daily("sunny", 7, (475.0, 250.0), (-3.0, 2.0), 3.0, 0.8)],
   )
 
@@ -841,7 +830,10 @@ test "so does a sunny week whose air never reaches 0" with scenarios {
 
 test "a thin cover melts away in the wind, and a deep one lasts" with scenarios {
   var survey = survey_of(
-    [dusty_section("thin", -10.0, 40), dusty_section("deep", -10.0, 300)],
+    [
+      section("thin", -10.0, dust: 0.5, snow_mm: 40),
+      section("deep", -10.0, dust: 0.5, snow_mm: 300),
+    ],
     [daily("windy", 3, (100.0, 100.0), (0.0, 5.0), 12.0, 0.9)],
   )
 
@@ -871,7 +863,10 @@ test "a thin cover melts away in the wind, and a deep one lasts" with scenarios 
 
 test "ice that's awash has a film, and ice under wet snow doesn't" with scenarios {
   var survey = survey_of(
-    [dusty_section("awash", -13.0, 60), dusty_section("wet snow", -13.0, 150)],
+    [
+      section("awash", -13.0, dust: 0.5, snow_mm: 60),
+      section("wet snow", -13.0, dust: 0.5, snow_mm: 150),
+    ],
     [daily("mild", 2, (200.0, 200.0), (0.0, 4.0), 9.0, 0.6)],
   )
 
@@ -904,7 +899,7 @@ test "ice that's awash has a film, and ice under wet snow doesn't" with scenario
 
 test "an hour between two flights begins on the first mark that's clear" with scenarios {
   var survey = survey_of(
-    [dusty_section("touchdown", -2.0)],
+    [section("touchdown", -2.0, dust: 0.5)],
     [daily("sunny", 1, (600.0, 0.0), (-6.0, 0.0), 4.0, 0.1)],
   )
 
@@ -960,7 +955,7 @@ test "an hour between two flights begins on the first mark that's clear" with sc
 
 test "so does one whose nearest mark is before its flight has cleared" with scenarios {
   var survey =
-    survey_of([dusty_section("touchdown", -2.0)], [steady("sunny", 600.0, -6.0, 4.0, 0.1)])
+    survey_of([section("touchdown", -2.0, dust: 0.5)], [steady("sunny", 600.0, -6.0, 4.0, 0.1)])
   survey.spreading.max_cover_mm = 100
   survey.shifts.push(Shift { from: at("00:05"), to: at("03:40") })
   survey.add_flight("Basler", "01:00", "01:22")
@@ -997,7 +992,7 @@ test "a pocket under a frozen top is hidden, though the surface melted before it
   clearing.sunlight_w_m2[..12].fill(0.0)
   clearing.air_c[..3].fill(4.0)
   clearing.wind_m_s[..3].fill(10.0)
-  var survey = survey_of([dusty_section("touchdown", -3.0)], [clearing])
+  var survey = survey_of([section("touchdown", -3.0, dust: 0.5)], [clearing])
   survey.spreading.max_cover_mm = 100
   survey.add_flight_on("C-17", 11, "22:00")
   expect_sheets(survey, """
@@ -1026,7 +1021,7 @@ test "a pocket under a frozen top is hidden, though the surface melted before it
 test "a word processor's hyphen doesn't make a new section" with scenarios {
   names: List<Text> = ["mid-1", "mid\u{2011}1"]
   sunny = steady("sunny", 600.0, -6.0, 4.0, 0.1)
-  survey = survey_of(names.map(name => dusty_section(name, -2.0)), [sunny])
+  survey = survey_of(names.map(name => section(name, -2.0, dust: 0.5)), [sunny])
   scenarios.run(main, autostart: false, () => {
     expect run_command("", input: json.encode(survey))
       == CommandResult { exit_code: 1, stderr: "runway-melt: two sections are named mid-1\n" }

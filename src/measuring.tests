@@ -1,19 +1,20 @@
 import random
 import ./forecast { with_leak }
+import ./samples { section }
 import ./solver { stop_message, unbalanced }
-import ./survey { Outlook, Probe, Section, Spreading, Survey }
+import ./survey { Outlook, Spreading, Survey }
 import ./times { Time }
 import ./trials { trial_with }
 
 // One section, in weather that often melts it and sometimes melts its snow.
 pub fn any_forecaster(edit rng: random.Rng, hours: Size) -> Forecaster {
-  probes: survey.Probes = [Probe { depth_cm: 0.0, temp_c: -3.0 * rng.float() }]
+  (temp_c, layer_mm, snow_mm) = (-3.0 * rng.float(), 1 + rng.below(20), rng.below(10))
   Forecaster(Survey {
     start: Time { minute: 0 },
-    spreading: Spreading { layer_mm: 1 + rng.below(20), max_cover_mm: 100 },
+    spreading: Spreading { layer_mm, max_cover_mm: 100 },
     shifts: [],
     flights: [],
-    sections: [Section { name: "A", snow_mm: rng.below(10), dust: rng.float(), probes }],
+    sections: [section("A", temp_c, rng.float(), snow_mm)],
     outlooks: List.filled_by([1, 3, 9][rng.below(3)], i => Outlook {
       name: "{i}",
       sunlight_w_m2: List.filled_by(hours, _ => 1200.0 * rng.float()),

@@ -1,6 +1,7 @@
 import random
-import ./advice { advise, any_survey, drill_some, outlook, runway, section }
+import ./advice { advise, any_survey, drill_some, outlook, runway }
 import ./plain { PlainOutcome }
+import ./samples { section }
 import ./survey { Pocket }
 import ./times { Time }
 
@@ -27,7 +28,7 @@ fn sheets_of(survey: Survey) -> List<Sheet> {
 
 // What each section shows for a flight at the start of a cold night.
 fn first_amounts(pockets: [Pocket]) -> List<(Size, Amount)> {
-  sections = pockets.map(pocket => Section { ..section("A", -20.0, 0.0), pockets: [pocket] })
+  sections = pockets.map(pocket => section("A", -20.0, pockets: [pocket]))
   var survey = runway(sections, [outlook(0.0, -20.0)], 30)
   survey.flights.push(flight_at(0, 60))
   sheets_of(survey)[0].map(line => (line.section, line.amount))
@@ -56,7 +57,7 @@ test "a sheet has the water that stays only because the planned snow keeps it wa
   pockets: List<Pocket> = [Pocket { top_cm: 0.0, bottom_cm: 3.0, water: 0.5 }]
   var bright_at_last = outlook(0.0, -10.0)
   bright_at_last.sunlight_w_m2[9..].fill(1500.0)
-  var survey = runway([Section { ..section("A", -1.0, 0.8), pockets }], [bright_at_last], 120)
+  var survey = runway([section("A", -1.0, 0.8, pockets: pockets)], [bright_at_last], 120)
   survey.flights.push(flight_at(480, 540))
   expect sheets_of(survey)[0][0].amount is :tenths(_) and sheets_of(survey)[0][0].wet_outlooks == 1
 

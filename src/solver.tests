@@ -3,19 +3,14 @@ import runtime
 import sim
 import tasks
 import ./ice { any_pockets }
+import ./samples { pocket, section }
 import ./surface { Surface }
 import ./plain
 import ./plain_solver
-import ./survey {
-  Celsius, Fraction, Outlook, Pocket, Probe, Section, SnowDepth, Sunlight, WindSpeed,
-}
+import ./survey { Celsius, Fraction, Outlook, Pocket, Section, SnowDepth, Sunlight, WindSpeed }
 
-fn even_section(temp_c: F64, dust: F64, snow_mm: Int) -> Section {
-  Section { name: "A", snow_mm, dust, probes: [Probe { depth_cm: 0.0, temp_c }] }
-}
-
-fn even_column(temp_c: F64, dust: F64 = 0.0, snow_mm: Int = 0) -> Column {
-  Column(even_section(temp_c, dust, snow_mm))
+fn even_column(temp_c: F64, dust: F64 = 0.0, snow_mm: Int = 0, pockets: [Pocket] = []) -> Column {
+  Column(section("A", temp_c, dust, snow_mm, pockets: pockets))
 }
 
 fn outcome_of(column: Column, skies: [Sky], layer_hours: [Int] = [], layer_mm: Int = 0) -> Outcome {
@@ -62,21 +57,17 @@ test "a pocket that has refrozen is still reported" {
   expect outcome.melt is some(melt) and melt.first_hour < 8
 }
 
-fn with_pockets(temp_c: F64, pockets: [Pocket], snow_mm: Int = 0) -> Column {
-  Column(Section { ..even_section(temp_c, 0.0, snow_mm), pockets })
-}
-
 test "a column starts with just the water that was entered, under dry snow" (seed: u32) {
   var rng = random.new(seed)
   pockets = any_pockets(edit rng)
-  state = State(with_pockets(1.0 - 5.0 * rng.float(), pockets, rng.below(50)))
+  state = State(even_column(1.0 - 5.0 * rng.float(), snow_mm: rng.below(50), pockets: pockets))
   entered_mm = pockets.sum(pocket => 9.17 * (pocket.bottom_cm - pocket.top_cm) * pocket.water)
   expect (state.stored_heat().1 / 334_000.0).is_near(entered_mm, 1e-10)
   expect state.heat.all(heat => heat <= melting_range) and state.snow.heat <= 0.0
 }
 
 test "found water gives up its heat as it freezes, and isn't melt" {
-  column = with_pockets(-10.0, [Pocket { top_cm: 0.0, bottom_cm: 10.0, water: 0.4 }], each(0, 20))
+  column = even_column(-10.0, snow_mm: each(0, 20), pockets: [pocket(0.0, 10.0, 0.4)])
   outcome = outcome_of(column, List.filled(72, night))
   expect outcome.melt is none and outcome.film_hour is none
   expect outcome.energy.melting.is_near(-36.68 * 334_000.0, 0.001)
@@ -144,9 +135,9 @@ test "energy balances in any weather" (
     if hour.is_spread { layer_hours.push(at) }
   }
 
-  var section = even_section(temp_c, dust, snow_mm)
-  if pocket is some(found) { section.pockets.push(found) }
-  outcome = outcome_of(Column(section), skies, layer_hours, layer_mm)
+  var surveyed = section("A", temp_c, dust, snow_mm)
+  if pocket is some(found) { surveyed.pockets.push(found) }
+  outcome = outcome_of(Column(surveyed), skies, layer_hours, layer_mm)
   expect outcome.energy.imbalance() < 0.001
 }
 
@@ -234,18 +225,18 @@ fn expect_plain_log(found: Log, expected: plain.PlainOutcome) {
   expect found.has_film == expected.has_film
 }
 
-fn expect_plain_outcome(section: Section, outlook: Outlook, layer_hours: [Int], layer_mm: Int) {
-  expected = plain.simulate(plain.solver_grid, section, outlook, layer_hours, layer_mm)
-  outcome = outcome_of(Column(section), surface.skies(outlook), layer_hours, layer_mm)
+fn expect_plain_outcome(surveyed: Section, outlook: Outlook, layer_hours: [Int], layer_mm: Int) {
+  expected = plain.simulate(plain.solver_grid, surveyed, outlook, layer_hours, layer_mm)
+  outcome = outcome_of(Column(surveyed), surface.skies(outlook), layer_hours, layer_mm)
   expect outcome.energy.supplied.is_near(expected.heat_gained, 0.01)
   expect outcome.film_hour == expected.film_hour
-  if section.pockets.is_empty() { expect outcome.melt?.first_hour == expected.first_melt_hour }
+  if surveyed.pockets.is_empty() { expect outcome.melt?.first_hour == expected.first_melt_hour }
   never_hour = outlook.air_c.size
   expect (expected.earliest_melt_hour else never_hour)
     <= (outcome.melt?.first_hour else never_hour)
     <= (expected.first_melt_hour else never_hour)
   expect (outcome.melt?.total_mm else 0.0).is_near(expected.melt_mm, 1e-6)
-  run = Run { column: Column(section), skies: surface.skies(outlook), layer_hours, layer_mm }
+  run = Run { column: Column(surveyed), skies: surface.skies(outlook), layer_hours, layer_mm }
   expect_plain_log(log([run])[0], expected)
   some(melt) = outcome.melt else return
   expect melt.starts_hidden == expected.starts_hidden
@@ -277,8 +268,8 @@ fn expect_plain_near_melting(seed: u32, has_pockets: Bool) {
   var rng = random.new(seed)
   hours = 12
   snow_mm = [0, 0, 2, 15, 300][rng.below(5)]
-  var section = even_section(-0.1 - 3.0 * rng.float(), rng.float(), snow_mm)
-  if has_pockets { section.pockets = any_pockets(edit rng) }
+  var surveyed = section("A", -0.1 - 3.0 * rng.float(), rng.float(), snow_mm)
+  if has_pockets { surveyed.pockets = any_pockets(edit rng) }
   outlook = Outlook {
     name: "changeable",
     sunlight_w_m2: List.filled_by(hours, _ => 1000.0 * rng.float()),
@@ -287,33 +278,34 @@ fn expect_plain_near_melting(seed: u32, has_pockets: Bool) {
     cloud: List.filled_by(hours, _ => rng.float()),
   }
 
-  expect_plain_outcome(section, outlook, [rng.below(6), 6 + rng.below(12)], 1 + rng.below(20))
+  expect_plain_outcome(surveyed, outlook, [rng.below(6), 6 + rng.below(12)], 1 + rng.below(20))
 }
 
 test "the solver agrees with the plain version at the ends of the survey's ranges" {
-  section = even_section(each(-100.0, -0.01), 1.0, each(0, 1, 2000))
+  surveyed = section("A", each(-100.0, -0.01), 1.0, each(0, 1, 2000))
   (sunlight, air) = each((0.0, -100.0), (2000.0, 30.0))
-  expect_plain_outcome(section, steady_outlook(6, sunlight, air, each(0.0, 100.0)), [3], 1)
+  expect_plain_outcome(surveyed, steady_outlook(6, sunlight, air, each(0.0, 100.0)), [3], 1)
 }
 
 test "cells of 1 cm and steps of 20 s change the melt by under 2%" {
-  section = even_section(-3.0, 0.4, 0)
+  surveyed = section("A", -3.0, 0.4, 0)
   outlook = steady_outlook(16, 700.0, -8.0, 4.0)
   fine = plain.Grid { thickness: List.filled(120, 0.01), steps_per_hour: 180 }
-  expected = plain.simulate(fine, section, outlook, [], 0)
-  melt = outcome_of(Column(section), surface.skies(outlook)).melt else panic("it should melt")
+  expected = plain.simulate(fine, surveyed, outlook, [], 0)
+  melt = outcome_of(Column(surveyed), surface.skies(outlook)).melt else panic("it should melt")
   expect melt.first_hour == expected.first_melt_hour
   expect (melt.total_mm / expected.melt_mm).is_near(1.0, 0.02)
 }
 
 test "cells of 3 mm and steps of 2 s have their film in the same hour" {
   set_time_limit(120s)
-  section = even_section(-15.0, 0.0, 0)
+  surveyed = section("A", -15.0, 0.0, 0)
   var outlook = steady_outlook(6, 0.0, 2.0, 12.0)
   outlook.cloud.fill(1.0)
   thickness = List.filled_by(24, i => 0.003 * F64(1.2).powi(i))
-  expected = plain.simulate(plain.Grid { thickness, steps_per_hour: 1800 }, section, outlook, [], 0)
-  outcome = outcome_of(Column(section), surface.skies(outlook))
+  expected =
+    plain.simulate(plain.Grid { thickness, steps_per_hour: 1800 }, surveyed, outlook, [], 0)
+  outcome = outcome_of(Column(surveyed), surface.skies(outlook))
   expect outcome.melt is none and outcome.film_hour == 5
   expect expected.film_hour == 5
 }
@@ -331,8 +323,7 @@ pub fn any_column(edit rng: random.Rng, wet_cells: Int, most_heat: F64) -> Colum
 
 pub fn any_drilled_column(edit rng: random.Rng) -> Column {
   cold = [0.0, 0.05, 2.0, 30.0][rng.below(4)]
-  section = even_section(-cold, rng.float(), [0, 0, 1, 15, 300][rng.below(5)])
-  Column(Section { ..section, pockets: any_pockets(edit rng) })
+  even_column(-cold, rng.float(), [0, 0, 1, 15, 300][rng.below(5)], any_pockets(edit rng))
 }
 
 pub fn any_skies(edit rng: random.Rng, hours: Size) -> List<Sky> {
