@@ -3,23 +3,12 @@ import /audit/plain_marks
 import /audit/plain_sharing
 import ./ice { Column, any_pockets }
 import ./plain_solver
-import ./samples { section }
+import ./samples { any_outlook, section, steady }
 import ./surface
 import ./survey { Flight, Outlook, Shift }
 import ./times { Time }
 import ./trials { trial_with }
 import ./weather { Run }
-
-// Twelve hours of steady weather.
-pub fn outlook(sunlight: F64, air_c: F64, wind: F64 = 4.0) -> Outlook {
-  Outlook {
-    name: "{sunlight}",
-    sunlight_w_m2: List.filled(12, sunlight),
-    air_c: List.filled(12, air_c),
-    wind_m_s: List.filled(12, wind),
-    cloud: List.filled(12, 0.0),
-  }
-}
 
 // The one shift runs from the start for this many minutes.
 pub fn runway(sections: [Section], outlooks: [Outlook], shift_minutes: Int) -> Survey {
@@ -35,7 +24,7 @@ pub fn runway(sections: [Section], outlooks: [Outlook], shift_minutes: Int) -> S
 
 test "a section stays on the list though snow would save it, and only one outlook melts it" {
   sections = [section("cold", -20.0), section("warm", -2.0, 0.3)]
-  survey = runway(sections, [outlook(100.0, -15.0), outlook(700.0, -9.0)], 240)
+  survey = runway(sections, [steady(100.0, -15.0), steady(700.0, -9.0)], 240)
   advice = advise(survey)
   expect advice.untreated[1].map(run => run.melt is not none) == [false, true]
   expect advice.treated[1].all(run => run.melt is none)
@@ -49,7 +38,7 @@ test "a section stays on the list though snow would save it, and only one outloo
 
 test "the only free hour goes to the dustier section, once the flight has gone" {
   var survey =
-    runway([section("clean", -1.0, 0.1), section("dusty", -1.0, 0.8)], [outlook(700.0, -9.0)], 150)
+    runway([section("clean", -1.0, 0.1), section("dusty", -1.0, 0.8)], [steady(700.0, -9.0)], 150)
   survey.flights.push(Flight { name: "F", from: Time { minute: 6030 }, to: Time { minute: 6075 } })
   advice = advise(survey)
   expect advice.jobs == [Job { start: 6075, section: 1 }]
@@ -60,13 +49,13 @@ test "the only free hour goes to the dustier section, once the flight has gone" 
 
 test "a cover never passes its limit, counting the snow that's already there" {
   (snow_mm, layers) = each((0, 3), (20, 2), (21, 1), (41, 0), (70, 0))
-  advice = advise(runway([section("dusty", -0.1, 1.0, snow_mm)], [outlook(1000.0, -3.0)], 600))
+  advice = advise(runway([section("dusty", -0.1, 1.0, snow_mm)], [steady(1000.0, -3.0)], 600))
   expect advice.untreated[0][0].melt is not none
   expect advice.jobs.size == layers
 }
 
 test "no work is planned where nothing melts" {
-  advice = advise(runway([section("cold", -20.0)], [outlook(700.0, -9.0)], 240))
+  advice = advise(runway([section("cold", -20.0)], [steady(700.0, -9.0)], 240))
   expect advice.inspections.is_empty() and advice.jobs.is_empty()
 }
 
@@ -77,14 +66,14 @@ test "the cover that a section needs is found even with no hours to lay it" {
     section("filthy", -0.1, 1.0),
     section("full", -0.1, 1.0, snow_mm: 60),
   ]
-  survey = runway(sections, [outlook(100.0, -15.0), outlook(700.0, -9.0)], 30)
+  survey = runway(sections, [steady(100.0, -15.0), steady(700.0, -9.0)], 30)
   advice = advise(survey)
   expect advice.free_hours.is_empty()
   expect advice.layers_needed == [0, 1, none, none]
 }
 
 test "a cover has to hold in every outlook, and not just the one that melts the most" {
-  outlooks = [outlook(0.0, 4.5), outlook(470.0, -9.0)]
+  outlooks = [steady(0.0, 4.5), steady(470.0, -9.0)]
   survey = runway([section("mild", -1.0, 0.6)], outlooks, 30)
   advice = advise(survey)
   melt = advice.untreated[0].map(run => run.melt?.total_mm else 0.0)
@@ -149,14 +138,7 @@ pub fn any_survey(edit rng: random.Rng, most_sections: Size) -> Survey {
 
   // Twins tie for every hour.
   if rng.below(3) == 0 { sections.push(Section { ..sections[0], name: "twin" }) }
-  outlooks = List.filled_by(1 + rng.below(3), i => Outlook {
-    name: "{i}",
-    sunlight_w_m2: List.filled_by(hours, _ => 1200.0 * rng.float()),
-    air_c: List.filled_by(hours, _ => 6.0 - 20.0 * rng.float()),
-    wind_m_s: List.filled_by(hours, _ => 10.0 * rng.float()),
-    cloud: List.filled_by(hours, _ => rng.float()),
-  })
-
+  outlooks = List.filled_by(1 + rng.below(3), i => any_outlook(edit rng, "{i}", hours))
   var survey = runway(sections, outlooks, 60 + rng.below(130))
   late = 6000 + rng.below(60 * hours)
   survey.shifts.push(Shift { from: Time { minute: late }, to: Time { minute: late + 120 } })
@@ -234,7 +216,7 @@ test "a section's forecast and the cover that it needs don't depend on the other
     section("{i}", 0.3 - 4.0 * rng.float(), rng.float(), [0, 0, 0, 25][rng.below(4)])
   })
 
-  outlooks = [outlook(100.0, -15.0), outlook(0.0, 5.0), outlook(700.0, -9.0)]
+  outlooks = [steady(100.0, -15.0), steady(0.0, 5.0), steady(700.0, -9.0)]
   together = advise(runway(sections, outlooks, 30))
   expect together.inspections.size > 32 and Set.of(together.layers_needed).size > 2
   for at, own in sections {

@@ -1,8 +1,7 @@
 // These tests run the real main on a simulated machine.
 import json
-import math { pi }
 import server/scenarios { CommandResult, run_command }
-import ./samples { pocket, section }
+import ./samples { pocket, section, steady, with_daily_swing }
 import ./survey { Flight, Outlook, Section, Shift, Spreading, Survey }
 import ./times { Time }
 
@@ -45,16 +44,6 @@ test "each kind of mistake has its exit code, and prints no report" with scenari
 
 fn at(clock: Str) -> Time { Time.read("2027-01-10 {clock}") else panic("it's a time") }
 
-fn overcast(name: Str, hours: Size, air_c: F64, wind: F64) -> Outlook {
-  Outlook {
-    name,
-    sunlight_w_m2: List.filled(hours, 0.0),
-    air_c: List.filled(hours, air_c),
-    wind_m_s: List.filled(hours, wind),
-    cloud: List.filled(hours, 1.0),
-  }
-}
-
 fn survey_of(sections: [Section], outlooks: [Outlook]) -> Survey {
   spreading = Spreading { layer_mm: 20, max_cover_mm: 80 }
   Survey { start: at("00:00"), spreading, shifts: [], flights: [], sections, outlooks }
@@ -74,7 +63,7 @@ const cold_ice = section("A", -15.0)
 
 test "warm wind wets bare ice that's cold inside, and not ice under snow" with scenarios {
   covered = Section { ..cold_ice, name: "B", snow_mm: 40 }
-  var survey = survey_of([cold_ice, covered], [overcast("warm wind", 12, 2.0, 12.0)])
+  var survey = survey_of([cold_ice, covered], [steady(0.0, 2.0, 12.0, cloud: 1.0)])
   survey.add_flight("early", "04:00", "05:00")
   survey.add_flight("late", "05:00", "05:30")
   expect_report(survey, """
@@ -97,9 +86,10 @@ test "warm wind wets bare ice that's cold inside, and not ice under snow" with s
 }
 
 test "a film that lasts an hour in one outlook is listed, and gets no snow" with scenarios {
-  var gust = overcast("gust", 6, -15.0, 15.0)
+  cold = steady(0.0, -15.0, 15.0, cloud: 1.0, hours: 6)
+  var gust = Outlook { ..cold, name: "gust" }
   gust.air_c[3] = 5.0
-  var survey = survey_of([cold_ice], [overcast("cold", 6, -15.0, 15.0), gust])
+  var survey = survey_of([cold_ice], [cold, gust])
   survey.shifts.push(Shift { from: at("00:00"), to: at("02:00") })
   survey.add_flight("F", "05:00", "06:00")
   expect_report(survey, """
@@ -121,7 +111,7 @@ test "a film that lasts an hour in one outlook is listed, and gets no snow" with
 }
 
 test "a section is listed from its film, though deeper melt comes later" with scenarios {
-  var survey = survey_of([cold_ice], [overcast("warm wind", 20, 2.0, 12.0)])
+  var survey = survey_of([cold_ice], [steady(0.0, 2.0, 12.0, cloud: 1.0, hours: 20)])
   survey.add_flight("F", "08:00", "09:00")
   expect_report(survey, """
     1 section under 1 outlook, from 2027-01-10 00:00 to 2027-01-10 20:00
@@ -147,10 +137,7 @@ test "a section is listed from its film, though deeper melt comes later" with sc
 
 test "a film counts beside a hidden pocket, and leaves the plan alone" with scenarios {
   dusty = section("dusty", -2.0, dust: 0.9, deeper: [(40.0, -3.0)])
-  var sunny = overcast("sunny", 12, -12.0, 6.0)
-  sunny.sunlight_w_m2.fill(650.0)
-  sunny.cloud.fill(0.0)
-  outlooks = [sunny, overcast("warm wind", 12, 2.0, 12.0)]
+  outlooks = [steady(650.0, -12.0, 6.0), steady(0.0, 2.0, 12.0, cloud: 1.0)]
   var survey = survey_of([dusty, Section { ..cold_ice, name: "cold" }], outlooks)
   survey.shifts.push(Shift { from: at("00:00"), to: at("01:00") })
   survey.add_flight("F", "10:00", "11:00")
@@ -181,7 +168,7 @@ test "a film counts beside a hidden pocket, and leaves the plan alone" with scen
 
 test "the depths reach from the melt down to a probe at 0" with scenarios {
   probed = section("A", -3.0, deeper: [(100.0, -3.0), (150.0, 0.0), (200.0, -4.0)])
-  var survey = survey_of([probed], [overcast("warm wind", 12, 2.0, 12.0)])
+  var survey = survey_of([probed], [steady(0.0, 2.0, 12.0, cloud: 1.0)])
   survey.add_flight("F", "11:00", "12:00")
   expect_report(survey, """
     1 section under 1 outlook, from 2027-01-10 00:00 to 2027-01-10 12:00
@@ -213,7 +200,7 @@ test "with no forecast melt, the depths are those of the probes at 0 or above" w
     section("near", -3.0, deeper: [(150.0, -0.01), (200.0, -4.0)]),
   ]
 
-  survey = survey_of(sections, [overcast("cold", 12, -10.0, 5.0)])
+  survey = survey_of(sections, [steady(0.0, -10.0, 5.0, cloud: 1.0)])
   expect_report(survey, """
     4 sections under 1 outlook, from 2027-01-10 00:00 to 2027-01-10 12:00
 
@@ -233,7 +220,7 @@ test "with no forecast melt, the depths are those of the probes at 0 or above" w
 test "a flight's list names a section that has a double quote or a comma" with scenarios {
   names: List<Text> = [`the "hump"`, "north, 200 m", "S1"]
   sections = names.map(name => section(name, -3.0, deeper: [(60.0, 0.0)]))
-  var survey = survey_of(sections, [overcast("cold", 2, -10.0, 5.0)])
+  var survey = survey_of(sections, [steady(0.0, -10.0, 5.0, cloud: 1.0, hours: 2)])
   survey.add_flight("F", "01:00", "02:00")
   expect_report(survey, """
     3 sections under 1 outlook, from 2027-01-10 00:00 to 2027-01-10 02:00
@@ -256,7 +243,7 @@ test "a flight's list names a section that has a double quote or a comma" with s
 }
 
 fn drilled_survey(sections: [Section]) -> Survey {
-  var survey = survey_of(sections, [overcast("overcast", 12, -10.0, 5.0)])
+  var survey = survey_of(sections, [steady(0.0, -10.0, 5.0, cloud: 1.0)])
   survey.spreading.max_cover_mm = 60
   survey
 }
@@ -392,13 +379,6 @@ test "pockets may be at either end of the column, or share a cell" with scenario
     """)
 }
 
-fn steady(name: Str, sunlight: F64, air_c: F64, wind: F64, cloud: F64) -> Outlook {
-  var outlook = overcast(name, 12, air_c, wind)
-  outlook.sunlight_w_m2.fill(sunlight)
-  outlook.cloud.fill(cloud)
-  outlook
-}
-
 test "a pocket that grows gets snow for just its new melt" with scenarios {
   var survey = drilled_survey([
     section("rollout", -2.0, dust: 0.5),
@@ -406,7 +386,7 @@ test "a pocket that grows gets snow for just its new melt" with scenarios {
     section("threshold", -12.0, snow_mm: 50),
   ])
 
-  survey.outlooks = [steady("clear", 600.0, -6.0, 4.0, 0.1), steady("dull", 150.0, -9.0, 6.0, 0.9)]
+  survey.outlooks = [steady(600.0, -6.0, 4.0, 0.1), steady(150.0, -9.0, 6.0, 0.9)]
   survey.shifts.push(Shift { from: at("00:00"), to: at("01:00") })
   survey.add_flight("C-17", "10:15", "11:30")
   expect_sheets(survey, """
@@ -525,13 +505,7 @@ fn sunny_survey(start: Str, shift: (Str, Str), max_cover_mm: Int, hours: Size = 
     shifts: [Shift { from: at(shift.0), to: at(shift.1) }],
     flights: [],
     sections: [section("touchdown", -1.0, dust: 0.5)],
-    outlooks: [
-      Outlook {
-        ..overcast("clear", hours, -4.0, 4.0),
-        sunlight_w_m2: List.filled(hours, 700.0),
-        cloud: List.filled(hours, 0.0),
-      },
-    ],
+    outlooks: [steady(700.0, -4.0, hours: hours)],
   }
 }
 
@@ -741,25 +715,6 @@ test "--round takes its five values, and no others" with scenarios {
   })
 }
 
-// The sunlight and the air each have a mean and a daily swing, which peaks at 13:00.
-fn daily(
-  name: Str,
-  days: Size,
-  sunlight: (F64, F64),
-  air_c: (F64, F64),
-  wind: F64,
-  cloud: F64,
-) -> Outlook {
-  cycle = List.filled_by(24 * days, hour => (F64(hour - 13) * pi / 12.0).cos())
-  Outlook {
-    name,
-    sunlight_w_m2: cycle.map(x => (sunlight.0 + sunlight.1 * x).round()),
-    air_c: cycle.map(x => (10.0 * (air_c.0 + air_c.1 * x)).round() / 10.0),
-    wind_m_s: cycle.map(_ => wind),
-    cloud: cycle.map(_ => cloud),
-  }
-}
-
 // The flight has the runway for an hour, on a day of January.
 fn Survey.add_flight_on(edit self, name: Str, day: Int, clock: Str) {
   minute = at(clock).minute + 24 * 60 * (day - 10)
@@ -769,7 +724,7 @@ fn Survey.add_flight_on(edit self, name: Str, day: Int, clock: Str) {
 test "a thaw melts a cover away, and then the ice beneath it" with scenarios {
   var survey = survey_of(
     [section("covered", -10.0, dust: 0.5, snow_mm: 100), section("bare", -10.0, dust: 0.5)],
-    [daily("thaw", 2, (500.0, 0.0), (3.0, 0.0), 5.0, 0.8)],
+    [steady(500.0, 3.0, 5.0, 0.8, hours: 48)],
   )
 
   survey.spreading.max_cover_mm = 100
@@ -801,7 +756,7 @@ test "a thaw melts a cover away, and then the ice beneath it" with scenarios {
 test "so does a sunny week whose air never reaches 0" with scenarios {
   var survey = survey_of(
     [section("covered", -5.0, dust: 0.5, snow_mm: 150)],
-    [daily("sunny", 7, (475.0, 250.0), (-3.0, 2.0), 3.0, 0.8)],
+    [with_daily_swing(steady(475.0, -3.0, 3.0, 0.8, hours: 168), 250.0, 2.0)],
   )
 
   survey.spreading = Spreading { layer_mm: 50, max_cover_mm: 200 }
@@ -834,7 +789,7 @@ test "a thin cover melts away in the wind, and a deep one lasts" with scenarios 
       section("thin", -10.0, dust: 0.5, snow_mm: 40),
       section("deep", -10.0, dust: 0.5, snow_mm: 300),
     ],
-    [daily("windy", 3, (100.0, 100.0), (0.0, 5.0), 12.0, 0.9)],
+    [with_daily_swing(steady(100.0, 0.0, 12.0, 0.9, hours: 72), 100.0, 5.0)],
   )
 
   survey.spreading.max_cover_mm = 100
@@ -867,7 +822,7 @@ test "ice that's awash has a film, and ice under wet snow doesn't" with scenario
       section("awash", -13.0, dust: 0.5, snow_mm: 60),
       section("wet snow", -13.0, dust: 0.5, snow_mm: 150),
     ],
-    [daily("mild", 2, (200.0, 200.0), (0.0, 4.0), 9.0, 0.6)],
+    [with_daily_swing(steady(200.0, 0.0, 9.0, 0.6, hours: 48), 200.0, 4.0)],
   )
 
   survey.spreading.max_cover_mm = 100
@@ -898,10 +853,8 @@ test "ice that's awash has a film, and ice under wet snow doesn't" with scenario
 }
 
 test "an hour between two flights begins on the first mark that's clear" with scenarios {
-  var survey = survey_of(
-    [section("touchdown", -2.0, dust: 0.5)],
-    [daily("sunny", 1, (600.0, 0.0), (-6.0, 0.0), 4.0, 0.1)],
-  )
+  var survey =
+    survey_of([section("touchdown", -2.0, dust: 0.5)], [steady(600.0, -6.0, 4.0, 0.1, hours: 24)])
 
   survey.spreading.max_cover_mm = 120
   survey.shifts.push(Shift { from: at("06:00"), to: at("18:00") })
@@ -954,8 +907,7 @@ test "an hour between two flights begins on the first mark that's clear" with sc
 }
 
 test "so does one whose nearest mark is before its flight has cleared" with scenarios {
-  var survey =
-    survey_of([section("touchdown", -2.0, dust: 0.5)], [steady("sunny", 600.0, -6.0, 4.0, 0.1)])
+  var survey = survey_of([section("touchdown", -2.0, dust: 0.5)], [steady(600.0, -6.0, 4.0, 0.1)])
   survey.spreading.max_cover_mm = 100
   survey.shifts.push(Shift { from: at("00:05"), to: at("03:40") })
   survey.add_flight("Basler", "01:00", "01:22")
@@ -988,7 +940,7 @@ test "so does one whose nearest mark is before its flight has cleared" with scen
 }
 
 test "a pocket under a frozen top is hidden, though the surface melted before it" with scenarios {
-  var clearing = daily("clearing", 2, (650.0, 0.0), (-10.0, 0.0), 5.0, 0.5)
+  var clearing = steady(650.0, -10.0, 5.0, 0.5, hours: 48)
   clearing.sunlight_w_m2[..12].fill(0.0)
   clearing.air_c[..3].fill(4.0)
   clearing.wind_m_s[..3].fill(10.0)
@@ -1020,7 +972,7 @@ test "a pocket under a frozen top is hidden, though the surface melted before it
 
 test "a word processor's hyphen doesn't make a new section" with scenarios {
   names: List<Text> = ["mid-1", "mid\u{2011}1"]
-  sunny = steady("sunny", 600.0, -6.0, 4.0, 0.1)
+  sunny = steady(600.0, -6.0, 4.0, 0.1)
   survey = survey_of(names.map(name => section(name, -2.0, dust: 0.5)), [sunny])
   scenarios.run(main, autostart: false, () => {
     expect run_command("", input: json.encode(survey))

@@ -1,8 +1,8 @@
 import random
 import ./forecast { with_leak }
-import ./samples { section }
+import ./samples { any_outlook, section }
 import ./solver { stop_message, unbalanced }
-import ./survey { Outlook, Spreading, Survey }
+import ./survey { Spreading, Survey }
 import ./times { Time }
 import ./trials { trial_with }
 
@@ -15,13 +15,7 @@ pub fn any_forecaster(edit rng: random.Rng, hours: Size) -> Forecaster {
     shifts: [],
     flights: [],
     sections: [section("A", temp_c, rng.float(), snow_mm)],
-    outlooks: List.filled_by([1, 3, 9][rng.below(3)], i => Outlook {
-      name: "{i}",
-      sunlight_w_m2: List.filled_by(hours, _ => 1200.0 * rng.float()),
-      air_c: List.filled_by(hours, _ => 6.0 - 20.0 * rng.float()),
-      wind_m_s: List.filled_by(hours, _ => 10.0 * rng.float()),
-      cloud: List.filled_by(hours, _ => rng.float()),
-    }),
+    outlooks: List.filled_by([1, 3, 9][rng.below(3)], i => any_outlook(edit rng, "{i}", hours)),
   })
 }
 

@@ -1,7 +1,7 @@
 import random
-import ./advice { advise, any_survey, drill_some, outlook, runway }
+import ./advice { advise, any_survey, drill_some, runway }
 import ./plain { PlainOutcome }
-import ./samples { section }
+import ./samples { section, steady }
 import ./survey { Pocket }
 import ./times { Time }
 
@@ -29,7 +29,7 @@ fn sheets_of(survey: Survey) -> List<Sheet> {
 // What each section shows for a flight at the start of a cold night.
 fn first_amounts(pockets: [Pocket]) -> List<(Size, Amount)> {
   sections = pockets.map(pocket => section("A", -20.0, pockets: [pocket]))
-  var survey = runway(sections, [outlook(0.0, -20.0)], 30)
+  var survey = runway(sections, [steady(0.0, -20.0)], 30)
   survey.flights.push(flight_at(0, 60))
   sheets_of(survey)[0].map(line => (line.section, line.amount))
 }
@@ -55,7 +55,7 @@ test "any water is rounded up, and amounts that print alike keep the survey's or
 
 test "a sheet has the water that stays only because the planned snow keeps it warm" {
   pockets: List<Pocket> = [Pocket { top_cm: 0.0, bottom_cm: 3.0, water: 0.5 }]
-  var bright_at_last = outlook(0.0, -10.0)
+  var bright_at_last = steady(0.0, -10.0)
   bright_at_last.sunlight_w_m2[9..].fill(1500.0)
   var survey = runway([section("A", -1.0, 0.8, pockets: pockets)], [bright_at_last], 120)
   survey.flights.push(flight_at(480, 540))

@@ -3,7 +3,7 @@ import runtime
 import sim
 import tasks
 import ./ice { any_pockets }
-import ./samples { pocket, section }
+import ./samples { any_outlook, pocket, section, steady }
 import ./surface { Surface }
 import ./plain
 import ./plain_solver
@@ -244,16 +244,6 @@ fn expect_plain_outcome(surveyed: Section, outlook: Outlook, layer_hours: [Int],
   expect melt.bottom_cell == expected.melted_cells.last()
 }
 
-fn steady_outlook(hours: Size, sunlight: F64, air: F64, wind: F64) -> Outlook {
-  Outlook {
-    name: "steady",
-    sunlight_w_m2: List.filled(hours, sunlight),
-    air_c: List.filled(hours, air),
-    wind_m_s: List.filled(hours, wind),
-    cloud: List.filled(hours, 0.0),
-  }
-}
-
 test "the solver agrees with the plain version around the melting point" (seed: u32) {
   expect_plain_near_melting(seed, each(false, true))
 }
@@ -266,30 +256,22 @@ test "they agree on a deep pocket that barely any light reaches" {
 
 fn expect_plain_near_melting(seed: u32, has_pockets: Bool) {
   var rng = random.new(seed)
-  hours = 12
   snow_mm = [0, 0, 2, 15, 300][rng.below(5)]
   var surveyed = section("A", -0.1 - 3.0 * rng.float(), rng.float(), snow_mm)
   if has_pockets { surveyed.pockets = any_pockets(edit rng) }
-  outlook = Outlook {
-    name: "changeable",
-    sunlight_w_m2: List.filled_by(hours, _ => 1000.0 * rng.float()),
-    air_c: List.filled_by(hours, _ => 6.0 - 20.0 * rng.float()),
-    wind_m_s: List.filled_by(hours, _ => 10.0 * rng.float()),
-    cloud: List.filled_by(hours, _ => rng.float()),
-  }
-
+  outlook = any_outlook(edit rng, "changeable", 12, most_sunlight: 1000.0)
   expect_plain_outcome(surveyed, outlook, [rng.below(6), 6 + rng.below(12)], 1 + rng.below(20))
 }
 
 test "the solver agrees with the plain version at the ends of the survey's ranges" {
   surveyed = section("A", each(-100.0, -0.01), 1.0, each(0, 1, 2000))
   (sunlight, air) = each((0.0, -100.0), (2000.0, 30.0))
-  expect_plain_outcome(surveyed, steady_outlook(6, sunlight, air, each(0.0, 100.0)), [3], 1)
+  expect_plain_outcome(surveyed, steady(sunlight, air, each(0.0, 100.0), hours: 6), [3], 1)
 }
 
 test "cells of 1 cm and steps of 20 s change the melt by under 2%" {
   surveyed = section("A", -3.0, 0.4, 0)
-  outlook = steady_outlook(16, 700.0, -8.0, 4.0)
+  outlook = steady(700.0, -8.0, hours: 16)
   fine = plain.Grid { thickness: List.filled(120, 0.01), steps_per_hour: 180 }
   expected = plain.simulate(fine, surveyed, outlook, [], 0)
   melt = outcome_of(Column(surveyed), surface.skies(outlook)).melt else panic("it should melt")
@@ -300,8 +282,7 @@ test "cells of 1 cm and steps of 20 s change the melt by under 2%" {
 test "cells of 3 mm and steps of 2 s have their film in the same hour" {
   set_time_limit(120s)
   surveyed = section("A", -15.0, 0.0, 0)
-  var outlook = steady_outlook(6, 0.0, 2.0, 12.0)
-  outlook.cloud.fill(1.0)
+  outlook = steady(0.0, 2.0, 12.0, cloud: 1.0, hours: 6)
   thickness = List.filled_by(24, i => 0.003 * F64(1.2).powi(i))
   expected =
     plain.simulate(plain.Grid { thickness, steps_per_hour: 1800 }, surveyed, outlook, [], 0)
