@@ -1,30 +1,17 @@
 import random
 import /audit/plain_marks
 import /audit/plain_sharing
-import ./ice { Column, any_pockets }
+import ./ice { Column }
 import ./plain_solver
-import ./samples { any_outlook, section, steady }
+import ./samples { after_start, any_survey, drill_some, flight, section, shift, steady, survey_of }
 import ./surface
-import ./survey { Flight, Outlook, Shift }
 import ./times { Time }
 import ./trials { trial_with }
 import ./weather { Run }
 
-// The one shift runs from the start for this many minutes.
-pub fn runway(sections: [Section], outlooks: [Outlook], shift_minutes: Int) -> Survey {
-  Survey {
-    start: Time { minute: 6000 },
-    spreading: Spreading { layer_mm: 20, max_cover_mm: 60 },
-    shifts: [Shift { from: Time { minute: 6000 }, to: Time { minute: 6000 + shift_minutes } }],
-    flights: [],
-    sections,
-    outlooks,
-  }
-}
-
 test "a section stays on the list though snow would save it, and only one outlook melts it" {
   sections = [section("cold", -20.0), section("warm", -2.0, 0.3)]
-  survey = runway(sections, [steady(100.0, -15.0), steady(700.0, -9.0)], 240)
+  survey = survey_of(sections, [steady(100.0, -15.0), steady(700.0, -9.0)], shift_minutes: 240)
   advice = advise(survey)
   expect advice.untreated[1].map(run => run.melt is not none) == [false, true]
   expect advice.treated[1].all(run => run.melt is none)
@@ -32,16 +19,17 @@ test "a section stays on the list though snow would save it, and only one outloo
 
   // One layer isn't enough, and a third would be wasted.
   expect Forecaster(survey).run([trial_with(1, [1])])[0][1].melt is not none
-  expect advice.jobs == [Job { start: 6000, section: 1 }, Job { start: 6060, section: 1 }]
+  expect advice.jobs
+    == [0, 60].map(minutes => Job { start: after_start(minutes).minute, section: 1 })
   expect advice.free_hours.size == 4
 }
 
 test "the only free hour goes to the dustier section, once the flight has gone" {
-  var survey =
-    runway([section("clean", -1.0, 0.1), section("dusty", -1.0, 0.8)], [steady(700.0, -9.0)], 150)
-  survey.flights.push(Flight { name: "F", from: Time { minute: 6030 }, to: Time { minute: 6075 } })
+  sections = [section("clean", -1.0, 0.1), section("dusty", -1.0, 0.8)]
+  var survey = survey_of(sections, [steady(700.0, -9.0)], shift_minutes: 150)
+  survey.flights.push(flight("F", after_start(30), after_start(75)))
   advice = advise(survey)
-  expect advice.jobs == [Job { start: 6075, section: 1 }]
+  expect advice.jobs == [Job { start: after_start(75).minute, section: 1 }]
 
   // The layer is finished at 135 minutes, and so counts from hour 3.
   expect advice.treated[1] == Forecaster(survey).run([trial_with(1, [3])])[0]
@@ -49,13 +37,14 @@ test "the only free hour goes to the dustier section, once the flight has gone" 
 
 test "a cover never passes its limit, counting the snow that's already there" {
   (snow_mm, layers) = each((0, 3), (20, 2), (21, 1), (41, 0), (70, 0))
-  advice = advise(runway([section("dusty", -0.1, 1.0, snow_mm)], [steady(1000.0, -3.0)], 600))
+  dusty = section("dusty", -0.1, 1.0, snow_mm)
+  advice = advise(survey_of([dusty], [steady(1000.0, -3.0)], shift_minutes: 600))
   expect advice.untreated[0][0].melt is not none
   expect advice.jobs.size == layers
 }
 
 test "no work is planned where nothing melts" {
-  advice = advise(runway([section("cold", -20.0)], [steady(700.0, -9.0)], 240))
+  advice = advise(survey_of([section("cold", -20.0)], [steady(700.0, -9.0)], shift_minutes: 240))
   expect advice.inspections.is_empty() and advice.jobs.is_empty()
 }
 
@@ -66,7 +55,7 @@ test "the cover that a section needs is found even with no hours to lay it" {
     section("filthy", -0.1, 1.0),
     section("full", -0.1, 1.0, snow_mm: 60),
   ]
-  survey = runway(sections, [steady(100.0, -15.0), steady(700.0, -9.0)], 30)
+  survey = survey_of(sections, [steady(100.0, -15.0), steady(700.0, -9.0)], shift_minutes: 30)
   advice = advise(survey)
   expect advice.free_hours.is_empty()
   expect advice.layers_needed == [0, 1, none, none]
@@ -74,7 +63,7 @@ test "the cover that a section needs is found even with no hours to lay it" {
 
 test "a cover has to hold in every outlook, and not just the one that melts the most" {
   outlooks = [steady(0.0, 4.5), steady(470.0, -9.0)]
-  survey = runway([section("mild", -1.0, 0.6)], outlooks, 30)
+  survey = survey_of([section("mild", -1.0, 0.6)], outlooks)
   advice = advise(survey)
   melt = advice.untreated[0].map(run => run.melt?.total_mm else 0.0)
   expect melt[0] > melt[1]
@@ -129,33 +118,10 @@ test "the example gets the plain version's advice" {
   expect_plain_advice(survey.parse(example))
 }
 
-// Up to 20 hours of weather around the melting point.
-pub fn any_survey(edit rng: random.Rng, most_sections: Size) -> Survey {
-  hours = 1 + rng.below(20)
-  var sections = List.filled_by(1 + rng.below(most_sections), i => {
-    section("{i}", 0.3 - 3.0 * rng.float(), rng.float(), [0, 0, 3, 25][rng.below(4)])
-  })
-
-  // Twins tie for every hour.
-  if rng.below(3) == 0 { sections.push(Section { ..sections[0], name: "twin" }) }
-  outlooks = List.filled_by(1 + rng.below(3), i => any_outlook(edit rng, "{i}", hours))
-  var survey = runway(sections, outlooks, 60 + rng.below(130))
-  late = 6000 + rng.below(60 * hours)
-  survey.shifts.push(Shift { from: Time { minute: late }, to: Time { minute: late + 120 } })
-  survey.spreading.layer_mm = [2, 20, 30][rng.below(3)]
-  survey
-}
-
 test "a random survey gets the plain version's advice" (seed: u32) {
   set_time_limit(120s)
   var rng = random.new(seed)
   expect_plain_advice(any_survey(edit rng, 3))
-}
-
-pub fn drill_some(edit survey: Survey, edit rng: random.Rng) {
-  for edit own in survey.sections {
-    if rng.below(3) > 0 { own.pockets = any_pockets(edit rng) }
-  }
 }
 
 test "so does one with pockets, in its plan and the covers that it needs" (seed: u32) {
@@ -171,19 +137,12 @@ fn add_odd_times(edit survey: Survey, edit rng: random.Rng) {
   survey.start.minute += rng.below(60) - 30
   for _ in 0..rng.below(3) {
     from = survey.start.minute + rng.below(60 * survey.hours() + 60) - 60
-    survey.shifts.push(Shift {
-      from: Time { minute: from },
-      to: Time { minute: from + 60 + rng.below(90) },
-    })
+    survey.shifts.push(shift(Time { minute: from }, Time { minute: from + 60 + rng.below(90) }))
   }
 
   for _ in 0..rng.below(4) {
     to = survey.start.minute + 1 + rng.below(60 * survey.hours())
-    survey.flights.push(Flight {
-      name: "F",
-      from: Time { minute: to - 1 - rng.below(45) },
-      to: Time { minute: to },
-    })
+    survey.flights.push(flight("F", Time { minute: to - 1 - rng.below(45) }, Time { minute: to }))
   }
 }
 
@@ -217,10 +176,10 @@ test "a section's forecast and the cover that it needs don't depend on the other
   })
 
   outlooks = [steady(100.0, -15.0), steady(0.0, 5.0), steady(700.0, -9.0)]
-  together = advise(runway(sections, outlooks, 30))
+  together = advise(survey_of(sections, outlooks))
   expect together.inspections.size > 32 and Set.of(together.layers_needed).size > 2
   for at, own in sections {
-    alone = advise(runway([own], outlooks, 30))
+    alone = advise(survey_of([own], outlooks))
     expect together.untreated[at] == alone.untreated[0]
     expect together.layers_needed[at] == alone.layers_needed[0]
   }

@@ -1,4 +1,3 @@
-import random
 import ./samples { pocket, section }
 
 fn column_of(readings: [(F64, F64)], dust: F64 = 0.0) -> Column {
@@ -28,24 +27,6 @@ test "all the light that enters is caught" (dust: survey.Fraction) {
 test "dust catches light nearer the top" {
   expect column_of([(0.0, -5.0)], 0.0).light_share[0].is_near(0.0723, 0.0001)
   expect column_of([(0.0, -5.0)], 1.0).light_share[0].is_near(0.2015, 0.0001)
-}
-
-// Up to four pockets in any order, some of which touch. They may be thin, deep or all water.
-pub fn any_pockets(edit rng: random.Rng) -> List<Pocket> {
-  deepest = [5.0, 40.0, 350.0][rng.below(3)]
-  var ends = List.filled_by(2 + rng.below(4), _ => deepest * rng.float()).sorted_by(cm => cm)
-  if rng.below(4) == 0 { ends[0] = 0.0 }
-  if rng.below(4) == 0 { ends[ends.size - 1] = deepest }
-  var pockets = List<Pocket>()
-  for i in 1..ends.size {
-    water = [1.0, 0.02, 1.0 - rng.float()][rng.below(3)]
-    if i == 1 or rng.below(2) == 0 {
-      pockets.push(Pocket { top_cm: ends[i - 1], bottom_cm: ends[i], water })
-    }
-  }
-
-  rng.shuffle(edit pockets)
-  pockets
 }
 
 test "a pocket brings just the cells that it reaches into to 0, and not one that it touches" {

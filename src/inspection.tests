@@ -1,8 +1,6 @@
 import ./ice { Column }
-import ./samples { section }
+import ./samples { after_start, flight, section, survey_of }
 import ./solver { Energy, Melt, made_up_outcome }
-import ./survey { Spreading }
-import ./times { Time }
 import ./weather { Run }
 
 fn runs(first_hours: [Size?]) -> Outcomes {
@@ -38,17 +36,8 @@ test "melt is listed from its first hour, with the planned snow or without it" {
 
 // The sections for a flight that ends this many minutes after the start.
 fn due_by(end: Int) -> List<Size> {
-  runway = Survey {
-    start: Time { minute: 1000 },
-    spreading: Spreading { layer_mm: 10, max_cover_mm: 50 },
-    shifts: [],
-    flights: [],
-    sections: [],
-    outlooks: [],
-  }
-
-  flight = Flight { name: "F", from: Time { minute: 900 }, to: Time { minute: 1000 + end } }
-  before_flight(runway, [Entry { section: 4, hour: 2 }, Entry { section: 7, hour: 0 }], flight)
+  entries = [Entry { section: 4, hour: 2 }, Entry { section: 7, hour: 0 }]
+  before_flight(survey_of([], []), entries, flight("F", after_start(-100), after_start(end)))
 }
 
 test due_by {

@@ -1,9 +1,8 @@
 // These tests run the real main on a simulated machine.
 import json
 import server/scenarios { CommandResult, run_command }
-import ./samples { pocket, section, steady, with_daily_swing }
-import ./survey { Flight, Outlook, Section, Shift, Spreading, Survey }
-import ./times { Time }
+import ./samples { at, flight, pocket, section, shift, steady, survey_of, with_daily_swing }
+import ./survey { Outlook, Section, Survey }
 
 const example: [u8] = embed "../examples/runway.json"
 const example_report: [u8] = embed "../examples/runway.txt"
@@ -42,17 +41,6 @@ test "each kind of mistake has its exit code, and prints no report" with scenari
   })
 }
 
-fn at(clock: Str) -> Time { Time.read("2027-01-10 {clock}") else panic("it's a time") }
-
-fn survey_of(sections: [Section], outlooks: [Outlook]) -> Survey {
-  spreading = Spreading { layer_mm: 20, max_cover_mm: 80 }
-  Survey { start: at("00:00"), spreading, shifts: [], flights: [], sections, outlooks }
-}
-
-fn Survey.add_flight(edit self, name: Str, from: Str, to: Str) {
-  @flights.push(Flight { name, from: at(from), to: at(to) })
-}
-
 fn expect_report(survey: Survey, stdout: Str, args: Str = "") {
   scenarios.run(main, autostart: false, () => {
     expect run_command(args, input: json.encode(survey)) == CommandResult { stdout }
@@ -60,12 +48,14 @@ fn expect_report(survey: Survey, stdout: Str, args: Str = "") {
 }
 
 const cold_ice = section("A", -15.0)
+const cold_night = steady(0.0, -10.0, 5.0, cloud: 1.0)
+const warm_wind = steady(0.0, 2.0, 12.0, cloud: 1.0)
 
 test "warm wind wets bare ice that's cold inside, and not ice under snow" with scenarios {
   covered = Section { ..cold_ice, name: "B", snow_mm: 40 }
-  var survey = survey_of([cold_ice, covered], [steady(0.0, 2.0, 12.0, cloud: 1.0)])
-  survey.add_flight("early", "04:00", "05:00")
-  survey.add_flight("late", "05:00", "05:30")
+  var survey = survey_of([cold_ice, covered], [warm_wind])
+  survey.flights.push(flight("early", at("04:00"), at("05:00")))
+  survey.flights.push(flight("late", at("05:00"), at("05:30")))
   expect_report(survey, """
     2 sections under 1 outlook, from 2027-01-10 00:00 to 2027-01-10 12:00
 
@@ -90,8 +80,8 @@ test "a film that lasts an hour in one outlook is listed, and gets no snow" with
   var gust = Outlook { ..cold, name: "gust" }
   gust.air_c[3] = 5.0
   var survey = survey_of([cold_ice], [cold, gust])
-  survey.shifts.push(Shift { from: at("00:00"), to: at("02:00") })
-  survey.add_flight("F", "05:00", "06:00")
+  survey.shifts.push(shift(at("00:00"), at("02:00")))
+  survey.flights.push(flight("F", at("05:00"), at("06:00")))
   expect_report(survey, """
     1 section under 2 outlooks, from 2027-01-10 00:00 to 2027-01-10 06:00
 
@@ -112,7 +102,7 @@ test "a film that lasts an hour in one outlook is listed, and gets no snow" with
 
 test "a section is listed from its film, though deeper melt comes later" with scenarios {
   var survey = survey_of([cold_ice], [steady(0.0, 2.0, 12.0, cloud: 1.0, hours: 20)])
-  survey.add_flight("F", "08:00", "09:00")
+  survey.flights.push(flight("F", at("08:00"), at("09:00")))
   expect_report(survey, """
     1 section under 1 outlook, from 2027-01-10 00:00 to 2027-01-10 20:00
 
@@ -137,10 +127,10 @@ test "a section is listed from its film, though deeper melt comes later" with sc
 
 test "a film counts beside a hidden pocket, and leaves the plan alone" with scenarios {
   dusty = section("dusty", -2.0, dust: 0.9, deeper: [(40.0, -3.0)])
-  outlooks = [steady(650.0, -12.0, 6.0), steady(0.0, 2.0, 12.0, cloud: 1.0)]
+  outlooks = [steady(650.0, -12.0, 6.0), warm_wind]
   var survey = survey_of([dusty, Section { ..cold_ice, name: "cold" }], outlooks)
-  survey.shifts.push(Shift { from: at("00:00"), to: at("01:00") })
-  survey.add_flight("F", "10:00", "11:00")
+  survey.shifts.push(shift(at("00:00"), at("01:00")))
+  survey.flights.push(flight("F", at("10:00"), at("11:00")))
   expect_report(survey, """
     2 sections under 2 outlooks, from 2027-01-10 00:00 to 2027-01-10 12:00
 
@@ -168,8 +158,8 @@ test "a film counts beside a hidden pocket, and leaves the plan alone" with scen
 
 test "the depths reach from the melt down to a probe at 0" with scenarios {
   probed = section("A", -3.0, deeper: [(100.0, -3.0), (150.0, 0.0), (200.0, -4.0)])
-  var survey = survey_of([probed], [steady(0.0, 2.0, 12.0, cloud: 1.0)])
-  survey.add_flight("F", "11:00", "12:00")
+  var survey = survey_of([probed], [warm_wind])
+  survey.flights.push(flight("F", at("11:00"), at("12:00")))
   expect_report(survey, """
     1 section under 1 outlook, from 2027-01-10 00:00 to 2027-01-10 12:00
 
@@ -200,7 +190,7 @@ test "with no forecast melt, the depths are those of the probes at 0 or above" w
     section("near", -3.0, deeper: [(150.0, -0.01), (200.0, -4.0)]),
   ]
 
-  survey = survey_of(sections, [steady(0.0, -10.0, 5.0, cloud: 1.0)])
+  survey = survey_of(sections, [cold_night])
   expect_report(survey, """
     4 sections under 1 outlook, from 2027-01-10 00:00 to 2027-01-10 12:00
 
@@ -221,7 +211,7 @@ test "a flight's list names a section that has a double quote or a comma" with s
   names: List<Text> = [`the "hump"`, "north, 200 m", "S1"]
   sections = names.map(name => section(name, -3.0, deeper: [(60.0, 0.0)]))
   var survey = survey_of(sections, [steady(0.0, -10.0, 5.0, cloud: 1.0, hours: 2)])
-  survey.add_flight("F", "01:00", "02:00")
+  survey.flights.push(flight("F", at("01:00"), at("02:00")))
   expect_report(survey, """
     3 sections under 1 outlook, from 2027-01-10 00:00 to 2027-01-10 02:00
 
@@ -242,26 +232,20 @@ test "a flight's list names a section that has a double quote or a comma" with s
     """)
 }
 
-fn drilled_survey(sections: [Section]) -> Survey {
-  var survey = survey_of(sections, [steady(0.0, -10.0, 5.0, cloud: 1.0)])
-  survey.spreading.max_cover_mm = 60
-  survey
-}
-
 fn freezing_pockets() -> Survey {
   var apron = section("apron", -4.0, snow_mm: 30, deeper: [(100.0, -5.0), (150.0, 0.0)])
   apron.pockets.push(pocket(20.0, 30.0, 0.25))
-  var survey = drilled_survey([
+  sections = [
     section("threshold", -6.0),
     section("mid", -6.0, pockets: [pocket(3.0, 6.0, 0.2)]),
     section("touchdown", -3.0, pockets: [pocket(12.0, 27.0, 1.0)]),
     apron,
-  ])
+  ]
 
-  survey.shifts.push(Shift { from: at("02:00"), to: at("04:00") })
-  before_start = Time { minute: survey.start.minute - 30 }
-  survey.flights.push(Flight { name: "Basler", from: before_start, to: at("00:20") })
-  survey.add_flight("C-17", "09:30", "11:00")
+  var survey = survey_of(sections, [cold_night])
+  survey.shifts.push(shift(at("02:00"), at("04:00")))
+  survey.flights.push(flight("Basler", at("23:30", day: 9), at("00:20")))
+  survey.flights.push(flight("C-17", at("09:30"), at("11:00")))
   survey
 }
 
@@ -289,10 +273,9 @@ test "a pocket lists its section for every flight, and isn't forecast melt" with
 }
 
 test "pockets that overlap, or that hold no water, are a mistake" with scenarios {
-  overlap = drilled_survey([
-    section("touchdown", -3.0, pockets: [pocket(20.0, 30.0, 0.5), pocket(10.0, 20.5, 0.5)]),
-  ])
-  single = drilled_survey([section("touchdown", -3.0, pockets: [pocket(10.0, 20.0, 0.5)])])
+  pockets = [pocket(20.0, 30.0, 0.5), pocket(10.0, 20.5, 0.5)]
+  overlap = survey_of([section("touchdown", -3.0, pockets: pockets)], [cold_night])
+  single = survey_of([section("touchdown", -3.0, pockets: [pocket(10.0, 20.0, 0.5)])], [cold_night])
   scenarios.run(main, autostart: false, () => {
     expect run_command("", input: json.encode(overlap)) == CommandResult {
       exit_code: 1,
@@ -339,7 +322,7 @@ test "the sheets follow found water as it freezes" with scenarios {
 }
 
 test "pockets may be at either end of the column, or share a cell" with scenarios {
-  var survey = drilled_survey([
+  sections = [
     section("deep", -8.0, pockets: [pocket(340.0, 350.0, 0.35)]),
     section("puddle", -2.0, snow_mm: 20, pockets: [pocket(0.0, 2.5, 0.9)]),
     section("double", -3.0, pockets: [
@@ -347,10 +330,11 @@ test "pockets may be at either end of the column, or share a cell" with scenario
       pocket(11.0, 16.0, 0.6),
       pocket(50.0, 55.0, 0.3),
     ]),
-  ])
+  ]
 
-  survey.add_flight("Otter", "00:00", "01:00")
-  survey.add_flight("Otter", "06:00", "07:00")
+  var survey = survey_of(sections, [cold_night])
+  survey.flights.push(flight("Otter", at("00:00"), at("01:00")))
+  survey.flights.push(flight("Otter", at("06:00"), at("07:00")))
   expect_sheets(survey, """
     3 sections under 1 outlook, from 2027-01-10 00:00 to 2027-01-10 12:00
 
@@ -380,15 +364,15 @@ test "pockets may be at either end of the column, or share a cell" with scenario
 }
 
 test "a pocket that grows gets snow for just its new melt" with scenarios {
-  var survey = drilled_survey([
+  sections = [
     section("rollout", -2.0, dust: 0.5),
     section("touchdown", -2.0, dust: 0.5, pockets: [pocket(8.0, 18.0, 0.3)]),
     section("threshold", -12.0, snow_mm: 50),
-  ])
+  ]
 
-  survey.outlooks = [steady(600.0, -6.0, 4.0, 0.1), steady(150.0, -9.0, 6.0, 0.9)]
-  survey.shifts.push(Shift { from: at("00:00"), to: at("01:00") })
-  survey.add_flight("C-17", "10:15", "11:30")
+  var survey = survey_of(sections, [steady(600.0, -6.0, 4.0, 0.1), steady(150.0, -9.0, 6.0, 0.9)])
+  survey.shifts.push(shift(at("00:00"), at("01:00")))
+  survey.flights.push(flight("C-17", at("10:15"), at("11:30")))
   expect_sheets(survey, """
     3 sections under 2 outlooks, from 2027-01-10 00:00 to 2027-01-10 12:00
 
@@ -418,27 +402,26 @@ test "a pocket that grows gets snow for just its new melt" with scenarios {
 }
 
 test "a sheet goes from water to a film, a probe and ice that has refrozen" with scenarios {
-  var survey = drilled_survey([
+  sections = [
     section("refrozen", -6.0, dust: 1.0),
     section("warm", -25.0, snow_mm: 300, deeper: [(140.0, -6.0), (150.0, 0.0), (160.0, -6.0)]),
     section("film", -16.0),
     section("east, 1", -1.0, dust: 1.0),
     section("west", -1.0, dust: 1.0),
     section("sound", -20.0, snow_mm: 300),
-  ])
-
-  survey.outlooks = [
-    Outlook {
-      name: "changing",
-      sunlight_w_m2: [0.0, 650.0, 650.0, 650.0, 0.0, 0.0, 0.0, 0.0, 0.0, 0.0, 0.0, 0.0, 0.0, 0.0],
-      air_c: [-8.0, -5.0, -5.0, -5.0, -14.0, -14.0, -14.0, -14.0, -14.0, -14.0, 3.0, 3.0, 3.0, 3.0],
-      wind_m_s: [3.0, 2.0, 2.0, 2.0, 6.0, 6.0, 6.0, 6.0, 6.0, 6.0, 12.0, 12.0, 12.0, 12.0],
-      cloud: [1.0, 0.0, 0.0, 0.0, 0.5, 0.5, 0.5, 0.5, 0.5, 0.5, 1.0, 1.0, 1.0, 1.0],
-    },
   ]
 
-  survey.add_flight("late", "12:00", "13:00")
-  survey.add_flight("dawn", "09:00", "10:00")
+  changing = Outlook {
+    name: "changing",
+    sunlight_w_m2: [0.0, 650.0, 650.0, 650.0, 0.0, 0.0, 0.0, 0.0, 0.0, 0.0, 0.0, 0.0, 0.0, 0.0],
+    air_c: [-8.0, -5.0, -5.0, -5.0, -14.0, -14.0, -14.0, -14.0, -14.0, -14.0, 3.0, 3.0, 3.0, 3.0],
+    wind_m_s: [3.0, 2.0, 2.0, 2.0, 6.0, 6.0, 6.0, 6.0, 6.0, 6.0, 12.0, 12.0, 12.0, 12.0],
+    cloud: [1.0, 0.0, 0.0, 0.0, 0.5, 0.5, 0.5, 0.5, 0.5, 0.5, 1.0, 1.0, 1.0, 1.0],
+  }
+
+  var survey = survey_of(sections, [changing])
+  survey.flights.push(flight("late", at("12:00"), at("13:00")))
+  survey.flights.push(flight("dawn", at("09:00"), at("10:00")))
   expect_sheets(survey, """
     6 sections under 1 outlook, from 2027-01-10 00:00 to 2027-01-10 14:00
 
@@ -479,8 +462,8 @@ test "a sheet goes from water to a film, a probe and ice that has refrozen" with
 }
 
 test "a flight with no sections has no table" with scenarios {
-  var survey = drilled_survey([section("mid", -12.0)])
-  survey.add_flight("Basler", "03:00", "04:00")
+  var survey = survey_of([section("mid", -12.0)], [cold_night])
+  survey.flights.push(flight("Basler", at("03:00"), at("04:00")))
   expect_sheets(survey, """
     1 section under 1 outlook, from 2027-01-10 00:00 to 2027-01-10 12:00
 
@@ -498,21 +481,18 @@ test "a flight with no sections has no table" with scenarios {
 }
 
 // One dusty section under a steady sun, with one shift.
-fn sunny_survey(start: Str, shift: (Str, Str), max_cover_mm: Int, hours: Size = 12) -> Survey {
-  Survey {
-    start: at(start),
-    spreading: Spreading { layer_mm: 20, max_cover_mm },
-    shifts: [Shift { from: at(shift.0), to: at(shift.1) }],
-    flights: [],
-    sections: [section("touchdown", -1.0, dust: 0.5)],
-    outlooks: [steady(700.0, -4.0, hours: hours)],
-  }
+fn sunny_survey(start: Str, work: (Str, Str), max_cover_mm: Int, hours: Size = 12) -> Survey {
+  sections = [section("touchdown", -1.0, dust: 0.5)]
+  var survey = survey_of(sections, [steady(700.0, -4.0, hours: hours)], max_cover_mm: max_cover_mm)
+  survey.start = at(start)
+  survey.shifts.push(shift(at(work.0), at(work.1)))
+  survey
 }
 
 test "work after a flight begins on the quarter hour" with scenarios {
   var survey = sunny_survey("06:00", ("06:00", "10:45"), 80)
   survey.sections.push(section("threshold", -15.0))
-  survey.add_flight("Basler", "07:00", "07:23")
+  survey.flights.push(flight("Basler", at("07:00"), at("07:23")))
   expect_report(
     survey,
     """
@@ -573,7 +553,7 @@ test "work waits for the first mark of its shift" with scenarios {
 test "snow that waits for a mark can count an hour later, and the forecast follows it"
     with scenarios {
   var survey = sunny_survey("06:10", ("06:10", "08:30"), 60)
-  survey.add_flight("C-17", "12:00", "13:00")
+  survey.flights.push(flight("C-17", at("12:00"), at("13:00")))
   expect_sheets(survey, """
     1 section under 1 outlook, from 2027-01-10 06:10 to 2027-01-10 18:10
 
@@ -684,8 +664,8 @@ test "nor is one that would end after them" with scenarios {
 test "rounding sends nobody out before a flight has cleared, or past the end of a shift"
     with scenarios {
   var survey = sunny_survey("06:00", ("06:00", "09:25"), 100)
-  survey.shifts.push(Shift { from: at("10:10"), to: at("12:10") })
-  survey.add_flight("Basler", "07:00", "07:22")
+  survey.shifts.push(shift(at("10:10"), at("12:10")))
+  survey.flights.push(flight("Basler", at("07:00"), at("07:22")))
   scenarios.run(main, autostart: false, () => {
     expect run_command("--round 15", input: json.encode(survey)).stdout.contains("""
       SNOW-SPREADING: 3 of 3 free hours
@@ -700,7 +680,7 @@ test "rounding sends nobody out before a flight has cleared, or past the end of 
 
 test "--round takes its five values, and no others" with scenarios {
   var survey = sunny_survey("06:10", ("06:10", "08:30"), 60)
-  survey.add_flight("C-17", "12:00", "13:00")
+  survey.flights.push(flight("C-17", at("12:00"), at("13:00")))
   input = json.encode(survey)
   scenarios.run(main, autostart: false, () => {
     for value in ["5", "10", "15", "30", "60"] {
@@ -715,20 +695,11 @@ test "--round takes its five values, and no others" with scenarios {
   })
 }
 
-// The flight has the runway for an hour, on a day of January.
-fn Survey.add_flight_on(edit self, name: Str, day: Int, clock: Str) {
-  minute = at(clock).minute + 24 * 60 * (day - 10)
-  @flights.push(Flight { name, from: Time { minute }, to: Time { minute: minute + 60 } })
-}
-
 test "a thaw melts a cover away, and then the ice beneath it" with scenarios {
-  var survey = survey_of(
-    [section("covered", -10.0, dust: 0.5, snow_mm: 100), section("bare", -10.0, dust: 0.5)],
-    [steady(500.0, 3.0, 5.0, 0.8, hours: 48)],
-  )
-
-  survey.spreading.max_cover_mm = 100
-  survey.add_flight_on("C-17", 11, "22:00")
+  sections = [section("covered", -10.0, dust: 0.5, snow_mm: 100), section("bare", -10.0, dust: 0.5)]
+  weather = steady(500.0, 3.0, 5.0, 0.8, hours: 48)
+  var survey = survey_of(sections, [weather], max_cover_mm: 100)
+  survey.flights.push(flight("C-17", at("22:00", day: 11), at("23:00", day: 11)))
   expect_report(survey, """
     2 sections under 1 outlook, from 2027-01-10 00:00 to 2027-01-12 00:00
 
@@ -754,13 +725,11 @@ test "a thaw melts a cover away, and then the ice beneath it" with scenarios {
 }
 
 test "so does a sunny week whose air never reaches 0" with scenarios {
-  var survey = survey_of(
-    [section("covered", -5.0, dust: 0.5, snow_mm: 150)],
-    [with_daily_swing(steady(475.0, -3.0, 3.0, 0.8, hours: 168), 250.0, 2.0)],
-  )
-
-  survey.spreading = Spreading { layer_mm: 50, max_cover_mm: 200 }
-  survey.add_flight_on("C-17", 16, "15:00")
+  sections = [section("covered", -5.0, dust: 0.5, snow_mm: 150)]
+  weather = with_daily_swing(steady(475.0, -3.0, 3.0, 0.8, hours: 168), 250.0, 2.0)
+  var survey = survey_of(sections, [weather], max_cover_mm: 200)
+  survey.spreading.layer_mm = 50
+  survey.flights.push(flight("C-17", at("15:00", day: 16), at("16:00", day: 16)))
   expect_report(survey, """
     1 section under 1 outlook, from 2027-01-10 00:00 to 2027-01-17 00:00
 
@@ -784,16 +753,13 @@ test "so does a sunny week whose air never reaches 0" with scenarios {
 }
 
 test "a thin cover melts away in the wind, and a deep one lasts" with scenarios {
-  var survey = survey_of(
-    [
-      section("thin", -10.0, dust: 0.5, snow_mm: 40),
-      section("deep", -10.0, dust: 0.5, snow_mm: 300),
-    ],
-    [with_daily_swing(steady(100.0, 0.0, 12.0, 0.9, hours: 72), 100.0, 5.0)],
-  )
-
-  survey.spreading.max_cover_mm = 100
-  survey.add_flight_on("C-17", 12, "20:00")
+  sections = [
+    section("thin", -10.0, dust: 0.5, snow_mm: 40),
+    section("deep", -10.0, dust: 0.5, snow_mm: 300),
+  ]
+  weather = with_daily_swing(steady(100.0, 0.0, 12.0, 0.9, hours: 72), 100.0, 5.0)
+  var survey = survey_of(sections, [weather], max_cover_mm: 100)
+  survey.flights.push(flight("C-17", at("20:00", day: 12), at("21:00", day: 12)))
   expect_report(survey, """
     2 sections under 1 outlook, from 2027-01-10 00:00 to 2027-01-13 00:00
 
@@ -817,18 +783,15 @@ test "a thin cover melts away in the wind, and a deep one lasts" with scenarios 
 }
 
 test "ice that's awash has a film, and ice under wet snow doesn't" with scenarios {
-  var survey = survey_of(
-    [
-      section("awash", -13.0, dust: 0.5, snow_mm: 60),
-      section("wet snow", -13.0, dust: 0.5, snow_mm: 150),
-    ],
-    [with_daily_swing(steady(200.0, 0.0, 9.0, 0.6, hours: 48), 200.0, 4.0)],
-  )
-
-  survey.spreading.max_cover_mm = 100
-  survey.add_flight_on("Basler", 10, "15:00")
-  survey.add_flight_on("C-17", 11, "16:00")
-  survey.add_flight_on("Otter", 11, "23:00")
+  sections = [
+    section("awash", -13.0, dust: 0.5, snow_mm: 60),
+    section("wet snow", -13.0, dust: 0.5, snow_mm: 150),
+  ]
+  weather = with_daily_swing(steady(200.0, 0.0, 9.0, 0.6, hours: 48), 200.0, 4.0)
+  var survey = survey_of(sections, [weather], max_cover_mm: 100)
+  survey.flights.push(flight("Basler", at("15:00"), at("16:00")))
+  survey.flights.push(flight("C-17", at("16:00", day: 11), at("17:00", day: 11)))
+  survey.flights.push(flight("Otter", at("23:00", day: 11), at("00:00", day: 12)))
   expect_sheets(survey, """
     2 sections under 1 outlook, from 2027-01-10 00:00 to 2027-01-12 00:00
 
@@ -853,14 +816,12 @@ test "ice that's awash has a film, and ice under wet snow doesn't" with scenario
 }
 
 test "an hour between two flights begins on the first mark that's clear" with scenarios {
-  var survey =
-    survey_of([section("touchdown", -2.0, dust: 0.5)], [steady(600.0, -6.0, 4.0, 0.1, hours: 24)])
-
-  survey.spreading.max_cover_mm = 120
-  survey.shifts.push(Shift { from: at("06:00"), to: at("18:00") })
+  sunny = steady(600.0, -6.0, 4.0, 0.1, hours: 24)
+  var survey = survey_of([section("touchdown", -2.0, dust: 0.5)], [sunny], max_cover_mm: 120)
+  survey.shifts.push(shift(at("06:00"), at("18:00")))
   for number in 1..=6 {
     hour = (4 + 2 * number).zero_pad(2)
-    survey.add_flight("Otter {number}", "{hour}:00", "{hour}:10")
+    survey.flights.push(flight("Otter {number}", at("{hour}:00"), at("{hour}:10")))
   }
 
   expect_report(
@@ -907,10 +868,10 @@ test "an hour between two flights begins on the first mark that's clear" with sc
 }
 
 test "so does one whose nearest mark is before its flight has cleared" with scenarios {
-  var survey = survey_of([section("touchdown", -2.0, dust: 0.5)], [steady(600.0, -6.0, 4.0, 0.1)])
-  survey.spreading.max_cover_mm = 100
-  survey.shifts.push(Shift { from: at("00:05"), to: at("03:40") })
-  survey.add_flight("Basler", "01:00", "01:22")
+  sunny = steady(600.0, -6.0, 4.0, 0.1)
+  var survey = survey_of([section("touchdown", -2.0, dust: 0.5)], [sunny], max_cover_mm: 100)
+  survey.shifts.push(shift(at("00:05"), at("03:40")))
+  survey.flights.push(flight("Basler", at("01:00"), at("01:22")))
   expect_report(
     survey,
     """
@@ -944,9 +905,8 @@ test "a pocket under a frozen top is hidden, though the surface melted before it
   clearing.sunlight_w_m2[..12].fill(0.0)
   clearing.air_c[..3].fill(4.0)
   clearing.wind_m_s[..3].fill(10.0)
-  var survey = survey_of([section("touchdown", -3.0, dust: 0.5)], [clearing])
-  survey.spreading.max_cover_mm = 100
-  survey.add_flight_on("C-17", 11, "22:00")
+  var survey = survey_of([section("touchdown", -3.0, dust: 0.5)], [clearing], max_cover_mm: 100)
+  survey.flights.push(flight("C-17", at("22:00", day: 11), at("23:00", day: 11)))
   expect_sheets(survey, """
     1 section under 1 outlook, from 2027-01-10 00:00 to 2027-01-12 00:00
 

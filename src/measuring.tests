@@ -1,22 +1,17 @@
 import random
 import ./forecast { with_leak }
-import ./samples { any_outlook, section }
+import ./samples { any_outlook, section, survey_of }
 import ./solver { stop_message, unbalanced }
-import ./survey { Spreading, Survey }
-import ./times { Time }
 import ./trials { trial_with }
 
 // One section, in weather that often melts it and sometimes melts its snow.
 pub fn any_forecaster(edit rng: random.Rng, hours: Size) -> Forecaster {
   (temp_c, layer_mm, snow_mm) = (-3.0 * rng.float(), 1 + rng.below(20), rng.below(10))
-  Forecaster(Survey {
-    start: Time { minute: 0 },
-    spreading: Spreading { layer_mm, max_cover_mm: 100 },
-    shifts: [],
-    flights: [],
-    sections: [section("A", temp_c, rng.float(), snow_mm)],
-    outlooks: List.filled_by([1, 3, 9][rng.below(3)], i => any_outlook(edit rng, "{i}", hours)),
-  })
+  own = section("A", temp_c, rng.float(), snow_mm)
+  outlooks = List.filled_by([1, 3, 9][rng.below(3)], i => any_outlook(edit rng, "{i}", hours))
+  var survey = survey_of([own], outlooks)
+  survey.spreading.layer_mm = layer_mm
+  Forecaster(survey)
 }
 
 test "a measurement is the same whatever the trail was last used for" (seed: u32) {

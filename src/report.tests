@@ -1,9 +1,9 @@
 import random
-import ./advice { advise, any_survey, drill_some, plain_outcomes, runway }
+import ./advice { advise, plain_outcomes }
 import ./ice { Column }
 import ./plain { PlainOutcome }
-import ./samples { section, steady }
-import ./survey { Flight, Outlook, Pocket, Probe }
+import ./samples { after_start, any_survey, drill_some, flight, section, steady, survey_of }
+import ./survey { Outlook, Pocket, Probe }
 import ./solver { Energy, made_up_outcome }
 import ./weather { Run }
 import ./surface
@@ -50,10 +50,6 @@ test "a flight's list reads back as just the names that it was given" (seed: u32
   expect names_in(name_lines(names)) == names
 }
 
-fn flight(name: Str, from: Int, to: Int) -> Flight {
-  Flight { name, from: Time { minute: from }, to: Time { minute: to } }
-}
-
 // The lines under a title, up to the next blank one.
 fn lines_under(report: Str, title: Str) -> List<Text> {
   part = report.split_text("\n\n").first_where(part => part.starts_with(title)) else return []
@@ -81,8 +77,8 @@ fn plain_forecasts(survey: Survey, section: Size, layer_hours: [Int]) -> List<Pl
 fn expect_plain_lists(edit survey: Survey, edit rng: random.Rng) {
   start = survey.start.minute
   for name in ["F", "G"] {
-    to = start + 30 * (1 + rng.below(2 * survey.hours()))
-    survey.flights.push(flight(name, to - 1 - rng.below(90), to))
+    to = 30 * (1 + rng.below(2 * survey.hours()))
+    survey.flights.push(flight(name, after_start(to - 1 - rng.below(90)), after_start(to)))
   }
 
   report = text(survey, advise(survey))
@@ -137,8 +133,8 @@ test "sheets change just the flights' lists, and have their sections and depths"
   var rng = random.new(seed)
   var survey = any_survey(edit rng, 4)
   drill_some(edit survey, edit rng)
-  to = survey.start.minute + 1 + rng.below(60 * survey.hours())
-  survey.flights.push(flight("F", to - 90, to))
+  to = 1 + rng.below(60 * survey.hours())
+  survey.flights.push(flight("F", after_start(to - 90), after_start(to)))
 
   (brief, full) = (text(survey, advise(survey)), text(survey, advise(survey, with_sheets: true)))
   expect brief.split_text("\n\n").filter(part => not part.starts_with("DRILL"))
@@ -154,9 +150,9 @@ test "sheets change just the flights' lists, and have their sections and depths"
 }
 
 test "a frozen runway's report" {
-  survey = runway([section("cold", -20.0)], [steady(700.0, -9.0)], 120)
+  survey = survey_of([section("cold", -20.0)], [steady(700.0, -9.0)], shift_minutes: 120)
   expect text(survey, advise(survey)) == """
-    1 section under 1 outlook, from 1970-01-05 04:00 to 1970-01-05 16:00
+    1 section under 1 outlook, from 2027-01-10 00:00 to 2027-01-10 12:00
 
     INSPECTION LIST
     No section melts in any outlook.
@@ -169,7 +165,8 @@ test "a frozen runway's report" {
 }
 
 test "a section that no thin cover would save is shown as such, and not left out" {
-  survey = runway([section("full", -0.1, 1.0, snow_mm: 60)], [steady(700.0, -9.0)], 120)
+  survey =
+    survey_of([section("full", -0.1, 1.0, snow_mm: 60)], [steady(700.0, -9.0)], shift_minutes: 120)
   [row] = rows_under(text(survey, advise(survey)), "WHERE SNOW") else panic("it has one row")
   expect row[..5].join(" ") == "full no thin cover 0"
 }
@@ -180,7 +177,7 @@ fn only_inspection_row(survey: Survey) -> List<Text> {
 }
 
 test "the depths include ice that melts only under the planned snow" {
-  survey = runway([section("clean", -0.5)], [steady(700.0, -4.0)], 60)
+  survey = survey_of([section("clean", -0.5)], [steady(700.0, -4.0)], shift_minutes: 60)
   expect plain_outcomes(survey, 0, [])[0].melt?.top_cell == 1
   expect plain_outcomes(survey, 0, [1])[0].melt?.top_cell == 0
   expect only_inspection_row(survey)[7] == "0-112"
@@ -190,7 +187,7 @@ test "the depths span the cells that a pocket reaches into, however little water
   (top_cm, bottom_cm, depths) =
     each((0.0, 3.0, "0-3"), (3.0, 3.1, "3-7"), (6.36, 10.1232, "6-11"), (349.9, 350.0, "313-355"))
 
-  var survey = runway([section("A", -20.0)], [steady(0.0, -20.0)], 30)
+  var survey = survey_of([section("A", -20.0)], [steady(0.0, -20.0)])
   survey.sections[0].pockets.push(Pocket { top_cm, bottom_cm, water: each(1.0, 5e-324) })
   expect only_inspection_row(survey)[3..].join(" ") == "0 of 1 none {depths} water found"
 }
@@ -199,7 +196,7 @@ test "melt is called hidden if it's hidden only under the planned snow" {
   var warm_then_bright = steady(900.0, -18.0)
   warm_then_bright.sunlight_w_m2[..3].fill(0.0)
   warm_then_bright.air_c[..3].fill(4.0)
-  survey = runway([section("dusty", -2.0, 0.6)], [warm_then_bright], 60)
+  survey = survey_of([section("dusty", -2.0, 0.6)], [warm_then_bright], shift_minutes: 60)
   expect plain_outcomes(survey, 0, [])[0].melt?.starts_hidden == false
   expect plain_outcomes(survey, 0, [1])[0].melt?.starts_hidden == true
   expect only_inspection_row(survey)[8] == "hidden"
@@ -227,7 +224,7 @@ test "a row is hidden just if dry ice ever melts under a frozen top, in any fore
   set_time_limit(120s)
   var rng = random.new(seed)
   own = section("A", -0.1 - 3.0 * rng.float(), rng.float())
-  survey = runway([own], [any_spells(edit rng)], [30, 60][rng.below(2)])
+  survey = survey_of([own], [any_spells(edit rng)], shift_minutes: [30, 60][rng.below(2)])
   given = advise(survey)
   runs = plain_forecasts(survey, 0, []) + plain_forecasts(survey, 0, given.jobs.map(_ => 1))
   rows = rows_under(text(survey, given), "INSPECTION LIST")
@@ -235,7 +232,7 @@ test "a row is hidden just if dry ice ever melts under a frozen top, in any fore
 }
 
 test "a film under the planned snow isn't shown as melt that the plan leaves" {
-  survey = runway([section("A", -2.0, 0.3)], [steady(700.0, -9.0)], 240)
+  survey = survey_of([section("A", -2.0, 0.3)], [steady(700.0, -9.0)], shift_minutes: 240)
   var given = advise(survey)
   without_film = snow_effects(survey, given)
   expect without_film.ends_with(" none\n")
@@ -261,7 +258,7 @@ fn any_melt(edit rng: random.Rng) -> Melt {
 
 test "a row warns of all the melt in every forecast, whether or not the work is done" (seed: u32) {
   var rng = random.new(seed)
-  survey = runway([section("A", -20.0)], [steady(0.0, -9.0), steady(1.0, -9.0)], 30)
+  survey = survey_of([section("A", -20.0)], [steady(0.0, -9.0), steady(1.0, -9.0)])
   var given = advise(survey)
   var forecasts: List<Melt?> = List.filled(4, none), films: List<Size?> = List.filled(4, none)
   for _ in 0..=rng.below(6) {
@@ -305,7 +302,7 @@ test "a row warns of all the melt in every forecast, whether or not the work is 
 
 test "a row's depths are the least whole ones with its melt and its warm probes" (seed: u32) {
   var rng = random.new(seed)
-  var survey = runway([section("A", -20.0)], [steady(0.0, -9.0)], 30)
+  var survey = survey_of([section("A", -20.0)], [steady(0.0, -9.0)])
   var given = advise(survey)
   edit probes = survey.sections[0].probes
   for number in 0..=rng.below(4) {
@@ -340,7 +337,8 @@ test "a row's depths are the least whole ones with its melt and its warm probes"
 }
 
 test "the energy line gives the worst column's imbalance, with the plan or without" {
-  survey = runway([section("A", -20.0), section("B", -20.0)], [steady(0.0, -9.0)], 60)
+  survey =
+    survey_of([section("A", -20.0), section("B", -20.0)], [steady(0.0, -9.0)], shift_minutes: 60)
   var given = advise(survey)
   run = Run { column: Column(survey.sections[0]), skies: surface.skies(survey.outlooks[0]) }
   energy = Energy { supplied: 5.0, warming: 4.0, melting: 1.007 }

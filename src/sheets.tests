@@ -1,17 +1,14 @@
 import random
-import ./advice { advise, any_survey, drill_some, runway }
+import ./advice { advise }
 import ./plain { PlainOutcome }
-import ./samples { section, steady }
+import ./samples { after_start, any_survey, drill_some, flight, section, steady, survey_of }
 import ./survey { Pocket }
-import ./times { Time }
 
 // The times are in minutes after the start.
-fn flight_at(from: Int, to: Int) -> Flight {
-  Flight { name: "F", from: Time { minute: 6000 + from }, to: Time { minute: 6000 + to } }
-}
+fn flight_at(from: Int, to: Int) -> Flight { flight("F", after_start(from), after_start(to)) }
 
 fn hours_of(from: Int, to: Int) -> (Int, Int) {
-  hours = Hours.of(runway([], [], 60), flight_at(from, to))
+  hours = Hours.of(survey_of([], []), flight_at(from, to))
   (hours.first, hours.end)
 }
 
@@ -29,7 +26,7 @@ fn sheets_of(survey: Survey) -> List<Sheet> {
 // What each section shows for a flight at the start of a cold night.
 fn first_amounts(pockets: [Pocket]) -> List<(Size, Amount)> {
   sections = pockets.map(pocket => section("A", -20.0, pockets: [pocket]))
-  var survey = runway(sections, [steady(0.0, -20.0)], 30)
+  var survey = survey_of(sections, [steady(0.0, -20.0)])
   survey.flights.push(flight_at(0, 60))
   sheets_of(survey)[0].map(line => (line.section, line.amount))
 }
@@ -57,7 +54,8 @@ test "a sheet has the water that stays only because the planned snow keeps it wa
   pockets: List<Pocket> = [Pocket { top_cm: 0.0, bottom_cm: 3.0, water: 0.5 }]
   var bright_at_last = steady(0.0, -10.0)
   bright_at_last.sunlight_w_m2[9..].fill(1500.0)
-  var survey = runway([section("A", -1.0, 0.8, pockets: pockets)], [bright_at_last], 120)
+  var survey =
+    survey_of([section("A", -1.0, 0.8, pockets: pockets)], [bright_at_last], shift_minutes: 120)
   survey.flights.push(flight_at(480, 540))
   expect sheets_of(survey)[0][0].amount is :tenths(_) and sheets_of(survey)[0][0].wet_outlooks == 1
 
@@ -142,7 +140,8 @@ fn expect_plain_sheets(edit survey: Survey, edit rng: random.Rng) {
 
   given = advise(survey, with_sheets: true)
   forecasts = List.filled_by(survey.sections.size, at => {
-    planned = given.jobs.filter(job => job.section == at).map(job => (job.start + 119 - 6000) / 60)
+    jobs = given.jobs.filter(job => job.section == at)
+    planned = jobs.map(job => (job.start + 119 - survey.start.minute) / 60)
     (own, layer_mm) = (survey.sections[at], survey.spreading.layer_mm)
     survey.outlooks.map(weather => [[], planned].map(layer_hours => {
       plain.simulate(plain.solver_grid, own, weather, layer_hours, layer_mm)

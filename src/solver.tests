@@ -2,8 +2,7 @@ import random
 import runtime
 import sim
 import tasks
-import ./ice { any_pockets }
-import ./samples { any_outlook, pocket, section, steady }
+import ./samples { any_outlook, any_pockets, pocket, section, steady }
 import ./surface { Surface }
 import ./plain
 import ./plain_solver
