@@ -56,15 +56,32 @@ fn lines_under(report: Str, title: Str) -> List<Text> {
   part.lines()[1..].map(line => copy line)
 }
 
-// The words in each row of a table, without its column titles.
-fn rows_under(report: Str, title: Str) -> List<List<Text>> {
-  lines = lines_under(report, title)
-  lines[min(1, lines.size)..].map(line => line.words().map(word => copy word))
+// Cells are at least two spaces apart.
+fn cells_in(line: Str) -> List<Text> {
+  line.split_text("  ").filter(cell => not cell.is_blank()).map(cell => copy cell.trim())
 }
 
-fn minute_of(day: Str, clock: Str) -> Int {
-  (Time.read("{day} {clock}") else panic("it's a time")).minute
+// A row's cells, by the titles of their columns.
+type TableRow = Map<Text, Text>
+
+// The first line has the columns' titles.
+fn rows_in(lines: [Text]) -> List<TableRow> {
+  titles = cells_in(lines.first() else return [])
+  lines[1..].map(line => {
+    cells = cells_in(line)
+    expect cells.size == titles.size
+    Map.of_pairs(List.filled_by(titles.size, at => (titles[at], cells[at])))
+  })
 }
+
+fn rows_under(report: Str, title: Str) -> List<TableRow> { rows_in(lines_under(report, title)) }
+
+fn inspection_row_in(report: Str) -> TableRow {
+  [row] = rows_under(report, "INSPECTION LIST") else panic("it has one row")
+  row
+}
+
+fn minute_of(cell: Str) -> Int { (Time.read(cell) else panic("it's a time")).minute }
 
 fn plain_forecasts(survey: Survey, section: Size, layer_hours: [Int]) -> List<PlainOutcome> {
   (own, layer_mm) = (survey.sections[section], survey.spreading.layer_mm)
@@ -86,15 +103,16 @@ fn expect_plain_lists(edit survey: Survey, edit rng: random.Rng) {
   var melts_from = List<(Text, Int)>()
   for at, own in survey.sections {
     layer_hours = jobs
-      .filter(job => job[3] == own.name)
-      .map(job => (minute_of(job[0], job[1]) + 119 - start) / 60)
+      .filter(job => job["section"] == own.name)
+      .map(job => (minute_of(job["from"]) + 119 - start) / 60)
     runs = plain_forecasts(survey, at, []) + plain_forecasts(survey, at, layer_hours)
     var hours = runs.filter_map(run => run.first_melt_hour) + runs.filter_map(run => run.film_hour)
     if own.probes[0].temp_c >= 0.0 or not own.pockets.is_empty() { hours.push(0) }
     if hours.min() is some(hour) { melts_from.push((own.name, start + 60 * hour)) }
   }
 
-  listed = rows_under(report, "INSPECTION LIST").map(row => (row[0], minute_of(row[1], row[2])))
+  listed =
+    rows_under(report, "INSPECTION LIST").map(row => (row["section"], minute_of(row["from"])))
   expect listed == melts_from.sorted_by(((_, from)) => from)
 
   var expected = List<Text>()
@@ -142,11 +160,12 @@ test "sheets change just the flights' lists, and have their sections and depths"
 
   (list, sheet) = (lines_under(brief, "DRILL"), lines_under(full, "DRILL"))
   expect sheet[0] == list[0]
-  rows = sheet[min(2, sheet.size)..].map(line => line.words().map(word => copy word))
+  rows = rows_in(sheet[1..])
   names = if list.size > 1 { names_in(list[1]) } else { [] }
-  expect rows.map(row => row[0]).sorted() == names.sorted()
+  expect rows.map(row => row["section"]).sorted() == names.sorted()
   inspections = rows_under(full, "INSPECTION LIST")
-  expect rows.all(row => inspections.any(listed => listed[0] == row[0] and listed[7] == row[6]))
+  depths = Map.of(inspections, row => (row["section"], row["depth cm"]))
+  expect rows.all(row => depths.get(row["section"]) == row["depth cm"])
 }
 
 test "a frozen runway's report" {
@@ -165,22 +184,23 @@ test "a frozen runway's report" {
 }
 
 test "a section that no thin cover would save is shown as such, and not left out" {
-  survey =
-    survey_of([section("full", -0.1, 1.0, snow_mm: 60)], [steady(700.0, -9.0)], shift_minutes: 120)
+  full = section("full", -0.1, 1.0, snow_mm: 60)
+  survey = survey_of([full], [steady(700.0, -9.0)], shift_minutes: 120)
   [row] = rows_under(text(survey, advise(survey)), "WHERE SNOW") else panic("it has one row")
-  expect row[..5].join(" ") == "full no thin cover 0"
+  expect row["section"] == "full"
+    and row["needs mm"] == "no thin cover"
+    and row["planned mm"] == "0"
 }
 
-fn only_inspection_row(survey: Survey) -> List<Text> {
-  [row] = rows_under(text(survey, advise(survey)), "INSPECTION LIST") else panic("it has one row")
-  row
+fn only_inspection_row(survey: Survey) -> TableRow {
+  inspection_row_in(text(survey, advise(survey)))
 }
 
 test "the depths include ice that melts only under the planned snow" {
   survey = survey_of([section("clean", -0.5)], [steady(700.0, -4.0)], shift_minutes: 60)
   expect plain_outcomes(survey, 0, [])[0].melt?.top_cell == 1
   expect plain_outcomes(survey, 0, [1])[0].melt?.top_cell == 0
-  expect only_inspection_row(survey)[7] == "0-112"
+  expect only_inspection_row(survey)["depth cm"] == "0-112"
 }
 
 test "the depths span the cells that a pocket reaches into, however little water it has" {
@@ -189,7 +209,9 @@ test "the depths span the cells that a pocket reaches into, however little water
 
   var survey = survey_of([section("A", -20.0)], [steady(0.0, -20.0)])
   survey.sections[0].pockets.push(Pocket { top_cm, bottom_cm, water: each(1.0, 5e-324) })
-  expect only_inspection_row(survey)[3..].join(" ") == "0 of 1 none {depths} water found"
+  row = only_inspection_row(survey)
+  expect row["depth cm"] == depths
+  expect row["outlooks"] == "0 of 1" and row["melt mm"] == "none" and row["starts"] == "water found"
 }
 
 test "melt is called hidden if it's hidden only under the planned snow" {
@@ -199,7 +221,7 @@ test "melt is called hidden if it's hidden only under the planned snow" {
   survey = survey_of([section("dusty", -2.0, 0.6)], [warm_then_bright], shift_minutes: 60)
   expect plain_outcomes(survey, 0, [])[0].melt?.starts_hidden == false
   expect plain_outcomes(survey, 0, [1])[0].melt?.starts_hidden == true
-  expect only_inspection_row(survey)[8] == "hidden"
+  expect only_inspection_row(survey)["starts"] == "hidden"
 }
 
 // Spells of warm wind, cold night and bright sun, in any order, so that ice melts and refreezes.
@@ -228,7 +250,7 @@ test "a row is hidden just if dry ice ever melts under a frozen top, in any fore
   given = advise(survey)
   runs = plain_forecasts(survey, 0, []) + plain_forecasts(survey, 0, given.jobs.map(_ => 1))
   rows = rows_under(text(survey, given), "INSPECTION LIST")
-  expect rows.any(row => row[8] == "hidden") == runs.any(run => run.starts_hidden)
+  expect rows.any(row => row["starts"] == "hidden") == runs.any(run => run.starts_hidden)
 }
 
 test "a film under the planned snow isn't shown as melt that the plan leaves" {
@@ -271,18 +293,19 @@ test "a row warns of all the melt in every forecast, whether or not the work is 
   given.treated[0] = Frozen.of(copy outcomes[2..])
   given.inspections = inspection.list(survey.sections, given.untreated, given.treated)
 
-  [row] = rows_under(text(survey, given), "INSPECTION LIST") else panic("it has one row")
+  row = inspection_row_in(text(survey, given))
   melts = forecasts.filter_map(melt => melt)
-  expect row[8] == if melts.any(melt => melt.starts_hidden) { "hidden" } else { "top" }
+  expect row["starts"] == if melts.any(melt => melt.starts_hidden) { "hidden" } else { "top 3 cm" }
   hours = melts.map(melt => melt.first_hour) + films.filter_map(hour => hour)
-  expect (minute_of(row[1], row[2]) - survey.start.minute) / 60 == hours.min()
+  expect (minute_of(row["from"]) - survey.start.minute) / 60 == hours.min()
 
   // These two cells are about the first two forecasts, which have no new snow.
-  expect row[3].to_int() == [0, 1].count(at => forecasts[at] is not none or films[at] is not none)
+  melting = [0, 1].count(at => forecasts[at] is not none or films[at] is not none)
+  expect row["outlooks"] == "{melting} of 2"
   if forecasts[..2].filter_map(melt => melt?.total_mm).max() is some(worst) {
-    expect row[6].to_float() is some(mm) and worst <= mm < worst + 0.1
+    expect row["melt mm"].to_float() is some(mm) and worst <= mm < worst + 0.1
   } else {
-    expect row[6] == if films[..2].all(hour => hour is none) { "none" } else { "trace" }
+    expect row["melt mm"] == if films[..2].all(hour => hour is none) { "none" } else { "trace" }
   }
 
   // The depths take in each pocket and film, with less than a centimetre to spare.
@@ -291,7 +314,7 @@ test "a row warns of all the melt in every forecast, whether or not the work is 
   })
 
   if films.any(hour => hour is not none) { spans.push((0.0, 3.0)) }
-  depths = row[7].split('-').filter_map(cm => cm.to_float())
+  depths = row["depth cm"].split('-').filter_map(cm => cm.to_float())
   expect depths.size == 2
   above = spans.map(((top, _)) => top - depths[0])
   below = spans.map(((_, bottom)) => depths[1] - bottom)
@@ -325,10 +348,10 @@ test "a row's depths are the least whole ones with its melt and its warm probes"
   }
 
   given.inspections = inspection.list(survey.sections, given.untreated, given.treated)
-  [row] = rows_under(text(survey, given), "INSPECTION LIST") else panic("it has one row")
-  expect row[8..].join(" ") == "probe at 0 C"
+  row = inspection_row_in(text(survey, given))
+  expect row["starts"] == "probe at 0 C"
 
-  ends = row[7].split('-').map(cm => cm.to_float() else F64.nan())
+  ends = row["depth cm"].split('-').map(cm => cm.to_float() else F64.nan())
   expect ends.size == 1 or ends.size == 2 and ends[0] < ends[1]
   (top, bottom) = (ends[0], ends[ends.size - 1])
   expect top == top.floor() and bottom == bottom.floor()
@@ -337,8 +360,8 @@ test "a row's depths are the least whole ones with its melt and its warm probes"
 }
 
 test "the energy line gives the worst column's imbalance, with the plan or without" {
-  survey =
-    survey_of([section("A", -20.0), section("B", -20.0)], [steady(0.0, -9.0)], shift_minutes: 60)
+  sections = [section("A", -20.0), section("B", -20.0)]
+  survey = survey_of(sections, [steady(0.0, -9.0)], shift_minutes: 60)
   var given = advise(survey)
   run = Run { column: Column(survey.sections[0]), skies: surface.skies(survey.outlooks[0]) }
   energy = Energy { supplied: 5.0, warming: 4.0, melting: 1.007 }
