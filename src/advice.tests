@@ -124,7 +124,7 @@ test "a random survey gets the plain version's advice" (seed: u32) {
   expect_plain_advice(any_survey(edit rng, 3))
 }
 
-test "so does one with pockets, in its plan and the covers that it needs" (seed: u32) {
+test "a random survey with pockets gets the plain version's advice" (seed: u32) {
   set_time_limit(120s)
   var rng = random.new(seed)
   var survey = any_survey(edit rng, 3)
@@ -148,7 +148,7 @@ fn add_odd_times(edit survey: Survey, edit rng: random.Rng) {
 
 fn any_step(edit rng: random.Rng) -> MarkStep { [5, 10, 15, 30, 60][rng.below(5)] }
 
-test "so does one whose work begins at round times" (seed: u32) {
+test "a random survey with work on marks gets the plain version's advice" (seed: u32) {
   set_time_limit(120s)
   var rng = random.new(seed)
   var survey = any_survey(edit rng, 2)

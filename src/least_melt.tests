@@ -35,7 +35,7 @@ test "the bound is the solver's melt at the ends of the hours, and never more th
   expect_solvers_melt(runs, start_hour, start_hour + rng.below(3))
 }
 
-test "so is the bound for a column with pockets at any depth" (seed: u32) {
+test "with pockets at any depth, the bound is the solver's melt at the hours' ends" (seed: u32) {
   var rng = random.new(seed)
   column = any_drilled_column(edit rng)
   skies = any_skies(edit rng, 8)

@@ -635,7 +635,7 @@ test "an hour that would begin before the outlooks do isn't free" with scenarios
   )
 }
 
-test "nor is one that would end after them" with scenarios {
+test "an hour that would end after the outlooks do isn't free" with scenarios {
   expect_report(
     sunny_survey("06:40", ("08:40", "13:00"), 80, hours: 6),
     """
@@ -661,8 +661,7 @@ test "nor is one that would end after them" with scenarios {
   )
 }
 
-test "rounding sends nobody out before a flight has cleared, or past the end of a shift"
-    with scenarios {
+test "work on marks waits for a flight to clear, and ends within its shift" with scenarios {
   var survey = sunny_survey("06:00", ("06:00", "09:25"), 100)
   survey.shifts.push(shift(at("10:10"), at("12:10")))
   survey.flights.push(flight("Basler", at("07:00"), at("07:22")))
@@ -724,7 +723,8 @@ test "a thaw melts a cover away, and then the ice beneath it" with scenarios {
     """)
 }
 
-test "so does a sunny week whose air never reaches 0" with scenarios {
+test "a sunny week melts a cover and the ice beneath it, though the air stays below 0"
+    with scenarios {
   sections = [section("covered", -5.0, dust: 0.5, snow_mm: 150)]
   weather = with_daily_swing(steady(475.0, -3.0, 3.0, 0.8, hours: 168), 250.0, 2.0)
   var survey = survey_of(sections, [weather], max_cover_mm: 200)
@@ -867,7 +867,7 @@ test "an hour between two flights begins on the first mark that's clear" with sc
   )
 }
 
-test "so does one whose nearest mark is before its flight has cleared" with scenarios {
+test "work waits for the next mark when a flight clears just after one" with scenarios {
   sunny = steady(600.0, -6.0, 4.0, 0.1)
   var survey = survey_of([section("touchdown", -2.0, dust: 0.5)], [sunny], max_cover_mm: 100)
   survey.shifts.push(shift(at("00:05"), at("03:40")))

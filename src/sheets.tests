@@ -171,7 +171,7 @@ test "a random survey's sheets are the plain version's" (seed: u32) {
   expect_plain_sheets(edit survey, edit rng)
 }
 
-test "so are those of a survey with several groups of listed sections" {
+test "the sheets are the plain version's with several groups of listed sections" {
   set_time_limit(120s)
   var rng = random.new(each(1, 2))
   var survey = any_survey(edit rng, 1)

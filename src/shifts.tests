@@ -63,19 +63,19 @@ test "an hour on a mark may touch a flight, but not overlap it" {
   expect on_marks(60, [(0, 200)], [(10, 11)]) == [60, 120]
 }
 
-test "it lies inside its shift, at either end" {
+test "an hour on a mark lies inside its shift, at either end" {
   expect on_marks(15, [(7, 130)], []) == [15]
   expect on_marks(15, [(8, 134)], []) == [15]
   expect on_marks(15, [(8, 135)], []) == [15, 75]
   expect on_marks(60, [(30, 90)], []).is_empty()
 }
 
-test "it may lie in any shift, but not across two" {
+test "an hour on a mark may lie in any shift, but not across two" {
   expect on_marks(30, [(30, 100), (20, 80)], []) == [30]
   expect on_marks(30, [(20, 80), (80, 150)], []) == [90]
 }
 
-test "it lies inside the outlooks, though its shift goes on" {
+test "an hour on a mark lies inside the outlooks, though its shift goes on" {
   expect on_marks(15, [(-100, 140)], [], from: 17) == [30]
   expect on_marks(60, [(520, 900)], [], from: 40) == [540]
 }

@@ -187,7 +187,7 @@ test "a run's outcome doesn't depend on its lane or its neighbors" {
   expect simulate(runs) == runs.map(run => simulate([run])[0])
 }
 
-test "nor does its log, which ends in the outcome that it has unlogged" (seed: u32) {
+test "a run's log doesn't depend on its neighbors, and ends in its unlogged outcome" (seed: u32) {
   var rng = random.new(seed)
   columns = List.filled_by(1 + rng.below(11), _ => any_drilled_column(edit rng))
   weather = columns.map(_ => any_skies(edit rng, 3))
@@ -247,9 +247,11 @@ test "the solver agrees with the plain version around the melting point" (seed: 
   expect_plain_near_melting(seed, each(false, true))
 }
 
-test "they agree on slush that lies on a warm pond" { expect_plain_near_melting(3341, true) }
+test "the solver agrees with the plain version on slush that lies on a warm pond" {
+  expect_plain_near_melting(3341, true)
+}
 
-test "they agree on a deep pocket that barely any light reaches" {
+test "the solver agrees with the plain version on a deep pocket that barely any light reaches" {
   expect_plain_near_melting(826162225, true)
 }
 
