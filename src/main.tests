@@ -4,6 +4,22 @@ import server/scenarios { CommandResult, run_command }
 import ./samples { at, flight, pocket, section, shift, steady, survey_of, with_daily_swing }
 import ./survey { Outlook, Section, Survey }
 
+// Gives the survey to the command on standard input.
+pub fn run_on(survey: Survey, options: Str = "") -> CommandResult {
+  var outcome: CommandResult? = none
+  scenarios.run(main, autostart: false, () => {
+    outcome = run_command(options, input: json.encode(survey))
+  })
+
+  outcome else panic("the command has run")
+}
+
+pub fn expect_report_with(options: Str, survey: Survey, stdout: Str) {
+  expect run_on(survey, options) == CommandResult { stdout }
+}
+
+pub fn expect_report(survey: Survey, stdout: Str) { expect_report_with("", survey, stdout) }
+
 const example: [u8] = embed "../examples/runway.json"
 const example_report: [u8] = embed "../examples/runway.txt"
 
@@ -38,12 +54,6 @@ test "each kind of mistake has its exit code, and prints no report" with scenari
     }
 
     expect run_command("--help").stdout.contains("usage")
-  })
-}
-
-fn expect_report(survey: Survey, stdout: Str, args: Str = "") {
-  scenarios.run(main, autostart: false, () => {
-    expect run_command(args, input: json.encode(survey)) == CommandResult { stdout }
   })
 }
 
@@ -289,11 +299,9 @@ test "pockets that overlap, or that hold no water, are a mistake" with scenarios
   })
 }
 
-fn expect_sheets(survey: Survey, stdout: Str) { expect_report(survey, stdout, "--sheets") }
-
 test "the sheets follow found water as it freezes" with scenarios {
   survey = freezing_pockets()
-  expect_sheets(survey, """
+  expect_report_with("--sheets", survey, """
     4 sections under 1 outlook, from 2027-01-10 00:00 to 2027-01-10 12:00
 
     INSPECTION LIST
@@ -335,7 +343,7 @@ test "pockets may be at either end of the column, or share a cell" with scenario
   var survey = survey_of(sections, [cold_night])
   survey.flights.push(flight("Otter", at("00:00"), at("01:00")))
   survey.flights.push(flight("Otter", at("06:00"), at("07:00")))
-  expect_sheets(survey, """
+  expect_report_with("--sheets", survey, """
     3 sections under 1 outlook, from 2027-01-10 00:00 to 2027-01-10 12:00
 
     INSPECTION LIST
@@ -373,7 +381,7 @@ test "a pocket that grows gets snow for just its new melt" with scenarios {
   var survey = survey_of(sections, [steady(600.0, -6.0, 4.0, 0.1), steady(150.0, -9.0, 6.0, 0.9)])
   survey.shifts.push(shift(at("00:00"), at("01:00")))
   survey.flights.push(flight("C-17", at("10:15"), at("11:30")))
-  expect_sheets(survey, """
+  expect_report_with("--sheets", survey, """
     3 sections under 2 outlooks, from 2027-01-10 00:00 to 2027-01-10 12:00
 
     INSPECTION LIST
@@ -422,7 +430,7 @@ test "a sheet goes from water to a film, a probe and ice that has refrozen" with
   var survey = survey_of(sections, [changing])
   survey.flights.push(flight("late", at("12:00"), at("13:00")))
   survey.flights.push(flight("dawn", at("09:00"), at("10:00")))
-  expect_sheets(survey, """
+  expect_report_with("--sheets", survey, """
     6 sections under 1 outlook, from 2027-01-10 00:00 to 2027-01-10 14:00
 
     INSPECTION LIST
@@ -464,7 +472,7 @@ test "a sheet goes from water to a film, a probe and ice that has refrozen" with
 test "a flight with no sections has no table" with scenarios {
   var survey = survey_of([section("mid", -12.0)], [cold_night])
   survey.flights.push(flight("Basler", at("03:00"), at("04:00")))
-  expect_sheets(survey, """
+  expect_report_with("--sheets", survey, """
     1 section under 1 outlook, from 2027-01-10 00:00 to 2027-01-10 12:00
 
     INSPECTION LIST
@@ -493,68 +501,61 @@ test "work after a flight begins on the quarter hour" with scenarios {
   var survey = sunny_survey("06:00", ("06:00", "10:45"), 80)
   survey.sections.push(section("threshold", -15.0))
   survey.flights.push(flight("Basler", at("07:00"), at("07:23")))
-  expect_report(
-    survey,
-    """
-      2 sections under 1 outlook, from 2027-01-10 06:00 to 2027-01-10 18:00
+  expect_report_with("--round 15", survey, """
+    2 sections under 1 outlook, from 2027-01-10 06:00 to 2027-01-10 18:00
 
-      INSPECTION LIST
-      section    from              outlooks  melt mm  depth cm  starts
-      touchdown  2027-01-10 06:00    1 of 1     21.8      0-62  top 3 cm
+    INSPECTION LIST
+    section    from              outlooks  melt mm  depth cm  starts
+    touchdown  2027-01-10 06:00    1 of 1     21.8      0-62  top 3 cm
 
-      DRILL BEFORE EACH FLIGHT
-      Basler, 2027-01-10 07:00: 1 section
-        touchdown
+    DRILL BEFORE EACH FLIGHT
+    Basler, 2027-01-10 07:00: 1 section
+      touchdown
 
-      WHERE SNOW WOULD PREVENT MELT
-      section         needs mm  planned mm  melt mm  with plan
-      touchdown  no thin cover          80     21.8        2.6
+    WHERE SNOW WOULD PREVENT MELT
+    section         needs mm  planned mm  melt mm  with plan
+    touchdown  no thin cover          80     21.8        2.6
 
-      SNOW-SPREADING: 4 of 4 free hours
-      from              to     section    add mm
-      2027-01-10 06:00  07:00  touchdown      20
-      2027-01-10 07:30  08:30  touchdown      20
-      2027-01-10 08:30  09:30  touchdown      20
-      2027-01-10 09:30  10:30  touchdown      20
+    SNOW-SPREADING: 4 of 4 free hours
+    from              to     section    add mm
+    2027-01-10 06:00  07:00  touchdown      20
+    2027-01-10 07:30  08:30  touchdown      20
+    2027-01-10 08:30  09:30  touchdown      20
+    2027-01-10 09:30  10:30  touchdown      20
 
-      Energy balances in every column, to 0.000 J/m2 (the tolerance is 0.012).
+    Energy balances in every column, to 0.000 J/m2 (the tolerance is 0.012).
 
-      """,
-    "--round 15",
-  )
+    """)
 }
 
 test "work waits for the first mark of its shift" with scenarios {
-  expect_report(
-    sunny_survey("06:00", ("06:15", "08:40"), 60),
-    """
-      1 section under 1 outlook, from 2027-01-10 06:00 to 2027-01-10 18:00
+  survey = sunny_survey("06:00", ("06:15", "08:40"), 60)
+  expect_report_with("--round 30", survey, """
+    1 section under 1 outlook, from 2027-01-10 06:00 to 2027-01-10 18:00
 
-      INSPECTION LIST
-      section    from              outlooks  melt mm  depth cm  starts
-      touchdown  2027-01-10 06:00    1 of 1     21.8      0-62  top 3 cm
+    INSPECTION LIST
+    section    from              outlooks  melt mm  depth cm  starts
+    touchdown  2027-01-10 06:00    1 of 1     21.8      0-62  top 3 cm
 
-      WHERE SNOW WOULD PREVENT MELT
-      section         needs mm  planned mm  melt mm  with plan
-      touchdown  no thin cover          40     21.8        5.9
+    WHERE SNOW WOULD PREVENT MELT
+    section         needs mm  planned mm  melt mm  with plan
+    touchdown  no thin cover          40     21.8        5.9
 
-      SNOW-SPREADING: 2 of 2 free hours
-      from              to     section    add mm
-      2027-01-10 06:30  07:30  touchdown      20
-      2027-01-10 07:30  08:30  touchdown      20
+    SNOW-SPREADING: 2 of 2 free hours
+    from              to     section    add mm
+    2027-01-10 06:30  07:30  touchdown      20
+    2027-01-10 07:30  08:30  touchdown      20
 
-      Energy balances in every column, to 0.000 J/m2 (the tolerance is 0.012).
+    Energy balances in every column, to 0.000 J/m2 (the tolerance is 0.012).
 
-      """,
-    "--round 30",
-  )
+    """)
 }
 
 test "snow that waits for a mark can count an hour later, and the forecast follows it"
     with scenarios {
   var survey = sunny_survey("06:10", ("06:10", "08:30"), 60)
   survey.flights.push(flight("C-17", at("12:00"), at("13:00")))
-  expect_sheets(survey, """
+  expect_report_with("--sheets", survey, """
     1 section under 1 outlook, from 2027-01-10 06:10 to 2027-01-10 18:10
 
     INSPECTION LIST
@@ -579,102 +580,90 @@ test "snow that waits for a mark can count an hour later, and the forecast follo
 
     """)
 
-  expect_report(
-    survey,
-    """
-      1 section under 1 outlook, from 2027-01-10 06:10 to 2027-01-10 18:10
+  expect_report_with("--round 15 --sheets", survey, """
+    1 section under 1 outlook, from 2027-01-10 06:10 to 2027-01-10 18:10
 
-      INSPECTION LIST
-      section    from              outlooks  melt mm  depth cm  starts
-      touchdown  2027-01-10 06:10    1 of 1     21.8      0-62  top 3 cm
+    INSPECTION LIST
+    section    from              outlooks  melt mm  depth cm  starts
+    touchdown  2027-01-10 06:10    1 of 1     21.8      0-62  top 3 cm
 
-      DRILL BEFORE EACH FLIGHT
-      C-17, 2027-01-10 12:00: 1 section
-        section    water mm  outlooks  wet cm  depth cm
-        touchdown      11.4    1 of 1    0-53      0-62
+    DRILL BEFORE EACH FLIGHT
+    C-17, 2027-01-10 12:00: 1 section
+      section    water mm  outlooks  wet cm  depth cm
+      touchdown      11.4    1 of 1    0-53      0-62
 
-      WHERE SNOW WOULD PREVENT MELT
-      section         needs mm  planned mm  melt mm  with plan
-      touchdown  no thin cover          40     21.8        5.9
+    WHERE SNOW WOULD PREVENT MELT
+    section         needs mm  planned mm  melt mm  with plan
+    touchdown  no thin cover          40     21.8        5.9
 
-      SNOW-SPREADING: 2 of 2 free hours
-      from              to     section    add mm
-      2027-01-10 06:15  07:15  touchdown      20
-      2027-01-10 07:15  08:15  touchdown      20
+    SNOW-SPREADING: 2 of 2 free hours
+    from              to     section    add mm
+    2027-01-10 06:15  07:15  touchdown      20
+    2027-01-10 07:15  08:15  touchdown      20
 
-      Energy balances in every column, to 0.000 J/m2 (the tolerance is 0.012).
+    Energy balances in every column, to 0.000 J/m2 (the tolerance is 0.012).
 
-      """,
-    "--round 15 --sheets",
-  )
+    """)
 }
 
 test "an hour that would begin before the outlooks do isn't free" with scenarios {
-  expect_report(
-    sunny_survey("06:17", ("05:00", "09:20"), 60),
-    """
-      1 section under 1 outlook, from 2027-01-10 06:17 to 2027-01-10 18:17
+  survey = sunny_survey("06:17", ("05:00", "09:20"), 60)
+  expect_report_with("--round 15", survey, """
+    1 section under 1 outlook, from 2027-01-10 06:17 to 2027-01-10 18:17
 
-      INSPECTION LIST
-      section    from              outlooks  melt mm  depth cm  starts
-      touchdown  2027-01-10 06:17    1 of 1     21.8      0-62  top 3 cm
+    INSPECTION LIST
+    section    from              outlooks  melt mm  depth cm  starts
+    touchdown  2027-01-10 06:17    1 of 1     21.8      0-62  top 3 cm
 
-      WHERE SNOW WOULD PREVENT MELT
-      section         needs mm  planned mm  melt mm  with plan
-      touchdown  no thin cover          40     21.8        5.9
+    WHERE SNOW WOULD PREVENT MELT
+    section         needs mm  planned mm  melt mm  with plan
+    touchdown  no thin cover          40     21.8        5.9
 
-      SNOW-SPREADING: 2 of 2 free hours
-      from              to     section    add mm
-      2027-01-10 06:30  07:30  touchdown      20
-      2027-01-10 07:30  08:30  touchdown      20
+    SNOW-SPREADING: 2 of 2 free hours
+    from              to     section    add mm
+    2027-01-10 06:30  07:30  touchdown      20
+    2027-01-10 07:30  08:30  touchdown      20
 
-      Energy balances in every column, to 0.000 J/m2 (the tolerance is 0.012).
+    Energy balances in every column, to 0.000 J/m2 (the tolerance is 0.012).
 
-      """,
-    "--round 15",
-  )
+    """)
 }
 
 test "an hour that would end after the outlooks do isn't free" with scenarios {
-  expect_report(
-    sunny_survey("06:40", ("08:40", "13:00"), 80, hours: 6),
-    """
-      1 section under 1 outlook, from 2027-01-10 06:40 to 2027-01-10 12:40
+  survey = sunny_survey("06:40", ("08:40", "13:00"), 80, hours: 6)
+  expect_report_with("--round 60", survey, """
+    1 section under 1 outlook, from 2027-01-10 06:40 to 2027-01-10 12:40
 
-      INSPECTION LIST
-      section    from              outlooks  melt mm  depth cm  starts
-      touchdown  2027-01-10 06:40    1 of 1      9.3      0-53  top 3 cm
+    INSPECTION LIST
+    section    from              outlooks  melt mm  depth cm  starts
+    touchdown  2027-01-10 06:40    1 of 1      9.3      0-53  top 3 cm
 
-      WHERE SNOW WOULD PREVENT MELT
-      section    needs mm  planned mm  melt mm  with plan
-      touchdown        60          40      9.3        6.5
+    WHERE SNOW WOULD PREVENT MELT
+    section    needs mm  planned mm  melt mm  with plan
+    touchdown        60          40      9.3        6.5
 
-      SNOW-SPREADING: 2 of 3 free hours
-      from              to     section    add mm
-      2027-01-10 09:00  10:00  touchdown      20
-      2027-01-10 10:00  11:00  touchdown      20
+    SNOW-SPREADING: 2 of 3 free hours
+    from              to     section    add mm
+    2027-01-10 09:00  10:00  touchdown      20
+    2027-01-10 10:00  11:00  touchdown      20
 
-      Energy balances in every column, to 0.000 J/m2 (the tolerance is 0.006).
+    Energy balances in every column, to 0.000 J/m2 (the tolerance is 0.006).
 
-      """,
-    "--round 60",
-  )
+    """)
 }
 
 test "work on marks waits for a flight to clear, and ends within its shift" with scenarios {
   var survey = sunny_survey("06:00", ("06:00", "09:25"), 100)
   survey.shifts.push(shift(at("10:10"), at("12:10")))
   survey.flights.push(flight("Basler", at("07:00"), at("07:22")))
-  scenarios.run(main, autostart: false, () => {
-    expect run_command("--round 15", input: json.encode(survey)).stdout.contains("""
-      SNOW-SPREADING: 3 of 3 free hours
-      from              to     section    add mm
-      2027-01-10 06:00  07:00  touchdown      20
-      2027-01-10 07:30  08:30  touchdown      20
-      2027-01-10 10:15  11:15  touchdown      20
+  expect run_on(survey, "--round 15").stdout.contains("""
+    SNOW-SPREADING: 3 of 3 free hours
+    from              to     section    add mm
+    2027-01-10 06:00  07:00  touchdown      20
+    2027-01-10 07:30  08:30  touchdown      20
+    2027-01-10 10:15  11:15  touchdown      20
 
-      """)
-  })
+    """)
 }
 
 test "--round takes its five values, and no others" with scenarios {
@@ -792,7 +781,7 @@ test "ice that's awash has a film, and ice under wet snow doesn't" with scenario
   survey.flights.push(flight("Basler", at("15:00"), at("16:00")))
   survey.flights.push(flight("C-17", at("16:00", day: 11), at("17:00", day: 11)))
   survey.flights.push(flight("Otter", at("23:00", day: 11), at("00:00", day: 12)))
-  expect_sheets(survey, """
+  expect_report_with("--sheets", survey, """
     2 sections under 1 outlook, from 2027-01-10 00:00 to 2027-01-12 00:00
 
     INSPECTION LIST
@@ -824,47 +813,43 @@ test "an hour between two flights begins on the first mark that's clear" with sc
     survey.flights.push(flight("Otter {number}", at("{hour}:00"), at("{hour}:10")))
   }
 
-  expect_report(
-    survey,
-    """
-      1 section under 1 outlook, from 2027-01-10 00:00 to 2027-01-11 00:00
+  expect_report_with("--round 30", survey, """
+    1 section under 1 outlook, from 2027-01-10 00:00 to 2027-01-11 00:00
 
-      INSPECTION LIST
-      section    from              outlooks  melt mm  depth cm  starts
-      touchdown  2027-01-10 02:00    1 of 1     24.1      0-53  hidden
+    INSPECTION LIST
+    section    from              outlooks  melt mm  depth cm  starts
+    touchdown  2027-01-10 02:00    1 of 1     24.1      0-53  hidden
 
-      DRILL BEFORE EACH FLIGHT
-      Otter 1, 2027-01-10 06:00: 1 section
-        touchdown
-      Otter 2, 2027-01-10 08:00: 1 section
-        touchdown
-      Otter 3, 2027-01-10 10:00: 1 section
-        touchdown
-      Otter 4, 2027-01-10 12:00: 1 section
-        touchdown
-      Otter 5, 2027-01-10 14:00: 1 section
-        touchdown
-      Otter 6, 2027-01-10 16:00: 1 section
-        touchdown
+    DRILL BEFORE EACH FLIGHT
+    Otter 1, 2027-01-10 06:00: 1 section
+      touchdown
+    Otter 2, 2027-01-10 08:00: 1 section
+      touchdown
+    Otter 3, 2027-01-10 10:00: 1 section
+      touchdown
+    Otter 4, 2027-01-10 12:00: 1 section
+      touchdown
+    Otter 5, 2027-01-10 14:00: 1 section
+      touchdown
+    Otter 6, 2027-01-10 16:00: 1 section
+      touchdown
 
-      WHERE SNOW WOULD PREVENT MELT
-      section    needs mm  planned mm  melt mm  with plan
-      touchdown        80         120     24.1        6.3
+    WHERE SNOW WOULD PREVENT MELT
+    section    needs mm  planned mm  melt mm  with plan
+    touchdown        80         120     24.1        6.3
 
-      SNOW-SPREADING: 6 of 6 free hours
-      from              to     section    add mm
-      2027-01-10 06:30  07:30  touchdown      20
-      2027-01-10 08:30  09:30  touchdown      20
-      2027-01-10 10:30  11:30  touchdown      20
-      2027-01-10 12:30  13:30  touchdown      20
-      2027-01-10 14:30  15:30  touchdown      20
-      2027-01-10 16:30  17:30  touchdown      20
+    SNOW-SPREADING: 6 of 6 free hours
+    from              to     section    add mm
+    2027-01-10 06:30  07:30  touchdown      20
+    2027-01-10 08:30  09:30  touchdown      20
+    2027-01-10 10:30  11:30  touchdown      20
+    2027-01-10 12:30  13:30  touchdown      20
+    2027-01-10 14:30  15:30  touchdown      20
+    2027-01-10 16:30  17:30  touchdown      20
 
-      Energy balances in every column, to 0.000 J/m2 (the tolerance is 0.024).
+    Energy balances in every column, to 0.000 J/m2 (the tolerance is 0.024).
 
-      """,
-    "--round 30",
-  )
+    """)
 }
 
 test "work waits for the next mark when a flight clears just after one" with scenarios {
@@ -872,32 +857,28 @@ test "work waits for the next mark when a flight clears just after one" with sce
   var survey = survey_of([section("touchdown", -2.0, dust: 0.5)], [sunny], max_cover_mm: 100)
   survey.shifts.push(shift(at("00:05"), at("03:40")))
   survey.flights.push(flight("Basler", at("01:00"), at("01:22")))
-  expect_report(
-    survey,
-    """
-      1 section under 1 outlook, from 2027-01-10 00:00 to 2027-01-10 12:00
+  expect_report_with("--round 15", survey, """
+    1 section under 1 outlook, from 2027-01-10 00:00 to 2027-01-10 12:00
 
-      INSPECTION LIST
-      section    from              outlooks  melt mm  depth cm  starts
-      touchdown  2027-01-10 02:00    1 of 1      9.2      3-45  hidden
+    INSPECTION LIST
+    section    from              outlooks  melt mm  depth cm  starts
+    touchdown  2027-01-10 02:00    1 of 1      9.2      3-45  hidden
 
-      DRILL BEFORE EACH FLIGHT
-      Basler, 2027-01-10 01:00: 0 sections
+    DRILL BEFORE EACH FLIGHT
+    Basler, 2027-01-10 01:00: 0 sections
 
-      WHERE SNOW WOULD PREVENT MELT
-      section    needs mm  planned mm  melt mm  with plan
-      touchdown        40          40      9.2        1.3
+    WHERE SNOW WOULD PREVENT MELT
+    section    needs mm  planned mm  melt mm  with plan
+    touchdown        40          40      9.2        1.3
 
-      SNOW-SPREADING: 2 of 2 free hours
-      from              to     section    add mm
-      2027-01-10 01:30  02:30  touchdown      20
-      2027-01-10 02:30  03:30  touchdown      20
+    SNOW-SPREADING: 2 of 2 free hours
+    from              to     section    add mm
+    2027-01-10 01:30  02:30  touchdown      20
+    2027-01-10 02:30  03:30  touchdown      20
 
-      Energy balances in every column, to 0.000 J/m2 (the tolerance is 0.012).
+    Energy balances in every column, to 0.000 J/m2 (the tolerance is 0.012).
 
-      """,
-    "--round 15",
-  )
+    """)
 }
 
 test "a pocket under a frozen top is hidden, though the surface melted before it" with scenarios {
@@ -907,7 +888,7 @@ test "a pocket under a frozen top is hidden, though the surface melted before it
   clearing.wind_m_s[..3].fill(10.0)
   var survey = survey_of([section("touchdown", -3.0, dust: 0.5)], [clearing], max_cover_mm: 100)
   survey.flights.push(flight("C-17", at("22:00", day: 11), at("23:00", day: 11)))
-  expect_sheets(survey, """
+  expect_report_with("--sheets", survey, """
     1 section under 1 outlook, from 2027-01-10 00:00 to 2027-01-12 00:00
 
     INSPECTION LIST
@@ -934,8 +915,6 @@ test "a word processor's hyphen doesn't make a new section" with scenarios {
   names: List<Text> = ["mid-1", "mid\u{2011}1"]
   sunny = steady(600.0, -6.0, 4.0, 0.1)
   survey = survey_of(names.map(name => section(name, -2.0, dust: 0.5)), [sunny])
-  scenarios.run(main, autostart: false, () => {
-    expect run_command("", input: json.encode(survey))
-      == CommandResult { exit_code: 1, stderr: "runway-melt: two sections are named mid-1\n" }
-  })
+  expect run_on(survey)
+    == CommandResult { exit_code: 1, stderr: "runway-melt: two sections are named mid-1\n" }
 }
