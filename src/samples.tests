@@ -66,6 +66,8 @@ pub fn steady(
   }
 }
 
+pub const cold_night = steady(0.0, -10.0, 5.0, cloud: 1.0)
+
 // Adds a daily swing to the sunlight and the air, which peaks at 13:00.
 pub fn with_daily_swing(take outlook: Outlook, sunlight: F64, air_c: F64) -> Outlook {
   for hour in 0..outlook.air_c.size {
