@@ -1,7 +1,7 @@
 // These tests run the real main on a simulated machine.
 import json
 import server/scenarios { CommandResult, run_command }
-import ./samples { cold_night, pocket, section, steady, survey_of }
+import ./samples { at, flight, cold_night, pocket, section, steady, survey_of }
 import ./survey { Survey }
 
 // Gives the survey to the command on standard input.
@@ -80,4 +80,15 @@ test "a word processor's hyphen doesn't make a new section" with scenarios {
   survey = survey_of(names.map(name => section(name, -2.0, dust: 0.5)), [sunny])
   expect run_on(survey)
     == CommandResult { exit_code: 1, stderr: "runway-melt: two sections are named mid-1\n" }
+}
+
+test "a flight that ends a minute after the outlooks do is a mistake" with scenarios {
+  sections = [section("touchdown", -2.0, dust: 0.5)]
+  var survey = survey_of(sections, [steady(600.0, -6.0, 4.0, 0.1)], max_cover_mm: 100)
+  survey.flights.push(flight("C-17", at("11:00"), at("12:01")))
+  expect run_on(survey) == CommandResult {
+    exit_code: 1,
+    stderr: "runway-melt: flight C-17 must end within the outlooks, "
+      + "from 2027-01-10 00:00 to 2027-01-10 12:00\n",
+  }
 }

@@ -218,3 +218,75 @@ test "a flight's list names a section that has a double quote or a comma" with s
 
     """)
 }
+
+test "a flight's long list of names goes on to another line" with scenarios {
+  sections = List.filled_by(9, i => {
+    section("centreline {i + 1}00 m", if i == 3 { -9.0 } else { 0.0 })
+  })
+
+  var survey =
+    survey_of(sections, [steady(0.0, -15.0, 5.0, cloud: 1.0, hours: 2)], max_cover_mm: 100)
+  survey.flights.push(flight("C-17", at("01:00"), at("02:00")))
+  expect_report(survey, """
+    9 sections under 1 outlook, from 2027-01-10 00:00 to 2027-01-10 02:00
+
+    INSPECTION LIST
+    section           from              outlooks  melt mm  depth cm  starts
+    centreline 100 m  2027-01-10 00:00    0 of 1     none        10  probe at 0 C
+    centreline 200 m  2027-01-10 00:00    0 of 1     none        10  probe at 0 C
+    centreline 300 m  2027-01-10 00:00    0 of 1     none        10  probe at 0 C
+    centreline 500 m  2027-01-10 00:00    0 of 1     none        10  probe at 0 C
+    centreline 600 m  2027-01-10 00:00    0 of 1     none        10  probe at 0 C
+    centreline 700 m  2027-01-10 00:00    0 of 1     none        10  probe at 0 C
+    centreline 800 m  2027-01-10 00:00    0 of 1     none        10  probe at 0 C
+    centreline 900 m  2027-01-10 00:00    0 of 1     none        10  probe at 0 C
+
+    DRILL BEFORE EACH FLIGHT
+    C-17, 2027-01-10 01:00: 8 sections
+      centreline 100 m, centreline 200 m, centreline 300 m, centreline 500 m, centreline 600 m,
+      centreline 700 m, centreline 800 m, centreline 900 m
+
+    SNOW-SPREADING: 0 of 0 free hours
+
+    Energy balances in every column, to 0.000 J/m2 (the tolerance is 0.002).
+
+    """)
+}
+
+test "names that are nearly alike print as they were entered, and flights in order" with scenarios {
+  sections = [
+    section("mid\u{2013}1", -1.0, dust: 0.5),
+    section("Mid-1", -3.0, dust: 0.5),
+    section("mid-l", -5.0, dust: 0.5),
+  ]
+
+  var survey = survey_of(sections, [steady(600.0, -6.0, 4.0, 0.1)], max_cover_mm: 100)
+  survey.flights.push(flight("C-17", at("04:00"), at("05:00")))
+  survey.flights.push(flight("Basler", at("01:00"), at("01:30")))
+  expect_report(survey, """
+    3 sections under 1 outlook, from 2027-01-10 00:00 to 2027-01-10 12:00
+
+    INSPECTION LIST
+    section  from              outlooks  melt mm  depth cm  starts
+    mid\u{2013}1    2027-01-10 01:00    1 of 1     12.4      6-62  hidden
+    Mid-1    2027-01-10 03:00    1 of 1      6.8      6-37  hidden
+    mid-l    2027-01-10 06:00    1 of 1      3.3      6-25  hidden
+
+    DRILL BEFORE EACH FLIGHT
+    Basler, 2027-01-10 01:00: 1 section
+      mid\u{2013}1
+    C-17, 2027-01-10 04:00: 2 sections
+      mid\u{2013}1, Mid-1
+
+    WHERE SNOW WOULD PREVENT MELT
+    section  needs mm  planned mm  melt mm  with plan
+    mid\u{2013}1          80           0     12.4       12.4
+    Mid-1          40           0      6.8        6.8
+    mid-l          20           0      3.3        3.3
+
+    SNOW-SPREADING: 0 of 0 free hours
+
+    Energy balances in every column, to 0.000 J/m2 (the tolerance is 0.012).
+
+    """)
+}

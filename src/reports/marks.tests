@@ -272,3 +272,28 @@ test "--round takes its five values, and no others" with scenarios {
     expect refused.stderr.contains("--round")
   }
 }
+
+test "if --round is given twice, the last value is the one that's used" with scenarios {
+  sections = [section("touchdown", -1.0, dust: 0.8)]
+  var survey = survey_of(sections, [steady(600.0, -6.0, 4.0, 0.1)], max_cover_mm: 100)
+  survey.shifts.push(shift(at("00:02"), at("02:30")))
+  expect_report_with("--round 60 --round 10", survey, """
+    1 section under 1 outlook, from 2027-01-10 00:00 to 2027-01-10 12:00
+
+    INSPECTION LIST
+    section    from              outlooks  melt mm  depth cm  starts
+    touchdown  2027-01-10 00:00    1 of 1     17.9      0-53  hidden
+
+    WHERE SNOW WOULD PREVENT MELT
+    section    needs mm  planned mm  melt mm  with plan
+    touchdown       100          40     17.9        5.5
+
+    SNOW-SPREADING: 2 of 2 free hours
+    from              to     section    add mm
+    2027-01-10 00:10  01:10  touchdown      20
+    2027-01-10 01:10  02:10  touchdown      20
+
+    Energy balances in every column, to 0.000 J/m2 (the tolerance is 0.012).
+
+    """)
+}
