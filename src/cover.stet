@@ -2,7 +2,6 @@
 import ./ice { step_seconds }
 import ./rows { Row, lanes, larger, latent_part }
 import ./surface { Shade, Sky, Surface }
-import ./thaw { Thaw }
 
 pub data Snow {
   heat: F64 = 0.0,
@@ -18,27 +17,29 @@ pub fn Snow.add(edit self, depth_mm: Int, temperature: F64) -> F64 {
   latent_before = @latent_heat()
   @mass += mass
   @heat += heat
+  @unmelted_mass += mass
 
   // Meltwater that's above 0 melts some of the new snow at once.
-  @unmelted_mass =
-    left_unmelted(@unmelted_mass + mass, latent_before, @heat, @mass * ice.latent_heat)
+  @unmelted_mass = @left_unmelted(latent_before, has_melted_last: false)
   heat
 }
 
-pub fn Snow.latent_heat(self) -> F64 { latent_part(@heat, @mass * ice.latent_heat) }
+pub inline fn Snow.latent_heat(self) -> F64 { latent_part(@heat, @mass * ice.latent_heat) }
 
-// Of a cover that now has `heat`, and would all melt with `range`.
-inline fn left_unmelted(unmelted_mass: F64, latent_before: F64, heat: F64, range: F64) -> F64 {
-  melted_mass = larger(latent_part(heat, range) - latent_before, 0.0) * (1.0 / ice.latent_heat)
-
-  // Rounding mustn't leave a speck of snow in a cover that's all water.
-  if heat >= range { 0.0 } else { larger(unmelted_mass - melted_mass, 0.0) }
+// Returns the mass that's still snow, now that the cover's heat has changed. This is the only rule
+// for that: whatever latent heat the cover has gained has melted some. None is left if the cover is
+// all water, where rounding could leave a speck, or if a Thaw melted the last of it along the way,
+// though some may have refrozen since.
+inline fn Snow.left_unmelted(self, latent_before: F64, has_melted_last: Bool) -> F64 {
+  melted_mass = larger(@latent_heat() - latent_before, 0.0) * (1.0 / ice.latent_heat)
+  is_all_water = @heat >= @mass * ice.latent_heat
+  if is_all_water or has_melted_last { 0.0 } else { larger(@unmelted_mass - melted_mass, 0.0) }
 }
 
 pub type Cover {
   pub readonly heat: Row = [0.0; lanes],
-  mass: Row = [0.0; lanes],
-  unmelted_mass: Row = [0.0; lanes],
+  pub readonly mass: Row = [0.0; lanes],
+  pub readonly unmelted_mass: Row = [0.0; lanes],
   dust: Row = [0.0; lanes],
 
   // Each lane's Shade is costly, and most hours leave it as it was.
@@ -53,7 +54,7 @@ pub type Cover {
 
 pub fn Cover.new() -> Cover { Cover {} }
 
-pub fn Cover.snow(self, lane: Size) -> Snow {
+pub inline fn Cover.snow(self, lane: Size) -> Snow {
   Snow { heat: @heat[lane], mass: @mass[lane], unmelted_mass: @unmelted_mass[lane] }
 }
 
@@ -130,20 +131,6 @@ pub inline fn Cover.begin_hour(edit self, skies: [Sky; lanes]) -> Exchange {
   hour
 }
 
-pub inline fn Cover.begin_thaw(self, hour: Exchange) -> Thaw {
-  var most = [0.0; lanes], slope = [0.0; lanes], last_heat = [0.0; lanes]
-  for k in 0..lanes {
-    // A top that's free to warm sheds this share of the gain, which is none on bare ice.
-    shed = hour.snow_resistance[k] * hour.outside_conductance[k]
-    most[k] = step_seconds * larger(hour.gain_at_zero[k], 0.0) * shed
-    slope[k] = step_seconds * hour.outside_conductance[k]
-      / (@mass[k] * ice.specific_heat + step_seconds * hour.ice_conductance[k])
-    last_heat[k] = larger(@heat[k], 0.0) + @unmelted_mass[k] * ice.latent_heat
-  }
-
-  Thaw(most, slope, last_heat)
-}
-
 inline fn Cover.update_shade(edit self) {
   for k in 0..lanes {
     shade = Shade(@dust[k], @unmelted_mass[k] * (1.0 / surface.snow_density))
@@ -158,14 +145,14 @@ inline fn Cover.update_shade(edit self) {
   @is_shade_stale = false
 }
 
-// Takes the heat that the hour's steps left in the snow.
-pub inline fn Cover.end_hour(edit self, heat: Row, snow_range: Row, thaw: Thaw) {
+// Takes the heat that the hour's steps left in the snow, and its Thaw's `has_melted_last`.
+pub inline fn Cover.end_hour(edit self, heat: Row, has_melted_last: Row) {
   var changed: u8 = 0
   for k in 0..lanes {
-    latent_before = latent_part(@heat[k], snow_range[k])
-    unmelted_mass = if thaw.has_ended(k) { 0.0 } else { @unmelted_mass[k] }
-    left = left_unmelted(unmelted_mass, latent_before, heat[k], snow_range[k])
-    changed |= if left < @unmelted_mass[k] { u8(1) << k } else { 0 }
+    before = @snow(k)
+    after = Snow { ..before, heat: heat[k] }
+    left = after.left_unmelted(before.latent_heat(), has_melted_last[k] > 0.0)
+    changed |= if left < before.unmelted_mass { u8(1) << k } else { 0 }
     @unmelted_mass[k] = left
     @heat[k] = heat[k]
   }

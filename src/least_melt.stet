@@ -13,6 +13,7 @@ import ./cover { Cover, Exchange }
 import ./ice { cell_mass, cells, conductance_below, melting_range, step_gain, step_seconds }
 import ./rows { Row, Rows, any_reaches, lanes, larger, smaller }
 import ./solver { State }
+import ./thaw { Thaw }
 import ./weather { Run, Weather }
 
 fn weight_above(cell: Int) -> F64 {
@@ -179,7 +180,7 @@ inline fn Batch.try_hour(edit self, liquid: Size, wet: Size, hour: Exchange) -> 
     top_light[k] = step_gain[0] * hour.light_in_ice[k]
   }
 
-  var snow_heat = copy @cover.heat, thaw = @cover.begin_thaw(hour)
+  var snow_heat = copy @cover.heat, thaw = Thaw(@cover, hour)
   var all_sensible = [0.0; lanes], all_added = [0.0; lanes]
   var peak = copy heat[min(liquid, cells - 1)]
   for _ in 0..ice.steps_per_hour {
@@ -255,7 +256,7 @@ inline fn Batch.try_hour(edit self, liquid: Size, wet: Size, hour: Exchange) -> 
       - step_seconds * lost_outside
   }
 
-  @cover.end_hour(snow_heat, hour.snow_range, thaw)
+  @cover.end_hour(snow_heat, thaw.has_melted_last)
   true
 }
 

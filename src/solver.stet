@@ -9,6 +9,7 @@ import ./cover { Cover, Exchange, Snow }
 import ./ice { Column, cell_mass, cells, conductance_below, melting_range, step_gain, step_seconds }
 import ./rows { Row, Rows, any_reaches, lanes, larger, latent_part, smaller }
 import ./surface { Sky }
+import ./thaw { Thaw }
 import ./weather { Run, Weather }
 
 // In J/m². Rounding errors add up with the length of a run, so this does too.
@@ -303,7 +304,7 @@ inline fn temperature_in(cell: Size, heat: F64, liquid: Size, wet: Size) -> F64 
 // those melts entirely, it changes nothing and returns false.
 inline fn Batch.try_hour(edit self, liquid: Size, wet: Size, hour: Exchange) -> Bool {
   if any_liquid(@heat, liquid, wet) { return false }
-  var heat = copy @heat, peak = copy @heat, thaw = @cover.begin_thaw(hour)
+  var heat = copy @heat, peak = copy @heat, thaw = Thaw(@cover, hour)
   var snow_heat = copy @cover.heat, from_outside = [0.0; lanes], warmest_face = [0.0; lanes]
   for _ in 0..ice.steps_per_hour {
     // The cover may be as thin as nothing, so its step is implicit. `driven` is the heat that it
@@ -353,7 +354,7 @@ inline fn Batch.try_hour(edit self, liquid: Size, wet: Size, hour: Exchange) -> 
   }
 
   was_awash = @cover.awash()
-  @cover.end_hour(snow_heat, hour.snow_range, thaw)
+  @cover.end_hour(snow_heat, thaw.has_melted_last)
   @record_melt(peak, wet)
   @record_film(warmest_face, was_awash, @cover.awash())
   @heat = heat

@@ -3,29 +3,39 @@
 // A cover is one cell, so a step takes its temperature to run in a straight line from its middle to
 // its top. If that puts the top above 0, the air carries off heat that should have warmed or melted
 // the snow. This gives that heat back, until the last of the snow melts. Heat is in J/m².
+import ./cover { Cover, Exchange }
+import ./ice { step_seconds }
 import ./rows { Row, any_exceeds, lanes, larger, smaller }
 
 const out_of_reach = F64.infinity()
 
-// For one hour.
+// For one hour. A step gives back `most` if it leaves the middle of the cover at 0, and `slope`
+// less for each J/m² that it's short of that.
 pub type Thaw {
   is_on: Bool = false,
   most: Row = [0.0; lanes],
   slope: Row = [0.0; lanes],
-  last_heat: Row = [0.0; lanes],
-  has_melted_all: Row = [0.0; lanes],  // 1 or 0
+  last_heat: Row = [0.0; lanes],                     // the cover's heat as its last snow melts
+  pub readonly has_melted_last: Row = [0.0; lanes],  // 1 once a step has reached that, or else 0
 }
 
-// A step gives back `most` if it leaves the middle of the cover at 0, and `slope` less for each
-// J/m² that it's short of that. The last snow melts once the cover has `last_heat`.
-pub inline fn Thaw.new(most: Row, slope: Row, last_heat: Row) -> Thaw {
-  var thaw = Thaw { is_on: any_exceeds(most, 0.0), most, slope }
-
-  // A lane with nothing to give back does the same whether or not its neighbors turn this on.
+pub inline fn Thaw.new(cover: Cover, hour: Exchange) -> Thaw {
+  var thaw = Thaw {}
   for k in 0..lanes {
-    thaw.last_heat[k] = if most[k] > 0.0 { last_heat[k] } else { out_of_reach }
+    // A top that's free to warm sheds this share of the gain, which is none on bare ice.
+    shed = hour.snow_resistance[k] * hour.outside_conductance[k]
+    thaw.most[k] = step_seconds * larger(hour.gain_at_zero[k], 0.0) * shed
+
+    // A colder middle has a colder top, from which the air carries off less.
+    thaw.slope[k] = step_seconds * hour.outside_conductance[k]
+      / (cover.mass[k] * ice.specific_heat + step_seconds * hour.ice_conductance[k])
+
+    // A lane with nothing to give back does the same whether or not its neighbors turn this on.
+    last_heat = larger(cover.heat[k], 0.0) + cover.unmelted_mass[k] * ice.latent_heat
+    thaw.last_heat[k] = if thaw.most[k] > 0.0 { last_heat } else { out_of_reach }
   }
 
+  thaw.is_on = any_exceeds(thaw.most, 0.0)
   thaw
 }
 
@@ -48,12 +58,10 @@ pub inline fn Thaw.step(edit self, heat: Row, edit driven: Row) -> Row {
       added[k] *= if is_last { share } else { 1.0 }
       @most[k] = if is_last { 0.0 } else { @most[k] }
       @last_heat[k] = if is_last { out_of_reach } else { @last_heat[k] }
-      @has_melted_all[k] = if is_last { 1.0 } else { @has_melted_all[k] }
+      @has_melted_last[k] = if is_last { 1.0 } else { @has_melted_last[k] }
     }
   }
 
   for k in 0..lanes { driven[k] += added[k] }
   added
 }
-
-pub inline fn Thaw.has_ended(self, lane: Size) -> Bool { @has_melted_all[lane] > 0.0 }
