@@ -66,15 +66,16 @@ pub fn Cover.load(edit self, lane: Size, snow: Snow, dust: F64) {
   @is_shade_stale = true
 }
 
-// This is above 0 in a lane whose snow has all melted, while some of that water is unfrozen.
-pub inline fn Cover.awash(self) -> Row {
-  var water = [0.0; lanes]
+// Ice is awash if its snow has all melted, while some of that water is unfrozen.
+pub inline fn Cover.is_awash(self) -> [Bool; lanes] {
+  var is_awash = [false; lanes]
   for k in 0..lanes {
-    latent = latent_part(@heat[k], @mass[k] * ice.latent_heat)
-    water[k] = if @unmelted_mass[k] > 0.0 { 0.0 } else { latent }
+    snow = @snow(k)
+    (has_snow, has_water) = (snow.unmelted_mass > 0.0, snow.latent_heat() > 0.0)
+    is_awash[k] = has_water and not has_snow
   }
 
-  water
+  is_awash
 }
 
 // Spread snow is dry, and otherwise as warm as the air. Returns the heat that it brings.

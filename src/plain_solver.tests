@@ -71,8 +71,8 @@ fn State.add_snow(edit self, depth_mm: Int, temperature: F64) -> F64 {
   latent_before = latent_part(@snow_heat, @snow_mass * ice.latent_heat)
   @snow_mass += mass
   @snow_heat += heat
-  thaw = latent_part(@snow_heat, @snow_mass * ice.latent_heat) - latent_before
-  lost_mass = max(thaw, 0.0) * (1.0 / ice.latent_heat)
+  gain = latent_part(@snow_heat, @snow_mass * ice.latent_heat) - latent_before
+  lost_mass = max(gain, 0.0) * (1.0 / ice.latent_heat)
   @unmelted_snow_mass = max(@unmelted_snow_mass + mass - lost_mass, 0.0)
   if @snow_heat >= @snow_mass * ice.latent_heat { @unmelted_snow_mass = 0.0 }
   heat
@@ -138,14 +138,14 @@ fn State.pass_hour(edit self, column: ice.Column, sky: Sky) {
   }
 
   @supplied += step_seconds * from_outside + 3600.0 * (top.light_in_cover + top.light_in_ice)
-  snow_thaw = latent_part(snow_heat, snow_range) - latent_part(@snow_heat, snow_range)
-  lost_mass = max(snow_thaw, 0.0) * (1.0 / ice.latent_heat)
+  snow_gain = latent_part(snow_heat, snow_range) - latent_part(@snow_heat, snow_range)
+  lost_mass = max(snow_gain, 0.0) * (1.0 / ice.latent_heat)
   @unmelted_snow_mass = max(@unmelted_snow_mass - lost_mass, 0.0)
   if snow_heat >= snow_range { @unmelted_snow_mass = 0.0 }
   @snow_heat = snow_heat
   for cell in 0..cells {
-    thaw = latent_part(peak[cell], melting_range) - latent_part(heat_before[cell], melting_range)
-    @melted_mm += thaw * (cell_mass[cell] / melting_range)
+    gain = latent_part(peak[cell], melting_range) - latent_part(heat_before[cell], melting_range)
+    @melted_mm += gain * (cell_mass[cell] / melting_range)
     @most_heat[cell] = max(peak[cell], @most_heat[cell])
   }
 

@@ -353,10 +353,10 @@ inline fn Batch.try_hour(edit self, liquid: Size, wet: Size, hour: Exchange) -> 
     @supplied[k] += step_seconds * from_outside[k] + 3600.0 * light
   }
 
-  was_awash = @cover.awash()
+  was_awash = @cover.is_awash()
   @cover.end_hour(snow_heat, thaw.has_melted_last)
   @record_melt(peak, wet)
-  @record_film(warmest_face, was_awash, @cover.awash())
+  @record_film(warmest_face, was_awash, @cover.is_awash())
   @heat = heat
   true
 }
@@ -375,8 +375,9 @@ inline fn Batch.record_melt(edit self, peak: Rows, wet: Size) {
   var melted_mm = copy @melted_mm, most_before = [0.0; lanes], most_during = [0.0; lanes]
   for cell in 0..wet {
     for k in 0..lanes {
-      thaw = latent_part(peak[cell][k], melting_range) - latent_part(@heat[cell][k], melting_range)
-      melted_mm[k] += thaw * (cell_mass[cell] / melting_range)
+      latent_before = latent_part(@heat[cell][k], melting_range)
+      growth = latent_part(peak[cell][k], melting_range) - latent_before
+      melted_mm[k] += growth * (cell_mass[cell] / melting_range)
       @most_heat[cell][k] = larger(peak[cell][k], @most_heat[cell][k])
       most_before[k] = larger(@heat[cell][k], most_before[k])
       most_during[k] = larger(peak[cell][k], most_during[k])
@@ -391,9 +392,14 @@ inline fn Batch.record_melt(edit self, peak: Rows, wet: Size) {
   }
 }
 
-inline fn Batch.record_film(edit self, warmest_face: Row, was_awash: Row, is_awash: Row) {
+inline fn Batch.record_film(
+  edit self,
+  warmest_face: Row,
+  was_awash: [Bool; lanes],
+  is_awash: [Bool; lanes],
+) {
   for k in 0..lanes {
-    has_film = larger(warmest_face[k], larger(was_awash[k], is_awash[k])) > 0.0
+    has_film = warmest_face[k] > 0.0 or was_awash[k] or is_awash[k]
     @hours_with_film[k] += if has_film { 1.0 } else { 0.0 }
     @hours_before_film[k] += if @hours_with_film[k] > 0.0 { 0.0 } else { 1.0 }
   }
