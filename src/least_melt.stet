@@ -12,6 +12,7 @@ import cpu/simd512
 import ./cover { Cover, Exchange }
 import ./ice { cell_mass, cells, conductance_below, melting_range, step_gain, step_seconds }
 import ./rows { Row, Rows, any_reaches, lanes, larger, smaller }
+import ./shortcuts
 import ./solver { State }
 import ./thaw { Thaw }
 import ./weather { Run, Weather }
@@ -69,7 +70,8 @@ simd fn melted_mm(runs: [Run], states: [State], start_hour: Size, first_hour: Si
   var weather = Weather(runs, start_hour)
   for hour in start_hour..hours {
     weather.lay_snow(hour, edit batch.cover, edit batch.supplied)
-    batch.pass_hour(batch.cover.begin_hour(weather.skies(hour)))
+    exchange = batch.cover.begin_hour(weather.skies(hour))
+    shortcuts.pass_hour(edit batch, exchange)
     if hour < first_hour { batch.melted_mm = [0.0; lanes] }
   }
 
@@ -120,30 +122,122 @@ inline fn Batch.stored_heat(self) -> Row {
   total
 }
 
-// Takes the cheapest kind of hour that's right for every lane, as the solver does.
-inline fn Batch.pass_hour(edit self, hour: Exchange) {
-  is_done = if @may_melt(13, cells, hour) {
-    false
-  } else if @may_melt(9, 13, hour) {
-    @try_hour(0, 13, hour) or @try_hour(8, 13, hour)
-  } else if @may_melt(6, 9, hour) {
-    @try_hour(0, 9, hour) or @try_hour(8, 13, hour)
-  } else {
-    @try_hour(0, 6, hour)
-  }
-
-  if not is_done { _ = @try_hour(cells, cells, hour) }
-}
-
-inline fn Batch.may_melt(self, from: Size, to: Size, hour: Exchange) -> Bool {
-  var worst = [-1.0; lanes]
-  for cell in from..to {
-    for k in 0..lanes {
-      worst[k] = larger(worst[k], @safe_cold[cell][k].mul_add(hour.light_in_ice[k], @heat[cell][k]))
+Batch is shortcuts.Columns {
+  inline fn may_melt(self, from: Size, to: Size, hour: Exchange) -> Bool {
+    var worst = [-1.0; lanes]
+    for cell in from..to {
+      for k in 0..lanes {
+        worst[k] =
+          larger(worst[k], @safe_cold[cell][k].mul_add(hour.light_in_ice[k], @heat[cell][k]))
+      }
     }
+
+    any_reaches(worst, 0.0)
   }
 
-  any_reaches(worst, 0.0)
+  inline fn try_hour(edit self, liquid: Size, wet: Size, hour: Exchange) -> Bool {
+    if @is_nearly_liquid(liquid, wet) { return false }
+    var heat: Rows = [[0.0; lanes]; cells], zero: Rows = [[0.0; lanes]; cells]
+    for cell in 0..cells {
+      for k in 0..lanes {
+        heat[cell][k] = @profile[cell][k].mul_add(-hour.light_in_ice[k], @heat[cell][k])
+        if cell < wet { zero[cell][k] = @profile[cell][k] * -hour.light_in_ice[k] }
+      }
+    }
+
+    // The cover's `sensible` heat is the part that isn't latent, and sets its temperature.
+    var source = [0.0; lanes], from_ice = [0.0; lanes], lost = [0.0; lanes], to_ice = [0.0; lanes]
+    var top_given = [0.0; lanes], top_light = [0.0; lanes]
+    for k in 0..lanes {
+      outside = hour.outside_conductance[k]
+      source[k] =
+        step_seconds * outside.mul_add(hour.outside_temperature[k], hour.light_in_cover[k])
+      from_ice[k] = step_seconds * hour.ice_conductance[k]
+      lost[k] = -step_seconds * (outside + hour.ice_conductance[k]) * hour.snow_response[k]
+      to_ice[k] = step_gain[0] * hour.ice_conductance[k] * hour.snow_response[k]
+      top_given[k] = hour.ice_conductance[k].mul_add(-step_gain[0], -given[0])
+      top_light[k] = step_gain[0] * hour.light_in_ice[k]
+    }
+
+    var snow_heat = copy @cover.heat, thaw = Thaw(@cover, hour)
+    var all_sensible = [0.0; lanes], all_added = [0.0; lanes]
+    var peak = copy heat[min(liquid, cells - 1)]
+    for _ in 0..ice.steps_per_hour {
+      var above = [0.0; lanes], own = [0.0; lanes], driven = [0.0; lanes]
+      for k in 0..lanes {
+        above[k] = temperature_in(0, heat[0][k], 0.0, liquid, wet)
+        own[k] = temperature_in(1, heat[1][k], zero[1][k], liquid, wet)
+        driven[k] = from_ice[k].mul_add(above[k], snow_heat[k] + source[k])
+      }
+
+      added = thaw.step(snow_heat, edit driven)
+      for k in 0..lanes {
+        sensible = smaller(driven[k], larger(driven[k] - hour.snow_range[k], 0.0))
+        snow_heat[k] = lost[k].mul_add(sensible, driven[k])
+        all_added[k] += added[k]
+        all_sensible[k] += sensible
+        lit = own[k].mul_add(weight_below[0], heat[0][k] + top_light[k])
+        heat[0][k] = to_ice[k].mul_add(sensible, top_given[k].mul_add(above[k], lit))
+      }
+
+      for cell in 1..cells {
+        for k in 0..lanes {
+          next = min(cell + 1, cells - 1)
+          below = temperature_in(next, heat[next][k], zero[next][k], liquid, wet)
+          kept = if cell < wet {
+            own[k].mul_add(-given[cell], heat[cell][k] + above[k])
+          } else {
+            own[k].mul_add(1.0 - given[cell], above[k])
+          }
+
+          heat[cell][k] = if cell < cells - 1 {
+            below.mul_add(weight_below[cell], kept)
+          } else {
+            kept
+          }
+
+          above[k] = own[k]
+          own[k] = below
+        }
+      }
+
+      if liquid < wet {
+        for k in 0..lanes { peak[k] = larger(peak[k], heat[liquid][k]) }
+      }
+    }
+
+    // Only this cell can be warmed by a neighbor that's above 0.
+    if liquid < wet {
+      for k in 0..lanes { peak[k] -= zero[liquid][k] }
+      if any_reaches(peak, scaled_range[liquid]) { return false }
+    }
+
+    var melted_mm = copy @melted_mm
+    for cell in 0..cells {
+      for k in 0..lanes {
+        after = @profile[cell][k].mul_add(hour.light_in_ice[k], heat[cell][k])
+        if cell < wet {
+          water = if cell < liquid { smaller(after, scaled_range[cell]) } else { after }
+          growth = larger(water - larger(@heat[cell][k], 0.0), 0.0)
+          melted_mm[k] = growth.mul_add(cell_mass[cell] / scaled_range[cell], melted_mm[k])
+        }
+
+        @heat[cell][k] = after
+      }
+    }
+
+    @melted_mm = melted_mm
+    for k in 0..lanes {
+      lost_outside = hour.outside_conductance[k] * hour.snow_response[k] * all_sensible[k]
+      @supplied[k] += F64(ice.steps_per_hour) * source[k]
+        + all_added[k]
+        + 3600.0 * hour.light_in_ice[k]
+        - step_seconds * lost_outside
+    }
+
+    @cover.end_hour(snow_heat, thaw.has_melted_last)
+    true
+  }
 }
 
 // `zero` is the melting point, counted as `heat` is.
@@ -153,111 +247,6 @@ inline fn temperature_in(cell: Size, heat: F64, zero: F64, liquid: Size, wet: Si
   }
 
   if cell < wet { smaller(heat, zero) } else { heat }
-}
-
-// Steps through an hour in which only the top `wet` cells may melt. If any but the top `liquid` of
-// those could melt entirely, it changes nothing and returns false.
-inline fn Batch.try_hour(edit self, liquid: Size, wet: Size, hour: Exchange) -> Bool {
-  if @is_nearly_liquid(liquid, wet) { return false }
-  var heat: Rows = [[0.0; lanes]; cells], zero: Rows = [[0.0; lanes]; cells]
-  for cell in 0..cells {
-    for k in 0..lanes {
-      heat[cell][k] = @profile[cell][k].mul_add(-hour.light_in_ice[k], @heat[cell][k])
-      if cell < wet { zero[cell][k] = @profile[cell][k] * -hour.light_in_ice[k] }
-    }
-  }
-
-  // The cover's `sensible` heat is the part that isn't latent, and sets its temperature.
-  var source = [0.0; lanes], from_ice = [0.0; lanes], lost = [0.0; lanes], to_ice = [0.0; lanes]
-  var top_given = [0.0; lanes], top_light = [0.0; lanes]
-  for k in 0..lanes {
-    outside = hour.outside_conductance[k]
-    source[k] = step_seconds * outside.mul_add(hour.outside_temperature[k], hour.light_in_cover[k])
-    from_ice[k] = step_seconds * hour.ice_conductance[k]
-    lost[k] = -step_seconds * (outside + hour.ice_conductance[k]) * hour.snow_response[k]
-    to_ice[k] = step_gain[0] * hour.ice_conductance[k] * hour.snow_response[k]
-    top_given[k] = hour.ice_conductance[k].mul_add(-step_gain[0], -given[0])
-    top_light[k] = step_gain[0] * hour.light_in_ice[k]
-  }
-
-  var snow_heat = copy @cover.heat, thaw = Thaw(@cover, hour)
-  var all_sensible = [0.0; lanes], all_added = [0.0; lanes]
-  var peak = copy heat[min(liquid, cells - 1)]
-  for _ in 0..ice.steps_per_hour {
-    var above = [0.0; lanes], own = [0.0; lanes], driven = [0.0; lanes]
-    for k in 0..lanes {
-      above[k] = temperature_in(0, heat[0][k], 0.0, liquid, wet)
-      own[k] = temperature_in(1, heat[1][k], zero[1][k], liquid, wet)
-      driven[k] = from_ice[k].mul_add(above[k], snow_heat[k] + source[k])
-    }
-
-    added = thaw.step(snow_heat, edit driven)
-    for k in 0..lanes {
-      sensible = smaller(driven[k], larger(driven[k] - hour.snow_range[k], 0.0))
-      snow_heat[k] = lost[k].mul_add(sensible, driven[k])
-      all_added[k] += added[k]
-      all_sensible[k] += sensible
-      lit = own[k].mul_add(weight_below[0], heat[0][k] + top_light[k])
-      heat[0][k] = to_ice[k].mul_add(sensible, top_given[k].mul_add(above[k], lit))
-    }
-
-    for cell in 1..cells {
-      for k in 0..lanes {
-        next = min(cell + 1, cells - 1)
-        below = temperature_in(next, heat[next][k], zero[next][k], liquid, wet)
-        kept = if cell < wet {
-          own[k].mul_add(-given[cell], heat[cell][k] + above[k])
-        } else {
-          own[k].mul_add(1.0 - given[cell], above[k])
-        }
-
-        heat[cell][k] = if cell < cells - 1 {
-          below.mul_add(weight_below[cell], kept)
-        } else {
-          kept
-        }
-
-        above[k] = own[k]
-        own[k] = below
-      }
-    }
-
-    if liquid < wet {
-      for k in 0..lanes { peak[k] = larger(peak[k], heat[liquid][k]) }
-    }
-  }
-
-  // Only this cell can be warmed by a neighbor that's above 0.
-  if liquid < wet {
-    for k in 0..lanes { peak[k] -= zero[liquid][k] }
-    if any_reaches(peak, scaled_range[liquid]) { return false }
-  }
-
-  var melted_mm = copy @melted_mm
-  for cell in 0..cells {
-    for k in 0..lanes {
-      after = @profile[cell][k].mul_add(hour.light_in_ice[k], heat[cell][k])
-      if cell < wet {
-        water = if cell < liquid { smaller(after, scaled_range[cell]) } else { after }
-        growth = larger(water - larger(@heat[cell][k], 0.0), 0.0)
-        melted_mm[k] = growth.mul_add(cell_mass[cell] / scaled_range[cell], melted_mm[k])
-      }
-
-      @heat[cell][k] = after
-    }
-  }
-
-  @melted_mm = melted_mm
-  for k in 0..lanes {
-    lost_outside = hour.outside_conductance[k] * hour.snow_response[k] * all_sensible[k]
-    @supplied[k] += F64(ice.steps_per_hour) * source[k]
-      + all_added[k]
-      + 3600.0 * hour.light_in_ice[k]
-      - step_seconds * lost_outside
-  }
-
-  @cover.end_hour(snow_heat, thaw.has_melted_last)
-  true
 }
 
 // Between neighbors at 0 or below, a melting cell gains only its light. A test checks that an hour

@@ -8,6 +8,7 @@ import cpu/simd512
 import ./cover { Cover, Exchange, Snow }
 import ./ice { Column, cell_mass, cells, conductance_below, melting_range, step_gain, step_seconds }
 import ./rows { Row, Rows, any_reaches, lanes, larger, latent_part, smaller }
+import ./shortcuts
 import ./surface { Sky }
 import ./thaw { Thaw }
 import ./weather { Run, Weather }
@@ -225,7 +226,8 @@ pub simd fn Batch.run_until(edit self, end: Size) {
   simd512.enable()
   for hour in @hour..end {
     @weather.lay_snow(hour, edit @cover, edit @supplied)
-    @pass_hour(@weather.skies(hour))
+    exchange = @cover.begin_hour(@weather.skies(hour))
+    shortcuts.pass_hour(edit self, exchange)
   }
 
   @hour = end
@@ -266,99 +268,83 @@ pub fn Batch.state(self, lane: Size) -> State {
   }
 }
 
-// A cell's step is cheaper if it can't melt, or can't melt entirely, so this takes the cheapest
-// kind of hour that's right for every lane. They all give the same bits.
-inline fn Batch.pass_hour(edit self, skies: [Sky; lanes]) {
-  hour = @cover.begin_hour(skies)
-  is_done = if @may_melt(13, cells, hour) {
-    false
-  } else if @may_melt(9, 13, hour) {
-    @try_hour(0, 13, hour) or @try_hour(8, 13, hour)
-  } else if @may_melt(6, 9, hour) {
-    @try_hour(0, 9, hour) or @try_hour(8, 13, hour)
-  } else {
-    @try_hour(0, 6, hour)
-  }
-
-  if not is_done { _ = @try_hour(cells, cells, hour) }
-}
-
-inline fn Batch.may_melt(self, from: Size, to: Size, hour: Exchange) -> Bool {
-  var worst = [-1.0; lanes]
-  for cell in from..to {
-    for k in 0..lanes {
-      allowed = @heat[cell][k] * ice.safe_light_share[cell]
-      worst[k] = larger(worst[k], @light_gain[cell][k].mul_add(hour.light_in_ice[k], allowed))
+Batch is shortcuts.Columns {
+  inline fn may_melt(self, from: Size, to: Size, hour: Exchange) -> Bool {
+    var worst = [-1.0; lanes]
+    for cell in from..to {
+      for k in 0..lanes {
+        allowed = @heat[cell][k] * ice.safe_light_share[cell]
+        worst[k] = larger(worst[k], @light_gain[cell][k].mul_add(hour.light_in_ice[k], allowed))
+      }
     }
+
+    any_reaches(worst, 0.0)
   }
 
-  any_reaches(worst, 0.0)
+  // Every kind of hour gives the same bits.
+  inline fn try_hour(edit self, liquid: Size, wet: Size, hour: Exchange) -> Bool {
+    if any_liquid(@heat, liquid, wet) { return false }
+    var heat = copy @heat, peak = copy @heat, thaw = Thaw(@cover, hour)
+    var snow_heat = copy @cover.heat, from_outside = [0.0; lanes], warmest_face = [0.0; lanes]
+    for _ in 0..ice.steps_per_hour {
+      // The cover may be as thin as nothing, so its step is implicit. `driven` is the heat that it
+      // would have after a step spent at 0 degrees.
+      var flow_in = [0.0; lanes], temperature = [0.0; lanes], driven = [0.0; lanes]
+      for k in 0..lanes {
+        temperature[k] = temperature_in(0, heat[0][k], liquid, wet)
+        driven[k] = snow_heat[k] + step_seconds * (
+          hour.outside_conductance[k] * hour.outside_temperature[k] + hour.light_in_cover[k]
+            + hour.ice_conductance[k] * temperature[k]
+        )
+      }
+
+      added = thaw.step(snow_heat, edit driven)
+      for k in 0..lanes {
+        sensible = driven[k] - latent_part(driven[k], hour.snow_range[k])
+        cover_temperature = sensible * hour.snow_response[k]
+        gained = hour.outside_conductance[k] * (hour.outside_temperature[k] - cover_temperature)
+          + added[k] * (1.0 / step_seconds)
+        flow_in[k] = hour.ice_conductance[k] * (cover_temperature - temperature[k])
+        snow_heat[k] += step_seconds * (gained + hour.light_in_cover[k] - flow_in[k])
+        from_outside[k] += gained
+
+        // Working down from the cover keeps ice under slush at exactly 0 from rounding to above it.
+        face = flow_in[k].mul_add(-hour.snow_resistance[k], cover_temperature)
+        warmest_face[k] = larger(warmest_face[k], face)
+      }
+
+      for cell in 0..cells {
+        for k in 0..lanes {
+          next = min(cell + 1, cells - 1)
+          below = temperature_in(next, heat[next][k], liquid, wet)
+          flow_out = conductance_below[cell] * (temperature[k] - below)
+          lit = @light_gain[cell][k].mul_add(hour.light_in_ice[k], heat[cell][k])
+          heat[cell][k] = (flow_in[k] - flow_out).mul_add(step_gain[cell], lit)
+          if cell < wet { peak[cell][k] = larger(peak[cell][k], heat[cell][k]) }
+          flow_in[k] = flow_out
+          temperature[k] = below
+        }
+      }
+    }
+
+    if any_liquid(peak, liquid, wet) { return false }
+    for k in 0..lanes {
+      light = hour.light_in_cover[k] + hour.light_in_ice[k]
+      @supplied[k] += step_seconds * from_outside[k] + 3600.0 * light
+    }
+
+    was_awash = @cover.is_awash()
+    @cover.end_hour(snow_heat, thaw.has_melted_last)
+    @record_melt(peak, wet)
+    @record_film(warmest_face, was_awash, @cover.is_awash())
+    @heat = heat
+    true
+  }
 }
 
 inline fn temperature_in(cell: Size, heat: F64, liquid: Size, wet: Size) -> F64 {
   if cell < liquid { return heat - latent_part(heat, melting_range) }
   if cell < wet { smaller(heat, 0.0) } else { heat }
-}
-
-// Steps through an hour in which only the top `wet` cells may melt. If any but the top `liquid` of
-// those melts entirely, it changes nothing and returns false.
-inline fn Batch.try_hour(edit self, liquid: Size, wet: Size, hour: Exchange) -> Bool {
-  if any_liquid(@heat, liquid, wet) { return false }
-  var heat = copy @heat, peak = copy @heat, thaw = Thaw(@cover, hour)
-  var snow_heat = copy @cover.heat, from_outside = [0.0; lanes], warmest_face = [0.0; lanes]
-  for _ in 0..ice.steps_per_hour {
-    // The cover may be as thin as nothing, so its step is implicit. `driven` is the heat that it
-    // would have after a step spent at 0 degrees.
-    var flow_in = [0.0; lanes], temperature = [0.0; lanes], driven = [0.0; lanes]
-    for k in 0..lanes {
-      temperature[k] = temperature_in(0, heat[0][k], liquid, wet)
-      driven[k] = snow_heat[k] + step_seconds * (
-        hour.outside_conductance[k] * hour.outside_temperature[k] + hour.light_in_cover[k]
-          + hour.ice_conductance[k] * temperature[k]
-      )
-    }
-
-    added = thaw.step(snow_heat, edit driven)
-    for k in 0..lanes {
-      sensible = driven[k] - latent_part(driven[k], hour.snow_range[k])
-      cover_temperature = sensible * hour.snow_response[k]
-      gained = hour.outside_conductance[k] * (hour.outside_temperature[k] - cover_temperature)
-        + added[k] * (1.0 / step_seconds)
-      flow_in[k] = hour.ice_conductance[k] * (cover_temperature - temperature[k])
-      snow_heat[k] += step_seconds * (gained + hour.light_in_cover[k] - flow_in[k])
-      from_outside[k] += gained
-
-      // Working down from the cover keeps ice under slush at exactly 0 from rounding to above it.
-      face = flow_in[k].mul_add(-hour.snow_resistance[k], cover_temperature)
-      warmest_face[k] = larger(warmest_face[k], face)
-    }
-
-    for cell in 0..cells {
-      for k in 0..lanes {
-        next = min(cell + 1, cells - 1)
-        below = temperature_in(next, heat[next][k], liquid, wet)
-        flow_out = conductance_below[cell] * (temperature[k] - below)
-        lit = @light_gain[cell][k].mul_add(hour.light_in_ice[k], heat[cell][k])
-        heat[cell][k] = (flow_in[k] - flow_out).mul_add(step_gain[cell], lit)
-        if cell < wet { peak[cell][k] = larger(peak[cell][k], heat[cell][k]) }
-        flow_in[k] = flow_out
-        temperature[k] = below
-      }
-    }
-  }
-
-  if any_liquid(peak, liquid, wet) { return false }
-  for k in 0..lanes {
-    light = hour.light_in_cover[k] + hour.light_in_ice[k]
-    @supplied[k] += step_seconds * from_outside[k] + 3600.0 * light
-  }
-
-  was_awash = @cover.is_awash()
-  @cover.end_hour(snow_heat, thaw.has_melted_last)
-  @record_melt(peak, wet)
-  @record_film(warmest_face, was_awash, @cover.is_awash())
-  @heat = heat
-  true
 }
 
 inline fn any_liquid(heat: Rows, from: Size, to: Size) -> Bool {
