@@ -137,116 +137,29 @@ Batch is shortcuts.Columns {
 
   inline fn try_hour(edit self, liquid: Size, wet: Size, hour: Exchange) -> Bool {
     if @is_nearly_liquid(liquid, wet) { return false }
+
+    // With these in a record, the compiler doesn't unroll the steps, and the planner is 1% slower.
     var heat: Rows = [[0.0; lanes]; cells], zero: Rows = [[0.0; lanes]; cells]
-    for cell in 0..cells {
-      for k in 0..lanes {
-        heat[cell][k] = @profile[cell][k].mul_add(-hour.light_in_ice[k], @heat[cell][k])
-        if cell < wet { zero[cell][k] = @profile[cell][k] * -hour.light_in_ice[k] }
-      }
-    }
-
-    // The cover's `sensible` heat is the part that isn't latent, and sets its temperature.
-    var source = [0.0; lanes], from_ice = [0.0; lanes], lost = [0.0; lanes], to_ice = [0.0; lanes]
-    var top_given = [0.0; lanes], top_light = [0.0; lanes]
-    for k in 0..lanes {
-      outside = hour.outside_conductance[k]
-      source[k] =
-        step_seconds * outside.mul_add(hour.outside_temperature[k], hour.light_in_cover[k])
-      from_ice[k] = step_seconds * hour.ice_conductance[k]
-      lost[k] = -step_seconds * (outside + hour.ice_conductance[k]) * hour.snow_response[k]
-      to_ice[k] = step_gain[0] * hour.ice_conductance[k] * hour.snow_response[k]
-      top_given[k] = hour.ice_conductance[k].mul_add(-step_gain[0], -given[0])
-      top_light[k] = step_gain[0] * hour.light_in_ice[k]
-    }
-
-    var snow_heat = copy @cover.heat, thaw = Thaw(@cover, hour)
-    var all_sensible = [0.0; lanes], all_added = [0.0; lanes]
-    var peak = copy heat[min(liquid, cells - 1)]
+    @remove_profile(edit heat, edit zero, wet, hour)
+    var top = Top(@cover, hour), peak = copy heat[min(liquid, cells - 1)]
     for _ in 0..ice.steps_per_hour {
-      var above = [0.0; lanes], own = [0.0; lanes], driven = [0.0; lanes]
-      for k in 0..lanes {
-        above[k] = temperature_in(0, heat[0][k], 0.0, liquid, wet)
-        own[k] = temperature_in(1, heat[1][k], zero[1][k], liquid, wet)
-        driven[k] = from_ice[k].mul_add(above[k], snow_heat[k] + source[k])
-      }
-
-      added = thaw.step(snow_heat, edit driven)
-      for k in 0..lanes {
-        sensible = smaller(driven[k], larger(driven[k] - hour.snow_range[k], 0.0))
-        snow_heat[k] = lost[k].mul_add(sensible, driven[k])
-        all_added[k] += added[k]
-        all_sensible[k] += sensible
-        lit = own[k].mul_add(weight_below[0], heat[0][k] + top_light[k])
-        heat[0][k] = to_ice[k].mul_add(sensible, top_given[k].mul_add(above[k], lit))
-      }
-
-      for cell in 1..cells {
-        for k in 0..lanes {
-          next = min(cell + 1, cells - 1)
-          below = temperature_in(next, heat[next][k], zero[next][k], liquid, wet)
-          kept = if cell < wet {
-            own[k].mul_add(-given[cell], heat[cell][k] + above[k])
-          } else {
-            own[k].mul_add(1.0 - given[cell], above[k])
-          }
-
-          heat[cell][k] = if cell < cells - 1 {
-            below.mul_add(weight_below[cell], kept)
-          } else {
-            kept
-          }
-
-          above[k] = own[k]
-          own[k] = below
-        }
-      }
-
+      step(edit top, edit heat, zero, liquid, wet, hour)
       if liquid < wet {
         for k in 0..lanes { peak[k] = larger(peak[k], heat[liquid][k]) }
       }
     }
 
-    // Only this cell can be warmed by a neighbor that's above 0.
+    // Of the cells that mustn't melt entirely, only the first can have a neighbor that's above 0.
     if liquid < wet {
       for k in 0..lanes { peak[k] -= zero[liquid][k] }
       if any_reaches(peak, scaled_range[liquid]) { return false }
     }
 
-    var melted_mm = copy @melted_mm
-    for cell in 0..cells {
-      for k in 0..lanes {
-        after = @profile[cell][k].mul_add(hour.light_in_ice[k], heat[cell][k])
-        if cell < wet {
-          water = if cell < liquid { smaller(after, scaled_range[cell]) } else { after }
-          growth = larger(water - larger(@heat[cell][k], 0.0), 0.0)
-          melted_mm[k] = growth.mul_add(cell_mass[cell] / scaled_range[cell], melted_mm[k])
-        }
-
-        @heat[cell][k] = after
-      }
-    }
-
-    @melted_mm = melted_mm
-    for k in 0..lanes {
-      lost_outside = hour.outside_conductance[k] * hour.snow_response[k] * all_sensible[k]
-      @supplied[k] += F64(ice.steps_per_hour) * source[k]
-        + all_added[k]
-        + 3600.0 * hour.light_in_ice[k]
-        - step_seconds * lost_outside
-    }
-
-    @cover.end_hour(snow_heat, thaw.has_melted_last)
+    @take_heat(heat, liquid, wet, hour)
+    @record_supply(top, hour)
+    @cover.end_hour(top.snow_heat, top.thaw.has_melted_last)
     true
   }
-}
-
-// `zero` is the melting point, counted as `heat` is.
-inline fn temperature_in(cell: Size, heat: F64, zero: F64, liquid: Size, wet: Size) -> F64 {
-  if cell < liquid {
-    return smaller(heat, larger(heat - scaled_range[cell], zero))
-  }
-
-  if cell < wet { smaller(heat, zero) } else { heat }
 }
 
 // Between neighbors at 0 or below, a melting cell gains only its light. A test checks that an hour
@@ -260,4 +173,136 @@ inline fn Batch.is_nearly_liquid(self, from: Size, to: Size) -> Bool {
   }
 
   any_reaches(most, melting_range - most_light_gain)
+}
+
+// Counts each cell's heat, and its melting point `zero`, from the profile of the hour's light.
+inline fn Batch.remove_profile(self, edit heat: Rows, edit zero: Rows, wet: Size, hour: Exchange) {
+  for cell in 0..cells {
+    for k in 0..lanes {
+      heat[cell][k] = @profile[cell][k].mul_add(-hour.light_in_ice[k], @heat[cell][k])
+      if cell < wet { zero[cell][k] = @profile[cell][k] * -hour.light_in_ice[k] }
+    }
+  }
+}
+
+// Puts the light's profile back into the heat that an hour's steps left, and counts the new water.
+inline fn Batch.take_heat(edit self, heat: Rows, liquid: Size, wet: Size, hour: Exchange) {
+  var melted_mm = copy @melted_mm
+  for cell in 0..cells {
+    for k in 0..lanes {
+      after = @profile[cell][k].mul_add(hour.light_in_ice[k], heat[cell][k])
+      if cell < wet {
+        water = if cell < liquid { smaller(after, scaled_range[cell]) } else { after }
+        growth = larger(water - larger(@heat[cell][k], 0.0), 0.0)
+        melted_mm[k] = growth.mul_add(cell_mass[cell] / scaled_range[cell], melted_mm[k])
+      }
+
+      @heat[cell][k] = after
+    }
+  }
+
+  @melted_mm = melted_mm
+}
+
+// Adds up the heat that crossed the surface in an hour.
+inline fn Batch.record_supply(edit self, top: Top, hour: Exchange) {
+  for k in 0..lanes {
+    lost_outside = hour.outside_conductance[k] * hour.snow_response[k] * top.all_sensible[k]
+    @supplied[k] += F64(ice.steps_per_hour) * top.source[k]
+      + top.all_added[k]
+      + 3600.0 * hour.light_in_ice[k]
+      - step_seconds * lost_outside
+  }
+}
+
+// The cover during one hour, and how a step moves heat between it and the top cell. Its sensible
+// heat is the part that isn't latent, and sets its temperature.
+type Top {
+  snow_heat: Row,
+  thaw: Thaw,
+  all_sensible: Row = [0.0; lanes],  // added up over the steps
+  all_added: Row = [0.0; lanes],     // by the thaw
+
+  source: Row = [0.0; lanes],    // the J/m² that the weather gives a cover at 0
+  from_ice: Row = [0.0; lanes],  // what the cover gains for each degree of the top cell
+  lost: Row = [0.0; lanes],      // its change for each J/m² of its sensible heat
+  to_ice: Row = [0.0; lanes],    // the top cell's change for the same
+  given: Row = [0.0; lanes],     // the top cell's change for each degree of its own
+  light: Row = [0.0; lanes],     // what it gains from the light
+}
+
+inline fn Top.new(cover: Cover, hour: Exchange) -> Top {
+  var top = Top { snow_heat: cover.heat, thaw: Thaw(cover, hour) }
+  for k in 0..lanes {
+    (outside, inside) = (hour.outside_conductance[k], hour.ice_conductance[k])
+    gain = outside.mul_add(hour.outside_temperature[k], hour.light_in_cover[k])
+    top.source[k] = step_seconds * gain
+    top.from_ice[k] = step_seconds * inside
+    top.lost[k] = -step_seconds * (outside + inside) * hour.snow_response[k]
+    top.to_ice[k] = step_gain[0] * inside * hour.snow_response[k]
+    top.given[k] = inside.mul_add(-step_gain[0], -given[0])
+    top.light[k] = step_gain[0] * hour.light_in_ice[k]
+  }
+
+  top
+}
+
+// Steps the cover and the top cell's `heat`, given the temperatures of the first two cells.
+inline fn Top.step(edit self, edit heat: Row, first: Row, second: Row, hour: Exchange) {
+  var driven = [0.0; lanes]
+  for k in 0..lanes {
+    driven[k] = @from_ice[k].mul_add(first[k], @snow_heat[k] + @source[k])
+  }
+
+  added = @thaw.step(@snow_heat, edit driven)
+  for k in 0..lanes {
+    sensible = smaller(driven[k], larger(driven[k] - hour.snow_range[k], 0.0))
+    @snow_heat[k] = @lost[k].mul_add(sensible, driven[k])
+    @all_added[k] += added[k]
+    @all_sensible[k] += sensible
+    lit = second[k].mul_add(weight_below[0], heat[k] + @light[k])
+    heat[k] = @to_ice[k].mul_add(sensible, @given[k].mul_add(first[k], lit))
+  }
+}
+
+// Steps the whole column once, from the top down.
+inline fn step(
+  edit top: Top,
+  edit heat: Rows,
+  zero: Rows,
+  liquid: Size,
+  wet: Size,
+  hour: Exchange,
+) {
+  var above = [0.0; lanes], own = [0.0; lanes]
+  for k in 0..lanes {
+    above[k] = temperature_in(0, heat[0][k], 0.0, liquid, wet)
+    own[k] = temperature_in(1, heat[1][k], zero[1][k], liquid, wet)
+  }
+
+  top.step(edit heat[0], above, own, hour)
+  for cell in 1..cells {
+    for k in 0..lanes {
+      next = min(cell + 1, cells - 1)
+      below = temperature_in(next, heat[next][k], zero[next][k], liquid, wet)
+      kept = if cell < wet {
+        own[k].mul_add(-given[cell], heat[cell][k] + above[k])
+      } else {
+        own[k].mul_add(1.0 - given[cell], above[k])
+      }
+
+      heat[cell][k] = if cell < cells - 1 { below.mul_add(weight_below[cell], kept) } else { kept }
+      above[k] = own[k]
+      own[k] = below
+    }
+  }
+}
+
+// `zero` is the melting point, counted as `heat` is.
+inline fn temperature_in(cell: Size, heat: F64, zero: F64, liquid: Size, wet: Size) -> F64 {
+  if cell < liquid {
+    return smaller(heat, larger(heat - scaled_range[cell], zero))
+  }
+
+  if cell < wet { smaller(heat, zero) } else { heat }
 }
