@@ -11,7 +11,7 @@
 import cpu/simd512
 import ./cover { Cover, Exchange }
 import ./ice { cell_mass, cells, conductance_below, melting_range, step_gain, step_seconds }
-import ./rows { Row, Rows, any_reaches, lanes, larger, smaller }
+import ./rows { Row, Rows, any_reaches, in_lane, lanes, larger, smaller }
 import ./shortcuts
 import ./solver { State }
 import ./thaw { Thaw }
@@ -51,17 +51,16 @@ pub fn least_melt(runs: [Run], states: [State], start_hour: Size, first_hour: Si
 
 simd fn melted_mm(runs: [Run], states: [State], start_hour: Size, first_hour: Size) -> Row {
   simd512.enable()
-
-  // Spare lanes repeat the last run.
   var batch = Batch {}, light_share: Rows = [[0.0; lanes]; cells]
   for lane in 0..lanes {
-    at = min(lane, runs.size - 1)
+    column = in_lane(runs, lane).column
+    state = in_lane(states, lane)
     for cell in 0..cells {
-      batch.heat[cell][lane] = states[at].heat[cell]
-      light_share[cell][lane] = runs[at].column.light_share[cell]
+      batch.heat[cell][lane] = state.heat[cell]
+      light_share[cell][lane] = column.light_share[cell]
     }
 
-    batch.cover.load(lane, states[at].snow, runs[at].column.dust)
+    batch.cover.load(lane, state.snow, column.dust)
   }
 
   batch.rearrange(light_share)

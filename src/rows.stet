@@ -5,6 +5,11 @@ pub const lanes = 8
 pub type Row = [F64; lanes]
 pub type Rows = [Row; cells]
 
+// Returns a lane's item, from a list that may be too short to fill them all. The spare lanes repeat
+// the last one. Their answers aren't read, and they can't call for a costlier kind of hour than the
+// lane that they copy does.
+pub inline fn in_lane<T>(items: [T], lane: Size) -> read T { items[min(lane, items.size - 1)] }
+
 pub inline fn larger(a: F64, b: F64) -> F64 {
   if a > b { a } else { b }
 }

@@ -7,7 +7,7 @@ import parallel
 import cpu/simd512
 import ./cover { Cover, Exchange, Snow }
 import ./ice { Column, cell_mass, cells, conductance_below, melting_range, step_gain, step_seconds }
-import ./rows { Row, Rows, any_reaches, lanes, larger, latent_part, smaller }
+import ./rows { Row, Rows, any_reaches, in_lane, lanes, larger, latent_part, smaller }
 import ./shortcuts
 import ./surface { Sky }
 import ./thaw { Thaw }
@@ -204,10 +204,8 @@ pub fn Batch.new(runs: [Run], states: [State], hour: Size) -> Batch {
     weather: Weather(runs, hour),
   }
 
-  // Spare lanes repeat the last run.
   for lane in 0..lanes {
-    at = min(lane, runs.size - 1)
-    batch.load(lane, runs[at].column, states[at])
+    batch.load(lane, in_lane(runs, lane).column, in_lane(states, lane))
   }
 
   batch

@@ -1,20 +1,19 @@
 // What happens to each lane's column in each hour: its sky, and any snow that the crew lays.
 import ./cover { Cover }
 import ./ice { Column }
-import ./rows { Row, lanes }
+import ./rows { Row, in_lane, lanes }
 import ./surface { Sky }
 
 // One column under one outlook. A layer of snow is laid as each hour in `layer_hours` begins.
 pub data Run { column: read Column, skies: [Sky], layer_hours: [Int] = [], layer_mm: Int = 0 }
 
-// Spare lanes repeat the last run.
 pub type Weather { runs: [Run], outlooks: [[Sky]; lanes], next_layer_hour: Int }
 
 pub fn Weather.new(runs: [Run], first_hour: Size) -> Weather {
   require 1 <= runs.size <= lanes
 
-  var outlooks = [runs[runs.size - 1].skies; lanes]
-  for lane, run in runs { outlooks[lane] = run.skies }
+  var outlooks = [runs[0].skies; lanes]
+  for lane in 1..lanes { outlooks[lane] = in_lane(runs, lane).skies }
   Weather { runs, outlooks, next_layer_hour: next_layer_hour(runs, first_hour) }
 }
 
@@ -31,7 +30,7 @@ pub inline fn Weather.lay_snow(edit self, hour: Size, edit cover: Cover, edit su
 
 fn Weather.lay_layers(edit self, hour: Size, edit cover: Cover, edit supplied: Row) {
   for lane in 0..lanes {
-    run = @runs[min(lane, @runs.size - 1)]
+    run = in_lane(@runs, lane)
     for laid in run.layer_hours {
       if laid == hour {
         supplied[lane] += cover.spread(lane, run.layer_mm, run.skies[hour])
