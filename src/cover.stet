@@ -112,7 +112,7 @@ pub inline fn Cover.begin_hour(edit self, skies: [Sky; lanes]) -> Exchange {
       ice_conductance: @ice_conductance[k],
     }
 
-    top = Surface.under(skies[k], shade)
+    top = Surface(skies[k], shade)
     hour.outside_temperature[k] = top.outside_temperature
     hour.outside_conductance[k] = top.outside_conductance
     hour.ice_conductance[k] = top.ice_conductance

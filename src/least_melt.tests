@@ -2,12 +2,12 @@ import random
 import ./ice { Column }
 import ./samples { section }
 import ./solver { any_column, any_drilled_column, any_skies, stop_message, unbalanced }
-import ./surface { Sky, Surface }
+import ./surface { Shade, Sky, Surface }
 import ./survey { Fraction }
 
 test "an hour of the strongest sun adds less than is allowed for" (dust: Fraction) {
   column = Column(section("A", 0.0, each(dust, 1.0)))
-  light = Surface(Sky(2000.0, 0.0, 0.0, 0.0), column.dust, 0.0).light_in_ice
+  light = Surface(Sky(2000.0, 0.0, 0.0, 0.0), Shade(column.dust, 0.0)).light_in_ice
   for cell, share in column.light_share {
     expect F64(ice.steps_per_hour) * step_gain[cell] * share * light < most_light_gain
   }

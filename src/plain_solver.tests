@@ -90,7 +90,7 @@ inline fn temperature_of(heat: F64) -> F64 { heat - latent_part(heat, melting_ra
 
 fn State.pass_hour(edit self, column: ice.Column, sky: Sky) {
   shade = Shade(column.dust, @unmelted_snow_mass * (1.0 / surface.snow_density))
-  top = Surface.under(sky, shade)
+  top = Surface(sky, shade)
   snow_range = @snow_mass * ice.latent_heat
   exchange = step_seconds * (top.outside_conductance + top.ice_conductance)
   snow_response = 1.0 / (@snow_mass * ice.specific_heat + exchange)

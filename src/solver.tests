@@ -3,7 +3,7 @@ import runtime
 import sim
 import tasks
 import ./samples { any_outlook, any_pockets, pocket, section, steady }
-import ./surface { Surface }
+import ./surface { Shade, Surface }
 import ./plain
 import ./plain_solver
 import ./survey { Celsius, Fraction, Outlook, Pocket, Section, SnowDepth, Sunlight, WindSpeed }
@@ -20,7 +20,7 @@ const sun = Sky(750.0, -8.0, 4.0, 0.0)
 const night = Sky(0.0, -25.0, 8.0, 0.0)
 
 test "no cell can overshoot its neighbors in a step" {
-  var conductance_above = Surface(sun, 0.0, 0.0).ice_conductance
+  var conductance_above = Surface(sun, Shade(0.0, 0.0)).ice_conductance
   for cell in 0..cells {
     expect step_gain[cell] * (conductance_above + conductance_below[cell]) < 1.0
     conductance_above = conductance_below[cell]
@@ -364,7 +364,7 @@ test "no more snow shades the ice than is still frozen" (seed: u32) {
 
 // In W/m², all that a column would take in if the top of its cover were at 0.
 fn gain_at_zero(sky: Sky, dust: F64, snow: Snow) -> F64 {
-  top = Surface(sky, dust, snow.unmelted_mass / 400.0)
+  top = Surface(sky, Shade(dust, snow.unmelted_mass / 400.0))
   sky.conductance * top.outside_temperature + top.light_in_cover + top.light_in_ice
 }
 

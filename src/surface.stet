@@ -75,10 +75,6 @@ pub data Surface {
   light_in_ice: F64,
 }
 
-pub fn Surface.new(sky: Sky, dust: F64, snow_depth: F64) -> Surface {
-  Surface.under(sky, Shade(dust, snow_depth))
-}
-
 // The part of a Surface that's the same in any weather, and so lasts until the snow's depth
 // changes.
 pub data Shade {
@@ -115,7 +111,7 @@ pub inline fn Shade.new(dust: F64, snow_depth: F64) -> Shade {
   }
 }
 
-pub inline fn Surface.under(sky: Sky, shade: Shade) -> Surface {
+pub inline fn Surface.new(sky: Sky, shade: Shade) -> Surface {
   visible = sky.sunlight * visible_share * shade.visible_absorbed
   infrared = sky.sunlight * (1.0 - visible_share) * shade.infrared_absorbed
   caught_by_snow = visible * (1.0 - shade.let_through)

@@ -3,7 +3,7 @@ import ./survey { Fraction, SnowDepth }
 const noon = Sky(1000.0, -5.0, 3.0, 0.0)
 
 fn albedo(dust: F64, snow_depth: F64) -> F64 {
-  surface = Surface(noon, dust, snow_depth)
+  surface = Surface(noon, Shade(dust, snow_depth))
   at_surface = (surface.outside_temperature - noon.dark_temperature) * noon.conductance
   1.0 - (at_surface + surface.light_in_cover + surface.light_in_ice) / noon.sunlight
 }
@@ -17,7 +17,8 @@ test "albedos are those of blue ice and of snow" {
 
 test "more snow lets less light into the ice" (dust: Fraction, snow_mm: SnowDepth) {
   depth = F64(snow_mm) / 1000.0
-  expect Surface(noon, dust, depth + 0.001).light_in_ice < Surface(noon, dust, depth).light_in_ice
+  (thinner, thicker) = (Shade(dust, depth), Shade(dust, depth + 0.001))
+  expect Surface(noon, thicker).light_in_ice < Surface(noon, thinner).light_in_ice
 }
 
 test "a clear sky takes about 67 W/m² from a surface as warm as the air, and cloud about 4" {
