@@ -1,8 +1,8 @@
 // Decides which sections to drill, how deep, and before which flights.
 import ./forecast { Outcomes }
-import ./ice
 import ./solver { Outcome }
 import ./survey { Flight, Section, Survey }
+import ./wetness { Depths, Span, film_span }
 
 // A section, by its position in the survey, that may hold water from `hour` on.
 pub data Entry { section: Size, hour: Size }
@@ -58,9 +58,6 @@ pub fn before_flight(runway: Survey, entries: [Entry], flight: Flight) -> List<S
     .map(entry => entry.section)
 }
 
-// Whole centimetres below the top of the ice.
-pub data Depths { top_cm: Int, bottom_cm: Int }
-
 // Returns where a listed section may hold water.
 pub fn depths(section: Section, runs: [Outcome]) -> Depths {
   claim result.reach_warm_probes(section),
@@ -69,22 +66,11 @@ pub fn depths(section: Section, runs: [Outcome]) -> Depths {
 
   probes = section.probes.filter(probe => probe.temp_c >= 0.0)
   melts = runs.filter_map(run => run.melt)
-  var wet_cm = probes.map(probe => probe.depth_cm)
-    + section.pockets.map(pocket => ice.cells_around(pocket).0)
-    + section.pockets.map(pocket => ice.cells_around(pocket).1)
-    + melts.map(melt => 100.0 * ice.top_of(melt.top_cell))
-    + melts.map(melt => 100.0 * ice.top_of(melt.bottom_cell + 1))
-  if runs.any(run => run.film_hour is not none) { wet_cm.extend([0.0, 3.0]) }
-  Depths.around(wet_cm)
-}
-
-pub fn Depths.around(wet_cm: [F64]) -> Depths {
-  claim every cm in wet_cm { result.include(cm) }
-
-  Depths {
-    top_cm: wet_cm.min()?.floor().to_int() else panic("something may be wet"),
-    bottom_cm: wet_cm.max()?.ceil().to_int() else panic("something may be wet"),
-  }
+  var spans = probes.map(probe => Span.at(probe.depth_cm))
+    + section.pockets.map(pocket => Span.of_pocket(pocket))
+    + melts.map(melt => Span.of_cells(melt.top_cell, melt.bottom_cell))
+  if runs.any(run => run.film_hour is not none) { spans.push(film_span) }
+  Depths.around(spans) else panic("a listed section may be wet somewhere")
 }
 
 // Such a probe may already be sitting in water, whatever the weather does next.
@@ -125,36 +111,12 @@ pub spec fn lists_warm_probes(entries: [Entry], sections: [Section]) -> Bool {
   }
 }
 
-// So is each section in which water was found.
+// Each section in which water was found is listed from the start.
 pub spec fn lists_pockets(entries: [Entry], sections: [Section]) -> Bool {
   every at, section in sections {
     if section.pockets.size > 0 { is_listed_by(entries, at, 0) }
   }
 }
-
-pub spec fn Depths.reach_pockets(self, section: Section) -> Bool {
-  every pocket in section.pockets {
-    F64(@top_cm) <= pocket.top_cm and pocket.bottom_cm <= F64(@bottom_cm)
-  }
-}
-
-pub spec fn Depths.reach_warm_probes(self, section: Section) -> Bool {
-  every probe in section.probes {
-    if probe.temp_c >= 0.0 { @include(probe.depth_cm) }
-  }
-}
-
-pub spec fn Depths.reach_all_melt(self, runs: [Outcome]) -> Bool {
-  every run in runs {
-    (if run.film_hour is not none { @include(0.0) and @include(3.0) })
-      and (if run.melt is some(melt) {
-        @include(100.0 * ice.top_of(melt.top_cell))
-          and @include(100.0 * ice.top_of(melt.bottom_cell + 1))
-      })
-  }
-}
-
-spec fn Depths.include(self, depth_cm: F64) -> Bool { F64(@top_cm) <= depth_cm <= F64(@bottom_cm) }
 
 spec fn is_listed_by(entries: [Entry], section: Int, hour: Int) -> Bool {
   any entry in entries { entry.section == section and entry.hour <= hour }

@@ -2,11 +2,12 @@
 import printf
 import unicode
 import ./advice { Advice, Job }
-import ./inspection { Depths, Entry }
-import ./sheets { Amount, Line, Sheet }
+import ./inspection { Entry }
+import ./sheets { Line, Sheet }
 import ./solver { Melt, Outcome }
 import ./survey { Survey }
 import ./times { Time }
+import ./wetness { Amount, Depths }
 
 const line_width = 100
 const inspection_alignments: List<unicode.Align> = [:left, :left, :right, :right, :right]

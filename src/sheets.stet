@@ -3,17 +3,14 @@
 // The listed sections are forecast again for this, so that a report with no sheets pays nothing.
 import parallel
 import ./forecast { Forecaster }
-import ./ice
-import ./inspection { Depths, Entry }
+import ./inspection { Entry }
 import ./rows { lanes }
 import ./solver { Log, Water }
 import ./survey { Flight, Section, Survey }
 import ./trials { Trial }
+import ./wetness { Amount, Depths, Span, film_span }
 
 const picometres_per_tenth = 100_000_000
-
-// A section's most water, in tenths of a millimetre, or else the best reason to expect some.
-pub type Amount = tenths(Int) | trace | probe | dry
 
 // One section during one flight.
 pub data Line {
@@ -32,21 +29,21 @@ pub spec fn Line.is_safe(self, runway: Survey, flight: Flight, layer_hours: [Int
 
   forecast.are_logs_of(@untreated, runway, @section, [])
     and forecast.are_logs_of(@treated, runway, @section, layer_hours)
-    and (every log in @untreated { @amount.covers(log, runway, flight) })
-    and (every log in @treated { @amount.covers(log, runway, flight) })
+    and (every log in @untreated { covers(@amount, log, runway, flight) })
+    and (every log in @treated { covers(@amount, log, runway, flight) })
 }
 
-spec fn Amount.covers(self, log: Log, runway: Survey, flight: Flight) -> Bool {
+spec fn covers(amount: Amount, log: Log, runway: Survey, flight: Flight) -> Bool {
   (every hour, reading in log.water {
-    if reading is some(water) and is_read_at(runway, flight, hour) { @is_at_least(water) }
+    if reading is some(water) and is_read_at(runway, flight, hour) { is_at_least(amount, water) }
   })
     and every hour, has_film in log.has_film {
-      if has_film and overlaps(runway, flight, hour) { self is :tenths(_) | :trace }
+      if has_film and overlaps(runway, flight, hour) { amount is :tenths(_) | :trace }
     }
 }
 
-spec fn Amount.is_at_least(self, water: Water) -> Bool {
-  self is :tenths(tenths) and 1_000_000_000 * tenths >= 10 * water.picometres
+spec fn is_at_least(amount: Amount, water: Water) -> Bool {
+  amount is :tenths(tenths) and 1_000_000_000 * tenths >= 10 * water.picometres
 }
 
 // Water is read as each of a flight's hours begins and ends.
@@ -195,8 +192,8 @@ fn line_for(
 ) -> Line {
   claim result.section == section
   claim identical(result.untreated, untreated), identical(result.treated, treated)
-  claim every log in untreated { result.amount.covers(log, runway, flight) }
-  claim every log in treated { result.amount.covers(log, runway, flight) }
+  claim every log in untreated { covers(result.amount, log, runway, flight) }
+  claim every log in treated { covers(result.amount, log, runway, flight) }
 
   hours = Hours.of(runway, flight)
   water = untreated.flat_map(log => hours.water(log)) + treated.flat_map(log => hours.water(log))
@@ -216,7 +213,7 @@ fn line_for(
 }
 
 fn amount_of(section: Section, water: [Water], has_film: Bool) -> Amount {
-  claim every reading in water { result.is_at_least(reading) }
+  claim every reading in water { is_at_least(result, reading) }
   claim if has_film { result is :tenths(_) | :trace }
 
   if water.map(reading => reading.picometres).max() is some(most) {
@@ -227,14 +224,11 @@ fn amount_of(section: Section, water: [Water], has_film: Bool) -> Amount {
 }
 
 fn wet_depths(water: [Water], has_film: Bool) -> Depths? {
-  var wet_cm: List<F64> = if has_film { [0.0, 3.0] } else { [] }
-  if water.map(reading => reading.top_cell).min() is some(cell) {
-    wet_cm.push(100.0 * ice.top_of(cell))
+  var spans: List<Span> = if has_film { [film_span] } else { [] }
+  if water.map(reading => reading.top_cell).min() is some(top_cell)
+      and water.map(reading => reading.bottom_cell).max() is some(bottom_cell) {
+    spans.push(Span.of_cells(top_cell, bottom_cell))
   }
 
-  if water.map(reading => reading.bottom_cell).max() is some(cell) {
-    wet_cm.push(100.0 * ice.top_of(cell + 1))
-  }
-
-  if wet_cm.is_empty() { none } else { Depths.around(wet_cm) }
+  Depths.around(spans)
 }
