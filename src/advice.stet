@@ -47,11 +47,8 @@ pub fn advise(runway: Survey, with_sheets: Bool = false, step: MarkStep? = none)
   claim inspection.lists_warm_probes(result.inspections, runway.sections)
   claim inspection.lists_pockets(result.inspections, runway.sections)
   claim every entry in result.inspections {
-    entry.section < runway.sections.size
-      and (inspection.has_warm_probe(runway.sections[entry.section])
-        or not runway.sections[entry.section].pockets.is_empty()
-        or inspection.melts_at(result.untreated[entry.section].value, entry.hour)
-        or inspection.melts_at(result.treated[entry.section].value, entry.hour))
+    entry.has_reason(runway.sections, result.untreated, result.treated)
+      and entry.reaches_all_water(runway.sections, result.untreated, result.treated)
   }
 
   claim (result.sheets is not none) == with_sheets
@@ -70,6 +67,10 @@ pub fn advise(runway: Survey, with_sheets: Bool = false, step: MarkStep? = none)
         line.is_safe(runway, flight, layers_of(runway, result.jobs, line.section))
       }
     }
+  }
+
+  claim if result.sheets is some(all) {
+    every sheet in all { sheets.have_listed_depths(sheet, result.inspections) }
   }
 
   claim every job in result.jobs {

@@ -2,9 +2,9 @@
 import printf
 import unicode
 import ./advice { Advice, Job }
-import ./inspection { Entry }
+import ./inspection { Entry, Start }
 import ./sheets { Line, Sheet }
-import ./solver { Melt, Outcome }
+import ./solver
 import ./survey { Survey }
 import ./times { Time }
 import ./wetness { Amount, Depths }
@@ -60,67 +60,37 @@ fn inspection_list(runway: Survey, advice: Advice) -> Text {
 fn inspection_rows(runway: Survey, advice: Advice) -> List<List<Text>> {
   claim result.size == 1 + advice.inspections.size
   claim every entry in advice.inspections {
-    any row in result[1..] { shows_entry(row, runway, advice, entry) }
+    any row in result[1..] { shows_entry(row, runway, entry) }
   }
 
   claim every row in result[1..] {
-    any entry in advice.inspections { shows_entry(row, runway, advice, entry) }
+    any entry in advice.inspections { shows_entry(row, runway, entry) }
   }
 
   titles: List<Text> = ["section", "from", "outlooks", "melt mm", "depth cm", "starts"]
   entries = advice.inspections.sorted_by(entry => entry.hour)
-  [titles] + entries.map(entry => inspection_row(runway, advice, entry))
+  [titles] + entries.map(entry => inspection_row(runway, entry))
 }
 
-spec fn shows_entry(row: [Text], runway: Survey, advice: Advice, entry: Entry) -> Bool {
+spec fn shows_entry(row: [Text], runway: Survey, entry: Entry) -> Bool {
   row.size >= 5
     and entry.section < runway.sections.size
     and row[0] == runway.sections[entry.section].name
     and row[1] == "{runway.time_after(entry.hour)}"
-    and shows_depths(row[4], runway, advice, entry.section)
+    and row[4] == depth_range(entry.depths)
 }
 
-spec fn shows_depths(cell: Str, runway: Survey, advice: Advice, section: Size) -> Bool {
-  section < runway.sections.size
-    and section < min(advice.untreated.size, advice.treated.size)
-    and any depths: Depths {
-      cell == depth_range(depths)
-        and depths.reach_warm_probes(runway.sections[section])
-        and depths.reach_pockets(runway.sections[section])
-        and depths.reach_all_melt(advice.untreated[section].value)
-        and depths.reach_all_melt(advice.treated[section].value)
-    }
-}
+fn inspection_row(runway: Survey, entry: Entry) -> List<Text> {
+  claim shows_entry(result, runway, entry)
 
-fn inspection_row(runway: Survey, advice: Advice, entry: Entry) -> List<Text> {
-  claim shows_entry(result, runway, advice, entry)
-
-  section = runway.sections[entry.section]
-  runs = advice.untreated[entry.section]
-  either_way = runs.value + advice.treated[entry.section].value
-  melting = runs.count(run => run.melt is not none or run.film_hour is not none)
   [
-    section.name,
+    runway.sections[entry.section].name,
     "{runway.time_after(entry.hour)}",
-    "{melting} of {runs.size}",
-    if melting > 0 and runs.all(run => run.melt is none) { "trace" } else { worst_melt(runs) },
-    depths_to_drill(runway, advice, entry.section),
-    how_it_starts(section, either_way.filter_map(run => run.melt)),
+    "{entry.melting_outlooks} of {runway.outlooks.size}",
+    water_text(entry.melt),
+    depth_range(entry.depths),
+    start_text(entry.start),
   ]
-}
-
-// Where to look has to be right whether or not the work gets done.
-fn depths_to_drill(runway: Survey, advice: Advice, section: Size) -> Text {
-  claim shows_depths(result, runway, advice, section)
-
-  either_way = advice.untreated[section].value + advice.treated[section].value
-  depth_range(inspection.depths(runway.sections[section], either_way))
-}
-
-// Melt is rounded up, so that a little doesn't read as none. A film adds nothing.
-fn worst_melt(runs: [Outcome]) -> Text {
-  worst = runs.filter_map(run => run.melt).max_by(melt => melt.total_mm) else return "none"
-  ((worst.total_mm * 10.0).ceil() / 10.0).to_fixed(1)
 }
 
 fn depth_range(depths: Depths) -> Text {
@@ -128,10 +98,11 @@ fn depth_range(depths: Depths) -> Text {
   "{depths.top_cm}-{depths.bottom_cm}"
 }
 
-fn how_it_starts(section: survey.Section, melts: [Melt]) -> Text {
-  if not section.pockets.is_empty() { return "water found" }
-  if inspection.has_warm_probe(section) { return "probe at 0 C" }
-  if melts.any(melt => melt.starts_hidden) { "hidden" } else { "top 3 cm" }
+table start_text(start: Start) -> Str {
+  :water_found => "water found"
+  :warm_probe  => "probe at 0 C"
+  :hidden      => "hidden"
+  :at_top      => "top 3 cm"
 }
 
 fn flight_lists(runway: Survey, advice: Advice) -> Text {
@@ -160,45 +131,45 @@ fn flight_list(runway: Survey, advice: Advice, at: Size) -> Text {
   }
 
   claim if advice.sheets is some(sheets) {
-    at < sheets.size and result.ends_with(sheet_table(runway, advice, sheets[at]))
+    at < sheets.size and result.ends_with(sheet_table(runway, sheets[at]))
   }
 
   flight = runway.flights[at]
   due = inspection.before_flight(runway, advice.inspections, flight)
   name = printf.replace_control_chars(flight.name)
   title = "{name}, {flight.from}: {due.size.with_noun("section", "sections")}\n"
-  if advice.sheets is some(sheets) { return title + sheet_table(runway, advice, sheets[at]) }
+  if advice.sheets is some(sheets) { return title + sheet_table(runway, sheets[at]) }
   title + name_lines(due.map(section => runway.sections[section].name))
 }
 
-fn sheet_table(runway: Survey, advice: Advice, sheet: Sheet) -> Text {
+fn sheet_table(runway: Survey, sheet: Sheet) -> Text {
   claim if not sheet.is_empty() {
-    result == unicode.format_table(sheet_rows(runway, advice, sheet), sheet_alignments)
+    result == unicode.format_table(sheet_rows(runway, sheet), sheet_alignments)
   }
 
   if sheet.is_empty() { return "" }
-  unicode.format_table(sheet_rows(runway, advice, sheet), sheet_alignments)
+  unicode.format_table(sheet_rows(runway, sheet), sheet_alignments)
 }
 
 // The first column is empty, which indents the table.
-fn sheet_rows(runway: Survey, advice: Advice, sheet: Sheet) -> List<List<Text>> {
+fn sheet_rows(runway: Survey, sheet: Sheet) -> List<List<Text>> {
   claim result.size == 1 + sheet.size
-  claim every at, line in sheet { shows_line(result[1 + at], runway, advice, line) }
+  claim every at, line in sheet { shows_line(result[1 + at], runway, line) }
 
   titles: List<Text> = ["", "section", "water mm", "outlooks", "wet cm", "depth cm"]
-  [titles] + sheet.map(line => sheet_row(runway, advice, line))
+  [titles] + sheet.map(line => sheet_row(runway, line))
 }
 
-spec fn shows_line(row: [Text], runway: Survey, advice: Advice, line: Line) -> Bool {
+spec fn shows_line(row: [Text], runway: Survey, line: Line) -> Bool {
   row.size == 6
     and line.section < runway.sections.size
     and row[1] == runway.sections[line.section].name
     and row[2] == water_text(line.amount)
-    and shows_depths(row[5], runway, advice, line.section)
+    and row[5] == depth_range(line.depths)
 }
 
-fn sheet_row(runway: Survey, advice: Advice, line: Line) -> List<Text> {
-  claim shows_line(result, runway, advice, line)
+fn sheet_row(runway: Survey, line: Line) -> List<Text> {
+  claim shows_line(result, runway, line)
 
   [
     "",
@@ -206,7 +177,7 @@ fn sheet_row(runway: Survey, advice: Advice, line: Line) -> List<Text> {
     water_text(line.amount),
     "{line.wet_outlooks} of {runway.outlooks.size}",
     line.wet_depths.map(depths => depth_range(depths)) else "-",
-    depths_to_drill(runway, advice, line.section),
+    depth_range(line.depths),
   ]
 }
 
@@ -269,8 +240,8 @@ fn snow_effects(runway: Survey, advice: Advice) -> Text {
       section.name,
       advice.layers_needed[at].map(layers => "{layers * layer_mm}") else "no thin cover",
       "{advice.jobs.count(job => job.section == at) * layer_mm}",
-      worst_melt(advice.untreated[at]),
-      worst_melt(advice.treated[at]),
+      water_text(inspection.worst_melt(advice.untreated[at])),
+      water_text(inspection.worst_melt(advice.treated[at])),
     ])
   }
 

@@ -4,7 +4,7 @@ import ./ice { Column }
 import ./plain { PlainOutcome }
 import ./samples { after_start, any_survey, drill_some, flight, section, steady, survey_of }
 import ./survey { Outlook, Pocket, Probe }
-import ./solver { Energy, made_up_outcome }
+import ./solver { Energy, Melt, Outcome, made_up_outcome }
 import ./weather { Run }
 import ./surface
 

@@ -18,6 +18,7 @@ pub data Line {
   amount: Amount,
   wet_outlooks: Size,
   wet_depths: Depths?,
+  depths: Depths,  // as in the inspection list
   untreated: ProofOnly<List<Log>>,
   treated: ProofOnly<List<Log>>,
 }
@@ -77,8 +78,9 @@ pub fn draw_up(
   }
 
   claim every at, flight in runway.flights { are_safe(result[at], runway, plan, flight) }
+  claim every sheet in result { have_listed_depths(sheet, entries) }
 
-  lines = lines_by_section(runway, forecaster, plan, entries.map(entry => entry.section))
+  lines = lines_by_section(runway, forecaster, plan, entries)
   List.filled_by(runway.flights.size, at => {
     due = inspection.before_flight(runway, entries, runway.flights[at])
     in_order = due.sorted_by(section => -rank(lines[section][at].amount))
@@ -92,6 +94,14 @@ pub fn draw_up(
 pub spec fn are_safe(lines: [Line], runway: Survey, plan: [Trial], flight: Flight) -> Bool {
   every line in lines {
     line.section < plan.size and line.is_safe(runway, flight, plan[line.section].layer_hours)
+  }
+}
+
+pub spec fn have_listed_depths(lines: [Line], entries: [Entry]) -> Bool {
+  every line in lines {
+    any entry in entries {
+      entry.section == line.section and entry.depths == line.depths
+    }
   }
 }
 
@@ -113,15 +123,16 @@ fn lines_by_section(
   runway: Survey,
   forecaster: Forecaster,
   plan: [Trial],
-  sections: [Size],
+  entries: [Entry],
 ) -> Map<Size, List<Line>> {
   proved require identical(forecaster.runway, runway)
   proved require every section, trial in plan { trial.section == section }
   claim every section, own in result { are_lines_of(own, runway, plan, section) }
+  claim every _, own in result { have_listed_depths(own, entries) }
 
   // Logs are large, so a core keeps only enough of them to fill its lanes.
-  groups = parallel.filled_by(sections.size.ceil_div(lanes), number => {
-    group = sections[number * lanes..min((number + 1) * lanes, sections.size)]
+  groups = parallel.filled_by(entries.size.ceil_div(lanes), number => {
+    group = entries[number * lanes..min((number + 1) * lanes, entries.size)]
     lines_for(runway, forecaster, plan, group)
   })
 
@@ -144,18 +155,18 @@ fn lines_for(
   runway: Survey,
   forecaster: Forecaster,
   plan: [Trial],
-  sections: [Size],
+  entries: [Entry],
 ) -> List<(Size, List<Line>)> {
   proved require identical(forecaster.runway, runway)
   proved require every section, trial in plan { trial.section == section }
   claim every found in result { are_lines_of(found.1, runway, plan, found.0) }
+  claim every found in result { have_listed_depths(found.1, entries) }
 
-  bare_logs = forecaster.log(sections.map(section => Trial.bare(section)))
-  List.filled_by(sections.size, at => {
-    (trial, untreated) = (plan[sections[at]], bare_logs[at])
+  bare_logs = forecaster.log(entries.map(entry => Trial.bare(entry.section)))
+  List.filled_by(entries.size, at => {
+    (trial, untreated) = (plan[entries[at].section], bare_logs[at])
     treated = if trial.layer_hours.is_empty() { untreated } else { forecaster.log([trial])[0] }
-    lines =
-      runway.flights.map(flight => line_for(runway, flight, trial.section, untreated, treated))
+    lines = runway.flights.map(flight => line_for(runway, flight, entries[at], untreated, treated))
     (trial.section, lines)
   })
 }
@@ -186,11 +197,11 @@ fn Hours.are_wet(self, log: Log) -> Bool { @have_film(log) or not @water(log).is
 fn line_for(
   runway: Survey,
   flight: Flight,
-  section: Size,
+  entry: Entry,
   untreated: [Log],
   treated: [Log],
 ) -> Line {
-  claim result.section == section
+  claim result.section == entry.section, result.depths == entry.depths
   claim identical(result.untreated, untreated), identical(result.treated, treated)
   claim every log in untreated { covers(result.amount, log, runway, flight) }
   claim every log in treated { covers(result.amount, log, runway, flight) }
@@ -203,10 +214,11 @@ fn line_for(
   })
 
   Line {
-    section,
-    amount: amount_of(runway.sections[section], water, has_film),
+    section: entry.section,
+    amount: amount_of(runway.sections[entry.section], water, has_film),
     wet_outlooks: are_wet.count(is_wet => is_wet),
     wet_depths: wet_depths(water, has_film),
+    depths: entry.depths,
     untreated: proof_only(untreated),
     treated: proof_only(treated),
   }
