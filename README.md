@@ -217,5 +217,5 @@ Each of these is only tested.
 - That snow stops shading the ice once it has melted, and that the solver finds a film in each hour that begins or ends awash. Listing the section for that film is proved.
 - That a section's forecast doesn't depend on the other sections.
 - That every job prevents some melt, no job would prevent more on another section, and no hour is left free that could prevent any. Melt is counted in steps of 0.001 mm. Changing several hours at once might still do better. test/plans.py prints the plans for 75 random surveys, ten of them with pockets and five with `--round`, and one of 800 sections, 20 outlooks and 14 days, and the program in audit/ tries every hour of them on every section, with no shortcuts. `test/plans.py 1000 300` tries 355 more, and leaves its files in the current folder.
-- That the planner's shortcuts change nothing. Its plan is compared with that of a search that solves every choice, on those surveys with 1, 4 and 16 cores, on small random ones, and on made-up runways with its jobs finishing in any order. The quicker equations round differently, so each of their runs is allowed 0.001 mm and a millionth of its melt. In tests of up to a fortnight, the difference is under a millionth of that.
+- That the planner's shortcuts change nothing. Its plan is compared with that of a search that solves every choice, on those surveys with 1, 4 and 16 cores, on small random ones, and on made-up runways with its tasks finishing in any order. The quicker equations round differently, so each of their runs is allowed 0.001 mm and a millionth of its melt. In tests of up to a fortnight, the difference is under a millionth of that.
 - That a row's depths take in the whole of each cell that a pocket reaches into, and are no wider than they need to be.

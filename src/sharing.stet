@@ -5,8 +5,9 @@
 // repeats that until no hour moves. Each move lowers the melt or frees an hour, so it ends.
 //
 // Most trials are never measured. Each has a bound on its gain, and an hour is settled once a
-// measured gain beats every other bound. So the plan doesn't depend on which jobs are done, or in
-// what order, and a core that would be idle can work on an hour whose turn hasn't come.
+// measured gain beats every other bound. Measuring a trial, or narrowing some bounds, is a task for
+// one core. The plan doesn't depend on which of those are run, or in what order, so a core that
+// would be idle can work on an hour whose turn hasn't come.
 import cores
 import parallel
 import ./measuring { Measurement, Trail }
@@ -22,7 +23,7 @@ pub type Shares = List<Size?>
 // - `hours` has, for each free hour, the hour of the forecast from which its layer is in place.
 // - `room` has the number of layers that each section can take.
 // - `untreated` has each section's measurement with no layers.
-// - `measure` and `narrow` do the jobs, as `Gauge.measure` and `narrowing.narrow` do.
+// - `measure` and `narrow` do the tasks, as `Gauge.measure` and `narrowing.narrow` do.
 pub fn share(
   hours: [Int],
   room: [Size],
@@ -36,12 +37,12 @@ pub fn share(
   search = parallel.work_through(
     Search(hours, room, untreated),
     at_once: cores.count(),
-    next: (edit search) => search.next_job(),
-    run: (take job) => {
-      job.run(measure, narrow)
-      job
+    next: (edit search) => search.next_task(),
+    run: (take task) => {
+      task.run(measure, narrow)
+      task
     },
-    finish: (edit search, take job) => search.finish(job),
+    finish: (edit search, take task) => search.finish(task),
   )
 
   // The prover can't see that the search which comes back is the one that went in.
@@ -118,7 +119,7 @@ data Sweep {
   turn: Size = 0,       // how many hours this pass has settled
   has_moved: Bool = false,
   last_gain: Int? = none,  // of the hour that this pass settled last
-  is_waiting: List<Bool>,  // for each hour, whether it had no job to give when it was last asked
+  is_waiting: List<Bool>,  // for each hour, whether it had no task to give when it was last asked
 }
 
 fn Sweep.slot(self, turn: Size) -> Size {
@@ -127,20 +128,21 @@ fn Sweep.slot(self, turn: Size) -> Size {
 
 fn Sweep.is_finished(self) -> Bool { @turn == @shares.size }
 
-data Job { sweep: Size, slot: Size, task: Task }
+// What one core does at a time, to help settle the free hour `slot`.
+data Task { sweep: Size, slot: Size, work: Work }
 
-type Task = measure(Measuring) | narrow(Narrowing)
+type Work = measure(Measuring) | narrow(Narrowing)
 data Measuring { trial: Trial, trail: Trail, result: Measurement? = none }
 data Narrowing { target: Int, cases: List<Size>, rivals: List<Rival> }
 
-fn Job.run(
+fn Task.run(
   edit self,
   measure: fn(Trial, Size, edit Trail) -> Measurement,
   narrow: fn(Size, Int, edit [Rival]),
 ) {
-  match edit @task {
-    :measure(task) => task.result = measure(task.trial, @slot, edit task.trail)
-    :narrow(task) => narrow(@slot, task.target, edit task.rivals)
+  match edit @work {
+    :measure(work) => work.result = measure(work.trial, @slot, edit work.trail)
+    :narrow(work) => narrow(@slot, work.target, edit work.rivals)
   }
 }
 
@@ -154,7 +156,7 @@ fn Bid.beats(self, other: Bid?) -> Bool {
   (@gain, @is_holder, -@section) > (best.gain, best.is_holder, -best.section)
 }
 
-type Verdict = settled(Bid?) | needs(Job) | waiting
+type Verdict = settled(Bid?) | needs(Task) | waiting
 
 type Search {
   hours: List<Int>,
@@ -199,7 +201,7 @@ fn Search.new(hours: [Int], room: [Size], take untreated: List<Measurement>) -> 
   proved require trials.are_rising(hours), are_bare(untreated, room.size)
   claim result.hours == hours, result.room == room
 
-  // The first sweep's jobs come first. It's cheaper to go forward through the trials that both
+  // The first sweep's tasks come first. It's cheaper to go forward through the trials that both
   // need.
   sweeps = [false, true].map(is_backward => Sweep {
     is_backward,
@@ -227,13 +229,13 @@ fn Search.add(edit self, take measurement: Measurement) {
   @cases.push(Case(measurement, @room))
 }
 
-// Settles every hour that it can, and returns the job that's needed soonest.
-fn Search.next_job(edit self) -> Job? {
+// Settles every hour that it can, and returns the task that's needed soonest.
+fn Search.next_task(edit self) -> Task? {
   for at in 0..@sweeps.size {
     while not @sweeps[at].is_finished() {
       match take @review(at, @sweeps[at].slot(@sweeps[at].turn)) {
         :settled(winner) => @settle(at, winner)
-        :needs(job) => return job
+        :needs(task) => return task
         :waiting => break
       }
     }
@@ -245,7 +247,7 @@ fn Search.next_job(edit self) -> Job? {
       if turn >= @hours.size { continue }
       slot = @sweeps[at].slot(turn)
       if @sweeps[at].is_waiting[slot] { continue }
-      if take @review(at, slot) is :needs(job) { return job }
+      if take @review(at, slot) is :needs(task) { return task }
       @sweeps[at].is_waiting[slot] = true
     }
   }
@@ -253,13 +255,13 @@ fn Search.next_job(edit self) -> Job? {
   none
 }
 
-fn Search.finish(edit self, take job: Job) {
-  Job { sweep, slot, task } = take job
+fn Search.finish(edit self, take task: Task) {
+  Task { sweep, slot, work } = take task
   @sweeps[sweep].is_waiting[slot] = false
-  match take task {
+  match take work {
     :measure(done) => {
       @sweeps[sweep].trails[done.trial.section] = done.trail
-      @add(done.result else panic("the job has run"))
+      @add(done.result else panic("the task has run"))
     }
     :narrow(done) => for at, rival in done.rivals {
       @sweeps[sweep].trails[rival.trial.section] = rival.trail
@@ -286,12 +288,12 @@ fn Search.review(edit self, sweep: Size, slot: Size) -> Verdict {
   some(top) = highest else return :settled(best)
   if not top.beats(best) { return :settled(best) }
 
-  // The top bid always reaches the target, so it gets a job unless it already has one.
+  // The top bid always reaches the target, so it gets a task unless it already has one.
   guess = @guess_gain(sweep, slot, top.gain)
   target = max(guess, max(best?.gain else 1, leader?.gain else 1))
   contenders = open.filter(bid => bid.gain >= target and bid.beats(best))
   if not contenders.is_empty() {
-    return :needs(@narrowing_job(sweep, slot, target, contenders))
+    return :needs(@narrowing_task(sweep, slot, target, contenders))
   }
 
   if leader is some(bid) and bid.gain >= target and bid.beats(best) {
@@ -306,7 +308,7 @@ data Bids {
   best: Bid?,
   highest: Bid? = none,
   leader: Bid? = none,   // the highest that's final
-  open: List<Bid> = [],  // those that a new job could narrow
+  open: List<Bid> = [],  // those that a new task could narrow
 }
 
 // Leaves out the hour's holder, and may leave out any bid that's beaten by a measured gain.
@@ -352,14 +354,14 @@ fn Search.guess_gain(self, at: Size, slot: Size, top_bound: Int) -> Int {
   (F64(last_gain) * share).to_int_clamped(0, most)
 }
 
-// A large job fills its lanes best, and smaller ones near the end let the cores finish together.
-fn Search.narrowing_job(edit self, sweep: Size, slot: Size, target: Int, bids: [Bid]) -> Job {
-  var task = Narrowing { target, cases: [], rivals: [] }
+// A large task fills its lanes best, and smaller ones near the end let the cores finish together.
+fn Search.narrowing_task(edit self, sweep: Size, slot: Size, target: Int, bids: [Bid]) -> Task {
+  var work = Narrowing { target, cases: [], rivals: [] }
   for bid in bids.first_items((bids.size / 4).clamp(4, 16)) {
     edit case = @cases[bid.case]
     case.bounds[slot].is_busy = true
-    task.cases.push(bid.case)
-    task.rivals.push(Rival {
+    work.cases.push(bid.case)
+    work.rivals.push(Rival {
       trial: case.trial,
       outlook_mm: case.outlook_mm,
       bound: case.bound(slot),
@@ -367,14 +369,14 @@ fn Search.narrowing_job(edit self, sweep: Size, slot: Size, target: Int, bids: [
     })
   }
 
-  Job { sweep, slot, task: :narrow(task) }
+  Task { sweep, slot, work: :narrow(work) }
 }
 
 fn Search.ask(edit self, sweep: Size, slot: Size, trial: Trial) -> Verdict {
   if @known.has(trial) { return :waiting }
   @known[trial] = none
   trail = @sweeps[sweep].trails[trial.section]
-  :needs(Job { sweep, slot, task: :measure(Measuring { trial, trail }) })
+  :needs(Task { sweep, slot, work: :measure(Measuring { trial, trail }) })
 }
 
 fn Search.settle(edit self, at: Size, winner: Bid?) {
@@ -412,7 +414,7 @@ fn Search.settle(edit self, at: Size, winner: Bid?) {
 fn Search.best_shares(self) -> Shares {
   claim result.size == @hours.size, fits(result, @room)
 
-  if not @sweeps.all(sweep => sweep.is_finished()) { panic("the search ran out of jobs") }
+  if not @sweeps.all(sweep => sweep.is_finished()) { panic("the search ran out of tasks") }
   best = @sweeps.min_by(sweep => {
     melt = sweep.cases.sum(case => @cases[case].melt)
     (melt, sweep.shares.count(share => share is not none), sweep.is_backward)

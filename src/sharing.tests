@@ -141,16 +141,16 @@ test "the plan is the plain version's, in whatever order many cores finish" (see
   expect toy.share(hours, room) == expected
 
   at_once = 2 + rng.below(12)
-  var search = Search(hours, room, toy.untreated(hours)), running = List<Job>()
+  var search = Search(hours, room, toy.untreated(hours)), running = List<Task>()
   loop {
-    while running.size < at_once and search.next_job() is some(job) { running.push(job) }
+    while running.size < at_once and search.next_task() is some(task) { running.push(task) }
     if running.is_empty() { break }
-    var job = running.swap_remove(rng.below(running.size))
-    job.run(
+    var task = running.swap_remove(rng.below(running.size))
+    task.run(
       (trial, _, edit _trail) => toy.measure(hours, trial),
       (slot, target, edit rivals) => toy.narrow(hours[slot], target, edit rivals),
     )
-    search.finish(job)
+    search.finish(task)
   }
 
   expect search.best_shares() == expected
