@@ -210,7 +210,7 @@ Each of these is only tested.
 - That the planner ends with the same free hours and limits on snow that it was given. The proof about `max_cover_mm` rests on this check.
 
 **Also only tested**
-- Finding the melt, films included. The solver is compared with a plain version on random weather, with finer grids and with two exact solutions. It matches the untuned solver to the last bit, in runs of up to ten days. **The finer grids divide only the ice, and not the snow.**
+- Finding the melt, films included. The solver is compared with a plain version on random weather, with finer grids and with two exact solutions. It matches a version with no shortcuts to the last bit, in runs of up to ten days. **The finer grids divide only the ice, and not the snow.**
 - That snow, while any is left, takes in at least the heat that the weather would give its top at 0 °C. That's tried hour by hour on random covers and weather, and against an exact answer for how long a cover lasts in a dark thaw.
 - That each column starts with just the water that was entered, and that found water isn't counted as melt.
 - That a sheet agrees with the forecasts in the rest of the report, that it shows no more water than it must, and its order, `outlooks` and `wet cm`. Whole sheets are compared with those of the plain version, on random surveys.

@@ -13,7 +13,7 @@ import /src/surface { Sky }
 import /src/survey { Survey }
 import /src/times { MarkStep, Time }
 import /src/weather { Run }
-import ./plain_marks
+import ./plain_hours
 import ./plain_sharing { Trial, trial_of }
 
 // Checks that a plan's hours help, and wouldn't help more elsewhere.
@@ -85,7 +85,7 @@ fn gains(edit melts: Melts, hours: [Int], room: [Size], shares: [Size?], slot: S
 
 fn audit(runway: Survey, jobs: [PrintedJob], step: MarkStep?) {
   start = runway.start.minute
-  starts = plain_marks.free_hours(runway, step)
+  starts = plain_hours.free_hours(runway, step)
   hours = starts.map(minute => (minute + 60 - start).ceil_div(60))
   room = runway.sections.map(section => {
     Size(max(runway.spreading.max_cover_mm - section.snow_mm, 0) / runway.spreading.layer_mm)

@@ -1,5 +1,4 @@
-// The search for a plan as it was before it was tuned, except that it skips nothing: each hour is
-// tried on every section that has room.
+// The search for a plan with no shortcuts: each hour is tried on every section that has room.
 
 pub data Trial { section: Size, layer_hours: List<Int> }
 

@@ -1,5 +1,5 @@
 import random
-import /audit/plain_marks
+import /audit/plain_hours
 import /audit/plain_sharing
 import ./ice { Column }
 import ./plain_solver
@@ -91,7 +91,7 @@ fn plain_layers_needed(survey: Survey, section: Size, room: Size) -> Size? {
 }
 
 fn expect_plain_advice(survey: Survey, step: MarkStep? = none) {
-  starts = plain_marks.free_hours(survey, step)
+  starts = plain_hours.free_hours(survey, step)
   hours = starts.map(start => (start + 60 - survey.start.minute).ceil_div(60))
   room = survey.sections.map(section => room_for_layers(section, survey.spreading))
   shares = plain_sharing.share(hours, room, trial => {
@@ -163,7 +163,7 @@ test "the free hours on marks are the plain version's" (seed: u32) {
     var survey = any_survey(edit rng, 1)
     add_odd_times(edit survey, edit rng)
     step = any_step(edit rng)
-    expect usable_hours(survey, step) == plain_marks.free_hours(survey, step)
+    expect usable_hours(survey, step) == plain_hours.free_hours(survey, step)
   }
 }
 

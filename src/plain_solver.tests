@@ -1,5 +1,6 @@
-// The solver as it was before it was tuned, for one column at a time. It rounds as the solver does,
-// so their outcomes have to be equal to the last bit.
+// The solver's equations for one column at a time, with no lanes and no shortcuts. It rounds as the
+// solver does, so their outcomes have to be equal to the last bit, and a change to the physics has
+// to be made in both. It checks the tuning, and plain.tests checks the equations themselves.
 import ./ice { cells }
 import ./solver { Energy, Melt, Outcome, made_up_outcome }
 import ./surface { Shade, Sky, Surface }

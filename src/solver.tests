@@ -315,7 +315,7 @@ pub fn any_skies(edit rng: random.Rng, hours: Size) -> List<Sky> {
   })
 }
 
-test "outcomes equal the untuned solver's, however deep and complete the melt" (seed: u32) {
+test "outcomes equal the plain solver's, however deep and complete the melt" (seed: u32) {
   var rng = random.new(seed)
   wet_cells = rng.below(cells + 1)
   most_heat = [0.0, 2.0, melting_range - 0.1, melting_range + 9.0][rng.below(4)]
@@ -330,7 +330,7 @@ test "outcomes equal the untuned solver's, however deep and complete the melt" (
 }
 
 // Ice that's wet beneath frozen ice tries the solver's choice of which cells may melt.
-test "outcomes equal the untuned solver's with pockets at any depth" (seed: u32) {
+test "outcomes equal the plain solver's with pockets at any depth" (seed: u32) {
   var rng = random.new(seed)
   column = any_drilled_column(edit rng)
   skies = any_skies(edit rng, 8)
@@ -453,7 +453,7 @@ pub fn made_up_outcome(melt: Melt?, film_hour: Size?, energy: Energy, run: Run) 
   Outcome { melt, film_hour, energy, run: proof_only(run) }
 }
 
-test "outcomes equal the untuned solver's through ten days, with layers early and late" {
+test "outcomes equal the plain solver's through ten days, with layers early and late" {
   set_time_limit(120s)
   var rng = random.new(each(1, 2))
   hours = 10 * 24
