@@ -6,7 +6,7 @@ import ./narrowing
 import ./needs
 import ./sharing
 import ./sheets { Sheet }
-import ./shifts
+import ./shifts { Timetable }
 import ./solver { Outcome }
 import ./survey { Section, Spreading, Survey }
 import ./times { MarkStep, Minute }
@@ -81,15 +81,10 @@ pub fn advise(runway: Survey, with_sheets: Bool = false, step: MarkStep? = none)
   claim every job in result.jobs { result.free_hours.has(job.start) }
 
   // Every free hour can be worked, none is missed, and no other choice has more of them.
-  spec from = runway.start.minute
-  spec to = runway.start.minute + 60 * runway.hours()
-  claim every start in result.free_hours {
-    shifts.can_work(start, runway.shifts, runway.flights, from, to, step)
-  }
-
+  spec timetable = Timetable(runway, step)
+  claim every start in result.free_hours { timetable.can_work(start) }
   claim shifts.are_apart(result.free_hours)
-  claim shifts.misses_no_hour(result.free_hours, runway.shifts, runway.flights, from, to, step)
-  claim shifts.are_most(result.free_hours, runway.shifts, runway.flights, from, to, step)
+  claim timetable.misses_no_hour(result.free_hours), timetable.has_no_more_than(result.free_hours)
   claim if step is some(minutes) {
     every job in result.jobs { times.is_mark(job.start, minutes) }
   }
@@ -107,7 +102,7 @@ pub fn advise(runway: Survey, with_sheets: Bool = false, step: MarkStep? = none)
   }
 
   forecaster = Forecaster(runway)
-  starts = usable_hours(runway, step)
+  starts = Timetable(runway, step).free_hours()
   hours = starts.map(start => layer_hour(runway, start))
   room = runway.sections.map(section => room_for_layers(section, runway.spreading))
   gauge = Gauge(forecaster, hours)
@@ -142,12 +137,6 @@ pub fn advise(runway: Survey, with_sheets: Bool = false, step: MarkStep? = none)
     layers_needed: needs.layers_needed(forecaster, untreated, room),
     sheets: if with_sheets { sheets.draw_up(runway, forecaster, inspections, plan) } else { none },
   }
-}
-
-// Returns the minute at which each hour that the plan can use begins.
-fn usable_hours(runway: Survey, step: MarkStep?) -> List<Minute> {
-  (from, to) = (runway.start.minute, runway.time_after(runway.hours()).minute)
-  shifts.free_hours(runway.shifts, runway.flights, from, to, step)
 }
 
 // A layer counts only from the first whole hour of the forecast after it's finished.

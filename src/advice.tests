@@ -163,7 +163,7 @@ test "the free hours on marks are the plain version's" (seed: u32) {
     var survey = any_survey(edit rng, 1)
     add_odd_times(edit survey, edit rng)
     step = any_step(edit rng)
-    expect usable_hours(survey, step) == plain_hours.free_hours(survey, step)
+    expect Timetable(survey, step).free_hours() == plain_hours.free_hours(survey, step)
   }
 }
 

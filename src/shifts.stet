@@ -1,29 +1,34 @@
 // Finds the whole hours in which the crew can spread snow.
-import ./survey { Flight, Shift }
+import ./survey { Flight, Shift, Survey }
 import ./times { MarkStep, Minute }
 
-// Returns the minute at which each hour of work could begin, between `from` and `to`, and on a mark
-// if there's a `step`. Taking every hour as early as it can go fits in as many as there can be.
-pub fn free_hours(
-  shifts: [Shift],
-  flights: [Flight],
-  from: Minute,
-  to: Minute,
-  step: MarkStep? = none,
-) -> List<Minute> {
-  claim every start in result { can_work(start, shifts, flights, from, to, step) }
-  claim are_apart(result)
-  claim misses_no_hour(result, shifts, flights, from, to, step)
-  claim are_most(result, shifts, flights, from, to, step)
+// All that decides when work can be done. It has to lie between `from` and `to`, and begin on a
+// mark if there's a `step`.
+pub data Timetable { shifts: [Shift], flights: [Flight], from: Minute, to: Minute, step: MarkStep? }
 
-  var starts = List<Minute>(), busy_until: Int = from
-  for minute in from..to - 59 {
+// Work has to lie inside the survey's outlooks.
+pub fn Timetable.new(runway: Survey, step: MarkStep?) -> Timetable {
+  claim result.shifts == runway.shifts, result.flights == runway.flights, result.step == step
+  claim result.from == runway.start.minute, result.to == runway.start.minute + 60 * runway.hours()
+
+  (from, to) = (runway.start.minute, runway.time_after(runway.hours()).minute)
+  Timetable { shifts: runway.shifts, flights: runway.flights, from, to, step }
+}
+
+// Returns the minute at which each hour of work could begin. Taking every hour as early as it can
+// go fits in as many as there can be.
+pub fn Timetable.free_hours(self) -> List<Minute> {
+  claim every start in result { @can_work(start) }
+  claim are_apart(result), @misses_no_hour(result), @has_no_more_than(result)
+
+  var starts = List<Minute>(), busy_until: Int = @from
+  for minute in @from..@to - 59 {
     invariant are_apart(starts), every start in starts { start + 60 <= busy_until }
-    invariant busy_until == from
+    invariant busy_until == @from
       or starts.last() is some(last) and last < minute and last + 60 == busy_until
 
-    if step is some(minutes) and minute.floor_mod(minutes) != 0 { continue }
-    if minute >= busy_until and is_free(shifts, flights, minute) {
+    if @step is some(minutes) and minute.floor_mod(minutes) != 0 { continue }
+    if minute >= busy_until and is_free(@shifts, @flights, minute) {
       starts.push(minute)
       busy_until = minute + 60
     }
@@ -81,30 +86,16 @@ pub spec fn is_safe_hour(shifts: [Shift], flights: [Flight], start: Int) -> Bool
 }
 
 // The hour from `start` is safe, lies between `from` and `to`, and is on a mark if there's a step.
-pub spec fn can_work(
-  start: Int,
-  shifts: [Shift],
-  flights: [Flight],
-  from: Int,
-  to: Int,
-  step: MarkStep?,
-) -> Bool {
-  from <= start <= to - 60
-    and is_safe_hour(shifts, flights, start)
-    and if step is some(minutes) { times.is_mark(start, minutes) }
+pub spec fn Timetable.can_work(self, start: Int) -> Bool {
+  @from <= start <= @to - 60
+    and is_safe_hour(@shifts, @flights, start)
+    and if @step is some(minutes) { times.is_mark(start, minutes) }
 }
 
 // No other choice of hours that can be worked has more of them.
-pub spec fn are_most(
-  starts: [Minute],
-  shifts: [Shift],
-  flights: [Flight],
-  from: Int,
-  to: Int,
-  step: MarkStep?,
-) -> Bool {
+pub spec fn Timetable.has_no_more_than(self, starts: [Minute]) -> Bool {
   every others: [Minute] {
-    are_workable = every start in others { can_work(start, shifts, flights, from, to, step) }
+    are_workable = every start in others { @can_work(start) }
     if are_workable and are_apart(others) { others.size <= starts.size }
   }
 }
@@ -117,16 +108,9 @@ pub spec fn are_apart(starts: [Minute]) -> Bool {
 }
 
 // An hour that can be worked is left out only if it would overlap an earlier one that's in.
-pub spec fn misses_no_hour(
-  starts: [Minute],
-  shifts: [Shift],
-  flights: [Flight],
-  from: Int,
-  to: Int,
-  step: MarkStep?,
-) -> Bool {
-  every minute in from..to - 59 {
-    if can_work(minute, shifts, flights, from, to, step) {
+pub spec fn Timetable.misses_no_hour(self, starts: [Minute]) -> Bool {
+  every minute in @from..@to - 59 {
+    if @can_work(minute) {
       any start in starts { start <= minute < start + 60 }
     }
   }
