@@ -1,4 +1,6 @@
 // Works out everything that the crew is told about a survey.
+part promises
+
 import ./forecast { Forecaster, Outcomes }
 import ./inspection { Entry }
 import ./measuring { Gauge }
@@ -26,80 +28,14 @@ pub data Advice {
   sheets: List<Sheet>?,        // for each flight, if they were asked for
 }
 
-// With a `step`, the work begins on its marks.
+// With a `step`, the work begins on its marks. promises.stet spells out the claims.
 pub fn advise(runway: Survey, with_sheets: Bool = false, step: MarkStep? = none) -> Advice {
   proved require runway.has_whole_outlooks()
-  claim result.untreated.size == runway.sections.size, result.treated.size == runway.sections.size
-  claim every section, outcomes in result.untreated {
-    forecast.is_forecast(outcomes.value, runway, section, [])
-  }
-
-  claim every section, outcomes in result.treated {
-    forecast.is_forecast(outcomes.value, runway, section, layers_of(runway, result.jobs, section))
-  }
-
-  claim every outcomes in result.untreated { are_balanced(outcomes.value, runway.hours()) }
-  claim every outcomes in result.treated { are_balanced(outcomes.value, runway.hours()) }
-
-  // The work may not get done, and snow can hold heat in, so melt counts with it or without it.
-  claim inspection.lists_all_melt(result.inspections, result.untreated)
-  claim inspection.lists_all_melt(result.inspections, result.treated)
-  claim inspection.lists_warm_probes(result.inspections, runway.sections)
-  claim inspection.lists_pockets(result.inspections, runway.sections)
-  claim every entry in result.inspections {
-    entry.has_reason(runway.sections, result.untreated, result.treated)
-      and entry.reaches_all_water(runway.sections, result.untreated, result.treated)
-  }
-
-  claim (result.sheets is not none) == with_sheets
-  claim if result.sheets is some(all) {
-    all.size == runway.flights.size and every at, flight in runway.flights {
-      is_permutation(
-        all[at].map(line => line.section),
-        inspection.before_flight(runway, result.inspections, flight),
-      )
-    }
-  }
-
-  claim if result.sheets is some(all) {
-    all.size == runway.flights.size and every at, flight in runway.flights {
-      every line in all[at] {
-        line.is_safe(runway, flight, layers_of(runway, result.jobs, line.section))
-      }
-    }
-  }
-
-  claim if result.sheets is some(all) {
-    every sheet in all { sheets.have_listed_depths(sheet, result.inspections) }
-  }
-
-  claim every job in result.jobs {
-    shifts.is_safe_hour(runway.shifts, runway.flights, job.start)
-  }
-
-  claim are_apart(result.jobs)
-  claim every job in result.jobs { result.free_hours.has(job.start) }
-
-  // Every free hour can be worked, none is missed, and no other choice has more of them.
-  spec timetable = Timetable(runway, step)
-  claim every start in result.free_hours { timetable.can_work(start) }
-  claim shifts.are_apart(result.free_hours)
-  claim timetable.misses_no_hour(result.free_hours), timetable.has_no_more_than(result.free_hours)
-  claim if step is some(minutes) {
-    every job in result.jobs { times.is_mark(job.start, minutes) }
-  }
-
-  claim every job in result.jobs {
-    runway.start.minute <= job.start and job.start + 60 <= runway.start.minute + 60 * runway.hours()
-  }
-
-  claim every job in result.jobs { job.section < runway.sections.size }
-
-  // Snow that's already too deep is left as it is.
-  claim every at, section in runway.sections {
-    added_mm = runway.spreading.layer_mm * result.jobs.count(job => job.section == at)
-    added_mm == 0 or section.snow_mm + added_mm <= runway.spreading.max_cover_mm
-  }
+  claim result.has_every_forecast(runway)
+  claim result.lists_just_what_may_be_wet(runway)
+  claim (result.sheets is not none) == with_sheets, result.has_safe_sheets(runway)
+  claim result.has_every_free_hour(Timetable(runway, step))
+  claim result.has_safe_jobs(runway, step), result.keeps_covers_thin(runway)
 
   forecaster = Forecaster(runway)
   starts = Timetable(runway, step).free_hours()
@@ -145,11 +81,6 @@ fn layer_hour(runway: Survey, job_start: Minute) -> Int {
   claim job_start + 60 <= runway.start.minute + 60 * result < job_start + 120
 
   (job_start + 60 - runway.start.minute).ceil_div(60)
-}
-
-// The hours from which the jobs' layers are in place on one section.
-spec fn layers_of(runway: Survey, jobs: [Job], section: Int) -> [Int] {
-  jobs.filter(job => job.section == section).map(job => layer_hour(runway, job.start))
 }
 
 // Returns each section with the layers that the jobs lay on it.
@@ -227,14 +158,4 @@ fn jobs_for(starts: [Minute], shares: [Size?]) -> List<Job> {
   }
 
   jobs
-}
-
-spec fn are_apart(jobs: [Job]) -> Bool {
-  every j in 0..jobs.size {
-    every i in 0..j { jobs[i].start + 60 <= jobs[j].start }
-  }
-}
-
-spec fn are_balanced(outcomes: [Outcome], hours: Int) -> Bool {
-  every outcome in outcomes { solver.is_balanced(outcome.energy, hours) }
 }
