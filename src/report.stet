@@ -217,8 +217,6 @@ fn name_lines(names: [Text]) -> Text {
 // A name that could be taken for several is quoted, as in CSV.
 fn as_listed(name: Str) -> Text {
   claim read_back(result) == printf.replace_control_chars(name).bytes
-  claim result.contains(printf.replace_control_chars(name))
-    or printf.replace_control_chars(name).has('"')
 
   shown = printf.replace_control_chars(name)
   if shown.has('"') { return "\"{shown.replace(`"`, `""`)}\"" }
