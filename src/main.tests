@@ -1,7 +1,7 @@
-// These tests run the real main on a simulated machine.
+// These tests run the real main on a simulated machine, as do those in reports/.
 import json
 import server/scenarios { CommandResult, run_command }
-import ./samples { at, flight, cold_night, pocket, section, steady, survey_of }
+import ./samples { at, cold_night, flight, pocket, section, steady, survey_of }
 import ./survey { Survey }
 
 // Gives the survey to the command on standard input.
