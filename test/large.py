@@ -5,67 +5,66 @@ It's run again at round times, and with pockets in a quarter of the sections, fo
 
 The arguments, if any, are the numbers of sections, outlooks and days.
 """
+import copy
 import json
-import math
 import os
 import random
 import re
 import subprocess
 import sys
 import time
+from collections import namedtuple
 from datetime import datetime, timedelta
+from pathlib import Path
 
-SECTIONS, OUTLOOKS, DAYS = map(int, sys.argv[1:] or [600, 8, 10])
-START = datetime(2027, 1, 10)
-FORMAT = "%Y-%m-%d %H:%M"
-HOUR = timedelta(hours=1)
-rng = random.Random(1)
+from surveys import FORMAT, HOUR_MINUTES, START, outlook, section, survey_of, window
 
-
-def window(start_hours, minutes):
-    start = START + timedelta(minutes=round(60 * start_hours))
-    end = start + timedelta(minutes=minutes)
-    return {"from": start.strftime(FORMAT), "to": end.strftime(FORMAT)}
+Report = namedtuple("Report", "heading inspections flights effects work energy")
+RANKS = {"trace": 0, "probe": -1, "none": -2}
 
 
-def section(number):
-    top = rng.uniform(-12, -1)
-    return {
-        "name": f"S{number}",
-        "snow_mm": rng.choice([0, 0, 0, 10, 30, 70, 150]),
-        "dust": rng.random() ** 2,
-        "probes": [{"depth_cm": 10, "temp_c": top}, {"depth_cm": 200, "temp_c": top - 6}],
-    }
+def make_survey(rng, sections, outlooks, days):
+    def window_on(day, hour, minutes):
+        return window(round(HOUR_MINUTES * (24 * day + hour)), minutes)
+
+    ice = dict(
+        top_c=(-12, -1),
+        snow_mm=lambda: rng.choice([0, 0, 0, 10, 30, 70, 150]),
+        dust=lambda: rng.random() ** 2,
+    )
+    weather = dict(sunlight=(430, 260), air_c=(-13, -6), air_swing=2.5, wind_m_s=(2, 9))
+
+    # The shifts begin on the half hour, and the flights clear at any minute.
+    return survey_of(
+        shifts=[window_on(day, 6.5, 600) for day in range(days)],
+        flights=[
+            {"name": f"F{day}", **window_on(day, rng.uniform(5, 18), 95)} for day in range(days)
+        ],
+        sections=[section(rng, number, **ice) for number in range(sections)],
+        outlooks=[outlook(rng, number, days, **weather) for number in range(outlooks)],
+    )
 
 
-def outlook(number):
-    days = [(rng.random(), rng.uniform(-13, -6), rng.uniform(2, 9)) for _ in range(DAYS)]
-    hours = [(*day, math.cos((hour - 13) * math.pi / 12)) for day in days for hour in range(24)]
-    return {
-        "name": f"outlook {number}",
-        "sunlight_w_m2": [(430 + 260 * sun) * (1 - 0.6 * cloud**2) for cloud, _, _, sun in hours],
-        "air_c": [air + 2.5 * sun for _, air, _, sun in hours],
-        "wind_m_s": [wind for _, _, wind, _ in hours],
-        "cloud": [cloud for cloud, _, _, _ in hours],
-    }
+def drilled(rng, undrilled):
+    """Every fourth section has a pocket at any depth, and a flight is there at the start."""
+    survey = copy.deepcopy(undrilled)
+    for own in survey["sections"][::4]:
+        top = rng.choice([0, rng.uniform(0, 40), rng.uniform(0, 320)])
+        bottom = top + rng.uniform(1, 30)
+        own["pockets"] = [{"top_cm": top, "bottom_cm": bottom, "water": rng.choice([0.1, 1])}]
+    survey["flights"].insert(0, {"name": "F99", **window(-60, 90)})
+    return survey
 
 
-survey = {
-    "start": START.strftime(FORMAT),
-    "spreading": {"layer_mm": 20, "max_cover_mm": 100},
-    "shifts": [window(24 * day + 6.5, 600) for day in range(DAYS)],
-    "flights": [
-        {"name": f"F{day}", **window(24 * day + rng.uniform(5, 18), 95)} for day in range(DAYS)
-    ],
-    "sections": [section(number) for number in range(SECTIONS)],
-    "outlooks": [outlook(number) for number in range(OUTLOOKS)],
-}
-with open("survey.json", "w") as file:
-    json.dump(survey, file)
-
-began = time.monotonic()
-report = subprocess.check_output([os.environ["PROGRAM"], "survey.json"], text=True)
-print(f"{SECTIONS} sections, {OUTLOOKS} outlooks, {DAYS} days: {time.monotonic() - began:.2f} s")
+def run(survey, file, *options):
+    """Leaves the survey in the file, for profiling."""
+    Path(file).write_text(json.dumps(survey))
+    began = time.monotonic()
+    printed = subprocess.check_output([os.environ["PROGRAM"], *options, file], text=True)
+    print(*options, f"{file}: {time.monotonic() - began:.2f} s")
+    report = Report(*printed.split("\n\n"))
+    assert "to 0.000 J/m2" in report.energy
+    return report
 
 
 def parse(text):
@@ -73,85 +72,93 @@ def parse(text):
 
 
 def table(part):
-    return [re.split(r"\s{2,}", line) for line in part.splitlines()[2:]]
+    """The rows that follow a heading, each with its cells by their columns' titles."""
+    lines = [re.split(r"\s{2,}", line.strip()) for line in part.splitlines()[1:]]
+    return [dict(zip(lines[0], cells, strict=True)) for cells in lines[1:]]
 
 
-_, inspections, flights, effects, work, energy = report.split("\n\n")
-listed = {row[0]: parse(row[1]) for row in table(inspections)}
-assert 0 < len(listed) < SECTIONS
-assert set(listed) == {row[0] for row in table(effects)}
-
-flight_lists = re.split(r"^F\d+, .*$", flights, flags=re.M)[1:]
-for flight, names in zip(survey["flights"], flight_lists, strict=True):
-    due = {name for name, melts in listed.items() if melts < parse(flight["to"])}
-    assert set(re.findall(r"S\d+", names)) == due, flight
+def listed_in(report):
+    return {row["section"]: row for row in table(report.inspections)}
 
 
-def check_jobs(jobs):
-    cover = {section["name"]: section["snow_mm"] for section in survey["sections"]}
+def each_flight(survey, report):
+    """Yields each flight with the text under its title, and the sections that are due for it."""
+    listed = {name: parse(row["from"]) for name, row in listed_in(report).items()}
+    parts = re.split(r"^F\d+, .*$", report.flights, flags=re.M)[1:]
+    for flight, part in zip(survey["flights"], parts, strict=True):
+        end = parse(flight["to"])
+        yield flight, part, {name for name, melts in listed.items() if melts < end}
+
+
+def check_jobs(survey, jobs, listed):
+    cover = {own["name"]: own["snow_mm"] for own in survey["sections"]}
     last_end = START
-    for start_text, end_text, name, depth in jobs:
-        start = parse(start_text)
-        end = start + HOUR
-        assert end.strftime("%H:%M") == end_text and last_end <= start
+    for job in jobs:
+        start, name = parse(job["from"]), job["section"]
+        end = start + timedelta(hours=1)
+        assert end.strftime("%H:%M") == job["to"] and last_end <= start
         assert any(parse(s["from"]) <= start and end <= parse(s["to"]) for s in survey["shifts"])
         assert all(end <= parse(f["from"]) or parse(f["to"]) <= start for f in survey["flights"])
-        cover[name] += int(depth)
+        cover[name] += int(job["add mm"])
         assert name in listed and cover[name] <= 100
         last_end = end
 
 
-assert len(table(work)) >= 7 * DAYS
-check_jobs(table(work))
-assert "to 0.000 J/m2" in energy
+def check_report(survey, days):
+    """Returns the sections that are listed."""
+    report = run(survey, "survey.json")
+    listed = set(listed_in(report))
+    assert 0 < len(listed) < len(survey["sections"])
+    assert listed == {row["section"] for row in table(report.effects)}
+    for flight, names, due in each_flight(survey, report):
+        assert set(re.findall(r"S\d+", names)) == due, flight
 
-# The shifts begin on the half hour, and the flights clear at any minute.
-for step in (15, 60):
-    began = time.monotonic()
-    command = [os.environ["PROGRAM"], "--round", str(step), "survey.json"]
-    *_, work, energy = subprocess.check_output(command, text=True).split("\n\n")
-    jobs = table(work)
-    print(f"with --round {step}, {len(jobs)} jobs: {time.monotonic() - began:.2f} s")
-    assert len(jobs) >= 5 * DAYS and all(parse(job[0]).minute % step == 0 for job in jobs)
-    check_jobs(jobs)
-    assert "to 0.000 J/m2" in energy
+    jobs = table(report.work)
+    assert len(jobs) >= 7 * days
+    check_jobs(survey, jobs, listed)
+    return listed
 
-# Drilling finds a pocket, at any depth, in every fourth section.
-pockets = {}
-for own in survey["sections"][::4]:
-    top = rng.choice([0, rng.uniform(0, 40), rng.uniform(0, 320)])
-    pocket = {"top_cm": top, "bottom_cm": top + rng.uniform(1, 30), "water": rng.choice([0.1, 1])}
-    own["pockets"] = [pocket]
-    pockets[own["name"]] = pocket
-survey["flights"].insert(0, {"name": "F99", **window(-1, 90)})
-with open("drilled.json", "w") as file:
-    json.dump(survey, file)
 
-began = time.monotonic()
-report = subprocess.check_output([os.environ["PROGRAM"], "--sheets", "drilled.json"], text=True)
-print(f"with {len(pockets)} pockets and the sheets: {time.monotonic() - began:.2f} s")
+def check_round_times(survey, days, listed, step):
+    jobs = table(run(survey, "survey.json", "--round", str(step)).work)
+    assert len(jobs) >= 5 * days and all(parse(job["from"]).minute % step == 0 for job in jobs)
+    check_jobs(survey, jobs, listed)
 
-_, inspections, flights, _, _, energy = report.split("\n\n")
-listed = {row[0]: row for row in table(inspections)}
-assert {name for name, row in listed.items() if row[5] == "water found"} == set(pockets)
-for name, pocket in pockets.items():
-    top, bottom = map(int, listed[name][4].split("-"))
-    assert top <= pocket["top_cm"] and pocket["bottom_cm"] <= bottom
 
-RANKS = {"trace": 0, "probe": -1, "none": -2}
-sheets = re.split(r"^F\d+, .*$", flights, flags=re.M)[1:]
-for flight, sheet in zip(survey["flights"], sheets, strict=True):
-    rows = [row[1:] for row in table(sheet)]
-    due = {name for name, row in listed.items() if parse(row[1]) < parse(flight["to"])}
-    assert sorted(row[0] for row in rows) == sorted(due) and due >= set(pockets), flight
-    assert all(row[4] == listed[row[0]][4] for row in rows), flight
-    order = [(-float(RANKS.get(row[1], row[1])), int(row[0][1:])) for row in rows]
-    assert order == sorted(order), flight
+def check_sheets(survey):
+    report = run(survey, "drilled.json", "--sheets")
+    listed = listed_in(report)
+    pockets = {own["name"]: own["pockets"][0] for own in survey["sections"] if "pockets" in own}
+    assert {name for name, row in listed.items() if row["starts"] == "water found"} == set(pockets)
+    for name, pocket in pockets.items():
+        top, bottom = map(int, listed[name]["depth cm"].split("-"))
+        assert top <= pocket["top_cm"] and pocket["bottom_cm"] <= bottom
 
-# The first flight is read at the start, when all the water that was entered is still there.
-first_mm = {row[1]: row[2] for row in table(sheets[0])}
-for name, pocket in pockets.items():
-    entered_mm = 9.17 * (pocket["bottom_cm"] - pocket["top_cm"]) * pocket["water"]
-    assert float(first_mm[name]) >= entered_mm, name
+    def rank(row):
+        return -float(RANKS.get(row["water mm"], row["water mm"])), int(row["section"][1:])
 
-assert "to 0.000 J/m2" in energy
+    sheets = [(flight, table(part), due) for flight, part, due in each_flight(survey, report)]
+    for flight, rows, due in sheets:
+        assert sorted(row["section"] for row in rows) == sorted(due) and due >= set(pockets), flight
+        assert all(row["depth cm"] == listed[row["section"]]["depth cm"] for row in rows), flight
+        assert rows == sorted(rows, key=rank), flight
+
+    # The first flight is read at the start, when all the water that was entered is still there.
+    _, first_rows, _ = sheets[0]
+    first_mm = {row["section"]: row["water mm"] for row in first_rows}
+    for name, pocket in pockets.items():
+        entered_mm = 9.17 * (pocket["bottom_cm"] - pocket["top_cm"]) * pocket["water"]
+        assert float(first_mm[name]) >= entered_mm, name
+
+
+def main(sections=600, outlooks=8, days=10):
+    print(f"{sections} sections, {outlooks} outlooks, {days} days")
+    rng = random.Random(1)
+    survey = make_survey(rng, sections, outlooks, days)
+    listed = check_report(survey, days)
+    for step in (15, 60):
+        check_round_times(survey, days, listed, step)
+    check_sheets(drilled(rng, survey))
+
+
+main(*map(int, sys.argv[1:]))
