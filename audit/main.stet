@@ -1,8 +1,8 @@
 // audit [--round N] SURVEY < JOBS
 //
 // Checks a printed plan by forecasting every choice from the first hour, with none of the planner's
-// bounds or saved states. It's a program because that takes an optimized build, and test/plans.py
-// runs it.
+// bounds or saved states. It's a program because that takes an optimized build, and
+// test/auditing.py runs it.
 import cli
 import error
 import io
