@@ -30,10 +30,10 @@
 - Snow on a pocket in the top cell starts dry, at 0 °C.
 - Spread snow is as dusty as its section, and as warm as the air, up to 0 °C.
 - A layer is in place as its first hour begins. So if it covers ice that was awash, that hour doesn't begin awash, unless the water melts the whole layer at once.
-- Any growth of a pocket counts as forecast melt, even from the faint light that reaches a deep one. Water that refreezes, whether it was found or melted, counts again if it melts in a later hour.
+- Any growth of a pocket counts as forecast melt, even from the faint light that reaches a deep one. So does found water that refreezes and melts again.
 
 ### The plan
-- There's one spreader, and sections are of one size. Shifts that overlap don't add hours, and the part of a shift that's outside the outlooks is ignored.
+- There's one spreader, and sections are of one size, so an hour's work is the same on each.
 - Snow helps most where it keeps the most ice from melting, with every outlook weighted alike. So a plan can add a little melt in one outlook to save more in others.
 - Of two sections that would gain alike from an hour, the one that already holds it keeps it, and otherwise the first in the survey gets it.
 
